@@ -1,0 +1,43 @@
+# Notes
+
+## Open questions
+The brief leaves these open. Each says what the app does today.
+
+- **What if two drivers are level on both touches and time?** It's a dead heat, and nobody advances. A marshal starts a run-off, in which both drive both trucks again from nothing.
+- **What if a driver doesn't finish, or goes home?** The brief wants four runs before a duel is decided, so there are no walkovers. The run is entered as "Did not finish", which counts as 99 touches and 59:59.99, and a supervisor can review it without being asked. The other driver still drives both trucks. If both have gone, the supervisor has to score one of them ahead for the bracket to go on.
+- **Can a result be overturned?** No. A supervisor can correct any run until the duel is decided, and nobody can after that.
+- **May a supervisor stand in for the marshal?** Yes, so that a small event can go ahead. They may then be asked to review their own entry, which the duel's log shows.
+
+## Rules that always hold
+### Who may see and do what
+- A **visitor** sees only the sign-in form. Anyone with an email address can join, as a driver.
+- A **driver** sees every rodeo, bracket and duel. They put their own name down for a rodeo, and accept their own runs or ask for a review.
+- A **marshal** also enters runs, corrects them, and starts a run-off.
+- A **supervisor** also sets up rodeos, makes the draw, reviews runs, invites people and gives out roles.
+- Marshals and supervisors may drive, but nobody enters or reviews a run in their own duel.
+- Only the driver and the supervisors can read why that driver asked for a review. Only supervisors see email addresses.
+
+### Duels
+- Each driver makes one run on each of the two trucks.
+- A duel is decided only after both drivers have an accepted or reviewed run on each truck.
+- Fewer touches always wins. Time only breaks a tie.
+- Only its driver can accept a run, and accepting never changes the score.
+- Accepting an entry that the marshal has since changed is refused, even if it was changed back.
+- Once a run is accepted or sent for review, only a supervisor can change its score.
+- Before the last run, its driver is told exactly what is needed to win.
+- A decided duel never changes, and nothing is ever taken out of a duel's log.
+
+### The bracket
+- Nobody is in a rodeo twice.
+- Nobody drives in a duel unless the draw put them there, or they won the duel before it.
+- Once a run has been entered, the draw can't be changed and the rodeo can't be deleted.
+
+## Other rules
+- Times are in hundredths of a second, from 0.01 to 59:59.99. A run has from 0 to 99 touches.
+- The driver on a duel's upper line drives first, on the first truck. The other follows on the second truck. Then they swap trucks, and go in the same order.
+- Runs are entered in that order. The last one can't be entered until the first three are accepted or reviewed, so that its target is exact.
+- A driver who has asked for a review can still accept the entry, until the supervisor has ruled.
+- A request for a review needs a reason, and a ruling needs a note, which everyone can read.
+- A rodeo takes from 2 to 128 drivers. The lineup's order is the seeding, and any byes go to the top seeds.
+- Names can be put down or taken off until the draw. A supervisor can undo the draw until the first run is entered.
+- A rodeo can't be set for a day that has passed everywhere in the world. Its day doesn't limit when runs are entered.
