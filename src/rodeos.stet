@@ -1,0 +1,21 @@
+// Setting up rodeos, and listing them.
+import server/backend { Staff, Tx, User }
+import ./access
+import ./rodeo { Details, Rodeo }
+import ./roles
+import ./state { State }
+
+pub data Listed { key id: Text, details: Details }
+
+// The latest day comes first.
+export query list(user: User, db: State) -> List<Listed> {
+  listed = access.rodeos(db, user).map(((id, saved)) => Listed { id, details: saved.details })
+  listed.sorted_by(it => it.details.day).reversed()
+}
+
+export mutation create(staff: Staff, edit db: State, edit tx: Tx, details: Details) -> Text {
+  roles.check_at_least(staff.role, :admin)
+  id = tx.new_id()
+  db.rodeos.insert(id, Rodeo { details })
+  id
+}
