@@ -2,7 +2,6 @@
 import server/backend { Staff, Tx, User }
 import ./access
 import ./rodeo { Details, Rodeo }
-import ./roles
 import ./state { State }
 
 pub data Listed { key id: Text, details: Details }
@@ -13,8 +12,7 @@ export query list(user: User, db: State) -> List<Listed> {
   listed.sorted_by(it => it.details.day).reversed()
 }
 
-export mutation create(staff: Staff, edit db: State, edit tx: Tx, details: Details) -> Text {
-  roles.check_at_least(staff.role, :admin)
+export mutation create(_: Staff, edit db: State, edit tx: Tx, details: Details) -> Text {
   id = tx.new_id()
   db.rodeos.insert(id, Rodeo { details })
   id

@@ -10,14 +10,14 @@ fn is_allowed(user_id: Str, role: Role, make_edit: fn(edit State)) -> Bool {
   tx.broken_rule is none
 }
 
-test "only staff can set someone else's name" {
-  expect is_allowed("ann", :member, db => db.names.put("ann", "Ann"))
-  expect not is_allowed("bo", :member, db => db.names.put("ann", "Ann"))
-  expect is_allowed("bo", :staff, db => db.names.put("ann", "Ann"))
+test "only a supervisor can set someone else's name" {
+  expect is_allowed("ann", :driver, db => db.names.put("ann", "Ann"))
+  expect not is_allowed("bo", :marshal, db => db.names.put("ann", "Ann"))
+  expect is_allowed("bo", :supervisor, db => db.names.put("ann", "Ann"))
 }
 
 test "only a supervisor sets up a rodeo" {
-  role = each(Role.member, Role.staff, Role.admin)
+  role = each(Role.driver, Role.marshal, Role.supervisor)
   expect is_allowed("ann", role, db => db.rodeos.put("1", Rodeo { details: details() }))
-    == (role is :admin)
+    == (role is :supervisor)
 }

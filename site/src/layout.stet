@@ -22,12 +22,22 @@ pub view Layout(children: view()) {
 }
 
 // Goes around a screen that a visitor can see.
-pub view Gate(children: view()) in Layout { <main class="flow narrow">children()</main> }
+pub view Gate(children: view()) in Layout {
+  <main class="gate">
+    <div class="poster">
+      <Icon name={icons.forklift}/>
+      <p class="poster-title">"Forklift Rodeo Duels"</p>
+      <p>
+        "Two drivers, two trucks, and one run on each. Fewer cones touched wins, and the clock only breaks a tie."
+      </p>
+    </div>
+    <div class="stack">children()</div>
+  </main>
+}
 
 // Goes around the screens that need an account.
 pub view Shell(children: view()) in Layout {
-  live name = await Server.account.my_name()
-  live is_staff = await Server.account.is_staff()
+  live me = await Server.account.me()
   live section = router.segments().first() else "rodeos"
 
   task live { await Server.follow_changes() }
@@ -40,7 +50,7 @@ pub view Shell(children: view()) in Layout {
           <Icon name={icons.trophy}/>
           "Rodeos"
         </a>
-        if @is_staff {
+        if @me.role is :supervisor {
           <a href="/people" aria-current={if @section == "people" { "page" }}>
             <Icon name={icons.users}/>
             "People"
@@ -52,8 +62,8 @@ pub view Shell(children: view()) in Layout {
         </a>
       </nav>
       <div class="row">
-        <Avatar name={@name}/>
-        <span class="who wide-only">{@name}</span>
+        <Avatar name={@me.name}/>
+        <span class="who wide-only">"{@me.name} " <small>{@me.role.label}</small></span>
         <button class="ghost small" on.click={Server.sign_out("/")}>"Sign out"</button>
       </div>
     </header>
