@@ -1,0 +1,116 @@
+// A heat is the four runs of a duel. A duel has just one, unless that ends level.
+import ./scoring { Score, Target, Total }
+
+// A driver's line in the bracket.
+pub type Side = upper | lower
+pub type Truck = a | b
+
+// The runs, in the order that they're driven. The drivers swap trucks after the second.
+pub table Slot | number: Int | side: Side | truck: Truck {
+  first        | 1           | :upper     | :a
+  second       | 2           | :lower     | :b
+  third        | 3           | :upper     | :b
+  last         | 4           | :lower     | :a
+}
+
+// Each driver makes exactly one run on each truck.
+claim every side: Side {
+  every truck: Truck {
+    Slot.all.count(slot => slot.side == side and slot.truck == truck) == 1
+  }
+}
+
+pub type Status = entered | disputed | accepted | reviewed
+
+// `revision` goes up with each change, so an entry that was changed and changed back is different.
+pub data Run { score: Score, status: Status, revision: Int = 1 }
+
+pub fn Run.is_settled(self) -> Bool { @status is :accepted | :reviewed }
+
+pub data Heat { first: Run? = none, second: Run? = none, third: Run? = none, last: Run? = none }
+
+pub fn Heat.run(self, slot: Slot) -> Run? {
+  match slot {
+    :first => @first
+    :second => @second
+    :third => @third
+    :last => @last
+  }
+}
+
+pub fn Heat.set_run(edit self, slot: Slot, run: Run) {
+  match slot {
+    :first => @first = run
+    :second => @second = run
+    :third => @third = run
+    :last => @last = run
+  }
+}
+
+pub fn Heat.is_settled(self, slot: Slot) -> Bool { @run(slot) is some(run) and run.is_settled() }
+
+// The first run that hasn't been entered.
+pub fn Heat.next_slot(self) -> Slot? {
+  if @first is none { return :first }
+  if @second is none { return :second }
+  if @third is none { return :third }
+  if @last is none { :last } else { none }
+}
+
+pub fn Heat.is_ready_for_last(self) -> Bool {
+  @is_settled(:first) and @is_settled(:second) and @is_settled(:third)
+}
+
+// A driver's total, once both of their runs have been entered.
+pub fn Heat.total(self, side: Side) -> Total? {
+  (one, other) = if side is :upper { (@first, @third) } else { (@second, @last) }
+  scoring.total((try one).score, (try other).score)
+}
+
+pub type Outcome = open | dead_heat | won(Side)
+
+// How the heat will end if the four entries stand as they are.
+pub fn Heat.outcome_as_entered(self) -> Outcome {
+  (some(upper), some(lower)) = (@total(:upper), @total(:lower)) else return :open
+  if upper.beats(lower) { return :won(:upper) }
+  if lower.beats(upper) { :won(:lower) } else { :dead_heat }
+}
+
+pub fn Heat.outcome(self) -> Outcome {
+  // It's over exactly when both drivers have an accepted or reviewed run on each truck.
+  claim (result is not :open)
+    == every slot: Slot { @run(slot)?.status is some(:accepted | :reviewed) }
+
+  // The winner has fewer touches, or as many and a quicker time.
+  claim if result is :won(side) { @is_ahead(side) }
+  claim if result is :dead_heat { not @is_ahead(:upper) and not @is_ahead(:lower) }
+
+  if @is_ready_for_last() and @is_settled(:last) { @outcome_as_entered() } else { :open }
+}
+
+// This goes by the table of slots, and shares no sums or comparisons with the code.
+spec fn Heat.is_ahead(self, side: Side) -> Bool {
+  fewer_touches = Slot.all.sum(slot => lead(side, slot) * (@run(slot)?.score.touches else 0))
+  less_time = Slot.all.sum(slot => lead(side, slot) * (@run(slot)?.score.time else 0))
+  fewer_touches > 0 or (fewer_touches == 0 and less_time > 0)
+}
+
+// The rival's touches and seconds add to a driver's lead, and their own take away from it.
+spec fn lead(side: Side, slot: Slot) -> Int {
+  if slot.side == side { -1 } else { 1 }
+}
+
+// What the last run needs, while that's the only one left.
+pub fn Heat.target(self) -> Target? {
+  claim (result is not none) == (@is_ready_for_last() and @last is none)
+
+  if not @is_ready_for_last() or @last is not none { return none }
+  scoring.target((try @second).score, try @total(:upper))
+}
+
+// The driver who is told a target wins the duel if, and only if, their last run meets it.
+pub proof fn meeting_the_target_wins(heat: Heat, last: Run) {
+  claim if heat.target() is some(target) and last.is_settled() {
+    target.is_met_by(last.score) == (Heat { ..heat, last }.outcome() == :won(:lower))
+  }
+}
