@@ -1,0 +1,68 @@
+// The shape of a knockout, which depends only on how many drivers it has.
+//
+// A place is a number. Place 1 is the champion's, and place n is fought for by those in places 2n
+// and 2n + 1. That's duel n, so duel 1 is the final, and duels 2 and 3 are the semifinals.
+
+pub const max_drivers = 128
+
+pub type DriverCount = Int where 0 <= it <= max_drivers
+pub type DuelNumber = Int where 1 <= it < max_drivers
+pub type Place = Int where 1 <= it < 2 * max_drivers
+
+const widths = [1, 2, 4, 8, 16, 32, 64, max_drivers]
+
+// The number of places in the first round. Those that are left over are byes.
+fn opening_width(drivers: DriverCount) -> Int {
+  widths.first_where(width => width >= drivers) else max_drivers
+}
+
+// The number of places in the same round as this one, which is also the first of them.
+fn width_at(place: Place) -> Int { widths.last_where(width => width <= place) else 1 }
+
+// The seed who reaches this place if the better seed always wins. In each round the best that's
+// left meets the worst, so the top two can only meet in the final.
+fn favorite(place: Place) -> Int {
+  if place == 1 { return 1 }
+  better = favorite(place / 2)
+  if place % 2 == 0 { better } else { width_at(place) + 1 - better }
+}
+
+// The seed, counted from 1, whom the draw puts in this place. A driver who has a bye starts a round
+// later than the others.
+pub fn starter(drivers: DriverCount, place: Place) -> Int? {
+  (opening, width, seed) = (opening_width(drivers), width_at(place), favorite(place))
+  has_bye = opening + 1 - seed > drivers
+  starting_width = if has_bye { opening / 2 } else { opening }
+  if seed <= drivers and width == starting_width { seed } else { none }
+}
+
+// Whether this duel is driven. It isn't if it's a bye, or if the bracket is too small to have it.
+pub fn has_duel(drivers: DriverCount, number: DuelNumber) -> Bool {
+  number < opening_width(drivers) and starter(drivers, number) is none
+}
+
+// The duels of each round, from the first round to the final, including those that are byes.
+pub fn rounds(drivers: DriverCount) -> List<List<DuelNumber>> {
+  widths
+    .filter(width => width < opening_width(drivers))
+    .reversed()
+    .map(width => List.filled_by(width, i => DuelNumber(width + i)))
+}
+
+pub table round_name(duels: Int) -> Text {
+  1    => "Final"
+  2    => "Semifinals"
+  4    => "Quarterfinals"
+  else => "Round of {2 * duels}"
+}
+
+pub fn duel_name(number: DuelNumber) -> Text {
+  width = width_at(number)
+  position = number - width + 1
+  match width {
+    1 => "Final"
+    2 => "Semifinal {position}"
+    4 => "Quarterfinal {position}"
+    else => "Round of {2 * width}, duel {position}"
+  }
+}
