@@ -28,6 +28,14 @@ h3 { font-size: 1.2rem }
   .with-aside { grid-template-columns: minmax(0, 1fr) 21rem }
 }
 
+.setup { max-width: 44rem }
+.facts { display: flex; flex-wrap: wrap; align-items: center; gap: 0.4rem 1.1rem }
+
+.truck { display: inline-flex; align-items: center; gap: 0.4em }
+.truck b { flex: none; width: 1.5em; border-radius: 0.25em; font-size: 0.85em; line-height: 1.5em; text-align: center }
+.truck-a b { background: var(--yellow); color: var(--ink) }
+.truck-b b { background: #1d5fbf; color: white }
+
 /* What a visitor sees. */
 .gate { display: grid; min-height: 100dvh; align-content: start }
 .gate > .stack { width: min(24rem, 100% - 2rem); margin: auto; padding-block: 2rem }

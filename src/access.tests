@@ -4,6 +4,7 @@ import server/two_worlds
 import ./account { joined, signed_in }
 import ./main { play }
 import ./people { invited }
+import ./rodeos { details }
 
 // This fails if a user can see or change what's another's, or use what's only for staff. It finds
 // each export by itself. What everyone is meant to see is listed here.
@@ -13,6 +14,7 @@ test "each route keeps users apart" with scenarios {
     :shared("/_calls/account/join"),
     :shared("/_calls/reset/*"),
     :shared("/_calls/rodeos/list"),
+    :shared("/_calls/rodeos/overview"),
   ])
 }
 
@@ -31,7 +33,12 @@ test "only supervisors can tell what a member's email address is" with scenarios
   })
 }
 
-const only_for_supervisors = "/_calls/people/* /_calls/rodeos/create"
+const only_for_supervisors: List<Text> = [
+  "/_calls/people/*",
+  "/_calls/rodeos/create",
+  "/_calls/rodeos/update",
+  "/_calls/rodeos/delete",
+]
 
 // This is called for each of two users, on one server. If the test can't make an export work, it
 // prints a line to add here, and a release waits for that.
@@ -40,11 +47,12 @@ fn set_up_users(name: Str) -> Customer {
   expect signed_out.post("/_calls/sign_out", "").status() == 204
   (marshal, _) = invited("marshal-{name}", :marshal)
   (leaver, leaver_id) = invited("left-{name}", :supervisor)
+  _ = admin.send(Server.rodeos.create(details("{name}'s rodeo")))
   Customer {
     people: [user],
     staff: [copy admin, copy marshal],  // They may see every user's data.
-    staff_only: ["/_calls/people/*", "/_calls/rodeos/create"],
-    refused: [(signed_out, "/_calls/account/me"), (marshal, only_for_supervisors)],
+    staff_only: only_for_supervisors,
+    refused: [(signed_out, "/_calls/account/me"), (marshal, only_for_supervisors.join(" "))],
     leavers: [(leaver, admin.new_call(Server.people.set_disabled(leaver_id, true)))],
   }
 }

@@ -1,19 +1,71 @@
 // Setting up rodeos, and listing them.
+import calls { Edit, Seen }
+import time
+import unicode
 import server/backend { Staff, Tx, User }
 import ./access
 import ./rodeo { Details, Rodeo }
 import ./state { State }
 
-pub data Listed { key id: Text, details: Details }
+pub data Summary { key id: Text, details: Details }
+
+pub data Listing { rodeos: List<Summary>, may_organize: Bool }
+pub data Overview { summary: Summary, may_organize: Bool }
+
+fn summary(id: Str, saved: Rodeo) -> Summary { Summary { id, details: saved.details } }
 
 // The latest day comes first.
-export query list(user: User, db: State) -> List<Listed> {
-  listed = access.rodeos(db, user).map(((id, saved)) => Listed { id, details: saved.details })
-  listed.sorted_by(it => it.details.day).reversed()
+export query list(user: User, db: State) -> Listing {
+  summaries = access.rodeos(db).map(((id, saved)) => summary(id, saved))
+  Listing {
+    rodeos: summaries.sorted_by(it => it.details.day).reversed(),
+    may_organize: access.is_supervisor(user),
+  }
+}
+
+export query overview(user: User, db: State, id: Text) -> Overview {
+  Overview { summary: summary(id, access.rodeo(db, id)), may_organize: access.is_supervisor(user) }
 }
 
 export mutation create(_: Staff, edit db: State, edit tx: Tx, details: Details) -> Text {
+  check_not_past(details.day, tx.now)
+  check_trucks(details)
   id = tx.new_id()
   db.rodeos.insert(id, Rodeo { details })
   id
+}
+
+export mutation update(
+  _: Staff,
+  edit db: State,
+  edit tx: Tx,
+  id: Text,
+  change: Edit<Details>,
+) -> Details {
+  saved = access.rodeo(db, id)
+  details = change.over(saved.details)
+  if details.day != saved.details.day { check_not_past(details.day, tx.now) }
+  check_trucks(details)
+  db.rodeos.put(id, Rodeo { ..saved, details })
+  details
+}
+
+export mutation delete(_: Staff, edit db: State, seen: Seen<Summary>) {
+  id = seen.value.id
+  seen.check_unchanged(summary(id, access.rodeo(db, id)))
+  db.rodeos.remove(id)
+}
+
+// The server doesn't know the warehouse's time zone, so it goes by the world's latest, UTC-12.
+fn check_not_past(day: time.Date, now: Moment) {
+  if day < time.date(now - 12h) { fail calls.invalid("That day has passed.", field: "day") }
+}
+
+fn check_trucks(details: Details) {
+  if unicode.name_key(details.truck_a) == unicode.name_key(details.truck_b) {
+    fail calls.invalid(
+      "Give the trucks different names, so that drivers can tell them apart.",
+      field: "truck_b",
+    )
+  }
 }

@@ -17,6 +17,61 @@ test "rodeos are listed with the latest first" with scenarios, test_tabs {
     }
 
     expect ann.open_tab("/").texts(css("li h3")) == ["June", "May", "April"]
+  })
+}
+
+test "a supervisor sets up a rodeo, edits it and deletes it" with scenarios, test_tabs {
+  play(() => {
+    tab = signed_in("admin").open_tab("/")
+    tab.click("New rodeo")
+    tab.type("Name", "Dock Day")
+    tab.type("Day", "2027-02-27")
+    tab.type("Truck A", "Toyota")
+    tab.type("Truck B", "toyota")
+    tab.click("Create rodeo")
+    expect tab.is_visible("That day has passed.")
+    tab.type("Day", "2027-03-01")
+    tab.click("Create rodeo")
+    expect tab.has_text(css("form"), "Give the trucks different names")
+    tab.type("Truck B", "Linde")
+    tab.click("Create rodeo")
+    expect tab.texts(css(".facts > *")) == ["Monday, March 1, 2027", "A Toyota", "B Linde"]
+
+    tab.click("Edit")
+    tab.type("Name", "Dock Derby")
+    tab.click("Save")
+    expect tab.texts(css("h1")) == ["Dock Derby"]
+
+    tab.click("Edit")
+    tab.click("Delete rodeo")
+    tab.click("Delete")
+    expect tab.address() == "/" and tab.has_text(css("main"), "There are no rodeos yet.")
+  })
+}
+
+test "a rodeo whose day has passed can be renamed, but not from an old screen" with scenarios {
+  play(() => {
+    boss = signed_in("admin")
+    id = boss.send(Server.rodeos.create(details()))
+    scenarios.wait(144h)
+    _ = boss.send(Server.rodeos.update(id, Edit.of(details(), details("Renamed"))))
+    expect boss.send(Server.rodeos.update(id, Edit.of(details(), details("Late")))) fails _
+    backdating = Edit.of(details("Renamed"), details("Renamed", "2027-03-04"))
+    expect boss.send(Server.rodeos.update(id, backdating)) fails e
+      and e.message == "That day has passed."
+  })
+}
+
+test "only a supervisor is offered a way to set up a rodeo" with scenarios, test_tabs {
+  play(() => {
+    id = signed_in("admin").send(Server.rodeos.create(details()))
+    ann = joined("ann")
+    tab = ann.open_tab("/")
+    expect not tab.is_visible("New rodeo")
+    tab.click("Spring Rodeo")
+    expect not tab.is_visible("Edit")
+    tab.visit("/rodeos/{id}/edit")
+    expect tab.is_visible("Only a supervisor can change a rodeo.")
     expect ann.send(Server.rodeos.create(details())) fails e and e.kind is :forbidden
   })
 }

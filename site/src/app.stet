@@ -6,6 +6,8 @@ import ./account_screen
 import ./home_screen
 import ./people_screen
 import ./reset_screens
+import ./rodeo_screen
+import ./setup_screens
 import ./sign_in { SignInForm }
 
 const config = site.Config {}

@@ -1,15 +1,31 @@
 // The first screen, which lists the rodeos.
+import icons { Icon }
 import locale
-import ../../src/rodeos
+import ../../src/rodeos { Summary }
 import ./layout { Shell }
 
 view HomeScreen() at "/" in Shell {
-  live listed = await Server.rodeos.list()
+  live listing = await Server.rodeos.list()
 
-  <h1>"Rodeos"</h1>
-  <ul class="list">
-    for rodeo in @listed {
-      <li><h3>{rodeo.details.name}</h3>{locale.date(rodeo.details.day)}</li>
+  <header>
+    <h1>"Rodeos"</h1>
+    if @listing.may_organize {
+      <a class="button" href="/new-rodeo"><Icon name={icons.plus}/>"New rodeo"</a>
     }
+  </header>
+  if @listing.rodeos.is_empty() {
+    <p class="empty">
+      "There are no rodeos yet. They're listed here once a supervisor has set one up."
+    </p>
+  }
+  <ul class="rodeos">
+    for rodeo in @listing.rodeos { <RodeoCard rodeo={rodeo}/> }
   </ul>
+}
+
+view RodeoCard(rodeo: Summary) {
+  <li class="card">
+    <h3><a href="/rodeos/{rodeo.id}">{rodeo.details.name}</a></h3>
+    <p class="muted">{locale.date(rodeo.details.day, :full)}</p>
+  </li>
 }
