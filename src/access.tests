@@ -13,6 +13,9 @@ test "each route keeps users apart" with scenarios {
   access_test.run(play, set_up_users, [
     :shared("/_calls/account/join"),
     :shared("/_calls/reset/*"),
+    :shared("/_calls/lineup/get"),
+    :shared("/_calls/lineup/sign_up"),
+    :shared("/_calls/lineup/pull_out"),
     :shared("/_calls/rodeos/list"),
     :shared("/_calls/rodeos/overview"),
   ])
@@ -34,6 +37,12 @@ test "only supervisors can tell what a member's email address is" with scenarios
 }
 
 const only_for_supervisors: List<Text> = [
+  "/_calls/lineup/add",
+  "/_calls/lineup/remove",
+  "/_calls/lineup/move",
+  "/_calls/lineup/shuffle",
+  "/_calls/lineup/make_draw",
+  "/_calls/lineup/undo_draw",
   "/_calls/people/*",
   "/_calls/rodeos/create",
   "/_calls/rodeos/update",

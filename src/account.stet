@@ -10,6 +10,10 @@ pub type UserName = state.UserName
 
 pub fn name_of(db: State, user_id: Str) -> Text { db.names.get(user_id) else "" }
 
+pub data Driver { key id: Text, name: Text }
+
+pub fn driver(db: State, id: Str) -> Driver { Driver { id, name: name_of(db, id) } }
+
 pub data Me { name: UserName, role: Role }
 
 export query me(user: User, db: State) -> Me {

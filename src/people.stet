@@ -3,10 +3,12 @@
 //
 // Nothing here sets a password or an address, since whoever can do that can sign in as anyone, and
 // read what's private to them. People choose their own passwords, by a link that's mailed to them.
+import calls
 import fields
 import server/backend { After, Staff, Tx }
 import server/members
 import server/password_reset
+import ./access
 import ./account { UserName }
 import ./account_mail
 import ./roles { Role }
@@ -68,6 +70,14 @@ Invitation is backend.Change {
 
 // Removes someone who hasn't accepted, which ends their link and frees their address.
 export mutation withdraw(staff: Staff, edit db: State, edit tx: Tx, id: Text) {
+  for (_, rodeo) in access.rodeos(db) {
+    if rodeo.lineup.has(id) {
+      fail calls.invalid(
+        "They're in the lineup of {rodeo.details.name}, so their account has to stay."
+      )
+    }
+  }
+
   members.withdraw_invitation(edit tx, id, members.as_staff(staff), database)
   db.names.remove(id)
 }

@@ -1,5 +1,6 @@
 // A rodeo is one knockout, held on one day with two trucks.
 import time
+import ./bracket { max_drivers }
 
 // A form shows the message that follows each `where`.
 pub type RodeoName = Text
@@ -10,4 +11,8 @@ pub type TruckName = Text
 
 pub data Details { name: RodeoName, day: time.Date, truck_a: TruckName, truck_b: TruckName }
 
-pub data Rodeo { details: Details }
+// The drivers' ids, with the top seed first. Nobody is in a rodeo twice.
+pub type Lineup = List<Text> where it.size <= max_drivers and Set.of(it).size == it.size
+
+pub data Rodeo { details: Details, lineup: Lineup = [], is_drawn: Bool = false }
+  where not is_drawn or lineup.size >= 2

@@ -5,6 +5,7 @@ import server/saved_state
 import server/store
 import ./rodeo { Rodeo }
 import ./roles { Role }
+import ./rules
 
 // A form shows the message that follows each `where`.
 pub type UserName = Text
@@ -47,8 +48,13 @@ pub State is saved_state.Stored {
       only_own_name or tx.role >= Role.supervisor.rank(),
     )
 
-    only_supervisors =
-      rodeos.all_changes(before.rodeos, (_, _, _) => tx.role >= Role.supervisor.rank())
-    tx.guard_rule("only a supervisor sets up a rodeo", only_supervisors)
+    only_own_entry = rodeos.all_changes(before.rodeos, (_, was, now) => {
+      tx.role >= Role.supervisor.rank() or rules.only_joins_or_leaves(was, now, tx.user_id)
+    })
+
+    tx.guard_rule(
+      "only a supervisor changes a rodeo, but for joining or leaving it",
+      only_own_entry,
+    )
   }
 }

@@ -1,0 +1,113 @@
+import tasks
+import server/scenarios { TestClient }
+import ./account { joined, signed_in }
+import ./main { play }
+import ./people { invited }
+import ./rodeos { details }
+
+with scenarios
+
+// Sets up a rodeo whose drivers have signed up in this order, and returns its id.
+pub fn rodeo_of(drivers: [TestClient]) -> Text {
+  id = signed_in("admin").send(Server.rodeos.create(details()))
+  for driver in drivers { driver.send(Server.lineup.sign_up(id)) }
+  id
+}
+
+pub fn seen_seeding(id: Str) -> Seen<Seeding> {
+  Seen.of(signed_in("admin").send(Server.lineup.get(id)).seeding)
+}
+
+pub fn draw(id: Str) {
+  signed_in("admin").send(Server.lineup.make_draw(seen_seeding(id)))
+}
+
+fn names(id: Str) -> List<Text> { seen_seeding(id).value.drivers.map(it => it.name) }
+
+test "a driver who signs up from several devices at once is in the lineup once" {
+  play(() => {
+    (ann, bo) = (joined("ann"), joined("bo"))
+    id = rodeo_of([])
+    clients = [copy ann, copy bo, copy ann, copy bo, copy ann]
+    replies = tasks.map_index(clients.size, i => clients[i].post_call(Server.lineup.sign_up(id)))
+    expect replies.all(reply => reply.status() == 200) and names(id).sorted() == ["ann", "bo"]
+    ann.send(Server.lineup.pull_out(id))
+    expect names(id) == ["bo"]
+  })
+}
+
+test "a supervisor adds, moves and removes drivers" {
+  play(() => {
+    (boss, (_, cy), (_, di)) = (signed_in("admin"), invited("cy"), invited("di"))
+    id = rodeo_of([joined("ann")])
+    for driver in [copy cy, copy di] { boss.send(Server.lineup.add(id, driver)) }
+    boss.send(Server.lineup.move(id, di, cy))
+    expect names(id) == ["ann", "di", "cy"]
+    boss.send(Server.lineup.move(id, di, none))
+    expect names(id) == ["ann", "cy", "di"]
+
+    boss.send(Server.lineup.remove(id, cy))
+    expect boss.send(Server.lineup.move(id, cy, none)) fails e and e.kind is :invalid
+    expect boss.send(Server.lineup.move(id, di, cy)) fails e and e.kind is :invalid
+    boss.send(Server.people.set_disabled(cy, true))
+    expect boss.send(Server.lineup.add(id, cy)) fails e and e.message.contains("disabled")
+    expect boss.send(Server.lineup.add(id, "nobody")) fails e and e.kind is :not_found
+    expect names(id) == ["ann", "di"]
+  })
+}
+
+test "a shuffle changes the order, and loses nobody" {
+  play(() => {
+    everyone: List<Text> = ["ann", "bo", "cy", "di", "ed"]
+    id = rodeo_of(everyone.map(name => joined(name)))
+    var orders = Set<List<Text>>()
+    for _ in 0..5 {
+      signed_in("admin").send(Server.lineup.shuffle(id))
+      expect names(id).sorted() == everyone
+      orders.add(names(id))
+    }
+
+    expect orders.size > 1
+  })
+}
+
+test "the draw needs two drivers, and the lineup that the supervisor saw" {
+  play(() => {
+    id = rodeo_of([joined("ann")])
+    expect draw(id) fails e and e.message == "A draw needs at least two drivers."
+    joined("bo").send(Server.lineup.sign_up(id))
+    seen = seen_seeding(id)
+    joined("cy").send(Server.lineup.sign_up(id))
+    expect signed_in("admin").send(Server.lineup.make_draw(seen)) fails e
+      and e.message.contains("The lineup has changed")
+  })
+}
+
+test "the draw closes the lineup, until it's undone" {
+  play(() => {
+    (boss, ann, (late, late_id)) = (signed_in("admin"), joined("ann"), invited("late"))
+    id = rodeo_of([copy ann, joined("bo")])
+    draw(id)
+    closed = "The draw has been made, so the lineup is closed."
+    expect late.send(Server.lineup.sign_up(id)) fails e and e.message == closed
+    expect ann.send(Server.lineup.pull_out(id)) fails e and e.message == closed
+    expect boss.send(Server.lineup.add(id, late_id)) fails e and e.message == closed
+    expect boss.send(Server.lineup.shuffle(id)) fails e and e.message == closed
+
+    boss.send(Server.lineup.undo_draw(seen_seeding(id)))
+    late.send(Server.lineup.sign_up(id))
+    expect names(id) == ["ann", "bo", "late"]
+  })
+}
+
+test "an invitation can't be withdrawn while its driver is in a lineup" {
+  play(() => {
+    (boss, id) = (signed_in("admin"), rodeo_of([]))
+    boss.send(Server.people.invite("cy", "cy@example.com", :driver))
+    cy = people.id_of(boss, "cy")
+    boss.send(Server.lineup.add(id, cy))
+    expect boss.send(Server.people.withdraw(cy)) fails e and e.message.contains("Spring Rodeo")
+    boss.send(Server.lineup.remove(id, cy))
+    boss.send(Server.people.withdraw(cy))
+  })
+}
