@@ -1,4 +1,5 @@
 import tasks
+import test_tabs { css, role }
 import server/scenarios { TestClient }
 import ./account { joined, signed_in }
 import ./main { play }
@@ -109,5 +110,38 @@ test "an invitation can't be withdrawn while its driver is in a lineup" {
     expect boss.send(Server.people.withdraw(cy)) fails e and e.message.contains("Spring Rodeo")
     boss.send(Server.lineup.remove(id, cy))
     boss.send(Server.people.withdraw(cy))
+  })
+}
+
+// ## Through the page
+
+test "a driver puts their name down, and takes it off" with test_tabs {
+  play(() => {
+    tab = joined("bo").open_tab("/rodeos/{rodeo_of([joined("ann")])}")
+    tab.click("Put my name down")
+    expect tab.texts(css(".seeds .name")) == ["ann", "bo"] and tab.is_visible("2 drivers")
+    expect not tab.is_visible("Make the draw") and not tab.is_visible("Remove ann")
+    tab.click("Take my name off")
+    expect tab.texts(css(".seeds .name")) == ["ann"] and tab.is_visible("1 driver")
+  })
+}
+
+test "a supervisor picks and orders the drivers, and makes the draw" with test_tabs {
+  play(() => {
+    (id, _) = (rodeo_of([joined("ann"), joined("bo"), joined("cy")]), joined("di"))
+    tab = signed_in("admin").open_tab("/rodeos/{id}")
+    tab.click("Remove bo")
+    tab.type("Add a driver", "di")
+    tab.click(role(:option))
+    expect tab.texts(css(".seeds .name")) == ["ann", "cy", "di"]
+
+    tab.focus(css(".seeds li:first-child button:first-child"))
+    for key in ["enter", "arrowdown", "enter"] { tab.press(key) }
+    expect names(id) == ["cy", "ann", "di"] and tab.texts(css(".seeds .seed")) == ["1", "2", "3"]
+
+    tab.click("Make the draw")
+    expect seen_seeding(id).value.is_drawn and not tab.is_visible("Put my name down")
+    tab.click("Undo the draw")
+    expect tab.texts(css(".seeds .name")) == ["cy", "ann", "di"]
   })
 }
