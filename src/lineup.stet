@@ -89,6 +89,10 @@ export mutation undo_draw(_: Staff, edit db: State, seen: Seen<Seeding>) {
   id = seen.value.rodeo_id
   saved = access.rodeo(db, id)
   seen.check_unchanged(seeding(db, id, saved))
+  if db.has_runs(id) {
+    fail calls.invalid("A run has been entered, so the draw stands.")
+  }
+
   db.rodeos.put(id, Rodeo { ..saved, is_drawn: false })
 }
 

@@ -1,6 +1,6 @@
 // A rodeo is one knockout, held on one day with two trucks.
 import time
-import ./bracket { max_drivers }
+import ./bracket { Place, max_drivers }
 
 // A form shows the message that follows each `where`.
 pub type RodeoName = Text
@@ -16,3 +16,9 @@ pub type Lineup = List<Text> where it.size <= max_drivers and Set.of(it).size ==
 
 pub data Rodeo { details: Details, lineup: Lineup = [], is_drawn: Bool = false }
   where not is_drawn or lineup.size >= 2
+
+// The driver whom the draw puts in this place of the bracket.
+pub fn Rodeo.starter(self, place: Place) -> Text? {
+  seed = try bracket.starter(@lineup.size, place)
+  @lineup[seed - 1]
+}

@@ -53,6 +53,10 @@ export mutation update(
 export mutation delete(_: Staff, edit db: State, seen: Seen<Summary>) {
   id = seen.value.id
   seen.check_unchanged(summary(id, access.rodeo(db, id)))
+  if db.has_runs(id) {
+    fail calls.invalid("Runs have been entered, so this rodeo stays on record.")
+  }
+
   db.rodeos.remove(id)
 }
 

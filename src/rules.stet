@@ -1,6 +1,11 @@
 // The tests that `State.rules` makes of each row that changes. They say what may be saved,
 // whichever mutation saves it, so they don't use access.stet or the mutations' own checks.
+import ../share/heat { Heat, Run, Slot }
+import ./duel { Duel }
 import ./rodeo { Rodeo }
+import ./roles { Role }
+
+// ## Rodeos
 
 // All that someone who isn't a supervisor can do to a rodeo is join or leave it, before the draw.
 pub fn only_joins_or_leaves(old_rodeo: Rodeo?, new_rodeo: Rodeo?, user_id: Str) -> Bool {
@@ -9,4 +14,56 @@ pub fn only_joins_or_leaves(old_rodeo: Rodeo?, new_rodeo: Rodeo?, user_id: Str) 
     and not was.is_drawn
     and not now.is_drawn
     and now.lineup.filter(id => id != user_id) == was.lineup.filter(id => id != user_id)
+}
+
+pub fn keeps_draw(old_rodeo: Rodeo?, new_rodeo: Rodeo?) -> Bool {
+  was = old_rodeo else return true
+  new_rodeo is some(now) and now.lineup == was.lineup and now.is_drawn == was.is_drawn
+}
+
+// ## Duels
+
+pub fn only_adds_to_log(old_duel: Duel?, new_duel: Duel?) -> Bool {
+  now = new_duel else return false
+  was = old_duel else return now.log.size > 0
+  now.log.size > was.log.size and now.log[..was.log.size] == was.log
+}
+
+// Whether this user may turn the one duel's runs into the other's.
+pub fn changes_runs_fairly(old_duel: Duel?, new_duel: Duel?, user_id: Str, rank: Int) -> Bool {
+  now = new_duel else return false
+  was = old_duel else Duel { upper: now.upper, lower: now.lower }
+
+  // An official has no authority in their own duel.
+  authority = if was.has_driver(user_id) { Role.driver.rank() } else { rank }
+  if now.run_offs != was.run_offs {
+    return now.run_offs > was.run_offs
+      and was.heat.outcome() is :dead_heat
+      and now.heat == Heat {}
+      and authority >= Role.marshal.rank()
+  }
+
+  Slot.all.all(slot => {
+    is_driver = was.driver(slot.side) == user_id
+    is_fair_change(was.heat.run(slot), now.heat.run(slot), is_driver, authority)
+  })
+}
+
+fn is_fair_change(was: Run?, new_run: Run?, is_driver: Bool, authority: Int) -> Bool {
+  if new_run == was { return true }
+  now = new_run else return false
+
+  // Without a new revision, a driver's screen couldn't be told from one that's out of date.
+  if was is some(earlier) and now.revision <= earlier.revision { return false }
+  match now.status {
+    :entered => authority >= Role.marshal.rank() and (was is none or was?.status == :entered)
+    :accepted | :disputed =>
+      is_driver and was is some(entry) and not entry.is_settled() and entry.score == now.score
+    :reviewed => authority >= Role.supervisor.rank() and was is not none
+  }
+}
+
+pub fn last_run_waits(old_duel: Duel?, new_duel: Duel?) -> Bool {
+  is_new_last_run = old_duel?.heat.last is none and new_duel?.heat.last is not none
+  not is_new_last_run or (old_duel is some(was) and was.heat.is_ready_for_last())
 }

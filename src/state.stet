@@ -3,6 +3,8 @@
 import server/members
 import server/saved_state
 import server/store
+import ./bracket { DuelNumber, Place }
+import ./duel { Duel }
 import ./rodeo { Rodeo }
 import ./roles { Role }
 import ./rules
@@ -15,9 +17,32 @@ pub type State {
   // By user id. Show these to others, and not email addresses.
   pub names: store.Table<Text, UserName> = store.Table(),
   pub rodeos: store.Table<Text, Rodeo> = store.Table(),  // by id
+
+  // By the rodeo's id and the duel's number. A duel has no row until its first run is entered.
+  pub duels: store.Table<(Text, Int), Duel> = store.Table(),
 }
 
 pub State is store.Tables
+
+// The driver who has reached a place in the bracket, by the draw or by winning the duel for it.
+// Nothing else is saved when a winner advances, so the bracket can't disagree with the runs.
+pub fn State.occupant(self, rodeo_id: Str, place: Place) -> Text? {
+  saved = try @rodeos.get(rodeo_id)
+  if not saved.is_drawn { return none }
+  if saved.starter(place) is some(driver_id) { return driver_id }
+  (try @duels.get((rodeo_id, place))).winner()
+}
+
+// Returns none until both of its drivers are known.
+pub fn State.duel(self, rodeo_id: Str, number: DuelNumber) -> Duel? {
+  if @duels.get((rodeo_id, number)) is some(saved) { return saved }
+  Duel {
+    upper: try @occupant(rodeo_id, 2 * number),
+    lower: try @occupant(rodeo_id, 2 * number + 1),
+  }
+}
+
+pub fn State.has_runs(self, rodeo_id: Str) -> Bool { @duels.count_under(rodeo_id) > 0 }
 
 pub const database = saved_state.Database<State>.new()
 
@@ -40,7 +65,7 @@ pub State is saved_state.Stored {
   // nothing is saved. Each is tested in state.tests.
   fn rules(before: State, after: State, edit tx: saved_state.Tx) {
     // A new table won't compile until it's listed here. Give it a rule, or write `name: _`.
-    State { names, rodeos } = after
+    State { names, rodeos, duels } = after
 
     only_own_name = names.all_changes(before.names, (member_id, _, _) => member_id == tx.user_id)
     tx.guard_rule(
@@ -56,5 +81,43 @@ pub State is saved_state.Stored {
       "only a supervisor changes a rodeo, but for joining or leaving it",
       only_own_entry,
     )
+
+    draw_stands = rodeos.all_changes(before.rodeos, (id, was, now) => {
+      not after.has_runs(id) or rules.keeps_draw(was, now)
+    })
+
+    kept_draw = tx.keeps_rule("the draw stands once a run has been entered", draw_stands)
+    proved require kept_draw
+
+    have_earned_it = duels.all_changes(before.duels, ((id, key_number), _, now) => {
+      (some(number), some(saved)) = (DuelNumber.of(key_number), now) else return false
+      before.duel(id, number) is some(due) and due.upper == saved.upper and due.lower == saved.lower
+    })
+
+    kept_drivers =
+      tx.keeps_rule("a duel's drivers were drawn there, or won their way", have_earned_it)
+    proved require kept_drivers
+
+    results_stand = duels.all_old_rows(before.duels, was => was.winner() is none)
+    kept_results = tx.keeps_rule("a decided duel never changes", results_stand)
+    proved require kept_results
+
+    are_fair = duels.all_changes(before.duels, (_, was, now) => {
+      rules.changes_runs_fairly(was, now, tx.user_id, tx.role)
+    })
+
+    kept_fair = tx.keeps_rule(
+      "a marshal enters, its driver accepts, and a supervisor reviews a run",
+      are_fair,
+    )
+    proved require kept_fair
+
+    last_waits = duels.all_changes(before.duels, (_, was, now) => rules.last_run_waits(was, now))
+    kept_last = tx.keeps_rule("the last run waits for the first three to be settled", last_waits)
+    proved require kept_last
+
+    is_logged = duels.all_changes(before.duels, (_, was, now) => rules.only_adds_to_log(was, now))
+    kept_log = tx.keeps_rule("each change adds to the duel's log, and takes nothing out", is_logged)
+    proved require kept_log
   }
 }

@@ -1,0 +1,82 @@
+// A duel between two drivers: its runs, and the log of all that was done to them.
+import ../share/heat { Heat, Run, Side, Slot, Status }
+import ../share/scoring { Score }
+
+// What can be done to a run, and the status that this leaves it in.
+pub table Action | status: Status {
+  enter          | :entered
+  correct        | :entered
+  accept         | :accepted
+  dispute        | :disputed
+  review         | :reviewed
+}
+
+// `score` is the run's score afterward. Only a review has a note.
+pub data Step { action: Action, slot: Slot, score: Score, note: Text = "" }
+
+pub type Happening = step(Step) | run_off
+pub data Event { at: Moment, by_id: Text, what: Happening }
+
+// `upper` and `lower` are the drivers' ids. A run-off empties the heat, so the scores of a dead
+// heat are then only in the log.
+pub data Duel {
+  upper: Text,
+  lower: Text,
+  heat: Heat = Heat {},
+  run_offs: Int = 0,
+  log: List<Event> = [],
+}
+
+pub fn Duel.driver(self, side: Side) -> Text {
+  if side is :upper { @upper } else { @lower }
+}
+
+pub fn Duel.has_driver(self, id: Str) -> Bool { @upper == id or @lower == id }
+
+pub fn Duel.winner(self) -> Text? {
+  claim (result == @upper or @heat.outcome() != :won(:upper))
+    and (result == @lower or @heat.outcome() != :won(:lower))
+  claim (result is none) == (@heat.outcome() is :open | :dead_heat)
+
+  if @heat.outcome() is :won(side) { @driver(side) } else { none }
+}
+
+// Returns why this can't be done to a run as things stand, or none if it can. Who may do it is for
+// access.stet to say.
+pub fn Duel.refusal(self, action: Action, slot: Slot) -> Str? {
+  if @winner() is not none {
+    return "This duel has been decided, so its runs can't change."
+  }
+
+  if @heat.run(slot) is some(run) { return refusal_once_entered(action, run.status) }
+  if action is not :enter { return "That run hasn't been entered yet." }
+  if @heat.next_slot() != slot { return "An earlier run has to be entered first." }
+  if slot is :last and not @heat.is_ready_for_last() {
+    return "The last run waits until the first three are accepted or reviewed."
+  }
+
+  none
+}
+
+// The first row that matches wins.
+table refusal_once_entered(action: Action, status: Status) -> Str? {
+  :enter  | _         => "That run has already been entered."
+  :review | _         => none
+  _       | :entered  => none
+  :accept | :disputed => none
+  _       | :disputed => "That run is waiting for a supervisor's review."
+  _       | :accepted => "That run has been accepted, so only a supervisor can change it."
+  _       | :reviewed => "That run has been reviewed, so only a supervisor can change it."
+}
+
+pub fn Duel.take_step(edit self, step: Step, by_id: Text, at: Moment) {
+  revision = (@heat.run(step.slot)?.revision else 0) + 1
+  @heat.set_run(step.slot, Run { score: step.score, status: step.action.status, revision })
+  @log.push(Event { at, by_id, what: :step(step) })
+}
+
+pub fn Duel.start_run_off(edit self, by_id: Text, at: Moment) {
+  @heat = Heat {}
+  @run_offs += 1
+  @log.push(Event { at, by_id, what: :run_off })
+}
