@@ -2,9 +2,13 @@
 // test the user themselves. An export that only supervisors may call takes `Staff`.
 import calls
 import server/backend { User }
+import server/private_rows { Private }
+import ../share/heat { Slot }
+import ./bracket { DuelNumber }
+import ./duel { Action, Duel }
 import ./rodeo { Rodeo }
 import ./roles { Role }
-import ./state { State }
+import ./state { Objection, State }
 
 pub fn is_supervisor(user: User) -> Bool { user.role >= Role.supervisor.rank() }
 
@@ -13,4 +17,78 @@ pub fn rodeos(db: State) -> List<(Text, Rodeo)> { db.rodeos.all().to_list() }
 
 pub fn rodeo(db: State, id: Str) -> Rodeo {
   db.rodeos.get(id) else fail calls.not_found("There's no such rodeo. It may have been deleted.")
+}
+
+// Everyone who is signed in may see every duel.
+pub fn duel(db: State, rodeo_id: Str, number: DuelNumber) -> Duel {
+  db.duel(rodeo_id, number) else fail calls.not_found("That duel isn't in the bracket yet.")
+}
+
+// Returns none unless the user wrote it, or is a supervisor.
+pub fn reason(user: User, stored: Private<Objection>) -> Text? {
+  claim if result is not none {
+    stored.owner == user.id or user.role >= Role.supervisor.rank()
+  }
+
+  if stored.owner != user.id and not is_supervisor(user) { return none }
+  stored.read(private_rows.read_as(stored.owner))?.reason
+}
+
+// ## Runs
+
+// How someone stands to a run. In their own duel, a marshal or a supervisor is just a driver.
+type Standing = its_driver | rival | onlooker | marshal | supervisor
+
+fn standing(user: User, saved: Duel, slot: Slot) -> Standing {
+  if saved.driver(slot.side) == user.id { return :its_driver }
+  if saved.has_driver(user.id) { return :rival }
+  match roles.with_rank(user.role) {
+    :driver => :onlooker
+    :marshal => :marshal
+    :supervisor => :supervisor
+  }
+}
+
+// Returns why they may not, or none if they may. The first row that matches wins.
+table refusal(action: Action, who: Standing) -> Str? {
+  :accept or :dispute | :its_driver           => none
+  :accept or :dispute | _                     => "Only its driver can accept a run, or ask for a review."
+  _                   | :its_driver or :rival => "You can't marshal or review your own duel."
+  _                   | :supervisor           => none
+  :review             | _                     => "Only a supervisor can review a run."
+  _                   | :marshal              => none
+  _                   | _                     => "Only a marshal can do that."
+}
+
+// The screens ask this, so they offer only what the server would allow.
+pub fn may_now(user: User, saved: Duel, action: Action, slot: Slot) -> Bool {
+  refusal(action, standing(user, saved, slot)) is none and saved.refusal(action, slot) is none
+}
+
+// Returns the duel if it's for this user to do `action` to that run.
+pub fn duel_to_change(
+  db: State,
+  user: User,
+  rodeo_id: Str,
+  number: DuelNumber,
+  action: Action,
+  slot: Slot,
+) -> Duel {
+  saved = duel(db, rodeo_id, number)
+  if refusal(action, standing(user, saved, slot)) is some(why) { fail calls.forbidden(why) }
+  saved
+}
+
+// Whoever may enter a duel's runs may start its run-off.
+pub fn may_start_run_off(user: User, saved: Duel) -> Bool {
+  refusal(:enter, standing(user, saved, :first)) is none and saved.heat.outcome() is :dead_heat
+}
+
+pub fn duel_to_run_off(db: State, user: User, rodeo_id: Str, number: DuelNumber) -> Duel {
+  saved = duel_to_change(db, user, rodeo_id, number, :enter, :first)
+  if saved.heat.outcome() is not :dead_heat {
+    fail calls.invalid("This duel isn't a dead heat. Its run-off may have started already.")
+  }
+
+  saved
 }

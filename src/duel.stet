@@ -11,6 +11,9 @@ pub table Action | status: Status {
   review         | :reviewed
 }
 
+pub type Note = Text
+  where not it.is_blank() and it.char_count() <= 500, "Say why, in up to 500 characters."
+
 // `score` is the run's score afterward. Only a review has a note.
 pub data Step { action: Action, slot: Slot, score: Score, note: Text = "" }
 

@@ -3,10 +3,12 @@ import server/backend
 import server/http
 import ./account
 import ./account_mail
+import ./duels
 import ./lineup
 import ./people
 import ./reset
 import ./rodeos
+import ./runs
 import ./state { database }
 
 // To keep one user from filling the server, add `calls_per_tenant` (`stet doc OVERLOAD`).
@@ -19,10 +21,12 @@ pub fn config() -> http.Config {
 // A file's add_routes serves its queries and mutations.
 pub fn add(edit router: backend.Router) {
   account.add_routes(edit router)
+  duels.add_routes(edit router)
   lineup.add_routes(edit router)
   people.add_routes(edit router)
   reset.add_routes(edit router)
   rodeos.add_routes(edit router)
+  runs.add_routes(edit router)
   backend.add_sign_out(edit router, database)
   router.background(() => account_mail.send_codes(database))
   router.background(() => account_mail.send_links(database))

@@ -1,10 +1,11 @@
 // What the server saves, and the rules that it follows. Rows are held in memory, and each change is
 // synced to a log on disk before the reply is sent.
 import server/members
+import server/private_rows { Private }
 import server/saved_state
 import server/store
 import ./bracket { DuelNumber, Place }
-import ./duel { Duel }
+import ./duel { Duel, Note }
 import ./rodeo { Rodeo }
 import ./roles { Role }
 import ./rules
@@ -13,6 +14,9 @@ import ./rules
 pub type UserName = Text
   where not it.is_blank() and it.char_count() <= 100, "Enter a name of up to 100 characters."
 
+// Why a driver asked for a review. It may be a complaint about a colleague, so it's kept private.
+pub data Objection { reason: Note }
+
 pub type State {
   // By user id. Show these to others, and not email addresses.
   pub names: store.Table<Text, UserName> = store.Table(),
@@ -20,6 +24,9 @@ pub type State {
 
   // By the rodeo's id and the duel's number. A duel has no row until its first run is entered.
   pub duels: store.Table<(Text, Int), Duel> = store.Table(),
+
+  // By the duel's key, and the position of the request in its log.
+  pub objections: store.Table<(Text, Int, Int), Private<Objection>> = store.Table(),
 }
 
 pub State is store.Tables
@@ -65,7 +72,7 @@ pub State is saved_state.Stored {
   // nothing is saved. Each is tested in state.tests.
   fn rules(before: State, after: State, edit tx: saved_state.Tx) {
     // A new table won't compile until it's listed here. Give it a rule, or write `name: _`.
-    State { names, rodeos, duels } = after
+    State { names, rodeos, duels, objections } = after
 
     only_own_name = names.all_changes(before.names, (member_id, _, _) => member_id == tx.user_id)
     tx.guard_rule(
@@ -119,5 +126,11 @@ pub State is saved_state.Stored {
     is_logged = duels.all_changes(before.duels, (_, was, now) => rules.only_adds_to_log(was, now))
     kept_log = tx.keeps_rule("each change adds to the duel's log, and takes nothing out", is_logged)
     proved require kept_log
+
+    are_own_words = objections.all_changes(before.objections, (_, was, now) => {
+      was is none and now?.owner == tx.user_id
+    })
+
+    tx.guard_rule("a driver's reason is their own, and never changes", are_own_words)
   }
 }

@@ -160,3 +160,13 @@ test "the draw stands once a run has been entered" {
   expect is_allowed("su", :supervisor, after_runs(count), db => db.rodeos.remove("drawn"))
     == (count == 0)
 }
+
+test "a driver's reason is their own, and never changes" {
+  key = ("drawn", 1, 1)
+  reason = Private("ann", Objection { reason: "I missed that cone." })
+  expect is_allowed("ann", :driver, db => db.objections.put(key, reason))
+  expect not is_allowed("su", :supervisor, db => db.objections.put(key, reason))
+  var asked = sample()
+  asked.objections.put(key, reason)
+  expect not is_allowed(each("ann", "su"), :supervisor, asked, db => db.objections.remove(key))
+}

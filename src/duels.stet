@@ -1,0 +1,72 @@
+// One duel, as its screen shows it.
+import server/backend { User }
+import ../share/heat { Heat, Side, Slot }
+import ./access
+import ./account { Driver }
+import ./bracket { DuelNumber }
+import ./duel { Action, Duel, Happening }
+import ./rodeo { Details }
+import ./runs { Turn }
+import ./state { State }
+
+// A turn, and what the user may do to it now.
+pub data Offer { turn: Turn, actions: List<Action> }
+
+// `reason` is why the driver asked for a review, if the user may read that.
+pub data LogLine { at: Moment, by: Text, what: Happening, reason: Text? }
+
+pub data Sheet {
+  rodeo: Details,
+  name: Text,
+  next_duel: Text?,
+  upper: Driver,
+  lower: Driver,
+  my_side: Side?,
+  heat: Heat,
+  run_offs: Int,
+  offers: List<Offer>,
+  may_start_run_off: Bool,
+  log: List<LogLine>,
+}
+
+export query get(user: User, db: State, rodeo_id: Text, number: DuelNumber) -> Sheet {
+  duel = access.duel(db, rodeo_id, number)
+  Sheet {
+    rodeo: access.rodeo(db, rodeo_id).details,
+    name: bracket.duel_name(number),
+    next_duel: DuelNumber.of(number / 2).map(next => bracket.duel_name(next)),
+    upper: account.driver(db, duel.upper),
+    lower: account.driver(db, duel.lower),
+    my_side: Side.all.first_where(side => duel.driver(side) == user.id),
+    heat: duel.heat,
+    run_offs: duel.run_offs,
+    offers: Slot.all.map(slot => Offer {
+      turn: runs.turn(rodeo_id, number, duel, slot),
+      actions: Action.all.filter(action => access.may_now(user, duel, action, slot)),
+    }),
+    may_start_run_off: access.may_start_run_off(user, duel),
+    log: log_lines(db, user, rodeo_id, number, duel),
+  }
+}
+
+fn log_lines(
+  db: State,
+  user: User,
+  rodeo_id: Str,
+  number: DuelNumber,
+  duel: Duel,
+) -> List<LogLine> {
+  var lines = List<LogLine>()
+  for position, event in duel.log {
+    stored = db.objections.get((rodeo_id, number, position))
+    reason = if stored is some(objection) { access.reason(user, objection) } else { none }
+    lines.push(LogLine {
+      at: event.at,
+      by: account.name_of(db, event.by_id),
+      what: event.what,
+      reason,
+    })
+  }
+
+  lines
+}

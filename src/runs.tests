@@ -1,0 +1,113 @@
+// These scenes call the server directly, as anyone could.
+import server/scenarios { TestClient }
+import ./lineup { seen_seeding }
+import ./main { play }
+import ./yard { Yard, drawn, score }
+import ./rodeos
+
+with scenarios
+
+test "the careful driver advances, once the fourth run is accepted and no sooner" {
+  play(() => {
+    yard = drawn(["ann", "bo", "cy"])
+    yard.drive([(0, "40"), (0, "2:00"), (1, "40")], number: 3)
+    yard.enter(:last, 0, "2:00", number: 3)
+    expect yard.sheet(1) fails e and e.message == "That duel isn't in the bracket yet."
+    yard.accept(:last, number: 3)
+    expect yard.sheet(1).upper.name == "ann" and yard.sheet(1).lower.name == "cy"
+  })
+}
+
+test "accepting an entry that the marshal has since changed is refused, even if it's changed back" {
+  play(() => {
+    yard = drawn(["ann", "bo"])
+    yard.enter(:first, 0, "50")
+    seen = yard.seen(:first)
+    yard.enter(:first, 2, "50")
+    if each(true, false) { yard.enter(:first, 0, "50") }
+
+    changed = "The marshal has changed this entry since you saw it. Check it again."
+    expect yard.driver("ann").send(Server.runs.accept(seen)) fails e and e.message == changed
+    expect yard.driver("ann").send(Server.runs.ask_for_review(seen, "No.")) fails e
+      and e.message == changed
+    expect yard.sheet().heat.first?.status == :entered
+  })
+}
+
+test "saving an entry unchanged doesn't stop its driver from accepting it" {
+  play(() => {
+    yard = drawn(["ann", "bo"])
+    yard.enter(:first, 0, "50")
+    seen = yard.seen(:first)
+    yard.enter(:first, 0, "50")
+    yard.driver("ann").send(Server.runs.accept(seen))
+  })
+}
+
+test "a review holds the duel up, and the supervisor's score decides it" {
+  play(() => {
+    yard = drawn(["ann", "bo"])
+    yard.drive([(1, "50"), (0, "55"), (0, "50")])
+    yard.enter(:last, 2, "40")
+    yard.driver("bo").send(Server.runs.ask_for_review(yard.seen(:last), "It was one cone."))
+    expect yard.enter(:last, 3, "40") fails e and e.message.contains("waiting for a supervisor")
+    expect yard.sheet().heat.outcome() == :open
+
+    yard.boss.send(Server.runs.review(yard.seen(:last), score(1, "40"), "One, on the video."))
+    expect yard.sheet().heat.outcome() == :won(:lower)
+    again = Server.runs.review(yard.seen(:last), score(2, "40"), "On second thought, two.")
+    expect yard.boss.send(again) fails e and e.message.contains("has been decided")
+  })
+}
+
+test "runs are entered in order, and the last waits for the rest to be settled" {
+  play(() => {
+    yard = drawn(["ann", "bo"])
+    expect yard.enter(:second, 0, "50") fails e and e.message.contains("An earlier run")
+    yard.drive([(0, "50"), (0, "50")])
+    yard.enter(:third, 0, "50")
+    expect yard.enter(:last, 0, "50") fails e and e.message.contains("The last run waits")
+  })
+}
+
+test "a dead heat advances nobody, and its run-off starts from nothing" {
+  play(() => {
+    yard = drawn(["ann", "bo"])
+    before_any = yard.seen(:first)
+    yard.drive([(1, "50"), (0, "52"), (0, "51"), (1, "49")])
+    expect yard.sheet().heat.outcome() == :dead_heat
+    run_off = Server.runs.start_run_off(yard.seen(:last))
+    expect yard.driver("ann").send(run_off) fails e and e.kind is :forbidden
+    yard.marshal.send(run_off)
+    expect yard.marshal.send(run_off) fails e and e.message.contains("isn't a dead heat")
+
+    expect yard.marshal.send(Server.runs.enter(before_any, score(1, "50"))) fails e
+      and e.message.contains("A run-off has started")
+    yard.drive([(0, "50"), (0, "50"), (0, "50"), (0, "50.01")])
+    expect yard.sheet().heat.outcome() == :won(:upper)
+  })
+}
+
+test "a marshal's screen from before a new draw can't score the wrong driver" {
+  play(() => {
+    yard = drawn(["ann", "bo"])
+    seen = yard.seen(:first)
+    yard.boss.send(Server.lineup.undo_draw(seen_seeding(yard.id)))
+    yard.boss.send(Server.lineup.move(yard.id, seen.value.driver_id, none))
+    lineup.draw(yard.id)
+    expect yard.marshal.send(Server.runs.enter(seen, score(0, "50"))) fails e
+      and e.message == "The draw has changed since you saw this duel."
+  })
+}
+
+test "once a run is entered, the draw stands and the rodeo stays" {
+  play(() => {
+    yard = drawn(["ann", "bo"])
+    yard.enter(:first, 0, "50")
+    expect yard.boss.send(Server.lineup.undo_draw(seen_seeding(yard.id))) fails e
+      and e.message == "A run has been entered, so the draw stands."
+    summary = yard.boss.send(Server.rodeos.overview(yard.id)).summary
+    expect yard.boss.send(Server.rodeos.delete(Seen.of(summary))) fails e
+      and e.message.contains("stays on record")
+  })
+}

@@ -1,0 +1,58 @@
+// What the scenes about duels share: a rodeo that's been drawn, and short ways to drive it.
+import calls { Seen }
+import test_tabs { BrowserTab }
+import server/scenarios { TestClient }
+import ../share/clock_text
+import ../share/heat { Slot }
+import ../share/scoring { Score }
+import ./account { joined, signed_in }
+import ./duels { Sheet }
+import ./lineup { draw, rodeo_of }
+import ./people { invited }
+import ./runs { Turn }
+
+pub data Yard { id: Text, boss: TestClient, marshal: TestClient, drivers: Map<Text, TestClient> }
+
+// The drivers are seeded in this order. The marshal is called mo.
+pub fn drawn(names: [Str]) -> Yard {
+  drivers = Map.of(names, name => (Text(name), joined(name)))
+  id = rodeo_of(drivers.values())
+  draw(id)
+  Yard { id, boss: signed_in("admin"), marshal: invited("mo", :marshal).0, drivers }
+}
+
+pub fn score(touches: Int, time: Str) -> Score {
+  Score { touches, time: clock_text.read(time) else panic("that isn't a time") }
+}
+
+pub fn Yard.driver(self, name: Str) -> TestClient {
+  @drivers.get(name) else panic("no such driver")
+}
+
+pub fn Yard.sheet(self, number: Int = 1) -> Sheet { @boss.send(Server.duels.get(@id, number)) }
+
+pub fn Yard.seen(self, slot: Slot, number: Int = 1) -> Seen<Turn> {
+  Seen.of(@sheet(number).offers[Int(slot)].turn)
+}
+
+pub fn Yard.enter(self, slot: Slot, touches: Int, time: Str, number: Int = 1) {
+  @marshal.send(Server.runs.enter(@seen(slot, number), score(touches, time)))
+}
+
+pub fn Yard.accept(self, slot: Slot, number: Int = 1) {
+  sheet = @sheet(number)
+  name = if slot.side is :upper { sheet.upper.name } else { sheet.lower.name }
+  @driver(name).send(Server.runs.accept(@seen(slot, number)))
+}
+
+// Has each of these runs entered and accepted, from the duel's first on.
+pub fn Yard.drive(self, scores: [(Int, Str)], number: Int = 1) {
+  for i, (touches, time) in scores {
+    @enter(Slot.all[i], touches, time, number)
+    @accept(Slot.all[i], number)
+  }
+}
+
+pub fn Yard.open_duel(self, person: TestClient, number: Int = 1) -> BrowserTab {
+  person.open_tab("/rodeos/{@id}/duels/{number}")
+}
