@@ -1,10 +1,14 @@
 import server/access_test { Customer }
-import server/scenarios { anonymous }
+import server/scenarios { TestClient, anonymous }
 import server/two_worlds
 import ./account { joined, signed_in }
+import ./duels
+import ./lineup
 import ./main { play }
 import ./people { invited }
 import ./rodeos { details }
+import ./yard { Yard, drawn, score }
+import ./runs
 
 // This fails if a user can see or change what's another's, or use what's only for staff. It finds
 // each export by itself. What everyone is meant to see is listed here.
@@ -13,6 +17,7 @@ test "each route keeps users apart" with scenarios {
   access_test.run(play, set_up_users, [
     :shared("/_calls/account/join"),
     :shared("/_calls/reset/*"),
+    :shared("/_calls/duels/get"),
     :shared("/_calls/lineup/get"),
     :shared("/_calls/lineup/sign_up"),
     :shared("/_calls/lineup/pull_out"),
@@ -36,6 +41,76 @@ test "only supervisors can tell what a member's email address is" with scenarios
   })
 }
 
+test "only the driver and supervisors can tell why a review was asked for" with scenarios {
+  set_time_limit(5m)
+  two_worlds.run(play, worlds => {
+    yard = drawn(["ann", "bo"])
+    yard.enter(:first, 1, "50")
+    (ann, seen) = (yard.driver("ann"), yard.seen(:first))
+    _ = worlds.secretly_either(
+      owner: ann,
+      outsiders: [yard.driver("bo"), copy yard.marshal, anonymous()],
+      () => ann.post_call(Server.runs.ask_for_review(seen, "Mo wasn't looking.")),
+      () => ann.post_call(Server.runs.ask_for_review(seen, "The wind moved it.")),
+    )
+  })
+}
+
+// Everyone tries every call on every run, in a duel whose runs are each at a different stage, and
+// whose first driver is a supervisor herself.
+test "the server refuses whatever the duel's screen doesn't offer" with scenarios {
+  set_time_limit(5m)
+  play(() => {
+    yard = drawn(["ann", "bo"])
+    yard.boss.send(Server.people.set_role(yard.sheet().upper.id, :supervisor))
+    yard.drive([(0, "50")])
+    yard.enter(:second, 1, "50")
+    yard.driver("bo").send(Server.runs.ask_for_review(yard.seen(:second), "No cone moved."))
+    yard.enter(:third, 0, "50")
+
+    expect offered(yard, yard.driver("ann")) == ["accept third", "dispute third"]
+    expect offered(yard, yard.driver("bo")) == ["accept second"]
+    expect offered(yard, yard.marshal) == ["correct third"]
+    expect offered(yard, yard.boss)
+      == ["review first", "review second", "correct third", "review third"]
+    onlooker = joined("cy")
+    expect offered(yard, onlooker).is_empty()
+
+    for person in [
+      yard.driver("ann"),
+      yard.driver("bo"),
+      copy yard.marshal,
+      copy yard.boss,
+      onlooker,
+    ] {
+      for offer in person.send(Server.duels.get(yard.id, 1)).offers { try_the_rest(person, offer) }
+    }
+  })
+}
+
+fn offered(yard: Yard, person: TestClient) -> List<Text> {
+  offers = person.send(Server.duels.get(yard.id, 1)).offers
+  offers.flat_map(offer => offer.actions.map(action => "{action.name} {offer.turn.slot.name}"))
+}
+
+fn try_the_rest(person: TestClient, offer: duels.Offer) {
+  seen = calls.Seen.of(offer.turn)
+  attempts = [
+    (
+      if offer.turn.run is none { Action.enter } else { Action.correct },
+      Server.runs.enter(seen, score(7, "7")),
+    ),
+    (Action.accept, Server.runs.accept(seen)),
+    (Action.dispute, Server.runs.ask_for_review(seen, "Why not?")),
+    (Action.review, Server.runs.review(seen, score(7, "7"), "Why not?")),
+  ]
+
+  for (action, call) in attempts {
+    if offer.actions.has(action) { continue }
+    expect person.send(call) fails e and e.kind is :forbidden | :invalid
+  }
+}
+
 const only_for_supervisors: List<Text> = [
   "/_calls/lineup/add",
   "/_calls/lineup/remove",
@@ -47,21 +122,45 @@ const only_for_supervisors: List<Text> = [
   "/_calls/rodeos/create",
   "/_calls/rodeos/update",
   "/_calls/rodeos/delete",
+  "/_calls/runs/review",
 ]
+
+const only_for_marshals: List<Text> = ["/_calls/runs/enter", "/_calls/runs/start_run_off"]
 
 // This is called for each of two users, on one server. If the test can't make an export work, it
 // prints a line to add here, and a release waits for that.
 fn set_up_users(name: Str) -> Customer {
-  (user, signed_out, admin) = (joined(name), joined("old-{name}"), signed_in("admin"))
+  (signed_out, admin) = (joined("old-{name}"), signed_in("admin"))
   expect signed_out.post("/_calls/sign_out", "").status() == 204
   (marshal, _) = invited("marshal-{name}", :marshal)
   (leaver, leaver_id) = invited("left-{name}", :supervisor)
-  _ = admin.send(Server.rodeos.create(details("{name}'s rodeo")))
+  drivers = Map.of([Text(name), "rival-{name}"], it => (copy it, joined(it)))
+  set_up_rodeos(name, drivers, marshal, admin)
   Customer {
-    people: [user],
+    people: drivers.values(),
     staff: [copy admin, copy marshal],  // They may see every user's data.
-    staff_only: only_for_supervisors,
+    staff_only: only_for_supervisors + only_for_marshals,
     refused: [(signed_out, "/_calls/account/me"), (marshal, only_for_supervisors.join(" "))],
     leavers: [(leaver, admin.new_call(Server.people.set_disabled(leaver_id, true)))],
   }
+}
+
+// Leaves a rodeo at each stage, so that the test can find a request that works for every route.
+fn set_up_rodeos(name: Str, drivers: Map<Text, TestClient>, marshal: TestClient, boss: TestClient) {
+  [level, under_way, ready, _] = List.filled_by(4, _ => {
+    id = boss.send(Server.rodeos.create(details("{name}'s rodeo")))
+    for _, driver in drivers { driver.send(Server.lineup.sign_up(id)) }
+    Yard { id, boss, marshal, drivers }
+  }) else never
+
+  for yard in [copy level, copy under_way, ready] {
+    boss.send(Server.lineup.make_draw(calls.Seen.of(boss.send(Server.lineup.get(yard.id)).seeding)))
+  }
+
+  level.drive([(0, "50"), (0, "50"), (0, "50"), (0, "50")])
+  under_way.enter(:first, 1, "50")
+  under_way.driver(name)
+    .send(Server.runs.ask_for_review(under_way.seen(:first), "{name} missed it."))
+  under_way.enter(:second, 0, "50")
+  under_way.enter(:third, 0, "50")
 }

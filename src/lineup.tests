@@ -101,6 +101,17 @@ test "the draw closes the lineup, until it's undone" {
   })
 }
 
+test "neither a driver nor a marshal can seed the drivers or make the draw" {
+  play(() => {
+    (ann, (bo, bo_id), (mo, _)) = (joined("ann"), invited("bo"), invited("mo", :marshal))
+    id = rodeo_of([copy ann, bo])
+    for person in [ann, mo] {
+      expect person.send(Server.lineup.move(id, bo_id, none)) fails e and e.kind is :forbidden
+      expect person.send(Server.lineup.make_draw(seen_seeding(id))) fails e and e.kind is :forbidden
+    }
+  })
+}
+
 test "an invitation can't be withdrawn while its driver is in a lineup" {
   play(() => {
     (boss, id) = (signed_in("admin"), rodeo_of([]))

@@ -1,5 +1,7 @@
 // These scenes call the server directly, as anyone could.
-import server/scenarios { TestClient }
+import tasks
+import server/scenarios { kill, start }
+import ../share/heat { Status }
 import ./lineup { seen_seeding }
 import ./main { play }
 import ./yard { Yard, drawn, score }
@@ -109,5 +111,66 @@ test "once a run is entered, the draw stands and the rodeo stays" {
     summary = yard.boss.send(Server.rodeos.overview(yard.id)).summary
     expect yard.boss.send(Server.rodeos.delete(Seen.of(summary))) fails e
       and e.message.contains("stays on record")
+  })
+}
+
+// ## At the same time, and when things break
+
+test "of an acceptance and a correction that race, just one is saved" {
+  play(() => {
+    yard = drawn(["ann", "bo"])
+    yard.enter(:first, 0, "50")
+    seen = yard.seen(:first)
+    simulate(only: [], () => {
+      racers = [
+        (yard.driver("ann"), Server.runs.accept(seen)),
+        (copy yard.marshal, Server.runs.enter(seen, score(4, "50"))),
+      ]
+      saved = tasks.map_index(2, i => racers[i].0.post_call(racers[i].1).status() < 300)
+      run = yard.sheet().heat.first else never
+      expect saved[0] != saved[1]
+      expect (run.status, run.score.touches)
+        == if saved[0] { (Status.accepted, 0) } else { (Status.entered, 4) }
+    })
+  })
+}
+
+test "of two marshals who enter a run at once, the second doesn't overwrite the first" {
+  play(() => {
+    yard = drawn(["ann", "bo"])
+    (seen, marshals) = (yard.seen(:first), [copy yard.marshal, copy yard.boss])
+    replies =
+      tasks.map_index(2, i => marshals[i].post_call(Server.runs.enter(seen, score(i, "50"))))
+    refused =
+      replies.find_where(reply => reply.contains("Another marshal has just entered")) else never
+    expect yard.sheet().heat.first?.score.touches == 1 - refused and yard.sheet().log.size == 1
+  })
+}
+
+test "two semifinals that end at once both reach the final" {
+  play(() => {
+    yard = drawn(["ann", "bo", "cy", "di"])
+    for number in [2, 3] {
+      yard.drive([(1, "50"), (0, "50"), (0, "50")], number)
+      yard.enter(:last, 0, "60", number)
+    }
+
+    _ = tasks.map_index(2, i => yard.accept(:last, 2 + i))
+    expect yard.sheet(1).upper.name == "di" and yard.sheet(1).lower.name == "cy"
+  })
+}
+
+test "the deciding acceptance is saved once, even if the server crashes or its disk fails" {
+  play(() => {
+    yard = drawn(["ann", "bo"])
+    yard.drive([(1, "50"), (0, "50"), (0, "50")])
+    yard.enter(:last, 0, "60")
+    accepting = Server.runs.accept(yard.seen(:last))
+    same_call = yard.driver("bo").with_header("idempotency-key", "last-run")
+    _ = simulate(() => same_call.post_call(accepting))
+    same_call.send(accepting)
+    kill()
+    start([])
+    expect yard.sheet().heat.outcome() == :won(:lower) and yard.sheet().log.size == 8
   })
 }
