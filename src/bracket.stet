@@ -22,7 +22,11 @@ fn width_at(place: Place) -> Int { widths.last_where(width => width <= place) el
 // The seed who reaches this place if the better seed always wins. In each round the best that's
 // left meets the worst, so the top two can only meet in the final.
 fn favorite(place: Place) -> Int {
+  claim terminates
+
   if place == 1 { return 1 }
+
+  // allow(deep-input): each call halves the place, so there's one for each round.
   better = favorite(place / 2)
   if place % 2 == 0 { better } else { width_at(place) + 1 - better }
 }

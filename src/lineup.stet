@@ -98,7 +98,7 @@ export mutation undo_draw(_: Staff, edit db: State, seen: Seen<Seeding>) {
 
 fn before_draw(db: State, rodeo_id: Str) -> Rodeo {
   saved = access.rodeo(db, rodeo_id)
-  if saved.is_drawn {
+  if saved.is_drawn or db.has_runs(rodeo_id) {
     fail calls.invalid("The draw has been made, so the lineup is closed.")
   }
 

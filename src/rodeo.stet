@@ -12,7 +12,8 @@ pub type TruckName = Text
 pub data Details { name: RodeoName, day: time.Date, truck_a: TruckName, truck_b: TruckName }
 
 // The drivers' ids, with the top seed first. Nobody is in a rodeo twice.
-pub type Lineup = List<Text> where it.size <= max_drivers and Set.of(it).size == it.size
+pub type Lineup = List<Text>
+  where it.size <= max_drivers and it.all(id => it.count(other => other == id) == 1)
 
 pub data Rodeo { details: Details, lineup: Lineup = [], is_drawn: Bool = false }
   where not is_drawn or lineup.size >= 2
