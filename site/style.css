@@ -8,6 +8,7 @@
   --font-heading: "Barlow Condensed", "Roboto Condensed", "Avenir Next Condensed", "Arial Narrow",
     "Liberation Sans Narrow", sans-serif-condensed, sans-serif;
   --yellow: #f7b500;
+  --cone: #c2410c;
   --ink: #1c1917;
   --hazard: repeating-linear-gradient(-45deg, var(--yellow) 0 12px, var(--ink) 12px 24px);
 }
@@ -26,6 +27,7 @@ h3 { font-size: 1.2rem }
 .with-aside { display: grid; grid-template-columns: minmax(0, 1fr); gap: 2rem; align-items: start }
 @media (min-width: 60rem) {
   .with-aside { grid-template-columns: minmax(0, 1fr) 21rem }
+  .with-aside.aside-first { grid-template-columns: 23rem minmax(0, 1fr) }
 }
 
 .setup { max-width: 44rem }
@@ -35,6 +37,14 @@ h3 { font-size: 1.2rem }
 .truck b { flex: none; width: 1.5em; border-radius: 0.25em; font-size: 0.85em; line-height: 1.5em; text-align: center }
 .truck-a b { background: var(--yellow); color: var(--ink) }
 .truck-b b { background: #1d5fbf; color: white }
+
+.touches { display: inline-flex; align-items: center; gap: 0.15em; font-variant-numeric: tabular-nums }
+.touches svg { width: 0.95em; height: 0.95em; color: #ea580c }
+.touches.clean svg { color: light-dark(#15803d, #4ade80) }
+
+.champion { display: flex; align-items: center; gap: 1.25rem; padding: 1.1rem 1.5rem; border-radius: var(--radius); background: var(--yellow); color: var(--ink); font-weight: 600; letter-spacing: 0.08em; text-transform: uppercase }
+.champion svg { flex: none; width: 3rem; height: 3rem }
+.champion strong { display: block; font: 700 2.2rem / 1 var(--font-heading); letter-spacing: 0; overflow-wrap: anywhere; text-transform: none }
 
 /* What a visitor sees. */
 .gate { display: grid; min-height: 100dvh; align-content: start }

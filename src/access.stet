@@ -4,7 +4,7 @@ import calls
 import server/backend { User }
 import server/private_rows { Private }
 import ../share/heat { Slot }
-import ./bracket { DuelNumber }
+import ../share/bracket { DuelNumber }
 import ./duel { Action, Duel }
 import ./rodeo { Rodeo }
 import ./roles { Role }

@@ -17,6 +17,7 @@ test "each route keeps users apart" with scenarios {
   access_test.run(play, set_up_users, [
     :shared("/_calls/account/join"),
     :shared("/_calls/reset/*"),
+    :shared("/_calls/chart/get"),
     :shared("/_calls/duels/get"),
     :shared("/_calls/lineup/get"),
     :shared("/_calls/lineup/sign_up"),

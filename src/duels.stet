@@ -3,7 +3,7 @@ import server/backend { User }
 import ../share/heat { Heat, Side, Slot }
 import ./access
 import ./account { Driver }
-import ./bracket { DuelNumber }
+import ../share/bracket { DuelNumber }
 import ./duel { Action, Duel, Happening }
 import ./rodeo { Details }
 import ./runs { Turn }

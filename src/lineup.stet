@@ -4,7 +4,7 @@ import random
 import server/backend { After, Staff, Tx, User }
 import ./access
 import ./account { Driver }
-import ./bracket { max_drivers }
+import ../share/bracket { max_drivers }
 import ./rodeo { Rodeo }
 import ./state { State }
 

@@ -1,6 +1,6 @@
 // A rodeo is one knockout, held on one day with two trucks.
 import time
-import ./bracket { Place, max_drivers }
+import ../share/bracket { Place, max_drivers }
 
 // A form shows the message that follows each `where`.
 pub type RodeoName = Text

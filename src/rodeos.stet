@@ -4,19 +4,43 @@ import time
 import unicode
 import server/backend { Staff, Tx, User }
 import ./access
+import ./account
 import ./rodeo { Details, Rodeo }
 import ./state { State }
 
-pub data Summary { key id: Text, details: Details }
+// A rodeo is `drawn` until its first run is entered. `won` has the champion's name.
+pub type RodeoStage = signing_up | drawn | under_way | won(Text)
+
+pub data Summary {
+  key id: Text,
+  details: Details,
+  stage: RodeoStage,
+  drivers: Int,
+  duels_decided: Int,
+}
 
 pub data Listing { rodeos: List<Summary>, may_organize: Bool }
 pub data Overview { summary: Summary, may_organize: Bool }
 
-fn summary(id: Str, saved: Rodeo) -> Summary { Summary { id, details: saved.details } }
+fn summary(db: State, id: Str, saved: Rodeo) -> Summary {
+  Summary {
+    id,
+    details: saved.details,
+    stage: stage(db, id, saved),
+    drivers: saved.lineup.size,
+    duels_decided: db.duels.all().under(id).values().count(duel => duel.winner() is not none),
+  }
+}
+
+fn stage(db: State, id: Str, saved: Rodeo) -> RodeoStage {
+  if not saved.is_drawn { return :signing_up }
+  if db.occupant(id, 1) is some(champion) { return :won(account.name_of(db, champion)) }
+  if db.has_runs(id) { :under_way } else { :drawn }
+}
 
 // The latest day comes first.
 export query list(user: User, db: State) -> Listing {
-  summaries = access.rodeos(db).map(((id, saved)) => summary(id, saved))
+  summaries = access.rodeos(db).map(((id, saved)) => summary(db, id, saved))
   Listing {
     rodeos: summaries.sorted_by(it => it.details.day).reversed(),
     may_organize: access.is_supervisor(user),
@@ -24,7 +48,10 @@ export query list(user: User, db: State) -> Listing {
 }
 
 export query overview(user: User, db: State, id: Text) -> Overview {
-  Overview { summary: summary(id, access.rodeo(db, id)), may_organize: access.is_supervisor(user) }
+  Overview {
+    summary: summary(db, id, access.rodeo(db, id)),
+    may_organize: access.is_supervisor(user),
+  }
 }
 
 export mutation create(_: Staff, edit db: State, edit tx: Tx, details: Details) -> Text {
@@ -52,7 +79,7 @@ export mutation update(
 
 export mutation delete(_: Staff, edit db: State, seen: Seen<Summary>) {
   id = seen.value.id
-  seen.check_unchanged(summary(id, access.rodeo(db, id)))
+  seen.check_unchanged(summary(db, id, access.rodeo(db, id)))
   if db.has_runs(id) {
     fail calls.invalid("Runs have been entered, so this rodeo stays on record.")
   }

@@ -6,7 +6,7 @@ import server/private_rows { Private }
 import ../share/heat { Run, Slot }
 import ../share/scoring { Score }
 import ./access
-import ./bracket { DuelNumber }
+import ../share/bracket { DuelNumber }
 import ./duel { Action, Duel, Note, Step }
 import ./state { Objection, State }
 

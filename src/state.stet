@@ -4,7 +4,7 @@ import server/members
 import server/private_rows { Private }
 import server/saved_state
 import server/store
-import ./bracket { DuelNumber, Place }
+import ../share/bracket { DuelNumber, Place }
 import ./duel { Duel, Note }
 import ./rodeo { Rodeo }
 import ./roles { Role }

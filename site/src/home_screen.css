@@ -6,3 +6,5 @@
 
 /* The title's link covers its whole card. */
 .rodeos h3 a::after { content: ""; position: absolute; inset: 0 }
+
+.standing { display: flex; align-items: center; gap: 0.6rem; margin-top: 0.5rem }

@@ -27,5 +27,31 @@ view RodeoCard(rodeo: Summary) {
   <li class="card">
     <h3><a href="/rodeos/{rodeo.id}">{rodeo.details.name}</a></h3>
     <p class="muted">{locale.date(rodeo.details.day, :full)}</p>
+    <Progress rodeo={rodeo}/>
   </li>
+}
+
+view Progress(rodeo: Summary) {
+  live duels = rodeo.drivers - 1
+
+  <div class="standing">
+    match rodeo.stage {
+      :signing_up => {
+        <span class="badge success">"Open"</span>
+        <span class="progress">"{rodeo.drivers.with_noun("driver", "drivers")} signed up"</span>
+      }
+      :drawn | :under_way => {
+        <span class="badge primary">
+          if rodeo.stage is :drawn { "Drawn" } else { "Under way" }
+        </span>
+        <span class="progress">
+          "{rodeo.duels_decided} of {@duels.with_noun("duel", "duels")} decided"
+        </span>
+      }
+      :won(name) => {
+        <Icon name={icons.trophy}/>
+        <span class="progress">"Won by " <strong>{name}</strong></span>
+      }
+    }
+  </div>
 }

@@ -1,4 +1,5 @@
 // Small pieces that several screens draw.
+import icons { Icon }
 import ../../share/heat { Truck }
 import ../../src/rodeo { Details }
 
@@ -9,4 +10,20 @@ pub view TruckTag(truck: Truck, details: Details) {
     " "
     {if truck is :a { details.truck_a } else { details.truck_b }}
   </span>
+}
+
+pub view Touches(count: Int) {
+  <span class="touches" class.clean={count == 0}>
+    <Icon name={icons.traffic_cone}/>
+    " {count}"
+    <span class="sr-only">
+      if count == 1 { " touch" } else { " touches" }
+    </span>
+  </span>
+}
+
+pub view Champion(name: Str) {
+  <p class="champion">
+    <Icon name={icons.trophy}/><span>"Champion " <strong>{name}</strong></span>
+  </p>
 }

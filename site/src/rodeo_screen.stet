@@ -1,33 +1,54 @@
-// One rodeo.
+// One rodeo: its lineup until the draw, and then its bracket.
 import icons { Icon }
 import locale
+import ../../src/chart
 import ../../src/lineup
+import ../../src/rodeo { Details }
 import ../../src/rodeos
+import ./bracket_chart { BracketChart }
 import ./layout { Shell }
 import ./lineup_panel { LineupPanel, UndoDrawButton }
-import ./parts { TruckTag }
+import ./parts { Champion, TruckTag }
 
 view RodeoScreen(id: Text) at "/rodeos/{id}" in Shell {
   live overview = await Server.rodeos.overview(id)
   live entries = await Server.lineup.get(id)
-  live details = @overview.summary.details
+  live bracket = await Server.chart.get(id)
+  live summary = @overview.summary
 
-  <title>{@details.name}</title>
+  <title>{@summary.details.name}</title>
   <header>
-    <hgroup>
-      <h1>{@details.name}</h1>
-      <p class="facts">
-        <span>{locale.date(@details.day, :full)}</span>
-        <TruckTag truck={:a} details={@details}/>
-        <TruckTag truck={:b} details={@details}/>
-      </p>
-    </hgroup>
+    <RodeoHeading details={@summary.details}/>
     if @overview.may_organize {
-      if @entries.seeding.is_drawn { <UndoDrawButton seeding={@entries.seeding}/> }
+      if @summary.stage is :drawn { <UndoDrawButton seeding={@entries.seeding}/> }
       <a class="button ghost" href="/rodeos/{id}/edit"><Icon name={icons.pencil}/>"Edit"</a>
     }
   </header>
-  if not @entries.seeding.is_drawn {
-    <LineupPanel lineup={@entries} may_organize={@overview.may_organize}/>
+  if @summary.stage is :won(name) { <Champion name={name}/> }
+  if @summary.stage is :signing_up {
+    <div class="with-aside aside-first">
+      <LineupPanel lineup={@entries} may_organize={@overview.may_organize}/>
+      <div class="stack">
+        <h2>"If the draw were made now"</h2>
+        if @bracket.pairings.is_empty() {
+          <p class="empty">"The bracket appears once two drivers have signed up."</p>
+        } else {
+          <BracketChart chart={@bracket}/>
+        }
+      </div>
+    </div>
+  } else {
+    <BracketChart chart={@bracket}/>
   }
+}
+
+view RodeoHeading(details: Details) {
+  <hgroup>
+    <h1>{details.name}</h1>
+    <p class="facts">
+      <span>{locale.date(details.day, :full)}</span>
+      <TruckTag truck={:a} details={details}/>
+      <TruckTag truck={:b} details={details}/>
+    </p>
+  </hgroup>
 }

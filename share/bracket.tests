@@ -23,8 +23,7 @@ test "at every size, each driver has just one way to the final, and each duel kn
   drivers = each(2..=max_drivers)
   expect seeds_under(drivers, 1).sorted() == List.filled_by(drivers, i => i + 1)
   expect starters(drivers, 1, 2 * max_drivers).count(seed => seed > 0) == drivers
-  expect rounds(drivers).sum(round => round.count(number => has_duel(drivers, number)))
-    == drivers - 1
+  expect duels(drivers).size == drivers - 1
   expect seeds_under(drivers, 2).has(1) and seeds_under(drivers, 3).has(2)
 }
 

@@ -41,7 +41,7 @@ pub fn starter(drivers: DriverCount, place: Place) -> Int? {
 }
 
 // Whether this duel is driven. It isn't if it's a bye, or if the bracket is too small to have it.
-pub fn has_duel(drivers: DriverCount, number: DuelNumber) -> Bool {
+fn has_duel(drivers: DriverCount, number: DuelNumber) -> Bool {
   number < opening_width(drivers) and starter(drivers, number) is none
 }
 
@@ -51,6 +51,11 @@ pub fn rounds(drivers: DriverCount) -> List<List<DuelNumber>> {
     .filter(width => width < opening_width(drivers))
     .reversed()
     .map(width => List.filled_by(width, i => DuelNumber(width + i)))
+}
+
+// The duels that are driven, from the first round to the final.
+pub fn duels(drivers: DriverCount) -> List<DuelNumber> {
+  rounds(drivers).flat_map(round => round.filter(number => has_duel(drivers, number)))
 }
 
 pub table round_name(duels: Int) -> Text {

@@ -1,0 +1,39 @@
+.bracket { --box: 16.5rem; --link: 1rem; --wire: 2px solid var(--input); display: grid; justify-content: start; gap: 0.25rem; overflow-x: auto; padding: 2px 2px 0.5rem }
+.rounds { display: flex; gap: calc(2 * var(--link)) }
+.rounds h3 { flex: none; width: var(--box); color: var(--muted-foreground); font-size: 0.95rem; letter-spacing: 0.06em; text-transform: uppercase }
+
+.branch { display: flex; align-items: center; justify-content: end }
+.feeders, .feeder { position: relative; padding-inline-end: var(--link) }
+
+/* Each feeder draws its half of the fork, and the two share the stem. */
+.feeders::after, .feeder::after { content: ""; position: absolute; inset-inline-end: 0; width: var(--link) }
+.feeders::after, .feeder:only-child::after { top: calc(50% - 1px); border-top: var(--wire) }
+.feeder:not(:only-child)::after { border-inline-end: var(--wire) }
+.feeder:first-child:not(:only-child)::after { top: 50%; bottom: 0; border-top: var(--wire); border-start-end-radius: 6px }
+.feeder:last-child:not(:only-child)::after { top: 0; bottom: 50%; border-bottom: var(--wire); border-end-end-radius: 6px }
+
+.pairing { position: relative; flex: none; width: var(--box); margin-block: 0.45rem; overflow: hidden; border: 1px solid var(--border); border-radius: var(--radius); background: var(--card); font-size: 0.9rem }
+.pairing:has(a:hover), .pairing:has(a:focus-visible) { outline: 2px solid var(--yellow) }
+.pairing[data-stage=waiting] { border-style: dashed }
+
+.caption { display: flex; align-items: center; gap: 0.4rem; padding: 0.2rem 0.6rem; background: var(--muted); color: var(--muted-foreground); font-size: 0.75rem; white-space: nowrap }
+.caption a { color: inherit; font-weight: 600; text-decoration: none }
+.caption a::after { content: ""; position: absolute; inset: 0; z-index: 1 }
+.stage { margin-inline-start: auto; font-weight: 600 }
+[data-stage=under_way] .caption { background: var(--yellow); color: var(--ink) }
+:is([data-stage=in_review], [data-stage=dead_heat]) .caption { background: var(--cone); color: white }
+
+/* A pip for each run: full once it's settled, and half full while it's in doubt. */
+.pips { display: flex; gap: 2px }
+.pips i { width: 8px; height: 8px; border: 1px solid; border-radius: 50% }
+.pip-entered, .pip-disputed { background: linear-gradient(90deg, currentColor 50%, transparent 50%) }
+.pip-accepted, .pip-reviewed { background: currentColor }
+
+.line { display: flex; align-items: center; gap: 0.5rem; padding: 0.35rem 0.6rem; font-variant-numeric: tabular-nums }
+.line + .line { border-top: 1px solid var(--border) }
+.line.me { box-shadow: inset 3px 0 var(--yellow) }
+.line.winner { font-weight: 700 }
+[data-stage=decided] .line:not(.winner) { color: var(--muted-foreground) }
+.seed { flex: none; min-width: 1em; color: var(--muted-foreground); font-size: 0.75rem; font-weight: 400 }
+.name { flex: 1; min-width: 0; overflow: hidden; text-overflow: ellipsis; white-space: nowrap }
+.time { font-size: 0.8rem; font-weight: 400 }

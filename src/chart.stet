@@ -1,0 +1,86 @@
+// A rodeo's bracket, as it's drawn on the screen. Before the draw, it shows what the draw would be.
+import server/backend { User }
+import ../share/heat { Heat, Side, Slot, Status }
+import ../share/scoring { Total }
+import ./access
+import ./account { Driver }
+import ../share/bracket { DuelNumber, Place }
+import ./rodeo { Rodeo }
+import ./state { State }
+
+// `total` is none until the heat is over, so the bracket never shows a score that's in doubt.
+pub data Entrant { driver: Driver, seed: Int, is_me: Bool, total: Total?, is_winner: Bool }
+
+pub type Line = entrant(Entrant) | winner_of(Text)
+
+pub table Stage | label: Str {
+  waiting       | ""
+  ready         | "Ready"
+  under_way     | "Under way"
+  in_review     | "In review"
+  dead_heat     | "Dead heat"
+  decided       | "Decided"
+}
+
+pub data Pairing {
+  key number: DuelNumber,
+  name: Text,
+  upper: Line,
+  lower: Line,
+  stage: Stage,
+  runs: List<Status?>,
+}
+
+pub data Chart { rodeo_id: Text, round_names: List<Text>, pairings: List<Pairing> }
+
+export query get(user: User, db: State, rodeo_id: Text) -> Chart {
+  saved = access.rodeo(db, rodeo_id)
+  Chart {
+    rodeo_id,
+    round_names: bracket.rounds(saved.lineup.size).map(round => bracket.round_name(round.size)),
+    pairings: bracket.duels(saved.lineup.size)
+      .map(number => pairing(db, user, rodeo_id, saved, number)),
+  }
+}
+
+fn pairing(db: State, user: User, rodeo_id: Str, saved: Rodeo, number: DuelNumber) -> Pairing {
+  duel = db.duel(rodeo_id, number)
+  heat = duel?.heat else Heat {}
+  [upper, lower] = Side.all.map(side => {
+    place = Place(2 * number + Int(side))
+    driver_id = saved.starter(place) else db.occupant(rodeo_id, place)
+    if driver_id is some(id) {
+      Line.entrant(entrant(db, user, saved, id, heat, side))
+    } else {
+      Line.winner_of(bracket.duel_name(place))
+    }
+  }) else never
+
+  Pairing {
+    number,
+    name: bracket.duel_name(number),
+    upper,
+    lower,
+    stage: if duel is none { :waiting } else { stage(heat) },
+    runs: Slot.all.map(slot => heat.run(slot)?.status),
+  }
+}
+
+fn entrant(db: State, user: User, saved: Rodeo, id: Text, heat: Heat, side: Side) -> Entrant {
+  Entrant {
+    driver: account.driver(db, id),
+    seed: (saved.lineup.find(id) else panic("every driver is in the lineup")) + 1,
+    is_me: id == user.id,
+    total: if heat.outcome() is :open { none } else { heat.total(side) },
+    is_winner: heat.outcome() == :won(side),
+  }
+}
+
+fn stage(heat: Heat) -> Stage {
+  match heat.outcome() {
+    :won(_) => :decided
+    :dead_heat => :dead_heat
+    :open if Slot.all.any(slot => heat.run(slot)?.status == :disputed) => :in_review
+    :open => if heat.first is none { :ready } else { :under_way }
+  }
+}

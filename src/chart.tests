@@ -1,0 +1,73 @@
+import test_tabs { BrowserTab, becomes_true, css }
+import server/scenarios
+import ./account { joined }
+import ./lineup { rodeo_of }
+import ./main { play }
+import ./runs
+import ./yard { drawn }
+
+with scenarios, test_tabs
+
+fn lines(tab: BrowserTab, number: Int) -> List<Text> { tab.texts(css("#duel-{number} .line")) }
+
+fn stage_of(tab: BrowserTab, number: Int) -> List<Text> { tab.texts(css("#duel-{number} .stage")) }
+
+test "before the draw, the bracket shows what it would be" {
+  play(() => {
+    id = rodeo_of(["ann", "bo", "cy", "di"].map(name => joined(name)))
+    tab = joined("ed").open_tab("/rodeos/{id}")
+    expect lines(tab, 2) == ["1 ann", "4 di"] and lines(tab, 3) == ["2 bo", "3 cy"]
+    tab.click("Put my name down")
+    expect tab.texts(css(".rounds h3")) == ["Quarterfinals", "Semifinals", "Final"]
+    expect lines(tab, 5) == ["4 di", "5 ed"]
+      and lines(tab, 2) == ["1 ann", "Winner of Quarterfinal 2"]
+    expect tab.count(css(".pairing")) == 4 and tab.count(css(".pairing a")) == 0
+    expect tab.texts(css(".line.me")) == ["5 ed"]
+  })
+}
+
+test "an open bracket follows a duel, and advances its winner" {
+  play(() => {
+    yard = drawn(["ann", "bo", "cy"])
+    tab = yard.driver("ann").open_tab("/rodeos/{yard.id}")
+    expect stage_of(tab, 3) == ["Ready"] and lines(tab, 1) == ["1 ann", "Winner of Semifinal 2"]
+
+    yard.drive([(2, "41.5"), (0, "1:10.25"), (1, "43.75")], number: 3)
+    yard.enter(:last, 1, "1:05", number: 3)
+    expect becomes_true(15s, () => stage_of(tab, 3) == ["Under way"])
+    yard.driver("cy").send(Server.runs.ask_for_review(yard.seen(:last, 3), "Not me."))
+    expect becomes_true(15s, () => stage_of(tab, 3) == ["In review"])
+    expect lines(tab, 3) == ["2 bo", "3 cy"] and tab.count(css("#duel-3 .pip-accepted")) == 3
+
+    yard.accept(:last, number: 3)
+    expect becomes_true(15s, () => lines(tab, 1) == ["1 ann", "3 cy"])
+    expect lines(tab, 3) == ["2 bo 3 touches 1:25.25", "3 cy won 1 touch 2:15.25"]
+  })
+}
+
+test "the final's winner is the champion, and a dead heat's isn't" {
+  play(() => {
+    yard = drawn(["ann", "bo"])
+    yard.drive([(0, "50"), (0, "50"), (0, "50"), (0, "50")])
+    tab = yard.marshal.open_tab("/rodeos/{yard.id}")
+    expect stage_of(tab, 1) == ["Dead heat"] and tab.count(css(".champion")) == 0
+
+    yard.marshal.send(Server.runs.start_run_off(yard.seen(:last)))
+    yard.drive([(0, "50"), (0, "50"), (1, "50"), (0, "70")])
+    tab.reload()
+    expect tab.texts(css(".champion strong")) == ["bo"]
+  })
+}
+
+test "the list of rodeos says how far each has got" {
+  play(() => {
+    yard = drawn(["ann", "bo", "cy"])
+    _ = rodeo_of([yard.driver("ann")])
+    yard.drive([(0, "50"), (1, "50"), (0, "50"), (0, "50")], number: 3)
+    tab = yard.marshal.open_tab("/")
+    expect tab.texts(css(".progress")) == ["1 driver signed up", "1 of 2 duels decided"]
+    yard.drive([(0, "50"), (1, "50"), (0, "50"), (0, "50")])
+    tab.reload()
+    expect tab.texts(css(".progress")) == ["1 driver signed up", "Won by ann"]
+  })
+}
