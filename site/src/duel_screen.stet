@@ -1,0 +1,65 @@
+// One duel: the score, its four runs in the order that they're driven, and its log.
+import icons { Icon }
+import locale
+import ../../share/bracket { DuelNumber }
+import ../../share/wording
+import ../../src/duel { Happening }
+import ../../src/duels { LogLine, Sheet }
+import ./layout { Shell }
+import ./run_card { RunCard }
+import ./scoreboard { Scoreboard, Verdict }
+
+view DuelScreen(id: Text, number: DuelNumber) at "/rodeos/{id}/duels/{number}" in Shell {
+  live sheet = await Server.duels.get(id, number)
+
+  <title>"{@sheet.upper.name} v {@sheet.lower.name}"</title>
+  <div class="duel stack">
+    <hgroup>
+      <a class="back" href="/rodeos/{id}"><Icon name={icons.arrow_left}/>{@sheet.rodeo.name}</a>
+      <h1>
+        {@sheet.name}
+        if @sheet.run_offs > 0 { ", run-off" }
+        if @sheet.run_offs > 1 { " {@sheet.run_offs}" }
+      </h1>
+    </hgroup>
+    <Scoreboard sheet={@sheet}/>
+    <Verdict sheet={@sheet}/>
+    <div class="runs">
+      for offer in @sheet.offers key offer.turn.slot {
+        if offer.turn.slot is :third {
+          <p class="swap"><Icon name={icons.arrow_left_right}/>"Swap trucks"</p>
+        }
+        <RunCard sheet={@sheet} offer={offer}/>
+      }
+    </div>
+    if not @sheet.log.is_empty() { <DuelLog lines={@sheet.log}/> }
+  </div>
+}
+
+view DuelLog(lines: List<LogLine>) {
+  <h2>"Log"</h2>
+  <ol class="log" reversed>
+    for i, line in lines.reversed() key lines.size - i {
+      <li>
+        <time title={locale.date_time(line.at)}>{locale.moment_time(line.at)}</time>
+        <div>
+          <p><b>{line.by}</b>" {describe(line.what)}"</p>
+          if line.reason is some(reason) { <q>{reason}</q> }
+          if line.what is :step(step) and step.action is :review { <q>{step.note}</q> }
+        </div>
+      </li>
+    }
+  </ol>
+}
+
+fn describe(what: Happening) -> Text {
+  :step(step) = what else return "started a run-off"
+  (run, score) = ("run {step.slot.number}", wording.score(step.score))
+  match step.action {
+    :enter => "entered {run}: {score}"
+    :correct => "corrected {run}: {score}"
+    :accept => "accepted {run}"
+    :dispute => "asked for a review of {run}"
+    :review => "reviewed {run}: {score}"
+  }
+}

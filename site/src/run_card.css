@@ -1,0 +1,7 @@
+.run { display: grid; align-content: start; gap: 0.75rem; min-width: 0 }
+.run.to-come:not(.next) { border-style: dashed; background: none; box-shadow: none }
+.run.next { outline: 2px solid var(--yellow); outline-offset: -1px }
+.run h3 { overflow-wrap: anywhere }
+.run h3 small { display: block; color: var(--muted-foreground); font-size: 0.75rem; letter-spacing: 0.08em; text-transform: uppercase }
+.score { display: flex; flex-wrap: wrap; align-items: center; gap: 0 0.7em; font: 700 1.9rem / 1.1 var(--font-heading); font-variant-numeric: tabular-nums }
+.score small { color: var(--muted-foreground); font: 0.8rem var(--font-sans) }

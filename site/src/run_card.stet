@@ -1,0 +1,62 @@
+// One of a duel's four runs.
+import ../../share/clock_text
+import ../../share/heat { Status }
+import ../../share/scoring { Score, did_not_finish }
+import ../../share/wording
+import ../../src/duels { Offer, Sheet }
+import ./parts { Touches, TruckTag }
+import ./scoreboard { driver_name }
+
+pub view RunCard(sheet: Sheet, offer: Offer) {
+  live slot = offer.turn.slot
+  live is_next =
+    sheet.heat.next_slot() == @slot and (@slot is not :last or sheet.heat.is_ready_for_last())
+
+  <article
+    class="card run"
+    id="run-{@slot.number}"
+    class.next={@is_next}
+    class.to-come={offer.turn.run is none}
+  >
+    <div class="row">
+      <h3><small>"Run {@slot.number} "</small>{driver_name(sheet, @slot.side)}</h3>
+      <span class="end"><TruckTag truck={@slot.truck} details={sheet.rodeo}/></span>
+    </div>
+    <div class="row">
+      if offer.turn.run is some(run) {
+        <RunScore score={run.score}/>
+        <span class="badge end {tone(run.status)}">{status_label(run.status)}</span>
+      } else {
+        <p class="muted">
+          if @is_next { "Up next" } else { "Still to come" }
+        </p>
+      }
+    </div>
+  </article>
+}
+
+view RunScore(score: Score) {
+  if score == did_not_finish {
+    <p class="score">
+      "Did not finish "
+      <small>"counts as {wording.touches(score.touches)} and {clock_text.write(score.time)}"</small>
+    </p>
+  } else {
+    <p class="score">
+      <Touches count={score.touches}/><span>" {clock_text.write(score.time)}"</span>
+    </p>
+  }
+}
+
+table status_label(status: Status) -> Str {
+  :entered  => "Waiting for the driver"
+  :disputed => "Waiting for a supervisor"
+  :accepted => "Accepted"
+  :reviewed => "Reviewed"
+}
+
+table tone(status: Status) -> Literal {
+  :entered               => "warning"
+  :disputed              => "danger"
+  :accepted or :reviewed => "success"
+}
