@@ -1,5 +1,5 @@
-// What a duel's screen shows.
-import test_tabs { becomes_true, css }
+// What a duel's screen shows, and what people do on it.
+import test_tabs { BrowserTab, becomes_true, css, wait }
 import server/scenarios
 import ./account { joined }
 import ./main { play }
@@ -89,5 +89,132 @@ test "an address that has no duel says so" {
     yard = drawn(["ann", "bo", "cy"])
     tab = yard.open_duel(yard.marshal, number: each(1, 2, 127))
     expect tab.is_visible("That duel isn't in the bracket yet.")
+  })
+}
+
+// ## Entering, accepting and reviewing
+
+fn shows(tab: BrowserTab, selector: Str, expected: List<Text>) -> Bool {
+  becomes_true(15s, () => tab.texts(css(selector)) == expected)
+}
+
+test "a marshal times a run and counts its touches, and its driver accepts it" {
+  play(() => {
+    yard = drawn(["ann", "bo"])
+    (marshal, ann) = (yard.open_duel(yard.marshal), yard.open_duel(yard.driver("ann")))
+    marshal.click("Start the clock")
+    for button in [
+      "One touch fewer", "One more touch", "One more touch", "One more touch", "One touch fewer",
+    ] {
+      marshal.click(button)
+    }
+
+    wait(65s)
+    marshal.click("Stop the clock")
+    expect marshal.value("Time").starts_with("1:05.") and marshal.value("Cones touched") == "2"
+    marshal.type("Time", "65,3")
+    marshal.click("Enter run")
+    expect shows(ann, "#run-1 .score", ["2 touches 1:05.30"])
+    ann.click("Accept")
+    expect shows(marshal, ".run .badge", ["Accepted"]) and not marshal.is_visible("Correct")
+    expect marshal.value("Time") == "" and marshal.value("Cones touched") == "0"
+  })
+}
+
+test "a marshal's slip is explained, and what they typed stays" {
+  play(() => {
+    yard = drawn(["ann", "bo"])
+    tab = yard.open_duel(yard.marshal)
+    tab.type("Time", "1:75")
+    tab.click("Enter run")
+    expect tab.is_visible("Enter a time such as 1:05.30 or 65.3, of under an hour.")
+    tab.type("Time", "75")
+    tab.type("Cones touched", each("", "-1", "100"))
+    tab.click("Enter run")
+    expect tab.has_text(css("form"), "Enter from 0 to 99 touches.") and tab.value("Time") == "75"
+    tab.click("Did not finish")
+    tab.click("Enter run")
+    expect tab.texts(css(".score")) == ["Did not finish counts as 99 touches and 59:59.99"]
+  })
+}
+
+test "an Accept that's overtaken by a correction is refused, and the driver sees the new entry" {
+  play(() => {
+    yard = drawn(["ann", "bo"])
+    yard.enter(:first, 0, "50")
+    (marshal, ann) = (yard.open_duel(yard.marshal), yard.open_duel(yard.driver("ann")))
+    marshal.click("Correct")
+    marshal.click(css("#run-1 [aria-label='One more touch']"))
+    ann.set_network(:late_request(2s))
+    ann.click("Accept")
+    marshal.click("Save correction")
+    expect becomes_true(15s, () => ann.has_text(css("body"), "The marshal has changed this entry"))
+    ann.set_network(:ok)
+    expect shows(ann, ".score", ["1 touch 0:50.00"])
+      and shows(ann, ".run .badge", ["Waiting for the driver"])
+  })
+}
+
+test "a correction that arrives under the driver's thumb stops their next press" {
+  play(() => {
+    yard = drawn(["ann", "bo"])
+    yard.enter(:first, 0, "50")
+    ann = yard.open_duel(yard.driver("ann"))
+    yard.enter(:first, 3, "50")
+    expect shows(ann, ".score", ["3 touches 0:50.00"])
+    ann.click("Accept")
+    expect ann.has_text(css("body"), "has changed since")
+      and yard.sheet().heat.first?.status == :entered
+    ann.click("Accept")
+    expect ann.texts(css(".run .badge")) == ["Accepted"]
+  })
+}
+
+test "a driver asks for a review, and the supervisor sees what a ruling would decide" {
+  play(() => {
+    yard = drawn(["ann", "bo"])
+    yard.drive([(1, "50"), (0, "45"), (0, "50")])
+    yard.enter(:last, 2, "45")
+    bo = yard.open_duel(yard.driver("bo"))
+    bo.click("Ask for a review")
+    bo.click("Send to a supervisor")
+    expect bo.is_visible("Say why, in up to 500 characters.")
+    bo.type("What's wrong with this entry?", "One was already down.")
+    bo.click("Send to a supervisor")
+
+    boss = yard.open_duel(yard.boss)
+    expect boss.texts(css(".run q")) == ["One was already down."]
+    boss.click(css("#run-4 button", text: "Review"))
+    expect boss.is_visible("With this score: ann wins on touches, 1 to 2, despite the slower time.")
+    boss.click("One touch fewer")
+    expect boss.is_visible("With this score: bo wins on time, by 0:10.00, with the touches level.")
+    boss.type("Your ruling", "It hadn't been reset.")
+    boss.click("Settle this run")
+    expect shows(bo, ".verdict h2", ["bo is the champion"]) and boss.count(css(".run button")) == 0
+  })
+}
+
+test "a marshal starts a dead heat's run-off" {
+  play(() => {
+    yard = drawn(["ann", "bo"])
+    yard.drive([(1, "50"), (1, "50"), (0, "50"), (0, "50")])
+    expect not yard.open_duel(yard.driver("bo")).is_visible("Start the run-off")
+    tab = yard.open_duel(yard.marshal)
+    tab.click("Start the run-off")
+    expect tab.texts(css("h1")) == ["Final, run-off"] and tab.count(css(".score")) == 0
+    expect tab.is_visible("Enter run")
+  })
+}
+
+test "a run is entered once, whatever the network does" {
+  play(() => {
+    yard = drawn(["ann", "bo"])
+    tab = yard.open_duel(yard.marshal)
+    tab.type("Time", "50")
+    tab.set_network(each(:lost_request(1), :lost_reply(1), :repeat(5s)))
+    tab.click("Enter run")
+    wait(45s)
+    expect yard.sheet().log.size == 1 and tab.texts(css(".score")) == ["0 touches 0:50.00"]
+    expect not tab.has_text(css("body"), "Another marshal")
   })
 }

@@ -6,6 +6,7 @@ import ../../share/wording
 import ../../src/duel { Happening }
 import ../../src/duels { LogLine, Sheet }
 import ./layout { Shell }
+import ./run_actions { RunOffButton }
 import ./run_card { RunCard }
 import ./scoreboard { Scoreboard, Verdict }
 
@@ -24,6 +25,9 @@ view DuelScreen(id: Text, number: DuelNumber) at "/rodeos/{id}/duels/{number}" i
     </hgroup>
     <Scoreboard sheet={@sheet}/>
     <Verdict sheet={@sheet}/>
+    if @sheet.may_start_run_off and @sheet.offers.last() is some(last) {
+      <RunOffButton last={last.turn}/>
+    }
     <div class="runs">
       for offer in @sheet.offers key offer.turn.slot {
         if offer.turn.slot is :third {

@@ -5,3 +5,4 @@
 .run h3 small { display: block; color: var(--muted-foreground); font-size: 0.75rem; letter-spacing: 0.08em; text-transform: uppercase }
 .score { display: flex; flex-wrap: wrap; align-items: center; gap: 0 0.7em; font: 700 1.9rem / 1.1 var(--font-heading); font-variant-numeric: tabular-nums }
 .score small { color: var(--muted-foreground); font: 0.8rem var(--font-sans) }
+.run q { overflow-wrap: anywhere; font-style: italic }

@@ -1,10 +1,11 @@
 // One of a duel's four runs.
 import ../../share/clock_text
-import ../../share/heat { Status }
+import ../../share/heat { Slot, Status }
 import ../../share/scoring { Score, did_not_finish }
 import ../../share/wording
 import ../../src/duels { Offer, Sheet }
 import ./parts { Touches, TruckTag }
+import ./run_actions { RunActions }
 import ./scoreboard { driver_name }
 
 pub view RunCard(sheet: Sheet, offer: Offer) {
@@ -32,7 +33,16 @@ pub view RunCard(sheet: Sheet, offer: Offer) {
         </p>
       }
     </div>
+    if offer.turn.run?.status == :disputed and latest_reason(sheet, @slot) is some(reason) {
+      <q>{reason}</q>
+    }
+    // What's half typed for one driver mustn't carry over to a run-off, or to a new draw.
+    <RunActions key={(offer.turn.run_offs, offer.turn.driver_id)} sheet={sheet} offer={offer}/>
   </article>
+}
+
+fn latest_reason(sheet: Sheet, slot: Slot) -> Text? {
+  sheet.log.last_where(line => line.what is :step(step) and step.slot == slot)?.reason
 }
 
 view RunScore(score: Score) {

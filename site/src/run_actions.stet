@@ -1,0 +1,131 @@
+// What someone can do to a run. The server says which of these to offer.
+import calls { Seen }
+import ../../share/clock_text
+import ../../src/duel { Note }
+import ../../src/duels { Offer, Sheet }
+import ../../src/runs { Turn }
+import ./score_form { Consequence, DidNotFinishButton, ScoreFields, TypedScore }
+import ./stopwatch { Stopwatch }
+
+type OpenForm = correction | objection | ruling
+
+// Every button here passes the turn as it was shown. If someone else has changed it since, the
+// press is stopped and the person is told.
+pub view RunActions(sheet: Sheet, offer: Offer) {
+  live decision = calls.deciding_on(offer.turn)
+  live actions = offer.actions
+  live status = offer.turn.run?.status
+  var open: OpenForm? = none
+
+  if @actions.has(:enter) {
+    <EntryForm sheet={sheet} seen={@decision.seen} on.close={}/>
+  } else if @open == :correction and @actions.has(:correct) {
+    <EntryForm sheet={sheet} seen={@decision.seen} on.close={@open = none}/>
+  } else if @open == :objection and @actions.has(:dispute) {
+    <ObjectionForm seen={@decision.seen} on.close={@open = none}/>
+  } else if @open == :ruling and @actions.has(:review) {
+    <RulingForm sheet={sheet} seen={@decision.seen} on.close={@open = none}/>
+  } else if not @actions.is_empty() {
+    <div class="row">
+      if @actions.has(:accept) {
+        <button
+          class.primary={@status == :entered}
+          on.click={await Server.runs.accept(@decision.seen)}
+        >
+          if @status == :disputed { "Accept it after all" } else { "Accept" }
+        </button>
+      }
+      if @actions.has(:dispute) {
+        <button on.click={@open = :objection}>"Ask for a review"</button>
+      }
+      if @actions.has(:correct) {
+        <button class="small" on.click={@open = :correction}>"Correct"</button>
+      }
+      if @actions.has(:review) {
+        <button
+          class={if @status == :disputed { "primary" } else { "small" }}
+          on.click={@open = :ruling}
+        >
+          "Review"
+        </button>
+      }
+    </div>
+  }
+}
+
+view EntryForm(sheet: Sheet, seen: Seen<Turn>, on.close) {
+  var typed = TypedScore.of(seen.value.run?.score)
+  live is_new = seen.value.run is none
+
+  <form
+    on.submit={
+      await Server.runs.enter(seen, @typed.read())
+      on.close()
+    }
+  >
+    if @is_new {
+      <Stopwatch on.stop={@typed.time = clock_text.write(value)}/>
+    }
+    <ScoreFields typed={edit @typed}/>
+    <Consequence sheet={sheet} slot={seen.value.slot} typed={@typed}/>
+    <div class="row">
+      <button class="primary">
+        if @is_new { "Enter run" } else { "Save correction" }
+      </button>
+      if not @is_new {
+        <button type="button" on.click={on.close()}>"Cancel"</button>
+      }
+      <DidNotFinishButton typed={edit @typed}/>
+    </div>
+  </form>
+}
+
+view ObjectionForm(seen: Seen<Turn>, on.close) {
+  <form
+    on.submit={
+      await Server.runs.ask_for_review(seen, form)
+      on.close()
+    }
+  >
+    <div>
+      <label>"What's wrong with this entry?" <textarea name="reason" autofocus></textarea></label>
+    </div>
+    <small class="muted">"Only you and the supervisors can read this."</small>
+    <div class="row">
+      <button class="primary">"Send to a supervisor"</button>
+      <button type="button" on.click={on.close()}>"Cancel"</button>
+    </div>
+  </form>
+}
+
+view RulingForm(sheet: Sheet, seen: Seen<Turn>, on.close) {
+  var typed = TypedScore.of(seen.value.run?.score)
+
+  fn rule(note: Note) {
+    await Server.runs.review(seen, @typed.read(), note)
+    await on.close()
+  }
+
+  <form on.submit={await rule(form)}>
+    <ScoreFields typed={edit @typed}/>
+    <div><label>"Your ruling" <textarea name="note"></textarea></label></div>
+    <small class="muted">
+      "Leave the score as it is to uphold it. Everyone can read your ruling."
+    </small>
+    <Consequence sheet={sheet} slot={seen.value.slot} typed={@typed}/>
+    <div class="row">
+      <button class="primary">"Settle this run"</button>
+      <button type="button" on.click={on.close()}>"Cancel"</button>
+      <DidNotFinishButton typed={edit @typed}/>
+    </div>
+  </form>
+}
+
+// `last` is the dead heat's last turn.
+pub view RunOffButton(last: Turn) {
+  live decision = calls.deciding_on(last)
+
+  <button class="primary" on.click={await Server.runs.start_run_off(@decision.seen)}>
+    "Start the run-off"
+  </button>
+}

@@ -1,0 +1,84 @@
+// The fields in which a marshal enters or corrects a score, and a supervisor rules on one.
+import calls
+import icons { Icon }
+import ../../share/clock_text
+import ../../share/heat { Run, Slot }
+import ../../share/scoring { Score, did_not_finish, max_touches }
+import ../../src/duels { Sheet }
+import ./scoreboard { result_of }
+
+// What has been typed so far.
+pub data TypedScore { time: Text = "", touches: Text = "0" }
+
+pub fn TypedScore.of(score: Score?) -> TypedScore {
+  known = score else return TypedScore {}
+  TypedScore { time: clock_text.write(known.time), touches: "{known.touches}" }
+}
+
+fn TypedScore.touch_count(self) -> scoring.Touches? {
+  scoring.Touches.of(try @touches.trim().to_int())
+}
+
+// Fails with a message for the field that's wrong.
+pub fn TypedScore.read(self) -> Score {
+  time = clock_text.read(@time) else fail calls.invalid(
+    "Enter a time such as 1:05.30 or 65.3, of under an hour.",
+    field: "time",
+  )
+  touches = @touch_count()
+    else fail calls.invalid("Enter from 0 to {max_touches} touches.", field: "touches")
+  Score { touches, time }
+}
+
+pub view ScoreFields(edit typed: TypedScore) {
+  fn add_touches(count: Int) {
+    @typed.touches = "{((@typed.touch_count() else 0) + count).clamp(0, max_touches)}"
+  }
+
+  <div class="fields">
+    <div>
+      <label>
+        "Time"
+        <input
+          name="time"
+          inputmode="decimal"
+          placeholder="1:05.30"
+          autocomplete="off"
+          value={edit @typed.time}
+        />
+      </label>
+    </div>
+    <fieldset name="touches" class="stepper">
+      <button type="button" aria-label="One touch fewer" on.click={add_touches(-1)}>
+        <Icon name={icons.minus}/>
+      </button>
+      <label>
+        "Cones touched"
+        <input name="touches" inputmode="numeric" autocomplete="off" value={edit @typed.touches}/>
+      </label>
+      <button type="button" aria-label="One more touch" on.click={add_touches(1)}>
+        <Icon name={icons.plus}/>
+      </button>
+    </fieldset>
+  </div>
+}
+
+pub view DidNotFinishButton(edit typed: TypedScore) {
+  <button type="button" class="ghost end" on.click={@typed = TypedScore.of(did_not_finish)}>
+    "Did not finish"
+  </button>
+}
+
+// A result can't be overturned, so a slip is best caught before it's saved.
+pub view Consequence(sheet: Sheet, slot: Slot, typed: TypedScore) {
+  if result_with(sheet, slot, typed) is some(result) {
+    <p class="consequence">"With this score: {result}"</p>
+  }
+}
+
+fn result_with(sheet: Sheet, slot: Slot, typed: TypedScore) -> Text? {
+  score = typed.read() catch _ { return none }
+  var heat = copy sheet.heat
+  heat.set_run(slot, Run { score, status: :entered })
+  result_of(sheet, heat)
+}
