@@ -65,9 +65,10 @@ pub table round_name(duels: Int) -> Text {
   else => "Round of {2 * duels}"
 }
 
-pub fn duel_name(number: DuelNumber) -> Text {
+// The duels of a round are counted from the top, and byes aren't counted.
+pub fn duel_name(drivers: DriverCount, number: DuelNumber) -> Text {
   width = width_at(number)
-  position = number - width + 1
+  position = duels(drivers).count(other => width <= other <= number)
   match width {
     1 => "Final"
     2 => "Semifinal {position}"

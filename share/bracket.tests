@@ -29,8 +29,9 @@ test "at every size, each driver has just one way to the final, and each duel kn
 
 expect rounds(each(0, 1)).is_empty()
 
-expect duel_name(1) == "Final"
-  and duel_name(3) == "Semifinal 2"
-  and duel_name(4) == "Quarterfinal 1"
+expect duel_name(16, 1) == "Final"
+  and duel_name(16, 3) == "Semifinal 2"
+  and duel_name(16, 4) == "Quarterfinal 1"
 
-expect duel_name(10) == "Round of 16, duel 3" and round_name(8) == "Round of 16"
+expect duel_name(16, 10) == "Round of 16, duel 3" and round_name(8) == "Round of 16"
+expect duel_name(6, 5) == "Quarterfinal 1" and duel_name(6, 7) == "Quarterfinal 2"

@@ -5,6 +5,7 @@
 
 :root {
   --radius: 0.5rem;
+  --font-size: 0.95rem;
   --font-heading: "Barlow Condensed", "Roboto Condensed", "Avenir Next Condensed", "Arial Narrow",
     "Liberation Sans Narrow", sans-serif-condensed, sans-serif;
   --yellow: #f7b500;
@@ -19,6 +20,7 @@ h2 { font-size: 1.4rem }
 h3 { font-size: 1.2rem }
 
 .shell::before { content: ""; position: absolute; inset: 0 0 auto; z-index: 50; height: 5px; background: var(--hazard) }
+.shell > header { padding-top: 5px }
 .brand { font-size: 1.3rem; text-transform: uppercase; letter-spacing: 0.02em; white-space: nowrap }
 .who { line-height: 1.15 }
 .who small { display: block; color: var(--muted-foreground) }
@@ -42,7 +44,7 @@ h3 { font-size: 1.2rem }
 .touches svg { width: 0.95em; height: 0.95em; color: #ea580c }
 .touches.clean svg { color: light-dark(#15803d, #4ade80) }
 
-.champion { display: flex; align-items: center; gap: 1.25rem; padding: 1.1rem 1.5rem; border-radius: var(--radius); background: var(--yellow); color: var(--ink); font-weight: 600; letter-spacing: 0.08em; text-transform: uppercase }
+.champion { display: flex; max-width: none; align-items: center; gap: 1.25rem; padding: 1.1rem 1.5rem; border-radius: var(--radius); background: var(--yellow); color: var(--ink); font-weight: 600; letter-spacing: 0.08em; text-transform: uppercase }
 .champion svg { flex: none; width: 3rem; height: 3rem }
 .champion strong { display: block; font: 700 2.2rem / 1 var(--font-heading); letter-spacing: 0; overflow-wrap: anywhere; text-transform: none }
 
@@ -52,7 +54,7 @@ h3 { font-size: 1.2rem }
 .poster { position: relative; display: grid; align-content: center; gap: 1rem; padding: 2rem 8% 3rem; background: var(--ink); color: #e7e5e4 }
 .poster::after { content: ""; position: absolute; inset: auto 0 0; height: 1rem; background: var(--hazard) }
 .poster svg { width: clamp(3rem, 9vw, 8rem); height: auto; color: var(--yellow) }
-.poster p { max-width: 28rem; font-size: 1.1rem }
+.poster p { max-width: 28rem; margin: 0; font-size: 1.1rem }
 .poster .poster-title { font: 700 clamp(2.2rem, 6vw, 4.5rem) / 0.95 var(--font-heading); text-transform: uppercase; color: white }
 @media (min-width: 50rem) {
   .gate { grid-template-columns: 1fr 1fr; align-content: stretch }

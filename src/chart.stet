@@ -52,13 +52,13 @@ fn pairing(db: State, user: User, rodeo_id: Str, saved: Rodeo, number: DuelNumbe
     if driver_id is some(id) {
       Line.entrant(entrant(db, user, saved, id, heat, side))
     } else {
-      Line.winner_of(bracket.duel_name(place))
+      Line.winner_of(bracket.duel_name(saved.lineup.size, place))
     }
   }) else never
 
   Pairing {
     number,
-    name: bracket.duel_name(number),
+    name: bracket.duel_name(saved.lineup.size, number),
     upper,
     lower,
     stage: if duel is none { :waiting } else { stage(heat) },

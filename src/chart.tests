@@ -20,7 +20,7 @@ test "before the draw, the bracket shows what it would be" {
     tab.click("Put my name down")
     expect tab.texts(css(".rounds h3")) == ["Quarterfinals", "Semifinals", "Final"]
     expect lines(tab, 5) == ["4 di", "5 ed"]
-      and lines(tab, 2) == ["1 ann", "Winner of Quarterfinal 2"]
+      and lines(tab, 2) == ["1 ann", "Winner of Quarterfinal 1"]
     expect tab.count(css(".pairing")) == 4 and tab.count(css(".pairing a")) == 0
     expect tab.texts(css(".line.me")) == ["5 ed"]
   })
@@ -30,7 +30,7 @@ test "an open bracket follows a duel, and advances its winner" {
   play(() => {
     yard = drawn(["ann", "bo", "cy"])
     tab = yard.driver("ann").open_tab("/rodeos/{yard.id}")
-    expect stage_of(tab, 3) == ["Ready"] and lines(tab, 1) == ["1 ann", "Winner of Semifinal 2"]
+    expect stage_of(tab, 3) == ["Ready"] and lines(tab, 1) == ["1 ann", "Winner of Semifinal 1"]
 
     yard.drive([(2, "41.5"), (0, "1:10.25"), (1, "43.75")], number: 3)
     yard.enter(:last, 1, "1:05", number: 3)

@@ -30,11 +30,12 @@ pub data Sheet {
 }
 
 export query get(user: User, db: State, rodeo_id: Text, number: DuelNumber) -> Sheet {
+  saved = access.rodeo(db, rodeo_id)
   duel = access.duel(db, rodeo_id, number)
   Sheet {
-    rodeo: access.rodeo(db, rodeo_id).details,
-    name: bracket.duel_name(number),
-    next_duel: DuelNumber.of(number / 2).map(next => bracket.duel_name(next)),
+    rodeo: saved.details,
+    name: bracket.duel_name(saved.lineup.size, number),
+    next_duel: DuelNumber.of(number / 2).map(next => bracket.duel_name(saved.lineup.size, next)),
     upper: account.driver(db, duel.upper),
     lower: account.driver(db, duel.lower),
     my_side: Side.all.first_where(side => duel.driver(side) == user.id),

@@ -1,7 +1,7 @@
 // The page. Each screen is a view with an address. Their files are imported here.
 import calls { CallError }
 import site
-import ./layout { Gate }
+import ./layout { Entrance, Layout }
 import ./account_screen
 import ./duel_screen
 import ./home_screen
@@ -15,12 +15,14 @@ const config = site.Config {}
 
 // This takes a screen's place if there's no such address, or if a query that the screen awaits is
 // refused.
-view ErrorPage(error: CallError) at else in Gate {
-  // If a session has just ended, the layout is already offering a sign-in.
-  if error.kind is :signed_out and not Server.session_ended {
-    <SignInForm/>
-  } else {
-    <h1>{error.message}</h1>
-    <a href="/">"Back to the rodeos"</a>
-  }
+view ErrorPage(error: CallError) at else in Layout {
+  <Entrance>
+    // If a session has just ended, the layout is already offering a sign-in.
+    if error.kind is :signed_out and not Server.session_ended {
+      <SignInForm/>
+    } else {
+      <h1>{error.message}</h1>
+      <a href="/">"Back to the rodeos"</a>
+    }
+  </Entrance>
 }

@@ -1,6 +1,14 @@
-.bracket { --box: 16.5rem; --link: 1rem; --wire: 2px solid var(--input); display: grid; justify-content: start; gap: 0.25rem; overflow-x: auto; padding: 2px 2px 0.5rem }
+.frame { container-type: inline-size }
+
+/* The rounds share the width that there is, and scroll sideways if that's too little. */
+.bracket {
+  --link: 0.85rem;
+  --box: clamp(13.5rem, (100cqw - 4px + 2 * var(--link)) / var(--rounds) - 2 * var(--link), 19rem);
+  --wire: 2px solid var(--input);
+  display: grid; justify-content: start; gap: 0.25rem; overflow-x: auto; padding: 2px 2px 0.5rem;
+}
 .rounds { display: flex; gap: calc(2 * var(--link)) }
-.rounds h3 { flex: none; width: var(--box); color: var(--muted-foreground); font-size: 0.95rem; letter-spacing: 0.06em; text-transform: uppercase }
+.rounds h3 { flex: none; margin: 0; width: var(--box); color: var(--muted-foreground); font-size: 0.95rem; letter-spacing: 0.06em; text-transform: uppercase }
 
 .branch { display: flex; align-items: center; justify-content: end }
 .feeders, .feeder { position: relative; padding-inline-end: var(--link) }
@@ -34,6 +42,6 @@
 .line.me { box-shadow: inset 3px 0 var(--yellow) }
 .line.winner { font-weight: 700 }
 [data-stage=decided] .line:not(.winner) { color: var(--muted-foreground) }
-.seed { flex: none; min-width: 1em; color: var(--muted-foreground); font-size: 0.75rem; font-weight: 400 }
+.seed { flex: none; min-width: 1.2em; color: var(--muted-foreground); font-size: 0.75rem; font-weight: 400 }
 .name { flex: 1; min-width: 0; overflow: hidden; text-overflow: ellipsis; white-space: nowrap }
 .time { font-size: 0.8rem; font-weight: 400 }

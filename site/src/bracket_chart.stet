@@ -4,11 +4,19 @@ import ../../src/chart { Chart, Line, Pairing }
 import ./parts { Touches }
 
 pub view BracketChart(chart: Chart) {
-  <div class="bracket" role="group" aria-label="Bracket" tabindex="0">
-    <div class="rounds">
-      for name in chart.round_names { <h3>{name}</h3> }
+  <div class="frame">
+    <div
+      class="bracket"
+      style.--rounds="{chart.round_names.size}"
+      role="group"
+      aria-label="Bracket"
+      tabindex="0"
+    >
+      <div class="rounds">
+        for name in chart.round_names { <h3>{name}</h3> }
+      </div>
+      <Branch chart={chart} number={1}/>
     </div>
-    <Branch chart={chart} number={1}/>
   </div>
 }
 

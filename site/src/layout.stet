@@ -22,7 +22,9 @@ pub view Layout(children: view()) {
 }
 
 // Goes around a screen that a visitor can see.
-pub view Gate(children: view()) in Layout {
+pub view Gate(children: view()) in Layout { <Entrance>children()</Entrance> }
+
+pub view Entrance(children: view()) {
   <main class="gate">
     <div class="poster">
       <Icon name={icons.forklift}/>

@@ -44,9 +44,11 @@ pub view LineupPanel(lineup: Lineup, may_organize: Bool) {
 }
 
 view SeedRow(seed: Int, driver: Driver) {
-  <span class="seed">{seed}</span>
-  <Avatar name={driver.name}/>
-  <span class="name">{driver.name}</span>
+  <span class="entrant">
+    <span class="seed">{seed}</span>
+    <Avatar name={driver.name}/>
+    <span class="name">{driver.name}</span>
+  </span>
 }
 
 view SeedingEditor(seeding: Seeding) {
@@ -102,20 +104,22 @@ view DriverPicker(seeding: Seeding) {
     await Server.lineup.add(seeding.rodeo_id, person.id)
   }
 
-  <combobox.Combobox
-    aria-label="Add a driver"
-    placeholder="Add a driver…"
-    mode={:auto_highlight}
-    text={@typed}
-    options={@offered[..min(@offered.size, 50)]}
-    no_options="Nobody else has that name. Invite them under People."
-    on.input={@typed = value}
-    on.pick={await add(value)}
-  >
-    view row(person) {
-      "{person.name} " <small class="muted">{person.email}</small>
-    }
-  </combobox.Combobox>
+  <div>
+    <combobox.Combobox
+      aria-label="Add a driver"
+      placeholder="Add a driver…"
+      mode={:auto_highlight}
+      text={@typed}
+      options={@offered[..min(@offered.size, 50)]}
+      no_options="Nobody else has that name. Invite them under People."
+      on.input={@typed = value}
+      on.pick={await add(value)}
+    >
+      view row(person) {
+        "{person.name} " <small class="muted">{person.email}</small>
+      }
+    </combobox.Combobox>
+  </div>
 }
 
 view DrawButtons(seeding: Seeding) {

@@ -42,7 +42,7 @@ pub view ScoreFields(edit typed: TypedScore) {
         <input
           name="time"
           inputmode="decimal"
-          placeholder="1:05.30"
+          placeholder="m:ss.hh"
           autocomplete="off"
           value={edit @typed.time}
         />

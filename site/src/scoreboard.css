@@ -1,8 +1,10 @@
-.scoreboard { position: relative; display: grid; grid-template-columns: 1fr auto 1fr; gap: 0.5rem; overflow: hidden; padding: 1.5em 1em 1.8em; border-radius: var(--radius); background: var(--ink); color: #f5f5f4; text-align: center }
+.scoreboard { position: relative; display: grid; grid-template: repeat(3, auto) / 1fr auto 1fr; gap: 0.3em 0.5em; overflow: hidden; padding: 1.5em 1em 1.8em; border-radius: var(--radius); background: var(--ink); color: #f5f5f4; text-align: center }
 .scoreboard::after { content: ""; position: absolute; inset: auto 0 0; height: 8px; background: var(--hazard) }
-.versus { align-self: center; color: #a8a29e; font: 700 1.3em var(--font-heading); text-transform: uppercase }
+.versus { grid-area: 2 / 2; align-self: center; color: #a8a29e; font: 700 1.3em var(--font-heading); text-transform: uppercase }
 
-.tally { display: grid; align-content: start; gap: 0.3em; min-width: 0 }
+.tally { display: grid; grid-area: 1 / 1 / -1; grid-template-rows: subgrid; align-items: center; min-width: 0 }
+.tally:last-child { grid-column: 3 }
+.tally > *, .verdict > * { max-width: none; margin: 0 }
 .tally h2 { font-size: clamp(1.2em, 3vw, 2em); line-height: 1.1; overflow-wrap: anywhere }
 .tally h2 :global(svg) { display: inline; width: 0.8em; height: 0.8em; margin-inline-end: 0.3em; vertical-align: baseline }
 .tally.winner h2 { color: var(--yellow) }
