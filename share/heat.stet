@@ -61,6 +61,12 @@ pub fn Heat.is_ready_for_last(self) -> Bool {
   @is_settled(:first) and @is_settled(:second) and @is_settled(:third)
 }
 
+// The run that can be driven now. The last waits for the other three to be settled.
+pub fn Heat.up_next(self) -> Slot? {
+  slot = try @next_slot()
+  if slot is :last and not @is_ready_for_last() { none } else { slot }
+}
+
 // A driver's total, once both of their runs have been entered.
 pub fn Heat.total(self, side: Side) -> Total? {
   (one, other) = if side is :upper { (@first, @third) } else { (@second, @last) }

@@ -32,6 +32,15 @@ h3 { font-size: 1.2rem }
   .with-aside.aside-first { grid-template-columns: 23rem minmax(0, 1fr) }
 }
 
+/* Cards that are each one link, which is in the title and covers the whole card. */
+.tiles { display: grid; grid-template-columns: repeat(auto-fill, minmax(min(19rem, 100%), 1fr)); gap: 1rem; margin: 0; padding: 0; list-style: none }
+.tiles > li { position: relative; display: grid; align-content: start; gap: 0.35rem; margin: 0; overflow-wrap: anywhere }
+.tiles > li > :is(h3, p) { margin: 0 }
+.tiles > li:hover { outline: 2px solid var(--yellow) }
+.tiles h3 { font-size: 1.4rem }
+.tiles h3 a { color: inherit; text-decoration: none }
+.tiles h3 a::after { content: ""; position: absolute; inset: 0 }
+
 .setup { max-width: 44rem }
 .facts { display: flex; flex-wrap: wrap; align-items: center; gap: 0.4rem 1.1rem }
 

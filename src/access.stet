@@ -60,6 +60,11 @@ table refusal(action: Action, who: Standing) -> Str? {
   _                   | _                     => "Only a marshal can do that."
 }
 
+// Whether the user drives in this duel, or can officiate at it.
+pub fn has_part_in(user: User, saved: Duel) -> Bool {
+  standing(user, saved, :first) is not :onlooker
+}
+
 // The screens ask this, so they offer only what the server would allow.
 pub fn may_now(user: User, saved: Duel, action: Action, slot: Slot) -> Bool {
   refusal(action, standing(user, saved, slot)) is none and saved.refusal(action, slot) is none

@@ -3,6 +3,7 @@ import server/backend
 import server/http
 import ./account
 import ./account_mail
+import ./agenda
 import ./chart
 import ./duels
 import ./lineup
@@ -22,6 +23,7 @@ pub fn config() -> http.Config {
 // A file's add_routes serves its queries and mutations.
 pub fn add(edit router: backend.Router) {
   account.add_routes(edit router)
+  agenda.add_routes(edit router)
   chart.add_routes(edit router)
   duels.add_routes(edit router)
   lineup.add_routes(edit router)

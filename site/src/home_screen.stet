@@ -1,14 +1,20 @@
-// The first screen, which lists the rodeos.
+// The first screen, which has whatever needs the user now, and then the rodeos.
 import icons { Icon }
 import locale
+import ../../src/agenda
 import ../../src/rodeos { Summary }
+import ./agenda_list { AgendaList }
 import ./layout { Shell }
 
 view HomeScreen() at "/" in Shell {
   live listing = await Server.rodeos.list()
+  live items = await Server.agenda.get()
 
+  <h1 class="sr-only">"Forklift Rodeo"</h1>
+  <AgendaList title="Your duels" items={@items.filter(item => item.is_mine)}/>
+  <AgendaList title="On the course" items={@items.filter(item => not item.is_mine)}/>
   <header>
-    <h1>"Rodeos"</h1>
+    <h2>"Rodeos"</h2>
     if @listing.may_organize {
       <a class="button" href="/new-rodeo"><Icon name={icons.plus}/>"New rodeo"</a>
     }
@@ -18,7 +24,7 @@ view HomeScreen() at "/" in Shell {
       "There are no rodeos yet. They're listed here once a supervisor has set one up."
     </p>
   }
-  <ul class="rodeos">
+  <ul class="tiles">
     for rodeo in @listing.rodeos { <RodeoCard rodeo={rodeo}/> }
   </ul>
 }

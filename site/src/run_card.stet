@@ -10,8 +10,7 @@ import ./scoreboard { driver_name }
 
 pub view RunCard(sheet: Sheet, offer: Offer) {
   live slot = offer.turn.slot
-  live is_next =
-    sheet.heat.next_slot() == @slot and (@slot is not :last or sheet.heat.is_ready_for_last())
+  live is_next = sheet.heat.up_next() == @slot
 
   <article
     class="card run"

@@ -1,0 +1,4 @@
+.urgent { border-color: var(--yellow); background: var(--yellow); color: var(--ink) }
+.urgent .muted { color: inherit }
+.urgent .cue { font-weight: 600 }
+.urgent :global(.truck b) { outline: 1.5px solid var(--ink) }

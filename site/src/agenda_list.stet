@@ -1,0 +1,70 @@
+// The duels that need the user, each with the next thing to do.
+import ../../share/heat { Slot }
+import ../../share/wording
+import ../../src/agenda { Cue, Item }
+import ./parts { TruckTag }
+
+const shown_at_first = 6
+
+pub view AgendaList(title: Str, items: List<Item>) {
+  var shows_all = false
+  live shown = if @shows_all { items.size } else { min(items.size, shown_at_first) }
+
+  if not items.is_empty() {
+    <div class="stack" role="group" aria-label={title}>
+      <h2>{title}</h2>
+      <ul class="tiles">
+        for item in items[..@shown] key (item.rodeo_id, item.number) { <AgendaCard item={item}/> }
+      </ul>
+      if @shown < items.size {
+        <button class="ghost" on.click={@shows_all = true}>"Show all {items.size}"</button>
+      }
+    </div>
+  }
+}
+
+view AgendaCard(item: Item) {
+  <li
+    class="card"
+    class.urgent={item.cue is :check_entry(_, _) | :drive(_) | :drive_last(_) | :review(_)}
+  >
+    <small class="muted">"{item.rodeo.name} · {item.name}"</small>
+    <h3><a href={address(item)}>"{item.upper} v {item.lower}"</a></h3>
+    <p class="cue">{prompt(item)}</p>
+    match item.cue {
+      :drive(slot) | :enter(slot) => <TruckTag truck={slot.truck} details={item.rodeo}/>
+      :drive_last(_) => <TruckTag truck={Slot.last.truck} details={item.rodeo}/>
+      else => {}
+    }
+  </li>
+}
+
+// On a phone, the run that needs attention may be a long way down its screen.
+fn address(item: Item) -> Href {
+  match item.cue {
+    :check_entry(slot, _) | :review(slot) | :enter(slot) =>
+      "/rodeos/{item.rodeo_id}/duels/{item.number}#run-{slot.number}"
+    else => "/rodeos/{item.rodeo_id}/duels/{item.number}"
+  }
+}
+
+fn prompt(item: Item) -> Text {
+  match item.cue {
+    :check_entry(slot, score) => "Check your entry for run {slot.number}: {wording.score(score)}."
+    :drive_last(:out_of_reach) => "You have the last run, though it can't win you the duel."
+    :drive_last(target) =>
+      "You have the last run. To win: {wording.ways_to_win(target).join(". Or: ")}."
+    :drive(slot) => "You're up next, for run {slot.number}."
+    :review(slot) => "{driver(item, slot)} has asked for a review of run {slot.number}."
+    :start_run_off => "It's a dead heat. Start the run-off."
+    :enter(slot) => "Enter run {slot.number}, for {driver(item, slot)}."
+    :wait_for_driver(slot) => "Waiting for {driver(item, slot)} to accept run {slot.number}."
+    :wait_for_review(slot) => "Waiting for a supervisor to review run {slot.number}."
+    :wait_for_run(slot) => "{driver(item, slot)} is up next, for run {slot.number}."
+    :wait_for_run_off => "It's a dead heat. A marshal will start the run-off."
+  }
+}
+
+fn driver(item: Item, slot: Slot) -> Text {
+  if slot.side is :upper { item.upper } else { item.lower }
+}

@@ -1,0 +1,60 @@
+import test_tabs { css }
+import server/scenarios { TestClient }
+import ./account { joined }
+import ./main { play }
+import ./runs
+import ./yard { drawn, score }
+
+with scenarios, test_tabs
+
+fn cues(person: TestClient) -> List<Text> {
+  tab = person.open_tab("/")
+  shown = tab.texts(css(".cue"))
+  tab.close()
+  shown
+}
+
+test "each person is told their next step, from the first run to the last" {
+  play(() => {
+    yard = drawn(["ann", "bo"])
+    (ann, bo) = (yard.driver("ann"), yard.driver("bo"))
+    expect cues(ann) == ["You're up next, for run 1."]
+      and cues(bo) == ["ann is up next, for run 1."]
+    expect cues(yard.marshal) == ["Enter run 1, for ann."] and cues(joined("cy")).is_empty()
+
+    yard.drive([(1, "50"), (0, "45")])
+    yard.enter(:third, 2, "50")
+    expect cues(ann) == ["Check your entry for run 3: 2 touches in 0:50.00."]
+    expect cues(yard.marshal) == ["Waiting for ann to accept run 3."]
+
+    ann.send(Server.runs.ask_for_review(yard.seen(:third), "It was clean."))
+    expect cues(yard.boss) == ["ann has asked for a review of run 3."]
+    expect cues(bo) == ["Waiting for a supervisor to review run 3."]
+
+    yard.boss.send(Server.runs.review(yard.seen(:third), score(0, "50"), "So it was."))
+    expect cues(bo) == [
+      "You have the last run. To win: A clean run, in any time. Or: 1 touch, in 0:54.99 or quicker.",
+    ]
+
+    yard.enter(:last, 1, "55")
+    yard.accept(:last)
+    expect cues(yard.marshal) == ["It's a dead heat. Start the run-off."]
+    expect cues(ann) == ["It's a dead heat. A marshal will start the run-off."]
+  })
+}
+
+test "a supervisor's list has reviews first, and drops a duel once it's decided" {
+  play(() => {
+    yard = drawn(["ann", "bo", "cy", "di", "ed", "flo", "gus", "hal"])
+    yard.drive([(0, "50"), (1, "50"), (0, "50"), (0, "50")], number: 4)
+    yard.drive([(0, "50")], number: 6)
+    yard.enter(:first, 1, "50", number: 7)
+    yard.driver("cy").send(Server.runs.ask_for_review(yard.seen(:first, 7), "No."))
+
+    tab = yard.boss.open_tab("/")
+    expect tab.texts(css("[role=group] h3")) == ["cy v flo", "bo v gus", "di v ed"]
+    expect cues(yard.driver("ann")).is_empty() and cues(yard.driver("hal")).is_empty()
+    tab.click("bo v gus")
+    expect tab.texts(css("h1")) == ["Quarterfinal 3"]
+  })
+}
