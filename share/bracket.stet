@@ -17,7 +17,7 @@ fn opening_width(drivers: DriverCount) -> Int {
 }
 
 // The number of places in the same round as this one, which is also the first of them.
-fn width_at(place: Place) -> Int { widths.last_where(width => width <= place) else 1 }
+pub fn width_at(place: Place) -> Int { widths.last_where(width => width <= place) else 1 }
 
 // The seed who reaches this place if the better seed always wins. In each round the best that's
 // left meets the worst, so the top two can only meet in the final.

@@ -24,6 +24,7 @@ test "each route keeps users apart" with scenarios {
     :shared("/_calls/lineup/pull_out"),
     :shared("/_calls/rodeos/list"),
     :shared("/_calls/rodeos/overview"),
+    :shared("/_calls/standings/get"),
   ])
 }
 

@@ -1,6 +1,7 @@
-// One rodeo: its lineup until the draw, and then its bracket.
+// One rodeo: its lineup until the draw, and then its bracket and standings.
 import icons { Icon }
 import locale
+import widgets/tabs
 import ../../src/chart
 import ../../src/lineup
 import ../../src/rodeo { Details }
@@ -9,8 +10,14 @@ import ./bracket_chart { BracketChart }
 import ./layout { Shell }
 import ./lineup_panel { LineupPanel, UndoDrawButton }
 import ./parts { Champion, TruckTag }
+import ./standings_table { StandingsTable }
 
-view RodeoScreen(id: Text) at "/rodeos/{id}" in Shell {
+table Tab   | label: Str {
+  bracket   | "Bracket"
+  standings | "Standings"
+}
+
+view RodeoScreen(id: Text, edit tab: Tab = :bracket) at "/rodeos/{id}" in Shell {
   live overview = await Server.rodeos.overview(id)
   live entries = await Server.lineup.get(id)
   live bracket = await Server.chart.get(id)
@@ -38,7 +45,21 @@ view RodeoScreen(id: Text) at "/rodeos/{id}" in Shell {
       </div>
     </div>
   } else {
-    <BracketChart chart={@bracket}/>
+    <tabs.Tabs
+      id="views"
+      aria-label="Views"
+      items={Tab.all}
+      selected={@tab}
+      on.select={@tab = value}
+    >
+      view label(choice) { {choice.label} }
+    </tabs.Tabs>
+    <tabs.Panel id="views">
+      match @tab {
+        :bracket => <BracketChart chart={@bracket}/>
+        :standings => <StandingsTable rodeo_id={id}/>
+      }
+    </tabs.Panel>
   }
 }
 

@@ -1,0 +1,68 @@
+// How each driver has done in a rodeo. Only accepted and reviewed runs count, and a dead heat's
+// runs give way to its run-off's.
+import fields
+import server/backend { User }
+import ../share/bracket { DuelNumber }
+import ../share/heat { Slot }
+import ../share/scoring { Score }
+import ./access
+import ./account
+import ./duel { Duel }
+import ./state { State }
+
+pub data Standing {
+  id: Text,
+  name: Text,
+  result: Text,
+  lost_in_round: Int?,  // A round goes by its number of duels, so the final is 1.
+  wins: Int,
+  runs: Int,
+  touches: Int,
+  clean_runs: Int,
+  best_clean_time: Int?,
+}
+
+pub Standing is fields.Fields
+
+// Whoever has got furthest comes first, and then whoever has touched the fewest cones.
+export query get(_: User, db: State, rodeo_id: Text) -> List<Standing> {
+  saved = access.rodeo(db, rodeo_id)
+  duels =
+    bracket.duels(saved.lineup.size).filter_map(number => (number, try db.duel(rodeo_id, number)))
+  champion = db.occupant(rodeo_id, 1)
+  rows = saved.lineup.map(id => standing(db, id, duels, is_champion: champion == id))
+  rows.sorted_by(row => (row.lost_in_round else 0, row.touches))
+}
+
+fn standing(db: State, id: Text, duels: [(DuelNumber, Duel)], is_champion: Bool) -> Standing {
+  own = duels.filter(((_, duel)) => duel.has_driver(id))
+  lost = own.first_where(((_, duel)) => duel.winner() is some(winner) and winner != id)
+  lost_in_round = lost.map(((number, _)) => bracket.width_at(number))
+  scores = own.flat_map(((_, duel)) => settled_scores(duel, id))
+  clean_times = scores.filter(score => score.touches == 0).map(score => Int(score.time))
+  Standing {
+    id,
+    name: account.name_of(db, id),
+    result: result_text(lost_in_round, is_champion),
+    lost_in_round,
+    wins: own.count(((_, duel)) => duel.winner() == id),
+    runs: scores.size,
+    touches: scores.sum(score => score.touches),
+    clean_runs: clean_times.size,
+    best_clean_time: clean_times.min(),
+  }
+}
+
+fn result_text(lost_in_round: Int?, is_champion: Bool) -> Text {
+  match lost_in_round {
+    none => if is_champion { "Champion" } else { "Still in" }
+    some(1) => "Runner-up"
+    some(round) => "Out in the {bracket.round_name(round).lower_ascii()}"
+  }
+}
+
+fn settled_scores(duel: Duel, driver_id: Str) -> List<Score> {
+  Slot.all
+    .filter(slot => duel.driver(slot.side) == driver_id and duel.heat.is_settled(slot))
+    .filter_map(slot => duel.heat.run(slot)?.score)
+}

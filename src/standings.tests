@@ -1,0 +1,34 @@
+import test_tabs { BrowserTab, css }
+import server/scenarios
+import ./main { play }
+import ./yard { drawn }
+
+with scenarios, test_tabs
+
+fn rows(tab: BrowserTab) -> List<Text> {
+  tab.texts(css("tbody td")).chunks(7).map(cells => cells.join(" | "))
+}
+
+test "the standings add up each driver's settled runs, and rank them by how far they got" {
+  play(() => {
+    yard = drawn(["ann", "bo", "cy", "di"])
+    yard.drive([(3, "40"), (0, "61"), (1, "41"), (0, "59.5")], number: 2)
+    yard.drive([(0, "50"), (1, "30"), (1, "45"), (1, "31")], number: 3)
+    yard.drive([(0, "70"), (0, "55"), (2, "20")])
+    yard.enter(:last, 0, "10")
+
+    tab = yard.marshal.open_tab("/rodeos/{yard.id}")
+    tab.click("Standings")
+    expect rows(tab) == [
+      "bo | Still in | 1 | 3 | 1 | 2 | 0:50.00",
+      "di | Still in | 1 | 4 | 2 | 3 | 0:59.50",
+      "cy | Out in the semifinals | 0 | 2 | 2 | 0 | –",
+      "ann | Out in the semifinals | 0 | 2 | 4 | 0 | –",
+    ]
+
+    yard.accept(:last)
+    tab.reload()
+    expect rows(tab)[..2]
+      == ["bo | Champion | 2 | 4 | 1 | 3 | 0:10.00", "di | Runner-up | 1 | 4 | 2 | 3 | 0:59.50"]
+  })
+}
