@@ -31,16 +31,28 @@ pub data Pairing {
   runs: List<Status?>,
 }
 
-pub data Chart { rodeo_id: Text, round_names: List<Text>, pairings: List<Pairing> }
+// `latest` is the duel in which something last happened.
+pub data Chart {
+  rodeo_id: Text,
+  round_names: List<Text>,
+  pairings: List<Pairing>,
+  latest: DuelNumber?,
+}
 
 export query get(user: User, db: State, rodeo_id: Text) -> Chart {
   saved = access.rodeo(db, rodeo_id)
+  numbers = bracket.duels(saved.lineup.size)
   Chart {
     rodeo_id,
     round_names: bracket.rounds(saved.lineup.size).map(round => bracket.round_name(round.size)),
-    pairings: bracket.duels(saved.lineup.size)
-      .map(number => pairing(db, user, rodeo_id, saved, number)),
+    pairings: numbers.map(number => pairing(db, user, rodeo_id, saved, number)),
+    latest: latest(db, rodeo_id, numbers),
   }
+}
+
+fn latest(db: State, rodeo_id: Str, numbers: [DuelNumber]) -> DuelNumber? {
+  times = numbers.filter_map(number => (number, try db.duel(rodeo_id, number)?.log.last()?.at))
+  times.max_by(((_, at)) => at)?.0
 }
 
 fn pairing(db: State, user: User, rodeo_id: Str, saved: Rodeo, number: DuelNumber) -> Pairing {

@@ -1,4 +1,4 @@
-import test_tabs { BrowserTab, becomes_true, css }
+import test_tabs { BrowserTab, becomes_true, css, wait }
 import server/scenarios
 import ./account { joined }
 import ./lineup { rodeo_of }
@@ -69,5 +69,34 @@ test "the list of rodeos says how far each has got" {
     yard.drive([(0, "50"), (1, "50"), (0, "50"), (0, "50")])
     tab.reload()
     expect tab.texts(css(".progress")) == ["1 driver signed up", "Won by ann"]
+  })
+}
+
+test "the big screen follows the duel that was touched last" {
+  play(() => {
+    yard = drawn(["ann", "bo", "cy", "di"])
+    tab = yard.driver("di").open_tab("/rodeos/{yard.id}")
+    tab.click("Big screen")
+    expect tab.is_visible("The score appears here with the first run.")
+
+    yard.drive([(1, "50")], number: 3)
+    expect becomes_true(15s, () => tab.texts(css(".tally h2")) == ["bo", "cy"])
+    expect tab.texts(css(".up-next")) == ["Up next: cy, on B Linde"]
+
+    wait(1m)
+    yard.drive([(0, "50"), (0, "45"), (0, "50")], number: 2)
+    expect becomes_true(15s, () => tab.texts(css(".verdict h2")) == ["To win, di needs"])
+    expect tab.texts(css(".verdict li")) == ["A clean run, in 0:54.99 or quicker"]
+  })
+}
+
+test "the big screen cuts a large bracket down to the part that's being driven" {
+  play(() => {
+    yard = drawn(List.filled_by(19, i => "d{i + 1}").map(name => name[..]))
+    yard.drive([(0, "50")], number: 25)
+    tab = yard.marshal.open_tab("/rodeos/{yard.id}/board")
+    expect tab.texts(css(".rounds h3"))
+      == ["Round of 32", "Round of 16", "Quarterfinals", "Semifinals"]
+    expect lines(tab, 25) == ["15 d15", "18 d18"] and tab.count(css(".pairing")) == 9
   })
 }

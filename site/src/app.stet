@@ -3,6 +3,7 @@ import calls { CallError }
 import site
 import ./layout { Entrance, Layout }
 import ./account_screen
+import ./board_screen
 import ./duel_screen
 import ./home_screen
 import ./people_screen

@@ -15,7 +15,7 @@ pub view BracketChart(chart: Chart) {
       <div class="rounds">
         for name in chart.round_names { <h3>{name}</h3> }
       </div>
-      <Branch chart={chart} number={1}/>
+      if chart.pairings.last() is some(root) { <Branch chart={chart} number={root.number}/> }
     </div>
   </div>
 }

@@ -26,6 +26,11 @@ view RodeoScreen(id: Text, edit tab: Tab = :bracket) at "/rodeos/{id}" in Shell 
   <title>{@summary.details.name}</title>
   <header>
     <RodeoHeading details={@summary.details}/>
+    if @summary.stage is not :signing_up {
+      <a class="button ghost wide-only" href="/rodeos/{id}/board">
+        <Icon name={icons.tv}/>"Big screen"
+      </a>
+    }
     if @overview.may_organize {
       if @summary.stage is :drawn { <UndoDrawButton seeding={@entries.seeding}/> }
       <a class="button ghost" href="/rodeos/{id}/edit"><Icon name={icons.pencil}/>"Edit"</a>

@@ -1,4 +1,4 @@
-.scoreboard { position: relative; display: grid; grid-template: repeat(3, auto) / 1fr auto 1fr; gap: 0.3em 0.5em; overflow: hidden; padding: 1.5em 1em 1.8em; border-radius: var(--radius); background: var(--ink); color: #f5f5f4; text-align: center }
+.scoreboard { container-type: inline-size; position: relative; display: grid; grid-template: repeat(3, auto) / 1fr auto 1fr; gap: 0.3em 0.5em; overflow: hidden; padding: 1.5em 1em 1.8em; border-radius: var(--radius); background: var(--ink); color: #f5f5f4; text-align: center }
 .scoreboard::after { content: ""; position: absolute; inset: auto 0 0; height: 8px; background: var(--hazard) }
 .versus { grid-area: 2 / 2; align-self: center; color: #a8a29e; font: 700 1.3em var(--font-heading); text-transform: uppercase }
 
@@ -15,6 +15,9 @@
 .figures :global(.touches svg) { width: 0.7em; height: 0.7em }
 .time { color: #d6d3d1; font-size: 0.5em; font-variant-numeric: tabular-nums }
 .figures.waiting { padding-block: 0.6em; color: #a8a29e; font-size: 1.3em; font-weight: 400 }
+@container (max-width: 40rem) {
+  .figures { flex-direction: column; align-items: center }
+}
 .basis { color: #a8a29e; font-size: 0.85em }
 
 [role=status]:empty { display: none }

@@ -1,0 +1,14 @@
+/* Everything is sized by the window's width, so that it can be read from across a warehouse. */
+:global(:root:has(.board)) { font-size: max(14px, min(0.95vw, 1.7vh)) }
+
+.board { display: grid; grid-template-columns: minmax(0, 1fr); align-items: center; gap: 2rem; min-height: 100dvh; padding: 1rem 2rem; background: #0c0a09; color: var(--foreground) }
+@media (min-width: 64rem) {
+  .board { grid-template-columns: minmax(0, 7fr) minmax(0, 12fr) }
+}
+
+.now { display: grid; gap: 1rem; font-size: 1.2rem }
+.now > * { margin: 0 }
+.now h1 { font-size: 3.5rem; text-transform: uppercase }
+.now h1 a { color: var(--yellow); text-decoration: none }
+.now > h2 { font-size: 2rem }
+.up-next { font-size: 1.4rem }
