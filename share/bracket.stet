@@ -65,14 +65,14 @@ pub table round_name(duels: Int) -> Text {
   else => "Round of {2 * duels}"
 }
 
-// The duels of a round are counted from the top, and byes aren't counted.
+// Duels are counted from the top of the bracket, round by round, and byes aren't counted.
 pub fn duel_name(drivers: DriverCount, number: DuelNumber) -> Text {
-  width = width_at(number)
-  position = duels(drivers).count(other => width <= other <= number)
+  (width, driven) = (width_at(number), duels(drivers))
+  in_round = driven.count(other => width <= other <= number)
   match width {
     1 => "Final"
-    2 => "Semifinal {position}"
-    4 => "Quarterfinal {position}"
-    else => "Round of {2 * width}, duel {position}"
+    2 => "Semifinal {in_round}"
+    4 => "Quarterfinal {in_round}"
+    else => "Duel {driven.count(other => other >= 2 * width) + in_round}"
   }
 }

@@ -33,5 +33,6 @@ expect duel_name(16, 1) == "Final"
   and duel_name(16, 3) == "Semifinal 2"
   and duel_name(16, 4) == "Quarterfinal 1"
 
-expect duel_name(16, 10) == "Round of 16, duel 3" and round_name(8) == "Round of 16"
+expect duel_name(16, 10) == "Duel 3" and round_name(8) == "Round of 16"
 expect duel_name(6, 5) == "Quarterfinal 1" and duel_name(6, 7) == "Quarterfinal 2"
+expect duel_name(19, 25) == "Duel 2" and duel_name(19, 8) == "Duel 4"

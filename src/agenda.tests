@@ -33,7 +33,9 @@ test "each person is told their next step, from the first run to the last" {
 
     yard.boss.send(Server.runs.review(yard.seen(:third), score(0, "50"), "So it was."))
     expect cues(bo) == [
-      "You have the last run. To win: A clean run, in any time. Or: 1 touch, in 0:54.99 or quicker.",
+      "You have the last run. To win, you need:",
+      "A clean run, in any time",
+      "or 1 touch, in 0:54.99 or quicker",
     ]
 
     yard.enter(:last, 1, "55")

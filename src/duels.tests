@@ -121,6 +121,20 @@ test "a marshal times a run and counts its touches, and its driver accepts it" {
   })
 }
 
+test "the clock keeps running while the driver before accepts their run" {
+  play(() => {
+    yard = drawn(["ann", "bo"])
+    yard.enter(:first, 0, "50")
+    tab = yard.open_duel(yard.marshal)
+    tab.click("Start the clock")
+    yard.accept(:first)
+    wait(20s)
+    tab.click("Stop the clock")
+    tab.click("Enter run")
+    expect 2_000 <= (yard.sheet().heat.second?.score.time else 0) < 2_100
+  })
+}
+
 test "a marshal's slip is explained, and what they typed stays" {
   play(() => {
     yard = drawn(["ann", "bo"])

@@ -24,14 +24,15 @@ pub data Standing {
 
 pub Standing is fields.Fields
 
-// Whoever has got furthest comes first, and then whoever has touched the fewest cones.
+// Whoever has got furthest comes first, and then whoever has touched the fewest cones. Nobody
+// gets ahead by not having driven yet.
 export query get(_: User, db: State, rodeo_id: Text) -> List<Standing> {
   saved = access.rodeo(db, rodeo_id)
   duels =
     bracket.duels(saved.lineup.size).filter_map(number => (number, try db.duel(rodeo_id, number)))
   champion = db.occupant(rodeo_id, 1)
   rows = saved.lineup.map(id => standing(db, id, duels, is_champion: champion == id))
-  rows.sorted_by(row => (row.lost_in_round else 0, row.touches))
+  rows.sorted_by(row => (row.lost_in_round else -row.wins, row.runs == 0, row.touches))
 }
 
 fn standing(db: State, id: Text, duels: [(DuelNumber, Duel)], is_champion: Bool) -> Standing {

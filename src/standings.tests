@@ -32,3 +32,11 @@ test "the standings add up each driver's settled runs, and rank them by how far 
       == ["bo | Champion | 2 | 4 | 1 | 3 | 0:10.00", "di | Runner-up | 1 | 4 | 2 | 3 | 0:59.50"]
   })
 }
+
+test "a driver who hasn't driven yet isn't ranked above those who have" {
+  play(() => {
+    yard = drawn(["ann", "bo", "cy"])
+    yard.drive([(2, "50"), (1, "50")], number: 3)
+    expect yard.boss.send(Server.standings.get(yard.id)).map(row => row.name) == ["cy", "bo", "ann"]
+  })
+}

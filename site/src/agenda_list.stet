@@ -11,7 +11,7 @@ pub view AgendaList(title: Str, items: List<Item>) {
   live shown = if @shows_all { items.size } else { min(items.size, shown_at_first) }
 
   if not items.is_empty() {
-    <div class="stack" role="group" aria-label={title}>
+    <div class="stack agenda" role="group" aria-label={title}>
       <h2>{title}</h2>
       <ul class="tiles">
         for item in items[..@shown] key (item.rodeo_id, item.number) { <AgendaCard item={item}/> }
@@ -31,6 +31,13 @@ view AgendaCard(item: Item) {
     <small class="muted">"{item.rodeo.name} · {item.name}"</small>
     <h3><a href={address(item)}>"{item.upper} v {item.lower}"</a></h3>
     <p class="cue">{prompt(item)}</p>
+    if item.cue is :drive_last(target) {
+      for i, way in wording.ways_to_win(target) key i {
+        <p class="cue way">
+          if i > 0 { "or " } {way}
+        </p>
+      }
+    }
     match item.cue {
       :drive(slot) | :enter(slot) => <TruckTag truck={slot.truck} details={item.rodeo}/>
       :drive_last(_) => <TruckTag truck={Slot.last.truck} details={item.rodeo}/>
@@ -52,8 +59,7 @@ fn prompt(item: Item) -> Text {
   match item.cue {
     :check_entry(slot, score) => "Check your entry for run {slot.number}: {wording.score(score)}."
     :drive_last(:out_of_reach) => "You have the last run, though it can't win you the duel."
-    :drive_last(target) =>
-      "You have the last run. To win: {wording.ways_to_win(target).join(". Or: ")}."
+    :drive_last(_) => "You have the last run. To win, you need:"
     :drive(slot) => "You're up next, for run {slot.number}."
     :review(slot) => "{driver(item, slot)} has asked for a review of run {slot.number}."
     :start_run_off => "It's a dead heat. Start the run-off."

@@ -30,8 +30,8 @@ view BoardScreen(id: Text) at "/rodeos/{id}/board" in Layout {
   </main>
 }
 
-// Nobody can scroll a big screen, which has room for four rounds. So a larger bracket is cut down to
-// the part that has the latest duel.
+// Nobody can scroll a big screen, which has room for four rounds. So a larger bracket is cut down
+// to the part that has the latest duel.
 fn part_that_fits(whole: Chart) -> Chart {
   if whole.round_names.size <= 4 { return whole }
   root = max(1, (whole.latest else whole.pairings[0].number) / 8)

@@ -2,11 +2,16 @@
 
 /* The rounds share the width that there is, and scroll sideways if that's too little. */
 .bracket {
+  --least-box: 12.75rem;
   --link: 0.85rem;
-  --box: clamp(13.5rem, (100cqw - 4px + 2 * var(--link)) / var(--rounds) - 2 * var(--link), 19rem);
+  --box: clamp(var(--least-box), (100cqw - 4px + 2 * var(--link)) / var(--rounds) - 2 * var(--link), 19rem);
   --wire: 2px solid var(--input);
   display: grid; justify-content: start; gap: 0.25rem; overflow-x: auto; padding: 2px 2px 0.5rem;
 }
+@media (max-width: 40rem) {
+  .bracket { --least-box: 16rem }
+}
+
 .rounds { display: flex; gap: calc(2 * var(--link)) }
 .rounds h3 { flex: none; margin: 0; width: var(--box); color: var(--muted-foreground); font-size: 0.95rem; letter-spacing: 0.06em; text-transform: uppercase }
 

@@ -104,7 +104,7 @@ view DriverPicker(seeding: Seeding) {
     await Server.lineup.add(seeding.rodeo_id, person.id)
   }
 
-  <div>
+  <div class="picker">
     <combobox.Combobox
       aria-label="Add a driver"
       placeholder="Add a driver…"

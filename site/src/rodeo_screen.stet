@@ -59,7 +59,7 @@ view RodeoScreen(id: Text, edit tab: Tab = :bracket) at "/rodeos/{id}" in Shell 
     >
       view label(choice) { {choice.label} }
     </tabs.Tabs>
-    <tabs.Panel id="views">
+    <tabs.Panel id="views" class="stack">
       match @tab {
         :bracket => <BracketChart chart={@bracket}/>
         :standings => <StandingsTable rodeo_id={id}/>

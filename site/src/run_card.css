@@ -1,5 +1,6 @@
 .run { display: grid; align-content: start; gap: 0.6rem; min-width: 0; scroll-margin-block: 5rem }
-.run :global(.primary) { min-height: 2.75rem; padding-inline: 1.25rem; font-weight: 600 }
+.run :global(.row > button:not(.small)) { min-height: 2.75rem }
+.run :global(.primary) { padding-inline: 1.25rem; font-weight: 600 }
 .run.to-come:not(.next) { border-style: dashed; background: none; box-shadow: none }
 .run.next { outline: 2px solid var(--yellow); outline-offset: -1px }
 .run h3 { overflow-wrap: anywhere }

@@ -42,7 +42,7 @@ pub view ScoreFields(edit typed: TypedScore) {
         <input
           name="time"
           inputmode="decimal"
-          placeholder="m:ss.hh"
+          placeholder="Seconds"
           autocomplete="off"
           value={edit @typed.time}
         />

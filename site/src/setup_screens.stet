@@ -74,9 +74,11 @@ view RodeoEditor(rodeo: Summary) {
     <footer>
       <button class="primary">"Save"</button>
       <button type="button" on.click={router.push("/rodeos/{rodeo.id}")}>"Cancel"</button>
-      <button type="button" class="ghost danger end" on.click={await delete()}>
-        "Delete rodeo"
-      </button>
+      if rodeo.stage is :signing_up | :drawn {
+        <button type="button" class="ghost danger end" on.click={await delete()}>
+          "Delete rodeo"
+        </button>
+      }
     </footer>
   </form>
 }

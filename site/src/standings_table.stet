@@ -7,11 +7,11 @@ pub view StandingsTable(rodeo_id: Text) {
   live rows = Server.standings.get(rodeo_id)
   live columns = [
     data_table.column("name", "Driver"),
-    data_table.column("result", "Result", sortable: false),
-    data_table.column("wins", "Duels won"),
+    data_table.column("result", "Result", sortable: false, cell_class: "card-top"),
+    data_table.column("wins", "Duels won", cell_class: "wide-only"),
     data_table.column("runs", "Runs"),
     data_table.column("touches", "Touches"),
-    data_table.column("clean_runs", "Clean runs"),
+    data_table.column("clean_runs", "Clean runs", cell_class: "wide-only"),
     data_table.column("best_clean_time", "Best clean run"),
   ]
   live table = data_table.table(@rows, row => row.id, @columns)
