@@ -58,6 +58,11 @@ pub fn Heat.next_slot(self) -> Slot? {
 }
 
 pub fn Heat.is_ready_for_last(self) -> Bool {
+  // The rules and the code both call this, so only this claim would notice a mistake in it.
+  claim result == every slot: Slot {
+    slot is :last or @run(slot)?.status is some(:accepted | :reviewed)
+  }
+
   @is_settled(:first) and @is_settled(:second) and @is_settled(:third)
 }
 
@@ -119,4 +124,22 @@ pub proof fn meeting_the_target_wins(heat: Heat, last: Run) {
   claim if heat.target() is some(target) and last.is_settled() {
     target.is_met_by(last.score) == (Heat { ..heat, last }.outcome() == :won(:lower))
   }
+}
+
+// Nobody gains by where the draw put them, since the same runs the other way round have the other
+// winner.
+pub proof fn neither_side_is_favored(heat: Heat) {
+  spec swapped = Heat { first: heat.second, second: heat.first, third: heat.last, last: heat.third }
+  claim (heat.outcome() == :won(:upper)) == (swapped.outcome() == :won(:lower))
+}
+
+// A winner never loses for having been more careful, however much time that cost them.
+pub proof fn care_never_costs_a_duel(heat: Heat, slot: Slot, careful: Run, changed: Heat) {
+  require heat.outcome() == :won(slot.side)
+  require careful.is_settled() and careful.score.touches < (heat.run(slot)?.score.touches else 0)
+  require every other: Slot {
+    changed.run(other) == if other == slot { some(careful) } else { heat.run(other) }
+  }
+
+  claim changed.outcome() == :won(slot.side)
 }

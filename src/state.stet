@@ -34,6 +34,13 @@ pub State is store.Tables
 // The driver who has reached a place in the bracket, by the draw or by winning the duel for it.
 // Nothing else is saved when a winner advances, so the bracket can't disagree with the runs.
 pub fn State.occupant(self, rodeo_id: Str, place: Place) -> Text? {
+  // The rules and the code both call this and `duel`, so only their claims would notice a mistake.
+  claim if result is some(id) {
+    @rodeos.row(rodeo_id)?.is_drawn == true
+      and (@rodeos.row(rodeo_id)?.starter(place) == id
+        or @duels.row((rodeo_id, place))?.winner() == id)
+  }
+
   saved = try @rodeos.get(rodeo_id)
   if not saved.is_drawn { return none }
   if saved.starter(place) is some(driver_id) { return driver_id }
@@ -42,6 +49,13 @@ pub fn State.occupant(self, rodeo_id: Str, place: Place) -> Text? {
 
 // Returns none until both of its drivers are known.
 pub fn State.duel(self, rodeo_id: Str, number: DuelNumber) -> Duel? {
+  claim if @duels.row((rodeo_id, number)) is some(row) {
+    result == row
+  } else if result is some(new) {
+    new.upper == @occupant(rodeo_id, 2 * number)
+      and new.lower == @occupant(rodeo_id, 2 * number + 1)
+  }
+
   if @duels.get((rodeo_id, number)) is some(saved) { return saved }
   Duel {
     upper: try @occupant(rodeo_id, 2 * number),
@@ -84,10 +98,11 @@ pub State is saved_state.Stored {
       tx.role >= Role.supervisor.rank() or rules.only_joins_or_leaves(was, now, tx.user_id)
     })
 
-    tx.guard_rule(
+    kept_entries = tx.keeps_rule(
       "only a supervisor changes a rodeo, but for joining or leaving it",
       only_own_entry,
     )
+    proved require kept_entries
 
     draw_stands = rodeos.all_changes(before.rodeos, (id, was, now) => {
       not after.has_runs(id) or rules.keeps_draw(was, now)
