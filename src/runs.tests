@@ -1,11 +1,13 @@
 // These scenes call the server directly, as anyone could.
 import tasks
 import server/scenarios { kill, start }
+import ../share/bracket { max_drivers }
 import ../share/heat { Status }
 import ./lineup { seen_seeding }
 import ./main { play }
 import ./yard { Yard, drawn, score }
 import ./rodeos
+import ./standings
 
 with scenarios
 
@@ -113,6 +115,40 @@ test "once a run is entered, the draw stands and the rodeo stays" {
       and e.message.contains("stays on record")
   })
 }
+
+// Each driver has their own number of touches, and the more careless they are the quicker they are.
+// Driver 77 is the most careful, and 78 is next, and is seeded into the other half.
+test "the most careful of a full field wins, and one more driver is turned away" {
+  set_time_limit(5m)
+  play(() => {
+    yard = drawn(List.filled_by(max_drivers, i => "{i + 1}").map(name => name[..]))
+    yard.boss.send(Server.lineup.undo_draw(seen_seeding(yard.id)))
+    expect yard.marshal.send(Server.lineup.sign_up(yard.id)) fails e
+      and e.message == "This rodeo is full, with 128 drivers."
+    lineup.draw(yard.id)
+
+    for number in reverse 1..max_drivers {
+      sheet = yard.sheet(number)
+      (upper, lower) = (carelessness(sheet.upper.name), carelessness(sheet.lower.name))
+      (upper_time, lower_time) = ("{200 - upper}", "{200 - lower}")
+      yard.drive(
+        [
+          (upper / 2, upper_time[..]),
+          (lower / 2, lower_time[..]),
+          ((upper + 1) / 2, upper_time[..]),
+          ((lower + 1) / 2, lower_time[..]),
+        ],
+        number,
+      )
+    }
+
+    top = yard.boss.send(Server.standings.get(yard.id))[..2]
+      .map(row => (row.name, row.result, row.wins))
+    expect top == [("77", "Champion", 7), ("78", "Runner-up", 6)]
+  })
+}
+
+fn carelessness(name: Str) -> Int { ((name.to_int() else never) - 77).floor_mod(max_drivers) }
 
 // ## At the same time, and when things break
 
