@@ -1,5 +1,6 @@
 import test_tabs { css }
 import server/scenarios { TestClient }
+import ../share/heat { Slot }
 import ./account { joined }
 import ./main { play }
 import ./runs
@@ -58,5 +59,30 @@ test "a supervisor's list has reviews first, and drops a duel once it's decided"
     expect cues(yard.driver("ann")).is_empty() and cues(yard.driver("hal")).is_empty()
     tab.click("bo v gus")
     expect tab.texts(css("h1")) == ["Quarterfinal 3"]
+  })
+}
+
+test "a card names the truck to drive" {
+  play(() => {
+    yard = drawn(["ann", "bo"])
+    yard.drive([(0, "50")])
+    tab = yard.driver("bo").open_tab("/")
+    expect tab.texts(css(".truck")) == ["B Linde"]
+    for slot in [Slot.second, Slot.third] {
+      yard.enter(slot, 0, "50")
+      yard.accept(slot)
+    }
+
+    tab.reload()
+    expect tab.texts(css(".truck")) == ["A Toyota"]
+  })
+}
+
+test "a marshal's long list starts with six duels, and opens to show the rest" {
+  play(() => {
+    tab = drawn(List.filled_by(16, i => "d{i}").map(name => name[..])).marshal.open_tab("/")
+    expect tab.count(css(".cue")) == 6
+    tab.click("Show all 8")
+    expect tab.count(css(".cue")) == 8
   })
 }

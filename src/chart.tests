@@ -100,3 +100,14 @@ test "the big screen cuts a large bracket down to the part that's being driven" 
     expect lines(tab, 25) == ["15 d15", "18 d18"] and tab.count(css(".pairing")) == 9
   })
 }
+
+test "a supervisor isn't offered Undo or Delete once a run has been entered" {
+  play(() => {
+    yard = drawn(["ann", "bo"])
+    yard.enter(:first, 0, "50")
+    tab = yard.boss.open_tab("/rodeos/{yard.id}")
+    expect not tab.is_visible("Undo the draw")
+    tab.click("Edit")
+    expect tab.is_visible("Save") and not tab.is_visible("Delete rodeo")
+  })
+}

@@ -29,9 +29,11 @@ test "the last driver is told what they need, once the other three runs are sett
     expect tab.texts(css(".figures")) == ["3 touches 2:00.75", "1 touch 0:55.15"]
     expect tab.texts(css(".basis")) == ["Both runs, unconfirmed", "After one run"]
     expect tab.texts(css(".verdict h2")) == ["The last run is on hold"]
+    expect tab.texts(css("#run-4 p")) == ["Still to come"]
 
     yard.accept(:third)
     expect becomes_true(15s, () => tab.texts(css(".verdict h2")) == ["To win, you need"])
+    expect tab.texts(css("#run-4 p")) == ["Up next"]
     expect tab.texts(css(".verdict li"))
       == ["1 touch or fewer, in any time", "2 touches, in 1:05.59 or quicker"]
     expect yard.open_duel(yard.driver("ann")).texts(css(".verdict h2")) == ["To win, bo needs"]
@@ -56,6 +58,15 @@ test "a driver who can't catch up is told so, and the other goes through" {
     tab.reload()
     expect tab.texts(css(".verdict > *"))
       == ["bo goes through to the final", "bo wins on touches, 1 to 2, despite the slower time."]
+  })
+}
+
+test "an early duel's winner is told which duel is next" {
+  play(() => {
+    yard = drawn(["ann", "bo", "cy", "di", "ed", "flo"])
+    yard.drive([(0, "50"), (1, "50"), (0, "50"), (0, "50")], number: 7)
+    tab = yard.open_duel(yard.driver("cy"), number: 7)
+    expect tab.texts(css(".verdict h2")) == ["cy goes through to Semifinal 2"]
   })
 }
 
