@@ -7,6 +7,7 @@ The brief leaves these open. Each says what the app does today.
 - **What if a driver doesn't finish, or goes home?** The brief wants four runs before a duel is decided, so there are no walkovers. The run is entered as "Did not finish", which counts as 99 touches and 59:59.99, and a supervisor can review it without being asked. The other driver still drives both trucks. If both have gone, the supervisor has to score one of them ahead for the bracket to go on.
 - **Can a result be overturned?** No. A supervisor can correct any run until the duel is decided, and nobody can after that.
 - **May a supervisor stand in for the marshal?** Yes, so that a small event can go ahead. They may then be asked to review their own entry, which the duel's log shows.
+- **What if the only supervisor is driving?** Nobody can review the runs in that duel, so they have to make someone else a supervisor too.
 
 ## Rules that always hold
 ### Who may see and do what
@@ -37,7 +38,10 @@ The brief leaves these open. Each says what the app does today.
 - The driver on a duel's upper line drives first, on the first truck. The other follows on the second truck. Then they swap trucks, and go in the same order.
 - Runs are entered in that order. The last one can't be entered until the first three are accepted or reviewed, so that its target is exact.
 - A driver who has asked for a review can still accept the entry, until the supervisor has ruled.
+- A supervisor can review any run that has been entered, whether or not its driver asked.
 - A request for a review needs a reason, and a ruling needs a note, which everyone can read.
 - A rodeo takes from 2 to 128 drivers. The lineup's order is the seeding, and any byes go to the top seeds.
 - Names can be put down or taken off until the draw. A supervisor can undo the draw until the first run is entered.
 - A rodeo can't be set for a day that has passed everywhere in the world. Its day doesn't limit when runs are entered.
+- The standings go by how far each driver has got, and then by fewest touches.
+- An invitation can't be withdrawn while that person is in a lineup. A disabled person can't be added to one.
