@@ -35,7 +35,7 @@ pub fn changes_runs_fairly(old_duel: Duel?, new_duel: Duel?, user_id: Str, rank:
   was = old_duel else Duel { upper: now.upper, lower: now.lower }
 
   // An official has no authority in their own duel.
-  authority = if was.has_driver(user_id) { Role.driver.rank() } else { rank }
+  authority = if user_id == was.upper or user_id == was.lower { Role.driver.rank() } else { rank }
   if now.run_offs != was.run_offs {
     return now.run_offs > was.run_offs
       and was.heat.outcome() is :dead_heat

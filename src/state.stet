@@ -105,7 +105,7 @@ pub State is saved_state.Stored {
     proved require kept_entries
 
     draw_stands = rodeos.all_changes(before.rodeos, (id, was, now) => {
-      not after.has_runs(id) or rules.keeps_draw(was, now)
+      duels.count_under(id) == 0 or rules.keeps_draw(was, now)
     })
 
     kept_draw = tx.keeps_rule("the draw stands once a run has been entered", draw_stands)
