@@ -3,7 +3,19 @@ import ./scoring { RunTime }
 
 // Writes hundredths of a second as "1:05.30".
 pub fn write(time: Int) -> Text {
+  claim if time >= 0 { as_understood(result.bytes) == some(time) }
+
   "{time / 6_000}:{(time / 100 % 60).zero_pad(2)}.{(time % 100).zero_pad(2)}"
+}
+
+// The time that a person takes "M:SS.HH" to mean.
+pub spec fn as_understood(words: [u8]) -> Int? {
+  (colon, point) = (words.size - 6, words.size - 3)
+  if colon < 1 or words[colon] != ':' or words[point] != '.' { return none }
+  minutes = try parsed_int(words[..colon])
+  seconds = try parsed_int(words[colon + 1..point])
+  hundredths = try parsed_int(words[point + 1..])
+  if seconds < 60 { (minutes * 60 + seconds) * 100 + hundredths } else { none }
 }
 
 // Reads "1:05.30", or just seconds, as in "65.3". A phone's keypad may have a comma for the point.

@@ -6,6 +6,7 @@ expect ways_to_win(on_time(1)) == ["A clean run, in any time", "1 touch, in 1:04
 expect ways_to_win(on_time(3))
   == ["2 touches or fewer, in any time", "3 touches, in 1:04.99 or quicker"]
 
+expect ways_to_win(:any_time(0)) == ["A clean run, in any time"]
 expect ways_to_win(:any_time(1)) == ["1 touch or fewer, in any time"]
 expect ways_to_win(:any_time(99)) == ["Any run at all"]
 expect ways_to_win(:out_of_reach).is_empty()

@@ -47,6 +47,44 @@ test "the last driver is told what they need, once the other three runs are sett
   })
 }
 
+// Ann's total is 2 touches in 1:40.00, and Bo's first run decides what kind of target he has.
+test "the duel's screen, the first screen and the big screen give the same target" {
+  cases: List<((Int, Str), List<Text>)> = [
+    ((2, "40"), ["A clean run, in 0:59.99 or quicker"]),
+    ((1, "1:40"), ["A clean run, in any time"]),
+    ((0, "1:40"), ["1 touch or fewer, in any time"]),
+    ((2, "1:39.99"), []),
+  ]
+
+  (first_run, ways) = each(cases)
+  play(() => {
+    yard = drawn(["ann", "bo"])
+    yard.drive([(1, "50"), first_run, (1, "50")])
+    tab = yard.open_duel(yard.driver("bo"))
+    expect tab.texts(css(".verdict li")) == ways
+    expect tab.is_visible("You can't win this one") == ways.is_empty()
+    tab.visit("/")
+    expect tab.texts(css(".way")) == ways
+    expect tab.is_visible("You have the last run, though it can't win you the duel.")
+      == ways.is_empty()
+    tab.visit("/rodeos/{yard.id}/board")
+    expect tab.texts(css(".verdict li")) == ways
+    expect tab.is_visible("bo can't win this one") == ways.is_empty()
+  })
+}
+
+test "a ruling on an earlier run moves the target on the last driver's open screen" {
+  play(() => {
+    yard = drawn(["ann", "bo"])
+    yard.drive([(1, "50"), (0, "45"), (0, "50")])
+    tab = yard.open_duel(yard.driver("bo"))
+    expect tab.texts(css(".verdict li"))
+      == ["A clean run, in any time", "1 touch, in 0:54.99 or quicker"]
+    yard.boss.send(Server.runs.review(yard.seen(:first), score(0, "48"), "Clean on the video."))
+    expect shows(tab, ".verdict li", ["A clean run, in 0:52.99 or quicker"])
+  })
+}
+
 test "a driver who can't catch up is told so, and the other goes through" {
   play(() => {
     yard = drawn(["ann", "bo", "cy"])
