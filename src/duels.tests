@@ -257,6 +257,21 @@ test "a driver asks for a review, and the supervisor sees what a ruling would de
   })
 }
 
+test "a correction that arrives while a supervisor writes their ruling stops it" {
+  play(() => {
+    yard = drawn(["ann", "bo"])
+    yard.enter(:first, 0, "50")
+    boss = yard.open_duel(yard.boss)
+    boss.click("Review")
+    boss.type("Your ruling", "It stands.")
+    yard.enter(:first, 3, "50")
+    expect shows(boss, ".score", ["3 touches 0:50.00"])
+    boss.click("Settle this run")
+    expect boss.has_text(css("body"), "has changed since")
+    expect yard.sheet().heat.first?.score == score(3, "50")
+  })
+}
+
 test "a marshal starts a dead heat's run-off" {
   play(() => {
     yard = drawn(["ann", "bo"])

@@ -3,11 +3,12 @@
 import calls { Seen }
 import server/backend { Tx, User }
 import server/private_rows { Private }
-import ../share/heat { Run, Slot }
+import ../share/heat { Heat, Run, Slot, Status }
 import ../share/scoring { Score }
 import ./access
 import ../share/bracket { DuelNumber }
 import ./duel { Action, Duel, Note, Step }
+import ./roles { Role }
 import ./state { Objection, State }
 
 // One driver's go on one truck. `run` is none until a marshal has entered it.
@@ -33,6 +34,18 @@ pub fn turn(rodeo_id: Str, number: DuelNumber, duel: Duel, slot: Slot) -> Turn {
 
 // Enters a run, or corrects an entry that its driver hasn't answered.
 export mutation enter(user: User, edit db: State, edit tx: Tx, seen: Seen<Turn>, score: Score) {
+  spec was = seen.value.run
+  claim succeeds
+    == (is_current(old db, seen.value)
+      and officiates(old db, user, seen.value, :marshal)
+      and if was is some(entry) {
+        entry.status is :entered
+      } else {
+        is_up_next(old db, seen.value)
+      })
+
+  claim if succeeds { now_has(db, seen.value, score, :entered) }
+
   action = if seen.value.run is none { Action.enter } else { Action.correct }
   duel = duel_as_seen(db, user, seen, action)
 
@@ -42,17 +55,12 @@ export mutation enter(user: User, edit db: State, edit tx: Tx, seen: Seen<Turn>,
 }
 
 export mutation accept(user: User, edit db: State, edit tx: Tx, seen: Seen<Turn>) {
-  spec key = (seen.value.rodeo_id, Int(seen.value.number))
-  spec entry = (old db).duels.row(key)?.heat.run(seen.value.slot)
-
   // What's accepted is just what the driver saw: the same score, and no revision since.
-  claim if succeeds {
-    entry == seen.value.run
-      and (old db).duels.row(key)?.run_offs == seen.value.run_offs
-      and db.duels.row(key)?.heat.run(seen.value.slot) is some(now)
-      and now.status == :accepted
-      and now.score == seen.value.run?.score
-  }
+  claim succeeds
+    == (is_current(old db, seen.value)
+      and user.id == seen.value.driver_id
+      and seen.value.run?.status is some(:entered | :disputed))
+  claim if succeeds { now_has(db, seen.value, seen.value.run?.score, :accepted) }
 
   duel = duel_as_seen(db, user, seen, :accept)
   save(edit db, tx, seen.value, duel, answer(seen.value, :accept))
@@ -65,6 +73,12 @@ export mutation ask_for_review(
   seen: Seen<Turn>,
   reason: Note,
 ) {
+  claim succeeds
+    == (is_current(old db, seen.value)
+      and user.id == seen.value.driver_id
+      and seen.value.run?.status == :entered)
+  claim if succeeds { now_has(db, seen.value, seen.value.run?.score, :disputed) }
+
   duel = duel_as_seen(db, user, seen, :dispute)
   key = (seen.value.rodeo_id, Int(seen.value.number), Int(duel.log.size))
   db.objections.insert(key, Private(user.id, Objection { reason }))
@@ -80,12 +94,31 @@ export mutation review(
   score: Score,
   note: Note,
 ) {
+  // A ruling never overwrites a score that the supervisor didn't see.
+  claim succeeds
+    == (is_current(old db, seen.value)
+      and officiates(old db, user, seen.value, :supervisor)
+      and seen.value.run is not none
+      and duel_of(old db, seen.value)?.winner() is none)
+  claim if succeeds { now_has(db, seen.value, score, :reviewed) }
+  claim if succeeds {
+    duel_of(db, seen.value)?.log.last()?.what is some(:step(ruling)) and ruling.note == note
+  }
+
   duel = duel_as_seen(db, user, seen, :review)
   save(edit db, tx, seen.value, duel, Step { action: :review, slot: seen.value.slot, score, note })
 }
 
 // `seen` is the dead heat's last turn.
 export mutation start_run_off(user: User, edit db: State, edit tx: Tx, seen: Seen<Turn>) {
+  // A press that was meant for one dead heat never clears the next.
+  claim succeeds
+    == (is_current(old db, seen.value)
+      and officiates(old db, user, seen.value, :marshal)
+      and seen.value.slot is :last
+      and duel_of(old db, seen.value)?.heat.outcome() == :dead_heat)
+  claim if succeeds { duel_of(db, seen.value)?.heat == Heat {} }
+
   Turn { rodeo_id, number, .. } = seen.value
   var duel = access.duel_to_run_off(db, user, rodeo_id, number)
   seen.check_unchanged(turn(rodeo_id, number, duel, :last))
@@ -123,4 +156,42 @@ fn answer(seen: Turn, action: Action) -> Step {
 fn save(edit db: State, tx: Tx, seen: Turn, take duel: Duel, step: Step) {
   duel.take_step(step, tx.user_id, tx.now)
   db.duels.put((seen.rodeo_id, seen.number), duel)
+}
+
+// ## What the claims are written in
+// These use neither `turn` nor access.stet, so a mistake in those can't change the claims too.
+
+spec fn duel_of(db: State, seen: Turn) -> Duel? { db.duel(seen.rodeo_id, seen.number) }
+
+// Whether it's still that driver's turn in that heat, and its run has the same score, status and
+// revision.
+spec fn is_current(db: State, seen: Turn) -> Bool {
+  duel_of(db, seen) is some(duel)
+    and duel.run_offs == seen.run_offs
+    and duel.driver(seen.slot.side) == seen.driver_id
+    and duel.heat.run(seen.slot) == seen.run
+}
+
+// Whether the user has this role or a higher one, and doesn't drive in the duel.
+spec fn officiates(db: State, user: User, seen: Turn, role: Role) -> Bool {
+  user.role >= role.rank()
+    and duel_of(db, seen) is some(duel)
+    and user.id != duel.upper
+    and user.id != duel.lower
+}
+
+// Whether the runs before this one have been entered, and before the last, settled too.
+spec fn is_up_next(db: State, seen: Turn) -> Bool {
+  every earlier: Slot {
+    if earlier.number < seen.slot.number {
+      duel_of(db, seen)?.heat.run(earlier) is some(run)
+        and (seen.slot is not :last or run.status is :accepted | :reviewed)
+    }
+  }
+}
+
+spec fn now_has(db: State, seen: Turn, score: Score?, status: Status) -> Bool {
+  duel_of(db, seen)?.heat.run(seen.slot) is some(run)
+    and run.score == score
+    and run.status == status
 }

@@ -5,6 +5,7 @@ import ../share/bracket { max_drivers }
 import ../share/heat { Status }
 import ./lineup { seen_seeding }
 import ./main { play }
+import ./people { invited }
 import ./yard { Yard, drawn, score }
 import ./rodeos
 import ./standings
@@ -64,6 +65,24 @@ test "a review holds the duel up, and the supervisor's score decides it" {
   })
 }
 
+test "a ruling from an old screen doesn't overwrite what the supervisor never saw" {
+  play(() => {
+    yard = drawn(["ann", "bo"])
+    yard.enter(:first, 0, "50")
+    seen = yard.seen(:first)
+    match each(Action.correct, Action.accept, Action.review) {
+      :correct => yard.enter(:first, 3, "50")
+      :accept => yard.accept(:first)
+      else => yard.boss.send(Server.runs.review(seen, score(3, "50"), "Three on the video."))
+    }
+
+    unseen = yard.sheet()
+    expect yard.boss.send(Server.runs.review(seen, score(0, "50"), "It stands.")) fails e
+      and e.code == "changed_elsewhere"
+    expect yard.sheet() == unseen
+  })
+}
+
 test "runs are entered in order, and the last waits for the rest to be settled" {
   play(() => {
     yard = drawn(["ann", "bo"])
@@ -89,6 +108,19 @@ test "a dead heat advances nobody, and its run-off starts from nothing" {
       and e.message.contains("A run-off has started")
     yard.drive([(0, "50"), (0, "50"), (0, "50"), (0, "50.01")])
     expect yard.sheet().heat.outcome() == :won(:upper)
+  })
+}
+
+test "a screen from one dead heat can't clear the next, even if its runs were just the same" {
+  play(() => {
+    yard = drawn(["ann", "bo"])
+    level = [(0, "50"), (0, "50"), (0, "50"), (0, "50")]
+    yard.drive(level)
+    run_off = Server.runs.start_run_off(yard.seen(:last))
+    yard.marshal.send(run_off)
+    yard.drive(level)
+    expect yard.marshal.send(run_off) fails e and e.code == "changed_elsewhere"
+    expect yard.sheet().run_offs == 1 and yard.sheet().heat.outcome() == :dead_heat
   })
 }
 
@@ -180,6 +212,23 @@ test "of two marshals who enter a run at once, the second doesn't overwrite the 
     refused =
       replies.find_where(reply => reply.contains("Another marshal has just entered")) else never
     expect yard.sheet().heat.first?.score.touches == 1 - refused and yard.sheet().log.size == 1
+  })
+}
+
+test "of two supervisors who rule on a run at once, the second doesn't overwrite the first" {
+  play(() => {
+    yard = drawn(["ann", "bo"])
+    yard.enter(:first, 5, "50")
+    (seen, supervisors) = (yard.seen(:first), [copy yard.boss, invited("su", :supervisor).0])
+    simulate(only: [], () => {
+      saved = tasks.map_index(2, i => {
+        supervisors[i].post_call(Server.runs.review(seen, score(i, "50"), "On the video.")).status()
+          < 300
+      })
+
+      expect saved[0] != saved[1] and yard.sheet().log.size == 2
+      expect yard.sheet().heat.first?.score.touches == if saved[0] { 0 } else { 1 }
+    })
   })
 }
 
