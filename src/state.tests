@@ -17,53 +17,89 @@ fn rodeo_with(lineup: List<Text>, is_drawn: Bool = false) -> Rodeo {
   Rodeo { details: details(), lineup, is_drawn }
 }
 
-fn is_allowed(user_id: Str, role: Role, from: State = sample(), make_edit: fn(edit State)) -> Bool {
+// Returns the name of the first rule that the edit breaks. The tests say which that has to be,
+// since one rule could otherwise hide a hole in another.
+fn broken_by(user_id: Str, role: Role, from: State = sample(), make_edit: fn(edit State)) -> Text? {
   var after = copy from, tx = saved_state.fake_tx(user_id, Moment.epoch(), role.rank())
   make_edit(edit after)
   saved_state.run_rules(from, after, edit tx)
-  tx.broken_rule is none
+  tx.broken_rule.map(rule => "{rule.text()}")
 }
 
 test "only a supervisor can set someone else's name" {
-  expect is_allowed("ann", :driver, db => db.names.put("ann", "Ann"))
-  expect not is_allowed("bo", :marshal, db => db.names.put("ann", "Ann"))
-  expect is_allowed("bo", :supervisor, db => db.names.put("ann", "Ann"))
+  expect broken_by("ann", :driver, db => db.names.put("ann", "Ann")) is none
+  expect broken_by("bo", :supervisor, db => db.names.put("ann", "Ann")) is none
+  expect broken_by("bo", :marshal, db => db.names.put("ann", "Ann"))
+    == "only a supervisor can set someone else's name"
+}
+
+// ## Rodeos
+
+const not_their_rodeo = "only a supervisor changes a rodeo, but for joining or leaving it"
+
+fn after_saving(user_id: Str, role: Role, id: Str, saved: Rodeo) -> Text? {
+  broken_by(user_id, role, db => db.rodeos.put(id, saved))
 }
 
 test "only a supervisor sets up a rodeo" {
-  role = each(Role.driver, Role.marshal, Role.supervisor)
-  expect is_allowed("ann", role, db => db.rodeos.put("1", Rodeo { details: details() }))
-    == (role is :supervisor)
+  expect after_saving("ann", :supervisor, "new", rodeo_with([])) is none
+  expect after_saving("ann", each(Role.driver, Role.marshal), "new", rodeo_with([]))
+    == not_their_rodeo
 }
 
 test "a driver can only join or leave a rodeo, and only before the draw" {
-  expect is_allowed("cy", :driver, db => db.rodeos.put("open", rodeo_with(["ann", "bo", "cy"])))
-  expect is_allowed("bo", :driver, db => db.rodeos.put("open", rodeo_with(["ann"])))
-  expect not is_allowed("cy", :marshal, db => db.rodeos.put("open", rodeo_with(["ann"])))
-  expect not is_allowed("cy", :marshal, db => db.rodeos.put("open", rodeo_with(["bo", "ann"])))
-  expect not is_allowed("bo", :driver, db => db.rodeos.put("open", rodeo_with(["ann", "bo"], true)))
-  expect not is_allowed("bo", :driver, db => db.rodeos.put("drawn", rodeo_with(["ann", "bo"])))
-  expect not is_allowed("bo", :driver, db => db.rodeos.remove("open"))
+  expect after_saving("cy", :driver, "open", rodeo_with(["ann", "bo", "cy"])) is none
+  expect after_saving("bo", :driver, "open", rodeo_with(["ann"])) is none
+  expect after_saving("cy", :marshal, "open", rodeo_with(["ann"])) == not_their_rodeo
+  expect after_saving("cy", :marshal, "open", rodeo_with(["bo", "ann"])) == not_their_rodeo
+  expect after_saving("bo", :driver, "open", rodeo_with(["ann", "bo"], true)) == not_their_rodeo
+  expect after_saving("bo", :driver, "drawn", rodeo_with(["ann", "bo"])) == not_their_rodeo
+  expect broken_by("bo", :driver, db => db.rodeos.remove("open")) == not_their_rodeo
 }
 
 expect rodeo.Lineup.of(["ann", "bo", "ann"]) is none
 
+test "the draw stands once a run has been entered" {
+  (count, is_drawn) = (each(0, 1), each(true, false))
+  expected: Text? = if count == 0 { none } else { "the draw stands once a run has been entered" }
+  expect broken_by("su", :supervisor, after_runs(count), db => {
+    db.rodeos.put("drawn", rodeo_with(["bo", "ann"], is_drawn))
+  }) == expected
+
+  expect broken_by("su", :supervisor, after_runs(count), db => db.rodeos.remove("drawn"))
+    == expected
+}
+
 // ## Duels
 
 const final = ("drawn", 1)
+const unfair = "a marshal enters, its driver accepts, and a supervisor reviews a run"
 
 // Takes a step in Ann and Bo's duel, with none of the mutations' checks.
-fn force(edit db: State, action: Action, slot: Slot, touches: Int = 1) {
+fn force(edit db: State, by_id: Str, action: Action, slot: Slot, touches: Int = 1) {
   var duel = db.duel("drawn", 1) else never
-  duel.take_step(Step { action, slot, score: Score { touches, time: 5_000 } }, "", Moment.epoch())
+  note = if action is :review { "On the video." } else { "" }
+  step = Step { action, slot, score: Score { touches, time: 5_000 }, note }
+  duel.take_step(step, by_id, Moment.epoch())
   db.duels.put(final, duel)
+}
+
+fn after_step(
+  user_id: Str,
+  role: Role,
+  from: State,
+  action: Action,
+  slot: Slot = :first,
+  touches: Int = 1,
+) -> Text? {
+  broken_by(user_id, role, from, db => force(edit db, user_id, action, slot, touches))
 }
 
 // The sample, once the first `count` runs have been left as `action` leaves them. They're all
 // level.
 fn after_runs(count: Int, action: Action = :accept) -> State {
   var db = sample()
-  for slot in Slot.all[..count] { force(edit db, action, slot) }
+  for slot in Slot.all[..count] { force(edit db, "", action, slot) }
   db
 }
 
@@ -74,99 +110,89 @@ fn edit_final(edit db: State, change: fn(edit Duel)) {
 }
 
 test "only a marshal who isn't in the duel enters a run" {
-  expect is_allowed("mo", :marshal, db => force(edit db, :enter, :first))
-  expect not is_allowed("cy", :driver, db => force(edit db, :enter, :first))
-  expect not is_allowed(each("ann", "bo"), :supervisor, db => force(edit db, :enter, :first))
+  expect after_step("mo", :marshal, sample(), :enter) is none
+  expect after_step("cy", :driver, sample(), :enter) == unfair
+  expect after_step(each("ann", "bo"), :supervisor, sample(), :enter) == unfair
 }
 
 test "only its driver accepts or disputes a run, and that leaves its score alone" {
   (entered, action) = (after_runs(1, :enter), each(Action.accept, Action.dispute))
-  expect is_allowed("ann", :driver, entered, db => force(edit db, action, :first))
-  expect not is_allowed(
-    each("bo", "su"),
-    :supervisor,
-    entered,
-    db => force(edit db, action, :first),
-  )
-  expect not is_allowed("ann", :driver, entered, db => force(edit db, action, :first, touches: 0))
-  expect not is_allowed("ann", :driver, db => force(edit db, action, :first))
-  expect not is_allowed(
-    "ann",
-    :driver,
-    after_runs(1, :review),
-    db => force(edit db, action, :first),
-  )
+  expect after_step("ann", :driver, entered, action) is none
+  expect after_step(each("bo", "su"), :supervisor, entered, action) == unfair
+  expect after_step("ann", :driver, entered, action, touches: 0) == unfair
+  expect after_step("ann", :driver, sample(), action) == unfair
+  expect after_step("ann", :driver, after_runs(1, :review), action) == unfair
 }
 
 test "only a supervisor who isn't in the duel changes a run that its driver has answered" {
   answered = after_runs(1, each(Action.accept, Action.dispute, Action.review))
-  expect is_allowed("su", :supervisor, answered, db => force(edit db, :review, :first, 0))
-  expect not is_allowed("bo", :supervisor, answered, db => force(edit db, :review, :first, 0))
-  action = each(Action.correct, Action.review)
-  expect not is_allowed("mo", :marshal, answered, db => force(edit db, action, :first, 0))
+  expect after_step("su", :supervisor, answered, :review, touches: 0) is none
+  expect after_step("bo", :supervisor, answered, :review, touches: 0) == unfair
+  expect after_step("mo", :marshal, answered, each(Action.correct, Action.review), touches: 0)
+    == unfair
 }
 
 test "a corrected entry has to get a new revision" {
-  expect not is_allowed("mo", :marshal, after_runs(1, :enter), db => {
-    force(edit db, :correct, :first, 5)
+  expect broken_by("mo", :marshal, after_runs(1, :enter), db => {
+    force(edit db, "mo", :correct, :first, 5)
     edit_final(edit db, duel => {
       duel.heat.first = duel.heat.first.map(it => Run { ..it, revision: 1 })
     })
-  })
+  }) == unfair
 }
 
 test "the last run waits for the first three to be settled" {
-  expect is_allowed("mo", :marshal, after_runs(3), db => force(edit db, :enter, :last))
-  expect not is_allowed("mo", :marshal, after_runs(3, :enter), db => force(edit db, :enter, :last))
+  expect after_step("mo", :marshal, after_runs(3), :enter, :last) is none
+  expect after_step("mo", :marshal, after_runs(3, :enter), :enter, :last)
+    == "the last run waits for the first three to be settled"
 }
 
 test "a decided duel never changes" {
   var decided = after_runs(3)
-  force(edit decided, :accept, :last, touches: 0)
-  expect not is_allowed("su", :supervisor, decided, db => force(edit db, :review, :last, 5))
+  force(edit decided, "", :accept, :last, touches: 0)
+  expect after_step("su", :supervisor, decided, :review, :last, 5) == "a decided duel never changes"
 }
 
-fn force_run_off(edit db: State) {
-  edit_final(edit db, duel => duel.start_run_off("", Moment.epoch()))
+fn force_run_off(edit db: State, by_id: Str) {
+  edit_final(edit db, duel => duel.start_run_off(by_id, Moment.epoch()))
 }
 
 test "only a dead heat is run again, and only by a marshal" {
-  expect is_allowed("mo", :marshal, after_runs(4), db => force_run_off(edit db))
-  expect not is_allowed("ann", :marshal, after_runs(4), db => force_run_off(edit db))
-  expect not is_allowed("su", :supervisor, after_runs(4, :enter), db => force_run_off(edit db))
+  expect broken_by("mo", :marshal, after_runs(4), db => force_run_off(edit db, "mo")) is none
+  expect broken_by("ann", :marshal, after_runs(4), db => force_run_off(edit db, "ann")) == unfair
+  expect broken_by("su", :supervisor, after_runs(4, :enter), db => force_run_off(edit db, "su"))
+    == unfair
+}
+
+const not_earned = "a duel's drivers were drawn there, or won their way"
+
+test "a duel's drivers were drawn there, or won their way" {
+  count = each(0, 1)
+  expect broken_by("mo", :marshal, after_runs(count, :enter), db => {
+    force(edit db, "mo", :enter, Slot.all[count])
+    edit_final(edit db, duel => { duel.lower = "cy" })
+  }) == not_earned
 }
 
 test "nothing is taken out of a duel's log" {
-  expect not is_allowed("su", :supervisor, after_runs(1), db => db.duels.remove(final))
-  expect not is_allowed("su", :supervisor, after_runs(1), db => {
-    force(edit db, :review, :first)
+  expect broken_by("su", :supervisor, after_runs(1), db => db.duels.remove(final)) == not_earned
+  expect broken_by("su", :supervisor, after_runs(1), db => {
+    force(edit db, "su", :review, :first)
     edit_final(edit db, duel => { duel.log[0].by_id = "someone else" })
-  })
+  }) == "each change adds to the duel's log, and takes nothing out"
 }
 
-test "a duel's drivers were drawn there, or won their way" {
-  expect not is_allowed("mo", :marshal, after_runs(each(0, 1), :enter), db => {
-    force(edit db, :enter, :second)
-    edit_final(edit db, duel => { duel.lower = "cy" })
-  })
-}
+// ## Reasons
 
-test "the draw stands once a run has been entered" {
-  (count, is_drawn) = (each(0, 1), each(true, false))
-  expect is_allowed("su", :supervisor, after_runs(count), db => {
-    db.rodeos.put("drawn", rodeo_with(["bo", "ann"], is_drawn))
-  }) == (count == 0)
-
-  expect is_allowed("su", :supervisor, after_runs(count), db => db.rodeos.remove("drawn"))
-    == (count == 0)
-}
+const not_their_words = "a driver's reason is their own, and never changes"
 
 test "a driver's reason is their own, and never changes" {
   key = ("drawn", 1, 1)
   reason = Private("ann", Objection { reason: "I missed that cone." })
-  expect is_allowed("ann", :driver, db => db.objections.put(key, reason))
-  expect not is_allowed("su", :supervisor, db => db.objections.put(key, reason))
+  expect broken_by("ann", :driver, db => db.objections.put(key, reason)) is none
+  expect broken_by("su", :supervisor, db => db.objections.put(key, reason)) == not_their_words
   var asked = sample()
   asked.objections.put(key, reason)
-  expect not is_allowed(each("ann", "su"), :supervisor, asked, db => db.objections.remove(key))
+  expect broken_by(each("ann", "su"), :supervisor, asked, db => db.objections.remove(key))
+    == not_their_words
 }
