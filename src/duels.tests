@@ -133,6 +133,29 @@ test "the log has every step, and a driver's reason only for them and the superv
   })
 }
 
+test "the log keeps a dead heat's runs, and says who started the run-off and when" {
+  play(() => {
+    yard = drawn(["ann", "bo"])
+    yard.drive([(1, "50"), (0, "52"), (0, "51"), (1, "49")])
+    wait(2h)
+    yard.marshal.send(Server.runs.start_run_off(yard.seen(:last)))
+
+    tab = yard.open_duel(yard.driver("ann"))
+    expect tab.texts(css(".log p")) == [
+      "mo started a run-off",
+      "bo accepted run 4",
+      "mo entered run 4: 1 touch in 0:49.00",
+      "ann accepted run 3",
+      "mo entered run 3: 0 touches in 0:51.00",
+      "bo accepted run 2",
+      "mo entered run 2: 0 touches in 0:52.00",
+      "ann accepted run 1",
+      "mo entered run 1: 1 touch in 0:50.00",
+    ]
+    expect tab.texts(css(".log time"))[..2] == ["11:00 AM", "9:00 AM"]
+  })
+}
+
 test "an address that has no duel says so" {
   play(() => {
     yard = drawn(["ann", "bo", "cy"])

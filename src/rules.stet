@@ -1,7 +1,7 @@
 // The tests that `State.rules` makes of each row that changes. They say what may be saved,
 // whichever mutation saves it, so they don't use access.stet or the mutations' own checks.
 import ../share/heat { Heat, Run, Slot }
-import ./duel { Duel }
+import ./duel { Action, Duel, Step }
 import ./rodeo { Rodeo }
 import ./roles { Role }
 
@@ -27,6 +27,35 @@ pub fn only_adds_to_log(old_duel: Duel?, new_duel: Duel?) -> Bool {
   now = new_duel else return false
   was = old_duel else return now.log.size > 0
   now.log.size > was.log.size and now.log[..was.log.size] == was.log
+}
+
+// Whether the log gained one event, which says who made this change, when, and just what it was.
+pub fn logs_truly(old_duel: Duel?, new_duel: Duel?, user_id: Str, at: Moment) -> Bool {
+  now = new_duel else return false
+  was = old_duel else Duel { upper: now.upper, lower: now.lower }
+  if now.log.size != was.log.size + 1 { return false }
+  event = now.log[was.log.size]
+  if event.by_id != user_id or event.at != at { return false }
+
+  :step(step) = event.what else return now.run_offs == was.run_offs + 1 and now.heat == Heat {}
+  now.run_offs == was.run_offs
+    and describes(step, was.heat.run(step.slot), now.heat.run(step.slot))
+    and Slot.all.all(slot => slot == step.slot or now.heat.run(slot) == was.heat.run(slot))
+}
+
+fn describes(step: Step, was: Run?, new_run: Run?) -> Bool {
+  now = new_run else return false
+  action: Action = match now.status {
+    :entered => if was is none { :enter } else { :correct }
+    :accepted => :accept
+    :disputed => :dispute
+    :reviewed => :review
+  }
+
+  new_run != was
+    and step.action == action
+    and step.score == now.score
+    and if action is :review { not step.note.is_blank() } else { step.note == "" }
 }
 
 // Whether this user may turn the one duel's runs into the other's.

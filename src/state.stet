@@ -142,6 +142,13 @@ pub State is saved_state.Stored {
     kept_log = tx.keeps_rule("each change adds to the duel's log, and takes nothing out", is_logged)
     proved require kept_log
 
+    is_true = duels.all_changes(before.duels, (_, was, now) => {
+      rules.logs_truly(was, now, tx.user_id, tx.now)
+    })
+
+    kept_truth = tx.keeps_rule("the log says who did what, and when", is_true)
+    proved require kept_truth
+
     are_own_words = objections.all_changes(before.objections, (_, was, now) => {
       was is none and now?.owner == tx.user_id
     })

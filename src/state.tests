@@ -2,7 +2,7 @@
 // would notice if a rule were weakened or removed.
 import ../share/heat { Run, Slot }
 import ../share/scoring { Score }
-import ./duel { Action, Step }
+import ./duel { Action, Event, Happening, Step }
 import ./rodeos { details }
 
 // Ann and Bo have signed up for the rodeo "open", and have been drawn in "drawn".
@@ -180,6 +180,64 @@ test "nothing is taken out of a duel's log" {
     force(edit db, "su", :review, :first)
     edit_final(edit db, duel => { duel.log[0].by_id = "someone else" })
   }) == "each change adds to the duel's log, and takes nothing out"
+}
+
+const untrue = "the log says who did what, and when"
+
+test "the log names whoever made the change, and its time" {
+  expect broken_by("mo", :marshal, db => force(edit db, "su", :enter, :first)) == untrue
+  expect broken_by("mo", :marshal, after_runs(4), db => force_run_off(edit db, "ann")) == untrue
+  expect broken_by("mo", :marshal, db => {
+    force(edit db, "mo", :enter, :first)
+    edit_final(edit db, duel => { duel.log[0].at = Moment.epoch() + 1s })
+  }) == untrue
+}
+
+// Su reviews the first run at 0 touches, but this is what's logged.
+fn after_logging(what: Happening) -> Text? {
+  broken_by("su", :supervisor, after_runs(2), db => {
+    force(edit db, "su", :review, :first, touches: 0)
+    edit_final(edit db, duel => { duel.log[2].what = what })
+  })
+}
+
+test "the log has the run, the action and the score that were saved, and a ruling's note" {
+  truth = Step {
+    action: :review,
+    slot: :first,
+    score: Score { touches: 0, time: 5_000 },
+    note: "So.",
+  }
+
+  expect after_logging(:step(truth)) is none
+  expect after_logging(:step(Step { ..truth, slot: :second })) == untrue
+  expect after_logging(:step(Step { ..truth, action: :correct })) == untrue
+  expect after_logging(:step(Step { ..truth, score: Score { touches: 1, time: 5_000 } })) == untrue
+  expect after_logging(:step(Step { ..truth, note: " " })) == untrue
+  expect after_logging(:run_off) == untrue
+}
+
+test "a correction isn't logged as a first entry, or the other way round" {
+  expect after_step("mo", :marshal, after_runs(1, :enter), :correct, touches: 5) is none
+  expect after_step("mo", :marshal, after_runs(1, :enter), :enter, touches: 5) == untrue
+  expect after_step("mo", :marshal, sample(), :correct) == untrue
+}
+
+test "nothing is left out of the log, and nothing is made up" {
+  expect broken_by("su", :supervisor, after_runs(2), db => {
+    force(edit db, "su", :review, :first)
+    force(edit db, "su", :review, :second)
+    edit_final(edit db, duel => duel.log.truncate(3))
+  }) == untrue
+
+  expect broken_by("mo", :marshal, after_runs(1, :enter), db => {
+    step = Step { action: :correct, slot: :first, score: Score { touches: 1, time: 5_000 } }
+    edit_final(edit db, duel => duel.log.push(Event {
+      at: Moment.epoch(),
+      by_id: "mo",
+      what: :step(step),
+    }))
+  }) == untrue
 }
 
 // ## Reasons
