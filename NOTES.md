@@ -27,6 +27,13 @@ The brief leaves these open. Each says what the app does today.
 - Once a run is accepted or sent for review, only a supervisor can change its score.
 - Before the last run, its driver is told exactly what is needed to win.
 - A decided duel never changes, and nothing is ever taken out of a duel's log.
+- The log has each change to a duel, with who made it, when, and the score that was saved.
+- An entry, a request for a review, a ruling or a run-off is refused if that run has changed since the person saw it.
+
+### The trucks
+- A rodeo's two trucks have different names, whatever their case.
+- Once a run has been entered, neither truck can take a name that the other has had since then.
+- From then on, each new name is recorded, with who gave it and when.
 
 ### The bracket
 - Nobody is in a rodeo twice.

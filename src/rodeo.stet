@@ -1,6 +1,7 @@
 // A rodeo is one knockout, held on one day with two trucks.
 import time
 import ../share/bracket { Place, max_drivers }
+import ../share/heat { Truck }
 
 // A form shows the message that follows each `where`.
 pub type RodeoName = Text
@@ -11,11 +12,18 @@ pub type TruckName = Text
 
 pub data Details { name: RodeoName, day: time.Date, truck_a: TruckName, truck_b: TruckName }
 
+pub fn Details.truck_name(self, truck: Truck) -> TruckName {
+  if truck is :a { @truck_a } else { @truck_b }
+}
+
+// An edit that renamed one truck or both, once a run had been entered.
+pub data Renaming { at: Moment, by_id: Text, from: Details, to: Details }
+
 // The drivers' ids, with the top seed first. Nobody is in a rodeo twice.
 pub type Lineup = List<Text>
   where it.size <= max_drivers and it.all(id => it.count(other => other == id) == 1)
 
-pub data Rodeo { details: Details, lineup: Lineup = [], is_drawn: Bool = false }
+pub data Rodeo { details: Details, lineup: Lineup = [], is_drawn: Bool = false, renamings: List<Renaming> = [] }
   where not is_drawn or lineup.size >= 2
 
 // The driver whom the draw puts in this place of the bracket.

@@ -3,9 +3,10 @@ import calls { Edit, Seen }
 import time
 import unicode
 import server/backend { Staff, Tx, User }
+import ../share/heat { Truck }
 import ./access
 import ./account
-import ./rodeo { Details, Rodeo }
+import ./rodeo { Details, Renaming, Rodeo }
 import ./state { State }
 
 // A rodeo is `drawn` until its first run is entered. `won` has the champion's name.
@@ -73,7 +74,17 @@ export mutation update(
   details = change.over(saved.details)
   if details.day != saved.details.day { check_not_past(details.day, tx.now) }
   check_trucks(details)
-  db.rodeos.put(id, Rodeo { ..saved, details })
+
+  // A run only says which truck it was on by its letter, so a new name changes what every run
+  // shows.
+  var renamings = copy saved.renamings
+  is_renamed = details.truck_a != saved.details.truck_a or details.truck_b != saved.details.truck_b
+  if is_renamed and db.has_runs(id) {
+    check_not_swapped(saved, details)
+    renamings.push(Renaming { at: tx.now, by_id: tx.user_id, from: saved.details, to: details })
+  }
+
+  db.rodeos.put(id, Rodeo { ..saved, details, renamings })
   details
 }
 
@@ -99,4 +110,17 @@ fn check_trucks(details: Details) {
       field: "truck_b",
     )
   }
+}
+
+// Earlier names count too, or the two could be swapped by way of a third.
+fn check_not_swapped(saved: Rodeo, details: Details) {
+  why = "The other truck has gone by that name, and runs have been entered, so they can't swap."
+  if has_gone_by(saved, :b, details.truck_a) { fail calls.invalid(why, field: "truck_a") }
+  if has_gone_by(saved, :a, details.truck_b) { fail calls.invalid(why, field: "truck_b") }
+}
+
+fn has_gone_by(saved: Rodeo, truck: Truck, name: Str) -> Bool {
+  key = unicode.name_key(name)
+  unicode.name_key(saved.details.truck_name(truck)) == key
+    or saved.renamings.any(it => unicode.name_key(it.from.truck_name(truck)) == key)
 }

@@ -3,6 +3,7 @@ import time
 import server/scenarios
 import ./account { joined, signed_in }
 import ./main { play }
+import ./yard { Yard, drawn }
 
 // Scenes start on 2027-03-01.
 pub fn details(name: Str = "Spring Rodeo", day: Str = "2027-03-05") -> Details {
@@ -73,5 +74,48 @@ test "only a supervisor is offered a way to set up a rodeo" with scenarios, test
     tab.visit("/rodeos/{id}/edit")
     expect tab.is_visible("Only a supervisor can change a rodeo.")
     expect ann.send(Server.rodeos.create(details())) fails e and e.kind is :forbidden
+  })
+}
+
+// ## The trucks' names
+
+pub fn rename_trucks(yard: Yard, truck_a: Text, truck_b: Text) {
+  was = yard.boss.send(Server.rodeos.overview(yard.id)).summary.details
+  _ = yard.boss.send(Server.rodeos.update(yard.id, Edit.of(was, Details {
+    ..was,
+    truck_a,
+    truck_b,
+  })))
+}
+
+test "after the final, a truck's spelling can be mended, but the two can't be swapped"
+    with scenarios, test_tabs {
+  play(() => {
+    yard = drawn(["ann", "bo"])
+    rename_trucks(yard, "Linde", "Toyta")
+    yard.drive([(0, "50"), (1, "50"), (0, "50"), (0, "50")])
+
+    tab = yard.boss.open_tab("/rodeos/{yard.id}/edit")
+    tab.type("Truck A", "Toyta")
+    tab.type("Truck B", "Linde")
+    tab.click("Save")
+    expect tab.has_text(css("form"), "The other truck has gone by that name")
+    tab.type("Truck A", "Linde")
+    tab.type("Truck B", "Toyota")
+    tab.click("Save")
+    expect yard.open_duel(yard.marshal).texts(css(".run .truck"))
+      == ["A Linde", "B Toyota", "B Toyota", "A Linde"]
+  })
+}
+
+test "the trucks can't be swapped by way of other names, or be given the same one" with scenarios {
+  play(() => {
+    yard = drawn(["ann", "bo"])
+    yard.enter(:first, 0, "50")
+    rename_trucks(yard, "One", "Two")
+    expect rename_trucks(yard, " linde", "Two") fails e and e.field == "truck_a"
+    expect rename_trucks(yard, "One", "TOYOTA") fails e and e.field == "truck_b"
+    expect rename_trucks(yard, "Three", "three") fails e and e.message.contains("different names")
+    rename_trucks(yard, "Toyota", "Linde")
   })
 }

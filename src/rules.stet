@@ -1,8 +1,9 @@
 // The tests that `State.rules` makes of each row that changes. They say what may be saved,
 // whichever mutation saves it, so they don't use access.stet or the mutations' own checks.
+import unicode
 import ../share/heat { Heat, Run, Slot }
 import ./duel { Action, Duel, Step }
-import ./rodeo { Rodeo }
+import ./rodeo { Details, Renaming, Rodeo }
 import ./roles { Role }
 
 // ## Rodeos
@@ -19,6 +20,37 @@ pub fn only_joins_or_leaves(old_rodeo: Rodeo?, new_rodeo: Rodeo?, user_id: Str) 
 pub fn keeps_draw(old_rodeo: Rodeo?, new_rodeo: Rodeo?) -> Bool {
   was = old_rodeo else return true
   new_rodeo is some(now) and now.lineup == was.lineup and now.is_drawn == was.is_drawn
+}
+
+// ## Trucks
+
+fn keeps_names(was: Details, now: Details) -> Bool {
+  now.truck_a == was.truck_a and now.truck_b == was.truck_b
+}
+
+fn is_same_name(one: Str, other: Str) -> Bool { unicode.name_key(one) == unicode.name_key(other) }
+
+// Whether neither truck is given the other's name, or one that it has had since the first run.
+pub fn tells_trucks_apart(old_rodeo: Rodeo?, new_rodeo: Rodeo?, has_runs: Bool) -> Bool {
+  now = new_rodeo?.details else return true
+  if old_rodeo is some(was) {
+    if keeps_names(was.details, now) { return true }
+    if has_runs and (crosses(was.details, now) or was.renamings.any(it => crosses(it.from, now))) { return false }
+  }
+
+  not is_same_name(now.truck_a, now.truck_b)
+}
+
+fn crosses(earlier: Details, now: Details) -> Bool {
+  is_same_name(earlier.truck_b, now.truck_a) or is_same_name(earlier.truck_a, now.truck_b)
+}
+
+// Whether the record of renamings gained just this one, if it's due, and lost nothing.
+pub fn records_renaming(old_rodeo: Rodeo?, new_rodeo: Rodeo?, has_runs: Bool, user_id: Str, at: Moment) -> Bool {
+  now = new_rodeo else return not has_runs
+  was = old_rodeo else return now.renamings.is_empty()
+  if not has_runs or keeps_names(was.details, now.details) { return now.renamings == was.renamings }
+  now.renamings == was.renamings + [Renaming { at, by_id: user_id, from: was.details, to: now.details }]
 }
 
 // ## Duels

@@ -111,6 +111,21 @@ pub State is saved_state.Stored {
     kept_draw = tx.keeps_rule("the draw stands once a run has been entered", draw_stands)
     proved require kept_draw
 
+    are_apart = rodeos.all_changes(before.rodeos, (id, was, now) => {
+      rules.tells_trucks_apart(was, now, duels.count_under(id) > 0)
+    })
+
+    kept_apart = tx.keeps_rule("a truck never takes the other's name", are_apart)
+    proved require kept_apart
+
+    is_on_record = rodeos.all_changes(before.rodeos, (id, was, now) => {
+      rules.records_renaming(was, now, duels.count_under(id) > 0, tx.user_id, tx.now)
+    })
+
+    kept_record =
+      tx.keeps_rule("once a run has been entered, a truck's new name is recorded", is_on_record)
+    proved require kept_record
+
     have_earned_it = duels.all_changes(before.duels, ((id, key_number), _, now) => {
       (some(number), some(saved)) = (DuelNumber.of(key_number), now) else return false
       before.duel(id, number) is some(due) and due.upper == saved.upper and due.lower == saved.lower

@@ -3,6 +3,7 @@
 import ../share/heat { Run, Slot }
 import ../share/scoring { Score }
 import ./duel { Action, Event, Happening, Step }
+import ./rodeo { Details, Renaming }
 import ./rodeos { details }
 
 // Ann and Bo have signed up for the rodeo "open", and have been drawn in "drawn".
@@ -68,6 +69,53 @@ test "the draw stands once a run has been entered" {
 
   expect broken_by("su", :supervisor, after_runs(count), db => db.rodeos.remove("drawn"))
     == expected
+}
+
+// ## Trucks
+
+const same_name = "a truck never takes the other's name"
+const unrecorded = "once a run has been entered, a truck's new name is recorded"
+
+// Renames the drawn rodeo's trucks, which start as Toyota and Linde, with none of the checks.
+fn force_names(edit db: State, truck_a: Text, truck_b: Text, recorded_as: Text? = "su") {
+  var saved = db.rodeos.get("drawn") else never
+  to = Details { ..saved.details, truck_a, truck_b }
+  if recorded_as is some(by_id) {
+    saved.renamings.push(Renaming { at: Moment.epoch(), by_id, from: saved.details, to })
+  }
+
+  db.rodeos.put("drawn", Rodeo { ..saved, details: to })
+}
+
+fn after_naming(from: State, truck_a: Text, truck_b: Text, recorded_as: Text? = "su") -> Text? {
+  broken_by("su", :supervisor, from, db => force_names(edit db, truck_a, truck_b, recorded_as))
+}
+
+test "the trucks can swap names until the first run, and never have the same one" {
+  expect after_naming(sample(), "Linde", "Toyota", recorded_as: none) is none
+  expect after_naming(sample(), "Hyster", "hyster ", recorded_as: none) == same_name
+  expect after_naming(after_runs(1), "Hyster", "hyster ") == same_name
+  expect after_naming(after_runs(1), "Linde", "Toyota") == same_name
+}
+
+test "a truck can go back to a name of its own, but not to one that the other has had" {
+  var renamed = after_runs(1)
+  force_names(edit renamed, "Red", "Blue")
+  expect after_naming(renamed, "Toyota", "Linde") is none
+  expect after_naming(renamed, each("LINDE", "Blue"), "Green") == same_name
+  expect after_naming(renamed, "Green", each("toyota", "Red")) == same_name
+}
+
+test "after the first run, each renaming is recorded truly, and stays so" {
+  expect after_naming(after_runs(1), "Toyota", "Linde H20") is none
+  expect after_naming(after_runs(1), "Toyota", "Linde H20", recorded_as: none) == unrecorded
+  expect after_naming(after_runs(1), "Toyota 8", "Linde", recorded_as: "mo") == unrecorded
+
+  var renamed = after_runs(1)
+  force_names(edit renamed, "Red", "Blue")
+  expect broken_by("su", :supervisor, renamed, db => {
+    _ = db.rodeos.update("drawn", saved => saved.renamings.clear())
+  }) == unrecorded
 }
 
 // ## Duels
