@@ -7,6 +7,7 @@ The brief leaves these open. Each says what the app does today.
 - **What if a driver doesn't finish, or goes home?** The brief wants four runs before a duel is decided, so there are no walkovers. The run is entered as "Did not finish", which counts as 99 touches and 59:59.99, and a supervisor can review it without being asked. The other driver still drives both trucks. If both have gone, the supervisor has to score one of them ahead for the bracket to go on.
 - **Can a result be overturned?** No. A supervisor can correct any run until the duel is decided, and nobody can after that.
 - **May a supervisor stand in for the marshal?** Yes, so that a small event can go ahead. They may then be asked to review their own entry, which the duel's log shows.
+- **When is a truck's new name just a mended spelling?** The app can't tell, so it only refuses a name that the other truck has had since the first run. Any other is allowed and logged, even one that's a letter away from the other truck's.
 - **What if the only supervisor is driving?** Nobody can review the runs in that duel, so they have to make someone else a supervisor too.
 
 ## Rules that always hold
@@ -33,7 +34,7 @@ The brief leaves these open. Each says what the app does today.
 ### The trucks
 - A rodeo's two trucks have different names, whatever their case.
 - Once a run has been entered, neither truck can take a name that the other has had since then.
-- From then on, each new name is recorded, with who gave it and when.
+- From then on, each new name is recorded, with who gave it and when, and shows in the log of each of the rodeo's duels.
 
 ### The bracket
 - Nobody is in a rodeo twice.

@@ -1,19 +1,21 @@
 // One duel, as its screen shows it.
 import server/backend { User }
-import ../share/heat { Heat, Side, Slot }
+import ../share/heat { Heat, Side, Slot, Truck }
 import ./access
 import ./account { Driver }
 import ../share/bracket { DuelNumber }
-import ./duel { Action, Duel, Happening }
-import ./rodeo { Details }
+import ./duel { Action, Duel, Step }
+import ./rodeo { Details, Renaming }
 import ./runs { Turn }
 import ./state { State }
 
 // A turn, and what the user may do to it now.
 pub data Offer { turn: Turn, actions: List<Action> }
 
+pub type Logged = step(Step) | run_off | renamed(truck: Truck, from: Text, to: Text)
+
 // `reason` is why the driver asked for a review, if the user may read that.
-pub data LogLine { at: Moment, by: Text, what: Happening, reason: Text? }
+pub data LogLine { at: Moment, by: Text, what: Logged, reason: Text? }
 
 pub data Sheet {
   rodeo: Details,
@@ -46,7 +48,10 @@ export query get(user: User, db: State, rodeo_id: Text, number: DuelNumber) -> S
       actions: Action.all.filter(action => access.may_now(user, duel, action, slot)),
     }),
     may_start_run_off: access.may_start_run_off(user, duel),
-    log: log_lines(db, user, rodeo_id, number, duel),
+    log: merged(
+      log_lines(db, user, rodeo_id, number, duel),
+      saved.renamings.flat_map(renaming => renaming_lines(db, renaming)),
+    ),
   }
 }
 
@@ -64,9 +69,28 @@ fn log_lines(
     lines.push(LogLine {
       at: event.at,
       by: account.name_of(db, event.by_id),
-      what: event.what,
+      what: if event.what is :step(step) { :step(step) } else { :run_off },
       reason,
     })
+  }
+
+  lines
+}
+
+// A truck's new name shows in all of the rodeo's duels, so it goes in all of their logs.
+fn renaming_lines(db: State, renaming: Renaming) -> List<LogLine> {
+  Truck.all.filter_map(truck => {
+    (from, to) = (renaming.from.truck_name(truck), renaming.to.truck_name(truck))
+    if from == to { return none }
+    by = account.name_of(db, renaming.by_id)
+    LogLine { at: renaming.at, by, what: :renamed(truck, from, to), reason: none }
+  })
+}
+
+// This doesn't sort them, since a duel's own lines keep their order even if the clock was set back.
+fn merged(take lines: List<LogLine>, others: [LogLine]) -> List<LogLine> {
+  for other in others {
+    lines.insert(lines.find_where(line => line.at > other.at) else lines.size, other)
   }
 
   lines

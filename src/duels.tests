@@ -3,6 +3,7 @@ import test_tabs { BrowserTab, becomes_true, css, wait }
 import server/scenarios
 import ./account { joined }
 import ./main { play }
+import ./rodeos { rename_trucks }
 import ./runs
 import ./yard { drawn, score }
 
@@ -153,6 +154,27 @@ test "the log keeps a dead heat's runs, and says who started the run-off and whe
       "mo entered run 1: 1 touch in 0:50.00",
     ]
     expect tab.texts(css(".log time"))[..2] == ["11:00 AM", "9:00 AM"]
+  })
+}
+
+test "a truck's new name goes in each duel's log, even a decided one's" {
+  play(() => {
+    yard = drawn(["ann", "bo", "cy"])
+    rename_trucks(yard, "Toyta", "Lind")
+    yard.drive([(0, "50"), (1, "50"), (0, "50"), (0, "50")], number: 3)
+    wait(1m)
+    rename_trucks(yard, "Toyota", "Lind")
+    wait(1m)
+    yard.enter(:first, 0, "50")
+    wait(1m)
+    rename_trucks(yard, "Toyota", "Linde")
+
+    mended_a = "Supervisor renamed truck A from “Toyta” to “Toyota”"
+    mended_b = "Supervisor renamed truck B from “Lind” to “Linde”"
+    expect yard.open_duel(yard.marshal).texts(css(".log p"))
+      == [mended_b, "mo entered run 1: 0 touches in 0:50.00", mended_a]
+    expect yard.open_duel(yard.marshal, number: 3).texts(css(".log p"))[..3]
+      == [mended_b, mended_a, "cy accepted run 4"]
   })
 }
 

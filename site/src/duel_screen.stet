@@ -3,8 +3,8 @@ import icons { Icon }
 import locale
 import ../../share/bracket { DuelNumber }
 import ../../share/wording
-import ../../src/duel { Happening }
-import ../../src/duels { LogLine, Sheet }
+import ../../src/duel { Step }
+import ../../src/duels { LogLine, Logged, Sheet }
 import ./layout { Shell }
 import ./run_actions { RunOffButton }
 import ./run_card { RunCard }
@@ -56,8 +56,15 @@ view DuelLog(lines: List<LogLine>) {
   </ol>
 }
 
-fn describe(what: Happening) -> Text {
-  :step(step) = what else return "started a run-off"
+fn describe(what: Logged) -> Text {
+  match what {
+    :step(step) => describe_step(step)
+    :run_off => "started a run-off"
+    :renamed(truck, from, to) => "renamed truck {truck.name.upper_ascii()} from “{from}” to “{to}”"
+  }
+}
+
+fn describe_step(step: Step) -> Text {
   (run, score) = ("run {step.slot.number}", wording.score(step.score))
   match step.action {
     :enter => "entered {run}: {score}"
