@@ -26,9 +26,7 @@ pub fn duel(db: State, rodeo_id: Str, number: DuelNumber) -> Duel {
 
 // Returns none unless the user wrote it, or is a supervisor.
 pub fn reason(user: User, stored: Private<Objection>) -> Text? {
-  claim if result is not none {
-    stored.owner == user.id or user.role >= Role.supervisor.rank()
-  }
+  claim (result is not none) == (stored.owner == user.id or user.role >= Role.supervisor.rank())
 
   if stored.owner != user.id and not is_supervisor(user) { return none }
   stored.read(private_rows.read_as(stored.owner))?.reason

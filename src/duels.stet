@@ -34,6 +34,7 @@ pub data Sheet {
 export query get(user: User, db: State, rodeo_id: Text, number: DuelNumber) -> Sheet {
   saved = access.rodeo(db, rodeo_id)
   duel = access.duel(db, rodeo_id, number)
+  renamed = saved.renamings.map(it => renaming_lines(it, account.name_of(db, it.by_id)))
   Sheet {
     rodeo: saved.details,
     name: bracket.duel_name(saved.lineup.size, number),
@@ -48,10 +49,7 @@ export query get(user: User, db: State, rodeo_id: Text, number: DuelNumber) -> S
       actions: Action.all.filter(action => access.may_now(user, duel, action, slot)),
     }),
     may_start_run_off: access.may_start_run_off(user, duel),
-    log: merged(
-      log_lines(db, user, rodeo_id, number, duel),
-      saved.renamings.flat_map(renaming => renaming_lines(db, renaming)),
-    ),
+    log: merged(log_lines(db, user, rodeo_id, number, duel), renamed.flat_map(lines => lines)),
   }
 }
 
@@ -62,27 +60,23 @@ fn log_lines(
   number: DuelNumber,
   duel: Duel,
 ) -> List<LogLine> {
-  var lines = List<LogLine>()
-  for position, event in duel.log {
+  List.filled_by(duel.log.size, position => {
+    event = duel.log[position]
     stored = db.objections.get((rodeo_id, number, position))
-    reason = if stored is some(objection) { access.reason(user, objection) } else { none }
-    lines.push(LogLine {
+    LogLine {
       at: event.at,
       by: account.name_of(db, event.by_id),
       what: if event.what is :step(step) { :step(step) } else { :run_off },
-      reason,
-    })
-  }
-
-  lines
+      reason: if stored is some(objection) { access.reason(user, objection) } else { none },
+    }
+  })
 }
 
 // A truck's new name shows in all of the rodeo's duels, so it goes in all of their logs.
-fn renaming_lines(db: State, renaming: Renaming) -> List<LogLine> {
+fn renaming_lines(renaming: Renaming, by: Str) -> List<LogLine> {
   Truck.all.filter_map(truck => {
     (from, to) = (renaming.from.truck_name(truck), renaming.to.truck_name(truck))
     if from == to { return none }
-    by = account.name_of(db, renaming.by_id)
     LogLine { at: renaming.at, by, what: :renamed(truck, from, to), reason: none }
   })
 }

@@ -13,12 +13,16 @@ import server/http
 import server/private_rows
 import server/saved_state
 import ./access
+import ./duels
 import ./people
+import ./privacy
 import ./routes
 import ./state { database }
 
-// Only access.reason can look inside a driver's request for a review.
+// Only access.reason can look inside a driver's request for a review, and only a duel's screen
+// asks it to. privacy.stet proves what that gives away.
 claim never uses private_rows.read_as except [access.reason]
+claim never uses access.reason except [duels.get]
 
 fn main() {
   system.private_file_modes()  // so that this machine's other users can't read what it saves

@@ -23,8 +23,12 @@ pub data Renaming { at: Moment, by_id: Text, from: Details, to: Details }
 pub type Lineup = List<Text>
   where it.size <= max_drivers and it.all(id => it.count(other => other == id) == 1)
 
-pub data Rodeo { details: Details, lineup: Lineup = [], is_drawn: Bool = false, renamings: List<Renaming> = [] }
-  where not is_drawn or lineup.size >= 2
+pub data Rodeo {
+  details: Details,
+  lineup: Lineup = [],
+  is_drawn: Bool = false,
+  renamings: List<Renaming> = [],
+} where not is_drawn or lineup.size >= 2
 
 // The driver whom the draw puts in this place of the bracket.
 pub fn Rodeo.starter(self, place: Place) -> Text? {

@@ -35,7 +35,9 @@ pub fn tells_trucks_apart(old_rodeo: Rodeo?, new_rodeo: Rodeo?, has_runs: Bool) 
   now = new_rodeo?.details else return true
   if old_rodeo is some(was) {
     if keeps_names(was.details, now) { return true }
-    if has_runs and (crosses(was.details, now) or was.renamings.any(it => crosses(it.from, now))) { return false }
+    if has_runs and (crosses(was.details, now) or was.renamings.any(it => crosses(it.from, now))) {
+      return false
+    }
   }
 
   not is_same_name(now.truck_a, now.truck_b)
@@ -46,11 +48,18 @@ fn crosses(earlier: Details, now: Details) -> Bool {
 }
 
 // Whether the record of renamings gained just this one, if it's due, and lost nothing.
-pub fn records_renaming(old_rodeo: Rodeo?, new_rodeo: Rodeo?, has_runs: Bool, user_id: Str, at: Moment) -> Bool {
+pub fn records_renaming(
+  old_rodeo: Rodeo?,
+  new_rodeo: Rodeo?,
+  has_runs: Bool,
+  user_id: Str,
+  at: Moment,
+) -> Bool {
   now = new_rodeo else return not has_runs
   was = old_rodeo else return now.renamings.is_empty()
   if not has_runs or keeps_names(was.details, now.details) { return now.renamings == was.renamings }
-  now.renamings == was.renamings + [Renaming { at, by_id: user_id, from: was.details, to: now.details }]
+  now.renamings
+    == was.renamings + [Renaming { at, by_id: user_id, from: was.details, to: now.details }]
 }
 
 // ## Duels
