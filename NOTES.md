@@ -48,7 +48,7 @@ The brief leaves these open. Each says what the app does today.
 - A driver who has asked for a review can still accept the entry, until the supervisor has ruled.
 - A supervisor can review any run that has been entered, whether or not its driver asked.
 - A request for a review needs a reason, and a ruling needs a note, which everyone can read.
-- A rodeo takes from 2 to 128 drivers. The lineup's order is the seeding, and any byes go to the top seeds.
+- A rodeo takes from 2 to 128 drivers. The lineup's order is the seeding, and any byes go to the top seeds. Whoever signs up is seeded last.
 - Names can be put down or taken off until the draw. A supervisor can undo the draw until the first run is entered.
 - A rodeo can't be set for a day that has passed everywhere in the world. Its day doesn't limit when runs are entered.
 - The standings go by how far each driver has got, and then by fewest touches.

@@ -9,12 +9,15 @@ import ./roles { Role }
 // ## Rodeos
 
 // All that someone who isn't a supervisor can do to a rodeo is join or leave it, before the draw.
+// They join as the last seed.
 pub fn only_joins_or_leaves(old_rodeo: Rodeo?, new_rodeo: Rodeo?, user_id: Str) -> Bool {
   (some(was), some(now)) = (old_rodeo, new_rodeo) else return false
   now.details == was.details
     and not was.is_drawn
     and not now.is_drawn
-    and now.lineup.filter(id => id != user_id) == was.lineup.filter(id => id != user_id)
+    and (now.lineup == was.lineup
+      or now.lineup == was.lineup + [Text(user_id)]
+      or now.lineup == was.lineup.filter(id => id != user_id))
 }
 
 pub fn keeps_draw(old_rodeo: Rodeo?, new_rodeo: Rodeo?) -> Bool {
@@ -133,7 +136,23 @@ fn is_fair_change(was: Run?, new_run: Run?, is_driver: Bool, authority: Int) -> 
   }
 }
 
+pub fn enters_in_order(old_duel: Duel?, new_duel: Duel?) -> Bool {
+  (was, now) = (old_duel?.heat else Heat {}, new_duel?.heat else Heat {})
+  Slot.all.all(slot => {
+    is_new = was.run(slot) is none and now.run(slot) is not none
+    not is_new or Slot.all.all(other => other.number >= slot.number or was.run(other) is not none)
+  })
+}
+
 pub fn last_run_waits(old_duel: Duel?, new_duel: Duel?) -> Bool {
   is_new_last_run = old_duel?.heat.last is none and new_duel?.heat.last is not none
   not is_new_last_run or (old_duel is some(was) and was.heat.is_ready_for_last())
+}
+
+// ## Reasons
+
+// Who asked for a review at this position of the log, if anyone did.
+pub fn objector(duel: Duel?, position: Int) -> Text? {
+  event = try (try duel).log.get(position)
+  if event.what is :step(step) and step.action is :dispute { event.by_id } else { none }
 }

@@ -89,10 +89,11 @@ pub State is saved_state.Stored {
     State { names, rodeos, duels, objections } = after
 
     only_own_name = names.all_changes(before.names, (member_id, _, _) => member_id == tx.user_id)
-    tx.guard_rule(
+    kept_names = tx.keeps_rule(
       "only a supervisor can set someone else's name",
       only_own_name or tx.role >= Role.supervisor.rank(),
     )
+    proved require kept_names
 
     only_own_entry = rodeos.all_changes(before.rodeos, (_, was, now) => {
       tx.role >= Role.supervisor.rank() or rules.only_joins_or_leaves(was, now, tx.user_id)
@@ -149,6 +150,10 @@ pub State is saved_state.Stored {
     )
     proved require kept_fair
 
+    are_in_order = duels.all_changes(before.duels, (_, was, now) => rules.enters_in_order(was, now))
+    kept_order = tx.keeps_rule("runs are entered in order", are_in_order)
+    proved require kept_order
+
     last_waits = duels.all_changes(before.duels, (_, was, now) => rules.last_run_waits(was, now))
     kept_last = tx.keeps_rule("the last run waits for the first three to be settled", last_waits)
     proved require kept_last
@@ -164,10 +169,24 @@ pub State is saved_state.Stored {
     kept_truth = tx.keeps_rule("the log says who did what, and when", is_true)
     proved require kept_truth
 
-    are_own_words = objections.all_changes(before.objections, (_, was, now) => {
-      was is none and now?.owner == tx.user_id
+    are_own_words = objections.all_changes(
+      before.objections,
+      ((id, number, position), was, now) => {
+        was is none
+          and now?.owner == tx.user_id
+          and rules.objector(duels.get((id, number)), position) == tx.user_id
+      },
+    )
+
+    kept_words = tx.keeps_rule("a driver's reason is their own, and never changes", are_own_words)
+    proved require kept_words
+
+    has_reason = duels.all_changes(before.duels, ((id, number), was, now) => {
+      position = was?.log.size else 0
+      rules.objector(now, position) is none or objections.has((id, number, position))
     })
 
-    tx.guard_rule("a driver's reason is their own, and never changes", are_own_words)
+    kept_reason = tx.keeps_rule("a request for a review has a reason", has_reason)
+    proved require kept_reason
   }
 }

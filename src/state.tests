@@ -58,6 +58,11 @@ test "a driver can only join or leave a rodeo, and only before the draw" {
   expect broken_by("bo", :driver, db => db.rodeos.remove("open")) == not_their_rodeo
 }
 
+test "a driver can't choose their own seed" {
+  expect after_saving("cy", :driver, "open", rodeo_with(["cy", "ann", "bo"])) == not_their_rodeo
+  expect after_saving("bo", :driver, "open", rodeo_with(["bo", "ann"])) == not_their_rodeo
+}
+
 expect rodeo.Lineup.of(["ann", "bo", "ann"]) is none
 
 test "the draw stands once a run has been entered" {
@@ -128,6 +133,10 @@ fn force(edit db: State, by_id: Str, action: Action, slot: Slot, touches: Int = 
   var duel = db.duel("drawn", 1) else never
   note = if action is :review { "On the video." } else { "" }
   step = Step { action, slot, score: Score { touches, time: 5_000 }, note }
+  if action is :dispute {
+    db.objections.put(("drawn", 1, duel.log.size), Private(by_id, Objection { reason: "No." }))
+  }
+
   duel.take_step(step, by_id, Moment.epoch())
   db.duels.put(final, duel)
 }
@@ -187,6 +196,12 @@ test "a corrected entry has to get a new revision" {
       duel.heat.first = duel.heat.first.map(it => Run { ..it, revision: 1 })
     })
   }) == unfair
+}
+
+test "runs are entered in order" {
+  expect after_step("mo", :marshal, after_runs(1, :enter), :enter, :second) is none
+  expect after_step("mo", :marshal, sample(), :enter, :second) == "runs are entered in order"
+  expect after_step("mo", :marshal, after_runs(1), :enter, :third) == "runs are entered in order"
 }
 
 test "the last run waits for the first three to be settled" {
@@ -295,10 +310,29 @@ const not_their_words = "a driver's reason is their own, and never changes"
 test "a driver's reason is their own, and never changes" {
   key = ("drawn", 1, 1)
   reason = Private("ann", Objection { reason: "I missed that cone." })
-  expect broken_by("ann", :driver, db => db.objections.put(key, reason)) is none
-  expect broken_by("su", :supervisor, db => db.objections.put(key, reason)) == not_their_words
-  var asked = sample()
-  asked.objections.put(key, reason)
+  var asked = after_runs(1, :enter)
+  force(edit asked, "ann", :dispute, :first)
   expect broken_by(each("ann", "su"), :supervisor, asked, db => db.objections.remove(key))
     == not_their_words
+  expect broken_by("ann", :driver, asked, db => db.objections.put(key, reason)) == not_their_words
+
+  asked.objections.remove(key)
+  expect broken_by("ann", :driver, asked, db => db.objections.put(key, reason)) is none
+  expect broken_by("su", :supervisor, asked, db => db.objections.put(key, reason))
+    == not_their_words
+}
+
+test "a reason belongs to its owner's request for a review, and each request has one" {
+  var asked = after_runs(1, :enter)
+  force(edit asked, "ann", :dispute, :first)
+  asked.objections.remove(("drawn", 1, 1))
+  (user_id, position) = each(("bo", 1), ("ann", 0), ("ann", 2))
+  expect broken_by(user_id, :driver, asked, db => {
+    db.objections.put(("drawn", 1, position), Private(user_id, Objection { reason: "No." }))
+  }) == not_their_words
+
+  expect broken_by("ann", :driver, after_runs(1, :enter), db => {
+    force(edit db, "ann", :dispute, :first)
+    db.objections.remove(("drawn", 1, 1))
+  }) == "a request for a review has a reason"
 }
