@@ -34,6 +34,8 @@ fn favorite(place: Place) -> Int {
 // The seed, counted from 1, whom the draw puts in this place. A driver who has a bye starts a round
 // later than the others.
 pub fn starter(drivers: DriverCount, place: Place) -> Int? {
+  claim if result is some(seed) { 1 <= seed <= drivers }
+
   (opening, width, seed) = (opening_width(drivers), width_at(place), favorite(place))
   has_bye = opening + 1 - seed > drivers
   starting_width = if has_bye { opening / 2 } else { opening }

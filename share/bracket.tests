@@ -27,6 +27,15 @@ test "at every size, each driver has just one way to the final, and each duel kn
   expect seeds_under(drivers, 2).has(1) and seeds_under(drivers, 3).has(2)
 }
 
+test "at every size, any byes go to the top seeds, and nobody gets two" {
+  drivers = each(2..=max_drivers)
+  var field = 2
+  while field < drivers { field *= 2 }
+  with_byes = starters(drivers, field / 2, field).filter(seed => seed > 0)
+  expect with_byes.sorted() == List.filled_by(field - drivers, i => i + 1)
+  expect starters(drivers, 1, field / 2).all(seed => seed == 0)
+}
+
 expect rounds(each(0, 1)).is_empty()
 
 expect duel_name(16, 1) == "Final"

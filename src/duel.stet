@@ -31,6 +31,11 @@ pub data Duel {
 }
 
 pub fn Duel.driver(self, side: Side) -> Text {
+  claim result == match side {
+    :upper => @upper
+    :lower => @lower
+  }
+
   if side is :upper { @upper } else { @lower }
 }
 

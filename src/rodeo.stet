@@ -32,6 +32,9 @@ pub data Rodeo {
 
 // The driver whom the draw puts in this place of the bracket.
 pub fn Rodeo.starter(self, place: Place) -> Text? {
+  claim result
+    == if bracket.starter(@lineup.size, place) is some(seed) { @lineup.get(seed - 1) } else { none }
+
   seed = try bracket.starter(@lineup.size, place)
   @lineup[seed - 1]
 }

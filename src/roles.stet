@@ -14,6 +14,10 @@ pub table Role.rank(self) -> Int {
   :supervisor => 5
 }
 
+// The rules and the code both go by these ranks, so only this would notice two that were mixed up.
+// A new account's rank is 0.
+claim 0 == Role.driver.rank() < Role.marshal.rank() < Role.supervisor.rank()
+
 pub fn with_rank(rank: Int) -> Role {
   if rank >= Role.supervisor.rank() { return :supervisor }
   if rank >= Role.marshal.rank() { :marshal } else { :driver }

@@ -35,10 +35,10 @@ pub State is store.Tables
 // Nothing else is saved when a winner advances, so the bracket can't disagree with the runs.
 pub fn State.occupant(self, rodeo_id: Str, place: Place) -> Text? {
   // The rules and the code both call this and `duel`, so only their claims would notice a mistake.
-  claim if result is some(id) {
-    @rodeos.row(rodeo_id)?.is_drawn == true
-      and (@rodeos.row(rodeo_id)?.starter(place) == id
-        or @duels.row((rodeo_id, place))?.winner() == id)
+  claim if @rodeos.row(rodeo_id) is some(row) and row.is_drawn {
+    result == (row.starter(place) else @duels.row((rodeo_id, place))?.winner())
+  } else {
+    result is none
   }
 
   saved = try @rodeos.get(rodeo_id)
@@ -51,9 +51,11 @@ pub fn State.occupant(self, rodeo_id: Str, place: Place) -> Text? {
 pub fn State.duel(self, rodeo_id: Str, number: DuelNumber) -> Duel? {
   claim if @duels.row((rodeo_id, number)) is some(row) {
     result == row
-  } else if result is some(new) {
-    new.upper == @occupant(rodeo_id, 2 * number)
-      and new.lower == @occupant(rodeo_id, 2 * number + 1)
+  } else if @occupant(rodeo_id, 2 * number) is some(upper)
+      and @occupant(rodeo_id, 2 * number + 1) is some(lower) {
+    result == Duel { upper, lower }
+  } else {
+    result is none
   }
 
   if @duels.get((rodeo_id, number)) is some(saved) { return saved }
