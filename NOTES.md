@@ -51,5 +51,5 @@ The brief leaves these open. Each says what the app does today.
 - A rodeo takes from 2 to 128 drivers. The lineup's order is the seeding, and any byes go to the top seeds. Whoever signs up is seeded last.
 - Names can be put down or taken off until the draw. A supervisor can undo the draw until the first run is entered.
 - A rodeo can't be set for a day that has passed everywhere in the world. Its day doesn't limit when runs are entered.
-- The standings go by how far each driver has got, and then by fewest touches.
+- The standings go by the round that each driver has reached, and then by fewest touches. Those who are still in come first, and of them, any who haven't driven yet come last.
 - An invitation can't be withdrawn while that person is in a lineup. A disabled person can't be added to one.

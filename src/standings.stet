@@ -15,6 +15,7 @@ pub data Standing {
   name: Text,
   result: Text,
   lost_in_round: Int?,  // A round goes by its number of duels, so the final is 1.
+  in_last: Int,         // How far they've got, as in "the last 8". It's 1 for the champion.
   wins: Int,
   runs: Int,
   touches: Int,
@@ -32,7 +33,7 @@ export query get(_: User, db: State, rodeo_id: Text) -> List<Standing> {
     bracket.duels(saved.lineup.size).filter_map(number => (number, try db.duel(rodeo_id, number)))
   champion = db.occupant(rodeo_id, 1)
   rows = saved.lineup.map(id => standing(db, id, duels, is_champion: champion == id))
-  rows.sorted_by(row => (row.lost_in_round else -row.wins, row.runs == 0, row.touches))
+  rows.sorted_by(row => (row.lost_in_round is not none, row.runs == 0, row.in_last, row.touches))
 }
 
 fn standing(db: State, id: Text, duels: [(DuelNumber, Duel)], is_champion: Bool) -> Standing {
@@ -46,12 +47,20 @@ fn standing(db: State, id: Text, duels: [(DuelNumber, Duel)], is_champion: Bool)
     name: account.name_of(db, id),
     result: result_text(lost_in_round, is_champion),
     lost_in_round,
+    in_last: in_last(own, id),
     wins: own.count(((_, duel)) => duel.winner() == id),
     runs: scores.size,
     touches: scores.sum(score => score.touches),
     clean_runs: clean_times.size,
     best_clean_time: clean_times.min(),
   }
+}
+
+// Wins can't tell this, since a driver who had a bye needs one fewer.
+fn in_last(own: [(DuelNumber, Duel)], id: Str) -> Int {
+  driven = own.filter(((_, duel)) => not settled_scores(duel, id).is_empty())
+  (number, duel) = driven.last() else return bracket.max_drivers
+  bracket.width_at(if duel.winner() == id { number } else { 2 * number })
 }
 
 fn result_text(lost_in_round: Int?, is_champion: Bool) -> Text {

@@ -40,3 +40,16 @@ test "a driver who hasn't driven yet isn't ranked above those who have" {
     expect yard.boss.send(Server.standings.get(yard.id)).map(row => row.name) == ["cy", "bo", "ann"]
   })
 }
+
+// Of six drivers, Ann and Bo have byes. Ann and Cy have each won once, and Cy has been more
+// careful.
+test "a finalist who had a bye is ranked above a semifinalist with as many wins" {
+  play(() => {
+    yard = drawn(["ann", "bo", "cy", "di", "ed", "flo"])
+    yard.drive([(3, "50"), (4, "50"), (0, "50"), (0, "50")], number: 5)
+    yard.drive([(0, "50"), (1, "50"), (0, "50"), (0, "50")], number: 7)
+    yard.drive([(2, "50"), (3, "50"), (0, "50"), (0, "50")], number: 2)
+    expect yard.boss.send(Server.standings.get(yard.id)).map(row => row.name)
+      == ["ann", "cy", "bo", "di", "flo", "ed"]
+  })
+}
