@@ -58,6 +58,11 @@ test "a driver can only join or leave a rodeo, and only before the draw" {
   expect broken_by("bo", :driver, db => db.rodeos.remove("open")) == not_their_rodeo
 }
 
+test "a driver can't rename a rodeo as they join it" {
+  renamed = Rodeo { details: details("Cy's rodeo"), lineup: ["ann", "bo", "cy"] }
+  expect after_saving("cy", :marshal, "open", renamed) == not_their_rodeo
+}
+
 test "a driver can't choose their own seed" {
   expect after_saving("cy", :driver, "open", rodeo_with(["cy", "ann", "bo"])) == not_their_rodeo
   expect after_saving("bo", :driver, "open", rodeo_with(["bo", "ann"])) == not_their_rodeo
@@ -74,6 +79,12 @@ test "the draw stands once a run has been entered" {
 
   expect broken_by("su", :supervisor, after_runs(count), db => db.rodeos.remove("drawn"))
     == expected
+}
+
+test "the draw can't be undone once a run has been entered, even with its lineup kept" {
+  expect broken_by("su", :supervisor, after_runs(1), db => {
+    db.rodeos.put("drawn", rodeo_with(["ann", "bo"]))
+  }) == "the draw stands once a run has been entered"
 }
 
 // ## Trucks
@@ -189,6 +200,14 @@ test "only a supervisor who isn't in the duel changes a run that its driver has 
     == unfair
 }
 
+test "not even a supervisor settles a run that wasn't entered, or takes one away" {
+  expect after_step("su", :supervisor, sample(), :review) == unfair
+  expect broken_by("su", :supervisor, after_runs(2), db => {
+    force(edit db, "su", :review, :first)
+    edit_final(edit db, duel => { duel.heat.second = none })
+  }) == unfair
+}
+
 test "a corrected entry has to get a new revision" {
   expect broken_by("mo", :marshal, after_runs(1, :enter), db => {
     force(edit db, "mo", :correct, :first, 5)
@@ -222,7 +241,8 @@ fn force_run_off(edit db: State, by_id: Str) {
 
 test "only a dead heat is run again, and only by a marshal" {
   expect broken_by("mo", :marshal, after_runs(4), db => force_run_off(edit db, "mo")) is none
-  expect broken_by("ann", :marshal, after_runs(4), db => force_run_off(edit db, "ann")) == unfair
+  (user_id, role) = each(("ann", Role.marshal), ("bo", Role.supervisor), ("cy", Role.driver))
+  expect broken_by(user_id, role, after_runs(4), db => force_run_off(edit db, user_id)) == unfair
   expect broken_by("su", :supervisor, after_runs(4, :enter), db => force_run_off(edit db, "su"))
     == unfair
 }
@@ -233,7 +253,11 @@ test "a duel's drivers were drawn there, or won their way" {
   count = each(0, 1)
   expect broken_by("mo", :marshal, after_runs(count, :enter), db => {
     force(edit db, "mo", :enter, Slot.all[count])
-    edit_final(edit db, duel => { duel.lower = "cy" })
+    edit_final(edit db, duel => if each(true, false) {
+      duel.upper = "cy"
+    } else {
+      duel.lower = "cy"
+    })
   }) == not_earned
 }
 
