@@ -94,10 +94,29 @@ test "the draw closes the lineup, until it's undone" {
     expect ann.send(Server.lineup.pull_out(id)) fails e and e.message == closed
     expect boss.send(Server.lineup.add(id, late_id)) fails e and e.message == closed
     expect boss.send(Server.lineup.shuffle(id)) fails e and e.message == closed
+    top_seed = seen_seeding(id).value.drivers[0].id
+    expect boss.send(Server.lineup.move(id, top_seed, none)) fails e and e.message == closed
+    expect boss.send(Server.lineup.remove(id, top_seed)) fails e and e.message == closed
 
     boss.send(Server.lineup.undo_draw(seen_seeding(id)))
     late.send(Server.lineup.sign_up(id))
     expect names(id) == ["ann", "bo", "late"]
+  })
+}
+
+test "an old screen can't undo a newer draw, or delete a rodeo that people have since joined" {
+  play(() => {
+    (boss, id) = (signed_in("admin"), rodeo_of([joined("ann"), joined("bo")]))
+    draw(id)
+    undoing = Server.lineup.undo_draw(seen_seeding(id))
+    deleting = Server.rodeos.delete(Seen.of(boss.send(Server.rodeos.overview(id)).summary))
+    boss.send(undoing)
+    joined("cy").send(Server.lineup.sign_up(id))
+    draw(id)
+
+    expect boss.send(undoing) fails e and e.code == "changed_elsewhere"
+    expect boss.send(deleting) fails e and e.code == "changed_elsewhere"
+    expect seen_seeding(id).value.is_drawn
   })
 }
 
@@ -119,6 +138,10 @@ test "an invitation can't be withdrawn while its driver is in a lineup" {
     cy = people.id_of(boss, "cy")
     boss.send(Server.lineup.add(id, cy))
     expect boss.send(Server.people.withdraw(cy)) fails e and e.message.contains("Spring Rodeo")
+    joined("ann").send(Server.lineup.sign_up(id))
+    draw(id)
+    expect boss.send(Server.people.withdraw(cy)) fails e and e.message.contains("Spring Rodeo")
+    boss.send(Server.lineup.undo_draw(seen_seeding(id)))
     boss.send(Server.lineup.remove(id, cy))
     boss.send(Server.people.withdraw(cy))
   })

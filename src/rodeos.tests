@@ -63,6 +63,17 @@ test "a rodeo whose day has passed can be renamed, but not from an old screen" w
   })
 }
 
+// A day ends last at UTC-12, which is at noon UTC on the day after.
+test "a day can be chosen until it has passed everywhere" with scenarios {
+  play(() => {
+    creating = Server.rodeos.create(details(day: "2027-02-28"))
+    scenarios.wait(179m)
+    expect signed_in("admin").send(creating) succeeds
+    scenarios.wait(2m)
+    expect signed_in("admin").send(creating) fails e and e.message == "That day has passed."
+  })
+}
+
 test "only a supervisor is offered a way to set up a rodeo" with scenarios, test_tabs {
   play(() => {
     id = signed_in("admin").send(Server.rodeos.create(details()))

@@ -78,6 +78,10 @@ export mutation ask_for_review(
       and user.id == seen.value.driver_id
       and seen.value.run?.status == :entered)
   claim if succeeds { now_has(db, seen.value, seen.value.run?.score, :disputed) }
+  claim if succeeds and duel_of(old db, seen.value)?.log.size is some(position) {
+    db.objections.row((seen.value.rodeo_id, seen.value.number, position)) is some(stored)
+      and identical(stored, Private(user.id, Objection { reason }))
+  }
 
   duel = duel_as_seen(db, user, seen, :dispute)
   key = (seen.value.rodeo_id, Int(seen.value.number), Int(duel.log.size))

@@ -7,7 +7,7 @@ import ./lineup { seen_seeding }
 import ./main { play }
 import ./people { invited }
 import ./yard { Yard, drawn, score }
-import ./rodeos
+import ./rodeos { RodeoStage }
 import ./standings
 
 with scenarios
@@ -228,6 +228,22 @@ test "of two supervisors who rule on a run at once, the second doesn't overwrite
 
       expect saved[0] != saved[1] and yard.sheet().log.size == 2
       expect yard.sheet().heat.first?.score.touches == if saved[0] { 0 } else { 1 }
+    })
+  })
+}
+
+test "of undoing the draw and entering its first run at once, just one is saved" {
+  play(() => {
+    yard = drawn(["ann", "bo"])
+    racers = [
+      (copy yard.boss, Server.lineup.undo_draw(seen_seeding(yard.id))),
+      (copy yard.marshal, Server.runs.enter(yard.seen(:first), score(0, "50"))),
+    ]
+    simulate(only: [], () => {
+      saved = tasks.map_index(2, i => racers[i].0.post_call(racers[i].1).status() < 300)
+      expect saved[0] != saved[1]
+      expect yard.boss.send(Server.rodeos.overview(yard.id)).summary.stage
+        == if saved[0] { RodeoStage.signing_up } else { RodeoStage.under_way }
     })
   })
 }
