@@ -16,6 +16,7 @@ expect score(did_not_finish) == "did not finish"
 test "a margin says what decided the duel" {
   winner = Total { touches: 1, time: 9_000 }
   expect margin(winner, Total { touches: 3, time: 9_000 }) == "on touches, 1 to 3"
+  expect margin(winner, Total { touches: 3, time: 9_001 }) == "on touches, 1 to 3"
   expect margin(winner, Total { touches: 2, time: 8_999 })
     == "on touches, 1 to 2, despite the slower time"
   expect margin(winner, Total { touches: 1, time: 9_035 })

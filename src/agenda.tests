@@ -2,6 +2,7 @@ import test_tabs { css }
 import server/scenarios { TestClient }
 import ../share/heat { Slot }
 import ./account { joined }
+import ./lineup { rodeo_of }
 import ./main { play }
 import ./runs
 import ./yard { drawn, score }
@@ -59,6 +60,16 @@ test "a supervisor's list has reviews first, and drops a duel once it's decided"
     expect cues(yard.driver("ann")).is_empty() and cues(yard.driver("hal")).is_empty()
     tab.click("bo v gus")
     expect tab.texts(css("h1")) == ["Quarterfinal 3"]
+  })
+}
+
+test "a rodeo that's over, or isn't drawn yet, doesn't hide the duels of a later one" {
+  play(() => {
+    yard = drawn(["ann", "bo"])
+    yard.drive([(0, "50"), (1, "50"), (0, "50"), (0, "50")])
+    _ = rodeo_of(yard.drivers.values())
+    lineup.draw(rodeo_of(yard.drivers.values()))
+    expect cues(yard.driver("ann")) == ["You're up next, for run 1."]
   })
 }
 

@@ -66,7 +66,11 @@ test "the list of rodeos says how far each has got" {
     yard.drive([(0, "50"), (1, "50"), (0, "50"), (0, "50")], number: 3)
     tab = yard.marshal.open_tab("/")
     expect tab.texts(css(".progress")) == ["1 driver signed up", "1 of 2 duels decided"]
-    yard.drive([(0, "50"), (1, "50"), (0, "50"), (0, "50")])
+    yard.drive([(0, "50"), (1, "50"), (0, "50")])
+    yard.enter(:last, 0, "50")
+    tab.reload()
+    expect tab.texts(css(".progress")) == ["1 driver signed up", "1 of 2 duels decided"]
+    yard.accept(:last)
     tab.reload()
     expect tab.texts(css(".progress")) == ["1 driver signed up", "Won by ann"]
   })

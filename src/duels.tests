@@ -1,11 +1,13 @@
 // What a duel's screen shows, and what people do on it.
 import test_tabs { BrowserTab, becomes_true, css, wait }
 import server/scenarios
-import ./account { joined }
+import ./account { joined, signed_in }
+import ./lineup
 import ./main { play }
 import ./rodeos { rename_trucks }
 import ./runs
 import ./yard { drawn, score }
+import ./people
 
 with scenarios, test_tabs
 
@@ -41,6 +43,7 @@ test "the last driver is told what they need, once the other three runs are sett
 
     yard.enter(:last, 2, "1:05.59")
     expect becomes_true(15s, () => tab.texts(css(".verdict h2")) == ["If the last entry stands"])
+    expect tab.count(css(".tally.winner")) == 0
     yard.accept(:last)
     expect becomes_true(15s, () => tab.texts(css(".verdict h2")) == ["bo is the champion"])
     expect tab.texts(css(".verdict p")) == ["bo wins on time, by 0:00.01, with the touches level."]
@@ -317,15 +320,82 @@ test "a correction that arrives while a supervisor writes their ruling stops it"
   })
 }
 
+test "a correction that arrives while another is typed, or a request for a review, stops it" {
+  (name, opening, field, sending) = each(
+    ("mo", "Correct", "[name=time]", "Save correction"),
+    ("ann", "Ask for a review", "textarea", "Send to a supervisor"),
+  )
+
+  play(() => {
+    yard = drawn(["ann", "bo"])
+    yard.enter(:first, 0, "50")
+    tab = yard.open_duel(signed_in(name))
+    tab.click(opening)
+    tab.type(css("#run-1 {field}"), "49")
+    yard.boss.send(Server.runs.enter(yard.seen(:first), score(3, "50")))
+    expect shows(tab, ".score", ["3 touches 0:50.00"])
+    tab.click(sending)
+    expect tab.has_text(css("body"), "has changed since") and yard.sheet().log.size == 2
+  })
+}
+
+test "what a marshal typed for one driver isn't kept for the next, after a new draw" {
+  play(() => {
+    yard = drawn(["ann", "bo"])
+    tab = yard.open_duel(yard.marshal)
+    tab.type("Time", "50")
+    tab.set_network(:offline)
+    ann = yard.sheet().upper.id
+    yard.boss.send(Server.lineup.undo_draw(lineup.seen_seeding(yard.id)))
+    yard.boss.send(Server.lineup.move(yard.id, ann, none))
+    lineup.draw(yard.id)
+    tab.set_network(:ok)
+    expect becomes_true(1m, () => tab.texts(css("#run-1 h3")) == ["Run 1 bo"])
+    expect tab.value("Time") == ""
+  })
+}
+
+test "a supervisor sees what a ruling on an earlier run would decide" {
+  play(() => {
+    yard = drawn(["ann", "bo"])
+    yard.drive([(1, "50"), (1, "45"), (0, "50")])
+    yard.enter(:last, 0, "45")
+    boss = yard.open_duel(yard.boss)
+    boss.click(css("#run-1 button", text: "Review"))
+    boss.click("One touch fewer")
+    expect boss.is_visible("With this score: ann wins on touches, 0 to 1, despite the slower time.")
+  })
+}
+
+test "each run that's in review shows its own driver's reason" {
+  play(() => {
+    yard = drawn(["ann", "bo"])
+    yard.enter(:first, 1, "50")
+    yard.enter(:second, 1, "45")
+    yard.driver("ann").send(Server.runs.ask_for_review(yard.seen(:first), "It was the wind."))
+    yard.driver("bo").send(Server.runs.ask_for_review(yard.seen(:second), "It was down already."))
+    expect yard.open_duel(yard.boss).texts(css(".run q"))
+      == ["It was the wind.", "It was down already."]
+    expect yard.open_duel(yard.driver("ann")).texts(css(".run q")) == ["It was the wind."]
+  })
+}
+
 test "a marshal starts a dead heat's run-off" {
   play(() => {
     yard = drawn(["ann", "bo"])
     yard.drive([(1, "50"), (1, "50"), (0, "50"), (0, "50")])
     expect not yard.open_duel(yard.driver("bo")).is_visible("Start the run-off")
+    yard.boss.send(Server.people.set_role(yard.sheet().upper.id, :supervisor))
+    expect not yard.open_duel(yard.driver("ann")).is_visible("Start the run-off")
     tab = yard.open_duel(yard.marshal)
     tab.click("Start the run-off")
     expect tab.texts(css("h1")) == ["Final, run-off"] and tab.count(css(".score")) == 0
     expect tab.is_visible("Enter run")
+
+    yard.drive([(1, "50"), (1, "50"), (0, "50"), (0, "50")])
+    tab.reload()
+    tab.click("Start the run-off")
+    expect tab.texts(css("h1")) == ["Final, run-off 2"]
   })
 }
 

@@ -1,7 +1,8 @@
 import test_tabs { BrowserTab, css }
 import server/scenarios
 import ./main { play }
-import ./yard { drawn }
+import ./runs
+import ./yard { drawn, score }
 
 with scenarios, test_tabs
 
@@ -51,5 +52,17 @@ test "a finalist who had a bye is ranked above a semifinalist with as many wins"
     yard.drive([(2, "50"), (3, "50"), (0, "50"), (0, "50")], number: 2)
     expect yard.boss.send(Server.standings.get(yard.id)).map(row => row.name)
       == ["ann", "cy", "bo", "di", "flo", "ed"]
+  })
+}
+
+test "a run that's in review doesn't count until the supervisor has ruled" {
+  play(() => {
+    yard = drawn(["ann", "bo"])
+    yard.enter(:first, 4, "50")
+    yard.driver("ann").send(Server.runs.ask_for_review(yard.seen(:first), "It was two."))
+    expect yard.boss.send(Server.standings.get(yard.id)).all(row => row.runs == 0)
+    yard.boss.send(Server.runs.review(yard.seen(:first), score(2, "50"), "So it was."))
+    top = yard.boss.send(Server.standings.get(yard.id))[0]
+    expect (top.name, top.runs, top.touches) == ("ann", 1, 2)
   })
 }
