@@ -149,11 +149,14 @@ fn set_up_users(name: Str) -> Customer {
 
 // Leaves a rodeo at each stage, so that the test can find a request that works for every route.
 fn set_up_rodeos(name: Str, drivers: Map<Text, TestClient>, marshal: TestClient, boss: TestClient) {
-  [level, under_way, ready, _] = List.filled_by(4, _ => {
+  [level, under_way, ready, open] = List.filled_by(4, _ => {
     id = boss.send(Server.rodeos.create(details("{name}'s rodeo")))
     for _, driver in drivers { driver.send(Server.lineup.sign_up(id)) }
     Yard { id, boss, marshal, drivers }
   }) else never
+
+  seeds = boss.send(Server.lineup.get(open.id)).seeding.drivers
+  boss.send(Server.lineup.move(open.id, seeds[1].id, seeds[0].id))
 
   for yard in [copy level, copy under_way, ready] {
     boss.send(Server.lineup.make_draw(calls.Seen.of(boss.send(Server.lineup.get(yard.id)).seeding)))
