@@ -6,6 +6,7 @@ The brief leaves these open. Each says what the app does today.
 - **What if two drivers are level on both touches and time?** It's a dead heat, and nobody advances. A marshal starts a run-off, in which both drive both trucks again from nothing.
 - **What if a driver doesn't finish, or goes home?** The brief wants four runs before a duel is decided, so there are no walkovers. The run is entered as "Did not finish", which counts as 99 touches and 59:59.99, and a supervisor can review it without being asked. The other driver still drives both trucks. If both have gone, the supervisor has to score one of them ahead for the bracket to go on.
 - **Can a result be overturned?** No. A supervisor can correct any run until the duel is decided, and nobody can after that.
+- **May an earlier run be changed while the last is being driven?** Yes, since the app can't tell when a run starts. The target then moves on the screens, but a driver who is already on the course is chasing the old one.
 - **May a supervisor stand in for the marshal?** Yes, so that a small event can go ahead. They may then be asked to review their own entry, which the duel's log shows.
 - **When is a truck's new name just a mended spelling?** The app can't tell, so it only refuses a name that the other truck has had since the first run. Any other is allowed and logged, even one that's a letter away from the other truck's.
 - **What if the only supervisor is driving?** Nobody can review the runs in that duel, so they have to make someone else a supervisor too.

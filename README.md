@@ -24,22 +24,33 @@ Start reading at share/scoring.stet and share/heat.stet, which decide a duel. sr
 Proved, for any scores:
 - A duel is decided only after both drivers have an accepted or reviewed run on each truck.
 - Fewer touches always wins, and time only breaks a tie. Neither side of the draw has an advantage in the scoring, and no winner would have lost by touching fewer cones.
-- The last run wins if it meets its target, and not otherwise. Putting that target into words is only tested.
+- The words of the target allow just the last runs that would win, as the other three stand. What those words mean is set down at the end of share/wording.stet. That the screens show them, and to the right driver, is only tested.
 
-Proved of Accept:
-- It only succeeds if the entry still has the score and the revision that the driver was shown. That a fair Accept does succeed is only tested.
+Proved of entering or correcting a run, accepting it, asking for a review, ruling, and starting a run-off:
+- Each is refused unless that run still has the driver, the score, the status and the revision that the person was shown, in the same heat. A run-off goes by the dead heat's last run. That the page sends what it showed is only tested.
+- None is refused if it's up to date, and that person may do it at that point. This doesn't rule out a panic or a failed disk.
+- Each saves the score, the reason or the note that was sent. Accepting leaves the score as it was.
+
+These claims are on today's five calls in src/runs.stet, so a new one needs its own.
 
 Proved of every change to the saved data, and checked again at each one:
 - Only a marshal or a supervisor enters a run, only its driver accepts or disputes it, and only a supervisor reviews it. Nobody enters or reviews a run in their own duel.
 - Only a supervisor changes the score of a run that's been accepted or disputed, and every change to a run gives it a new revision.
-- The last run isn't entered until the first three are settled, and runs are only cleared after a dead heat.
+- Runs are entered in order, the last not until the first three are settled, and they're only cleared after a dead heat.
 - A decided duel never changes, and a duel's log only grows.
-- Nobody drives in a duel unless the draw put them there or they won the duel before it. Where the draw puts each seed is only tested, though for every size from 2 to 128.
-- The draw stands once a run has been entered. Until the draw, all that a driver can do to a rodeo is join or leave it.
+- Each change to a duel adds one event to its log, which says who made it, when, and what it did to which run. A ruling has a note. A request for a review has a reason, which is that driver's own and never changes. How the log is shown is only tested.
+- The two trucks aren't given the same name. Once a run has been entered, neither takes a name that the other has had since then, and each renaming is recorded for good. A name that's only nearly the other's isn't refused. That a spelling can be mended, and that the renaming shows in each duel's log, is only tested.
+- Nobody drives in a duel unless the draw put them there or they won the duel before it. It's also proved that a winner does get the next place. Where the draw puts each seed is only tested, though for every size from 2 to 128.
+- The draw stands once a run has been entered. All that a driver or a marshal can do to a rodeo is join it as the last seed, or leave it, before the draw. That a supervisor has to undo the draw to change the lineup is only tested.
+- Only a supervisor sets someone else's name.
 
-One function can read why a driver asked for a review, and it's proved to tell only that driver and the supervisors. That nobody is in a lineup twice is checked at each change.
+Those rules are about changes, so they say nothing of rows that an earlier release saved, such as trucks that were renamed before that was recorded.
 
-The rest is only tested: that the changes which are allowed do go through, the screens, the standings, reading a typed time, accounts, and what happens in a race, a crash or a lost connection. The proofs take Stet's own store and sign-in on trust.
+Only the query for a duel's screen can read why a driver asked for a review. It's proved that its reply or refusal doesn't depend on those words, for anyone but that driver and the supervisors. That says nothing of timing, and everyone can see that a review was asked for. That no other route gives the words away, and that only supervisors can learn an email address, is tested by playing a scene twice with different secrets.
+
+That nobody is in a lineup twice, and that scores and names are within their limits, is checked at run time.
+
+The rest is only tested: that the other changes which are allowed do go through, that an old screen can't make or undo a draw or delete a rodeo, the screens, the standings, reading a typed time, accounts, and what happens in a race, a crash or a lost connection. The proofs take Stet's own store and sign-in on trust.
 
 ## Page parts
 The page uses Stet's look, data_table, sortable, combobox, tabs, menus, dialog, toasts, avatar and icons. It leaves out two that might have fitted. A zoomable bracket would start too small to read on a phone, so it scrolls instead. The log shows clock times and not relative_time, since officials compare them with a video.
