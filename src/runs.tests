@@ -93,6 +93,22 @@ test "runs are entered in order, and the last waits for the rest to be settled" 
   })
 }
 
+// Ann has 1 touch in all, so Bo is told that a clean run wins in any time.
+test "a driver who does what they were told wins, since no ruling can move their target" {
+  play(() => {
+    yard = drawn(["ann", "bo"])
+    yard.drive([(1, "50"), (0, "45"), (0, "50")])
+    is_still_driving = each(true, false)
+    if not is_still_driving { yard.enter(:last, 0, "60") }
+
+    ruling = Server.runs.review(yard.seen(:first), score(0, "50"), "Clean on the video.")
+    expect yard.boss.send(ruling) fails e and e.message.contains("has been told what they need")
+    if is_still_driving { yard.enter(:last, 0, "60") }
+    yard.accept(:last)
+    expect yard.sheet().heat.outcome() == :won(:lower)
+  })
+}
+
 test "a dead heat advances nobody, and its run-off starts from nothing" {
   play(() => {
     yard = drawn(["ann", "bo"])
