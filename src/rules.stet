@@ -2,6 +2,7 @@
 // whichever mutation saves it, so they don't use access.stet or the mutations' own checks.
 import unicode
 import ../share/heat { Heat, Run, Slot }
+import ../share/scoring { Target }
 import ./duel { Action, Duel, Step }
 import ./rodeo { Details, Renaming, Rodeo }
 import ./roles { Role }
@@ -148,6 +149,16 @@ pub fn last_run_waits(old_duel: Duel?, new_duel: Duel?) -> Bool {
   is_new_last_run = old_duel?.heat.last is none and new_duel?.heat.last is not none
   not is_new_last_run or (old_duel is some(was) and was.heat.is_ready_for_last())
 }
+
+// Whether the last run is still judged by the target that its driver was told. A run-off is a new
+// heat, which gets a target of its own.
+pub fn keeps_target(old_duel: Duel?, new_duel: Duel?) -> Bool {
+  was = old_duel else return true
+  told = target_before_last(was.heat) else return true
+  new_duel is some(now) and (now.run_offs != was.run_offs or target_before_last(now.heat) == told)
+}
+
+fn target_before_last(heat: Heat) -> Target? { Heat { ..heat, last: none }.target() }
 
 // ## Reasons
 

@@ -160,6 +160,10 @@ pub State is saved_state.Stored {
     kept_last = tx.keeps_rule("the last run waits for the first three to be settled", last_waits)
     proved require kept_last
 
+    target_stands = duels.all_changes(before.duels, (_, was, now) => rules.keeps_target(was, now))
+    kept_target = tx.keeps_rule("a target that a driver has been told never moves", target_stands)
+    proved require kept_target
+
     is_logged = duels.all_changes(before.duels, (_, was, now) => rules.only_adds_to_log(was, now))
     kept_log = tx.keeps_rule("each change adds to the duel's log, and takes nothing out", is_logged)
     proved require kept_log

@@ -229,6 +229,20 @@ test "the last run waits for the first three to be settled" {
     == "the last run waits for the first three to be settled"
 }
 
+test "a target that a driver has been told never moves" {
+  slot = each(Slot.first, Slot.second, Slot.third)
+  expect after_step("su", :supervisor, after_runs(3, :enter), :review, slot, touches: 0) is none
+
+  var told = after_runs(3)
+  if each(none, some(Action.enter), some(Action.accept)) is some(action) {
+    force(edit told, "", action, :last)
+    expect after_step("su", :supervisor, told, :review, :last, touches: 0) is none
+  }
+
+  expect after_step("su", :supervisor, told, :review, slot, touches: 0)
+    == "a target that a driver has been told never moves"
+}
+
 test "a decided duel never changes" {
   var decided = after_runs(3)
   force(edit decided, "", :accept, :last, touches: 0)
