@@ -5,8 +5,8 @@ The brief leaves these open. Each says what the app does today.
 
 - **What if two drivers are level on both touches and time?** It's a dead heat, and nobody advances. A marshal starts a run-off, in which both drive both trucks again from nothing.
 - **What if a driver doesn't finish, or goes home?** The brief wants four runs before a duel is decided, so there are no walkovers. The run is entered as "Did not finish", which counts as 99 touches and 59:59.99, and a supervisor can review it without being asked. The other driver still drives both trucks. If both have gone, the supervisor has to score one of them ahead for the bracket to go on.
-- **Can a result be overturned?** No. A supervisor can correct any run until the duel is decided, and nobody can after that.
-- **May an earlier run be changed while the last is being driven?** Yes, since the app can't tell when a run starts. The target then moves on the screens, but a driver who is already on the course is chasing the old one.
+- **Can a result be overturned?** No. Nobody can change a run once its duel is decided.
+- **What if a slip in the first three runs is noticed after all three are settled?** It stands. The last driver has been told what they need, and may be on the course already, since the app can't tell when a run starts. The alternative is a button with which a marshal calls the last run, and no target until then. That would leave time to mend a slip, for one more press in each duel.
 - **May a supervisor stand in for the marshal?** Yes, so that a small event can go ahead. They may then be asked to review their own entry, which the duel's log shows.
 - **When is a truck's new name just a mended spelling?** The app can't tell, so it only refuses a name that the other truck has had since the first run. Any other is allowed and logged, even one that's a letter away from the other truck's.
 - **What if the only supervisor is driving?** Nobody can review the runs in that duel, so they have to make someone else a supervisor too.
@@ -27,7 +27,7 @@ The brief leaves these open. Each says what the app does today.
 - Only its driver can accept a run, and accepting never changes the score.
 - Accepting an entry that the marshal has since changed is refused, even if it was changed back.
 - Once a run is accepted or sent for review, only a supervisor can change its score.
-- Before the last run, its driver is told exactly what is needed to win.
+- Before the last run, its driver is told exactly what is needed to win. That target never moves, so not even a supervisor can change the first three runs once all three are settled.
 - A decided duel never changes, and nothing is ever taken out of a duel's log.
 - The log has each change to a duel, with who made it, when, and the score that was saved.
 - An entry, a request for a review, a ruling or a run-off is refused if that run has changed since the person saw it.
@@ -47,7 +47,7 @@ The brief leaves these open. Each says what the app does today.
 - The driver on a duel's upper line drives first, on the first truck. The other follows on the second truck. Then they swap trucks, and go in the same order.
 - Runs are entered in that order. The last one can't be entered until the first three are accepted or reviewed, so that its target is exact.
 - A driver who has asked for a review can still accept the entry, until the supervisor has ruled.
-- A supervisor can review any run that has been entered, whether or not its driver asked.
+- A supervisor can review any entered run that can still be changed, whether or not its driver asked.
 - A request for a review needs a reason, and a ruling needs a note, which everyone can read.
 - A rodeo takes from 2 to 128 drivers. The lineup's order is the seeding, and any byes go to the top seeds. Whoever signs up is seeded last.
 - Names can be put down or taken off until the draw. A supervisor can undo the draw until the first run is entered.

@@ -37,6 +37,7 @@ Proved of every change to the saved data, and checked again at each one:
 - Only a marshal or a supervisor enters a run, only its driver accepts or disputes it, and only a supervisor reviews it. Nobody enters or reviews a run in their own duel.
 - Only a supervisor changes the score of a run that's been accepted or disputed, and every change to a run gives it a new revision.
 - Runs are entered in order, the last not until the first three are settled, and they're only cleared after a dead heat.
+- Once the first three runs are settled, the target that they set never moves. A run-off gets a new one.
 - A decided duel never changes, and a duel's log only grows.
 - Each change to a duel adds one event to its log, which says who made it, when, and what it did to which run. A ruling has a note. A request for a review has a reason, which is that driver's own and never changes. How the log is shown is only tested.
 - The two trucks aren't given the same name. Once a run has been entered, neither takes a name that the other has had since then, and each renaming is recorded for good. A name that's only nearly the other's isn't refused. That a spelling can be mended, and that the renaming shows in each duel's log, is only tested.

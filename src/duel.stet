@@ -56,6 +56,10 @@ pub fn Duel.refusal(self, action: Action, slot: Slot) -> Str? {
     return "This duel has been decided, so its runs can't change."
   }
 
+  if slot is not :last and @heat.is_ready_for_last() {
+    return "The last driver has been told what they need, so the first three runs can't change."
+  }
+
   if @heat.run(slot) is some(run) { return refusal_once_entered(action, run.status) }
   if action is not :enter { return "That run hasn't been entered yet." }
   if @heat.next_slot() != slot { return "An earlier run has to be entered first." }

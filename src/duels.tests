@@ -77,15 +77,24 @@ test "the duel's screen, the first screen and the big screen give the same targe
   })
 }
 
-test "a ruling on an earlier run moves the target on the last driver's open screen" {
+test "an accepted run can be reviewed until the target is set, and the target goes by the ruling" {
   play(() => {
     yard = drawn(["ann", "bo"])
-    yard.drive([(1, "50"), (0, "45"), (0, "50")])
-    tab = yard.open_duel(yard.driver("bo"))
-    expect tab.texts(css(".verdict li"))
-      == ["A clean run, in any time", "1 touch, in 0:54.99 or quicker"]
-    yard.boss.send(Server.runs.review(yard.seen(:first), score(0, "48"), "Clean on the video."))
-    expect shows(tab, ".verdict li", ["A clean run, in 0:52.99 or quicker"])
+    yard.drive([(1, "50"), (0, "45")])
+    yard.enter(:third, 0, "50")
+    (bo, boss) = (yard.open_duel(yard.driver("bo")), yard.open_duel(yard.boss))
+    boss.click(css("#run-1 button", text: "Review"))
+    expect boss.has_text(css("#run-1"), "Once the first three runs are settled, none of them")
+    boss.click("One touch fewer")
+    boss.type("Time", "48")
+    boss.type("Your ruling", "Clean on the video.")
+    boss.click("Settle this run")
+    expect boss.count(css(".run button", text: "Review")) == 3
+
+    yard.accept(:third)
+    expect shows(bo, ".verdict li", ["A clean run, in 0:52.99 or quicker"])
+    expect shows(boss, ".run .badge", ["Reviewed", "Accepted", "Accepted"])
+    expect boss.count(css(".run button", text: "Review")) == 0
   })
 }
 
@@ -352,18 +361,6 @@ test "what a marshal typed for one driver isn't kept for the next, after a new d
     tab.set_network(:ok)
     expect becomes_true(1m, () => tab.texts(css("#run-1 h3")) == ["Run 1 bo"])
     expect tab.value("Time") == ""
-  })
-}
-
-test "a supervisor sees what a ruling on an earlier run would decide" {
-  play(() => {
-    yard = drawn(["ann", "bo"])
-    yard.drive([(1, "50"), (1, "45"), (0, "50")])
-    yard.enter(:last, 0, "45")
-    boss = yard.open_duel(yard.boss)
-    boss.click(css("#run-1 button", text: "Review"))
-    boss.click("One touch fewer")
-    expect boss.is_visible("With this score: ann wins on touches, 0 to 1, despite the slower time.")
   })
 }
 

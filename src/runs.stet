@@ -103,6 +103,7 @@ export mutation review(
     == (is_current(old db, seen.value)
       and officiates(old db, user, seen.value, :supervisor)
       and seen.value.run is not none
+      and (seen.value.slot is :last or not has_set_target(old db, seen.value))
       and duel_of(old db, seen.value)?.winner() is none)
   claim if succeeds { now_has(db, seen.value, score, :reviewed) }
   claim if succeeds {
@@ -192,6 +193,11 @@ spec fn is_up_next(db: State, seen: Turn) -> Bool {
         and (seen.slot is not :last or run.status is :accepted | :reviewed)
     }
   }
+}
+
+// Whether the first three runs are settled, which is when the last driver is told what they need.
+spec fn has_set_target(db: State, seen: Turn) -> Bool {
+  is_up_next(db, Turn { ..seen, slot: :last })
 }
 
 spec fn now_has(db: State, seen: Turn, score: Score?, status: Status) -> Bool {

@@ -111,6 +111,9 @@ view RulingForm(sheet: Sheet, seen: Seen<Turn>, on.close) {
     <div><label>"Your ruling" <textarea name="note"></textarea></label></div>
     <small class="muted">
       "Leave the score as it is to uphold it. Everyone can read your ruling."
+      if seen.value.slot is not :last {
+        " Once the first three runs are settled, none of them can be changed."
+      }
     </small>
     <Consequence sheet={sheet} slot={seen.value.slot} typed={@typed}/>
     <div class="row">
