@@ -364,6 +364,19 @@ test "what a marshal typed for one driver isn't kept for the next, after a new d
   })
 }
 
+test "swapping the trucks during the first run stops its entry, so nobody drives one truck twice" {
+  play(() => {
+    yard = drawn(["ann", "bo"])
+    tab = yard.open_duel(yard.marshal)
+    tab.type("Time", "50")
+    rename_trucks(yard, "Linde", "Toyota")
+    expect shows(tab, "#run-1 .truck", ["A Linde"])
+    tab.click("Enter run")
+    expect yard.sheet().heat.first is none
+    expect tab.has_text(css("body"), "has changed since") and tab.value("Time") == "50"
+  })
+}
+
 test "each run that's in review shows its own driver's reason" {
   play(() => {
     yard = drawn(["ann", "bo"])
