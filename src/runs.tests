@@ -1,4 +1,5 @@
 // These scenes call the server directly, as anyone could.
+import calls { Edit }
 import tasks
 import server/scenarios { kill, start }
 import ../share/bracket { max_drivers }
@@ -7,7 +8,8 @@ import ./lineup { seen_seeding }
 import ./main { play }
 import ./people { invited }
 import ./yard { Yard, drawn, score }
-import ./rodeos { RodeoStage }
+import ./rodeo { Details }
+import ./rodeos { RodeoStage, rename_trucks }
 import ./standings
 
 with scenarios
@@ -149,6 +151,44 @@ test "a marshal's screen from before a new draw can't score the wrong driver" {
     lineup.draw(yard.id)
     expect yard.marshal.send(Server.runs.enter(seen, score(0, "50"))) fails e
       and e.message == "The draw has changed since you saw this duel."
+  })
+}
+
+// What a supervisor can still change while the first run is being driven.
+type SetUpChange = swap_trucks | rename_a | rename_b | rename_rodeo | swap_seeds | draw_again
+
+fn change_set_up(yard: Yard, change: SetUpChange) {
+  was = yard.sheet().rodeo
+  match change {
+    :swap_trucks => rename_trucks(yard, was.truck_b, was.truck_a)
+    :rename_a => rename_trucks(yard, "{was.truck_a} 2", was.truck_b)
+    :rename_b => rename_trucks(yard, was.truck_a, "{was.truck_b} 2")
+    :rename_rodeo => {
+      _ = yard.boss.send(Server.rodeos.update(yard.id, Edit.of(was, Details {
+        ..was,
+        name: "Cup",
+      })))
+    }
+    :swap_seeds | :draw_again => {
+      top_seed = yard.sheet().upper.id
+      yard.boss.send(Server.lineup.undo_draw(seen_seeding(yard.id)))
+      if change is :swap_seeds { yard.boss.send(Server.lineup.move(yard.id, top_seed, none)) }
+      lineup.draw(yard.id)
+    }
+  }
+}
+
+test "whatever changes meanwhile, a run is entered just if it's for the driver and truck seen" {
+  changes = [each(SetUpChange.all), each(SetUpChange.all)]
+  play(() => {
+    yard = drawn(["ann", "bo"])
+    entering = Server.runs.enter(yard.seen(:first), score(0, "50"))
+    for change in changes { change_set_up(yard, change) }
+    _ = yard.marshal.post_call(entering)
+
+    sheet = yard.sheet()
+    is_as_seen = sheet.upper.name == "ann" and sheet.rodeo.truck_a == "Toyota"
+    expect (sheet.heat.first is not none) == is_as_seen
   })
 }
 
