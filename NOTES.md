@@ -30,7 +30,7 @@ The brief leaves these open. Each says what the app does today.
 - Before the last run, its driver is told exactly what is needed to win. That target never moves, so not even a supervisor can change the first three runs once all three are settled.
 - A decided duel never changes, and nothing is ever taken out of a duel's log.
 - The log has each change to a duel, with who made it, when, and the score that was saved.
-- An entry, a request for a review, a ruling or a run-off is refused if that run has changed since the person saw it.
+- An entry, an acceptance, a request for a review, a ruling or a run-off is refused if that run, its driver or its truck's name has changed since the person saw it.
 
 ### The trucks
 - A rodeo's two trucks have different names, whatever their case.

@@ -27,7 +27,7 @@ Proved, for any scores:
 - The words of the target allow just the last runs that would win, as the other three stand. What those words mean is set down at the end of share/wording.stet. That the screens show them, and to the right driver, is only tested.
 
 Proved of entering or correcting a run, accepting it, asking for a review, ruling, and starting a run-off:
-- Each is refused unless that run still has the driver, the score, the status and the revision that the person was shown, in the same heat. A run-off goes by the dead heat's last run. That the page sends what it showed is only tested.
+- Each is refused unless that run still has the driver, the truck's name, the score, the status and the revision that the person was shown, in the same heat. A run-off goes by the dead heat's last run. That the page sends what it showed is only tested.
 - None is refused if it's up to date, and that person may do it at that point. This doesn't rule out a panic or a failed disk.
 - Each saves the score, the reason or the note that was sent. Accepting leaves the score as it was.
 

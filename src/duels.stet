@@ -45,7 +45,7 @@ export query get(user: User, db: State, rodeo_id: Text, number: DuelNumber) -> S
     heat: duel.heat,
     run_offs: duel.run_offs,
     offers: Slot.all.map(slot => Offer {
-      turn: runs.turn(rodeo_id, number, duel, slot),
+      turn: runs.turn(rodeo_id, saved.details, number, duel, slot),
       actions: Action.all.filter(action => access.may_now(user, duel, action, slot)),
     }),
     may_start_run_off: access.may_start_run_off(user, duel),

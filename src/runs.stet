@@ -8,26 +8,30 @@ import ../share/scoring { Score }
 import ./access
 import ../share/bracket { DuelNumber }
 import ./duel { Action, Duel, Note, Step }
+import ./rodeo { Details }
 import ./roles { Role }
 import ./state { Objection, State }
 
-// One driver's go on one truck. `run` is none until a marshal has entered it.
+// One driver's go on one truck. People know a truck by its name, and the two may swap names until a
+// run is entered. `run` is none until a marshal has entered it.
 pub data Turn {
   rodeo_id: Text,
   number: DuelNumber,
   run_offs: Int,
   slot: Slot,
   driver_id: Text,
+  truck_name: Text,
   run: Run?,
 }
 
-pub fn turn(rodeo_id: Str, number: DuelNumber, duel: Duel, slot: Slot) -> Turn {
+pub fn turn(rodeo_id: Str, rodeo: Details, number: DuelNumber, duel: Duel, slot: Slot) -> Turn {
   Turn {
     rodeo_id,
     number,
     run_offs: duel.run_offs,
     slot,
     driver_id: duel.driver(slot.side),
+    truck_name: rodeo.truck_name(slot.truck),
     run: duel.heat.run(slot),
   }
 }
@@ -126,7 +130,7 @@ export mutation start_run_off(user: User, edit db: State, edit tx: Tx, seen: See
 
   Turn { rodeo_id, number, .. } = seen.value
   var duel = access.duel_to_run_off(db, user, rodeo_id, number)
-  seen.check_unchanged(turn(rodeo_id, number, duel, :last))
+  seen.check_unchanged(turn(rodeo_id, access.rodeo(db, rodeo_id).details, number, duel, :last))
   duel.start_run_off(user.id, tx.now)
   db.duels.put((rodeo_id, number), duel)
 }
@@ -134,7 +138,7 @@ export mutation start_run_off(user: User, edit db: State, edit tx: Tx, seen: See
 fn duel_as_seen(db: State, user: User, seen: Seen<Turn>, action: Action) -> Duel {
   Turn { rodeo_id, number, slot, .. } = seen.value
   duel = access.duel_to_change(db, user, rodeo_id, number, action, slot)
-  current = turn(rodeo_id, number, duel, slot)
+  current = turn(rodeo_id, access.rodeo(db, rodeo_id).details, number, duel, slot)
   seen.check_unchanged(current, message: what_changed(seen.value, current))
   if duel.refusal(action, slot) is some(reason) { fail calls.invalid(reason) }
   duel
@@ -142,6 +146,10 @@ fn duel_as_seen(db: State, user: User, seen: Seen<Turn>, action: Action) -> Duel
 
 fn what_changed(seen: Turn, current: Turn) -> Text {
   if seen.run_offs != current.run_offs { return "A run-off has started since you saw this run." }
+  if seen.truck_name != current.truck_name {
+    return "This run's truck is now called {current.truck_name}. Check that it's the right one."
+  }
+
   run = current.run else return "The draw has changed since you saw this duel."
   match run.status {
     :entered if seen.run is none => "Another marshal has just entered this run."
@@ -168,13 +176,15 @@ fn save(edit db: State, tx: Tx, seen: Turn, take duel: Duel, step: Step) {
 
 spec fn duel_of(db: State, seen: Turn) -> Duel? { db.duel(seen.rodeo_id, seen.number) }
 
-// Whether it's still that driver's turn in that heat, and its run has the same score, status and
-// revision.
+// Whether it's still that driver's turn on that truck in that heat, and its run has the same score,
+// status and revision.
 spec fn is_current(db: State, seen: Turn) -> Bool {
   duel_of(db, seen) is some(duel)
     and duel.run_offs == seen.run_offs
     and duel.driver(seen.slot.side) == seen.driver_id
     and duel.heat.run(seen.slot) == seen.run
+    and db.rodeos.row(seen.rodeo_id)?.details is some(rodeo)
+    and seen.truck_name == if seen.slot.truck is :a { rodeo.truck_a } else { rodeo.truck_b }
 }
 
 // Whether the user has this role or a higher one, and doesn't drive in the duel.

@@ -8,7 +8,6 @@ import ./lineup { seen_seeding }
 import ./main { play }
 import ./people { invited }
 import ./yard { Yard, drawn, score }
-import ./rodeo { Details }
 import ./rodeos { RodeoStage, rename_trucks }
 import ./standings
 
@@ -189,6 +188,18 @@ test "whatever changes meanwhile, a run is entered just if it's for the driver a
     sheet = yard.sheet()
     is_as_seen = sheet.upper.name == "ann" and sheet.rodeo.truck_a == "Toyota"
     expect (sheet.heat.first is not none) == is_as_seen
+  })
+}
+
+test "after a truck's spelling is mended, its driver is told so, and can then accept their run" {
+  play(() => {
+    yard = drawn(["ann", "bo"])
+    yard.enter(:first, 0, "50")
+    accepting = Server.runs.accept(yard.seen(:first))
+    rename_trucks(yard, "Toyota 8", "Linde")
+    expect yard.driver("ann").send(accepting) fails e
+      and e.message == "This run's truck is now called Toyota 8. Check that it's the right one."
+    yard.accept(:first)
   })
 }
 
