@@ -326,6 +326,11 @@ test "a correction that arrives while a supervisor writes their ruling stops it"
     boss.click("Settle this run")
     expect boss.has_text(css("body"), "has changed since")
     expect yard.sheet().heat.first?.score == score(3, "50")
+
+    // They've left the score alone, which upholds it.
+    boss.click("Settle this run")
+    expect yard.sheet().heat.first?.status == :reviewed
+    expect yard.sheet().heat.first?.score == score(3, "50")
   })
 }
 
