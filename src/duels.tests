@@ -353,6 +353,30 @@ test "a correction that arrives while another is typed, or a request for a revie
   })
 }
 
+test "a correction or a ruling changes only what was typed, whatever has been saved meanwhile" {
+  is_ruling = each(true, false)
+  (time, touches) = (each(none, some("49")), each(none, some(2)))
+  (saved_time, saved_touches) = each(("51", 0), ("50", 3), ("51", 3))
+  play(() => {
+    yard = drawn(["ann", "bo"])
+    yard.enter(:first, 0, "50")
+    tab = yard.open_duel(yard.boss)
+    tab.click(if is_ruling { "Review" } else { "Correct" })
+    if is_ruling { tab.type("Your ruling", "On the video.") }
+    if time is some(typed) { tab.type(css("#run-1 [name=time]"), typed) }
+    if touches is some(typed) { tab.type(css("#run-1 input[name=touches]"), "{typed}") }
+
+    yard.enter(:first, saved_touches, saved_time)
+    expect shows(tab, ".score", ["{saved_touches} touches 0:{saved_time}.00"])
+    sending = if is_ruling { "Settle this run" } else { "Save correction" }
+    tab.click(sending)
+    expect yard.sheet().log.size == 2
+    tab.click(sending)
+    expect not tab.is_visible(sending)
+    expect yard.sheet().heat.first?.score == score(touches else saved_touches, time else saved_time)
+  })
+}
+
 test "what a marshal typed for one driver isn't kept for the next, after a new draw" {
   play(() => {
     yard = drawn(["ann", "bo"])
