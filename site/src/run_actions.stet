@@ -1,5 +1,6 @@
 // What someone can do to a run. The server says which of these to offer.
 import calls { Seen }
+import editing { Draft }
 import ../../share/clock_text
 import ../../src/duel { Note }
 import ../../src/duels { Offer, Sheet }
@@ -54,20 +55,20 @@ pub view RunActions(sheet: Sheet, offer: Offer) {
 }
 
 view EntryForm(sheet: Sheet, seen: Seen<Turn>, on.close) {
-  var typed = TypedScore.of(seen.value.run?.score)
+  var draft = Draft.of(TypedScore.of(seen.value.run?.score))
   live is_new = seen.value.run is none
 
-  <form
-    on.submit={
-      await Server.runs.enter(seen, @typed.read())
-      on.close()
-    }
-  >
+  fn enter(typed: TypedScore) {
+    await Server.runs.enter(seen, typed.read())
+    await on.close()
+  }
+
+  <form edits={edit @draft} key={seen.value.slot} on.submit={await enter(form)}>
     if @is_new {
-      <Stopwatch on.stop={@typed.time = clock_text.write(value)}/>
+      <Stopwatch on.stop={@draft.time.set(clock_text.write(value))}/>
     }
-    <ScoreFields typed={edit @typed}/>
-    <Consequence sheet={sheet} slot={seen.value.slot} typed={@typed}/>
+    <ScoreFields draft={edit @draft}/>
+    <Consequence sheet={sheet} slot={seen.value.slot} draft={@draft}/>
     <div class="row">
       <button class="primary">
         if @is_new { "Enter run" } else { "Save correction" }
@@ -75,7 +76,7 @@ view EntryForm(sheet: Sheet, seen: Seen<Turn>, on.close) {
       if not @is_new {
         <button type="button" on.click={on.close()}>"Cancel"</button>
       }
-      <DidNotFinishButton typed={edit @typed}/>
+      <DidNotFinishButton draft={edit @draft}/>
     </div>
   </form>
 }
@@ -99,15 +100,15 @@ view ObjectionForm(seen: Seen<Turn>, on.close) {
 }
 
 view RulingForm(sheet: Sheet, seen: Seen<Turn>, on.close) {
-  var typed = TypedScore.of(seen.value.run?.score)
+  var draft = Draft.of(TypedScore.of(seen.value.run?.score))
 
-  fn rule(note: Note) {
-    await Server.runs.review(seen, @typed.read(), note)
+  fn rule(typed: TypedScore, note: Note) {
+    await Server.runs.review(seen, typed.read(), note)
     await on.close()
   }
 
-  <form on.submit={await rule(form)}>
-    <ScoreFields typed={edit @typed}/>
+  <form edits={edit @draft} key={seen.value.slot} on.submit={await rule(form)}>
+    <ScoreFields draft={edit @draft}/>
     <div><label>"Your ruling" <textarea name="note"></textarea></label></div>
     <small class="muted">
       "Leave the score as it is to uphold it. Everyone can read your ruling."
@@ -115,11 +116,11 @@ view RulingForm(sheet: Sheet, seen: Seen<Turn>, on.close) {
         " Once the first three runs are settled, none of them can be changed."
       }
     </small>
-    <Consequence sheet={sheet} slot={seen.value.slot} typed={@typed}/>
+    <Consequence sheet={sheet} slot={seen.value.slot} draft={@draft}/>
     <div class="row">
       <button class="primary">"Settle this run"</button>
       <button type="button" on.click={on.close()}>"Cancel"</button>
-      <DidNotFinishButton typed={edit @typed}/>
+      <DidNotFinishButton draft={edit @draft}/>
     </div>
   </form>
 }

@@ -1,5 +1,6 @@
 // The fields in which a marshal enters or corrects a score, and a supervisor rules on one.
 import calls
+import editing { Draft }
 import icons { Icon }
 import ../../share/clock_text
 import ../../share/heat { Run, Slot }
@@ -15,9 +16,7 @@ pub fn TypedScore.of(score: Score?) -> TypedScore {
   TypedScore { time: clock_text.write(known.time), touches: "{known.touches}" }
 }
 
-fn TypedScore.touch_count(self) -> scoring.Touches? {
-  scoring.Touches.of(try @touches.trim().to_int())
-}
+fn touch_count(typed: Str) -> scoring.Touches? { scoring.Touches.of(try typed.trim().to_int()) }
 
 // Fails with a message for the field that's wrong.
 pub fn TypedScore.read(self) -> Score {
@@ -25,14 +24,16 @@ pub fn TypedScore.read(self) -> Score {
     "Enter a time such as 1:05.30 or 65.3, of under an hour.",
     field: "time",
   )
-  touches = @touch_count()
+  touches = touch_count(@touches)
     else fail calls.invalid("Enter from 0 to {max_touches} touches.", field: "touches")
   Score { touches, time }
 }
 
-pub view ScoreFields(edit typed: TypedScore) {
+// The fields are tied to a Draft, so any that the person leaves alone follows the saved score.
+pub view ScoreFields(edit draft: Draft<TypedScore>) {
   fn add_touches(count: Int) {
-    @typed.touches = "{((@typed.touch_count() else 0) + count).clamp(0, max_touches)}"
+    so_far = touch_count(@draft.touches.text()) else 0
+    @draft.touches.set("{(so_far + count).clamp(0, max_touches)}")
   }
 
   <div class="fields">
@@ -44,7 +45,7 @@ pub view ScoreFields(edit typed: TypedScore) {
           inputmode="decimal"
           placeholder="Seconds"
           autocomplete="off"
-          value={edit @typed.time}
+          value={edit @draft.time}
         />
       </label>
     </div>
@@ -54,7 +55,7 @@ pub view ScoreFields(edit typed: TypedScore) {
       </button>
       <label>
         "Cones touched"
-        <input name="touches" inputmode="numeric" autocomplete="off" value={edit @typed.touches}/>
+        <input name="touches" inputmode="numeric" autocomplete="off" value={edit @draft.touches}/>
       </label>
       <button type="button" aria-label="One more touch" on.click={add_touches(1)}>
         <Icon name={icons.plus}/>
@@ -63,15 +64,15 @@ pub view ScoreFields(edit typed: TypedScore) {
   </div>
 }
 
-pub view DidNotFinishButton(edit typed: TypedScore) {
-  <button type="button" class="ghost end" on.click={@typed = TypedScore.of(did_not_finish)}>
+pub view DidNotFinishButton(edit draft: Draft<TypedScore>) {
+  <button type="button" class="ghost end" on.click={@draft.set(TypedScore.of(did_not_finish))}>
     "Did not finish"
   </button>
 }
 
 // A result can't be overturned, so a slip is best caught before it's saved.
-pub view Consequence(sheet: Sheet, slot: Slot, typed: TypedScore) {
-  if result_with(sheet, slot, typed) is some(result) {
+pub view Consequence(sheet: Sheet, slot: Slot, draft: Draft<TypedScore>) {
+  if draft.value() is some(typed) and result_with(sheet, slot, typed) is some(result) {
     <p class="consequence">"With this score: {result}"</p>
   }
 }
