@@ -241,6 +241,24 @@ test "the clock keeps running while the driver before accepts their run" {
   })
 }
 
+test "the clock and the count of cones outlast a reload in the middle of a run" {
+  play(() => {
+    yard = drawn(["ann", "bo"])
+    tab = yard.open_duel(yard.marshal)
+    tab.click("Start the clock")
+    tab.click("One more touch")
+    wait(20s)
+    tab.reload()
+    expect tab.value("Cones touched") == "1"
+    wait(20s)
+    tab.click("Stop the clock")
+    tab.click("Enter run")
+    expect yard.sheet().heat.first is some(run)
+      and run.score.touches == 1
+      and 4_000 <= run.score.time < 4_100
+  })
+}
+
 test "a marshal's slip is explained, and what they typed stays" {
   play(() => {
     yard = drawn(["ann", "bo"])
