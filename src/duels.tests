@@ -259,6 +259,45 @@ test "the clock and the count of cones outlast a reload in the middle of a run" 
   })
 }
 
+type Making = typing | counting | timing | stopping | giving_up
+type Leaving = reload | back | link | new_tab
+
+fn entry_form(tab: BrowserTab) -> (Text, Text, Bool) {
+  (tab.value("Time"), tab.value("Cones touched"), tab.is_visible("Stop the clock"))
+}
+
+test "however a marshal fills in a run, and however they leave, it's there when they come back" {
+  (making, leaving) = (each(Making.all), each(Leaving.all))
+  play(() => {
+    yard = drawn(["ann", "bo"])
+    var tab = yard.open_duel(yard.marshal)
+    blank = entry_form(tab)
+    match making {
+      :typing => tab.type("Time", "50")
+      :counting => tab.click("One more touch")
+      :timing | :stopping => tab.click("Start the clock")
+      :giving_up => tab.click("Did not finish")
+    }
+
+    wait(20s)
+    if making is :stopping { tab.click("Stop the clock") }
+    made = entry_form(tab)
+    match leaving {
+      :reload => tab.reload()
+      :back | :link => {
+        tab.click("Spring Rodeo")
+        if leaving is :back { tab.back() } else { tab.click(css(".pairing a")) }
+      }
+      :new_tab => {
+        tab.close()
+        tab = yard.open_duel(yard.marshal)
+      }
+    }
+
+    expect made != blank and entry_form(tab) == made
+  })
+}
+
 test "a marshal's slip is explained, and what they typed stays" {
   play(() => {
     yard = drawn(["ann", "bo"])
