@@ -48,6 +48,7 @@ The brief leaves these open. Each says what the app does today.
 - Runs are entered in that order. The last one can't be entered until the first three are accepted or reviewed, so that its target is exact.
 - A driver who has asked for a review can still accept the entry, until the supervisor has ruled.
 - A supervisor can review any entered run that can still be changed, whether or not its driver asked.
+- A run that a marshal has begun to time, count or type is kept on their device until it's entered, and its clock runs on through a reload. If someone else enters it first, or its driver or truck changes while they're away, it's only listed under the duel, until they discard it.
 - If an entry changes while someone has it open to correct or review, any part of the score that they haven't typed in follows it.
 - A request for a review needs a reason, and a ruling needs a note, which everyone can read.
 - A rodeo takes from 2 to 128 drivers. The lineup's order is the seeding, and any byes go to the top seeds. Whoever signs up is seeded last.

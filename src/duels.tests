@@ -298,6 +298,40 @@ test "however a marshal fills in a run, and however they leave, it's there when 
   })
 }
 
+const unsaved = "You typed this earlier, and it hasn't been saved."
+
+test "what a marshal left is only listed, once the run is entered or is on another truck" {
+  play(() => {
+    yard = drawn(["ann", "bo"])
+    tab = yard.open_duel(yard.marshal)
+    tab.click("One more touch")
+    tab.close()
+    is_entered = each(true, false)
+    if is_entered { yard.enter(:first, 0, "50") } else { rename_trucks(yard, "Linde", "Toyota") }
+
+    again = yard.open_duel(yard.marshal)
+    if is_entered { again.click("Correct") }
+    expect again.value(css("#run-1 input[name=touches]")) == "0" and again.is_visible(unsaved)
+  })
+}
+
+test "nothing is left over from an entry that was saved, or a correction that was canceled" {
+  play(() => {
+    yard = drawn(["ann", "bo"])
+    tab = yard.open_duel(yard.marshal)
+    tab.click("Start the clock")
+    rename_trucks(yard, "Toyota 8", "Linde")
+    wait(20s)
+    tab.click("Stop the clock")
+    for _ in 0..2 { tab.click(css("#run-1 .primary")) }  // The new name stops the first press.
+    tab.click("Correct")
+    tab.type(css("#run-1 [name=time]"), "49")
+    tab.click("Cancel")
+    tab.reload()
+    expect yard.sheet().log.size == 1 and not tab.is_visible(unsaved)
+  })
+}
+
 test "a marshal's slip is explained, and what they typed stays" {
   play(() => {
     yard = drawn(["ann", "bo"])

@@ -1,7 +1,7 @@
 // What someone can do to a run. The server says which of these to offer.
 import calls { Seen }
+import drafts
 import editing { Draft }
-import ../../share/clock_text
 import ../../src/duel { Note }
 import ../../src/duels { Offer, Sheet }
 import ../../src/runs { Turn }
@@ -58,27 +58,51 @@ view EntryForm(sheet: Sheet, seen: Seen<Turn>, on.close) {
   var draft = Draft.of(TypedScore.of(seen.value.run?.score))
   live is_new = seen.value.run is none
 
-  fn enter(typed: TypedScore) {
-    await Server.runs.enter(seen, typed.read())
-    await on.close()
-  }
+  // This isn't live, since a new name would empty the form, and stop a clock that's running.
+  var kept_as = draft_name(seen.value)
 
-  <form edits={edit @draft} key={seen.value.slot} on.submit={await enter(form)}>
+  fn enter(typed: TypedScore) { await Server.runs.enter(seen, typed.read()) }
+
+  <form
+    edits={edit @draft}
+    key={seen.value.slot}
+    on.submit={
+      await enter(form)
+      form.reset()
+      on.close()
+    }
+  >
     if @is_new {
-      <Stopwatch on.stop={@draft.time.set(clock_text.write(value))}/>
+      <Stopwatch draft={edit @draft}/>
     }
     <ScoreFields draft={edit @draft}/>
     <Consequence sheet={sheet} slot={seen.value.slot} draft={@draft}/>
+    // A run can't be timed twice, so what's been made of it is kept on the device until it's saved.
+    <drafts.Autosave name={@kept_as}/>
     <div class="row">
       <button class="primary">
         if @is_new { "Enter run" } else { "Save correction" }
       </button>
       if not @is_new {
-        <button type="button" on.click={on.close()}>"Cancel"</button>
+        <button
+          type="button"
+          on.click={
+            form.reset()
+            on.close()
+          }
+        >
+          "Cancel"
+        </button>
       }
       <DidNotFinishButton draft={edit @draft}/>
     </div>
   </form>
+}
+
+// A draft mustn't come back for another driver or truck, in a run-off, or over someone's entry.
+fn draft_name(turn: Turn) -> Text {
+  kind = if turn.run is none { "entry" } else { "correction" }
+  "{kind} {turn.run_offs} {turn.slot.name} {turn.driver_id} {turn.truck_name}"
 }
 
 view ObjectionForm(seen: Seen<Turn>, on.close) {

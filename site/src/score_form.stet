@@ -8,8 +8,8 @@ import ../../share/scoring { Score, did_not_finish, max_touches }
 import ../../src/duels { Sheet }
 import ./scoreboard { result_of }
 
-// What has been typed so far.
-pub data TypedScore { time: Text = "", touches: Text = "0" }
+// What has been typed so far. `started` is when the stopwatch was started, while that's running.
+pub data TypedScore { time: Text = "", touches: Text = "0", started: Moment? = none }
 
 pub fn TypedScore.of(score: Score?) -> TypedScore {
   known = score else return TypedScore {}

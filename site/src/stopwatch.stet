@@ -1,10 +1,12 @@
 // A stopwatch for a marshal who has no other.
+import editing { Draft }
 import icons { Icon }
 import ../../share/clock_text
+import ./score_form { TypedScore }
 
-// `on.stop` is given the time, in hundredths of a second.
-pub view Stopwatch(on.stop: Int) {
-  var started: Moment? = none
+// Stopping it fills in the time. Its start is in the draft too, so it runs on through a reload.
+pub view Stopwatch(edit draft: Draft<TypedScore>) {
+  live started = @draft.started.value()
   var shown = 0
 
   // The time comes from the clock and not from counting ticks, so it's right even if the phone
@@ -13,10 +15,10 @@ pub view Stopwatch(on.stop: Int) {
 
   fn press() {
     if @started is none {
-      (@started, @shown) = (Clock.now(), 0)
+      @draft.started.set(Clock.now())
     } else {
-      on.stop(elapsed())
-      @started = none
+      @draft.time.set(clock_text.write(elapsed()))
+      @draft.started.set(none)
     }
   }
 
@@ -24,8 +26,8 @@ pub view Stopwatch(on.stop: Int) {
     run while @started is not none
 
     loop {
-      await sleep(70ms)
       @shown = elapsed()
+      await sleep(70ms)
     }
   }
 
