@@ -130,3 +130,13 @@ test "the trucks can't be swapped by way of other names, or be given the same on
     rename_trucks(yard, "Toyota", "Linde")
   })
 }
+
+test "the trucks can't be swapped by adding a character that nobody can see" with scenarios {
+  play(() => {
+    yard = drawn(["ann", "bo"])
+    yard.enter(:first, 0, "50")
+    expect rename_trucks(yard, "Lin\u{200B}de", "Toyota\u{AD}") fails e and e.field == "truck_a"
+    expect rename_trucks(yard, "Truck 1", "Truck  1") fails e
+      and e.message.contains("different names")
+  })
+}
