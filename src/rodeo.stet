@@ -1,5 +1,6 @@
 // A rodeo is one knockout, held on one day with two trucks.
 import time
+import unicode
 import ../share/bracket { Place, max_drivers }
 import ../share/heat { Truck }
 
@@ -9,6 +10,17 @@ pub type RodeoName = Text
 
 pub type TruckName = Text
   where not it.is_blank() and it.char_count() <= 40, "Name the truck, in up to 40 characters."
+
+// What's left of a truck's name for a driver to tell it by. Case, spacing and characters that don't
+// show make no difference.
+pub fn as_read(name: Str) -> Text {
+  var shown = ""
+  for char in unicode.nfkc(name).chars {
+    if not char.is_space() and not unicode.is_default_ignorable(char) { shown.push_char(char) }
+  }
+
+  unicode.name_key(shown)
+}
 
 pub data Details { name: RodeoName, day: time.Date, truck_a: TruckName, truck_b: TruckName }
 

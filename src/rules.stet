@@ -1,10 +1,9 @@
 // The tests that `State.rules` makes of each row that changes. They say what may be saved,
 // whichever mutation saves it, so they don't use access.stet or the mutations' own checks.
-import unicode
 import ../share/heat { Heat, Run, Slot }
 import ../share/scoring { Target }
 import ./duel { Action, Duel, Step }
-import ./rodeo { Details, Renaming, Rodeo }
+import ./rodeo { Details, Renaming, Rodeo, as_read }
 import ./roles { Role }
 
 // ## Rodeos
@@ -32,7 +31,7 @@ fn keeps_names(was: Details, now: Details) -> Bool {
   now.truck_a == was.truck_a and now.truck_b == was.truck_b
 }
 
-fn is_same_name(one: Str, other: Str) -> Bool { unicode.name_key(one) == unicode.name_key(other) }
+fn is_same_name(one: Str, other: Str) -> Bool { as_read(one) == as_read(other) }
 
 // Whether neither truck is given the other's name, or one that it has had since the first run.
 pub fn tells_trucks_apart(old_rodeo: Rodeo?, new_rodeo: Rodeo?, has_runs: Bool) -> Bool {

@@ -122,6 +122,19 @@ test "a truck can go back to a name of its own, but not to one that the other ha
   expect after_naming(renamed, "Green", each("toyota", "Red")) == same_name
 }
 
+test "a name is still the other truck's, with a space or anything unseen put anywhere in it" {
+  unseen = each(" ", "\t", "\u{A0}", "\u{AD}", "\u{200B}", "\u{200E}", "\u{3164}", "\u{FE0F}")
+  at = each(0..=5)
+  disguised = "Linde"[..at] + unseen + "Linde"[at..]
+  expect after_naming(sample(), disguised, "Linde", recorded_as: none) == same_name
+  expect after_naming(after_runs(1), disguised, "Hyster") == same_name
+}
+
+test "names that a driver can tell apart are allowed" {
+  (one, other) = each(("1.5 t", "15 t"), ("Truck 1", "Truck 2"), ("🔴", "🔵"), ("赤", "青"))
+  expect after_naming(after_runs(1), one, other) is none
+}
+
 test "after the first run, each renaming is recorded truly, and stays so" {
   expect after_naming(after_runs(1), "Toyota", "Linde H20") is none
   expect after_naming(after_runs(1), "Toyota", "Linde H20", recorded_as: none) == unrecorded
