@@ -33,7 +33,7 @@ The brief leaves these open. Each says what the app does today.
 - An entry, an acceptance, a request for a review, a ruling or a run-off is refused if that run, its driver or its truck's name has changed since the person saw it.
 
 ### The trucks
-- A rodeo's two trucks have different names, whatever their case.
+- A rodeo's two trucks have different names, leaving aside case, spacing and characters that don't show.
 - Once a run has been entered, neither truck can take a name that the other has had since then.
 - From then on, each new name is recorded, with who gave it and when, and shows in the log of each of the rodeo's duels.
 

@@ -1,12 +1,11 @@
 // Setting up rodeos, and listing them.
 import calls { Edit, Seen }
 import time
-import unicode
 import server/backend { Staff, Tx, User }
 import ../share/heat { Truck }
 import ./access
 import ./account
-import ./rodeo { Details, Renaming, Rodeo }
+import ./rodeo { Details, Renaming, Rodeo, as_read }
 import ./state { State }
 
 // A rodeo is `drawn` until its first run is entered. `won` has the champion's name.
@@ -104,7 +103,7 @@ fn check_not_past(day: time.Date, now: Moment) {
 }
 
 fn check_trucks(details: Details) {
-  if unicode.name_key(details.truck_a) == unicode.name_key(details.truck_b) {
+  if as_read(details.truck_a) == as_read(details.truck_b) {
     fail calls.invalid(
       "Give the trucks different names, so that drivers can tell them apart.",
       field: "truck_b",
@@ -120,7 +119,7 @@ fn check_not_swapped(saved: Rodeo, details: Details) {
 }
 
 fn has_gone_by(saved: Rodeo, truck: Truck, name: Str) -> Bool {
-  key = unicode.name_key(name)
-  unicode.name_key(saved.details.truck_name(truck)) == key
-    or saved.renamings.any(it => unicode.name_key(it.from.truck_name(truck)) == key)
+  key = as_read(name)
+  as_read(saved.details.truck_name(truck)) == key
+    or saved.renamings.any(it => as_read(it.from.truck_name(truck)) == key)
 }
