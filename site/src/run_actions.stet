@@ -55,6 +55,7 @@ pub view RunActions(sheet: Sheet, offer: Offer) {
 }
 
 view EntryForm(sheet: Sheet, seen: Seen<Turn>, on.close) {
+  // allow(unchecked-edit): `seen` stops a save over a change that the person hasn't been shown.
   var draft = Draft.of(TypedScore.of(seen.value.run?.score))
   live is_new = seen.value.run is none
 
@@ -124,6 +125,7 @@ view ObjectionForm(seen: Seen<Turn>, on.close) {
 }
 
 view RulingForm(sheet: Sheet, seen: Seen<Turn>, on.close) {
+  // allow(unchecked-edit): `seen` stops a save over a change that the person hasn't been shown.
   var draft = Draft.of(TypedScore.of(seen.value.run?.score))
 
   fn rule(typed: TypedScore, note: Note) {
