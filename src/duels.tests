@@ -169,6 +169,17 @@ test "the log keeps a dead heat's runs, and says who started the run-off and whe
   })
 }
 
+test "the log says which day each thing was done on" {
+  play(() => {
+    yard = drawn(["ann", "bo"])
+    yard.drive([(0, "50")])
+    wait(48h)
+    yard.enter(:second, 0, "50")
+    expect yard.open_duel(yard.marshal).texts(css(".log .day"))
+      == ["Wednesday, March 3, 2027", "Monday, March 1, 2027"]
+  })
+}
+
 test "a truck's new name goes in each duel's log, even a decided one's" {
   play(() => {
     yard = drawn(["ann", "bo", "cy"])

@@ -179,3 +179,14 @@ test "a supervisor picks and orders the drivers, and makes the draw" with test_t
     expect tab.texts(css(".seeds .name")) == ["cy", "ann", "di"]
   })
 }
+
+test "the lineup shows all of a name that's too long for the bracket" with test_tabs {
+  play(() => {
+    long_name = "Maximiliana Wolfeschlegelsteinhausenbergerdorff-Featherstonehaugh of Dock Nine"
+    ann = joined("ann")
+    _ = ann.send(Server.account.rename(calls.Edit.of("ann", long_name)))
+    tab = ann.open_tab("/rodeos/{rodeo_of([copy ann])}")
+    expect tab.texts(css(".seeds .name")) == [long_name]
+    expect not tab.overflows_horizontally(css(".seeds .name"))
+  })
+}
