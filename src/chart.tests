@@ -115,3 +115,20 @@ test "a supervisor isn't offered Undo or Delete once a run has been entered" {
     expect tab.is_visible("Save") and not tab.is_visible("Delete rodeo")
   })
 }
+
+// A phone or a keyboard can't reach a tooltip. The bracket's are names, which the lineup and the
+// standings show in full.
+test "no screen has anything that's only in a tooltip" {
+  play(() => {
+    yard = drawn(["ann", "bo", "cy"])
+    yard.drive([(0, "50")], number: 3)
+    (rodeo, open) = ("/rodeos/{yard.id}", "/rodeos/{rodeo_of(yard.drivers.values())}")
+    tab = yard.boss.open_tab("/")
+    screens: List<Text> = ["/", "/people", "/account", "/new-rodeo", open]
+    parts = ["", "?tab=standings", "/duels/3", "/board", "/edit"]
+    for address in screens + parts.map(part => "{rodeo}{part}") {
+      tab.visit(address)
+      expect tab.count(css("[title]")) == tab.count(css(".line .name[title]"))
+    }
+  })
+}
