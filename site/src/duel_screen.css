@@ -15,4 +15,5 @@
 .log { display: grid; gap: 0.5rem; margin: 0; padding: 0; list-style: none; font-size: 0.9rem }
 .log li { display: grid; grid-template-columns: 4.8rem minmax(0, 1fr); margin: 0; overflow-wrap: anywhere }
 .log time, .log q { color: var(--muted-foreground) }
+.log .day { grid-column: 1 / -1; margin-block: 0.25rem; font-weight: 600 }
 .log p { margin: 0 }

@@ -41,11 +41,17 @@ view DuelScreen(id: Text, number: DuelNumber) at "/rodeos/{id}/duels/{number}" i
 }
 
 view DuelLog(lines: List<LogLine>) {
+  live newest_first = lines.reversed()
+
   <h2>"Log"</h2>
   <ol class="log" reversed>
-    for i, line in lines.reversed() key lines.size - i {
+    for i, line in @newest_first key lines.size - i {
       <li>
-        <time title={locale.date_time(line.at)}>{locale.moment_time(line.at)}</time>
+        if locale.local_date(line.at) is some(day)
+            and (i == 0 or locale.local_date(@newest_first[i - 1].at) != day) {
+          <small class="day">{locale.date(day, :full)}</small>
+        }
+        <time>{locale.moment_time(line.at)}</time>
         <div>
           <p><b>{line.by}</b>" {describe(line.what)}"</p>
           if line.reason is some(reason) { <q>{reason}</q> }

@@ -2,5 +2,5 @@
 ol.seeds li { min-width: 0; margin: 0 }
 .entrant { display: flex; flex: 1; align-items: center; gap: 0.6rem; min-width: 0 }
 .seed { flex: none; min-width: 1.4em; color: var(--muted-foreground); font-variant-numeric: tabular-nums; text-align: end }
-.name { flex: 1; min-width: 0; overflow: hidden; font-weight: 500; text-overflow: ellipsis; white-space: nowrap }
+.name { flex: 1; min-width: 0; font-weight: 500; overflow-wrap: anywhere }
 .picker :global(input) { width: 100% }
