@@ -39,11 +39,11 @@ Proved of every change to the saved data, and checked again at each one:
 - Runs are entered in order, the last not until the first three are settled, and they're only cleared after a dead heat.
 - Once the first three runs are settled, the target that they set never moves. A run-off gets a new one.
 - A decided duel never changes, and a duel's log only grows.
-- Each change to a duel adds one event to its log, which says who made it, when, and what it did to which run. A ruling has a note. A request for a review has a reason, which is that driver's own and never changes. How the log is shown is only tested.
-- The two trucks aren't given the same name. Once a run has been entered, neither takes a name that the other has had since then, and each renaming is recorded for good. A name that's only nearly the other's isn't refused. That a spelling can be mended, and that the renaming shows in each duel's log, is only tested.
+- Each change to a duel adds one event to its log, which says whose account made it, when, and what it did to which run. A ruling has a note. A request for a review has a reason, which is that driver's own and never changes. How the log is shown is only tested.
+- The two trucks aren't given the same name. Once a run has been entered, neither takes a name that the other has had since then, and each renaming is recorded for good. A name that's only nearly the other's isn't refused. Which names count as the same, that a spelling can be mended, and that the renaming shows in each duel's log, is only tested.
 - Nobody drives in a duel unless the draw put them there or they won the duel before it. It's also proved that a winner does get the next place. Where the draw puts each seed is only tested, though for every size from 2 to 128.
 - The draw stands once a run has been entered. All that a driver or a marshal can do to a rodeo is join it as the last seed, or leave it, before the draw. That a supervisor has to undo the draw to change the lineup is only tested.
-- Only a supervisor sets someone else's name.
+- Only a supervisor sets someone else's name. Nothing stops a person from taking the same name as another.
 
 Those rules are about changes, so they say nothing of rows that an earlier release saved, such as trucks that were renamed before that was recorded.
 
@@ -51,10 +51,10 @@ Only the query for a duel's screen can read why a driver asked for a review. It'
 
 That nobody is in a lineup twice, and that scores and names are within their limits, is checked at run time.
 
-The rest is only tested: that the other changes which are allowed do go through, that an old screen can't make or undo a draw or delete a rodeo, the screens, the standings, reading a typed time, accounts, and what happens in a race, a crash or a lost connection. The proofs take Stet's own store and sign-in on trust.
+The rest is only tested: that the other changes which are allowed do go through, that an old screen can't make or undo a draw or delete a rodeo, the screens, that a marshal's clock and count outlast a reload, the standings, reading a typed time, accounts, and what happens in a race, a crash or a lost connection. The proofs take Stet's own store and sign-in on trust.
 
 ## Page parts
-The page uses Stet's look, data_table, sortable, combobox, tabs, menus, dialog, toasts, avatar and icons. It leaves out two that might have fitted. A zoomable bracket would start too small to read on a phone, so it scrolls instead. The log shows clock times and not relative_time, since officials compare them with a video.
+The page uses Stet's look, data_table, sortable, combobox, tabs, menus, dialog, toasts, drafts, avatar and icons. It leaves out two that might have fitted. A zoomable bracket would start too small to read on a phone, so it scrolls instead. The log shows clock times and not relative_time, since officials compare them with a video.
 
 ## Putting it online
 Stet's pages are experimental, and `stet doc KNOWN.pages` lists their known bugs.
