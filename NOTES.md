@@ -3,15 +3,9 @@
 ## Open questions
 The brief leaves these open. Each says what the app does today.
 
-- **What if two drivers are level on both touches and time?** It's a dead heat, and nobody advances. A marshal starts a run-off, in which both drive both trucks again from nothing.
-- **What if a driver doesn't finish, or goes home?** The brief wants four runs before a duel is decided, so there are no walkovers. The run is entered as "Did not finish", which counts as 99 touches and 59:59.99, and a supervisor can review it without being asked. The other driver still drives both trucks, and could lose to it by touching 100 cones or more. If both have gone, the supervisor has to score one of them ahead for the bracket to go on.
 - **Can a result be overturned?** No. Nobody can change a run once its duel is decided.
 - **What if a slip in the first three runs is noticed after all three are settled?** It stands. The last driver has been told what they need, and may be on the course already, since the app can't tell when a run starts. The alternative is a button with which a marshal calls the last run, and no target until then. That would leave time to mend a slip, for one more press in each duel.
-- **May one supervisor decide a duel alone?** Yes. They can stand in for the marshal, and review any entry without being asked, even their own, so a duel can be decided for good with neither driver having seen a score. The log shows it. That lets a small event go ahead, and gets past a driver who has left. The alternative is that a review has to be asked for, unless the run wasn't finished, and has to be by someone who didn't enter it.
-- **May a supervisor who is driving still act as one elsewhere in that rodeo?** Yes. They can seed it, and rule on the duels that choose their next rival. They can also read why their own rival asked for a review, as can a supervisor who made the entry that's complained of. The alternative is that they're just a driver throughout that rodeo, which needs a second supervisor.
 - **May two people have the same name?** Yes, and anyone can change theirs at any time, with nothing logged. Every screen shows today's names. So a duel can read "Dave v Dave", a marshal can show in a log as "Supervisor", and two finalists who swap names change who seems to have won. Results and rights go by the account. The alternative is that names are unique, and only a supervisor changes one once that person is in a draw or a log.
-- **When is a truck's new name just a mended spelling?** The app can't tell, so it only refuses a name that the other truck has had since the first run. Any other is allowed and logged, even the other truck's with a full stop added, or spelled with look-alike letters. So a supervisor who means to can still make the two seem swapped. The alternative is that no name changes after the first run, and a misspelling stays.
-- **What if the only supervisor is driving?** Nobody can review the runs in that duel, so they have to make someone else a supervisor too.
 
 ## Rules that always hold
 ### Who may see and do what
@@ -50,6 +44,11 @@ The brief leaves these open. Each says what the app does today.
 - Runs are entered in that order. The last one can't be entered until the first three are accepted or reviewed, so that its target is exact.
 - A driver who has asked for a review can still accept the entry, until the supervisor has ruled.
 - A supervisor can review any entered run that can still be changed, whether or not its driver asked.
+- One supervisor may decide a duel alone, by entering its runs and reviewing them. The log shows it.
+- A supervisor who drives may still seed that rodeo, and rule on its other duels. Their own duel needs another supervisor, so if they're the only one, they have to make someone else one too.
+- Two drivers who are level on both touches and time have a dead heat, and nobody advances. A marshal starts a run-off, in which both drive both trucks again from nothing.
+- There are no walkovers. A run that isn't finished is entered as "Did not finish", which counts as 99 touches and 59:59.99. The other driver still drives both trucks, and could lose to it by touching 100 cones or more. If both have gone, a supervisor has to score one of them ahead for the bracket to go on.
+- A truck may be given a name that's only nearly the other's, such as with a full stop added. It's logged like any other renaming.
 - A run that a marshal has begun to time, count or type is kept on their device until it's entered, and its clock runs on through a reload. If someone else enters it first, or its driver or truck changes while they're away, it's only listed under the duel, until they discard it.
 - If an entry changes while someone has it open to correct or review, any part of the score that they haven't typed in follows it.
 - A request for a review needs a reason, and a ruling needs a note, which everyone can read.
