@@ -110,6 +110,16 @@ test "a driver who does what they were told wins, since no ruling can move their
   })
 }
 
+test "a slip that the target shows up can be put right before the last run" {
+  play(() => {
+    yard = drawn(["ann", "bo"])
+    yard.drive([(0, "60.0"), (0, "70.0"), (0, "7.10")])
+    expect yard.sheet().heat.target() == some(:out_of_reach)
+    yard.boss.send(Server.runs.review(yard.seen(:third), score(0, "71.0"), "It was mistyped."))
+    expect yard.sheet().heat.target() == some(:on_time(score(0, "60.99")))
+  })
+}
+
 test "a dead heat advances nobody, and its run-off starts from nothing" {
   play(() => {
     yard = drawn(["ann", "bo"])
