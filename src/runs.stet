@@ -102,12 +102,13 @@ export mutation review(
   score: Score,
   note: Note,
 ) {
-  // A ruling never overwrites a score that the supervisor didn't see.
+  // A ruling never overwrites a score that the supervisor didn't see, and any of the first three
+  // can be put right until the last is entered.
   claim succeeds
     == (is_current(old db, seen.value)
       and officiates(old db, user, seen.value, :supervisor)
       and seen.value.run is not none
-      and (seen.value.slot is :last or not has_set_target(old db, seen.value))
+      and (seen.value.slot is :last or duel_of(old db, seen.value)?.heat.last is none)
       and duel_of(old db, seen.value)?.winner() is none)
   claim if succeeds { now_has(db, seen.value, score, :reviewed) }
   claim if succeeds {
@@ -203,11 +204,6 @@ spec fn is_up_next(db: State, seen: Turn) -> Bool {
         and (seen.slot is not :last or run.status is :accepted | :reviewed)
     }
   }
-}
-
-// Whether the first three runs are settled, which is when the last driver is told what they need.
-spec fn has_set_target(db: State, seen: Turn) -> Bool {
-  is_up_next(db, Turn { ..seen, slot: :last })
 }
 
 spec fn now_has(db: State, seen: Turn, score: Score?, status: Status) -> Bool {
