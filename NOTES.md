@@ -4,14 +4,13 @@
 The brief leaves these open. Each says what the app does today.
 
 - **Can a result be overturned?** No. Nobody can change a run once its duel is decided.
-- **What if a slip in the first three runs is noticed after all three are settled?** It stands. The last driver has been told what they need, and may be on the course already, since the app can't tell when a run starts. The alternative is a button with which a marshal calls the last run, and no target until then. That would leave time to mend a slip, for one more press in each duel.
 - **May two people have the same name?** Yes, and anyone can change theirs at any time, with nothing logged. Every screen shows today's names. So a duel can read "Dave v Dave", a marshal can show in a log as "Supervisor", and two finalists who swap names change who seems to have won. Results and rights go by the account. The alternative is that names are unique, and only a supervisor changes one once that person is in a draw or a log.
 
 ## Rules that always hold
 ### Who may see and do what
 - A **visitor** sees only the sign-in form. Anyone with an email address can join, as a driver.
 - A **driver** sees every rodeo, bracket and duel. They put their own name down for a rodeo, and accept their own runs or ask for a review.
-- A **marshal** also enters runs, corrects them, and starts a run-off.
+- A **marshal** also enters runs, corrects them, confirms a new target, and starts a run-off.
 - A **supervisor** also sets up rodeos, makes the draw, reviews runs, invites people and gives out roles.
 - Marshals and supervisors may drive, but nobody enters or reviews a run in their own duel.
 - Only the driver and the supervisors can read why that driver asked for a review. Only supervisors see email addresses.
@@ -23,10 +22,13 @@ The brief leaves these open. Each says what the app does today.
 - Only its driver can accept a run, and accepting never changes the score.
 - Accepting an entry that the marshal has since changed is refused, even if it was changed back.
 - Once a run is accepted or sent for review, only a supervisor can change its score.
-- Before the last run, its driver is told exactly what is needed to win. That target never moves, so not even a supervisor can change the first three runs once all three are settled.
+- As soon as the first three runs are settled, the last driver is told exactly what is needed to win.
+- Until the last run is entered, a supervisor may rule on any of the first three. Once it's entered they're closed, so its target never moves.
+- A ruling that changes the target withdraws the old one. No last run is then entered until a marshal or supervisor who isn't driving in the duel has confirmed that very target: that its driver has been told it, and will start afresh. A ruling that leaves the target as it was needs nothing more.
+- A confirmation, or an entry of the last run, is refused if the target has changed since the person saw it, even if it was changed back.
 - A decided duel never changes, and nothing is ever taken out of a duel's log.
-- The log has each change to a duel, with who made it, when, and the score that was saved.
-- An entry, an acceptance, a request for a review, a ruling or a run-off is refused if that run, its driver or its truck's name has changed since the person saw it.
+- The log has each change to a duel, with who made it, when, and the score that was saved. For a change of target it has the old and the new, and for a confirmation, the target that was confirmed.
+- An entry, an acceptance, a request for a review, a ruling, a confirmation or a run-off is refused if that run, its driver, its truck's name or the target has changed since the person saw it.
 
 ### The trucks
 - A rodeo's two trucks have different names, leaving aside case, spacing and characters that don't show.

@@ -27,7 +27,18 @@ pub data Run { score: Score, status: Status, revision: Int = 1 }
 
 pub fn Run.is_settled(self) -> Bool { @status is :accepted | :reviewed }
 
-pub data Heat { first: Run? = none, second: Run? = none, third: Run? = none, last: Run? = none }
+pub data Heat {
+  first: Run? = none,
+  second: Run? = none,
+  third: Run? = none,
+  last: Run? = none,
+
+  // This is a count, so that a target that was changed and changed back is different.
+  target_changes: Int = 0,
+
+  // The target has changed, and no official has yet confirmed that its driver knows.
+  awaits_confirmation: Bool = false,
+}
 
 pub fn Heat.run(self, slot: Slot) -> Run? {
   match slot {
@@ -66,10 +77,11 @@ pub fn Heat.is_ready_for_last(self) -> Bool {
   @is_settled(:first) and @is_settled(:second) and @is_settled(:third)
 }
 
-// The run that can be driven now. The last waits for the other three to be settled.
+// The run that can be driven now. The last waits for the other three to be settled, and for a new
+// target to be confirmed.
 pub fn Heat.up_next(self) -> Slot? {
   slot = try @next_slot()
-  if slot is :last and not @is_ready_for_last() { none } else { slot }
+  if slot is :last and (not @is_ready_for_last() or @awaits_confirmation) { none } else { slot }
 }
 
 // A driver's total, once both of their runs have been entered.
@@ -117,6 +129,16 @@ pub fn Heat.target(self) -> Target? {
 
   if not @is_ready_for_last() or @last is not none { return none }
   scoring.target((try @second).score, try @total(:upper))
+}
+
+pub data TargetChange { from: Target, to: Target }
+
+// What settling a run at this score would do to the target, if there is one and it would change.
+pub fn Heat.target_change(self, slot: Slot, score: Score) -> TargetChange? {
+  var ruled = copy self
+  ruled.set_run(slot, Run { score, status: :reviewed })
+  (from, to) = (try @target(), try ruled.target())
+  if from == to { none } else { TargetChange { from, to } }
 }
 
 // The driver who is told a target wins the duel if, and only if, their last run meets it.

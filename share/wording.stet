@@ -1,6 +1,6 @@
 // Scores, targets and results in a driver's words.
 import ./clock_text
-import ./heat { Heat, Run }
+import ./heat { Heat, Run, TargetChange }
 import ./scoring { Score, Target, Total, Touches, did_not_finish, max_touches }
 
 pub fn touches(count: Int) -> Text { count.with_noun("touch", "touches") }
@@ -25,6 +25,15 @@ pub fn ways_to_win(target: Target) -> List<Text> {
     :on_time(limit) if limit.touches == 0 => [against_the_clock(limit)]
     :on_time(limit) => [in_any_time(limit.touches - 1), against_the_clock(limit)]
   }
+}
+
+// The whole target on one line.
+pub fn target(needed: Target) -> Text {
+  if needed is :out_of_reach { "No run can win" } else { ways_to_win(needed).join("; or ") }
+}
+
+pub fn target_change(change: TargetChange) -> Text {
+  "from “{target(change.from)}” to “{target(change.to)}”"
 }
 
 fn in_any_time(most: Touches) -> Text {

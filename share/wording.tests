@@ -11,6 +11,9 @@ expect ways_to_win(:any_time(1)) == ["1 touch or fewer, in any time"]
 expect ways_to_win(:any_time(99)) == ["Any run at all"]
 expect ways_to_win(:out_of_reach).is_empty()
 
+expect target(on_time(1)) == "A clean run, in any time; or 1 touch, in 1:04.99 or quicker"
+expect target(:out_of_reach) == "No run can win"
+
 expect score(did_not_finish) == "did not finish"
 
 test "a margin says what decided the duel" {

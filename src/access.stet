@@ -82,6 +82,11 @@ pub fn duel_to_change(
   saved
 }
 
+// Whoever may enter a duel's last run may confirm its new target.
+pub fn may_confirm_target(user: User, saved: Duel) -> Bool {
+  refusal(:enter, standing(user, saved, :last)) is none and saved.heat.awaits_confirmation
+}
+
 // Whoever may enter a duel's runs may start its run-off.
 pub fn may_start_run_off(user: User, saved: Duel) -> Bool {
   refusal(:enter, standing(user, saved, :first)) is none and saved.heat.outcome() is :dead_heat

@@ -127,7 +127,9 @@ const only_for_supervisors: List<Text> = [
   "/_calls/runs/review",
 ]
 
-const only_for_marshals: List<Text> = ["/_calls/runs/enter", "/_calls/runs/start_run_off"]
+const only_for_marshals: List<Text> = [
+  "/_calls/runs/enter", "/_calls/runs/confirm_target", "/_calls/runs/start_run_off",
+]
 
 // This is called for each of two users, on one server. If the test can't make an export work, it
 // prints a line to add here, and a release waits for that.
@@ -149,7 +151,7 @@ fn set_up_users(name: Str) -> Customer {
 
 // Leaves a rodeo at each stage, so that the test can find a request that works for every route.
 fn set_up_rodeos(name: Str, drivers: Map<Text, TestClient>, marshal: TestClient, boss: TestClient) {
-  [level, under_way, ready, open] = List.filled_by(4, _ => {
+  [level, new_target, under_way, ready, open] = List.filled_by(5, _ => {
     id = boss.send(Server.rodeos.create(details("{name}'s rodeo")))
     for _, driver in drivers { driver.send(Server.lineup.sign_up(id)) }
     Yard { id, boss, marshal, drivers }
@@ -158,14 +160,16 @@ fn set_up_rodeos(name: Str, drivers: Map<Text, TestClient>, marshal: TestClient,
   seeds = boss.send(Server.lineup.get(open.id)).seeding.drivers
   boss.send(Server.lineup.move(open.id, seeds[1].id, seeds[0].id))
 
-  for yard in [copy level, copy under_way, ready] {
+  for yard in [copy level, copy new_target, copy under_way, ready] {
     boss.send(Server.lineup.make_draw(calls.Seen.of(boss.send(Server.lineup.get(yard.id)).seeding)))
   }
 
   level.drive([(0, "50"), (0, "50"), (0, "50"), (0, "50")])
+  new_target.drive([(0, "50"), (0, "50"), (0, "50")])
   under_way.enter(:first, 1, "50")
   under_way.driver(name)
     .send(Server.runs.ask_for_review(under_way.seen(:first), "{name} missed it."))
   under_way.enter(:second, 0, "50")
   under_way.enter(:third, 0, "50")
+  new_target.rule(:third, 0, "51")
 }

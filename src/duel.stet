@@ -1,6 +1,6 @@
 // A duel between two drivers: its runs, and the log of all that was done to them.
-import ../share/heat { Heat, Run, Side, Slot, Status }
-import ../share/scoring { Score }
+import ../share/heat { Heat, Run, Side, Slot, Status, TargetChange }
+import ../share/scoring { Score, Target }
 
 // What can be done to a run, and the status that this leaves it in.
 pub table Action | status: Status {
@@ -14,10 +14,16 @@ pub table Action | status: Status {
 pub type Note = Text
   where not it.is_blank() and it.char_count() <= 500, "Say why, in up to 500 characters."
 
-// `score` is the run's score afterward. Only a review has a note.
-pub data Step { action: Action, slot: Slot, score: Score, note: Text = "" }
+// `score` is the run's score afterward. Only a review has a note, or can change the target.
+pub data Step {
+  action: Action,
+  slot: Slot,
+  score: Score,
+  note: Text = "",
+  target_change: TargetChange? = none,
+}
 
-pub type Happening = step(Step) | run_off
+pub type Happening = step(Step) | run_off | confirmed(Target)
 pub data Event { at: Moment, by_id: Text, what: Happening }
 
 // `upper` and `lower` are the drivers' ids. A run-off empties the heat, so the scores of a dead
@@ -56,8 +62,8 @@ pub fn Duel.refusal(self, action: Action, slot: Slot) -> Str? {
     return "This duel has been decided, so its runs can't change."
   }
 
-  if slot is not :last and @heat.is_ready_for_last() {
-    return "The last driver has been told what they need, so the first three runs can't change."
+  if slot is not :last and @heat.last is not none {
+    return "The last run has been entered, so the first three can't change."
   }
 
   if @heat.run(slot) is some(run) { return refusal_once_entered(action, run.status) }
@@ -65,6 +71,10 @@ pub fn Duel.refusal(self, action: Action, slot: Slot) -> Str? {
   if @heat.next_slot() != slot { return "An earlier run has to be entered first." }
   if slot is :last and not @heat.is_ready_for_last() {
     return "The last run waits until the first three are accepted or reviewed."
+  }
+
+  if slot is :last and @heat.awaits_confirmation {
+    return "The target has changed. First confirm that its driver has been told the new one."
   }
 
   none
@@ -82,9 +92,20 @@ table refusal_once_entered(action: Action, status: Status) -> Str? {
 }
 
 pub fn Duel.take_step(edit self, step: Step, by_id: Text, at: Moment) {
+  target_change = @heat.target_change(step.slot, step.score)
+  if target_change is not none {
+    @heat.target_changes += 1
+    @heat.awaits_confirmation = true
+  }
+
   revision = (@heat.run(step.slot)?.revision else 0) + 1
   @heat.set_run(step.slot, Run { score: step.score, status: step.action.status, revision })
-  @log.push(Event { at, by_id, what: :step(step) })
+  @log.push(Event { at, by_id, what: :step(Step { ..step, target_change }) })
+}
+
+pub fn Duel.confirm_target(edit self, target: Target, by_id: Text, at: Moment) {
+  @heat.awaits_confirmation = false
+  @log.push(Event { at, by_id, what: :confirmed(target) })
 }
 
 pub fn Duel.start_run_off(edit self, by_id: Text, at: Moment) {

@@ -1,6 +1,7 @@
 // One duel, as its screen shows it.
 import server/backend { User }
 import ../share/heat { Heat, Side, Slot, Truck }
+import ../share/scoring { Target }
 import ./access
 import ./account { Driver }
 import ../share/bracket { DuelNumber }
@@ -12,7 +13,11 @@ import ./state { State }
 // A turn, and what the user may do to it now.
 pub data Offer { turn: Turn, actions: List<Action> }
 
-pub type Logged = step(Step) | run_off | renamed(truck: Truck, from: Text, to: Text)
+pub type Logged =
+  | step(Step)
+  | run_off
+  | confirmed(Target)
+  | renamed(truck: Truck, from: Text, to: Text)
 
 // `reason` is why the driver asked for a review, if the user may read that.
 pub data LogLine { at: Moment, by: Text, what: Logged, reason: Text? }
@@ -66,7 +71,11 @@ fn log_lines(
     LogLine {
       at: event.at,
       by: account.name_of(db, event.by_id),
-      what: if event.what is :step(step) { :step(step) } else { :run_off },
+      what: match event.what {
+        :step(step) => :step(step)
+        :run_off => :run_off
+        :confirmed(target) => :confirmed(target)
+      },
       reason: if stored is some(objection) { access.reason(user, objection) } else { none },
     }
   })

@@ -77,14 +77,14 @@ test "the duel's screen, the first screen and the big screen give the same targe
   })
 }
 
-test "an accepted run can be reviewed until the target is set, and the target goes by the ruling" {
+test "an accepted run can be reviewed until the last is entered, and the target goes by the ruling" {
   play(() => {
     yard = drawn(["ann", "bo"])
     yard.drive([(1, "50"), (0, "45")])
     yard.enter(:third, 0, "50")
     (bo, boss) = (yard.open_duel(yard.driver("bo")), yard.open_duel(yard.boss))
     boss.click(css("#run-1 button", text: "Review"))
-    expect boss.has_text(css("#run-1"), "Once the first three runs are settled, none of them")
+    expect boss.has_text(css("#run-1"), "Once the last run is entered, the first three can't")
     boss.click("One touch fewer")
     boss.type("Time", "48")
     boss.type("Your ruling", "Clean on the video.")
@@ -94,7 +94,11 @@ test "an accepted run can be reviewed until the target is set, and the target go
     yard.accept(:third)
     expect shows(bo, ".verdict li", ["A clean run, in 0:52.99 or quicker"])
     expect shows(boss, ".run .badge", ["Reviewed", "Accepted", "Accepted"])
-    expect boss.count(css(".run button", text: "Review")) == 0
+    expect boss.count(css(".run button", text: "Review")) == 3
+
+    yard.enter(:last, 0, "50")
+    expect shows(boss, ".run button", ["Correct", "Review"])
+      and boss.texts(css("#run-4 button")) == ["Correct", "Review"]
   })
 }
 

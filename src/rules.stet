@@ -1,6 +1,6 @@
 // The tests that `State.rules` makes of each row that changes. They say what may be saved,
 // whichever mutation saves it, so they don't use access.stet or the mutations' own checks.
-import ../share/heat { Heat, Run, Slot }
+import ../share/heat { Heat, Run, Slot, TargetChange }
 import ../share/scoring { Target }
 import ./duel { Action, Duel, Step }
 import ./rodeo { Details, Renaming, Rodeo, as_read }
@@ -81,10 +81,18 @@ pub fn logs_truly(old_duel: Duel?, new_duel: Duel?, user_id: Str, at: Moment) ->
   event = now.log[was.log.size]
   if event.by_id != user_id or event.at != at { return false }
 
-  :step(step) = event.what else return now.run_offs == was.run_offs + 1 and now.heat == Heat {}
-  now.run_offs == was.run_offs
-    and describes(step, was.heat.run(step.slot), now.heat.run(step.slot))
-    and Slot.all.all(slot => slot == step.slot or now.heat.run(slot) == was.heat.run(slot))
+  match event.what {
+    :run_off => now.run_offs == was.run_offs + 1 and now.heat == Heat {}
+    :confirmed(target) => now.run_offs == was.run_offs
+      and is_confirmation(was.heat, now.heat)
+      and now.heat == Heat { ..was.heat, awaits_confirmation: false }
+      and now.heat.target() == target
+    :step(step) => now.run_offs == was.run_offs
+      and not is_confirmation(was.heat, now.heat)
+      and describes(step, was.heat.run(step.slot), now.heat.run(step.slot))
+      and step.target_change == target_change(was.heat, now.heat)
+      and Slot.all.all(slot => slot == step.slot or now.heat.run(slot) == was.heat.run(slot))
+  }
 }
 
 fn describes(step: Step, was: Run?, new_run: Run?) -> Bool {
@@ -116,6 +124,7 @@ pub fn changes_runs_fairly(old_duel: Duel?, new_duel: Duel?, user_id: Str, rank:
       and authority >= Role.marshal.rank()
   }
 
+  if is_confirmation(was.heat, now.heat) and authority < Role.marshal.rank() { return false }
   Slot.all.all(slot => {
     is_driver = was.driver(slot.side) == user_id
     is_fair_change(was.heat.run(slot), now.heat.run(slot), is_driver, authority)
@@ -149,15 +158,43 @@ pub fn last_run_waits(old_duel: Duel?, new_duel: Duel?) -> Bool {
   not is_new_last_run or (old_duel is some(was) and was.heat.is_ready_for_last())
 }
 
-// Whether the last run is still judged by the target that its driver was told. A run-off is a new
-// heat, which gets a target of its own.
+// ## Targets
+// A run-off is a new heat, which gets a target of its own.
+
+// Whether a last run that has been entered is still judged by the same target.
 pub fn keeps_target(old_duel: Duel?, new_duel: Duel?) -> Bool {
   was = old_duel else return true
   told = target_before_last(was.heat) else return true
-  new_duel is some(now) and (now.run_offs != was.run_offs or target_before_last(now.heat) == told)
+  new_duel is some(now)
+    and (now.run_offs != was.run_offs
+      or now.heat.last is none
+      or target_before_last(now.heat) == told)
+}
+
+// Whether each change to the target is counted and holds up the last run, and nothing else does.
+// Only a confirmation ends the wait, as `changes_runs_fairly` and `logs_truly` see to.
+pub fn waits_for_confirmation(old_duel: Duel?, new_duel: Duel?) -> Bool {
+  if old_duel is not none and old_duel?.run_offs != new_duel?.run_offs { return true }
+  (was, now) = (old_duel?.heat else Heat {}, new_duel?.heat else Heat {})
+  if was.target() is some(told) and target_before_last(now) != told {
+    return now.awaits_confirmation and now.target_changes == was.target_changes + 1
+  }
+
+  is_new_last_run = was.last is none and now.last is not none
+  now.target_changes == was.target_changes
+    and if was.awaits_confirmation { not is_new_last_run } else { not now.awaits_confirmation }
 }
 
 fn target_before_last(heat: Heat) -> Target? { Heat { ..heat, last: none }.target() }
+
+fn target_change(was: Heat, now: Heat) -> TargetChange? {
+  (from, to) = (try was.target(), try now.target())
+  if from == to { none } else { TargetChange { from, to } }
+}
+
+fn is_confirmation(was: Heat, now: Heat) -> Bool {
+  was.awaits_confirmation and not now.awaits_confirmation
+}
 
 // ## Reasons
 

@@ -4,7 +4,7 @@ import calls { Seen }
 import server/backend { Tx, User }
 import server/private_rows { Private }
 import ../share/heat { Heat, Run, Slot, Status }
-import ../share/scoring { Score }
+import ../share/scoring { Score, Target }
 import ./access
 import ../share/bracket { DuelNumber }
 import ./duel { Action, Duel, Note, Step }
@@ -13,7 +13,9 @@ import ./roles { Role }
 import ./state { Objection, State }
 
 // One driver's go on one truck. People know a truck by its name, and the two may swap names until a
-// run is entered. `run` is none until a marshal has entered it.
+// run is entered. `run` is none until a marshal has entered it. `target` is what the last run
+// needs, which a ruling on any of the others may withdraw. Each time, the last run starts afresh,
+// and `restarts` counts that.
 pub data Turn {
   rodeo_id: Text,
   number: DuelNumber,
@@ -22,6 +24,8 @@ pub data Turn {
   driver_id: Text,
   truck_name: Text,
   run: Run?,
+  target: Target?,
+  restarts: Int,
 }
 
 pub fn turn(rodeo_id: Str, rodeo: Details, number: DuelNumber, duel: Duel, slot: Slot) -> Turn {
@@ -33,6 +37,8 @@ pub fn turn(rodeo_id: Str, rodeo: Details, number: DuelNumber, duel: Duel, slot:
     driver_id: duel.driver(slot.side),
     truck_name: rodeo.truck_name(slot.truck),
     run: duel.heat.run(slot),
+    target: duel.heat.target(),
+    restarts: if slot is :last { duel.heat.target_changes } else { 0 },
   }
 }
 
@@ -119,6 +125,33 @@ export mutation review(
   save(edit db, tx, seen.value, duel, Step { action: :review, slot: seen.value.slot, score, note })
 }
 
+// Says that the last driver has been told their new target, and will start afresh. `seen` is their
+// turn.
+export mutation confirm_target(user: User, edit db: State, edit tx: Tx, seen: Seen<Turn>) {
+  // What's confirmed is the very target that the official saw, with no change since.
+  claim succeeds
+    == (is_current(old db, seen.value)
+      and officiates(old db, user, seen.value, :marshal)
+      and seen.value.slot is :last
+      and seen.value.target is not none
+      and duel_of(old db, seen.value)?.heat.awaits_confirmation == true)
+  claim if succeeds {
+    is_current(db, seen.value)
+      and is_up_next(db, seen.value)
+      and duel_of(db, seen.value)?.log.last()?.what is some(:confirmed(logged))
+      and logged == seen.value.target
+  }
+
+  Turn { rodeo_id, number, .. } = seen.value
+  var duel = access.duel_to_change(db, user, rodeo_id, number, :enter, :last)
+  current = turn(rodeo_id, access.rodeo(db, rodeo_id).details, number, duel, :last)
+  seen.check_unchanged(current, message: what_changed(seen.value, current))
+  (some(target), true) = (current.target, duel.heat.awaits_confirmation)
+    else fail calls.invalid("There's no new target to confirm. Someone may have just done it.")
+  duel.confirm_target(target, user.id, tx.now)
+  db.duels.put((rodeo_id, number), duel)
+}
+
 // `seen` is the dead heat's last turn.
 export mutation start_run_off(user: User, edit db: State, edit tx: Tx, seen: Seen<Turn>) {
   // A press that was meant for one dead heat never clears the next.
@@ -151,6 +184,15 @@ fn what_changed(seen: Turn, current: Turn) -> Text {
     return "This run's truck is now called {current.truck_name}. Check that it's the right one."
   }
 
+  if seen.run == current.run and seen.driver_id == current.driver_id {
+    if current.target is none { return "The last run has just been entered." }
+    if seen.target is none {
+      return "The last driver has just been given their target. Check it."
+    }
+
+    return "The target has changed since you saw it, so the last run has to start afresh."
+  }
+
   run = current.run else return "The draw has changed since you saw this duel."
   match run.status {
     :entered if seen.run is none => "Another marshal has just entered this run."
@@ -177,13 +219,15 @@ fn save(edit db: State, tx: Tx, seen: Turn, take duel: Duel, step: Step) {
 
 spec fn duel_of(db: State, seen: Turn) -> Duel? { db.duel(seen.rodeo_id, seen.number) }
 
-// Whether it's still that driver's turn on that truck in that heat, and its run has the same score,
-// status and revision.
+// Whether it's still that driver's turn on that truck in that heat, its run has the same score,
+// status and revision, and the target is the same. For the last run, that hasn't changed at all.
 spec fn is_current(db: State, seen: Turn) -> Bool {
   duel_of(db, seen) is some(duel)
     and duel.run_offs == seen.run_offs
     and duel.driver(seen.slot.side) == seen.driver_id
     and duel.heat.run(seen.slot) == seen.run
+    and duel.heat.target() == seen.target
+    and seen.restarts == (if seen.slot is :last { duel.heat.target_changes } else { 0 })
     and db.rodeos.row(seen.rodeo_id)?.details is some(rodeo)
     and seen.truck_name == if seen.slot.truck is :a { rodeo.truck_a } else { rodeo.truck_b }
 }
@@ -196,8 +240,10 @@ spec fn officiates(db: State, user: User, seen: Turn, role: Role) -> Bool {
     and user.id != duel.lower
 }
 
-// Whether the runs before this one have been entered, and before the last, settled too.
+// Whether the runs before this one have been entered. Before the last they have to be settled too,
+// and a new target has to have been confirmed.
 spec fn is_up_next(db: State, seen: Turn) -> Bool {
+  if seen.slot is :last and duel_of(db, seen)?.heat.awaits_confirmation == true { return false }
   every earlier: Slot {
     if earlier.number < seen.slot.number {
       duel_of(db, seen)?.heat.run(earlier) is some(run)

@@ -95,16 +95,15 @@ test "runs are entered in order, and the last waits for the rest to be settled" 
 }
 
 // Ann has 1 touch in all, so Bo is told that a clean run wins in any time.
-test "a driver who does what they were told wins, since no ruling can move their target" {
+test "a driver who did what they were told wins, since no ruling can then move their target" {
   play(() => {
     yard = drawn(["ann", "bo"])
     yard.drive([(1, "50"), (0, "45"), (0, "50")])
-    is_still_driving = each(true, false)
-    if not is_still_driving { yard.enter(:last, 0, "60") }
-
     ruling = Server.runs.review(yard.seen(:first), score(0, "50"), "Clean on the video.")
-    expect yard.boss.send(ruling) fails e and e.message.contains("has been told what they need")
-    if is_still_driving { yard.enter(:last, 0, "60") }
+    yard.enter(:last, 0, "60")
+
+    expect yard.boss.send(ruling) fails e and e.message == "The last run has just been entered."
+    expect yard.rule(:first, 0, "50") fails e and e.message.contains("the first three can't change")
     yard.accept(:last)
     expect yard.sheet().heat.outcome() == :won(:lower)
   })
@@ -117,6 +116,47 @@ test "a slip that the target shows up can be put right before the last run" {
     expect yard.sheet().heat.target() == some(:out_of_reach)
     yard.boss.send(Server.runs.review(yard.seen(:third), score(0, "71.0"), "It was mistyped."))
     expect yard.sheet().heat.target() == some(:on_time(score(0, "60.99")))
+  })
+}
+
+test "only an official outside the duel confirms a target, and only the one that stands" {
+  play(() => {
+    yard = drawn(["ann", "bo"])
+    yard.drive([(0, "60.0"), (0, "70.0"), (0, "7.10")])
+    yard.rule(:third, 0, "71.0")
+    shown = yard.seen(:last)
+    yard.rule(:third, 0, "72.0")
+    expect shown.value.target == some(:on_time(score(0, "1:00.99")))
+    expect yard.marshal.send(Server.runs.confirm_target(shown)) fails e
+      and e.message.contains("The target has changed since you saw it")
+
+    confirming = Server.runs.confirm_target(yard.seen(:last))
+    for driver in [yard.sheet().upper, yard.sheet().lower] {
+      yard.boss.send(Server.people.set_role(driver.id, :marshal))
+    }
+
+    for person in [yard.driver("ann"), yard.driver("bo"), invited("cy").0] {
+      expect person.send(confirming) fails e and e.kind is :forbidden
+    }
+
+    kill()
+    start([])
+    expect yard.enter(:last, 0, "61") fails e and e.message.contains("First confirm")
+    yard.marshal.send(confirming)
+    expect yard.boss.send(confirming) fails e and e.message.contains("no new target to confirm")
+    expect yard.sheet().log.last()?.what == some(:confirmed(:on_time(score(0, "1:01.99"))))
+    yard.enter(:last, 0, "61")
+  })
+}
+
+test "a ruling from a screen that had no target yet can't withdraw one without warning" {
+  play(() => {
+    yard = drawn(["ann", "bo"])
+    yard.drive([(1, "50"), (0, "45")])
+    yard.enter(:third, 0, "50")
+    ruling = Server.runs.review(yard.seen(:first), score(0, "50"), "Clean on the video.")
+    yard.accept(:third)
+    expect yard.boss.send(ruling) fails e and e.message.contains("just been given their target")
   })
 }
 

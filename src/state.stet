@@ -161,8 +161,15 @@ pub State is saved_state.Stored {
     proved require kept_last
 
     target_stands = duels.all_changes(before.duels, (_, was, now) => rules.keeps_target(was, now))
-    kept_target = tx.keeps_rule("a target that a driver has been told never moves", target_stands)
+    kept_target =
+      tx.keeps_rule("once the last run is entered, its target never moves", target_stands)
     proved require kept_target
+
+    is_held_up =
+      duels.all_changes(before.duels, (_, was, now) => rules.waits_for_confirmation(was, now))
+    kept_waiting =
+      tx.keeps_rule("the last run waits for a changed target to be confirmed", is_held_up)
+    proved require kept_waiting
 
     is_logged = duels.all_changes(before.duels, (_, was, now) => rules.only_adds_to_log(was, now))
     kept_log = tx.keeps_rule("each change adds to the duel's log, and takes nothing out", is_logged)

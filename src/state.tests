@@ -242,18 +242,58 @@ test "the last run waits for the first three to be settled" {
     == "the last run waits for the first three to be settled"
 }
 
-test "a target that a driver has been told never moves" {
+test "once the last run is entered, its target never moves" {
   slot = each(Slot.first, Slot.second, Slot.third)
-  expect after_step("su", :supervisor, after_runs(3, :enter), :review, slot, touches: 0) is none
+  before_last = after_runs(3, each(Action.enter, Action.accept))
+  expect after_step("su", :supervisor, before_last, :review, slot, touches: 0) is none
 
-  var told = after_runs(3)
-  if each(none, some(Action.enter), some(Action.accept)) is some(action) {
-    force(edit told, "", action, :last)
-    expect after_step("su", :supervisor, told, :review, :last, touches: 0) is none
-  }
+  var driven = after_runs(3)
+  force(edit driven, "", each(Action.enter, Action.accept), :last)
+  expect after_step("su", :supervisor, driven, :review, :last, touches: 0) is none
+  expect after_step("su", :supervisor, driven, :review, slot, touches: 0)
+    == "once the last run is entered, its target never moves"
+}
 
-  expect after_step("su", :supervisor, told, :review, slot, touches: 0)
-    == "a target that a driver has been told never moves"
+const unconfirmed = "the last run waits for a changed target to be confirmed"
+
+fn after_new_target() -> State {
+  var db = after_runs(3)
+  force(edit db, "su", :review, :first, touches: 0)
+  db
+}
+
+fn force_confirmation(edit db: State, by_id: Str) {
+  edit_final(
+    edit db,
+    duel => duel.confirm_target(duel.heat.target() else never, by_id, Moment.epoch()),
+  )
+}
+
+test "the last run waits for a changed target to be confirmed" {
+  var changed = after_new_target()
+  expect after_step("mo", :marshal, changed, :enter, :last) == unconfirmed
+  force_confirmation(edit changed, "mo")
+  expect after_step("mo", :marshal, changed, :enter, :last) is none
+}
+
+test "each change of target is counted and starts a wait, and nothing else does" {
+  touches = each(0, 1)  // With 1, the ruling leaves the target as it was.
+  expect broken_by("su", :supervisor, after_runs(3), db => {
+    force(edit db, "su", :review, :first, touches)
+    edit_final(edit db, duel => if each(true, false) {
+      duel.heat.awaits_confirmation = touches == 1
+    } else {
+      duel.heat.target_changes = touches
+    })
+  }) == unconfirmed
+}
+
+test "only a marshal who isn't in the duel confirms a target" {
+  expect broken_by("mo", :marshal, after_new_target(), db => force_confirmation(edit db, "mo"))
+    is none
+  (user_id, role) = each(("ann", Role.marshal), ("bo", Role.supervisor), ("cy", Role.driver))
+  expect broken_by(user_id, role, after_new_target(), db => force_confirmation(edit db, user_id))
+    == unfair
 }
 
 test "a decided duel never changes" {
@@ -329,6 +369,26 @@ test "the log has the run, the action and the score that were saved, and a rulin
   expect after_logging(:step(Step { ..truth, score: Score { touches: 1, time: 5_000 } })) == untrue
   expect after_logging(:step(Step { ..truth, note: " " })) == untrue
   expect after_logging(:run_off) == untrue
+}
+
+test "the log has each change of target, and each confirmation, just as it was" {
+  expect broken_by("su", :supervisor, after_runs(3), db => {
+    force(edit db, "su", :review, :first, touches: 0)
+    edit_final(edit db, duel => {
+      :step(step) = copy duel.log[3].what else never
+      duel.log[3].what = :step(Step { ..step, target_change: none })
+    })
+  }) == untrue
+
+  expect broken_by("mo", :marshal, after_runs(3), db => force_confirmation(edit db, "mo")) == untrue
+  expect broken_by("mo", :marshal, after_new_target(), db => {
+    edit_final(edit db, duel => duel.confirm_target(:any_time(9), "mo", Moment.epoch()))
+  }) == untrue
+
+  expect broken_by("su", :supervisor, after_new_target(), db => {
+    force(edit db, "su", :review, :first, touches: 0)
+    edit_final(edit db, duel => { duel.heat.awaits_confirmation = false })
+  }) == untrue
 }
 
 test "a correction isn't logged as a first entry, or the other way round" {

@@ -45,6 +45,10 @@ pub fn Yard.accept(self, slot: Slot, number: Int = 1) {
   @driver(name).send(Server.runs.accept(@seen(slot, number)))
 }
 
+pub fn Yard.rule(self, slot: Slot, touches: Int, time: Str) {
+  @boss.send(Server.runs.review(@seen(slot), score(touches, time), "On the video."))
+}
+
 // Has each of these runs entered and accepted, from the duel's first on.
 pub fn Yard.drive(self, scores: [(Int, Str)], number: Int = 1) {
   for i, (touches, time) in scores {

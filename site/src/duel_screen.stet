@@ -56,6 +56,9 @@ view DuelLog(lines: List<LogLine>) {
           <p><b>{line.by}</b>" {describe(line.what)}"</p>
           if line.reason is some(reason) { <q>{reason}</q> }
           if line.what is :step(step) and step.action is :review { <q>{step.note}</q> }
+          if line.what is :step(step) and step.target_change is some(change) {
+            <p>"That changed the target {wording.target_change(change)}."</p>
+          }
         </div>
       </li>
     }
@@ -66,6 +69,7 @@ fn describe(what: Logged) -> Text {
   match what {
     :step(step) => describe_step(step)
     :run_off => "started a run-off"
+    :confirmed(target) => "confirmed that the last driver has been told “{wording.target(target)}”, and will start afresh"
     :renamed(truck, from, to) => "renamed truck {truck.name.upper_ascii()} from “{from}” to “{to}”"
   }
 }

@@ -139,7 +139,7 @@ view RulingForm(sheet: Sheet, seen: Seen<Turn>, on.close) {
     <small class="muted">
       "Leave the score as it is to uphold it. Everyone can read your ruling."
       if seen.value.slot is not :last {
-        " Once the first three runs are settled, none of them can be changed."
+        " Once the last run is entered, the first three can't be changed."
       }
     </small>
     <Consequence sheet={sheet} slot={seen.value.slot} draft={@draft}/>
