@@ -28,7 +28,7 @@ The brief leaves these open. Each says what the app does today.
 - A confirmation, or an entry of the last run, is refused if the target has changed since the person saw it, even if it was changed back.
 - A decided duel never changes, and nothing is ever taken out of a duel's log.
 - The log has each change to a duel, with who made it, when, and the score that was saved. For a change of target it has the old and the new, and for a confirmation, the target that was confirmed.
-- An entry, an acceptance, a request for a review, a ruling, a confirmation or a run-off is refused if that run, its driver, its truck's name or the target has changed since the person saw it.
+- An entry, an acceptance, a request for a review, a ruling, a confirmation or a run-off is refused if that run, its driver or its truck's name has changed since the person saw it.
 
 ### The trucks
 - A rodeo's two trucks have different names, leaving aside case, spacing and characters that don't show.
@@ -51,7 +51,9 @@ The brief leaves these open. Each says what the app does today.
 - Two drivers who are level on both touches and time have a dead heat, and nobody advances. A marshal starts a run-off, in which both drive both trucks again from nothing.
 - There are no walkovers. A run that isn't finished is entered as "Did not finish", which counts as 99 touches and 59:59.99. The other driver still drives both trucks, and could lose to it by touching 100 cones or more. If both have gone, a supervisor has to score one of them ahead for the bracket to go on.
 - A truck may be given a name that's only nearly the other's, such as with a full stop added. It's logged like any other renaming.
-- A run that a marshal has begun to time, count or type is kept on their device until it's entered, and its clock runs on through a reload. If someone else enters it first, or its driver or truck changes while they're away, it's only listed under the duel, until they discard it.
+- A run that a marshal has begun to time, count or type is kept on their device until it's entered, and its clock runs on through a reload. If someone else enters it first, its target changes, or its driver or truck changes while they're away, it's only listed under the duel, until they discard it.
+- A ruling's form gives the old target and the new, if the score that's typed would change it. If the form gave no such warning, and by the time it arrives the ruling would change the target, it's refused.
+- From a change until the last run is entered, the duel's screen, the big screen and that driver's home screen say that the target has changed, even once it's confirmed.
 - If an entry changes while someone has it open to correct or review, any part of the score that they haven't typed in follows it.
 - A request for a review needs a reason, and a ruling needs a note, which everyone can read.
 - A rodeo takes from 2 to 128 drivers. The lineup's order is the seeding, and any byes go to the top seeds. Whoever signs up is seeded last.

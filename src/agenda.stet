@@ -12,13 +12,15 @@ import ./state { State }
 // The most pressing thing about a duel, for one person.
 pub type Cue =
   | check_entry(Slot, Score)
-  | drive_last(Target)
+  | drive_last(target: Target, has_changed: Bool)
   | drive(Slot)
   | review(Slot)
+  | confirm_target
   | start_run_off
   | enter(Slot)
   | wait_for_driver(Slot)
   | wait_for_review(Slot)
+  | wait_for_confirmation
   | wait_for_run(Slot)
   | wait_for_run_off
 
@@ -34,7 +36,7 @@ pub data Item {
   cue: Cue,
 }
 
-// The user's own duels come first, then reviews, then those that have started.
+// The user's own duels come first, then reviews and new targets, then those that have started.
 export query get(user: User, db: State) -> List<Item> {
   var items = List<Item>()
   for (rodeo_id, saved) in access.rodeos(db) {
@@ -56,7 +58,9 @@ export query get(user: User, db: State) -> List<Item> {
     }
   }
 
-  items.sorted_by(item => (not item.is_mine, item.cue is not :review(_), not item.is_started))
+  items.sorted_by(
+    item => (not item.is_mine, item.cue is not :review(_) | :confirm_target, not item.is_started)
+  )
 }
 
 fn cue(user: User, duel: Duel) -> Cue {
@@ -70,11 +74,13 @@ fn cue(user: User, duel: Duel) -> Cue {
   }
 
   if access.may_start_run_off(user, duel) { return :start_run_off }
-  slot = duel.heat.up_next() else return hold_up(duel)
-  if duel.driver(slot.side) == user.id {
-    return if duel.heat.target() is some(target) { :drive_last(target) } else { :drive(slot) }
+  if access.may_confirm_target(user, duel) { return :confirm_target }
+  if duel.driver(Slot.last.side) == user.id and duel.heat.target() is some(target) {
+    return :drive_last(target, duel.heat.target_changes > 0)
   }
 
+  slot = duel.heat.up_next() else return hold_up(duel)
+  if duel.driver(slot.side) == user.id { return :drive(slot) }
   if access.may_now(user, duel, :enter, slot) { :enter(slot) } else { :wait_for_run(slot) }
 }
 
@@ -82,7 +88,7 @@ fn cue(user: User, duel: Duel) -> Cue {
 fn hold_up(duel: Duel) -> Cue {
   if slots_with(duel, :entered).first() is some(slot) { return :wait_for_driver(slot) }
   if slots_with(duel, :disputed).first() is some(slot) { return :wait_for_review(slot) }
-  :wait_for_run_off
+  if duel.heat.awaits_confirmation { :wait_for_confirmation } else { :wait_for_run_off }
 }
 
 fn slots_with(duel: Duel, status: Status) -> List<Slot> {

@@ -97,3 +97,22 @@ test "a marshal's long list starts with six duels, and opens to show the rest" {
     expect tab.count(css(".cue")) == 8
   })
 }
+
+test "a new target is on its driver's home screen, and an official is asked to confirm it" {
+  play(() => {
+    yard = drawn(["ann", "bo"])
+    yard.drive([(0, "60.0"), (0, "70.0"), (0, "7.10")])
+    yard.rule(:third, 0, "71.0")
+    news: List<Text> = [
+      "Your target has changed. Start afresh when the marshal tells you to.",
+      "You have the last run. To win, you need:",
+      "A clean run, in 1:00.99 or quicker",
+    ]
+    expect cues(yard.driver("bo")) == news
+    expect cues(yard.driver("ann")) == ["Waiting for a marshal to tell bo their new target."]
+    expect cues(yard.marshal) == ["The target has changed. Tell bo, and confirm that you have."]
+
+    yard.marshal.send(Server.runs.confirm_target(yard.seen_target()))
+    expect cues(yard.driver("bo")) == news and cues(yard.marshal) == ["Enter run 4, for bo."]
+  })
+}

@@ -32,6 +32,7 @@ pub data Sheet {
   heat: Heat,
   run_offs: Int,
   offers: List<Offer>,
+  may_confirm_target: Bool,
   may_start_run_off: Bool,
   log: List<LogLine>,
 }
@@ -53,6 +54,7 @@ export query get(user: User, db: State, rodeo_id: Text, number: DuelNumber) -> S
       turn: runs.turn(rodeo_id, saved.details, number, duel, slot),
       actions: Action.all.filter(action => access.may_now(user, duel, action, slot)),
     }),
+    may_confirm_target: access.may_confirm_target(user, duel),
     may_start_run_off: access.may_start_run_off(user, duel),
     log: merged(log_lines(db, user, rodeo_id, number, duel), renamed.flat_map(lines => lines)),
   }

@@ -13,9 +13,8 @@ import ./roles { Role }
 import ./state { Objection, State }
 
 // One driver's go on one truck. People know a truck by its name, and the two may swap names until a
-// run is entered. `run` is none until a marshal has entered it. `target` is what the last run
-// needs, which a ruling on any of the others may withdraw. Each time, the last run starts afresh,
-// and `restarts` counts that.
+// run is entered. `run` is none until a marshal has entered it. `restarts` counts the times that
+// the last run has had to start afresh, because its target changed.
 pub data Turn {
   rodeo_id: Text,
   number: DuelNumber,
@@ -24,7 +23,6 @@ pub data Turn {
   driver_id: Text,
   truck_name: Text,
   run: Run?,
-  target: Target?,
   restarts: Int,
 }
 
@@ -37,7 +35,6 @@ pub fn turn(rodeo_id: Str, rodeo: Details, number: DuelNumber, duel: Duel, slot:
     driver_id: duel.driver(slot.side),
     truck_name: rodeo.truck_name(slot.truck),
     run: duel.heat.run(slot),
-    target: duel.heat.target(),
     restarts: if slot is :last { duel.heat.target_changes } else { 0 },
   }
 }
@@ -99,7 +96,8 @@ export mutation ask_for_review(
   save(edit db, tx, seen.value, duel, answer(seen.value, :dispute))
 }
 
-// Settles a run at this score, which may be the one that was entered.
+// Settles a run at this score, which may be the one that was entered. A form that showed no
+// warning says `must_keep_target`, since a target may have been set that it doesn't know of.
 export mutation review(
   user: User,
   edit db: State,
@@ -107,6 +105,7 @@ export mutation review(
   seen: Seen<Turn>,
   score: Score,
   note: Note,
+  must_keep_target: Bool = false,
 ) {
   // A ruling never overwrites a score that the supervisor didn't see, and any of the first three
   // can be put right until the last is entered.
@@ -115,39 +114,58 @@ export mutation review(
       and officiates(old db, user, seen.value, :supervisor)
       and seen.value.run is not none
       and (seen.value.slot is :last or duel_of(old db, seen.value)?.heat.last is none)
-      and duel_of(old db, seen.value)?.winner() is none)
+      and duel_of(old db, seen.value)?.winner() is none
+      and not (must_keep_target
+        and duel_of(old db, seen.value)?.heat.target_change(seen.value.slot, score) is not none))
+  claim if succeeds
+      and must_keep_target
+      and duel_of(old db, seen.value)?.heat.target() is some(told) {
+    duel_of(db, seen.value)?.heat.target() == told
+  }
+
   claim if succeeds { now_has(db, seen.value, score, :reviewed) }
   claim if succeeds {
     duel_of(db, seen.value)?.log.last()?.what is some(:step(ruling)) and ruling.note == note
   }
 
   duel = duel_as_seen(db, user, seen, :review)
+  if must_keep_target and duel.heat.target_change(seen.value.slot, score) is not none {
+    fail calls.invalid("This ruling would now change the last run's target. Check it again.")
+  }
+
   save(edit db, tx, seen.value, duel, Step { action: :review, slot: seen.value.slot, score, note })
 }
 
-// Says that the last driver has been told their new target, and will start afresh. `seen` is their
-// turn.
-export mutation confirm_target(user: User, edit db: State, edit tx: Tx, seen: Seen<Turn>) {
+// What an official sees when they confirm a target. `last` is its driver's turn.
+pub data NewTarget { last: Turn, target: Target }
+
+// Says that the last driver has been told their new target, and will start afresh.
+export mutation confirm_target(user: User, edit db: State, edit tx: Tx, seen: Seen<NewTarget>) {
   // What's confirmed is the very target that the official saw, with no change since.
+  spec last = seen.value.last
   claim succeeds
-    == (is_current(old db, seen.value)
-      and officiates(old db, user, seen.value, :marshal)
-      and seen.value.slot is :last
-      and seen.value.target is not none
-      and duel_of(old db, seen.value)?.heat.awaits_confirmation == true)
+    == (is_current(old db, last)
+      and officiates(old db, user, last, :marshal)
+      and last.slot is :last
+      and duel_of(old db, last)?.heat.target() == seen.value.target
+      and duel_of(old db, last)?.heat.awaits_confirmation == true)
   claim if succeeds {
-    is_current(db, seen.value)
-      and is_up_next(db, seen.value)
-      and duel_of(db, seen.value)?.log.last()?.what is some(:confirmed(logged))
+    is_current(db, last)
+      and is_up_next(db, last)
+      and duel_of(db, last)?.heat.target() == seen.value.target
+      and duel_of(db, last)?.log.last()?.what is some(:confirmed(logged))
       and logged == seen.value.target
   }
 
-  Turn { rodeo_id, number, .. } = seen.value
+  Turn { rodeo_id, number, .. } = seen.value.last
   var duel = access.duel_to_change(db, user, rodeo_id, number, :enter, :last)
   current = turn(rodeo_id, access.rodeo(db, rodeo_id).details, number, duel, :last)
-  seen.check_unchanged(current, message: what_changed(seen.value, current))
-  (some(target), true) = (current.target, duel.heat.awaits_confirmation)
+  (some(target), true) = (duel.heat.target(), duel.heat.awaits_confirmation)
     else fail calls.invalid("There's no new target to confirm. Someone may have just done it.")
+  seen.check_unchanged(
+    NewTarget { last: current, target },
+    message: what_changed(seen.value.last, current),
+  )
   duel.confirm_target(target, user.id, tx.now)
   db.duels.put((rodeo_id, number), duel)
 }
@@ -184,12 +202,7 @@ fn what_changed(seen: Turn, current: Turn) -> Text {
     return "This run's truck is now called {current.truck_name}. Check that it's the right one."
   }
 
-  if seen.run == current.run and seen.driver_id == current.driver_id {
-    if current.target is none { return "The last run has just been entered." }
-    if seen.target is none {
-      return "The last driver has just been given their target. Check it."
-    }
-
+  if seen.restarts != current.restarts {
     return "The target has changed since you saw it, so the last run has to start afresh."
   }
 
@@ -220,13 +233,12 @@ fn save(edit db: State, tx: Tx, seen: Turn, take duel: Duel, step: Step) {
 spec fn duel_of(db: State, seen: Turn) -> Duel? { db.duel(seen.rodeo_id, seen.number) }
 
 // Whether it's still that driver's turn on that truck in that heat, its run has the same score,
-// status and revision, and the target is the same. For the last run, that hasn't changed at all.
+// status and revision, and if it's the last, its target hasn't changed even once.
 spec fn is_current(db: State, seen: Turn) -> Bool {
   duel_of(db, seen) is some(duel)
     and duel.run_offs == seen.run_offs
     and duel.driver(seen.slot.side) == seen.driver_id
     and duel.heat.run(seen.slot) == seen.run
-    and duel.heat.target() == seen.target
     and seen.restarts == (if seen.slot is :last { duel.heat.target_changes } else { 0 })
     and db.rodeos.row(seen.rodeo_id)?.details is some(rodeo)
     and seen.truck_name == if seen.slot.truck is :a { rodeo.truck_a } else { rodeo.truck_b }

@@ -102,8 +102,7 @@ test "a driver who did what they were told wins, since no ruling can then move t
     ruling = Server.runs.review(yard.seen(:first), score(0, "50"), "Clean on the video.")
     yard.enter(:last, 0, "60")
 
-    expect yard.boss.send(ruling) fails e and e.message == "The last run has just been entered."
-    expect yard.rule(:first, 0, "50") fails e and e.message.contains("the first three can't change")
+    expect yard.boss.send(ruling) fails e and e.message.contains("the first three can't change")
     yard.accept(:last)
     expect yard.sheet().heat.outcome() == :won(:lower)
   })
@@ -124,13 +123,13 @@ test "only an official outside the duel confirms a target, and only the one that
     yard = drawn(["ann", "bo"])
     yard.drive([(0, "60.0"), (0, "70.0"), (0, "7.10")])
     yard.rule(:third, 0, "71.0")
-    shown = yard.seen(:last)
+    shown = yard.seen_target()
     yard.rule(:third, 0, "72.0")
-    expect shown.value.target == some(:on_time(score(0, "1:00.99")))
+    expect shown.value.target == :on_time(score(0, "1:00.99"))
     expect yard.marshal.send(Server.runs.confirm_target(shown)) fails e
       and e.message.contains("The target has changed since you saw it")
 
-    confirming = Server.runs.confirm_target(yard.seen(:last))
+    confirming = Server.runs.confirm_target(yard.seen_target())
     for driver in [yard.sheet().upper, yard.sheet().lower] {
       yard.boss.send(Server.people.set_role(driver.id, :marshal))
     }
@@ -146,17 +145,6 @@ test "only an official outside the duel confirms a target, and only the one that
     expect yard.boss.send(confirming) fails e and e.message.contains("no new target to confirm")
     expect yard.sheet().log.last()?.what == some(:confirmed(:on_time(score(0, "1:01.99"))))
     yard.enter(:last, 0, "61")
-  })
-}
-
-test "a ruling from a screen that had no target yet can't withdraw one without warning" {
-  play(() => {
-    yard = drawn(["ann", "bo"])
-    yard.drive([(1, "50"), (0, "45")])
-    yard.enter(:third, 0, "50")
-    ruling = Server.runs.review(yard.seen(:first), score(0, "50"), "Clean on the video.")
-    yard.accept(:third)
-    expect yard.boss.send(ruling) fails e and e.message.contains("just been given their target")
   })
 }
 

@@ -9,7 +9,7 @@ import ./account { joined, signed_in }
 import ./duels { Sheet }
 import ./lineup { draw, rodeo_of }
 import ./people { invited }
-import ./runs { Turn }
+import ./runs { NewTarget, Turn }
 
 pub data Yard { id: Text, boss: TestClient, marshal: TestClient, drivers: Map<Text, TestClient> }
 
@@ -33,6 +33,11 @@ pub fn Yard.sheet(self, number: Int = 1) -> Sheet { @boss.send(Server.duels.get(
 
 pub fn Yard.seen(self, slot: Slot, number: Int = 1) -> Seen<Turn> {
   Seen.of(@sheet(number).offers[Int(slot)].turn)
+}
+
+pub fn Yard.seen_target(self) -> Seen<NewTarget> {
+  target = @sheet().heat.target() else panic("there's no target")
+  Seen.of(NewTarget { last: @seen(:last).value, target })
 }
 
 pub fn Yard.enter(self, slot: Slot, touches: Int, time: Str, number: Int = 1) {

@@ -26,12 +26,17 @@ pub view AgendaList(title: Str, items: List<Item>) {
 view AgendaCard(item: Item) {
   <li
     class="card"
-    class.urgent={item.cue is :check_entry(_, _) | :drive(_) | :drive_last(_) | :review(_)}
+    class.urgent={
+      item.cue is :check_entry(_, _) | :drive(_) | :drive_last(_, _) | :review(_) | :confirm_target
+    }
   >
     <small class="muted">"{item.rodeo.name} · {item.name}"</small>
     <h3><a href={address(item)}>"{item.upper} v {item.lower}"</a></h3>
+    if item.cue is :drive_last(_, true) {
+      <p class="cue">"Your target has changed. Start afresh when the marshal tells you to."</p>
+    }
     <p class="cue">{prompt(item)}</p>
-    if item.cue is :drive_last(target) {
+    if item.cue is :drive_last(target, _) {
       for i, way in wording.ways_to_win(target) key i {
         <p class="cue way">
           if i > 0 { "or " } {way}
@@ -40,7 +45,7 @@ view AgendaCard(item: Item) {
     }
     match item.cue {
       :drive(slot) | :enter(slot) => <TruckTag truck={slot.truck} details={item.rodeo}/>
-      :drive_last(_) => <TruckTag truck={Slot.last.truck} details={item.rodeo}/>
+      :drive_last(_, _) => <TruckTag truck={Slot.last.truck} details={item.rodeo}/>
       else => {}
     }
   </li>
@@ -58,14 +63,18 @@ fn address(item: Item) -> Href {
 fn prompt(item: Item) -> Text {
   match item.cue {
     :check_entry(slot, score) => "Check your entry for run {slot.number}: {wording.score(score)}."
-    :drive_last(:out_of_reach) => "You have the last run, though it can't win you the duel."
-    :drive_last(_) => "You have the last run. To win, you need:"
+    :drive_last(:out_of_reach, _) => "You have the last run, though it can't win you the duel."
+    :drive_last(_, _) => "You have the last run. To win, you need:"
     :drive(slot) => "You're up next, for run {slot.number}."
     :review(slot) => "{driver(item, slot)} has asked for a review of run {slot.number}."
+    :confirm_target =>
+      "The target has changed. Tell {driver(item, :last)}, and confirm that you have."
     :start_run_off => "It's a dead heat. Start the run-off."
     :enter(slot) => "Enter run {slot.number}, for {driver(item, slot)}."
     :wait_for_driver(slot) => "Waiting for {driver(item, slot)} to accept run {slot.number}."
     :wait_for_review(slot) => "Waiting for a supervisor to review run {slot.number}."
+    :wait_for_confirmation =>
+      "Waiting for a marshal to tell {driver(item, :last)} their new target."
     :wait_for_run(slot) => "{driver(item, slot)} is up next, for run {slot.number}."
     :wait_for_run_off => "It's a dead heat. A marshal will start the run-off."
   }

@@ -12,3 +12,7 @@
 .now h1 a { color: var(--yellow); text-decoration: none }
 .now > h2 { font-size: 2rem }
 .up-next { font-size: 1.4rem }
+
+/* With a long target there's only room for the notice's heading. */
+.now :global(.changed) { padding-block: 0.4em }
+.now :global(.changed p) { display: none }

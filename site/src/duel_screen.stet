@@ -5,8 +5,9 @@ import ../../share/bracket { DuelNumber }
 import ../../share/wording
 import ../../src/duel { Step }
 import ../../src/duels { LogLine, Logged, Sheet }
+import ../../src/runs { NewTarget }
 import ./layout { Shell }
-import ./run_actions { RunOffButton }
+import ./run_actions { ConfirmTargetButton, RunOffButton }
 import ./run_card { RunCard }
 import ./scoreboard { Scoreboard, Verdict }
 
@@ -25,6 +26,14 @@ view DuelScreen(id: Text, number: DuelNumber) at "/rodeos/{id}/duels/{number}" i
     </hgroup>
     <Scoreboard sheet={@sheet}/>
     <Verdict sheet={@sheet}/>
+    if @sheet.may_confirm_target
+        and @sheet.offers.last() is some(last)
+        and @sheet.heat.target() is some(target) {
+      <ConfirmTargetButton
+        shown={NewTarget { last: last.turn, target }}
+        driver={@sheet.lower.name}
+      />
+    }
     if @sheet.may_start_run_off and @sheet.offers.last() is some(last) {
       <RunOffButton last={last.turn}/>
     }

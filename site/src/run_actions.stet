@@ -2,10 +2,11 @@
 import calls { Seen }
 import drafts
 import editing { Draft }
+import ../../share/wording
 import ../../src/duel { Note }
 import ../../src/duels { Offer, Sheet }
-import ../../src/runs { Turn }
-import ./score_form { Consequence, DidNotFinishButton, ScoreFields, TypedScore }
+import ../../src/runs { NewTarget, Turn }
+import ./score_form { Consequence, DidNotFinishButton, ScoreFields, TypedScore, target_change }
 import ./stopwatch { Stopwatch }
 
 type OpenForm = correction | objection | ruling
@@ -100,9 +101,11 @@ view EntryForm(sheet: Sheet, seen: Seen<Turn>, on.close) {
   </form>
 }
 
-// A draft mustn't come back for another driver or truck, in a run-off, or over someone's entry.
+// A draft mustn't come back for another driver or truck, in a run-off, after the target has
+// changed, or over someone's entry.
 fn draft_name(turn: Turn) -> Text {
-  kind = if turn.run is none { "entry" } else { "correction" }
+  attempt = if turn.restarts == 0 { "entry" } else { "restart {turn.restarts}" }
+  kind = if turn.run is none { attempt } else { "correction" }
   "{kind} {turn.run_offs} {turn.slot.name} {turn.driver_id} {turn.truck_name}"
 }
 
@@ -127,9 +130,10 @@ view ObjectionForm(seen: Seen<Turn>, on.close) {
 view RulingForm(sheet: Sheet, seen: Seen<Turn>, on.close) {
   // allow(unchecked-edit): `seen` stops a save over a change that the person hasn't been shown.
   var draft = Draft.of(TypedScore.of(seen.value.run?.score))
+  live change = target_change(sheet, seen.value.slot, @draft)
 
   fn rule(typed: TypedScore, note: Note) {
-    await Server.runs.review(seen, typed.read(), note)
+    await Server.runs.review(seen, typed.read(), note, must_keep_target: @change is none)
     await on.close()
   }
 
@@ -143,12 +147,29 @@ view RulingForm(sheet: Sheet, seen: Seen<Turn>, on.close) {
       }
     </small>
     <Consequence sheet={sheet} slot={seen.value.slot} draft={@draft}/>
+    if @change is some(change) {
+      <p class="alert warning">
+        "This would change the target {wording.target_change(change)}. The old one would be "
+        "withdrawn, and {sheet.lower.name} would have to be told, and start the last run afresh."
+      </p>
+    }
     <div class="row">
       <button class="primary">"Settle this run"</button>
       <button type="button" on.click={on.close()}>"Cancel"</button>
       <DidNotFinishButton draft={edit @draft}/>
     </div>
   </form>
+}
+
+pub view ConfirmTargetButton(shown: NewTarget, driver: Str) {
+  live decision = calls.deciding_on(shown)
+
+  <div class="card stack">
+    <p>"Has {driver} been told this target, and will they start afresh?"</p>
+    <button class="primary" on.click={await Server.runs.confirm_target(@decision.seen)}>
+      "Confirm the new target"
+    </button>
+  </div>
 }
 
 // `last` is the dead heat's last turn.

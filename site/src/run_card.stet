@@ -28,15 +28,19 @@ pub view RunCard(sheet: Sheet, offer: Offer) {
         <span class="badge end {tone(run.status)}">{status_label(run.status)}</span>
       } else {
         <p class="muted">
-          if @is_next { "Up next" } else { "Still to come" }
+          if @is_next { "Up next" } else if sheet.heat.awaits_confirmation { "The target has changed, so this run waits until that's confirmed above." } else { "Still to come" }
         </p>
       }
     </div>
     if offer.turn.run?.status == :disputed and latest_reason(sheet, @slot) is some(reason) {
       <q>{reason}</q>
     }
-    // What's half typed for one driver mustn't carry over to a run-off, or to a new draw.
-    <RunActions key={(offer.turn.run_offs, offer.turn.driver_id)} sheet={sheet} offer={offer}/>
+    // What's half typed for one run mustn't carry over to a run-off, a new draw or a fresh start.
+    <RunActions
+      key={(offer.turn.run_offs, offer.turn.driver_id, offer.turn.restarts)}
+      sheet={sheet}
+      offer={offer}
+    />
   </article>
 }
 

@@ -3,7 +3,7 @@ import calls
 import editing { Draft }
 import icons { Icon }
 import ../../share/clock_text
-import ../../share/heat { Run, Slot }
+import ../../share/heat { Run, Slot, TargetChange }
 import ../../share/scoring { Score, did_not_finish, max_touches }
 import ../../src/duels { Sheet }
 import ./scoreboard { result_of }
@@ -82,4 +82,10 @@ fn result_with(sheet: Sheet, slot: Slot, typed: TypedScore) -> Text? {
   var heat = copy sheet.heat
   heat.set_run(slot, Run { score, status: :entered })
   result_of(sheet, heat)
+}
+
+// What a ruling with this score would do to the target.
+pub fn target_change(sheet: Sheet, slot: Slot, draft: Draft<TypedScore>) -> TargetChange? {
+  score = (try draft.value()).read() catch _ { return none }
+  sheet.heat.target_change(slot, score)
 }

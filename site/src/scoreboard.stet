@@ -57,6 +57,7 @@ view Tally(sheet: Sheet, side: Side) {
 pub view Verdict(sheet: Sheet) {
   <div role="status">
     if sheet.heat.target() is some(target) {
+      if sheet.heat.target_changes > 0 { <NewTargetNotice sheet={sheet}/> }
       <TargetNotice
         target={target}
         who={if sheet.my_side == :lower { none } else { sheet.lower.name }}
@@ -76,6 +77,21 @@ pub view Verdict(sheet: Sheet) {
         <p>"Its target appears here once the first three runs are accepted or reviewed."</p>
       </div>
     }
+  </div>
+}
+
+view NewTargetNotice(sheet: Sheet) {
+  <div class="verdict changed">
+    <h2>
+      if sheet.my_side == :lower { "Your target has changed" } else { "The target has changed" }
+    </h2>
+    <p>
+      "The last run starts afresh"
+      if sheet.heat.awaits_confirmation {
+        ", once a marshal confirms that its driver has been told"
+      }
+      "."
+    </p>
   </div>
 }
 
