@@ -62,7 +62,7 @@ pub fn Duel.refusal(self, action: Action, slot: Slot) -> Str? {
     return "This duel has been decided, so its runs can't change."
   }
 
-  if slot is not :last and @heat.last is not none {
+  if action is :review and slot is not :last and @heat.last is not none {
     return "The last run has been entered, so the first three can't change."
   }
 

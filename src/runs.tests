@@ -3,7 +3,7 @@ import calls { Edit }
 import tasks
 import server/scenarios { kill, start }
 import ../share/bracket { max_drivers }
-import ../share/heat { Status }
+import ../share/heat { Heat, Status }
 import ./lineup { seen_seeding }
 import ./main { play }
 import ./people { invited }
@@ -191,6 +191,71 @@ test "a marshal's screen from before a new draw can't score the wrong driver" {
   })
 }
 
+// What can happen before the last run. The marshal's presses go by their latest look at the screen.
+type Move = rule_quick | rule_slow | rule_touched | look | confirm | enter
+type Moves = List<Move> where it.size <= 12
+
+// Ann's first run has a touch, and Bo's is clean but slow, so her second run's time doesn't matter.
+// If that one has a touch too, he can afford one.
+test "whatever the order, a last run is entered just if its target is the one that's been told" (
+  moves: Moves,
+) {
+  set_time_limit(5m)
+  play(() => {
+    yard = drawn(["ann", "bo"])
+    yard.drive([(1, "30"), (0, "70"), (0, "30")])
+    var (turn, target) = (yard.seen(:last), yard.seen_target())
+    var may_touch = 0, is_told = true, has_seen = true, is_entered = false
+    for move in moves {
+      match move {
+        :look => if not is_entered {
+          (turn, target) = (yard.seen(:last), yard.seen_target())
+          has_seen = true
+        }
+        :confirm => {
+          is_saved = yard.marshal.post_call(Server.runs.confirm_target(target)).status() < 300
+          expect is_saved == (has_seen and not is_told)
+          if is_saved { is_told = true }
+        }
+        :enter => {
+          is_saved = yard.marshal.post_call(Server.runs.enter(turn, score(0, "50"))).status() < 300
+          expect is_saved == (has_seen and is_told and not is_entered)
+          if is_saved { is_entered = true }
+        }
+        :rule_quick | :rule_slow | :rule_touched => {
+          touches = if move is :rule_touched { 1 } else { 0 }
+          ruled = score(touches, if move is :rule_slow { "35" } else { "30" })
+          reply = yard.boss.post_call(Server.runs.review(yard.seen(:third), ruled, "On the video."))
+          expect (reply.status() < 300) == not is_entered
+          if not is_entered and touches != may_touch {
+            (may_touch, is_told, has_seen) = (touches, false, false)
+          }
+        }
+      }
+
+      expect Heat { ..yard.sheet().heat, last: none }.target() == some(:any_time(may_touch))
+    }
+  })
+}
+
+test "a run-off's target needs no confirming, whatever became of the dead heat's" {
+  play(() => {
+    yard = drawn(["ann", "bo"])
+    yard.drive([(0, "50"), (0, "50"), (0, "5")])
+    yard.rule(:third, 0, "50")
+    confirming = Server.runs.confirm_target(yard.seen_target())
+    yard.marshal.send(confirming)
+    yard.enter(:last, 0, "50")
+    yard.accept(:last)
+    yard.marshal.send(Server.runs.start_run_off(yard.seen(:last)))
+    yard.drive([(0, "50"), (0, "50"), (0, "5")])
+    expect yard.sheet().heat.up_next() == :last and yard.sheet().heat.target_changes == 0
+
+    yard.rule(:third, 0, "50")
+    expect yard.marshal.send(confirming) fails e and e.message.contains("A run-off has started")
+  })
+}
+
 // What a supervisor can still change while the first run is being driven.
 type SetUpChange = swap_trucks | rename_a | rename_b | rename_rodeo | swap_seeds | draw_again
 
@@ -333,6 +398,39 @@ test "of two supervisors who rule on a run at once, the second doesn't overwrite
 
       expect saved[0] != saved[1] and yard.sheet().log.size == 2
       expect yard.sheet().heat.first?.score.touches == if saved[0] { 0 } else { 1 }
+    })
+  })
+}
+
+test "of a ruling that changes the target and the last run's entry, just one is saved" {
+  play(() => {
+    yard = drawn(["ann", "bo"])
+    yard.drive([(0, "60"), (0, "70"), (0, "71")])
+    racers = [
+      (copy yard.boss, Server.runs.review(yard.seen(:third), score(0, "72"), "On the video.")),
+      (copy yard.marshal, Server.runs.enter(yard.seen(:last), score(0, "50"))),
+    ]
+    simulate(only: [], () => {
+      saved = tasks.map_index(2, i => racers[i].0.post_call(racers[i].1).status() < 300)
+      heat = yard.sheet().heat
+      expect saved[0] != saved[1]
+      expect heat.awaits_confirmation == saved[0] and (heat.last is not none) == saved[1]
+    })
+  })
+}
+
+test "a confirmation that races another change of target never covers that one" {
+  play(() => {
+    yard = drawn(["ann", "bo"])
+    yard.drive([(0, "60"), (0, "70"), (0, "7.10")])
+    yard.rule(:third, 0, "71")
+    racers = [
+      (copy yard.boss, Server.runs.review(yard.seen(:third), score(0, "72"), "On the video.")),
+      (copy yard.marshal, Server.runs.confirm_target(yard.seen_target())),
+    ]
+    simulate(only: [], () => {
+      saved = tasks.map_index(2, i => racers[i].0.post_call(racers[i].1).status() < 300)
+      expect saved[0] and yard.sheet().heat.awaits_confirmation
     })
   })
 }
