@@ -274,6 +274,31 @@ test "the clock and the count of cones outlast a reload in the middle of a run" 
   })
 }
 
+const still_running = "The clock is still running."
+
+test "a false start's time isn't entered while the clock is running for the real run" {
+  play(() => {
+    yard = drawn(["ann", "bo"])
+    tab = yard.open_duel(yard.marshal)
+    tab.click("Start the clock")
+    wait(3s)
+    for button in ["Stop the clock", "Start the clock", "One more touch", "One more touch"] {
+      tab.click(button)
+    }
+
+    wait(60s)
+    tab.click("Enter run")
+    expect yard.sheet().heat.first is none
+    expect tab.has_text(css("#run-1"), still_running)
+    wait(5s)
+    tab.click("Stop the clock")
+    tab.click("Enter run")
+    expect yard.sheet().heat.first is some(run)
+      and run.score.touches == 2
+      and 6_500 <= run.score.time < 6_600
+  })
+}
+
 type Making = typing | counting | timing | stopping | giving_up
 type Leaving = reload | back | link | new_tab
 
