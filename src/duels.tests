@@ -299,6 +299,58 @@ test "a false start's time isn't entered while the clock is running for the real
   })
 }
 
+type Press = start_or_stop | count_a_touch | type_a_time | give_up | refresh
+
+// Each press comes 10 seconds after the last, so the clock's time is worked out in whole seconds.
+test "whatever a marshal presses, only a time that they've finished taking is entered" {
+  set_time_limit(5m)
+  presses = [Press.start_or_stop, each(Press.all), each(Press.all)]
+  play(() => {
+    yard = drawn(["ann", "bo"])
+    tab = yard.open_duel(yard.marshal)
+    tab.type("Time", "3")
+    var seconds = 3, touches = 0, running_for: Int? = none
+    for press in presses {
+      match press {
+        :start_or_stop => {
+          tab.click(if running_for is none { "Start the clock" } else { "Stop the clock" })
+          (seconds, running_for) = if running_for is some(taken) {
+            (taken, none)
+          } else {
+            (seconds, some(0))
+          }
+        }
+        :count_a_touch => {
+          tab.click("One more touch")
+          touches = min(touches + 1, 99)
+        }
+        :type_a_time => {
+          tab.type("Time", "50")
+          seconds = 50
+        }
+        :give_up => {
+          tab.click("Did not finish")
+          (seconds, touches, running_for) = (3_599, 99, none)
+        }
+        :refresh => tab.reload()
+      }
+
+      wait(10s)
+      running_for = running_for.map(so_far => so_far + 10)
+    }
+
+    made = entry_form(tab)
+    tab.click("Enter run")
+    saved = yard.sheet().heat.first.map(run => (Int(run.score.touches), run.score.time / 100))
+    if running_for is none {
+      expect saved == some((touches, seconds))
+    } else {
+      expect saved is none
+      expect entry_form(tab) == made and tab.has_text(css("#run-1"), still_running)
+    }
+  })
+}
+
 type Making = typing | counting | timing | stopping | giving_up
 type Leaving = reload | back | link | new_tab
 
