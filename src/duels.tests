@@ -274,7 +274,7 @@ test "the clock and the count of cones outlast a reload in the middle of a run" 
   })
 }
 
-const still_running = "The clock is still running."
+const still_running = "Not entered, as the clock was running."
 
 test "a false start's time isn't entered while the clock is running for the real run" {
   play(() => {
@@ -299,9 +299,25 @@ test "a false start's time isn't entered while the clock is running for the real
   })
 }
 
-type Press = start_or_stop | count_a_touch | type_a_time | give_up | refresh
+test "a start that was pressed by mistake is canceled, and the time before it is entered" {
+  play(() => {
+    yard = drawn(["ann", "bo"])
+    tab = yard.open_duel(yard.marshal)
+    tab.click("Start the clock")
+    wait(50s)
+    tab.click("Stop the clock")
+    taken = tab.value("Time")
+    tab.click("Start the clock")
+    wait(5s)
+    tab.click("Cancel the clock")
+    tab.click("Enter run")
+    expect taken.starts_with("0:50.") and yard.sheet().heat.first?.score == score(0, taken)
+  })
+}
 
-// Each press comes 10 seconds after the last, so the clock's time is worked out in whole seconds.
+type Press = start_or_stop | cancel | count_a_touch | type_a_time | give_up | refresh
+
+// Each press comes 2 seconds after the last, so the clock's time is worked out in whole seconds.
 test "whatever a marshal presses, only a time that they've finished taking is entered" {
   set_time_limit(5m)
   presses = [Press.start_or_stop, each(Press.all), each(Press.all)]
@@ -320,6 +336,11 @@ test "whatever a marshal presses, only a time that they've finished taking is en
             (seconds, some(0))
           }
         }
+        :cancel => {
+          expect tab.is_visible("Cancel the clock") == (running_for is not none)
+          if running_for is not none { tab.click("Cancel the clock") }
+          running_for = none
+        }
         :count_a_touch => {
           tab.click("One more touch")
           touches = min(touches + 1, 99)
@@ -335,8 +356,8 @@ test "whatever a marshal presses, only a time that they've finished taking is en
         :refresh => tab.reload()
       }
 
-      wait(10s)
-      running_for = running_for.map(so_far => so_far + 10)
+      wait(2s)
+      running_for = running_for.map(so_far => so_far + 2)
     }
 
     made = entry_form(tab)

@@ -28,7 +28,13 @@ pub view RunCard(sheet: Sheet, offer: Offer) {
         <span class="badge end {tone(run.status)}">{status_label(run.status)}</span>
       } else {
         <p class="muted">
-          if @is_next { "Up next" } else if sheet.heat.awaits_confirmation { "The target has changed, so this run waits until that's confirmed above." } else { "Still to come" }
+          if @is_next {
+            "Up next"
+          } else if sheet.heat.awaits_confirmation {
+            "The target has changed, so this run waits until that's confirmed above."
+          } else {
+            "Still to come"
+          }
         </p>
       }
     </div>

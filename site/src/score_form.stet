@@ -18,8 +18,17 @@ pub fn TypedScore.of(score: Score?) -> TypedScore {
 
 fn touch_count(typed: Str) -> scoring.Touches? { scoring.Touches.of(try typed.trim().to_int()) }
 
-// Fails with a message for the field that's wrong.
+// Fails with a message that says what's wrong.
 pub fn TypedScore.read(self) -> Score {
+  // While the clock runs, the time in the field is from some earlier start.
+  claim if succeeds { @started is none }
+
+  if @started is not none {
+    fail calls.invalid(
+      "Not entered, as the clock was running. Stop it, or cancel it to keep the time above."
+    )
+  }
+
   time = clock_text.read(@time) else fail calls.invalid(
     "Enter a time such as 1:05.30 or 65.3, of under an hour.",
     field: "time",

@@ -4,7 +4,8 @@ import icons { Icon }
 import ../../share/clock_text
 import ./score_form { TypedScore }
 
-// Stopping it fills in the time. Its start is in the draft too, so it runs on through a reload.
+// Stopping it fills in the time, and canceling it leaves that alone. Its start is in the draft too,
+// so it runs on through a reload.
 pub view Stopwatch(edit draft: Draft<TypedScore>) {
   live started = @draft.started.value()
   var shown = 0
@@ -31,14 +32,19 @@ pub view Stopwatch(edit draft: Draft<TypedScore>) {
     }
   }
 
-  <button
-    type="button"
-    class="stopwatch"
-    class.running={@started is not none}
-    aria-label={if @started is none { "Start the clock" } else { "Stop the clock" }}
-    on.click={press()}
-  >
-    <Icon name={icons.timer}/>
-    if @started is none { "Start the clock" } else { "Stop at {clock_text.write(@shown)}" }
-  </button>
+  <div class="clock">
+    <button
+      type="button"
+      class="stopwatch"
+      class.running={@started is not none}
+      aria-label={if @started is none { "Start the clock" } else { "Stop the clock" }}
+      on.click={press()}
+    >
+      <Icon name={icons.timer}/>
+      if @started is none { "Start the clock" } else { "Stop at {clock_text.write(@shown)}" }
+    </button>
+    if @started is not none {
+      <button type="button" on.click={@draft.started.set(none)}>"Cancel the clock"</button>
+    }
+  </div>
 }
