@@ -5,6 +5,8 @@ import server/scenarios {
 }
 import ./main { play }
 import ./people { invited }
+import ./rodeos
+import ./yard { drawn }
 
 // `Server.FILE.NAME(…)` makes the call that the page would. A client's `send` sends it and returns
 // the result, or fails as it would on the page. `post_call` returns the whole reply.
@@ -87,5 +89,23 @@ test "someone changes the name that others see" with scenarios, test_tabs {
     tab.type("Your name", "Dana Whitlock")
     tab.click("Save name")
     expect tab.texts(css(".who")) == ["Dana Whitlock Supervisor"]
+  })
+}
+
+// ## Names
+
+fn rename_self(person: TestClient, to: Text) {
+  _ = person.send(Server.account.rename(Edit.of(person.send(Server.account.me()).name, to)))
+}
+
+test "two finalists can't change who won by swapping names" with scenarios {
+  play(() => {
+    yard = drawn(["ann", "bo"])
+    yard.drive([(1, "50"), (0, "50"), (0, "50"), (0, "50")])
+    for (person, name) in [("ann", "someone"), ("bo", "ann"), ("ann", "bo")] {
+      rename_self(yard.driver(person), name) catch _ {}
+    }
+
+    expect yard.boss.send(Server.rodeos.overview(yard.id)).summary.stage == :won("bo")
   })
 }
