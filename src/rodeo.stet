@@ -11,8 +11,8 @@ pub type RodeoName = Text
 pub type TruckName = Text
   where not it.is_blank() and it.char_count() <= 40, "Name the truck, in up to 40 characters."
 
-// What's left of a truck's name for a driver to tell it by. Case, spacing and characters that don't
-// show make no difference.
+// What's left of a truck's or a person's name to tell it by. Case, spacing and characters that
+// don't show make no difference.
 pub fn as_read(name: Str) -> Text {
   var shown = ""
   for char in unicode.nfkc(name).chars {

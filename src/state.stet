@@ -6,7 +6,7 @@ import server/saved_state
 import server/store
 import ../share/bracket { DuelNumber, Place }
 import ./duel { Duel, Note }
-import ./rodeo { Rodeo }
+import ./rodeo { Rodeo, as_read }
 import ./roles { Role }
 import ./rules
 
@@ -19,7 +19,7 @@ pub data Objection { reason: Note }
 
 pub type State {
   // By user id. Show these to others, and not email addresses.
-  pub names: store.Table<Text, UserName> = store.Table(),
+  pub names: store.Table<Text, UserName, store.InMemory, NameIndexes> = store.Table(),
   pub rodeos: store.Table<Text, Rodeo> = store.Table(),  // by id
 
   // By the rodeo's id and the duel's number. A duel has no row until its first run is entered.
@@ -30,6 +30,25 @@ pub type State {
 }
 
 pub State is store.Tables
+
+// This isn't a unique index, since accounts from an earlier release may share a name.
+pub data NameIndexes { as_read: store.Index<Text> }
+
+pub NameIndexes is store.Indexes<Text, UserName> {
+  fn add_keys(edit self, _id: Text, name: UserName) { @as_read.add(as_read(name)) }
+}
+
+// How many accounts have a name that reads like this one.
+pub fn State.count_named(self, name: Str) -> Int {
+  @names.count_by(it => it.as_read, as_read(name))
+}
+
+// Whether they're in a drawn lineup or a duel's log. A truck's new name is in its duels' logs.
+pub fn State.is_on_record(self, user_id: Str) -> Bool {
+  @rodeos.all().values().any(saved => {
+    (saved.is_drawn and saved.lineup.has(user_id)) or saved.renamings.any(it => it.by_id == user_id)
+  }) or @duels.all().values().any(duel => duel.log.any(event => event.by_id == user_id))
+}
 
 // The driver who has reached a place in the bracket, by the draw or by winning the duel for it.
 // Nothing else is saved when a winner advances, so the bracket can't disagree with the runs.
@@ -96,6 +115,21 @@ pub State is saved_state.Stored {
       only_own_name or tx.role >= Role.supervisor.rank(),
     )
     proved require kept_names
+
+    are_distinct = names.all_changes(before.names, (_, _, now) => {
+      after.count_named(now else return true) == 1
+    })
+
+    kept_distinct = tx.keeps_rule("nobody is given a name that another account has", are_distinct)
+    proved require kept_distinct
+
+    records_stand = names.all_changes(before.names, (member_id, was, _) => {
+      tx.role >= Role.supervisor.rank() or was is none or not before.is_on_record(member_id)
+    })
+
+    kept_on_record =
+      tx.keeps_rule("only a supervisor renames someone in a draw or a log", records_stand)
+    proved require kept_on_record
 
     only_own_entry = rodeos.all_changes(before.rodeos, (_, was, now) => {
       tx.role >= Role.supervisor.rank() or rules.only_joins_or_leaves(was, now, tx.user_id)

@@ -34,6 +34,48 @@ test "only a supervisor can set someone else's name" {
     == "only a supervisor can set someone else's name"
 }
 
+const name_taken = "nobody is given a name that another account has"
+
+// Ann and Bo have their names, and two accounts from an earlier release share one.
+fn named(take db: State = sample()) -> State {
+  for (id, name) in [("ann", "Ann"), ("bo", "Bo K"), ("cy", "Dave"), ("di", "Dave"), ("mo", "Mo")] {
+    db.names.put(id, name)
+  }
+
+  db
+}
+
+test "nobody is given a name that another account has, however it's spaced or disguised" {
+  (id, name) = (each("ann", "new"), each("Bo K", "bo  k", "BOK", "B\u{200B}o K ", "Ｂo K", "Dave"))
+  expect broken_by("su", :supervisor, named(), db => db.names.put(id, name)) == name_taken
+  expect broken_by("su", :supervisor, named(), db => db.names.put(id, "Bo")) is none
+}
+
+test "two accounts aren't given the same name at once" {
+  expect broken_by("su", :supervisor, named(), db => {
+    for id in ["ann", "bo"] { db.names.put(id, "Robin") }
+  }) == name_taken
+}
+
+test "a name can be respelled, and one that's shared can be kept or given up" {
+  expect broken_by("su", :supervisor, named(), db => db.names.put("bo", "BO K")) is none
+  expect broken_by("cy", :driver, named(), db => db.names.put("cy", each("Dave", "Dave C"))) is none
+  expect broken_by("cy", :driver, named(), db => db.names.put("cy", "DAVE")) == name_taken
+}
+
+test "only a supervisor renames someone in a draw or a log" {
+  var db = named()
+  force(edit db, "mo", :enter, :first)
+  force_names(edit db, "Toyota 8", "Linde", recorded_as: "di")
+  db.rodeos.put("open", rodeo_with(["cy"]))
+
+  id = each("bo", "mo", "di")
+  expect broken_by(id, :marshal, db, it => it.names.put(id, "Robin"))
+    == "only a supervisor renames someone in a draw or a log"
+  expect broken_by(each(id, "su"), :supervisor, db, it => it.names.put(id, "Robin")) is none
+  expect broken_by("cy", :driver, db, it => it.names.put("cy", "Robin")) is none
+}
+
 // ## Rodeos
 
 const not_their_rodeo = "only a supervisor changes a rodeo, but for joining or leaving it"
