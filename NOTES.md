@@ -4,7 +4,6 @@
 The brief leaves these open. Each says what the app does today.
 
 - **Can a result be overturned?** No. Nobody can change a run once its duel is decided.
-- **May two people have the same name?** Yes, and anyone can change theirs at any time, with nothing logged. Every screen shows today's names. So a duel can read "Dave v Dave", a marshal can show in a log as "Supervisor", and two finalists who swap names change who seems to have won. Results and rights go by the account. The alternative is that names are unique, and only a supervisor changes one once that person is in a draw or a log.
 
 ## Rules that always hold
 ### Who may see and do what
@@ -14,6 +13,10 @@ The brief leaves these open. Each says what the app does today.
 - A **supervisor** also sets up rodeos, makes the draw, reviews runs, invites people and gives out roles.
 - Marshals and supervisors may drive, but nobody enters or reviews a run in their own duel.
 - Only the driver and the supervisors can read why that driver asked for a review. Only supervisors see email addresses.
+
+### Names
+- Nobody is given a name that another account has, leaving aside case, spacing and characters that don't show.
+- Someone who is in a drawn lineup or a duel's log can't change their own name, unless they're a supervisor.
 
 ### Duels
 - Each driver makes one run on each of the two trucks.
@@ -62,3 +65,7 @@ The brief leaves these open. Each says what the app does today.
 - A rodeo can't be set for a day that has passed everywhere in the world. Its day doesn't limit when runs are entered.
 - The standings go by the round that each driver has reached, and then by fewest touches. Those who are still in come first, and of them, any who haven't driven yet come last.
 - An invitation can't be withdrawn while that person is in a lineup. A disabled person can't be added to one.
+- A name that's taken is refused with a suggestion to add an initial. Someone who is joining hears of it once they've given their code, which still works. A disabled account keeps its name, and so does an invitation until it's withdrawn.
+- Accounts that shared a name before that was refused can keep it, exactly as it's spelled.
+- A supervisor who is added at startup is called "Supervisor", or if that's taken, "Supervisor 2" and so on.
+- Someone who can't change their name is told on their Account screen to ask a supervisor. Renaming a truck after the first run counts as being in a log. Undoing a draw frees its drivers' names.

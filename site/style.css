@@ -25,6 +25,7 @@ h3 { font-size: 1.2rem }
 .who { line-height: 1.15 }
 .who small { display: block; color: var(--muted-foreground) }
 
+.fixed-name h2 { overflow-wrap: anywhere }
 .top { align-items: start }
 .with-aside { display: grid; grid-template-columns: minmax(0, 1fr); gap: 2rem; align-items: start }
 @media (min-width: 60rem) {

@@ -12,6 +12,11 @@ import ./state { Objection, State }
 
 pub fn is_supervisor(user: User) -> Bool { user.role >= Role.supervisor.rank() }
 
+// Every screen shows today's names, so a new one changes who seems to have done what.
+pub fn may_rename_self(db: State, user: User) -> Bool {
+  is_supervisor(user) or not db.is_on_record(user.id)
+}
+
 // Everyone who is signed in may see every rodeo.
 pub fn rodeos(db: State) -> List<(Text, Rodeo)> { db.rodeos.all().to_list() }
 

@@ -1,7 +1,7 @@
 import server/access_test { Customer }
 import server/scenarios { TestClient, anonymous }
 import server/two_worlds
-import ./account { joined, signed_in }
+import ./account { joined, rename_self, signed_in }
 import ./duels
 import ./lineup
 import ./main { play }
@@ -139,9 +139,11 @@ fn set_up_users(name: Str) -> Customer {
   (marshal, _) = invited("marshal-{name}", :marshal)
   (leaver, leaver_id) = invited("left-{name}", :supervisor)
   drivers = Map.of([Text(name), "rival-{name}"], it => (copy it, joined(it)))
+  newcomer = joined("new-{name}")  // The drivers are in a draw, so they can't change their names.
+  rename_self(newcomer, "Newcomer {name}")
   set_up_rodeos(name, drivers, marshal, admin)
   Customer {
-    people: drivers.values(),
+    people: drivers.values() + [newcomer],
     staff: [copy admin, copy marshal],  // They may see every user's data.
     staff_only: only_for_supervisors + only_for_marshals,
     refused: [(signed_out, "/_calls/account/me"), (marshal, only_for_supervisors.join(" "))],

@@ -1,7 +1,9 @@
 // Joining, signing in, and a user's own account.
 import calls { Edit }
+import error
 import server/backend { Password, Session, User }
 import ../share/joining { anyone_may_join }
+import ./access
 import ./account_mail
 import ./roles { Role }
 import ./state { database, State }
@@ -9,6 +11,15 @@ import ./state { database, State }
 pub type UserName = state.UserName
 
 pub fn name_of(db: State, user_id: Str) -> Text { db.names.get(user_id) else "" }
+
+// Someone who already shares their name can keep it.
+pub fn set_name(edit db: State, user_id: Text, name: UserName) {
+  if db.names.get(user_id) == name { return }
+  db.names.put(user_id, name)
+  if db.count_named(name) > 1 {
+    fail error.conflict("Someone else has that name. Try adding an initial.")
+  }
+}
 
 pub data Driver { key id: Text, name: Text }
 
@@ -21,10 +32,19 @@ export query me(user: User, db: State) -> Me {
   Me { name, role: roles.with_rank(user.role) }
 }
 
+// This isn't part of `me`, which every screen asks for, since it may read every log.
+export query may_rename(user: User, db: State) -> Bool { access.may_rename_self(db, user) }
+
 export mutation rename(user: User, edit db: State, name: Edit<UserName>) -> UserName {
   saved = db.names.get(user.id) else fail calls.not_found()
+  if not access.may_rename_self(db, user) {
+    fail calls.forbidden(
+      "You're in a draw or a duel's log, so ask a supervisor to change your name."
+    )
+  }
+
   new_name = name.over(saved)
-  db.names.put(user.id, new_name)
+  set_name(edit db, user.id, new_name)
   new_name
 }
 
@@ -44,7 +64,7 @@ export mutation join(
   if not anyone_may_join { fail calls.forbidden("You need an invitation to join.") }
   account_mail.check_can_send()
   backend.sign_up_with_code(edit session, email, password, code, database, (draft, user) => {
-    draft.state.names.insert(user.id, name)
+    set_name(edit draft.state, user.id, name)
   })
 }
 

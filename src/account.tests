@@ -1,10 +1,12 @@
 // Scenes get their users from `joined`, `signed_in` and `join_by_form`, and from people.tests.
+import tasks
 import test_tabs { BrowserTab, css, open_tab }
 import server/scenarios {
   Checkpoint, Reply, TestClient, anonymous, as_user, becomes_true, checkpoint, last_as_reply,
 }
+import ./lineup
 import ./main { play }
-import ./people { invited }
+import ./people { id_of, invited }
 import ./rodeos
 import ./yard { drawn }
 
@@ -94,7 +96,7 @@ test "someone changes the name that others see" with scenarios, test_tabs {
 
 // ## Names
 
-fn rename_self(person: TestClient, to: Text) {
+pub fn rename_self(person: TestClient, to: Text) {
   _ = person.send(Server.account.rename(Edit.of(person.send(Server.account.me()).name, to)))
 }
 
@@ -107,5 +109,90 @@ test "two finalists can't change who won by swapping names" with scenarios {
     }
 
     expect yard.boss.send(Server.rodeos.overview(yard.id)).summary.stage == :won("bo")
+  })
+}
+
+const taken = "Someone else has that name. Try adding an initial."
+
+const ask_a_supervisor =
+  "You're in a draw or a duel's log, so ask a supervisor to change your name."
+
+test "a newcomer whose name is taken is told so, and joins with the same code"
+    with scenarios, test_tabs {
+  play(() => {
+    (_, tab, since) = (joined("bo"), open_tab("/"), checkpoint())
+    tab.click("Create an account")
+    tab.type("Email", "new@example.com")
+    tab.type("Name", "Bo")
+    tab.type("Password", "a-password")
+    tab.click("Join")
+    tab.type("Code", mailed_code("new", since))
+    for name in ["Bo", "B O", "bo\u{AD}"] {
+      tab.type("Name", name)
+      tab.click("Join")
+      expect tab.is_visible(taken)
+    }
+
+    expect signed_in("admin").send(Server.people.list()).size == 2
+    tab.type("Name", "Bo T")
+    tab.click("Join")
+    expect tab.texts(css(".who")) == ["Bo T Driver"]
+  })
+}
+
+test "someone can respell their name, but can't take another's" with scenarios, test_tabs {
+  play(() => {
+    (_, tab) = (joined("ann"), joined("bo").open_tab("/account"))
+    tab.type("Your name", "ANN")
+    tab.click("Save name")
+    expect tab.is_visible(taken) and tab.texts(css(".who")) == ["bo Driver"]
+    tab.type("Your name", "Bo")
+    tab.click("Save name")
+    expect tab.texts(css(".who")) == ["Bo Driver"]
+  })
+}
+
+// That character is the one that grows the most when names are compared.
+test "the longest name can be taken once" with scenarios {
+  play(() => {
+    longest = "\u{FDFA}".repeat(100)
+    rename_self(joined("ann"), longest)
+    expect rename_self(joined("bo"), longest) fails e and e.message == taken
+  })
+}
+
+test "of several people who take a name at once, just one gets it" with scenarios {
+  play(() => {
+    (names, admin) = (["ann", "bo"], signed_in("admin"))
+    people = names.map(name => joined(name))
+    simulate(only: [], () => {
+      _ = tasks.map_index(3, i => if i < 2 {
+        people[i].post_call(Server.account.rename(Edit.of(names[i], "Robin")))
+      } else {
+        admin.post_call(Server.people.invite("Robin", "robin@example.com", :driver))
+      })
+
+      expect admin.send(Server.people.list()).count(it => it.name == "Robin") == 1
+    })
+  })
+}
+
+test "a name is fixed by the draw or by a log, and its owner is told whom to ask"
+    with scenarios, test_tabs {
+  play(() => {
+    yard = drawn(["ann", "bo"])
+    tab = yard.driver("bo").open_tab("/account")
+    expect tab.is_visible(ask_a_supervisor) and not tab.is_visible("Save name")
+    expect rename_self(yard.driver("bo"), "Robert") fails e and e.message == ask_a_supervisor
+
+    yard.boss.send(Server.lineup.undo_draw(lineup.seen_seeding(yard.id)))
+    rename_self(yard.driver("bo"), "Robert")
+    lineup.draw(yard.id)
+    rename_self(yard.marshal, "Mo")
+    yard.enter(:first, 0, "50")
+    expect rename_self(yard.marshal, "Maurice") fails e and e.message == ask_a_supervisor
+
+    yard.boss.send(Server.people.set_role(id_of(yard.boss, "mo"), :supervisor))
+    rename_self(yard.marshal, "Maurice")
   })
 }

@@ -22,8 +22,21 @@ pub fn add_first_supervisor() {
     "ADMIN_PASSWORD",
     database,
     Role.supervisor.rank(),
-    (draft, admin) => { draft.state.names.insert(admin.id, "Supervisor") },
+    (draft, admin) => { draft.state.names.insert(admin.id, free_name(draft.state)) },
   )
+}
+
+// "Supervisor", or if that's taken, "Supervisor 2" and so on.
+fn free_name(db: State) -> UserName {
+  claim db.count_named(result) == 0
+
+  var name: UserName = "Supervisor", number = 1
+  while db.count_named(name) > 0 {
+    number += 1
+    name = "Supervisor {number}"
+  }
+
+  name
 }
 
 pub data Person {
@@ -64,7 +77,7 @@ Invitation is backend.Change {
   fn save(self, staff: Staff, edit db: State, edit tx: Tx) {
     member = password_reset.invite(edit tx, @email, members.as_staff(staff), database)
     members.set_role(edit tx, member.id, @role.rank(), members.as_staff(staff), database)
-    db.names.put(member.id, @name)
+    account.set_name(edit db, member.id, @name)
   }
 }
 

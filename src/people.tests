@@ -1,6 +1,6 @@
 import test_tabs { css, open_tab }
-import server/scenarios { TestClient, anonymous, checkpoint }
-import ./account { mailed_code, signed_in }
+import server/scenarios { TestClient, anonymous, checkpoint, kill, start }
+import ./account { joined, mailed_code, signed_in }
 import ./main { play }
 import ./people
 import ./reset
@@ -59,5 +59,35 @@ test "a supervisor can disable another, even the first, but not themselves" with
     ann.send(Server.people.set_disabled(id_of(ann, "admin"), true))
     expect first.send(Server.people.list()) fails e and e.kind is :signed_out
     expect ann.send(Server.people.set_disabled(ann_id, true)) fails e and e.kind is :forbidden
+  })
+}
+
+test "nobody is invited under another's name, though they can be again under their own"
+    with scenarios, test_tabs {
+  play(() => {
+    admin = signed_in("admin")
+    for _ in 0..2 {
+      admin.send(Server.people.invite("Ann", "ann@example.com", :driver))
+    }
+
+    office = admin.open_tab("/people")
+    office.type("Their name", "a nn")
+    office.type("Their email", "other@example.com")
+    office.click("Invite")
+    expect office.is_visible("Someone else has that name. Try adding an initial.")
+    expect admin.send(Server.people.list()).size == 2
+
+    admin.send(Server.people.withdraw(id_of(admin, "ann")))
+    office.click("Invite")
+    expect admin.send(Server.people.list()).any(it => it.name == "a nn")
+  })
+}
+
+test "a supervisor who is added at startup gets a name that's free" with scenarios {
+  play(() => {
+    _ = joined("supervisor2")
+    kill()
+    start(["ADMIN_EMAIL=second@example.com"])
+    expect signed_in("second").send(Server.account.me()).name == "Supervisor 3"
   })
 }

@@ -6,11 +6,12 @@ import ./layout { Field, Shell }
 
 view AccountScreen() at "/account" in Shell {
   live me = await Server.account.me()
+  live may_rename = await Server.account.may_rename()
 
   <title>"Your account"</title>
   <h1>"Your account"</h1>
   <div class="columns top">
-    <NameForm name={@me.name}/>
+    if @may_rename { <NameForm name={@me.name}/> } else { <FixedName name={@me.name}/> }
     <PasswordForm/>
   </div>
 }
@@ -31,6 +32,13 @@ view NameForm(name: UserName) {
     <p class="muted">"This is what everyone sees in the bracket."</p>
     <button>"Save name"</button>
   </form>
+}
+
+view FixedName(name: Str) {
+  <div class="card stack fixed-name">
+    <h2>{name}</h2>
+    <p>"You're in a draw or a duel's log, so ask a supervisor to change your name."</p>
+  </div>
 }
 
 view PasswordForm() {
