@@ -4,6 +4,8 @@
 The brief leaves these open. Each says what the app does today.
 
 - **Can a result be overturned?** No. Nobody can change a run once its duel is decided.
+- **Should a supervisor's renaming of a person be logged?** It isn't, and every screen shows today's names. So a supervisor can still swap two finalists' names by way of a third, even if they're one of the two. Results and rights go by the account. The alternative is to log it, as a truck's new name is.
+- **May a person take a name that's only nearly another's,** such as "Bo." or one in look-alike letters? Yes, as a truck may.
 
 ## Rules that always hold
 ### Who may see and do what
@@ -16,7 +18,7 @@ The brief leaves these open. Each says what the app does today.
 
 ### Names
 - Nobody is given a name that another account has, leaving aside case, spacing and characters that don't show.
-- Someone who is in a drawn lineup or a duel's log can't change their own name, unless they're a supervisor.
+- Someone who is in a drawn lineup or a duel's log can't change their own name, unless they're a supervisor. A supervisor can rename anyone.
 
 ### Duels
 - Each driver makes one run on each of the two trucks.

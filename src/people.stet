@@ -1,9 +1,9 @@
 // What supervisors do to other people's accounts, including each other's. Nobody can change their
-// own, so a supervisor is always left.
+// own role or disable themselves, so a supervisor is always left.
 //
 // Nothing here sets a password or an address, since whoever can do that can sign in as anyone, and
 // read what's private to them. People choose their own passwords, by a link that's mailed to them.
-import calls
+import calls { Edit }
 import fields
 import server/backend { After, Staff, Tx }
 import server/members
@@ -93,6 +93,13 @@ export mutation withdraw(staff: Staff, edit db: State, edit tx: Tx, id: Text) {
 
   members.withdraw_invitation(edit tx, id, members.as_staff(staff), database)
   db.names.remove(id)
+}
+
+export mutation rename(_: Staff, edit db: State, id: Text, name: Edit<UserName>) -> UserName {
+  saved = db.names.get(id) else fail calls.not_found("There's no such person.")
+  new_name = name.over(saved)
+  account.set_name(edit db, id, new_name)
+  new_name
 }
 
 export mutation set_role(staff: Staff, edit _db: State, edit tx: Tx, id: Text, role: Role) {

@@ -1,10 +1,12 @@
 import test_tabs { css, open_tab }
 import server/scenarios { TestClient, anonymous, checkpoint, kill, start }
-import ./account { joined, mailed_code, signed_in }
+import ./account { joined, mailed_code, rename_self, signed_in }
 import ./main { play }
 import ./people
 import ./reset
+import ./rodeos
 import ./roles { Role }
+import ./yard { drawn }
 
 // Returns someone whom the supervisor has invited, and their account's id.
 pub fn invited(name: Str, role: Role = :driver) -> (TestClient, Text) {
@@ -41,13 +43,15 @@ test "a supervisor invites another, demotes them, and disables them" with scenar
   })
 }
 
-test "a marshal can't invite anyone, give a role or disable someone" with scenarios {
+test "a marshal can't invite anyone, rename them, give a role or disable someone" with scenarios {
   play(() => {
     ((ann, _), _) = (invited("ann", :marshal), invited("bo"))
     inviting = Server.people.invite("cy", "cy@example.com", :driver)
     expect ann.send(inviting) fails e and e.kind is :forbidden
     for person in signed_in("admin").send(Server.people.list()) {
       expect ann.send(Server.people.set_disabled(person.id, true)) fails e and e.kind is :forbidden
+      renaming = Server.people.rename(person.id, Edit.of(person.name, "Robin"))
+      expect ann.send(renaming) fails e and e.kind is :forbidden
       expect ann.send(Server.people.set_role(person.id, :marshal)) fails e and e.kind is :forbidden
     }
   })
@@ -89,5 +93,46 @@ test "a supervisor who is added at startup gets a name that's free" with scenari
     kill()
     start(["ADMIN_EMAIL=second@example.com"])
     expect signed_in("second").send(Server.account.me()).name == "Supervisor 3"
+  })
+}
+
+test "only a supervisor renames a champion, and a newcomer can then have the old name"
+    with scenarios, test_tabs {
+  play(() => {
+    yard = drawn(["ann", "bo"])
+    yard.drive([(1, "50"), (0, "50"), (0, "50"), (0, "50")])
+    expect rename_self(yard.driver("bo"), "Robert") fails e and e.kind is :forbidden
+
+    office = yard.boss.open_tab("/people")
+    office.click("Change bo@example.com")
+    office.click("Rename")
+    office.type("New name", "ANN")
+    office.click("Save name")
+    expect office.is_visible("Someone else has that name. Try adding an initial.")
+    office.type("New name", "Bo K")
+    office.click("Save name")
+    expect not office.is_visible("Save name")
+
+    since = checkpoint()
+    _ = anonymous().post_call(Server.account.join("bo  k", "new@example.com", "a-password", none))
+    code = mailed_code("new", since)
+    expect anonymous()
+        .send(Server.account.join("bo  k", "new@example.com", "a-password", code)) fails e
+      and e.message.contains("adding an initial")
+    anonymous().send(Server.account.join("Bo", "new@example.com", "a-password", code))
+    rename_self(signed_in("new"), "Bo T")
+    expect yard.boss.send(Server.rodeos.overview(yard.id)).summary.stage == :won("Bo K")
+  })
+}
+
+test "a supervisor's own row offers only a new name" with scenarios, test_tabs {
+  play(() => {
+    office = signed_in("admin").open_tab("/people")
+    office.click("Change admin@example.com")
+    expect office.texts(css("[role=menuitem]")) == ["Rename"]
+    office.click("Rename")
+    office.type("New name", "Dana")
+    office.click("Save name")
+    expect office.texts(css(".who")) == ["Dana Supervisor"]
   })
 }

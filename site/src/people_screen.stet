@@ -1,9 +1,12 @@
 // The supervisors' list of accounts. For anyone else the query is refused, and they get the error
 // page.
+import editing { Draft }
 import icons { Icon }
 import extra/data_table
+import widgets/dialog
 import widgets/menus
 import widgets/toasts
+import ../../src/account { UserName }
 import ../../src/people { Person }
 import ../../src/roles { Role }
 import ./layout { Field, Shell }
@@ -17,6 +20,7 @@ view PeopleScreen() at "/people" in Shell {
     data_table.actions_column("Changes"),
   ]
   live table = data_table.table(@everyone, person => person.id, @columns, default_sort: "name")
+  var renaming_id: Text? = none
 
   <title>"People"</title>
   <header>
@@ -32,7 +36,7 @@ view PeopleScreen() at "/people" in Shell {
         view cell(person, field) {
           match field {
             "role" => <RoleBadges person={person}/>
-            "actions" => if person.may_change { <PersonMenu person={person}/> }
+            "actions" => <PersonMenu person={person} on.rename={@renaming_id = person.id}/>
             else => "{@table.cell_text(person, field)}"
           }
         }
@@ -41,6 +45,10 @@ view PeopleScreen() at "/people" in Shell {
     </div>
     <InviteForm/>
   </div>
+  if @everyone.first_where(it => it.id == @renaming_id) is some(person)
+      and UserName.of(person.name) is some(name) {
+    <RenameDialog person={person} name={name} on.close={@renaming_id = none}/>
+  }
 }
 
 view RoleBadges(person: Person) {
@@ -49,23 +57,51 @@ view RoleBadges(person: Person) {
   if person.is_disabled { <small class="danger">" disabled"</small> }
 }
 
-view PersonMenu(person: Person) {
+view PersonMenu(person: Person, on.rename) {
   <menus.Menu class="ghost icon" aria-label="Change {person.email}">
     view label() { <Icon name={icons.ellipsis}/> }
-    for role in Role.all.filter(it => it != person.role) key role {
-      <menus.MenuItem on.click={await Server.people.set_role(person.id, role)}>
-        "Make {role.name}"
-      </menus.MenuItem>
-    }
-    <menus.MenuItem on.click={await Server.people.set_disabled(person.id, not person.is_disabled)}>
-      if person.is_disabled { "Enable" } else { "Disable" }
-    </menus.MenuItem>
-    if person.is_invited {
-      <menus.MenuItem on.click={await Server.people.withdraw(person.id)}>
-        "Withdraw the invitation"
-      </menus.MenuItem>
-    }
+    <menus.MenuItem on.click={on.rename()}>"Rename"</menus.MenuItem>
+    if person.may_change { <AccountItems person={person}/> }
   </menus.Menu>
+}
+
+view AccountItems(person: Person) {
+  for role in Role.all.filter(it => it != person.role) key role {
+    <menus.MenuItem on.click={await Server.people.set_role(person.id, role)}>
+      "Make {role.name}"
+    </menus.MenuItem>
+  }
+  <menus.MenuItem on.click={await Server.people.set_disabled(person.id, not person.is_disabled)}>
+    if person.is_disabled { "Enable" } else { "Disable" }
+  </menus.MenuItem>
+  if person.is_invited {
+    <menus.MenuItem on.click={await Server.people.withdraw(person.id)}>
+      "Withdraw the invitation"
+    </menus.MenuItem>
+  }
+}
+
+view RenameDialog(person: Person, name: UserName, on.close) {
+  var draft = Draft.of(name)
+
+  <dialog.Dialog aria-label="Rename {person.email}" on.close={on.close()}>
+    <form
+      edits={edit @draft}
+      key={person.id}
+      on.submit={
+        await Server.people.rename(person.id, form)
+        on.close()
+      }
+    >
+      <h2>"Rename {person.email}"</h2>
+      <Field label="New name" value={edit @draft} required autocomplete="off" autofocus/>
+      <p class="muted">"It shows everywhere, including in past results and logs."</p>
+      <footer>
+        <button class="primary">"Save name"</button>
+        <button type="button" on.click={on.close()}>"Cancel"</button>
+      </footer>
+    </form>
+  </dialog.Dialog>
 }
 
 view InviteForm() {
