@@ -16,6 +16,11 @@ pub fn name_of(db: State, user_id: Str) -> Text { db.names.get(user_id) else "" 
 pub fn set_name(edit db: State, user_id: Text, name: UserName) {
   if db.names.get(user_id) == name { return }
   db.names.put(user_id, name)
+  check_not_shared(db, name)
+}
+
+// Call this once the name has been given. The failure undoes that.
+fn check_not_shared(db: State, name: Str) {
   if db.count_named(name) > 1 {
     fail error.conflict("Someone else has that name. Try adding an initial.")
   }
@@ -64,7 +69,8 @@ export mutation join(
   if not anyone_may_join { fail calls.forbidden("You need an invitation to join.") }
   account_mail.check_can_send()
   backend.sign_up_with_code(edit session, email, password, code, database, (draft, user) => {
-    set_name(edit draft.state, user.id, name)
+    draft.state.names.insert(user.id, name)
+    check_not_shared(draft.state, name)
   })
 }
 
