@@ -1,12 +1,12 @@
 // What a duel's screen shows, and what people do on it.
 import test_tabs { BrowserTab, becomes_true, css, wait }
-import server/scenarios
+import server/scenarios { TestClient }
 import ./account { joined, signed_in }
 import ./lineup
 import ./main { play }
 import ./rodeos { rename_trucks }
 import ./runs
-import ./yard { drawn, score }
+import ./yard { Yard, drawn, score }
 import ./people
 
 with scenarios, test_tabs
@@ -620,6 +620,42 @@ test "each run that's in review shows its own driver's reason" {
     expect yard.open_duel(yard.boss).texts(css(".run q"))
       == ["It was the wind.", "It was down already."]
     expect yard.open_duel(yard.driver("ann")).texts(css(".run q")) == ["It was the wind."]
+  })
+}
+
+fn reasons(yard: Yard, person: TestClient, number: Int) -> List<Text> {
+  person.send(Server.duels.get(yard.id, number)).log.filter_map(line => copy line.reason)
+}
+
+test "a supervisor reads every reason but her own rival's, even once their duel is decided" {
+  play(() => {
+    yard = drawn(["sue", "bo", "cy", "ann"])
+    sue = yard.driver("sue")
+    yard.boss.send(Server.people.set_role(yard.sheet(2).upper.id, :supervisor))
+    for (number, slot, name, reason) in [
+      (2, Slot.first, "sue", "It was the wind."),
+      (2, Slot.second, "ann", "Sue moved the cone."),
+      (3, Slot.first, "bo", "It was down already."),
+      (3, Slot.second, "cy", "The clock was late."),
+    ] {
+      yard.enter(slot, 1, "50", number)
+      yard.driver(name).send(Server.runs.ask_for_review(yard.seen(slot, number), reason))
+    }
+
+    if each(false, true) {
+      for slot in Slot.all {
+        if slot.number > 2 { yard.enter(slot, slot.number, "50", number: 2) }
+        yard.accept(slot, number: 2)
+      }
+
+      expect yard.sheet(2).heat.outcome() == :won(:upper)
+    }
+
+    expect yard.open_duel(sue, number: 2).texts(css(".log q")) == ["It was the wind."]
+    expect reasons(yard, sue, 2) == ["It was the wind."]
+    expect reasons(yard, yard.boss, 2) == ["It was the wind.", "Sue moved the cone."]
+    expect reasons(yard, yard.marshal, 2).is_empty()
+    expect reasons(yard, sue, 3) == ["It was down already.", "The clock was late."]
   })
 }
 
