@@ -13,7 +13,8 @@ fn reply_to<T, E>(ask: fn() -> T fails E) -> Reply<T, E> {
   :sent(ask() catch refusal { return :refused(refusal) })
 }
 
-// Had the driver written anything else, the reply or the refusal would be just the same.
+// Had the driver written anything else, the reply or the refusal would be just the same, for all
+// but its writer and the supervisors who aren't driving in that duel.
 pub fn reason_changes_no_reply(
   edit db: State,
   user: User,
@@ -25,7 +26,11 @@ pub fn reason_changes_no_reply(
   claim result
 
   stored = db.objections.get(key) else return proof_only(true)
-  if user.id == stored.owner or user.role >= Role.supervisor.rank() { return proof_only(true) }
+  is_driving =
+    db.duels.get((key.0, key.1)) is some(duel) and (user.id == duel.upper or user.id == duel.lower)
+  if user.id == stored.owner or (user.role >= Role.supervisor.rank() and not is_driving) {
+    return proof_only(true)
+  }
 
   before = reply_to(() => duels.get(user, db, rodeo_id, number))
   db.objections.put(key, Private(stored.owner, other_words))
