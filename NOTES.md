@@ -6,6 +6,7 @@ The brief leaves these open. Each says what the app does today.
 - **Can a result be overturned?** No. Nobody can change a run once its duel is decided.
 - **Should a supervisor's renaming of a person be logged?** It isn't, and every screen shows today's names. So a supervisor can still swap two finalists' names by way of a third, even if they're one of the two. Results and rights go by the account. The alternative is to log it, as a truck's new name is.
 - **May a person take a name that's only nearly another's,** such as "Bo." or one in look-alike letters? Yes, as a truck may.
+- **What stops a supervisor who is driving from using a second account?** Nothing. They can make any account a supervisor, and that one could read their rival's reason or rule on their duel. The app can't tell who is behind an account, and giving a role isn't logged.
 
 ## Rules that always hold
 ### Who may see and do what
@@ -14,7 +15,7 @@ The brief leaves these open. Each says what the app does today.
 - A **marshal** also enters runs, corrects them, confirms a new target, and starts a run-off.
 - A **supervisor** also sets up rodeos, makes the draw, reviews runs, invites people and gives out roles.
 - Marshals and supervisors may drive, but nobody enters or reviews a run in their own duel.
-- Only the driver and the supervisors can read why that driver asked for a review. Only supervisors see email addresses.
+- Only its writer, and supervisors who aren't driving in that duel, can read the reason for a review, even once the duel is decided. Only supervisors see email addresses.
 
 ### Names
 - Nobody is given a name that another account has, leaving aside case, spacing and characters that don't show.

@@ -29,11 +29,15 @@ pub fn duel(db: State, rodeo_id: Str, number: DuelNumber) -> Duel {
   db.duel(rodeo_id, number) else fail calls.not_found("That duel isn't in the bracket yet.")
 }
 
-// Returns none unless the user wrote it, or is a supervisor.
-pub fn reason(user: User, stored: Private<Objection>) -> Text? {
-  claim (result is not none) == (stored.owner == user.id or user.role >= Role.supervisor.rank())
+// Returns none unless the user wrote it, or is a supervisor who isn't driving in its duel.
+pub fn reason(user: User, saved: Duel, stored: Private<Objection>) -> Text? {
+  claim (result is not none)
+    == (stored.owner == user.id
+      or (user.role >= Role.supervisor.rank()
+        and user.id != saved.upper
+        and user.id != saved.lower))
 
-  if stored.owner != user.id and not is_supervisor(user) { return none }
+  if stored.owner != user.id and standing(user, saved, :first) is not :supervisor { return none }
   stored.read(private_rows.read_as(stored.owner))?.reason
 }
 

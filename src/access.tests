@@ -5,7 +5,7 @@ import ./account { joined, rename_self, signed_in }
 import ./duels
 import ./lineup
 import ./main { play }
-import ./people { invited }
+import ./people { id_of, invited }
 import ./rodeos { details }
 import ./yard { Yard, drawn, score }
 import ./runs
@@ -43,10 +43,15 @@ test "only supervisors can tell what a member's email address is" with scenarios
   })
 }
 
-test "only the driver and supervisors can tell why a review was asked for" with scenarios {
+test "only the driver and supervisors outside the duel can tell why a review was asked for"
+    with scenarios {
   set_time_limit(5m)
+  rivals_role = each(Role.driver, Role.supervisor)
   two_worlds.run(play, worlds => {
     yard = drawn(["ann", "bo"])
+    yard.boss.send(Server.people.set_role(yard.sheet().lower.id, rivals_role))
+    yard.boss.send(Server.people.invite("cy", "cy@example.com", :driver))
+    _ = yard.driver("bo").post_call(Server.people.withdraw(id_of(yard.boss, "cy")))
     yard.enter(:first, 1, "50")
     (ann, seen) = (yard.driver("ann"), yard.seen(:first))
     _ = worlds.secretly_either(

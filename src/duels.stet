@@ -78,7 +78,7 @@ fn log_lines(
         :run_off => :run_off
         :confirmed(target) => :confirmed(target)
       },
-      reason: if stored is some(objection) { access.reason(user, objection) } else { none },
+      reason: if stored is some(objection) { access.reason(user, duel, objection) } else { none },
     }
   })
 }

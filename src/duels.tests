@@ -501,6 +501,9 @@ test "a driver asks for a review, and the supervisor sees what a ruling would de
     yard.enter(:last, 2, "45")
     bo = yard.open_duel(yard.driver("bo"))
     bo.click("Ask for a review")
+    expect bo.is_visible(
+      "Only you, and supervisors who aren't driving in this duel, can read this."
+    )
     bo.click("Send to a supervisor")
     expect bo.is_visible("Say why, in up to 500 characters.")
     bo.type("What's wrong with this entry?", "One was already down.")

@@ -119,7 +119,9 @@ view ObjectionForm(seen: Seen<Turn>, on.close) {
     <div>
       <label>"What's wrong with this entry?" <textarea name="reason" autofocus></textarea></label>
     </div>
-    <small class="muted">"Only you and the supervisors can read this."</small>
+    <small class="muted">
+      "Only you, and supervisors who aren't driving in this duel, can read this."
+    </small>
     <div class="row">
       <button class="primary">"Send to a supervisor"</button>
       <button type="button" on.click={on.close()}>"Cancel"</button>
