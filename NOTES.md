@@ -62,7 +62,7 @@ The brief leaves these open. Each says what the app does today.
 - From a change until the last run is entered, the duel's screen, the big screen and that driver's home screen say that the target has changed, even once it's confirmed.
 - A run can't be entered while its clock is running. The marshal is told why, and the clock and the count stay. Canceling the clock keeps the time that's in the field.
 - If an entry changes while someone has it open to correct or review, any part of the score that they haven't typed in follows it.
-- A request for a review needs a reason, and a ruling needs a note, which everyone can read.
+- A request for a review needs a reason. A ruling needs a note, which everyone can read.
 - A rodeo takes from 2 to 128 drivers. The lineup's order is the seeding, and any byes go to the top seeds. Whoever signs up is seeded last.
 - Names can be put down or taken off until the draw. A supervisor can undo the draw until the first run is entered.
 - A rodeo can't be set for a day that has passed everywhere in the world. Its day doesn't limit when runs are entered.
