@@ -1,21 +1,19 @@
 # Notes
 
 ## Open questions
-The brief leaves these open. Each says what the app does today.
+Each says what the app does today.
 
-- **Can a result be overturned?** No. Nobody can change a run once its duel is decided.
-- **Should a supervisor's renaming of a person be logged?** It isn't, and every screen shows today's names. So a supervisor can still swap two finalists' names by way of a third, even if they're one of the two. Results and rights go by the account. The alternative is to log it, as a truck's new name is.
-- **May a person take a name that's only nearly another's,** such as "Bo." or one in look-alike letters? Yes, as a truck may.
-- **What stops a supervisor who is driving from using a second account?** Nothing. They can make any account a supervisor, and that one could read their rival's reason or rule on their duel. The app can't tell who is behind an account, and giving a role isn't logged.
+- **Should there be a least time in which to protest?** There's none. A result is official as soon as a marshal enters a run in the next duel, or a supervisor declares it, however soon that is.
+- **Can a protest be withdrawn?** No. Only a ruling on its run answers it, so a duel whose driver is the only supervisor waits until there's another.
 
 ## Rules that always hold
 ### Who may see and do what
 - A **visitor** sees only the sign-in form. Anyone with an email address can join, as a driver.
-- A **driver** sees every rodeo, bracket and duel. They put their own name down for a rodeo, and accept their own runs or ask for a review.
+- A **driver** sees every rodeo, bracket and duel. They put their own name down for a rodeo, accept their own runs or ask for a review, and protest a run in their own duel.
 - A **marshal** also enters runs, corrects them, confirms a new target, and starts a run-off.
-- A **supervisor** also sets up rodeos, makes the draw, reviews runs, invites people and gives out roles.
-- Marshals and supervisors may drive, but nobody enters or reviews a run in their own duel.
-- Only its writer, and supervisors who aren't driving in that duel, can read the reason for a review, even once the duel is decided. Only supervisors see email addresses.
+- A **supervisor** also sets up rodeos, makes the draw, rules on runs and protests, declares the final official, invites people and gives out roles.
+- Marshals and supervisors may drive, but nobody enters or reviews a run in their own duel, or declares their own final.
+- Only its writer, and supervisors who aren't driving in that duel, can read the reason for a review or a protest, even once the duel is decided. Only supervisors see email addresses.
 
 ### Names
 - Nobody is given a name that another account has, leaving aside case, spacing and characters that don't show.
@@ -29,12 +27,30 @@ The brief leaves these open. Each says what the app does today.
 - Accepting an entry that the marshal has since changed is refused, even if it was changed back.
 - Once a run is accepted or sent for review, only a supervisor can change its score.
 - As soon as the first three runs are settled, the last driver is told exactly what is needed to win.
-- Until the last run is entered, a supervisor may rule on any of the first three. Once it's entered they're closed, so its target never moves.
-- A ruling that changes the target withdraws the old one. No last run is then entered until a marshal or supervisor who isn't driving in the duel has confirmed that very target: that its driver has been told it, and will start afresh. A ruling that leaves the target as it was needs nothing more.
+- A supervisor may rule on any entered run until the result is official, with or without a protest. The first three are closed only while the last is entered but unsettled.
+- Before the last run is entered, a ruling that changes the target withdraws the old one. No last run is then entered until a marshal or supervisor who isn't driving in the duel has confirmed that very target: that its driver has been told it, and will start afresh. A ruling that leaves the target as it was needs nothing more.
 - A confirmation, or an entry of the last run, is refused if the target has changed since the person saw it, even if it was changed back.
-- A decided duel never changes, and nothing is ever taken out of a duel's log.
-- The log has each change to a duel, with who made it, when, and the score that was saved. For a change of target it has the old and the new, and for a confirmation, the target that was confirmed.
-- An entry, an acceptance, a request for a review, a ruling, a confirmation or a run-off is refused if that run, its driver or its truck's name has changed since the person saw it.
+- Nothing is ever taken out of a duel's log.
+- The log has each change to a duel, with who made it, when, and the score that was saved. For a change of target it has the old and the new, and for a confirmation, the target that was confirmed. It has each protest, change of result, run set aside and declaration.
+- An entry, an acceptance, a request for a review, a protest, a ruling, a confirmation or a run-off is refused if that run, its driver or its truck's name has changed since the person saw it.
+
+### Official results
+- The winner advances at once. The result becomes official when a run is entered in their next duel. The final's becomes official when a supervisor declares it, and until then the champion is provisional. A rodeo that was won before there were declarations is official.
+- No result becomes official while its duel has an open protest.
+- An official result never changes. Its duel takes no protest or ruling.
+- A declaration is refused if the final has changed since the supervisor saw it.
+
+### Protests
+- Either driver may protest any accepted or reviewed run in their duel, with a reason, and each may protest a run once. A run-off closes the earlier runs.
+- While a protest is open, that duel's last run, its run-off, the winner's next duel and the declaration all wait. A refused entry says why, and keeps its clock and count.
+- A ruling on the run answers its open protests, whether or not the score changes. It's refused if the run has a protest that the supervisor hasn't seen.
+
+### Rulings on a duel with four settled runs
+- Nobody loses with a last run that meets the target that they were told for it.
+- The result is worked out again, and the bracket and standings follow, even to a dead heat.
+- If the last run wins, it stands. If it doesn't, but meets the target that its driver was told, it's set aside. If it does neither it stands, though if the target is no longer the one that they were told, the supervisor may choose to set it aside.
+- A run that's set aside stays in the log and counts for nothing, and its protests close. The duel is undecided, the new target is announced and has to be confirmed, and the run is driven afresh.
+- A ruling's form first says who would win, or that the last run would be set aside. The ruling is refused if it would now do something else.
 
 ### The trucks
 - A rodeo's two trucks have different names, leaving aside case, spacing and characters that don't show.
@@ -43,7 +59,7 @@ The brief leaves these open. Each says what the app does today.
 
 ### The bracket
 - Nobody is in a rodeo twice.
-- Nobody drives in a duel unless the draw put them there, or they won the duel before it.
+- Nobody has a run in a duel unless the draw put them there, or they're still the winner of the duel before it.
 - Once a run has been entered, the draw can't be changed and the rodeo can't be deleted.
 
 ## Other rules
@@ -51,11 +67,12 @@ The brief leaves these open. Each says what the app does today.
 - The driver on a duel's upper line drives first, on the first truck. The other follows on the second truck. Then they swap trucks, and go in the same order.
 - Runs are entered in that order. The last one can't be entered until the first three are accepted or reviewed, so that its target is exact.
 - A driver who has asked for a review can still accept the entry, until the supervisor has ruled.
-- A supervisor can review any entered run that can still be changed, whether or not its driver asked.
 - One supervisor may decide a duel alone, by entering its runs and reviewing them. The log shows it.
 - A supervisor who drives may still seed that rodeo, and rule on its other duels. Their own duel needs another supervisor, so if they're the only one, they have to make someone else one too.
 - Two drivers who are level on both touches and time have a dead heat, and nobody advances. A marshal starts a run-off, in which both drive both trucks again from nothing.
 - There are no walkovers. A run that isn't finished is entered as "Did not finish", which counts as 99 touches and 59:59.99. The other driver still drives both trucks, and could lose to it by touching 100 cones or more. If both have gone, a supervisor has to score one of them ahead for the bracket to go on.
+- Supervisors are trusted with renaming people and giving roles. Neither is logged, every screen shows today's names, and a supervisor who is driving may make another account a supervisor.
+- A person may take a name that's only nearly another's, such as "Bo." or one in look-alike letters.
 - A truck may be given a name that's only nearly the other's, such as with a full stop added. It's logged like any other renaming.
 - A run that a marshal has begun to time, count or type is kept on their device until it's entered, and its clock runs on through a reload. If someone else enters it first, its target changes, or its driver or truck changes while they're away, it's only listed under the duel, until they discard it.
 - A ruling's form gives the old target and the new, if the score that's typed would change it. If the form gave no such warning, and by the time it arrives the ruling would change the target, it's refused.
@@ -63,6 +80,12 @@ The brief leaves these open. Each says what the app does today.
 - A run can't be entered while its clock is running. The marshal is told why, and the clock and the count stay. Canceling the clock keeps the time that's in the field.
 - If an entry changes while someone has it open to correct or review, any part of the score that they haven't typed in follows it.
 - A request for a review needs a reason. A ruling needs a note, which everyone can read.
+- A protest only holds up the entry of a run. One that's been entered can still be corrected, accepted or reviewed, and a new target can be confirmed. A protest of one of the first three runs can't be ruled on while the last is entered but unsettled.
+- The next duel waits for a protest in either of the two that lead to it, and its first run makes both official.
+- A last run that's driven afresh is a new run, which each driver may protest once. So is each run of a run-off.
+- A ruling that would set the last run aside is also refused if the new target isn't the one that its form gave.
+- The log gives the old result and the new whenever a ruling changes a total, even if the winner is the same.
+- A duel that was decided before there were protests takes them like any other, if it isn't the final and the next duel hasn't begun.
 - A rodeo takes from 2 to 128 drivers. The lineup's order is the seeding, and any byes go to the top seeds. Whoever signs up is seeded last.
 - Names can be put down or taken off until the draw. A supervisor can undo the draw until the first run is entered.
 - A rodeo can't be set for a day that has passed everywhere in the world. Its day doesn't limit when runs are entered.
