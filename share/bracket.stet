@@ -9,6 +9,8 @@ pub type DriverCount = Int where 0 <= it <= max_drivers
 pub type DuelNumber = Int where 1 <= it < max_drivers
 pub type Place = Int where 1 <= it < 2 * max_drivers
 
+pub const final: DuelNumber = 1
+
 const widths = [1, 2, 4, 8, 16, 32, 64, max_drivers]
 
 // The number of places in the first round. Those that are left over are byes.

@@ -109,3 +109,22 @@ pub fn duel_to_run_off(db: State, user: User, rodeo_id: Str, number: DuelNumber)
 
   saved
 }
+
+// ## The final
+
+// Whoever may rule on the final may declare its result.
+pub fn may_declare(user: User, number: DuelNumber, saved: Duel) -> Bool {
+  number == bracket.final
+    and standing(user, saved, :first) is :supervisor
+    and saved.winner() is not none
+    and saved.awaits_declaration
+}
+
+pub fn final_to_declare(db: State, user: User, rodeo_id: Str) -> Duel {
+  saved = duel(db, rodeo_id, bracket.final)
+  if standing(user, saved, :first) is not :supervisor {
+    fail calls.forbidden("Only a supervisor who isn't driving in the final can declare it.")
+  }
+
+  saved
+}

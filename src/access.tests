@@ -119,6 +119,7 @@ fn try_the_rest(person: TestClient, offer: duels.Offer) {
 }
 
 const only_for_supervisors: List<Text> = [
+  "/_calls/finals/declare",
   "/_calls/lineup/add",
   "/_calls/lineup/remove",
   "/_calls/lineup/move",
@@ -158,7 +159,7 @@ fn set_up_users(name: Str) -> Customer {
 
 // Leaves a rodeo at each stage, so that the test can find a request that works for every route.
 fn set_up_rodeos(name: Str, drivers: Map<Text, TestClient>, marshal: TestClient, boss: TestClient) {
-  [level, new_target, under_way, ready, open] = List.filled_by(5, _ => {
+  [won, level, new_target, under_way, ready, open] = List.filled_by(6, _ => {
     id = boss.send(Server.rodeos.create(details("{name}'s rodeo")))
     for _, driver in drivers { driver.send(Server.lineup.sign_up(id)) }
     Yard { id, boss, marshal, drivers }
@@ -167,10 +168,11 @@ fn set_up_rodeos(name: Str, drivers: Map<Text, TestClient>, marshal: TestClient,
   seeds = boss.send(Server.lineup.get(open.id)).seeding.drivers
   boss.send(Server.lineup.move(open.id, seeds[1].id, seeds[0].id))
 
-  for yard in [copy level, copy new_target, copy under_way, ready] {
+  for yard in [copy won, copy level, copy new_target, copy under_way, ready] {
     boss.send(Server.lineup.make_draw(calls.Seen.of(boss.send(Server.lineup.get(yard.id)).seeding)))
   }
 
+  won.drive([(0, "50"), (0, "50"), (0, "50"), (0, "51")])
   level.drive([(0, "50"), (0, "50"), (0, "50"), (0, "50")])
   new_target.drive([(0, "50"), (0, "50"), (0, "50")])
   under_way.enter(:first, 1, "50")

@@ -72,7 +72,7 @@ test "the list of rodeos says how far each has got" {
     expect tab.texts(css(".progress")) == ["1 driver signed up", "1 of 2 duels decided"]
     yard.accept(:last)
     tab.reload()
-    expect tab.texts(css(".progress")) == ["1 driver signed up", "Won by ann"]
+    expect tab.texts(css(".progress")) == ["1 driver signed up", "Provisionally won by ann"]
   })
 }
 

@@ -23,7 +23,7 @@ pub data Step {
   target_change: TargetChange? = none,
 }
 
-pub type Happening = step(Step) | run_off | confirmed(Target)
+pub type Happening = step(Step) | run_off | confirmed(Target) | declared
 pub data Event { at: Moment, by_id: Text, what: Happening }
 
 // `upper` and `lower` are the drivers' ids. A run-off empties the heat, so the scores of a dead
@@ -34,6 +34,10 @@ pub data Duel {
   heat: Heat = Heat {},
   run_offs: Int = 0,
   log: List<Event> = [],
+
+  // This only matters in a final. Every step sets it and a declaration clears it, so a rodeo that
+  // was won before there were declarations is official.
+  awaits_declaration: Bool = false,
 }
 
 pub fn Duel.driver(self, side: Side) -> Text {
@@ -98,6 +102,7 @@ pub fn Duel.take_step(edit self, step: Step, by_id: Text, at: Moment) {
     @heat.awaits_confirmation = true
   }
 
+  @awaits_declaration = true
   revision = (@heat.run(step.slot)?.revision else 0) + 1
   @heat.set_run(step.slot, Run { score: step.score, status: step.action.status, revision })
   @log.push(Event { at, by_id, what: :step(Step { ..step, target_change }) })
@@ -112,4 +117,9 @@ pub fn Duel.start_run_off(edit self, by_id: Text, at: Moment) {
   @heat = Heat {}
   @run_offs += 1
   @log.push(Event { at, by_id, what: :run_off })
+}
+
+pub fn Duel.declare(edit self, by_id: Text, at: Moment) {
+  @awaits_declaration = false
+  @log.push(Event { at, by_id, what: :declared })
 }

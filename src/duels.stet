@@ -17,6 +17,7 @@ pub type Logged =
   | step(Step)
   | run_off
   | confirmed(Target)
+  | declared
   | renamed(truck: Truck, from: Text, to: Text)
 
 // `reason` is why the driver asked for a review, if the user may read that.
@@ -31,9 +32,11 @@ pub data Sheet {
   my_side: Side?,
   heat: Heat,
   run_offs: Int,
+  is_official: Bool,
   offers: List<Offer>,
   may_confirm_target: Bool,
   may_start_run_off: Bool,
+  may_declare: Bool,
   log: List<LogLine>,
 }
 
@@ -50,12 +53,14 @@ export query get(user: User, db: State, rodeo_id: Text, number: DuelNumber) -> S
     my_side: Side.all.first_where(side => duel.driver(side) == user.id),
     heat: duel.heat,
     run_offs: duel.run_offs,
+    is_official: db.is_official(rodeo_id, number),
     offers: Slot.all.map(slot => Offer {
       turn: runs.turn(rodeo_id, saved.details, number, duel, slot),
       actions: Action.all.filter(action => access.may_now(user, duel, action, slot)),
     }),
     may_confirm_target: access.may_confirm_target(user, duel),
     may_start_run_off: access.may_start_run_off(user, duel),
+    may_declare: access.may_declare(user, number, duel),
     log: merged(log_lines(db, user, rodeo_id, number, duel), renamed.flat_map(lines => lines)),
   }
 }
@@ -77,6 +82,7 @@ fn log_lines(
         :step(step) => :step(step)
         :run_off => :run_off
         :confirmed(target) => :confirmed(target)
+        :declared => :declared
       },
       reason: if stored is some(objection) { access.reason(user, duel, objection) } else { none },
     }

@@ -45,7 +45,10 @@ test "the last driver is told what they need, once the other three runs are sett
     expect becomes_true(15s, () => tab.texts(css(".verdict h2")) == ["If the last entry stands"])
     expect tab.count(css(".tally.winner")) == 0
     yard.accept(:last)
-    expect becomes_true(15s, () => tab.texts(css(".verdict h2")) == ["bo is the champion"])
+    expect becomes_true(
+      15s,
+      () => tab.texts(css(".verdict h2")) == ["bo is the provisional champion"],
+    )
     expect tab.texts(css(".verdict p")) == ["bo wins on time, by 0:00.01, with the touches level."]
     expect tab.texts(css(".tally.winner h2")) == ["bo"]
   })
@@ -517,7 +520,8 @@ test "a driver asks for a review, and the supervisor sees what a ruling would de
     expect boss.is_visible("With this score: bo wins on time, by 0:10.00, with the touches level.")
     boss.type("Your ruling", "It hadn't been reset.")
     boss.click("Settle this run")
-    expect shows(bo, ".verdict h2", ["bo is the champion"]) and boss.count(css(".run button")) == 0
+    expect shows(bo, ".verdict h2", ["bo is the provisional champion"])
+      and boss.count(css(".run button")) == 0
   })
 }
 

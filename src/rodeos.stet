@@ -2,19 +2,22 @@
 import calls { Edit, Seen }
 import time
 import server/backend { Staff, Tx, User }
+import ../share/bracket
 import ../share/heat { Truck }
 import ./access
 import ./account
 import ./rodeo { Details, Renaming, Rodeo, as_read }
 import ./state { State }
 
-// A rodeo is `drawn` until its first run is entered. `won` has the champion's name.
+// A rodeo is `drawn` until its first run is entered. `won` has the champion's name, and they're
+// provisional until the rodeo `is_official`.
 pub type RodeoStage = signing_up | drawn | under_way | won(Text)
 
 pub data Summary {
   key id: Text,
   details: Details,
   stage: RodeoStage,
+  is_official: Bool,
   drivers: Int,
   duels_decided: Int,
 }
@@ -27,6 +30,7 @@ fn summary(db: State, id: Str, saved: Rodeo) -> Summary {
     id,
     details: saved.details,
     stage: stage(db, id, saved),
+    is_official: db.is_official(id, bracket.final),
     drivers: saved.lineup.size,
     duels_decided: db.duels.all().under(id).values().count(duel => duel.winner() is not none),
   }

@@ -6,6 +6,7 @@ import ./account_mail
 import ./agenda
 import ./chart
 import ./duels
+import ./finals
 import ./lineup
 import ./people
 import ./reset
@@ -27,6 +28,7 @@ pub fn add(edit router: backend.Router) {
   agenda.add_routes(edit router)
   chart.add_routes(edit router)
   duels.add_routes(edit router)
+  finals.add_routes(edit router)
   lineup.add_routes(edit router)
   people.add_routes(edit router)
   reset.add_routes(edit router)

@@ -87,6 +87,7 @@ pub fn logs_truly(old_duel: Duel?, new_duel: Duel?, user_id: Str, at: Moment) ->
       and is_confirmation(was.heat, now.heat)
       and now.heat == Heat { ..was.heat, awaits_confirmation: false }
       and now.heat.target() == target
+    :declared => now.run_offs == was.run_offs and now.heat == was.heat
     :step(step) => now.run_offs == was.run_offs
       and not is_confirmation(was.heat, now.heat)
       and describes(step, was.heat.run(step.slot), now.heat.run(step.slot))
@@ -194,6 +195,16 @@ fn target_change(was: Heat, now: Heat) -> TargetChange? {
 
 fn is_confirmation(was: Heat, now: Heat) -> Bool {
   was.awaits_confirmation and not now.awaits_confirmation
+}
+
+// ## Official results
+
+// Whether a declaration is logged just as a final becomes official, and is made by a supervisor who
+// isn't driving in it.
+pub fn declares_fairly(new_duel: Duel?, ends_rodeo: Bool, user_id: Str, rank: Int) -> Bool {
+  now = new_duel else return false
+  if now.log.last()?.what is not some(:declared) { return not ends_rodeo }
+  ends_rodeo and rank >= Role.supervisor.rank() and user_id != now.upper and user_id != now.lower
 }
 
 // ## Reasons

@@ -344,6 +344,7 @@ test "the most careful of a full field wins, and one more driver is turned away"
       )
     }
 
+    yard.declare()
     top = yard.boss.send(Server.standings.get(yard.id))[..2]
       .map(row => (row.name, row.result, row.wins))
     expect top == [("77", "Champion", 7), ("78", "Runner-up", 6)]

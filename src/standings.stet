@@ -32,11 +32,14 @@ export query get(_: User, db: State, rodeo_id: Text) -> List<Standing> {
   duels =
     bracket.duels(saved.lineup.size).filter_map(number => (number, try db.duel(rodeo_id, number)))
   champion = db.occupant(rodeo_id, 1)
-  rows = saved.lineup.map(id => standing(db, id, duels, is_champion: champion == id))
+  title = if db.is_official(rodeo_id, bracket.final) { "Champion" } else { "Provisional champion" }
+  rows =
+    saved.lineup.map(id => standing(db, id, duels, if champion == id { title } else { "Still in" }))
   rows.sorted_by(row => (row.lost_in_round is not none, row.runs == 0, row.in_last, row.touches))
 }
 
-fn standing(db: State, id: Text, duels: [(DuelNumber, Duel)], is_champion: Bool) -> Standing {
+// `unbeaten` is their result if they haven't lost.
+fn standing(db: State, id: Text, duels: [(DuelNumber, Duel)], unbeaten: Str) -> Standing {
   own = duels.filter(((_, duel)) => duel.has_driver(id))
   lost = own.first_where(((_, duel)) => duel.winner() is some(winner) and winner != id)
   lost_in_round = lost.map(((number, _)) => bracket.width_at(number))
@@ -45,7 +48,7 @@ fn standing(db: State, id: Text, duels: [(DuelNumber, Duel)], is_champion: Bool)
   Standing {
     id,
     name: account.name_of(db, id),
-    result: result_text(lost_in_round, is_champion),
+    result: result_text(lost_in_round, unbeaten),
     lost_in_round,
     in_last: in_last(own, id),
     wins: own.count(((_, duel)) => duel.winner() == id),
@@ -63,9 +66,9 @@ fn in_last(own: [(DuelNumber, Duel)], id: Str) -> Int {
   bracket.width_at(if duel.winner() == id { number } else { 2 * number })
 }
 
-fn result_text(lost_in_round: Int?, is_champion: Bool) -> Text {
+fn result_text(lost_in_round: Int?, unbeaten: Str) -> Text {
   match lost_in_round {
-    none => if is_champion { "Champion" } else { "Still in" }
+    none => unbeaten
     some(1) => "Runner-up"
     some(round) => "Out in the {bracket.round_name(round).lower_ascii()}"
   }

@@ -28,6 +28,7 @@ test "the standings add up each driver's settled runs, and rank them by how far 
     ]
 
     yard.accept(:last)
+    yard.declare()
     tab.reload()
     expect rows(tab)[..2]
       == ["bo | Champion | 2 | 4 | 1 | 3 | 0:10.00", "di | Runner-up | 1 | 4 | 2 | 3 | 0:59.50"]

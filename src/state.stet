@@ -84,6 +84,25 @@ pub fn State.duel(self, rodeo_id: Str, number: DuelNumber) -> Duel? {
   }
 }
 
+// A result is official once a run is entered in its winner's next duel, or if it's the final's,
+// once it's declared.
+pub fn State.is_official(self, rodeo_id: Str, number: Int) -> Bool {
+  // The rules and the code both call this, so only its claim would notice a mistake.
+  claim result
+    == (@duels.row((rodeo_id, number)) is some(row)
+      and row.winner() is not none
+      and ((number == 1 and not row.awaits_declaration)
+        or (number != 1 and @duels.row((rodeo_id, number / 2)) is not none)))
+
+  saved = @duels.get((rodeo_id, number)) else return false
+  if saved.winner() is none { return false }
+  if number == bracket.final {
+    not saved.awaits_declaration
+  } else {
+    @duels.has((rodeo_id, number / 2))
+  }
+}
+
 pub fn State.has_runs(self, rodeo_id: Str) -> Bool { @duels.count_under(rodeo_id) > 0 }
 
 pub const database = saved_state.Database<State>.new()
@@ -172,9 +191,19 @@ pub State is saved_state.Stored {
       tx.keeps_rule("a duel's drivers were drawn there, or won their way", have_earned_it)
     proved require kept_drivers
 
-    results_stand = duels.all_old_rows(before.duels, was => was.winner() is none)
-    kept_results = tx.keeps_rule("a decided duel never changes", results_stand)
+    results_stand =
+      duels.all_changes(before.duels, ((id, number), _, _) => not before.is_official(id, number))
+    kept_results = tx.keeps_rule("an official result never changes", results_stand)
     proved require kept_results
+
+    is_declared = duels.all_changes(before.duels, ((id, number), _, now) => {
+      ends_rodeo = number == bracket.final and after.is_official(id, number)
+      rules.declares_fairly(now, ends_rodeo, tx.user_id, tx.role)
+    })
+
+    kept_declared =
+      tx.keeps_rule("a final is only made official by a supervisor's declaration", is_declared)
+    proved require kept_declared
 
     are_fair = duels.all_changes(before.duels, (_, was, now) => {
       rules.changes_runs_fairly(was, now, tx.user_id, tx.role)

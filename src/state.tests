@@ -338,10 +338,71 @@ test "only a marshal who isn't in the duel confirms a target" {
     == unfair
 }
 
-test "a decided duel never changes" {
-  var decided = after_runs(3)
-  force(edit decided, "", :accept, :last, touches: 0)
-  expect after_step("su", :supervisor, decided, :review, :last, 5) == "a decided duel never changes"
+// Bo has won by a touch.
+fn decided() -> State {
+  var db = after_runs(3)
+  force(edit db, "", :accept, :last, touches: 0)
+  db
+}
+
+fn force_declaration(edit db: State, by_id: Str) {
+  edit_final(edit db, duel => duel.declare(by_id, Moment.epoch()))
+}
+
+const official = "an official result never changes"
+
+test "a final never changes once it's declared, or if it was won before there were declarations" {
+  var db = decided()
+  if each(true, false) {
+    force_declaration(edit db, "su")
+  } else {
+    edit_final(edit db, duel => {
+      duel = Duel { upper: duel.upper, lower: duel.lower, heat: duel.heat, log: duel.log }
+    })
+  }
+
+  expect after_step("su", :supervisor, db, :review, :last, 5) == official
+}
+
+// Bo has beaten Cy in duel 3, and is to meet Ann in the final.
+fn after_semifinal() -> State {
+  var db = sample(), semifinal = decided().duels.get(final) else never
+  (semifinal.upper, semifinal.lower) = ("cy", "bo")
+  db.rodeos.put("drawn", rodeo_with(["ann", "cy", "bo"], is_drawn: true))
+  db.duels.put(("drawn", 3), semifinal)
+  db
+}
+
+// Gives Bo's last run 5 touches, so that Cy wins.
+fn overturn_semifinal(edit db: State) {
+  step = Step {
+    action: :review,
+    slot: :last,
+    score: Score { touches: 5, time: 5_000 },
+    note: "So.",
+  }
+
+  _ = db.duels.update(("drawn", 3), duel => duel.take_step(step, "su", Moment.epoch()))
+}
+
+test "a semifinal never changes once the final has a run" {
+  var db = after_semifinal()
+  force(edit db, "mo", :enter, :first)
+  expect broken_by("su", :supervisor, db, it => overturn_semifinal(edit it)) == official
+}
+
+test "a final is only made official by the declaration of a supervisor who isn't in it" {
+  undeclared = "a final is only made official by a supervisor's declaration"
+  expect broken_by("su", :supervisor, decided(), db => force_declaration(edit db, "su")) is none
+  (user_id, role) = each(("ann", Role.supervisor), ("bo", Role.supervisor), ("mo", Role.marshal))
+  expect broken_by(user_id, role, decided(), db => force_declaration(edit db, user_id))
+    == undeclared
+  expect broken_by("su", :supervisor, after_runs(4), db => force_declaration(edit db, "su"))
+    == undeclared
+  expect broken_by("su", :supervisor, decided(), db => {
+    force(edit db, "su", :review, :last, touches: 0)
+    edit_final(edit db, duel => { duel.awaits_declaration = false })
+  }) == undeclared
 }
 
 fn force_run_off(edit db: State, by_id: Str) {

@@ -7,6 +7,7 @@ import ../share/heat { Slot }
 import ../share/scoring { Score }
 import ./account { joined, signed_in }
 import ./duels { Sheet }
+import ./finals { Final }
 import ./lineup { draw, rodeo_of }
 import ./people { invited }
 import ./runs { NewTarget, Turn }
@@ -39,6 +40,13 @@ pub fn Yard.seen_target(self) -> Seen<NewTarget> {
   target = @sheet().heat.target() else panic("there's no target")
   Seen.of(NewTarget { last: @seen(:last).value, target })
 }
+
+pub fn Yard.seen_final(self) -> Seen<Final> {
+  sheet = @sheet()
+  Seen.of(Final { rodeo_id: @id, run_offs: sheet.run_offs, heat: sheet.heat })
+}
+
+pub fn Yard.declare(self) { @boss.send(Server.finals.declare(@seen_final())) }
 
 pub fn Yard.enter(self, slot: Slot, touches: Int, time: Str, number: Int = 1) {
   @marshal.send(Server.runs.enter(@seen(slot, number), score(touches, time)))

@@ -19,7 +19,9 @@ view BoardScreen(id: Text) at "/rodeos/{id}/board" in Layout {
   <main class="board dark">
     <div class="now">
       <h1><a href="/rodeos/{id}">{@summary.details.name}</a></h1>
-      if @summary.stage is :won(name) { <Champion name={name}/> }
+      if @summary.stage is :won(name) {
+        <Champion name={name} is_official={@summary.is_official}/>
+      }
       if @drawing.latest is some(number) {
         <LatestDuel rodeo_id={id} number={number}/>
       } else {

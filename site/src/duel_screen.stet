@@ -5,9 +5,10 @@ import ../../share/bracket { DuelNumber }
 import ../../share/wording
 import ../../src/duel { Step }
 import ../../src/duels { LogLine, Logged, Sheet }
+import ../../src/finals { Final }
 import ../../src/runs { NewTarget }
 import ./layout { Shell }
-import ./run_actions { ConfirmTargetButton, RunOffButton }
+import ./run_actions { ConfirmTargetButton, DeclareButton, RunOffButton }
 import ./run_card { RunCard }
 import ./scoreboard { Scoreboard, Verdict }
 
@@ -36,6 +37,9 @@ view DuelScreen(id: Text, number: DuelNumber) at "/rodeos/{id}/duels/{number}" i
     }
     if @sheet.may_start_run_off and @sheet.offers.last() is some(last) {
       <RunOffButton last={last.turn}/>
+    }
+    if @sheet.may_declare {
+      <DeclareButton shown={Final { rodeo_id: id, run_offs: @sheet.run_offs, heat: @sheet.heat }}/>
     }
     <div class="runs">
       for offer in @sheet.offers key offer.turn.slot {
@@ -79,6 +83,7 @@ fn describe(what: Logged) -> Text {
     :step(step) => describe_step(step)
     :run_off => "started a run-off"
     :confirmed(target) => "confirmed that the last driver has been told “{wording.target(target)}”, and will start afresh"
+    :declared => "declared the result official"
     :renamed(truck, from, to) => "renamed truck {truck.name.upper_ascii()} from “{from}” to “{to}”"
   }
 }

@@ -56,7 +56,10 @@ view Progress(rodeo: Summary) {
       }
       :won(name) => {
         <Icon name={icons.trophy}/>
-        <span class="progress">"Won by " <strong>{name}</strong></span>
+        <span class="progress">
+          if rodeo.is_official { "Won by " } else { "Provisionally won by " }
+          <strong>{name}</strong>
+        </span>
       }
     }
   </div>

@@ -22,8 +22,12 @@ pub view Touches(count: Int) {
   </span>
 }
 
-pub view Champion(name: Str) {
+pub view Champion(name: Str, is_official: Bool) {
   <p class="champion">
-    <Icon name={icons.trophy}/><span>"Champion " <strong>{name}</strong></span>
+    <Icon name={icons.trophy}/>
+    <span>
+      if is_official { "Champion " } else { "Provisional champion " }
+      <strong>{name}</strong>
+    </span>
   </p>
 }

@@ -36,7 +36,9 @@ view RodeoScreen(id: Text, edit tab: Tab = :bracket) at "/rodeos/{id}" in Shell 
       <a class="button ghost" href="/rodeos/{id}/edit"><Icon name={icons.pencil}/>"Edit"</a>
     }
   </header>
-  if @summary.stage is :won(name) { <Champion name={name}/> }
+  if @summary.stage is :won(name) {
+    <Champion name={name} is_official={@summary.is_official}/>
+  }
   if @summary.stage is :signing_up {
     <div class="with-aside aside-first">
       <LineupPanel lineup={@entries} may_organize={@overview.may_organize}/>

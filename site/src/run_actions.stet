@@ -2,9 +2,11 @@
 import calls { Seen }
 import drafts
 import editing { Draft }
+import widgets/dialog
 import ../../share/wording
 import ../../src/duel { Note }
 import ../../src/duels { Offer, Sheet }
+import ../../src/finals { Final }
 import ../../src/runs { NewTarget, Turn }
 import ./score_form { Consequence, DidNotFinishButton, ScoreFields, TypedScore, target_change }
 import ./stopwatch { Stopwatch }
@@ -180,5 +182,24 @@ pub view RunOffButton(last: Turn) {
 
   <button class="primary" on.click={await Server.runs.start_run_off(@decision.seen)}>
     "Start the run-off"
+  </button>
+}
+
+pub view DeclareButton(shown: Final) {
+  live decision = calls.deciding_on(shown)
+
+  <button
+    class="primary"
+    on.click={
+      if await dialog.confirm(
+        "Declare this result official?",
+        detail: "After that it can't be protested or ruled on.",
+        accept: "Declare it",
+      ) {
+        await Server.finals.declare(@decision.seen)
+      }
+    }
+  >
+    "Declare the result official"
   </button>
 }

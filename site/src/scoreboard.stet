@@ -97,7 +97,7 @@ view NewTargetNotice(sheet: Sheet) {
 
 fn destination(sheet: Sheet) -> Text {
   match sheet.next_duel {
-    none => "is the champion"
+    none => if sheet.is_official { "is the champion" } else { "is the provisional champion" }
     some("Final") => "goes through to the final"
     some(duel) => "goes through to {duel}"
   }
