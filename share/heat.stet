@@ -38,6 +38,10 @@ pub data Heat {
 
   // The target has changed, and no official has yet confirmed that its driver knows.
   awaits_confirmation: Bool = false,
+
+  // The target that the last run was driven to. It's kept once all four are settled, since a ruling
+  // may then move it. Read it with `told_target`.
+  told: Target? = none,
 }
 
 pub fn Heat.run(self, slot: Slot) -> Run? {
@@ -135,10 +139,66 @@ pub data TargetChange { from: Target, to: Target }
 
 // What settling a run at this score would do to the target, if there is one and it would change.
 pub fn Heat.target_change(self, slot: Slot, score: Score) -> TargetChange? {
+  (from, to) = (try @target(), try @after_ruling(slot, score).target())
+  if from == to { none } else { TargetChange { from, to } }
+}
+
+fn Heat.after_ruling(self, slot: Slot, score: Score) -> Heat {
   var ruled = copy self
   ruled.set_run(slot, Run { score, status: :reviewed })
-  (from, to) = (try @target(), try ruled.target())
-  if from == to { none } else { TargetChange { from, to } }
+  ruled
+}
+
+// What the last run needs as the first three now stand, whether or not it's been driven.
+pub fn Heat.target_before_last(self) -> Target? { Heat { ..self, last: none }.target() }
+
+// What the last driver was told. An earlier release didn't keep that, but never moved it either.
+pub fn Heat.told_target(self) -> Target? {
+  if @outcome() is not :open and @told is some(told) { told } else { @target_before_last() }
+}
+
+// What a ruling does to a heat. One that sets the last run aside gives its driver a new target.
+pub type Effect = leaves(Outcome) | sets_aside(Target)
+
+// What settling a run at this score would do. `prefers_fresh_run` is the supervisor's choice, which
+// only counts if they have one.
+pub fn Heat.effect(self, slot: Slot, score: Score, prefers_fresh_run: Bool) -> Effect {
+  spec after = @after_ruling(slot, score)
+  claim if result is :leaves(outcome) { outcome == after.outcome() }
+  claim if result is :sets_aside(target) { after.target_before_last() == target }
+
+  // A last run is set aside just if it doesn't win, and either it meets the target that was told,
+  // or that's no longer the target and the supervisor so chooses.
+  claim (result is :sets_aside(_))
+    == (@outcome() is not :open
+      and after.outcome() != :won(:lower)
+      and @told_target() is some(told)
+      and after.last is some(last)
+      and (told.is_met_by(last.score)
+        or (prefers_fresh_run and after.target_before_last() != told)))
+
+  ruled = @after_ruling(slot, score)
+  stands = Effect.leaves(ruled.outcome())
+  if @outcome() is :open or ruled.outcome() == :won(:lower) { return stands }
+  (some(told), some(target), some(last)) = (@told_target(), ruled.target_before_last(), ruled.last)
+    else panic("a heat that's over has four settled runs")
+  if told.allows(last.score) or (prefers_fresh_run and target != told) {
+    :sets_aside(target)
+  } else {
+    stands
+  }
+}
+
+// A ruling never leaves a driver beaten, or even level, with a last run that did as they were told.
+// Nor does it make them drive again if they've won, or if their target is just what it was.
+pub proof fn no_ruling_cheats_the_last_driver(heat: Heat, slot: Slot, score: Score, choice: Bool) {
+  require heat.outcome() is not :open
+  claim heat.told_target() is some(told)
+    and heat.after_ruling(slot, score).last is some(last)
+    and match heat.effect(slot, score, choice) {
+      :leaves(outcome) => outcome == :won(:lower) or not told.is_met_by(last.score)
+      :sets_aside(target) => target != told and not target.is_met_by(last.score)
+    }
 }
 
 // The driver who is told a target wins the duel if, and only if, their last run meets it.

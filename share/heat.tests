@@ -33,3 +33,44 @@ test "there's a target only while the last run is all that's left" {
   expect Heat { ..three_runs(), last: run(0, 5_000, :entered) }.target() is none
   expect Heat {}.target() is none
 }
+
+// ## Rulings on four settled runs
+
+// The lower driver is told "A clean run, in 1:00.99 or quicker".
+fn ending_in(last: Run) -> Heat {
+  Heat { first: run(0, 6_000), second: run(0, 7_000), third: run(0, 7_100), last }
+}
+
+fn clean(time: Int) -> Score { Score { touches: 0, time } }
+
+test "a last run that wins stands, whatever the supervisor would prefer" {
+  expect ending_in(run(0, 5_000)).effect(:third, clean(6_500), each(true, false))
+    == :leaves(:won(:lower))
+  expect ending_in(run(1, 5_500)).effect(:first, Score { touches: 1, time: 6_000 }, true)
+    == :leaves(:won(:lower))
+}
+
+test "a last run that did as it was told is set aside, if it would lose or only draw level" {
+  expect ending_in(run(0, each(5_500, 6_000, 6_099))).effect(:third, clean(6_500), false)
+    == :sets_aside(:on_time(clean(5_499)))
+}
+
+test "a last run that missed its target is only set aside by choice, and if the target has moved" {
+  (missed, touched) = (ending_in(run(2, 5_500)), Score { touches: 1, time: 6_000 })
+  expect missed.effect(:first, touched, false) == :leaves(:won(:upper))
+  expect missed.effect(:first, touched, true)
+    == :sets_aside(:on_time(Score { touches: 1, time: 6_099 }))
+  expect missed.effect(:first, clean(6_000), true) == :leaves(:won(:upper))
+  expect missed.effect(:last, clean(6_100), true) == :leaves(:dead_heat)
+}
+
+test "a second ruling goes by the target that was told, and not by the first ruling's" {
+  heat = Heat { ..ending_in(run(0, 5_000)), third: run(0, 6_500), told: :on_time(clean(6_099)) }
+  expect heat.effect(:last, clean(5_800), false) == :sets_aside(:on_time(clean(5_499)))
+  expect heat.effect(:last, clean(6_100), false) == :leaves(:won(:upper))
+}
+
+test "a ruling that settles the last run never sets it aside" {
+  expect ending_in(run(0, 5_000, :disputed)).effect(:last, clean(6_200), true)
+    == :leaves(:won(:upper))
+}

@@ -68,6 +68,16 @@ pub spec fn Target.is_met_by(self, run: Score) -> Bool {
   }
 }
 
+pub fn Target.allows(self, run: Score) -> Bool {
+  claim result == @is_met_by(run)
+
+  match self {
+    :out_of_reach => false
+    :any_time(touches) => run.touches <= touches
+    :on_time(limit) => (run.touches, run.time) <= (limit.touches, limit.time)
+  }
+}
+
 // Every run that meets the target wins, and no other does.
 pub proof fn target_is_exact(so_far: Score, rival: Total, last: Score) {
   claim target(so_far, rival).is_met_by(last) == total(so_far, last).beats(rival)
