@@ -137,10 +137,14 @@ pub fn Heat.target(self) -> Target? {
 
 pub data TargetChange { from: Target, to: Target }
 
+pub fn TargetChange.between(before: Target?, after: Target?) -> TargetChange? {
+  (from, to) = (try before, try after)
+  if from == to { none } else { TargetChange { from, to } }
+}
+
 // What settling a run at this score would do to the target, if there is one and it would change.
 pub fn Heat.target_change(self, slot: Slot, score: Score) -> TargetChange? {
-  (from, to) = (try @target(), try @after_ruling(slot, score).target())
-  if from == to { none } else { TargetChange { from, to } }
+  TargetChange.between(@target(), @after_ruling(slot, score).target())
 }
 
 fn Heat.after_ruling(self, slot: Slot, score: Score) -> Heat {

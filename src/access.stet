@@ -73,8 +73,9 @@ pub fn has_part_in(user: User, saved: Duel) -> Bool {
 }
 
 // The screens ask this, so they offer only what the server would allow.
-pub fn may_now(user: User, saved: Duel, action: Action, slot: Slot) -> Bool {
-  refusal(action, standing(user, saved, slot)) is none and saved.refusal(action, slot) is none
+pub fn may_now(user: User, saved: Duel, action: Action, slot: Slot, is_official: Bool) -> Bool {
+  refusal(action, standing(user, saved, slot)) is none
+    and saved.refusal(action, slot, is_official) is none
 }
 
 // Returns the duel if it's for this user to do `action` to that run.

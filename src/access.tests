@@ -109,7 +109,14 @@ fn try_the_rest(person: TestClient, offer: duels.Offer) {
     ),
     (Action.accept, Server.runs.accept(seen)),
     (Action.dispute, Server.runs.ask_for_review(seen, "Why not?")),
-    (Action.review, Server.runs.review(seen, score(7, "7"), "Why not?")),
+    (
+      Action.review,
+      Server.runs.review(
+        calls.Seen.of(runs.Hearing { turn: offer.turn, effect: :leaves(:open) }),
+        score(7, "7"),
+        "Why not?",
+      ),
+    ),
   ]
 
   for (action, call) in attempts {

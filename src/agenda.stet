@@ -5,7 +5,7 @@ import ../share/heat { Slot, Status }
 import ../share/scoring { Score, Target }
 import ./access
 import ./account
-import ./duel { Duel }
+import ./duel { Action, Duel }
 import ./rodeo { Details }
 import ./state { State }
 
@@ -66,11 +66,11 @@ export query get(user: User, db: State) -> List<Item> {
 fn cue(user: User, duel: Duel) -> Cue {
   for slot in slots_with(duel, :entered) {
     run = duel.heat.run(slot) else continue
-    if access.may_now(user, duel, :accept, slot) { return :check_entry(slot, run.score) }
+    if may(user, duel, :accept, slot) { return :check_entry(slot, run.score) }
   }
 
   for slot in slots_with(duel, :disputed) {
-    if access.may_now(user, duel, :review, slot) { return :review(slot) }
+    if may(user, duel, :review, slot) { return :review(slot) }
   }
 
   if access.may_start_run_off(user, duel) { return :start_run_off }
@@ -81,7 +81,12 @@ fn cue(user: User, duel: Duel) -> Cue {
 
   slot = duel.heat.up_next() else return hold_up(duel)
   if duel.driver(slot.side) == user.id { return :drive(slot) }
-  if access.may_now(user, duel, :enter, slot) { :enter(slot) } else { :wait_for_run(slot) }
+  if may(user, duel, :enter, slot) { :enter(slot) } else { :wait_for_run(slot) }
+}
+
+// A duel whose result is official is never on the list.
+fn may(user: User, duel: Duel, action: Action, slot: Slot) -> Bool {
+  access.may_now(user, duel, action, slot, is_official: false)
 }
 
 // Why nobody can drive.

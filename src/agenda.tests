@@ -33,7 +33,7 @@ test "each person is told their next step, from the first run to the last" {
     expect cues(yard.boss) == ["ann has asked for a review of run 3."]
     expect cues(bo) == ["Waiting for a supervisor to review run 3."]
 
-    yard.boss.send(Server.runs.review(yard.seen(:third), score(0, "50"), "So it was."))
+    yard.boss.send(yard.ruling(:third, score(0, "50")))
     expect cues(bo) == [
       "You have the last run. To win, you need:",
       "A clean run, in any time",

@@ -14,20 +14,22 @@ pub table Action | status: Status {
 pub type Note = Text
   where not it.is_blank() and it.char_count() <= 500, "Say why, in up to 500 characters."
 
-// `score` is the run's score afterward. Only a review has a note, or can change the target.
+// `score` is the run's score afterward. Only a review has a note, or can change the target or set
+// the last run aside.
 pub data Step {
   action: Action,
   slot: Slot,
   score: Score,
   note: Text = "",
   target_change: TargetChange? = none,
+  sets_last_aside: Bool = false,
 }
 
 pub type Happening = step(Step) | run_off | confirmed(Target) | declared
 pub data Event { at: Moment, by_id: Text, what: Happening }
 
 // `upper` and `lower` are the drivers' ids. A run-off empties the heat, so the scores of a dead
-// heat are then only in the log.
+// heat are then only in the log, as are those of a run that's been set aside.
 pub data Duel {
   upper: Text,
   lower: Text,
@@ -61,13 +63,13 @@ pub fn Duel.winner(self) -> Text? {
 
 // Returns why this can't be done to a run as things stand, or none if it can. Who may do it is for
 // access.stet to say.
-pub fn Duel.refusal(self, action: Action, slot: Slot) -> Str? {
-  if @winner() is not none {
-    return "This duel has been decided, so its runs can't change."
-  }
-
-  if action is :review and slot is not :last and @heat.last is not none {
-    return "The last run has been entered, so the first three can't change."
+pub fn Duel.refusal(self, action: Action, slot: Slot, is_official: Bool) -> Str? {
+  if is_official { return "This result is official, so its runs can't change." }
+  if action is :review
+      and slot is not :last
+      and @heat.last is some(last)
+      and not last.is_settled() {
+    return "The last run has been entered, so the first three can't change until it's settled."
   }
 
   if @heat.run(slot) is some(run) { return refusal_once_entered(action, run.status) }
@@ -96,15 +98,19 @@ table refusal_once_entered(action: Action, status: Status) -> Str? {
 }
 
 pub fn Duel.take_step(edit self, step: Step, by_id: Text, at: Moment) {
-  target_change = @heat.target_change(step.slot, step.score)
+  told = @heat.told_target()
+  revision = (@heat.run(step.slot)?.revision else 0) + 1
+  @heat.set_run(step.slot, Run { score: step.score, status: step.action.status, revision })
+  if step.sets_last_aside { @heat.last = none }
+  @heat.told = if @heat.outcome() is :open { none } else { told }
+
+  target_change = TargetChange.between(told, @heat.target())
   if target_change is not none {
     @heat.target_changes += 1
     @heat.awaits_confirmation = true
   }
 
   @awaits_declaration = true
-  revision = (@heat.run(step.slot)?.revision else 0) + 1
-  @heat.set_run(step.slot, Run { score: step.score, status: step.action.status, revision })
   @log.push(Event { at, by_id, what: :step(Step { ..step, target_change }) })
 }
 

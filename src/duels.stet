@@ -43,6 +43,7 @@ pub data Sheet {
 export query get(user: User, db: State, rodeo_id: Text, number: DuelNumber) -> Sheet {
   saved = access.rodeo(db, rodeo_id)
   duel = access.duel(db, rodeo_id, number)
+  is_official = db.is_official(rodeo_id, number)
   renamed = saved.renamings.map(it => renaming_lines(it, account.name_of(db, it.by_id)))
   Sheet {
     rodeo: saved.details,
@@ -53,10 +54,10 @@ export query get(user: User, db: State, rodeo_id: Text, number: DuelNumber) -> S
     my_side: Side.all.first_where(side => duel.driver(side) == user.id),
     heat: duel.heat,
     run_offs: duel.run_offs,
-    is_official: db.is_official(rodeo_id, number),
+    is_official,
     offers: Slot.all.map(slot => Offer {
       turn: runs.turn(rodeo_id, saved.details, number, duel, slot),
-      actions: Action.all.filter(action => access.may_now(user, duel, action, slot)),
+      actions: Action.all.filter(action => access.may_now(user, duel, action, slot, is_official)),
     }),
     may_confirm_target: access.may_confirm_target(user, duel),
     may_start_run_off: access.may_start_run_off(user, duel),

@@ -6,7 +6,7 @@ import ./lineup
 import ./main { play }
 import ./rodeos { rename_trucks }
 import ./runs
-import ./yard { Yard, drawn, score }
+import ./yard { Yard, drawn, score, shows, type_ruling }
 import ./people
 
 with scenarios, test_tabs
@@ -134,7 +134,7 @@ test "the log has every step, and a driver's reason only for them and the superv
     yard.enter(:first, 1, "50")
     yard.enter(:first, 2, "50")
     yard.driver("ann").send(Server.runs.ask_for_review(yard.seen(:first), "Mo was on the phone."))
-    yard.boss.send(Server.runs.review(yard.seen(:first), score(0, "50.5"), "Clean on the video."))
+    yard.boss.send(yard.ruling(:first, score(0, "50.5"), note: "Clean on the video."))
 
     tab = yard.open_duel(yard.marshal)
     expect tab.texts(css(".log p")) == [
@@ -217,10 +217,6 @@ test "an address that has no duel says so" {
 }
 
 // ## Entering, accepting and reviewing
-
-fn shows(tab: BrowserTab, selector: Str, expected: List<Text>) -> Bool {
-  becomes_true(15s, () => tab.texts(css(selector)) == expected)
-}
 
 test "a marshal times a run and counts its touches, and its driver accepts it" {
   play(() => {
@@ -521,7 +517,7 @@ test "a driver asks for a review, and the supervisor sees what a ruling would de
     boss.type("Your ruling", "It hadn't been reset.")
     boss.click("Settle this run")
     expect shows(bo, ".verdict h2", ["bo is the provisional champion"])
-      and boss.count(css(".run button")) == 0
+      and boss.texts(css(".run button")) == ["Review", "Review", "Review", "Review"]
   })
 }
 
@@ -701,12 +697,6 @@ test "a run is entered once, whatever the network does" {
 // ## A target that changes
 
 const confirm = "Confirm the new target"
-
-fn type_ruling(tab: BrowserTab, run: Int, time: Str) {
-  tab.click(css("#run-{run} button", text: "Review"))
-  tab.type(css("#run-{run} [name=time]"), time)
-  tab.type("Your ruling", "On the video.")
-}
 
 test "a slip is put right, everyone is shown the new target, and its driver wins by it" {
   play(() => {

@@ -1,7 +1,6 @@
 // The tests that `State.rules` makes of each row that changes. They say what may be saved,
 // whichever mutation saves it, so they don't use access.stet or the mutations' own checks.
 import ../share/heat { Heat, Run, Slot, TargetChange }
-import ../share/scoring { Target }
 import ./duel { Action, Duel, Step }
 import ./rodeo { Details, Renaming, Rodeo, as_read }
 import ./roles { Role }
@@ -90,10 +89,18 @@ pub fn logs_truly(old_duel: Duel?, new_duel: Duel?, user_id: Str, at: Moment) ->
     :declared => now.run_offs == was.run_offs and now.heat == was.heat
     :step(step) => now.run_offs == was.run_offs
       and not is_confirmation(was.heat, now.heat)
-      and describes(step, was.heat.run(step.slot), now.heat.run(step.slot))
+      and step.sets_last_aside == is_set_aside(was.heat, now.heat)
       and step.target_change == target_change(was.heat, now.heat)
-      and Slot.all.all(slot => slot == step.slot or now.heat.run(slot) == was.heat.run(slot))
+      and Slot.all.all(slot => accounts_for(step, slot, was.heat.run(slot), now.heat.run(slot)))
   }
+}
+
+fn accounts_for(step: Step, slot: Slot, was: Run?, now: Run?) -> Bool {
+  if slot is :last and step.sets_last_aside {
+    return step.action is :review and not step.note.is_blank()
+  }
+
+  if slot == step.slot { describes(step, was, now) } else { now == was }
 }
 
 fn describes(step: Step, was: Run?, new_run: Run?) -> Bool {
@@ -127,6 +134,10 @@ pub fn changes_runs_fairly(old_duel: Duel?, new_duel: Duel?, user_id: Str, rank:
 
   if is_confirmation(was.heat, now.heat) and authority < Role.marshal.rank() { return false }
   Slot.all.all(slot => {
+    if slot is :last and is_set_aside(was.heat, now.heat) {
+      return was.heat.outcome() is not :open and authority >= Role.supervisor.rank()
+    }
+
     is_driver = was.driver(slot.side) == user_id
     is_fair_change(was.heat.run(slot), now.heat.run(slot), is_driver, authority)
   })
@@ -162,14 +173,30 @@ pub fn last_run_waits(old_duel: Duel?, new_duel: Duel?) -> Bool {
 // ## Targets
 // A run-off is a new heat, which gets a target of its own.
 
-// Whether a last run that has been entered is still judged by the same target.
+// Whether the target that a last run was driven to stays on record for as long as that run does.
 pub fn keeps_target(old_duel: Duel?, new_duel: Duel?) -> Bool {
   was = old_duel else return true
-  told = target_before_last(was.heat) else return true
+  told = was.heat.told_target() else return true
   new_duel is some(now)
-    and (now.run_offs != was.run_offs
-      or now.heat.last is none
-      or target_before_last(now.heat) == told)
+    and (now.run_offs != was.run_offs or now.heat.last is none or now.heat.told_target() == told)
+}
+
+// Whether the last driver has won, if they did as they were told.
+pub fn honors_target(old_duel: Duel?, new_duel: Duel?) -> Bool {
+  now = new_duel?.heat else return true
+  if old_duel?.heat == now or now.outcome() is :open | :won(:lower) { return true }
+  now.told_target() is some(told) and now.last is some(last) and not told.allows(last.score)
+}
+
+// Whether a last run is only set aside if its target has moved, and it doesn't win. If the ruling
+// was on that run, its new score is only in the log.
+pub fn sets_aside_justly(old_duel: Duel?, new_duel: Duel?) -> Bool {
+  (some(was), some(now)) = (old_duel, new_duel) else return true
+  if now.run_offs != was.run_offs or not is_set_aside(was.heat, now.heat) { return true }
+  (some(:step(step)), some(last), some(target)) =
+    (now.log.last()?.what, was.heat.last, now.heat.target()) else return false
+  was.heat.told_target() != target
+    and not target.allows(if step.slot is :last { step.score } else { last.score })
 }
 
 // Whether each change to the target is counted and holds up the last run, and nothing else does.
@@ -177,7 +204,7 @@ pub fn keeps_target(old_duel: Duel?, new_duel: Duel?) -> Bool {
 pub fn waits_for_confirmation(old_duel: Duel?, new_duel: Duel?) -> Bool {
   if old_duel is not none and old_duel?.run_offs != new_duel?.run_offs { return true }
   (was, now) = (old_duel?.heat else Heat {}, new_duel?.heat else Heat {})
-  if was.target() is some(told) and target_before_last(now) != told {
+  if is_set_aside(was, now) or (was.target() is some(told) and now.target_before_last() != told) {
     return now.awaits_confirmation and now.target_changes == was.target_changes + 1
   }
 
@@ -186,10 +213,10 @@ pub fn waits_for_confirmation(old_duel: Duel?, new_duel: Duel?) -> Bool {
     and if was.awaits_confirmation { not is_new_last_run } else { not now.awaits_confirmation }
 }
 
-fn target_before_last(heat: Heat) -> Target? { Heat { ..heat, last: none }.target() }
+fn is_set_aside(was: Heat, now: Heat) -> Bool { was.last is not none and now.last is none }
 
 fn target_change(was: Heat, now: Heat) -> TargetChange? {
-  (from, to) = (try was.target(), try now.target())
+  (from, to) = (try was.told_target(), try now.target())
   if from == to { none } else { TargetChange { from, to } }
 }
 

@@ -3,7 +3,7 @@
 import calls { Seen }
 import server/backend { Tx, User }
 import server/private_rows { Private }
-import ../share/heat { Heat, Run, Slot, Status }
+import ../share/heat { Effect, Heat, Run, Slot, Status }
 import ../share/scoring { Score, Target }
 import ./access
 import ../share/bracket { DuelNumber }
@@ -96,44 +96,73 @@ export mutation ask_for_review(
   save(edit db, tx, seen.value, duel, answer(seen.value, :dispute))
 }
 
+// What a supervisor sees when they rule. `effect` is what their form says that the ruling would do,
+// so it also says whether they choose to set the last run aside.
+pub data Hearing { turn: Turn, effect: Effect }
+
 // Settles a run at this score, which may be the one that was entered. A form that showed no
 // warning says `must_keep_target`, since a target may have been set that it doesn't know of.
 export mutation review(
   user: User,
   edit db: State,
   edit tx: Tx,
-  seen: Seen<Turn>,
+  seen: Seen<Hearing>,
   score: Score,
   note: Note,
   must_keep_target: Bool = false,
 ) {
-  // A ruling never overwrites a score that the supervisor didn't see, and any of the first three
-  // can be put right until the last is entered.
+  // A ruling never overwrites a score that the supervisor didn't see, or does what they didn't
+  // foresee. Any run can be put right until the result is official, but for the first three while
+  // the last is unsettled.
+  spec shown = seen.value.turn
+  spec foreseen = seen.value.effect
   claim succeeds
-    == (is_current(old db, seen.value)
-      and officiates(old db, user, seen.value, :supervisor)
-      and seen.value.run is not none
-      and (seen.value.slot is :last or duel_of(old db, seen.value)?.heat.last is none)
-      and duel_of(old db, seen.value)?.winner() is none
-      and not (must_keep_target
-        and duel_of(old db, seen.value)?.heat.target_change(seen.value.slot, score) is not none))
-  claim if succeeds
-      and must_keep_target
-      and duel_of(old db, seen.value)?.heat.target() is some(told) {
-    duel_of(db, seen.value)?.heat.target() == told
+    == (is_current(old db, shown)
+      and officiates(old db, user, shown, :supervisor)
+      and shown.run is not none
+      and not (old db).is_official(shown.rodeo_id, shown.number)
+      and duel_of(old db, shown)?.heat is some(was)
+      and (shown.slot is :last or was.last?.status is not some(:entered | :disputed))
+      and was.effect(shown.slot, score, foreseen is :sets_aside(_)) == foreseen
+      and not (must_keep_target and was.target_change(shown.slot, score) is not none))
+  claim if succeeds and must_keep_target and duel_of(old db, shown)?.heat.target() is some(told) {
+    duel_of(db, shown)?.heat.target() == told
   }
 
-  claim if succeeds { now_has(db, seen.value, score, :reviewed) }
   claim if succeeds {
-    duel_of(db, seen.value)?.log.last()?.what is some(:step(ruling)) and ruling.note == note
+    duel_of(db, shown)?.heat is some(now) and match foreseen {
+      :leaves(outcome) => now.outcome() == outcome
+      :sets_aside(target) => now.last is none and now.target() == target and now.awaits_confirmation
+    }
   }
 
-  duel = duel_as_seen(db, user, seen, :review)
-  if must_keep_target and duel.heat.target_change(seen.value.slot, score) is not none {
+  claim if succeeds and not (shown.slot is :last and foreseen is :sets_aside(_)) {
+    now_has(db, shown, score, :reviewed)
+  }
+
+  claim if succeeds {
+    duel_of(db, shown)?.log.last()?.what is some(:step(ruling))
+      and ruling.note == note
+      and ruling.score == score
+  }
+
+  (slot, sets_last_aside) = (seen.value.turn.slot, seen.value.effect is :sets_aside(_))
+  duel = duel_as_seen(db, user, Seen.of(seen.value.turn), :review)
+  seen.check_unchanged(
+    Hearing { ..seen.value, effect: duel.heat.effect(slot, score, sets_last_aside) },
+    message: "This ruling would now do something else. Check it again.",
+  )
+  if must_keep_target and duel.heat.target_change(slot, score) is not none {
     fail calls.invalid("This ruling would now change the last run's target. Check it again.")
   }
 
-  save(edit db, tx, seen.value, duel, Step { action: :review, slot: seen.value.slot, score, note })
+  save(edit db, tx, seen.value.turn, duel, Step {
+    action: :review,
+    slot,
+    score,
+    note,
+    sets_last_aside,
+  })
 }
 
 // What an official sees when they confirm a target. `last` is its driver's turn.
@@ -164,7 +193,7 @@ export mutation confirm_target(user: User, edit db: State, edit tx: Tx, seen: Se
     else fail calls.invalid("There's no new target to confirm. Someone may have just done it.")
   seen.check_unchanged(
     NewTarget { last: current, target },
-    message: what_changed(seen.value.last, current),
+    message: what_changed(db, seen.value.last, current),
   )
   duel.confirm_target(target, user.id, tx.now)
   db.duels.put((rodeo_id, number), duel)
@@ -191,12 +220,18 @@ fn duel_as_seen(db: State, user: User, seen: Seen<Turn>, action: Action) -> Duel
   Turn { rodeo_id, number, slot, .. } = seen.value
   duel = access.duel_to_change(db, user, rodeo_id, number, action, slot)
   current = turn(rodeo_id, access.rodeo(db, rodeo_id).details, number, duel, slot)
-  seen.check_unchanged(current, message: what_changed(seen.value, current))
-  if duel.refusal(action, slot) is some(reason) { fail calls.invalid(reason) }
+  seen.check_unchanged(current, message: what_changed(db, seen.value, current))
+  is_official = db.is_official(rodeo_id, number)
+  if duel.refusal(action, slot, is_official) is some(reason) { fail calls.invalid(reason) }
   duel
 }
 
-fn what_changed(seen: Turn, current: Turn) -> Text {
+fn what_changed(db: State, seen: Turn, current: Turn) -> Text {
+  place = 2 * current.number + Int(current.slot.side)
+  if seen.driver_id != current.driver_id and db.duels.has((current.rodeo_id, place)) {
+    return "Someone else has gone through to this duel since you saw it."
+  }
+
   if seen.run_offs != current.run_offs { return "A run-off has started since you saw this run." }
   if seen.truck_name != current.truck_name {
     return "This run's truck is now called {current.truck_name}. Check that it's the right one."

@@ -59,10 +59,10 @@ test "a review holds the duel up, and the supervisor's score decides it" {
     expect yard.enter(:last, 3, "40") fails e and e.message.contains("waiting for a supervisor")
     expect yard.sheet().heat.outcome() == :open
 
-    yard.boss.send(Server.runs.review(yard.seen(:last), score(1, "40"), "One, on the video."))
+    yard.boss.send(yard.ruling(:last, score(1, "40")))
     expect yard.sheet().heat.outcome() == :won(:lower)
-    again = Server.runs.review(yard.seen(:last), score(2, "40"), "On second thought, two.")
-    expect yard.boss.send(again) fails e and e.message.contains("has been decided")
+    yard.declare()
+    expect yard.rule(:last, 2, "40") fails e and e.message.contains("This result is official")
   })
 }
 
@@ -70,16 +70,15 @@ test "a ruling from an old screen doesn't overwrite what the supervisor never sa
   play(() => {
     yard = drawn(["ann", "bo"])
     yard.enter(:first, 0, "50")
-    seen = yard.seen(:first)
+    ruling = yard.ruling(:first, score(0, "50"))
     match each(Action.correct, Action.accept, Action.review) {
       :correct => yard.enter(:first, 3, "50")
       :accept => yard.accept(:first)
-      else => yard.boss.send(Server.runs.review(seen, score(3, "50"), "Three on the video."))
+      else => yard.rule(:first, 3, "50")
     }
 
     unseen = yard.sheet()
-    expect yard.boss.send(Server.runs.review(seen, score(0, "50"), "It stands.")) fails e
-      and e.code == "changed_elsewhere"
+    expect yard.boss.send(ruling) fails e and e.code == "changed_elsewhere"
     expect yard.sheet() == unseen
   })
 }
@@ -95,11 +94,11 @@ test "runs are entered in order, and the last waits for the rest to be settled" 
 }
 
 // Ann has 1 touch in all, so Bo is told that a clean run wins in any time.
-test "a driver who did what they were told wins, since no ruling can then move their target" {
+test "a driver who did what they were told wins, since no ruling can move their target meanwhile" {
   play(() => {
     yard = drawn(["ann", "bo"])
     yard.drive([(1, "50"), (0, "45"), (0, "50")])
-    ruling = Server.runs.review(yard.seen(:first), score(0, "50"), "Clean on the video.")
+    ruling = yard.ruling(:first, score(0, "50"))
     yard.enter(:last, 0, "60")
 
     expect yard.boss.send(ruling) fails e and e.message.contains("the first three can't change")
@@ -113,7 +112,7 @@ test "a slip that the target shows up can be put right before the last run" {
     yard = drawn(["ann", "bo"])
     yard.drive([(0, "60.0"), (0, "70.0"), (0, "7.10")])
     expect yard.sheet().heat.target() == some(:out_of_reach)
-    yard.boss.send(Server.runs.review(yard.seen(:third), score(0, "71.0"), "It was mistyped."))
+    yard.boss.send(yard.ruling(:third, score(0, "71.0")))
     expect yard.sheet().heat.target() == some(:on_time(score(0, "60.99")))
   })
 }
@@ -225,7 +224,7 @@ test "whatever the order, a last run is entered just if its target is the one th
         :rule_quick | :rule_slow | :rule_touched => {
           touches = if move is :rule_touched { 1 } else { 0 }
           ruled = score(touches, if move is :rule_slow { "35" } else { "30" })
-          reply = yard.boss.post_call(Server.runs.review(yard.seen(:third), ruled, "On the video."))
+          reply = yard.boss.post_call(yard.ruling(:third, ruled))
           expect (reply.status() < 300) == not is_entered
           if not is_entered and touches != may_touch {
             (may_touch, is_told, has_seen) = (touches, false, false)
@@ -390,13 +389,10 @@ test "of two supervisors who rule on a run at once, the second doesn't overwrite
   play(() => {
     yard = drawn(["ann", "bo"])
     yard.enter(:first, 5, "50")
-    (seen, supervisors) = (yard.seen(:first), [copy yard.boss, invited("su", :supervisor).0])
+    supervisors = [copy yard.boss, invited("su", :supervisor).0]
+    rulings = List.filled_by(2, i => yard.ruling(:first, score(i, "50")))
     simulate(only: [], () => {
-      saved = tasks.map_index(2, i => {
-        supervisors[i].post_call(Server.runs.review(seen, score(i, "50"), "On the video.")).status()
-          < 300
-      })
-
+      saved = tasks.map_index(2, i => supervisors[i].post_call(rulings[i]).status() < 300)
       expect saved[0] != saved[1] and yard.sheet().log.size == 2
       expect yard.sheet().heat.first?.score.touches == if saved[0] { 0 } else { 1 }
     })
@@ -408,7 +404,7 @@ test "of a ruling that changes the target and the last run's entry, just one is 
     yard = drawn(["ann", "bo"])
     yard.drive([(0, "60"), (0, "70"), (0, "71")])
     racers = [
-      (copy yard.boss, Server.runs.review(yard.seen(:third), score(0, "72"), "On the video.")),
+      (copy yard.boss, yard.ruling(:third, score(0, "72"))),
       (copy yard.marshal, Server.runs.enter(yard.seen(:last), score(0, "50"))),
     ]
     simulate(only: [], () => {
@@ -426,7 +422,7 @@ test "a confirmation that races another change of target never covers that one" 
     yard.drive([(0, "60"), (0, "70"), (0, "7.10")])
     yard.rule(:third, 0, "71")
     racers = [
-      (copy yard.boss, Server.runs.review(yard.seen(:third), score(0, "72"), "On the video.")),
+      (copy yard.boss, yard.ruling(:third, score(0, "72"))),
       (copy yard.marshal, Server.runs.confirm_target(yard.seen_target())),
     ]
     simulate(only: [], () => {

@@ -62,7 +62,7 @@ test "a run that's in review doesn't count until the supervisor has ruled" {
     yard.enter(:first, 4, "50")
     yard.driver("ann").send(Server.runs.ask_for_review(yard.seen(:first), "It was two."))
     expect yard.boss.send(Server.standings.get(yard.id)).all(row => row.runs == 0)
-    yard.boss.send(Server.runs.review(yard.seen(:first), score(2, "50"), "So it was."))
+    yard.boss.send(yard.ruling(:first, score(2, "50")))
     top = yard.boss.send(Server.standings.get(yard.id))[0]
     expect (top.name, top.runs, top.touches) == ("ann", 1, 2)
   })

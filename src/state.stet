@@ -184,7 +184,11 @@ pub State is saved_state.Stored {
 
     have_earned_it = duels.all_changes(before.duels, ((id, key_number), _, now) => {
       (some(number), some(saved)) = (DuelNumber.of(key_number), now) else return false
-      before.duel(id, number) is some(due) and due.upper == saved.upper and due.lower == saved.lower
+      before.duel(id, number) is some(due)
+        and due.upper == saved.upper
+        and due.lower == saved.lower
+        and after.occupant(id, 2 * number) == before.occupant(id, 2 * number)
+        and after.occupant(id, 2 * number + 1) == before.occupant(id, 2 * number + 1)
     })
 
     kept_drivers =
@@ -225,8 +229,16 @@ pub State is saved_state.Stored {
 
     target_stands = duels.all_changes(before.duels, (_, was, now) => rules.keeps_target(was, now))
     kept_target =
-      tx.keeps_rule("once the last run is entered, its target never moves", target_stands)
+      tx.keeps_rule("the target that a last run was driven to never changes", target_stands)
     proved require kept_target
+
+    is_honored = duels.all_changes(before.duels, (_, was, now) => rules.honors_target(was, now))
+    kept_honored = tx.keeps_rule("a last run that meets the target that was told wins", is_honored)
+    proved require kept_honored
+
+    is_just = duels.all_changes(before.duels, (_, was, now) => rules.sets_aside_justly(was, now))
+    kept_just = tx.keeps_rule("a last run stands if it wins, or its target hasn't moved", is_just)
+    proved require kept_just
 
     is_held_up =
       duels.all_changes(before.duels, (_, was, now) => rules.waits_for_confirmation(was, now))

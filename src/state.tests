@@ -195,10 +195,18 @@ const final = ("drawn", 1)
 const unfair = "a marshal enters, its driver accepts, and a supervisor reviews a run"
 
 // Takes a step in Ann and Bo's duel, with none of the mutations' checks.
-fn force(edit db: State, by_id: Str, action: Action, slot: Slot, touches: Int = 1) {
+fn force(
+  edit db: State,
+  by_id: Str,
+  action: Action,
+  slot: Slot,
+  touches: Int = 1,
+  time: Int = 5_000,
+  sets_last_aside: Bool = false,
+) {
   var duel = db.duel("drawn", 1) else never
   note = if action is :review { "On the video." } else { "" }
-  step = Step { action, slot, score: Score { touches, time: 5_000 }, note }
+  step = Step { action, slot, score: Score { touches, time }, note, sets_last_aside }
   if action is :dispute {
     db.objections.put(("drawn", 1, duel.log.size), Private(by_id, Objection { reason: "No." }))
   }
@@ -284,16 +292,72 @@ test "the last run waits for the first three to be settled" {
     == "the last run waits for the first three to be settled"
 }
 
-test "once the last run is entered, its target never moves" {
+const target_moved = "the target that a last run was driven to never changes"
+
+test "the first three runs are closed while the last is unsettled" {
   slot = each(Slot.first, Slot.second, Slot.third)
   before_last = after_runs(3, each(Action.enter, Action.accept))
   expect after_step("su", :supervisor, before_last, :review, slot, touches: 0) is none
 
   var driven = after_runs(3)
-  force(edit driven, "", each(Action.enter, Action.accept), :last)
+  force(edit driven, "", each(Action.enter, Action.dispute), :last)
   expect after_step("su", :supervisor, driven, :review, :last, touches: 0) is none
-  expect after_step("su", :supervisor, driven, :review, slot, touches: 0)
-    == "once the last run is entered, its target never moves"
+  expect after_step("su", :supervisor, driven, :review, slot, touches: 0) == target_moved
+}
+
+test "a ruling on four settled runs keeps the target that was told" {
+  expect after_step("su", :supervisor, after_runs(4), :review, :first, touches: 0) is none
+  expect broken_by("su", :supervisor, after_runs(4), db => {
+    force(edit db, "su", :review, :first, touches: 0)
+    edit_final(edit db, duel => { duel.heat.told = none })
+  }) == target_moved
+}
+
+fn after_setting_aside(user_id: Str, role: Role, from: State, slot: Slot, touches: Int) -> Text? {
+  broken_by(
+    user_id,
+    role,
+    from,
+    db => force(edit db, user_id, :review, slot, touches, sets_last_aside: true),
+  )
+}
+
+test "nobody loses, or is left level, with a last run that meets the target that they were told" {
+  var db = decided()
+  if each(true, false) {
+    force(edit db, "su", :review, :second, touches: 2, time: 4_999)
+  }
+
+  expect after_step("su", :supervisor, db, :review, :first, touches: 0)
+    == "a last run that meets the target that was told wins"
+  expect after_setting_aside("su", :supervisor, db, :first, 0) is none
+}
+
+test "a last run is only set aside by a supervisor, if it doesn't win and its target has moved" {
+  unjust = "a last run stands if it wins, or its target hasn't moved"
+  expect after_setting_aside("su", :supervisor, after_runs(4), :first, 0) is none
+  expect after_setting_aside("su", :supervisor, after_runs(4), :first, each(1, 2)) == unjust
+  expect after_setting_aside("su", :supervisor, decided(), :last, 5) == unjust
+
+  var moved = after_runs(4)
+  force(edit moved, "su", :review, :first, touches: 0, time: 5_001)
+  expect after_setting_aside("su", :supervisor, moved, :last, 0) == unjust
+  expect after_setting_aside("su", :supervisor, moved, :last, 2) is none
+  (user_id, role) = each(("mo", Role.marshal), ("bo", Role.supervisor))
+  expect after_setting_aside(user_id, role, moved, :last, 2) == unfair
+}
+
+test "setting a run aside is logged, and holds up the fresh one" {
+  is_logged = each(true, false)
+  expect broken_by("su", :supervisor, decided(), db => {
+    force(edit db, "su", :review, :first, touches: 0, sets_last_aside: true)
+    edit_final(edit db, duel => if is_logged {
+      duel.heat.awaits_confirmation = false
+    } else {
+      :step(step) = copy duel.log[4].what else never
+      duel.log[4].what = :step(Step { ..step, sets_last_aside: false })
+    })
+  }) == if is_logged { unconfirmed } else { untrue }
 }
 
 const unconfirmed = "the last run waits for a changed target to be confirmed"
@@ -387,8 +451,16 @@ fn overturn_semifinal(edit db: State) {
 
 test "a semifinal never changes once the final has a run" {
   var db = after_semifinal()
+  expect broken_by("su", :supervisor, db, it => overturn_semifinal(edit it)) is none
   force(edit db, "mo", :enter, :first)
   expect broken_by("su", :supervisor, db, it => overturn_semifinal(edit it)) == official
+}
+
+test "a driver doesn't get a run in the final as their semifinal is overturned" {
+  expect broken_by("su", :supervisor, after_semifinal(), db => {
+    force(edit db, "su", :enter, :first)
+    overturn_semifinal(edit db)
+  }) == not_earned
 }
 
 test "a final is only made official by the declaration of a supervisor who isn't in it" {

@@ -1,6 +1,6 @@
 // What the scenes about duels share: a rodeo that's been drawn, and short ways to drive it.
-import calls { Seen }
-import test_tabs { BrowserTab }
+import calls { ExportCall, Seen }
+import test_tabs { BrowserTab, becomes_true, css }
 import server/scenarios { TestClient }
 import ../share/clock_text
 import ../share/heat { Slot }
@@ -10,7 +10,7 @@ import ./duels { Sheet }
 import ./finals { Final }
 import ./lineup { draw, rodeo_of }
 import ./people { invited }
-import ./runs { NewTarget, Turn }
+import ./runs { Hearing, NewTarget, Turn }
 
 pub data Yard { id: Text, boss: TestClient, marshal: TestClient, drivers: Map<Text, TestClient> }
 
@@ -20,6 +20,24 @@ pub fn drawn(names: [Str]) -> Yard {
   id = rodeo_of(drivers.values())
   draw(id)
   Yard { id, boss: signed_in("admin"), marshal: invited("mo", :marshal).0, drivers }
+}
+
+// The number of Ann and Bo's semifinal.
+pub const semi = 2
+
+// Cy has won the other semifinal, and Bo has been told "A clean run, in 1:00.99 or quicker".
+pub fn before_last_run() -> Yard {
+  yard = drawn(["ann", "cy", "di", "bo"])
+  yard.drive([(0, "50"), (1, "50"), (0, "50"), (0, "50")], number: 3)
+  yard.drive([(0, "60.0"), (0, "70.0"), (0, "71.0")], number: semi)
+  yard
+}
+
+pub fn after_last_run(touches: Int, time: Str) -> Yard {
+  yard = before_last_run()
+  yard.enter(:last, touches, time, number: semi)
+  yard.accept(:last, number: semi)
+  yard
 }
 
 pub fn score(touches: Int, time: Str) -> Score {
@@ -36,9 +54,9 @@ pub fn Yard.seen(self, slot: Slot, number: Int = 1) -> Seen<Turn> {
   Seen.of(@sheet(number).offers[Int(slot)].turn)
 }
 
-pub fn Yard.seen_target(self) -> Seen<NewTarget> {
-  target = @sheet().heat.target() else panic("there's no target")
-  Seen.of(NewTarget { last: @seen(:last).value, target })
+pub fn Yard.seen_target(self, number: Int = 1) -> Seen<NewTarget> {
+  target = @sheet(number).heat.target() else panic("there's no target")
+  Seen.of(NewTarget { last: @seen(:last, number).value, target })
 }
 
 pub fn Yard.seen_final(self) -> Seen<Final> {
@@ -58,8 +76,22 @@ pub fn Yard.accept(self, slot: Slot, number: Int = 1) {
   @driver(name).send(Server.runs.accept(@seen(slot, number)))
 }
 
-pub fn Yard.rule(self, slot: Slot, touches: Int, time: Str) {
-  @boss.send(Server.runs.review(@seen(slot), score(touches, time), "On the video."))
+// A ruling, as a form that's up to date would send it now.
+pub fn Yard.ruling(
+  self,
+  slot: Slot,
+  ruled: Score,
+  note: Str = "On the video.",
+  number: Int = 1,
+  prefers_fresh_run: Bool = false,
+) -> ExportCall<()> {
+  sheet = @sheet(number)
+  effect = sheet.heat.effect(slot, ruled, prefers_fresh_run)
+  Server.runs.review(Seen.of(Hearing { turn: sheet.offers[Int(slot)].turn, effect }), ruled, note)
+}
+
+pub fn Yard.rule(self, slot: Slot, touches: Int, time: Str, number: Int = 1) {
+  @boss.send(@ruling(slot, score(touches, time), number: number))
 }
 
 // Has each of these runs entered and accepted, from the duel's first on.
@@ -72,4 +104,14 @@ pub fn Yard.drive(self, scores: [(Int, Str)], number: Int = 1) {
 
 pub fn Yard.open_duel(self, person: TestClient, number: Int = 1) -> BrowserTab {
   person.open_tab("/rodeos/{@id}/duels/{number}")
+}
+
+pub fn shows(tab: BrowserTab, selector: Str, expected: List<Text>) -> Bool {
+  becomes_true(15s, () => tab.texts(css(selector)) == expected)
+}
+
+pub fn type_ruling(tab: BrowserTab, run: Int, time: Str) {
+  tab.click(css("#run-{run} button", text: "Review"))
+  tab.type(css("#run-{run} [name=time]"), time)
+  tab.type("Your ruling", "On the video.")
 }

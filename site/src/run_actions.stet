@@ -3,12 +3,11 @@ import calls { Seen }
 import drafts
 import editing { Draft }
 import widgets/dialog
-import ../../share/wording
-import ../../src/duel { Note }
 import ../../src/duels { Offer, Sheet }
 import ../../src/finals { Final }
 import ../../src/runs { NewTarget, Turn }
-import ./score_form { Consequence, DidNotFinishButton, ScoreFields, TypedScore, target_change }
+import ./ruling_form { RulingForm }
+import ./score_form { Consequence, DidNotFinishButton, ScoreFields, TypedScore }
 import ./stopwatch { Stopwatch }
 
 type OpenForm = correction | objection | ruling
@@ -28,7 +27,7 @@ pub view RunActions(sheet: Sheet, offer: Offer) {
   } else if @open == :objection and @actions.has(:dispute) {
     <ObjectionForm seen={@decision.seen} on.close={@open = none}/>
   } else if @open == :ruling and @actions.has(:review) {
-    <RulingForm sheet={sheet} seen={@decision.seen} on.close={@open = none}/>
+    <RulingForm sheet={sheet} turn={offer.turn} on.close={@open = none}/>
   } else if not @actions.is_empty() {
     <div class="row">
       if @actions.has(:accept) {
@@ -127,40 +126,6 @@ view ObjectionForm(seen: Seen<Turn>, on.close) {
     <div class="row">
       <button class="primary">"Send to a supervisor"</button>
       <button type="button" on.click={on.close()}>"Cancel"</button>
-    </div>
-  </form>
-}
-
-view RulingForm(sheet: Sheet, seen: Seen<Turn>, on.close) {
-  // allow(unchecked-edit): `seen` stops a save over a change that the person hasn't been shown.
-  var draft = Draft.of(TypedScore.of(seen.value.run?.score))
-  live change = target_change(sheet, seen.value.slot, @draft)
-
-  fn rule(typed: TypedScore, note: Note) {
-    await Server.runs.review(seen, typed.read(), note, must_keep_target: @change is none)
-    await on.close()
-  }
-
-  <form edits={edit @draft} key={seen.value.slot} on.submit={await rule(form)}>
-    <ScoreFields draft={edit @draft}/>
-    <div><label>"Your ruling" <textarea name="note"></textarea></label></div>
-    <small class="muted">
-      "Leave the score as it is to uphold it. Everyone can read your ruling."
-      if seen.value.slot is not :last {
-        " Once the last run is entered, the first three can't be changed."
-      }
-    </small>
-    <Consequence sheet={sheet} slot={seen.value.slot} draft={@draft}/>
-    if @change is some(change) {
-      <p class="alert warning">
-        "This would change the target {wording.target_change(change)}. The old one would be "
-        "withdrawn, and {sheet.lower.name} would have to be told, and start the last run afresh."
-      </p>
-    }
-    <div class="row">
-      <button class="primary">"Settle this run"</button>
-      <button type="button" on.click={on.close()}>"Cancel"</button>
-      <DidNotFinishButton draft={edit @draft}/>
     </div>
   </form>
 }

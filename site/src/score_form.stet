@@ -3,7 +3,7 @@ import calls
 import editing { Draft }
 import icons { Icon }
 import ../../share/clock_text
-import ../../share/heat { Run, Slot, TargetChange }
+import ../../share/heat { Run, Slot }
 import ../../share/scoring { Score, did_not_finish, max_touches }
 import ../../src/duels { Sheet }
 import ./scoreboard { result_of }
@@ -79,7 +79,7 @@ pub view DidNotFinishButton(edit draft: Draft<TypedScore>) {
   </button>
 }
 
-// A result can't be overturned, so a slip is best caught before it's saved.
+// A slip is best caught before it's saved.
 pub view Consequence(sheet: Sheet, slot: Slot, draft: Draft<TypedScore>) {
   if draft.value() is some(typed) and result_with(sheet, slot, typed) is some(result) {
     <p class="consequence">"With this score: {result}"</p>
@@ -93,8 +93,7 @@ fn result_with(sheet: Sheet, slot: Slot, typed: TypedScore) -> Text? {
   result_of(sheet, heat)
 }
 
-// What a ruling with this score would do to the target.
-pub fn target_change(sheet: Sheet, slot: Slot, draft: Draft<TypedScore>) -> TargetChange? {
-  score = (try draft.value()).read() catch _ { return none }
-  sheet.heat.target_change(slot, score)
+// Returns none until what's typed is a score.
+pub fn score_in(draft: Draft<TypedScore>) -> Score? {
+  (try draft.value()).read() catch _ { return none }
 }
