@@ -115,6 +115,14 @@ pub fn Heat.outcome(self) -> Outcome {
   if @is_ready_for_last() and @is_settled(:last) { @outcome_as_entered() } else { :open }
 }
 
+pub data Totals { upper: Total, lower: Total }
+
+// The result in figures, once the heat is over.
+pub fn Heat.totals(self) -> Totals? {
+  if @outcome() is :open { return none }
+  Totals { upper: try @total(:upper), lower: try @total(:lower) }
+}
+
 // This goes by the table of slots, and shares no sums or comparisons with the code.
 spec fn Heat.is_ahead(self, side: Side) -> Bool {
   fewer_touches = Slot.all.sum(slot => lead(side, slot) * (@run(slot)?.score.touches else 0))

@@ -1,6 +1,6 @@
 // Scores, targets and results in a driver's words.
 import ./clock_text
-import ./heat { Heat, Run, TargetChange }
+import ./heat { Heat, Run, TargetChange, Totals }
 import ./scoring { Score, Target, Total, Touches, did_not_finish, max_touches }
 
 pub fn touches(count: Int) -> Text { count.with_noun("touch", "touches") }
@@ -61,6 +61,16 @@ pub fn margin(winner: Total, loser: Total) -> Text {
   on_touches = "on touches, {winner.touches} to {loser.touches}"
   if winner.time > loser.time { "{on_touches}, despite the slower time" } else { on_touches }
 }
+
+// A result as the log gives it. `upper` and `lower` are the drivers' names.
+pub fn result_of(totals: Totals, upper: Str, lower: Str) -> Text {
+  (of_upper, of_lower) = (total(totals.upper), total(totals.lower))
+  if totals.upper.beats(totals.lower) { return "{upper} wins, by {of_upper} to {of_lower}" }
+  if totals.lower.beats(totals.upper) { return "{lower} wins, by {of_lower} to {of_upper}" }
+  "A dead heat, at {of_upper}"
+}
+
+fn total(both: Total) -> Text { "{touches(both.touches)} in {clock_text.write(both.time)}" }
 
 // ## What a target's words mean
 // The claims read the words back, as a driver would, and share nothing with the code that writes

@@ -1,5 +1,5 @@
 // A duel between two drivers: its runs, and the log of all that was done to them.
-import ../share/heat { Heat, Run, Side, Slot, Status, TargetChange }
+import ../share/heat { Heat, Run, Side, Slot, Status, TargetChange, Totals }
 import ../share/scoring { Score, Target }
 
 // What can be done to a run, and the status that this leaves it in.
@@ -14,8 +14,11 @@ pub table Action | status: Status {
 pub type Note = Text
   where not it.is_blank() and it.char_count() <= 500, "Say why, in up to 500 characters."
 
-// `score` is the run's score afterward. Only a review has a note, or can change the target or set
-// the last run aside.
+// `to` is none if the duel is undecided again.
+pub data ResultChange { from: Totals, to: Totals? }
+
+// `score` is the run's score afterward. Only a review has a note, or can change the target or the
+// result, or set the last run aside.
 pub data Step {
   action: Action,
   slot: Slot,
@@ -23,6 +26,7 @@ pub data Step {
   note: Text = "",
   target_change: TargetChange? = none,
   sets_last_aside: Bool = false,
+  result_change: ResultChange? = none,
 }
 
 pub type Happening = step(Step) | run_off | confirmed(Target) | declared
@@ -98,7 +102,7 @@ table refusal_once_entered(action: Action, status: Status) -> Str? {
 }
 
 pub fn Duel.take_step(edit self, step: Step, by_id: Text, at: Moment) {
-  told = @heat.told_target()
+  (told, totals) = (@heat.told_target(), @heat.totals())
   revision = (@heat.run(step.slot)?.revision else 0) + 1
   @heat.set_run(step.slot, Run { score: step.score, status: step.action.status, revision })
   if step.sets_last_aside { @heat.last = none }
@@ -110,8 +114,14 @@ pub fn Duel.take_step(edit self, step: Step, by_id: Text, at: Moment) {
     @heat.awaits_confirmation = true
   }
 
+  result_change: ResultChange? = if totals is some(from) and @heat.totals() != from {
+    ResultChange { from, to: @heat.totals() }
+  } else {
+    none
+  }
+
   @awaits_declaration = true
-  @log.push(Event { at, by_id, what: :step(Step { ..step, target_change }) })
+  @log.push(Event { at, by_id, what: :step(Step { ..step, target_change, result_change }) })
 }
 
 pub fn Duel.confirm_target(edit self, target: Target, by_id: Text, at: Moment) {

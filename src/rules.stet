@@ -1,7 +1,7 @@
 // The tests that `State.rules` makes of each row that changes. They say what may be saved,
 // whichever mutation saves it, so they don't use access.stet or the mutations' own checks.
 import ../share/heat { Heat, Run, Slot, TargetChange }
-import ./duel { Action, Duel, Step }
+import ./duel { Action, Duel, ResultChange, Step }
 import ./rodeo { Details, Renaming, Rodeo, as_read }
 import ./roles { Role }
 
@@ -91,8 +91,14 @@ pub fn logs_truly(old_duel: Duel?, new_duel: Duel?, user_id: Str, at: Moment) ->
       and not is_confirmation(was.heat, now.heat)
       and step.sets_last_aside == is_set_aside(was.heat, now.heat)
       and step.target_change == target_change(was.heat, now.heat)
+      and step.result_change == result_change(was.heat, now.heat)
       and Slot.all.all(slot => accounts_for(step, slot, was.heat.run(slot), now.heat.run(slot)))
   }
+}
+
+fn result_change(was: Heat, now: Heat) -> ResultChange? {
+  from = try was.totals()
+  if now.totals() == from { none } else { ResultChange { from, to: now.totals() } }
 }
 
 fn accounts_for(step: Step, slot: Slot, was: Run?, now: Run?) -> Bool {

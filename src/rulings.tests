@@ -4,6 +4,8 @@ import server/scenarios
 import ./main { play }
 import ./yard { Yard, after_last_run, before_last_run, score, semi, shows, type_ruling }
 import ./finals
+import ../share/heat { Slot }
+import ./runs
 
 with scenarios, test_tabs
 
@@ -104,5 +106,55 @@ test "a supervisor declares a final straight after their own ruling, but not aft
     sue.click("Declare the result official")
     sue.click("Declare it")
     expect yard.sheet().is_official
+  })
+}
+
+test "the log has each result that a ruling has changed, and a run that it set aside" {
+  play(() => {
+    yard = after_last_run(0, "62.0")
+    for (slot, time) in [
+      (Slot.last, "62.0"),
+      (Slot.last, "61.0"),
+      (Slot.last, "60.0"),
+      (Slot.third, "65.0"),
+    ] {
+      yard.rule(slot, 0, time, semi)
+    }
+
+    ann_wins = "“ann wins, by 0 touches in 2:11.00 to 0 touches in 2:12.00”"
+    level = "“A dead heat, at 0 touches in 2:11.00”"
+    bo_wins = "“bo wins, by 0 touches in 2:10.00 to 0 touches in 2:11.00”"
+    expect yard.open_duel(yard.marshal, semi).texts(css(".log p"))[..10] == [
+      "Supervisor reviewed run 3: 0 touches in 1:05.00",
+      "That set run 4 aside, so it counts for nothing.",
+      "That changed the result from {bo_wins} to undecided.",
+      "That changed the target from “A clean run, in 1:00.99 or quicker” to “A clean run, in 0:54.99 or quicker”.",
+      "Supervisor reviewed run 4: 0 touches in 1:00.00",
+      "That changed the result from {level} to {bo_wins}.",
+      "Supervisor reviewed run 4: 0 touches in 1:01.00",
+      "That changed the result from {ann_wins} to {level}.",
+      "Supervisor reviewed run 4: 0 touches in 1:02.00",
+      "bo accepted run 4",
+    ]
+  })
+}
+
+test "nothing that was meant for a run that's been set aside is taken for the fresh one" {
+  play(() => {
+    yard = before_last_run()
+    yard.enter(:last, 0, "60.0", semi)
+    (mo, accepting) =
+      (yard.open_duel(yard.marshal, semi), Server.runs.accept(yard.seen(:last, semi)))
+    mo.click("Correct")
+    mo.type("Time", "59")
+    yard.accept(:last, semi)
+    yard.rule(:third, 0, "65.0", semi)
+    yard.marshal.send(Server.runs.confirm_target(yard.seen_target(semi)))
+    yard.enter(:last, 0, "60.0", semi)
+
+    expect yard.driver("bo").send(accepting) fails e and e.code == "changed_elsewhere"
+    mo.reload()
+    mo.click("Correct")
+    expect mo.value("Time") == "1:00.00"
   })
 }

@@ -566,6 +566,17 @@ test "the log has each change of target, and each confirmation, just as it was" 
   }) == untrue
 }
 
+test "the log has each change of result" {
+  expect after_step("su", :supervisor, decided(), :review, :last, touches: 5) is none
+  expect broken_by("su", :supervisor, decided(), db => {
+    force(edit db, "su", :review, :last, touches: 5)
+    edit_final(edit db, duel => {
+      :step(step) = copy duel.log[4].what else never
+      duel.log[4].what = :step(Step { ..step, result_change: none })
+    })
+  }) == untrue
+}
+
 test "a correction isn't logged as a first entry, or the other way round" {
   expect after_step("mo", :marshal, after_runs(1, :enter), :correct, touches: 5) is none
   expect after_step("mo", :marshal, after_runs(1, :enter), :enter, touches: 5) == untrue

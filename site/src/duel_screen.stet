@@ -2,9 +2,10 @@
 import icons { Icon }
 import locale
 import ../../share/bracket { DuelNumber }
+import ../../share/heat { Totals }
 import ../../share/wording
 import ../../src/duel { Step }
-import ../../src/duels { LogLine, Logged, Sheet }
+import ../../src/duels { Logged, Sheet }
 import ../../src/finals { Final }
 import ../../src/runs { NewTarget }
 import ./layout { Shell }
@@ -49,16 +50,16 @@ view DuelScreen(id: Text, number: DuelNumber) at "/rodeos/{id}/duels/{number}" i
         <RunCard sheet={@sheet} offer={offer}/>
       }
     </div>
-    if not @sheet.log.is_empty() { <DuelLog lines={@sheet.log}/> }
+    if not @sheet.log.is_empty() { <DuelLog sheet={@sheet}/> }
   </div>
 }
 
-view DuelLog(lines: List<LogLine>) {
-  live newest_first = lines.reversed()
+view DuelLog(sheet: Sheet) {
+  live newest_first = sheet.log.reversed()
 
   <h2>"Log"</h2>
   <ol class="log" reversed>
-    for i, line in @newest_first key lines.size - i {
+    for i, line in @newest_first key sheet.log.size - i {
       <li>
         if locale.local_date(line.at) is some(day)
             and (i == 0 or locale.local_date(@newest_first[i - 1].at) != day) {
@@ -68,14 +69,28 @@ view DuelLog(lines: List<LogLine>) {
         <div>
           <p><b>{line.by}</b>" {describe(line.what)}"</p>
           if line.reason is some(reason) { <q>{reason}</q> }
-          if line.what is :step(step) and step.action is :review { <q>{step.note}</q> }
-          if line.what is :step(step) and step.target_change is some(change) {
-            <p>"That changed the target {wording.target_change(change)}."</p>
+          if line.what is :step(step) and step.action is :review {
+            <Ruling sheet={sheet} step={step}/>
           }
         </div>
       </li>
     }
   </ol>
+}
+
+view Ruling(sheet: Sheet, step: Step) {
+  fn quoted(totals: Totals?) -> Text {
+    "“{wording.result_of(totals else return "undecided", sheet.upper.name, sheet.lower.name)}”"
+  }
+
+  <q>{step.note}</q>
+  if step.sets_last_aside { <p>"That set run 4 aside, so it counts for nothing."</p> }
+  if step.result_change is some(change) {
+    <p>"That changed the result from {quoted(change.from)} to {quoted(change.to)}."</p>
+  }
+  if step.target_change is some(change) {
+    <p>"That changed the target {wording.target_change(change)}."</p>
+  }
 }
 
 fn describe(what: Logged) -> Text {

@@ -106,7 +106,7 @@ view EntryForm(sheet: Sheet, seen: Seen<Turn>, on.close) {
 // changed, or over someone's entry.
 fn draft_name(turn: Turn) -> Text {
   attempt = if turn.restarts == 0 { "entry" } else { "restart {turn.restarts}" }
-  kind = if turn.run is none { attempt } else { "correction" }
+  kind = if turn.run is none { attempt } else { "correction of {attempt}" }
   "{kind} {turn.run_offs} {turn.slot.name} {turn.driver_id} {turn.truck_name}"
 }
 
