@@ -5,7 +5,7 @@ import server/backend { User }
 import server/private_rows { Private }
 import ../share/heat { Slot }
 import ../share/bracket { DuelNumber }
-import ./duel { Action, Duel }
+import ./duel { Action, Duel, Protest }
 import ./rodeo { Rodeo }
 import ./roles { Role }
 import ./state { Objection, State }
@@ -99,7 +99,9 @@ pub fn may_confirm_target(user: User, saved: Duel) -> Bool {
 
 // Whoever may enter a duel's runs may start its run-off.
 pub fn may_start_run_off(user: User, saved: Duel) -> Bool {
-  refusal(:enter, standing(user, saved, :first)) is none and saved.heat.outcome() is :dead_heat
+  refusal(:enter, standing(user, saved, :first)) is none
+    and saved.heat.outcome() is :dead_heat
+    and not saved.is_under_protest()
 }
 
 pub fn duel_to_run_off(db: State, user: User, rodeo_id: Str, number: DuelNumber) -> Duel {
@@ -108,7 +110,27 @@ pub fn duel_to_run_off(db: State, user: User, rodeo_id: Str, number: DuelNumber)
     fail calls.invalid("This duel isn't a dead heat. Its run-off may have started already.")
   }
 
+  if saved.is_under_protest() {
+    fail calls.invalid(
+      "This duel is under protest, so its run-off waits for a supervisor's ruling."
+    )
+  }
+
   saved
+}
+
+// ## Protests
+
+// Either of a duel's drivers may protest any of its runs.
+pub fn protest_by(user: User, saved: Duel, slot: Slot) -> Protest {
+  side = saved.side_of(user.id)
+    else fail calls.forbidden("Only a duel's two drivers can protest its runs.")
+  Protest { slot, side }
+}
+
+pub fn may_protest(user: User, saved: Duel, slot: Slot, is_official: Bool) -> Bool {
+  saved.side_of(user.id) is some(side)
+    and saved.refusal_of_protest(Protest { slot, side }, is_official) is none
 }
 
 // ## The final
@@ -119,6 +141,7 @@ pub fn may_declare(user: User, number: DuelNumber, saved: Duel) -> Bool {
     and standing(user, saved, :first) is :supervisor
     and saved.winner() is not none
     and saved.awaits_declaration
+    and not saved.is_under_protest()
 }
 
 pub fn final_to_declare(db: State, user: User, rodeo_id: Str) -> Duel {

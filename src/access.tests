@@ -53,12 +53,36 @@ test "only the driver and supervisors outside the duel can tell why a review was
     yard.boss.send(Server.people.invite("cy", "cy@example.com", :driver))
     _ = yard.driver("bo").post_call(Server.people.withdraw(id_of(yard.boss, "cy")))
     yard.enter(:first, 1, "50")
+    yard.enter(:second, 0, "50")
+    yard.accept(:second)
+    yard.protest("bo", :second)
     (ann, seen) = (yard.driver("ann"), yard.seen(:first))
     _ = worlds.secretly_either(
       owner: ann,
       outsiders: [yard.driver("bo"), copy yard.marshal, anonymous()],
       () => ann.post_call(Server.runs.ask_for_review(seen, "Mo wasn't looking.")),
       () => ann.post_call(Server.runs.ask_for_review(seen, "The wind moved it.")),
+    )
+  })
+}
+
+test "only the driver and supervisors outside the duel can tell why a run was protested"
+    with scenarios {
+  set_time_limit(5m)
+  two_worlds.run(play, worlds => {
+    yard = drawn(["ann", "bo"])
+    yard.boss.send(Server.people.set_role(yard.sheet().lower.id, :supervisor))
+    yard.boss.send(Server.people.invite("cy", "cy@example.com", :driver))
+    _ = yard.driver("bo").post_call(Server.people.withdraw(id_of(yard.boss, "cy")))
+    yard.drive([(0, "50")])
+    yard.enter(:second, 1, "50")
+    yard.driver("bo").send(Server.runs.ask_for_review(yard.seen(:second), "No cone moved."))
+    (ann, seen) = (yard.driver("ann"), yard.seen(:first))
+    _ = worlds.secretly_either(
+      owner: ann,
+      outsiders: [yard.driver("bo"), copy yard.marshal, anonymous()],
+      () => ann.post_call(Server.runs.protest(seen, "Bo moved a cone.")),
+      () => ann.post_call(Server.runs.protest(seen, "The clock was late.")),
     )
   })
 }
@@ -112,7 +136,7 @@ fn try_the_rest(person: TestClient, offer: duels.Offer) {
     (
       Action.review,
       Server.runs.review(
-        calls.Seen.of(runs.Hearing { turn: offer.turn, effect: :leaves(:open) }),
+        calls.Seen.of(runs.Hearing { turn: offer.turn, protests: [], effect: :leaves(:open) }),
         score(7, "7"),
         "Why not?",
       ),
@@ -122,6 +146,11 @@ fn try_the_rest(person: TestClient, offer: duels.Offer) {
   for (action, call) in attempts {
     if offer.actions.has(action) { continue }
     expect person.send(call) fails e and e.kind is :forbidden | :invalid
+  }
+
+  if not offer.may_protest {
+    expect person.send(Server.runs.protest(seen, "Why not?")) fails e
+      and e.kind is :forbidden | :invalid
   }
 }
 

@@ -29,7 +29,10 @@ pub data Step {
   result_change: ResultChange? = none,
 }
 
-pub type Happening = step(Step) | run_off | confirmed(Target) | declared
+// `side` is the driver who made it, and the run may be their own or their rival's.
+pub data Protest { slot: Slot, side: Side }
+
+pub type Happening = step(Step) | run_off | confirmed(Target) | declared | protest(Protest)
 pub data Event { at: Moment, by_id: Text, what: Happening }
 
 // `upper` and `lower` are the drivers' ids. A run-off empties the heat, so the scores of a dead
@@ -44,6 +47,10 @@ pub data Duel {
   // This only matters in a final. Every step sets it and a declaration clears it, so a rodeo that
   // was won before there were declarations is official.
   awaits_declaration: Bool = false,
+
+  // All that have been made of the runs that count now, and those of them that await a ruling.
+  protests: List<Protest> = [],
+  open_protests: List<Protest> = [],
 }
 
 pub fn Duel.driver(self, side: Side) -> Text {
@@ -57,12 +64,25 @@ pub fn Duel.driver(self, side: Side) -> Text {
 
 pub fn Duel.has_driver(self, id: Str) -> Bool { @upper == id or @lower == id }
 
+pub fn Duel.side_of(self, id: Str) -> Side? { Side.all.first_where(side => @driver(side) == id) }
+
 pub fn Duel.winner(self) -> Text? {
   claim (result == @upper or @heat.outcome() != :won(:upper))
     and (result == @lower or @heat.outcome() != :won(:lower))
   claim (result is none) == (@heat.outcome() is :open | :dead_heat)
 
   if @heat.outcome() is :won(side) { @driver(side) } else { none }
+}
+
+pub fn Duel.is_under_protest(self) -> Bool {
+  // The rules and the code both call this, so only this claim would notice a mistake in it.
+  claim result == (@open_protests.size > 0)
+
+  not @open_protests.is_empty()
+}
+
+pub fn Duel.open_protests_of(self, slot: Slot) -> List<Protest> {
+  @open_protests.filter(it => it.slot == slot)
 }
 
 // Returns why this can't be done to a run as things stand, or none if it can. Who may do it is for
@@ -90,6 +110,15 @@ pub fn Duel.refusal(self, action: Action, slot: Slot, is_official: Bool) -> Str?
   none
 }
 
+pub fn Duel.refusal_of_protest(self, protest: Protest, is_official: Bool) -> Str? {
+  if is_official { return "This result is official, so it can't be protested." }
+  if not @heat.is_settled(protest.slot) {
+    return "Only an accepted or reviewed run can be protested."
+  }
+
+  if @protests.has(protest) { "You've already protested that run." } else { none }
+}
+
 // The first row that matches wins.
 table refusal_once_entered(action: Action, status: Status) -> Str? {
   :enter  | _         => "That run has already been entered."
@@ -105,7 +134,16 @@ pub fn Duel.take_step(edit self, step: Step, by_id: Text, at: Moment) {
   (told, totals) = (@heat.told_target(), @heat.totals())
   revision = (@heat.run(step.slot)?.revision else 0) + 1
   @heat.set_run(step.slot, Run { score: step.score, status: step.action.status, revision })
-  if step.sets_last_aside { @heat.last = none }
+  if step.action is :review {
+    @open_protests = @open_protests.filter(it => it.slot != step.slot)
+  }
+
+  if step.sets_last_aside {
+    @heat.last = none
+    @protests = @protests.filter(it => it.slot != :last)
+    @open_protests = @open_protests.filter(it => it.slot != :last)
+  }
+
   @heat.told = if @heat.outcome() is :open { none } else { told }
 
   target_change = TargetChange.between(told, @heat.target())
@@ -124,6 +162,12 @@ pub fn Duel.take_step(edit self, step: Step, by_id: Text, at: Moment) {
   @log.push(Event { at, by_id, what: :step(Step { ..step, target_change, result_change }) })
 }
 
+pub fn Duel.add_protest(edit self, protest: Protest, by_id: Text, at: Moment) {
+  @protests.push(protest)
+  @open_protests.push(protest)
+  @log.push(Event { at, by_id, what: :protest(protest) })
+}
+
 pub fn Duel.confirm_target(edit self, target: Target, by_id: Text, at: Moment) {
   @heat.awaits_confirmation = false
   @log.push(Event { at, by_id, what: :confirmed(target) })
@@ -131,6 +175,7 @@ pub fn Duel.confirm_target(edit self, target: Target, by_id: Text, at: Moment) {
 
 pub fn Duel.start_run_off(edit self, by_id: Text, at: Moment) {
   @heat = Heat {}
+  @protests.clear()
   @run_offs += 1
   @log.push(Event { at, by_id, what: :run_off })
 }

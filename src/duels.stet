@@ -5,22 +5,23 @@ import ../share/scoring { Target }
 import ./access
 import ./account { Driver }
 import ../share/bracket { DuelNumber }
-import ./duel { Action, Duel, Step }
+import ./duel { Action, Duel, Protest, Step }
 import ./rodeo { Details, Renaming }
 import ./runs { Turn }
 import ./state { State }
 
-// A turn, and what the user may do to it now.
-pub data Offer { turn: Turn, actions: List<Action> }
+// A turn, its open protests, and what the user may do to it now.
+pub data Offer { turn: Turn, protests: List<Protest>, actions: List<Action>, may_protest: Bool }
 
 pub type Logged =
   | step(Step)
   | run_off
   | confirmed(Target)
   | declared
+  | protest(Protest)
   | renamed(truck: Truck, from: Text, to: Text)
 
-// `reason` is why the driver asked for a review, if the user may read that.
+// `reason` is why the driver asked for a review or protested, if the user may read that.
 pub data LogLine { at: Moment, by: Text, what: Logged, reason: Text? }
 
 pub data Sheet {
@@ -51,12 +52,14 @@ export query get(user: User, db: State, rodeo_id: Text, number: DuelNumber) -> S
     next_duel: DuelNumber.of(number / 2).map(next => bracket.duel_name(saved.lineup.size, next)),
     upper: account.driver(db, duel.upper),
     lower: account.driver(db, duel.lower),
-    my_side: Side.all.first_where(side => duel.driver(side) == user.id),
+    my_side: duel.side_of(user.id),
     heat: duel.heat,
     run_offs: duel.run_offs,
     is_official,
     offers: Slot.all.map(slot => Offer {
       turn: runs.turn(rodeo_id, saved.details, number, duel, slot),
+      protests: duel.open_protests_of(slot),
+      may_protest: access.may_protest(user, duel, slot, is_official),
       actions: Action.all.filter(action => access.may_now(user, duel, action, slot, is_official)),
     }),
     may_confirm_target: access.may_confirm_target(user, duel),
@@ -84,6 +87,7 @@ fn log_lines(
         :run_off => :run_off
         :confirmed(target) => :confirmed(target)
         :declared => :declared
+        :protest(protest) => :protest(protest)
       },
       reason: if stored is some(objection) { access.reason(user, duel, objection) } else { none },
     }

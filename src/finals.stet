@@ -19,6 +19,7 @@ export mutation declare(user: User, edit db: State, edit tx: Tx, seen: Seen<Fina
       and was.run_offs == seen.value.run_offs
       and was.heat == seen.value.heat
       and was.winner() is not none
+      and was.open_protests.is_empty()
       and not (old db).is_official(id, 1)
       and user.role >= Role.supervisor.rank()
       and user.id != was.upper
@@ -35,6 +36,10 @@ export mutation declare(user: User, edit db: State, edit tx: Tx, seen: Seen<Fina
   )
   if duel.winner() is none { fail calls.invalid("The final hasn't been decided.") }
   if not duel.awaits_declaration { fail calls.invalid("This result is already official.") }
+  if duel.is_under_protest() {
+    fail calls.invalid("The final is under protest, so it can't be declared until that's ruled on.")
+  }
+
   duel.declare(user.id, tx.now)
   db.duels.put((rodeo_id, bracket.final), duel)
 }

@@ -19,8 +19,8 @@ import ./privacy
 import ./routes
 import ./state { database }
 
-// Only access.reason can look inside a driver's request for a review, and only a duel's screen
-// asks it to. privacy.stet proves what that gives away.
+// Only access.reason can look inside a driver's reason for a review or a protest, and only a duel's
+// screen asks it to. privacy.stet proves what that gives away.
 claim never uses private_rows.read_as except [access.reason]
 claim never uses access.reason except [duels.get]
 

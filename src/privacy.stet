@@ -1,5 +1,6 @@
-// Proves that a duel's screen gives nothing away about why someone else asked for a review. It's
-// the only query that can read a reason, as main.stet claims. Nothing calls this code.
+// Proves that a duel's screen gives nothing away about why someone else asked for a review, or
+// protested. It's the only query that can read a reason, as main.stet claims. Nothing calls this
+// code.
 import server/backend { User }
 import server/private_rows { Private }
 import ../share/bracket { DuelNumber }

@@ -86,7 +86,7 @@ pub fn logs_truly(old_duel: Duel?, new_duel: Duel?, user_id: Str, at: Moment) ->
       and is_confirmation(was.heat, now.heat)
       and now.heat == Heat { ..was.heat, awaits_confirmation: false }
       and now.heat.target() == target
-    :declared => now.run_offs == was.run_offs and now.heat == was.heat
+    :declared | :protest(_) => now.run_offs == was.run_offs and now.heat == was.heat
     :step(step) => now.run_offs == was.run_offs
       and not is_confirmation(was.heat, now.heat)
       and step.sets_last_aside == is_set_aside(was.heat, now.heat)
@@ -230,6 +230,44 @@ fn is_confirmation(was: Heat, now: Heat) -> Bool {
   was.awaits_confirmation and not now.awaits_confirmation
 }
 
+// ## Protests
+// These go by the log's new event, which `logs_truly` vouches for.
+
+// Whether a protest is only opened by making it, and only closed by a ruling on its run, or one
+// that sets that run aside. It's remembered for as long as its run counts.
+pub fn keeps_protests(old_duel: Duel?, new_duel: Duel?) -> Bool {
+  now = new_duel else return false
+  (made, open) = (old_duel?.protests else [], old_duel?.open_protests else [])
+  match now.log.last()?.what {
+    some(:protest(it)) => now.protests == made + [it] and now.open_protests == open + [it]
+    some(:run_off) => now.protests.is_empty() and now.open_protests == open
+    some(:step(step)) if step.action is :review => {
+      unanswered = open.filter(it => it.slot != step.slot)
+      if step.sets_last_aside {
+        now.protests == made.filter(it => it.slot != :last)
+          and now.open_protests == unanswered.filter(it => it.slot != :last)
+      } else {
+        now.protests == made and now.open_protests == unanswered
+      }
+    }
+    else => now.protests == made and now.open_protests == open
+  }
+}
+
+pub fn protests_fairly(old_duel: Duel?, new_duel: Duel?, user_id: Str) -> Bool {
+  some(:protest(protest)) = new_duel?.log.last()?.what else return true
+  old_duel is some(was)
+    and was.driver(protest.side) == user_id
+    and was.heat.is_settled(protest.slot)
+    and not was.protests.has(protest)
+}
+
+pub fn waits_for_protests(old_duel: Duel?, new_duel: Duel?) -> Bool {
+  (some(was), some(now)) = (old_duel, new_duel) else return true
+  is_new_last_run = was.heat.last is none and now.heat.last is not none
+  not was.is_under_protest() or (now.run_offs == was.run_offs and not is_new_last_run)
+}
+
 // ## Official results
 
 // Whether a declaration is logged just as a final becomes official, and is made by a supervisor who
@@ -242,8 +280,9 @@ pub fn declares_fairly(new_duel: Duel?, ends_rodeo: Bool, user_id: Str, rank: In
 
 // ## Reasons
 
-// Who asked for a review at this position of the log, if anyone did.
+// Who asked for a review, or protested, at this position of the log, if anyone did.
 pub fn objector(duel: Duel?, position: Int) -> Text? {
   event = try (try duel).log.get(position)
-  if event.what is :step(step) and step.action is :dispute { event.by_id } else { none }
+  is_request = event.what is :step(step) and step.action is :dispute
+  if is_request or event.what is :protest(_) { event.by_id } else { none }
 }

@@ -7,7 +7,7 @@ import ../share/heat { Effect, Heat, Run, Slot, Status }
 import ../share/scoring { Score, Target }
 import ./access
 import ../share/bracket { DuelNumber }
-import ./duel { Action, Duel, Note, Step }
+import ./duel { Action, Duel, Note, Protest, Step }
 import ./rodeo { Details }
 import ./roles { Role }
 import ./state { Objection, State }
@@ -39,6 +39,18 @@ pub fn turn(rodeo_id: Str, rodeo: Details, number: DuelNumber, duel: Duel, slot:
   }
 }
 
+// Says which protest stops this run from being entered, if any does. Its form is still offered,
+// since the run may be under way.
+pub fn hold_up(db: State, rodeo_id: Str, number: DuelNumber, duel: Duel, slot: Slot) -> Text? {
+  if slot is :last and duel.is_under_protest() {
+    return "This duel is under protest, so its last run waits for a supervisor's ruling."
+  }
+
+  feeder = try db.protested_feeder(rodeo_id, number)
+  name = bracket.duel_name(access.rodeo(db, rodeo_id).lineup.size, feeder)
+  "{name} is under protest, so this duel waits for a supervisor's ruling."
+}
+
 // Enters a run, or corrects an entry that its driver hasn't answered.
 export mutation enter(user: User, edit db: State, edit tx: Tx, seen: Seen<Turn>, score: Score) {
   spec was = seen.value.run
@@ -48,13 +60,17 @@ export mutation enter(user: User, edit db: State, edit tx: Tx, seen: Seen<Turn>,
       and if was is some(entry) {
         entry.status is :entered
       } else {
-        is_up_next(old db, seen.value)
+        is_up_next(old db, seen.value) and not waits_for_protest(old db, seen.value)
       })
 
   claim if succeeds { now_has(db, seen.value, score, :entered) }
 
   action = if seen.value.run is none { Action.enter } else { Action.correct }
   duel = duel_as_seen(db, user, seen, action)
+  if action is :enter
+      and hold_up(db, seen.value.rodeo_id, seen.value.number, duel, seen.value.slot) is some(why) {
+    fail calls.invalid("Not entered. {why}")
+  }
 
   // Saving an entry as it was mustn't make its driver look at it again.
   if seen.value.run?.score == score { return }
@@ -96,9 +112,41 @@ export mutation ask_for_review(
   save(edit db, tx, seen.value, duel, answer(seen.value, :dispute))
 }
 
-// What a supervisor sees when they rule. `effect` is what their form says that the ruling would do,
-// so it also says whether they choose to set the last run aside.
-pub data Hearing { turn: Turn, effect: Effect }
+export mutation protest(user: User, edit db: State, edit tx: Tx, seen: Seen<Turn>, reason: Note) {
+  // Either driver may protest each settled run once, until the result is official.
+  spec shown = seen.value
+  claim succeeds
+    == (is_current(old db, shown)
+      and shown.run?.status is some(:accepted | :reviewed)
+      and not (old db).is_official(shown.rodeo_id, shown.number)
+      and duel_of(old db, shown) is some(was)
+      and (user.id == was.upper or user.id == was.lower)
+      and not was.protests.has(protest_of(was, user, shown)))
+  claim if succeeds and duel_of(old db, shown) is some(was) {
+    duel_of(db, shown) is some(now)
+      and now.heat == was.heat
+      and now.open_protests.has(protest_of(was, user, shown))
+      and db.objections.row((shown.rodeo_id, shown.number, was.log.size)) is some(stored)
+      and identical(stored, Private(user.id, Objection { reason }))
+  }
+
+  Turn { rodeo_id, number, slot, .. } = seen.value
+  var duel = access.duel(db, rodeo_id, number)
+  made = access.protest_by(user, duel, slot)
+  check_as_seen(db, seen, duel)
+  if duel.refusal_of_protest(made, db.is_official(rodeo_id, number)) is some(why) {
+    fail calls.invalid(why)
+  }
+
+  db.objections.insert((rodeo_id, number, duel.log.size), Private(user.id, Objection { reason }))
+  duel.add_protest(made, user.id, tx.now)
+  db.duels.put((rodeo_id, number), duel)
+}
+
+// What a supervisor sees when they rule. `protests` are the run's open ones. `effect` is what their
+// form says that the ruling would do, so it also says whether they choose to set the last run
+// aside.
+pub data Hearing { turn: Turn, protests: List<Protest>, effect: Effect }
 
 // Settles a run at this score, which may be the one that was entered. A form that showed no
 // warning says `must_keep_target`, since a target may have been set that it doesn't know of.
@@ -111,15 +159,17 @@ export mutation review(
   note: Note,
   must_keep_target: Bool = false,
 ) {
-  // A ruling never overwrites a score that the supervisor didn't see, or does what they didn't
-  // foresee. Any run can be put right until the result is official, but for the first three while
-  // the last is unsettled.
+  // A ruling never overwrites a score or answers a protest that the supervisor didn't see, or does
+  // what they didn't foresee. Any run can be put right until the result is official, but for the
+  // first three while the last is unsettled.
   spec shown = seen.value.turn
   spec foreseen = seen.value.effect
   claim succeeds
     == (is_current(old db, shown)
       and officiates(old db, user, shown, :supervisor)
       and shown.run is not none
+      and duel_of(old db, shown)?.open_protests.filter(it => it.slot == shown.slot)
+        == seen.value.protests
       and not (old db).is_official(shown.rodeo_id, shown.number)
       and duel_of(old db, shown)?.heat is some(was)
       and (shown.slot is :last or was.last?.status is not some(:entered | :disputed))
@@ -136,6 +186,10 @@ export mutation review(
     }
   }
 
+  claim if succeeds {
+    duel_of(db, shown)?.open_protests.all(it => it.slot != shown.slot) == true
+  }
+
   claim if succeeds and not (shown.slot is :last and foreseen is :sets_aside(_)) {
     now_has(db, shown, score, :reviewed)
   }
@@ -148,6 +202,10 @@ export mutation review(
 
   (slot, sets_last_aside) = (seen.value.turn.slot, seen.value.effect is :sets_aside(_))
   duel = duel_as_seen(db, user, Seen.of(seen.value.turn), :review)
+  seen.check_unchanged(
+    Hearing { ..seen.value, protests: duel.open_protests_of(slot) },
+    message: "This run has just been protested. Read why before you rule.",
+  )
   seen.check_unchanged(
     Hearing { ..seen.value, effect: duel.heat.effect(slot, score, sets_last_aside) },
     message: "This ruling would now do something else. Check it again.",
@@ -206,7 +264,8 @@ export mutation start_run_off(user: User, edit db: State, edit tx: Tx, seen: See
     == (is_current(old db, seen.value)
       and officiates(old db, user, seen.value, :marshal)
       and seen.value.slot is :last
-      and duel_of(old db, seen.value)?.heat.outcome() == :dead_heat)
+      and duel_of(old db, seen.value)?.heat.outcome() == :dead_heat
+      and duel_of(old db, seen.value)?.open_protests.size == 0)
   claim if succeeds { duel_of(db, seen.value)?.heat == Heat {} }
 
   Turn { rodeo_id, number, .. } = seen.value
@@ -219,11 +278,16 @@ export mutation start_run_off(user: User, edit db: State, edit tx: Tx, seen: See
 fn duel_as_seen(db: State, user: User, seen: Seen<Turn>, action: Action) -> Duel {
   Turn { rodeo_id, number, slot, .. } = seen.value
   duel = access.duel_to_change(db, user, rodeo_id, number, action, slot)
-  current = turn(rodeo_id, access.rodeo(db, rodeo_id).details, number, duel, slot)
-  seen.check_unchanged(current, message: what_changed(db, seen.value, current))
+  check_as_seen(db, seen, duel)
   is_official = db.is_official(rodeo_id, number)
   if duel.refusal(action, slot, is_official) is some(reason) { fail calls.invalid(reason) }
   duel
+}
+
+fn check_as_seen(db: State, seen: Seen<Turn>, duel: Duel) {
+  Turn { rodeo_id, number, slot, .. } = seen.value
+  current = turn(rodeo_id, access.rodeo(db, rodeo_id).details, number, duel, slot)
+  seen.check_unchanged(current, message: what_changed(db, seen.value, current))
 }
 
 fn what_changed(db: State, seen: Turn, current: Turn) -> Text {
@@ -297,6 +361,16 @@ spec fn is_up_next(db: State, seen: Turn) -> Bool {
         and (seen.slot is not :last or run.status is :accepted | :reviewed)
     }
   }
+}
+
+// A protest holds up its own duel's last run, and all of the next duel.
+spec fn waits_for_protest(db: State, seen: Turn) -> Bool {
+  (seen.slot is :last and duel_of(db, seen)?.open_protests.size != 0)
+    or db.protested_feeder(seen.rodeo_id, seen.number) is not none
+}
+
+spec fn protest_of(duel: Duel, user: User, seen: Turn) -> Protest {
+  Protest { slot: seen.slot, side: if user.id == duel.upper { :upper } else { :lower } }
 }
 
 spec fn now_has(db: State, seen: Turn, score: Score?, status: Status) -> Bool {

@@ -14,7 +14,8 @@ import ./rules
 pub type UserName = Text
   where not it.is_blank() and it.char_count() <= 100, "Enter a name of up to 100 characters."
 
-// Why a driver asked for a review. It may be a complaint about a colleague, so it's kept private.
+// Why a driver asked for a review, or protested. It may be a complaint about a colleague, so it's
+// kept private.
 pub data Objection { reason: Note }
 
 pub type State {
@@ -25,7 +26,7 @@ pub type State {
   // By the rodeo's id and the duel's number. A duel has no row until its first run is entered.
   pub duels: store.Table<(Text, Int), Duel> = store.Table(),
 
-  // By the duel's key, and the position of the request in its log.
+  // By the duel's key, and the position of the request or the protest in its log.
   pub objections: store.Table<(Text, Int, Int), Private<Objection>> = store.Table(),
 }
 
@@ -101,6 +102,18 @@ pub fn State.is_official(self, rodeo_id: Str, number: Int) -> Bool {
   } else {
     @duels.has((rodeo_id, number / 2))
   }
+}
+
+// Of the two duels that lead to this one, the first that's under protest.
+pub fn State.protested_feeder(self, rodeo_id: Str, number: DuelNumber) -> Int? {
+  // The rules and the code both call this, so only its claim would notice a mistake.
+  claim (result is none)
+    == ((@duels.row((rodeo_id, 2 * number))?.open_protests.size else 0) == 0
+      and (@duels.row((rodeo_id, 2 * number + 1))?.open_protests.size else 0) == 0)
+
+  [2 * number, 2 * number + 1].first_where(
+    it => @duels.get((rodeo_id, it))?.is_under_protest() == true
+  )
 }
 
 pub fn State.has_runs(self, rodeo_id: Str) -> Bool { @duels.count_under(rodeo_id) > 0 }
@@ -257,6 +270,32 @@ pub State is saved_state.Stored {
     kept_truth = tx.keeps_rule("the log says who did what, and when", is_true)
     proved require kept_truth
 
+    are_heard = duels.all_changes(before.duels, (_, was, now) => rules.keeps_protests(was, now))
+    kept_protests = tx.keeps_rule("a protest is logged, and is open until it's ruled on", are_heard)
+    proved require kept_protests
+
+    is_entitled =
+      duels.all_changes(before.duels, (_, was, now) => rules.protests_fairly(was, now, tx.user_id))
+    kept_entitled =
+      tx.keeps_rule("each of its duel's drivers may protest a settled run once", is_entitled)
+    proved require kept_entitled
+
+    duel_waits =
+      duels.all_changes(before.duels, (_, was, now) => rules.waits_for_protests(was, now))
+    kept_held = tx.keeps_rule("the last run and a run-off wait for a protest", duel_waits)
+    proved require kept_held
+
+    results_wait = duels.all_changes(before.duels, ((id, key_number), was, now) => {
+      number = DuelNumber.of(key_number) else return false
+      ends_rodeo = number == bracket.final and after.is_official(id, number)
+      not (ends_rodeo and now?.is_under_protest() == true)
+        and (was is not none or after.protested_feeder(id, number) is none)
+    })
+
+    kept_provisional =
+      tx.keeps_rule("no result becomes official while it's under protest", results_wait)
+    proved require kept_provisional
+
     are_own_words = objections.all_changes(
       before.objections,
       ((id, number, position), was, now) => {
@@ -274,7 +313,7 @@ pub State is saved_state.Stored {
       rules.objector(now, position) is none or objections.has((id, number, position))
     })
 
-    kept_reason = tx.keeps_rule("a request for a review has a reason", has_reason)
+    kept_reason = tx.keeps_rule("a request for a review, or a protest, has a reason", has_reason)
     proved require kept_reason
   }
 }

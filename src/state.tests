@@ -1,8 +1,8 @@
 // These tests break each rule in `State.rules` on purpose. The mutations never do, so nothing else
 // would notice if a rule were weakened or removed.
-import ../share/heat { Run, Slot }
+import ../share/heat { Run, Side, Slot }
 import ../share/scoring { Score }
-import ./duel { Action, Event, Happening, Step }
+import ./duel { Action, Event, Happening, Protest, Step }
 import ./rodeo { Details, Renaming }
 import ./rodeos { details }
 
@@ -600,8 +600,80 @@ test "nothing is left out of the log, and nothing is made up" {
   }) == untrue
 }
 
+// ## Protests
+
+fn force_protest(edit db: State, by_id: Str, slot: Slot, side: Side = :upper, number: Int = 1) {
+  var duel = db.duels.get(("drawn", number)) else never
+  db.objections.put(("drawn", number, duel.log.size), Private(by_id, Objection { reason: "No." }))
+  duel.add_protest(Protest { slot, side }, by_id, Moment.epoch())
+  db.duels.put(("drawn", number), duel)
+}
+
+fn protested(take db: State, slot: Slot = :first) -> State {
+  force_protest(edit db, "ann", slot)
+  db
+}
+
+fn after_protest(user_id: Str, from: State, slot: Slot, side: Side) -> Text? {
+  broken_by(user_id, :supervisor, from, db => force_protest(edit db, user_id, slot, side))
+}
+
+test "each of its duel's drivers may protest a settled run once, and has to say why" {
+  unentitled = "each of its duel's drivers may protest a settled run once"
+  expect after_protest("bo", protested(after_runs(2)), :first, :lower) is none
+  expect after_protest("ann", protested(after_runs(2)), :second, :upper) is none
+  expect after_protest("ann", protested(after_runs(2)), :first, each(Side.all)) == unentitled
+  expect after_protest("su", after_runs(2), :first, :upper) == unentitled
+  expect after_protest("ann", after_runs(1, :enter), each(Slot.first, Slot.second), :upper)
+    == unentitled
+  expect broken_by("ann", :driver, after_runs(1), db => {
+    force_protest(edit db, "ann", :first)
+    db.objections.remove(("drawn", 1, 1))
+  }) == no_reason
+}
+
+test "a protest is logged, is open until its run is ruled on, and is then remembered" {
+  unheard = "a protest is logged, and is open until it's ruled on"
+  db = protested(after_runs(2))
+  expect after_step("su", :supervisor, db, :review, each(Slot.first, Slot.second)) is none
+  expect broken_by("su", :supervisor, db, it => {
+    force(edit it, "su", :review, :second)
+    edit_final(edit it, duel => duel.open_protests.clear())
+  }) == unheard
+
+  expect broken_by("su", :supervisor, db, it => {
+    force(edit it, "su", :review, :first)
+    edit_final(edit it, duel => duel.protests.clear())
+  }) == unheard
+
+  expect broken_by("mo", :marshal, after_runs(2), it => {
+    force(edit it, "mo", :enter, :third)
+    edit_final(edit it, duel => duel.open_protests.push(Protest { slot: :first, side: :upper }))
+  }) == unheard
+}
+
+test "the last run and a run-off wait for a protest, and the other runs don't" {
+  held = "the last run and a run-off wait for a protest"
+  expect after_step("mo", :marshal, protested(after_runs(2)), :enter, :third) is none
+  expect after_step("mo", :marshal, protested(after_runs(3)), :enter, :last) == held
+  expect broken_by("mo", :marshal, protested(after_runs(4)), db => force_run_off(edit db, "mo"))
+    == held
+}
+
+test "no result becomes official while it's under protest" {
+  too_soon = "no result becomes official while it's under protest"
+  expect broken_by("su", :supervisor, protested(decided()), db => force_declaration(edit db, "su"))
+    == too_soon
+
+  var db = after_semifinal()
+  expect after_step("mo", :marshal, db, :enter) is none
+  force_protest(edit db, "cy", :last, number: 3)
+  expect after_step("mo", :marshal, db, :enter) == too_soon
+}
+
 // ## Reasons
 
+const no_reason = "a request for a review, or a protest, has a reason"
 const not_their_words = "a driver's reason is their own, and never changes"
 
 test "a driver's reason is their own, and never changes" {
@@ -631,5 +703,5 @@ test "a reason belongs to its owner's request for a review, and each request has
   expect broken_by("ann", :driver, after_runs(1, :enter), db => {
     force(edit db, "ann", :dispute, :first)
     db.objections.remove(("drawn", 1, 1))
-  }) == "a request for a review has a reason"
+  }) == no_reason
 }

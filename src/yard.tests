@@ -6,7 +6,7 @@ import ../share/clock_text
 import ../share/heat { Slot }
 import ../share/scoring { Score }
 import ./account { joined, signed_in }
-import ./duels { Sheet }
+import ./duels { Offer, Sheet }
 import ./finals { Final }
 import ./lineup { draw, rodeo_of }
 import ./people { invited }
@@ -87,11 +87,16 @@ pub fn Yard.ruling(
 ) -> ExportCall<()> {
   sheet = @sheet(number)
   effect = sheet.heat.effect(slot, ruled, prefers_fresh_run)
-  Server.runs.review(Seen.of(Hearing { turn: sheet.offers[Int(slot)].turn, effect }), ruled, note)
+  Offer { turn, protests, .. } = sheet.offers[Int(slot)]
+  Server.runs.review(Seen.of(Hearing { turn, protests, effect }), ruled, note)
 }
 
 pub fn Yard.rule(self, slot: Slot, touches: Int, time: Str, number: Int = 1) {
   @boss.send(@ruling(slot, score(touches, time), number: number))
+}
+
+pub fn Yard.protest(self, name: Str, slot: Slot, number: Int = 1) {
+  @driver(name).send(Server.runs.protest(@seen(slot, number), "{name} saw it."))
 }
 
 // Has each of these runs entered and accepted, from the duel's first on.

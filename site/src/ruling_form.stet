@@ -4,26 +4,28 @@ import editing { Draft }
 import ../../share/heat { Effect }
 import ../../share/wording
 import ../../src/duel { Note }
-import ../../src/duels { Sheet }
-import ../../src/runs { Hearing, Turn }
+import ../../src/duels { Offer, Sheet }
+import ../../src/runs { Hearing }
 import ./score_form { Consequence, DidNotFinishButton, ScoreFields, TypedScore, score_in }
 
-pub view RulingForm(sheet: Sheet, turn: Turn, on.close) {
+pub view RulingForm(sheet: Sheet, offer: Offer, on.close) {
   // allow(unchecked-edit): `decision` stops a save over a change that the person hasn't been shown.
-  var draft = Draft.of(TypedScore.of(turn.run?.score))
+  var draft = Draft.of(TypedScore.of(offer.turn.run?.score))
   var prefers_fresh_run = false
+  live slot = offer.turn.slot
   live change = if score_in(@draft) is some(score) {
-    sheet.heat.target_change(turn.slot, score)
+    sheet.heat.target_change(@slot, score)
   } else {
     none
   }
 
   live effect = effect_with(@prefers_fresh_run)
   live has_choice = effect_with(true) != effect_with(false)
-  live decision = calls.deciding_on(Hearing { turn, effect: @effect })
+  live decision =
+    calls.deciding_on(Hearing { turn: offer.turn, protests: offer.protests, effect: @effect })
 
   fn effect_with(choice: Bool) -> Effect {
-    sheet.heat.effect(turn.slot, score_in(@draft) else return :leaves(:open), choice)
+    sheet.heat.effect(@slot, score_in(@draft) else return :leaves(:open), choice)
   }
 
   fn rule(typed: TypedScore, note: Note) {
@@ -31,7 +33,7 @@ pub view RulingForm(sheet: Sheet, turn: Turn, on.close) {
     await on.close()
   }
 
-  <form edits={edit @draft} key={turn.slot} on.submit={await rule(form)}>
+  <form edits={edit @draft} key={@slot} on.submit={await rule(form)}>
     <ScoreFields draft={edit @draft}/>
     <div><label>"Your ruling" <textarea name="note"></textarea></label></div>
     <small class="muted">
@@ -52,7 +54,7 @@ pub view RulingForm(sheet: Sheet, turn: Turn, on.close) {
         "drive it afresh, to the target “{wording.target(target)}”."
       </p>
     } else {
-      <Consequence sheet={sheet} slot={turn.slot} draft={@draft}/>
+      <Consequence sheet={sheet} slot={@slot} draft={@draft}/>
     }
     if @change is some(change) {
       <p class="alert warning">

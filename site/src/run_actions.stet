@@ -27,7 +27,7 @@ pub view RunActions(sheet: Sheet, offer: Offer) {
   } else if @open == :objection and @actions.has(:dispute) {
     <ObjectionForm seen={@decision.seen} on.close={@open = none}/>
   } else if @open == :ruling and @actions.has(:review) {
-    <RulingForm sheet={sheet} turn={offer.turn} on.close={@open = none}/>
+    <RulingForm sheet={sheet} offer={offer} on.close={@open = none}/>
   } else if not @actions.is_empty() {
     <div class="row">
       if @actions.has(:accept) {
