@@ -5,6 +5,7 @@ import ../share/scoring { Total }
 import ./access
 import ./account { Driver }
 import ../share/bracket { DuelNumber, Place }
+import ./duel { Duel }
 import ./rodeo { Rodeo }
 import ./state { State }
 
@@ -18,6 +19,8 @@ pub table Stage | label: Str {
   ready         | "Ready"
   under_way     | "Under way"
   in_review     | "In review"
+  under_protest | "Under protest"
+  on_hold       | "On hold"
   dead_heat     | "Dead heat"
   decided       | "Decided"
 }
@@ -73,7 +76,7 @@ fn pairing(db: State, user: User, rodeo_id: Str, saved: Rodeo, number: DuelNumbe
     name: bracket.duel_name(saved.lineup.size, number),
     upper,
     lower,
-    stage: if duel is none { :waiting } else { stage(heat) },
+    stage: if duel is some(known) { stage(db, rodeo_id, number, known) } else { :waiting },
     runs: Slot.all.map(slot => heat.run(slot)?.status),
   }
 }
@@ -88,7 +91,10 @@ fn entrant(db: State, user: User, saved: Rodeo, id: Text, heat: Heat, side: Side
   }
 }
 
-fn stage(heat: Heat) -> Stage {
+fn stage(db: State, rodeo_id: Str, number: DuelNumber, duel: Duel) -> Stage {
+  if duel.is_under_protest() { return :under_protest }
+  if db.protested_feeder(rodeo_id, number) is not none { return :on_hold }
+  heat = duel.heat
   match heat.outcome() {
     :won(_) => :decided
     :dead_heat => :dead_heat

@@ -105,6 +105,19 @@ test "the big screen cuts a large bracket down to the part that's being driven" 
   })
 }
 
+test "the big screen names a duel that's under protest, even if it's been cut off" {
+  play(() => {
+    yard = drawn(List.filled_by(19, i => "d{i + 1}").map(name => name[..]))
+    yard.drive([(0, "50")], number: 17)
+    yard.protest("d16", :first, number: 17)
+    tab = yard.marshal.open_tab("/rodeos/{yard.id}/board")
+    expect stage_of(tab, 17) == ["Under protest"] and tab.count(css(".elsewhere")) == 0
+    wait(1m)
+    yard.drive([(0, "50")], number: 25)
+    expect becomes_true(15s, () => tab.texts(css(".elsewhere")) == ["Under protest: Duel 1"])
+  })
+}
+
 test "a supervisor isn't offered Undo or Delete once a run has been entered" {
   play(() => {
     yard = drawn(["ann", "bo"])

@@ -24,6 +24,7 @@ pub type Logged =
 // `reason` is why the driver asked for a review or protested, if the user may read that.
 pub data LogLine { at: Moment, by: Text, what: Logged, reason: Text? }
 
+// `hold_up` says which protest the next run is waiting for, if any.
 pub data Sheet {
   rodeo: Details,
   name: Text,
@@ -34,6 +35,8 @@ pub data Sheet {
   heat: Heat,
   run_offs: Int,
   is_official: Bool,
+  is_under_protest: Bool,
+  hold_up: Text?,
   offers: List<Offer>,
   may_confirm_target: Bool,
   may_start_run_off: Bool,
@@ -56,6 +59,12 @@ export query get(user: User, db: State, rodeo_id: Text, number: DuelNumber) -> S
     heat: duel.heat,
     run_offs: duel.run_offs,
     is_official,
+    is_under_protest: duel.is_under_protest(),
+    hold_up: if duel.heat.up_next() is some(slot) {
+      runs.hold_up(db, rodeo_id, number, duel, slot)
+    } else {
+      none
+    },
     offers: Slot.all.map(slot => Offer {
       turn: runs.turn(rodeo_id, saved.details, number, duel, slot),
       protests: duel.open_protests_of(slot),

@@ -12,7 +12,8 @@
 .now h1 a { color: var(--yellow); text-decoration: none }
 .now > h2 { font-size: 2rem }
 .up-next { font-size: 1.4rem }
+.elsewhere { overflow: hidden; color: #fb923c; font-weight: 600; text-overflow: ellipsis; white-space: nowrap }
 
-/* With a long target there's only room for the notice's heading. */
-.now :global(.changed) { padding-block: 0.4em }
-.now :global(.changed p) { display: none }
+/* With a long target there's only room for a notice's heading. */
+.now :global(:is(.changed, .protested)) { padding-block: 0.4em }
+.now :global(:is(.changed, .protested) p) { display: none }

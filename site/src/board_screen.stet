@@ -12,6 +12,9 @@ view BoardScreen(id: Text) at "/rodeos/{id}/board" in Layout {
   live overview = await Server.rodeos.overview(id)
   live drawing = await Server.chart.get(id)
   live summary = @overview.summary
+  live shown = part_that_fits(@drawing)
+  live unseen_protests =
+    @drawing.pairings.filter(it => it.stage is :under_protest and not @shown.pairings.has(it))
 
   task live { await Server.follow_changes() }
 
@@ -27,8 +30,11 @@ view BoardScreen(id: Text) at "/rodeos/{id}/board" in Layout {
       } else {
         <p class="empty">"The score appears here with the first run."</p>
       }
+      if not @unseen_protests.is_empty() {
+        <p class="elsewhere">"Under protest: {@unseen_protests.map(it => it.name).join(", ")}"</p>
+      }
     </div>
-    if not @drawing.pairings.is_empty() { <BracketChart chart={part_that_fits(@drawing)}/> }
+    if not @drawing.pairings.is_empty() { <BracketChart chart={@shown}/> }
   </main>
 }
 
@@ -51,7 +57,9 @@ view LatestDuel(rodeo_id: Text, number: DuelNumber) {
     <h2>{sheet.name}</h2>
     <Scoreboard sheet={sheet}/>
     <Verdict sheet={sheet}/>
-    if sheet.heat.up_next() is some(slot) {
+    if sheet.hold_up is some(why) {
+      if not sheet.is_under_protest { <p class="up-next">{why}</p> }
+    } else if sheet.heat.up_next() is some(slot) {
       <p class="up-next">
         "Up next: {driver_name(sheet, slot.side)}, on "
         <TruckTag truck={slot.truck} details={sheet.rodeo}/>

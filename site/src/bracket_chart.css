@@ -34,7 +34,7 @@
 .caption a::after { content: ""; position: absolute; inset: 0; z-index: 1 }
 .stage { margin-inline-start: auto; font-weight: 600 }
 [data-stage=under_way] .caption { background: var(--yellow); color: var(--ink) }
-:is([data-stage=in_review], [data-stage=dead_heat]) .caption { background: var(--cone); color: white }
+:is([data-stage=in_review], [data-stage=under_protest], [data-stage=dead_heat]) .caption { background: var(--cone); color: white }
 
 /* A pip for each run: full once it's settled, and half full while it's in doubt. */
 .pips { display: flex; gap: 2px }

@@ -10,7 +10,7 @@ import ./ruling_form { RulingForm }
 import ./score_form { Consequence, DidNotFinishButton, ScoreFields, TypedScore }
 import ./stopwatch { Stopwatch }
 
-type OpenForm = correction | objection | ruling
+type OpenForm = correction | objection | protest | ruling
 
 // Every button here passes the turn as it was shown. If someone else has changed it since, the
 // press is stopped and the person is told.
@@ -26,9 +26,11 @@ pub view RunActions(sheet: Sheet, offer: Offer) {
     <EntryForm sheet={sheet} seen={@decision.seen} on.close={@open = none}/>
   } else if @open == :objection and @actions.has(:dispute) {
     <ObjectionForm seen={@decision.seen} on.close={@open = none}/>
+  } else if @open == :protest and offer.may_protest {
+    <ProtestForm turn={offer.turn} on.close={@open = none}/>
   } else if @open == :ruling and @actions.has(:review) {
     <RulingForm sheet={sheet} offer={offer} on.close={@open = none}/>
-  } else if not @actions.is_empty() {
+  } else if not @actions.is_empty() or offer.may_protest {
     <div class="row">
       if @actions.has(:accept) {
         <button
@@ -41,12 +43,17 @@ pub view RunActions(sheet: Sheet, offer: Offer) {
       if @actions.has(:dispute) {
         <button on.click={@open = :objection}>"Ask for a review"</button>
       }
+      if offer.may_protest {
+        <button class="small" on.click={@open = :protest}>"Protest"</button>
+      }
       if @actions.has(:correct) {
         <button class="small" on.click={@open = :correction}>"Correct"</button>
       }
       if @actions.has(:review) {
         <button
-          class={if @status == :disputed { "primary" } else { "small" }}
+          class={
+            if @status == :disputed or not offer.protests.is_empty() { "primary" } else { "small" }
+          }
           on.click={@open = :ruling}
         >
           "Review"
@@ -117,17 +124,33 @@ view ObjectionForm(seen: Seen<Turn>, on.close) {
       on.close()
     }
   >
-    <div>
-      <label>"What's wrong with this entry?" <textarea name="reason" autofocus></textarea></label>
-    </div>
-    <small class="muted">
-      "Only you, and supervisors who aren't driving in this duel, can read this."
-    </small>
-    <div class="row">
-      <button class="primary">"Send to a supervisor"</button>
-      <button type="button" on.click={on.close()}>"Cancel"</button>
-    </div>
+    <ReasonFields question="What's wrong with this entry?" on.cancel={on.close()}/>
   </form>
+}
+
+view ProtestForm(turn: Turn, on.close) {
+  live decision = calls.deciding_on(turn)
+
+  <form
+    on.submit={
+      await Server.runs.protest(@decision.seen, form)
+      on.close()
+    }
+  >
+    <p class="muted">"You can protest each run once."</p>
+    <ReasonFields question="What's wrong with this run?" on.cancel={on.close()}/>
+  </form>
+}
+
+view ReasonFields(question: Str, on.cancel) {
+  <div><label>{question} <textarea name="reason" autofocus></textarea></label></div>
+  <small class="muted">
+    "Only you, and supervisors who aren't driving in this duel, can read this."
+  </small>
+  <div class="row">
+    <button class="primary">"Send to a supervisor"</button>
+    <button type="button" on.click={on.cancel()}>"Cancel"</button>
+  </div>
 }
 
 pub view ConfirmTargetButton(shown: NewTarget, driver: Str) {

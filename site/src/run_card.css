@@ -8,3 +8,4 @@
 .score { display: flex; flex-wrap: wrap; align-items: center; gap: 0 0.7em; font: 700 1.9rem / 1.1 var(--font-heading); font-variant-numeric: tabular-nums }
 .score small { color: var(--muted-foreground); font: 0.8rem var(--font-sans) }
 .run q { overflow-wrap: anywhere; font-style: italic }
+.protest { display: grid; margin: 0; padding-inline-start: 0.6rem; border-inline-start: 3px solid var(--cone); overflow-wrap: anywhere }

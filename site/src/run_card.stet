@@ -3,6 +3,7 @@ import ../../share/clock_text
 import ../../share/heat { Slot, Status }
 import ../../share/scoring { Score, did_not_finish }
 import ../../share/wording
+import ../../src/duel { Protest }
 import ../../src/duels { Offer, Sheet }
 import ./parts { Touches, TruckTag }
 import ./run_actions { RunActions }
@@ -29,7 +30,7 @@ pub view RunCard(sheet: Sheet, offer: Offer) {
       } else {
         <p class="muted">
           if @is_next {
-            "Up next"
+            {sheet.hold_up else "Up next"}
           } else if sheet.heat.awaits_confirmation {
             "The target has changed, so this run waits until that's confirmed above."
           } else {
@@ -40,6 +41,12 @@ pub view RunCard(sheet: Sheet, offer: Offer) {
     </div>
     if offer.turn.run?.status == :disputed and latest_reason(sheet, @slot) is some(reason) {
       <q>{reason}</q>
+    }
+    for protest in offer.protests key protest.side {
+      <p class="protest">
+        <b>"Under protest by {driver_name(sheet, protest.side)} "</b>
+        if reason_for(sheet, protest) is some(reason) { <q>{reason}</q> }
+      </p>
     }
     // What's half typed for one run mustn't carry over to a run-off, a new draw or a fresh start.
     <RunActions
@@ -52,6 +59,10 @@ pub view RunCard(sheet: Sheet, offer: Offer) {
 
 fn latest_reason(sheet: Sheet, slot: Slot) -> Text? {
   sheet.log.last_where(line => line.what is :step(step) and step.slot == slot)?.reason
+}
+
+fn reason_for(sheet: Sheet, protest: Protest) -> Text? {
+  sheet.log.last_where(line => line.what == :protest(protest))?.reason
 }
 
 view RunScore(score: Score) {

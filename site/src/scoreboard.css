@@ -24,7 +24,7 @@
 .verdict { display: grid; gap: 0.3em; padding: 1em 1.25em; border-radius: var(--radius); background: var(--muted); text-align: center }
 .verdict h2 { font-size: 1.4em }
 .verdict.final, .verdict.target { background: var(--yellow); color: var(--ink) }
-.verdict.changed { margin-bottom: 0.5em; background: var(--cone); color: white }
+.verdict.changed, .verdict.protested { margin-bottom: 0.5em; background: var(--cone); color: white }
 .verdict.target:has(ul) h2 { font-size: 1.1em; letter-spacing: 0.06em; text-transform: uppercase }
 .verdict ul { margin: 0; padding: 0; list-style: none; font: 700 clamp(1.35em, 3vw, 1.9em) / 1.2 var(--font-heading) }
 .verdict li { margin: 0 }

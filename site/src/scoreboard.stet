@@ -56,6 +56,7 @@ view Tally(sheet: Sheet, side: Side) {
 // The target before the last run, and the result after it.
 pub view Verdict(sheet: Sheet) {
   <div role="status">
+    if sheet.is_under_protest { <ProtestNotice sheet={sheet}/> }
     if sheet.heat.target() is some(target) {
       if sheet.heat.target_changes > 0 { <NewTargetNotice sheet={sheet}/> }
       <TargetNotice
@@ -77,6 +78,16 @@ pub view Verdict(sheet: Sheet) {
         <p>"Its target appears here once the first three runs are accepted or reviewed."</p>
       </div>
     }
+  </div>
+}
+
+view ProtestNotice(sheet: Sheet) {
+  live runs =
+    sheet.offers.filter(it => not it.protests.is_empty()).map(it => "run {it.turn.slot.number}")
+
+  <div class="verdict protested">
+    <h2>"Under protest"</h2>
+    <p>"A supervisor has yet to rule on {@runs.join(" and ")}."</p>
   </div>
 }
 
