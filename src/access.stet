@@ -133,6 +133,10 @@ pub fn may_protest(user: User, saved: Duel, slot: Slot, is_official: Bool) -> Bo
     and saved.refusal_of_protest(Protest { slot, side }, is_official) is none
 }
 
+pub fn hears_protests(user: User, saved: Duel) -> Bool {
+  standing(user, saved, :first) is :supervisor
+}
+
 // ## The final
 
 // Whoever may rule on the final may declare its result.

@@ -1,12 +1,14 @@
-// The duels that need someone now: their own, and for an official, all the others that are open.
+// The duels that need someone now: their own, and for an official, all the others that are open. A
+// decided duel is listed for whoever has more to do with it, until it's official.
 import server/backend { User }
 import ../share/bracket { DuelNumber }
 import ../share/heat { Slot, Status }
 import ../share/scoring { Score, Target }
 import ./access
 import ./account
-import ./duel { Action, Duel }
+import ./duel { Action, Duel, Protest }
 import ./rodeo { Details }
+import ./runs
 import ./state { State }
 
 // The most pressing thing about a duel, for one person.
@@ -15,11 +17,15 @@ pub type Cue =
   | drive_last(target: Target, has_changed: Bool)
   | drive(Slot)
   | review(Slot)
+  | hear_protest(protest: Protest, may_rule: Bool)
+  | declare
+  | open_to_protest
   | confirm_target
   | start_run_off
   | enter(Slot)
   | wait_for_driver(Slot)
   | wait_for_review(Slot)
+  | wait_for_protest
   | wait_for_confirmation
   | wait_for_run(Slot)
   | wait_for_run_off
@@ -33,17 +39,20 @@ pub data Item {
   lower: Text,
   is_mine: Bool,
   is_started: Bool,
+  is_under_protest: Bool,
   cue: Cue,
 }
 
-// The user's own duels come first, then reviews and new targets, then those that have started.
+// The user's own duels come first, and then their results. Next is whatever holds a rodeo up, such
+// as a review or a protest, and then the duels that have started.
 export query get(user: User, db: State) -> List<Item> {
   var items = List<Item>()
   for (rodeo_id, saved) in access.rodeos(db) {
-    if not saved.is_drawn or db.occupant(rodeo_id, 1) is not none { continue }
+    if not saved.is_drawn or db.is_official(rodeo_id, bracket.final) { continue }
     for number in bracket.duels(saved.lineup.size) {
       duel = db.duel(rodeo_id, number) else continue
-      if duel.winner() is not none or not access.has_part_in(user, duel) { continue }
+      if not access.has_part_in(user, duel) or db.is_official(rodeo_id, number) { continue }
+      next_step = cue(db, user, rodeo_id, number, duel) else continue
       items.push(Item {
         rodeo_id,
         rodeo: saved.details,
@@ -53,17 +62,24 @@ export query get(user: User, db: State) -> List<Item> {
         lower: account.name_of(db, duel.lower),
         is_mine: duel.has_driver(user.id),
         is_started: not duel.log.is_empty(),
-        cue: cue(user, duel),
+        is_under_protest: duel.is_under_protest(),
+        cue: next_step,
       })
     }
   }
 
   items.sorted_by(
-    item => (not item.is_mine, item.cue is not :review(_) | :confirm_target, not item.is_started)
+    item => (
+      not item.is_mine,
+      item.cue is :open_to_protest,
+      item.cue is not :review(_) | :hear_protest(_, _) | :confirm_target | :declare,
+      not item.is_started,
+    )
   )
 }
 
-fn cue(user: User, duel: Duel) -> Cue {
+fn cue(db: State, user: User, rodeo_id: Str, number: DuelNumber, duel: Duel) -> Cue? {
+  if duel.winner() is not none { return cue_once_decided(user, number, duel) }
   for slot in slots_with(duel, :entered) {
     run = duel.heat.run(slot) else continue
     if may(user, duel, :accept, slot) { return :check_entry(slot, run.score) }
@@ -73,6 +89,7 @@ fn cue(user: User, duel: Duel) -> Cue {
     if may(user, duel, :review, slot) { return :review(slot) }
   }
 
+  if protest_to_hear(user, duel) is some(hearing) { return hearing }
   if access.may_start_run_off(user, duel) { return :start_run_off }
   if access.may_confirm_target(user, duel) { return :confirm_target }
   if duel.driver(Slot.last.side) == user.id and duel.heat.target() is some(target) {
@@ -80,8 +97,25 @@ fn cue(user: User, duel: Duel) -> Cue {
   }
 
   slot = duel.heat.up_next() else return hold_up(duel)
+  if runs.hold_up(db, rodeo_id, number, duel, slot) is not none { return :wait_for_protest }
   if duel.driver(slot.side) == user.id { return :drive(slot) }
   if may(user, duel, :enter, slot) { :enter(slot) } else { :wait_for_run(slot) }
+}
+
+fn cue_once_decided(user: User, number: DuelNumber, duel: Duel) -> Cue? {
+  if protest_to_hear(user, duel) is some(hearing) { return hearing }
+  if access.may_declare(user, number, duel) { return :declare }
+  if Slot.all.any(slot => access.may_protest(user, duel, slot, is_official: false)) {
+    return :open_to_protest
+  }
+
+  if duel.is_under_protest() and duel.has_driver(user.id) { :wait_for_protest } else { none }
+}
+
+fn protest_to_hear(user: User, duel: Duel) -> Cue? {
+  if not access.hears_protests(user, duel) { return none }
+  oldest = try duel.open_protests.first()
+  :hear_protest(oldest, may(user, duel, :review, oldest.slot))
 }
 
 // A duel whose result is official is never on the list.
@@ -93,6 +127,7 @@ fn may(user: User, duel: Duel, action: Action, slot: Slot) -> Bool {
 fn hold_up(duel: Duel) -> Cue {
   if slots_with(duel, :entered).first() is some(slot) { return :wait_for_driver(slot) }
   if slots_with(duel, :disputed).first() is some(slot) { return :wait_for_review(slot) }
+  if duel.is_under_protest() { return :wait_for_protest }
   if duel.heat.awaits_confirmation { :wait_for_confirmation } else { :wait_for_run_off }
 }
 

@@ -5,9 +5,13 @@ import ./account { joined }
 import ./lineup { rodeo_of }
 import ./main { play }
 import ./runs
-import ./yard { drawn, score }
+import ./yard { after_last_run, before_last_run, drawn, score, semi }
+import ./people
 
 with scenarios, test_tabs
+
+const can_protest = "This result isn't official yet, so you can still protest it."
+const waiting = "Waiting for a supervisor to rule on a protest."
 
 fn cues(person: TestClient) -> List<Text> {
   tab = person.open_tab("/")
@@ -57,7 +61,7 @@ test "a supervisor's list has reviews first, and drops a duel once it's decided"
 
     tab = yard.boss.open_tab("/")
     expect tab.texts(css("[role=group] h3")) == ["cy v flo", "bo v gus", "di v ed"]
-    expect cues(yard.driver("ann")).is_empty() and cues(yard.driver("hal")).is_empty()
+    expect cues(yard.driver("ann")) == [can_protest] and cues(yard.driver("hal")) == [can_protest]
     tab.click("bo v gus")
     expect tab.texts(css("h1")) == ["Quarterfinal 3"]
   })
@@ -67,6 +71,7 @@ test "a rodeo that's over, or isn't drawn yet, doesn't hide the duels of a later
   play(() => {
     yard = drawn(["ann", "bo"])
     yard.drive([(0, "50"), (1, "50"), (0, "50"), (0, "50")])
+    yard.declare()
     _ = rodeo_of(yard.drivers.values())
     lineup.draw(rodeo_of(yard.drivers.values()))
     expect cues(yard.driver("ann")) == ["You're up next, for run 1."]
@@ -114,5 +119,67 @@ test "a new target is on its driver's home screen, and an official is asked to c
 
     yard.marshal.send(Server.runs.confirm_target(yard.seen_target()))
     expect cues(yard.driver("bo")) == news and cues(yard.marshal) == ["Enter run 4, for bo."]
+  })
+}
+
+test "a driver's home screen links to a result for as long as they can protest it" {
+  play(() => {
+    yard = after_last_run(0, "60.0")
+    (ann, bo) = (yard.driver("ann"), yard.driver("bo"))
+    expect cues(bo) == ["You're up next, for run 1.", can_protest]
+    tab = ann.open_tab("/")
+    tab.click("ann v bo")
+    expect tab.count(css(".run button", text: "Protest")) == 4
+
+    for slot in Slot.all { yard.protest("ann", slot, semi) }
+    expect cues(ann) == [waiting] and cues(bo) == [waiting, can_protest]
+    for (slot, time) in [
+      (Slot.first, "60"),
+      (Slot.second, "70"),
+      (Slot.third, "71"),
+      (Slot.last, "60"),
+    ] {
+      yard.rule(slot, 0, time, semi)
+    }
+
+    expect cues(ann).is_empty() and cues(yard.driver("di")) == [can_protest]
+    yard.drive([(0, "50")])
+    expect cues(yard.driver("di")).is_empty() and cues(bo) == ["cy is up next, for run 2."]
+  })
+}
+
+test "a supervisor finds each open protest at the top of their home screen, and then the final" {
+  play(() => {
+    yard = after_last_run(0, "62.0")
+    yard.protest("bo", :third, semi)
+    expect cues(yard.boss) == ["bo has protested run 3.", waiting]
+      and cues(yard.marshal) == [waiting]
+    tab = yard.boss.open_tab("/")
+    tab.click("ann v bo")
+    expect tab.texts(css("#run-3 q")) == ["bo saw it."]
+
+    yard.rule(:third, 0, "71.0", semi)
+    yard.drive([(0, "50"), (1, "50"), (0, "50")])
+    yard.enter(:last, 0, "50")
+    yard.protest("cy", :second)
+    expect cues(yard.boss) == ["cy has protested run 2. Run 4 has to be settled first."]
+    yard.accept(:last)
+    expect cues(yard.boss) == ["cy has protested run 2."] and cues(yard.marshal).is_empty()
+    yard.rule(:second, 1, "50")
+    expect cues(yard.boss) == ["The final is decided. Declare the result official."]
+    yard.declare()
+    expect cues(yard.boss).is_empty() and cues(yard.driver("cy")).is_empty()
+  })
+}
+
+test "the last driver is still told their target under protest, and is told to wait" {
+  play(() => {
+    yard = before_last_run()
+    yard.boss.send(Server.people.set_role(yard.sheet(semi).upper.id, :supervisor))
+    yard.protest("bo", :first, semi)
+    expect cues(yard.driver("bo"))[1..]
+      == ["A clean run, in 1:00.99 or quicker", "Wait until a supervisor has ruled on the protest."]
+    expect cues(yard.driver("ann")) == [waiting] and cues(yard.marshal) == [waiting]
+    expect yard.marshal.open_tab("/").texts(css(".agenda .badge")) == ["Under protest"]
   })
 }

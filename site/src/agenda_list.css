@@ -4,3 +4,5 @@
 .urgent .cue { font-weight: 600 }
 .urgent :global(.truck b) { outline: 1.5px solid var(--ink) }
 .way { font: 700 1.25rem / 1.2 var(--font-heading) }
+.agenda .badge { justify-self: start }
+.urgent .badge { background: var(--ink); color: white }

@@ -2,6 +2,7 @@
 import ../../share/heat { Slot }
 import ../../share/wording
 import ../../src/agenda { Cue, Item }
+import ../../src/duel { Protest }
 import ./parts { TruckTag }
 
 const shown_at_first = 6
@@ -27,11 +28,18 @@ view AgendaCard(item: Item) {
   <li
     class="card"
     class.urgent={
-      item.cue is :check_entry(_, _) | :drive(_) | :drive_last(_, _) | :review(_) | :confirm_target
+      item.cue is :check_entry(_, _)
+        | :drive(_)
+        | :drive_last(_, _)
+        | :review(_)
+        | :hear_protest(_, _)
+        | :declare
+        | :confirm_target
     }
   >
     <small class="muted">"{item.rodeo.name} · {item.name}"</small>
     <h3><a href={address(item)}>"{item.upper} v {item.lower}"</a></h3>
+    if item.is_under_protest { <span class="badge danger">"Under protest"</span> }
     if item.cue is :drive_last(_, true) {
       <p class="cue">"Your target has changed. Start afresh when the marshal tells you to."</p>
     }
@@ -42,6 +50,9 @@ view AgendaCard(item: Item) {
           if i > 0 { "or " } {way}
         </p>
       }
+    }
+    if item.is_under_protest and item.cue is :drive_last(_, _) {
+      <p class="cue">"Wait until a supervisor has ruled on the protest."</p>
     }
     match item.cue {
       :drive(slot) | :enter(slot) => <TruckTag truck={slot.truck} details={item.rodeo}/>
@@ -56,6 +67,7 @@ fn address(item: Item) -> Href {
   match item.cue {
     :check_entry(slot, _) | :review(slot) | :enter(slot) =>
       "/rodeos/{item.rodeo_id}/duels/{item.number}#run-{slot.number}"
+    :hear_protest(protest, may_rule) => "/rodeos/{item.rodeo_id}/duels/{item.number}#run-{if may_rule { protest.slot.number } else { Slot.last.number }}"
     else => "/rodeos/{item.rodeo_id}/duels/{item.number}"
   }
 }
@@ -67,17 +79,26 @@ fn prompt(item: Item) -> Text {
     :drive_last(_, _) => "You have the last run. To win, you need:"
     :drive(slot) => "You're up next, for run {slot.number}."
     :review(slot) => "{driver(item, slot)} has asked for a review of run {slot.number}."
+    :hear_protest(protest, true) => "{protested(item, protest)}."
+    :hear_protest(protest, false) => "{protested(item, protest)}. Run 4 has to be settled first."
+    :declare => "The final is decided. Declare the result official."
+    :open_to_protest => "This result isn't official yet, so you can still protest it."
     :confirm_target =>
       "The target has changed. Tell {driver(item, :last)}, and confirm that you have."
     :start_run_off => "It's a dead heat. Start the run-off."
     :enter(slot) => "Enter run {slot.number}, for {driver(item, slot)}."
     :wait_for_driver(slot) => "Waiting for {driver(item, slot)} to accept run {slot.number}."
     :wait_for_review(slot) => "Waiting for a supervisor to review run {slot.number}."
+    :wait_for_protest => "Waiting for a supervisor to rule on a protest."
     :wait_for_confirmation =>
       "Waiting for a marshal to tell {driver(item, :last)} their new target."
     :wait_for_run(slot) => "{driver(item, slot)} is up next, for run {slot.number}."
     :wait_for_run_off => "It's a dead heat. A marshal will start the run-off."
   }
+}
+
+fn protested(item: Item, protest: Protest) -> Text {
+  "{if protest.side is :upper { item.upper } else { item.lower }} has protested run {protest.slot.number}"
 }
 
 fn driver(item: Item, slot: Slot) -> Text {
