@@ -857,3 +857,45 @@ test "a ruling that's overtaken by the target doesn't withdraw it until its form
     expect yard.sheet().heat.target_changes == 1
   })
 }
+
+// ## On a phone
+
+// Whether the clock and the cone counter are between the bars at the top and the bottom.
+fn has_controls_in_view(tab: BrowserTab) -> Bool {
+  (header, bar) = (tab.bounding_box(css(".shell > header")), tab.bounding_box(css("nav")))
+  ["Start the clock", "One more touch"].all(control => {
+    box = tab.bounding_box(control)
+    max(0.0, header.y + header.height) <= box.y and box.y + box.height <= bar.y
+  })
+}
+
+test "a marshal on a phone has the clock and the cone counter in view, for every run" {
+  set_time_limit(5m)
+  play(() => {
+    yard = drawn(["ann", "bo"])
+    tab = yard.open_duel(yard.marshal)
+    tab.resize(360, 560)
+    for slot in Slot.all[..3] {
+      expect has_controls_in_view(tab)
+      tab.type("Time", "50")
+      tab.click("Enter run")
+      yard.accept(slot)
+    }
+
+    expect shows(tab, ".entering h3", ["Run 4 bo"])
+    expect has_controls_in_view(tab)
+    yard.rule(:first, 1, "50")
+    expect becomes_true(15s, () => tab.is_visible(confirm))
+    tab.click(confirm)
+    expect has_controls_in_view(tab)
+    counter = tab.bounding_box("One more touch")
+    yard.protest("bo", :first)
+    expect shows(tab, ".protested h2", ["Under protest"])
+    expect tab.bounding_box("One more touch") == counter
+
+    tab.resize(640, 360)
+    tab.visit("/rodeos/{yard.id}")
+    tab.click(css(".pairing a"))
+    expect has_controls_in_view(tab)
+  })
+}

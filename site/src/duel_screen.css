@@ -8,6 +8,15 @@
   .runs { grid-template-columns: repeat(2, minmax(0, 1fr)) }
 }
 
+/* On a phone, the run that a marshal is timing comes first, so that they needn't scroll. */
+@media (width < 44rem), (height < 32rem) {
+  .runs:has(:global(.entering)) { display: contents }
+  .runs :global(.entering) { order: -1 }
+}
+@media (orientation: portrait) {
+  .duel > hgroup { order: -2 }
+}
+
 .swap { grid-column: 1 / -1; max-width: none; margin: 0; display: flex; align-items: center; gap: 0.5rem; color: var(--muted-foreground); font: 700 0.85rem var(--font-heading); letter-spacing: 0.1em; text-transform: uppercase }
 .swap::before, .swap::after { content: ""; flex: 1; border-top: 2px dashed var(--border) }
 

@@ -9,3 +9,6 @@
 .score small { color: var(--muted-foreground); font: 0.8rem var(--font-sans) }
 .run q { overflow-wrap: anywhere; font-style: italic }
 .protest { display: grid; margin: 0; padding-inline-start: 0.6rem; border-inline-start: 3px solid var(--cone); overflow-wrap: anywhere }
+
+/* News of a protest mustn't move the buttons under a marshal's thumb. */
+.entering .state { order: 1 }

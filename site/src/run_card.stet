@@ -17,13 +17,14 @@ pub view RunCard(sheet: Sheet, offer: Offer) {
     class="card run"
     id="run-{@slot.number}"
     class.next={@is_next}
+    class.entering={offer.actions.has(:enter)}
     class.to-come={offer.turn.run is none}
   >
     <div class="row">
       <h3><small>"Run {@slot.number} "</small>{driver_name(sheet, @slot.side)}</h3>
       <span class="end"><TruckTag truck={@slot.truck} details={sheet.rodeo}/></span>
     </div>
-    <div class="row">
+    <div class="row state">
       if offer.turn.run is some(run) {
         <RunScore score={run.score}/>
         <span class="badge end {tone(run.status)}">{status_label(run.status)}</span>
