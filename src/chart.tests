@@ -145,3 +145,21 @@ test "no screen has anything that's only in a tooltip" {
     }
   })
 }
+
+test "a bracket fills the big screen without running off it, however small it is" {
+  set_time_limit(5m)
+  size = each(2, 3, 4, 8, 16)
+  play(() => {
+    yard = drawn(List.filled_by(size, i => "driver{i + 1}").map(name => name[..]))
+    number = yard.boss.send(Server.chart.get(yard.id)).pairings[0].number
+    yard.drive([(0, "60"), (0, "70"), (0, "71"), (0, "62")], number)
+    yard.protest(yard.sheet(number).lower.name, :last, number)
+    tab = yard.marshal.open_tab("/rodeos/{yard.id}/board")
+    tab.resize(1920, 1080)
+    (frame, boxes) = (tab.bounding_box(css(".bracket")), tab.bounding_boxes(css(".pairing")))
+    expect frame.y >= 0.0 and frame.y + frame.height <= 1080.0
+    expect boxes.any(box => box.x + box.width >= 1850.0)
+      and not tab.overflows_horizontally(css(".bracket"))
+    expect boxes.sum(box => box.width * box.height) >= 0.2 * frame.width * 1080.0
+  })
+}

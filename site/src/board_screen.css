@@ -4,6 +4,16 @@
 .board { display: grid; grid-template-columns: minmax(0, 1fr); align-items: center; gap: 2rem; min-height: 100dvh; padding: 1rem 2rem; background: #0c0a09; color: var(--foreground) }
 @media (min-width: 64rem) {
   .board { grid-template-columns: minmax(0, 7fr) minmax(0, 12fr) }
+
+  /* A small bracket grows until it has the width or the height, and its rows share what's left. */
+  .board :global(.bracket) {
+    --height: calc(100dvh - 3rem);
+    --unit: max(1rem, min(100cqw / (17 * var(--rounds)), var(--height) / (7 * var(--rows) + 2)));
+    --spare: calc((var(--height) - 2 * var(--unit)) / var(--rows) - 6 * var(--unit));
+    --padding: clamp(0px, var(--spare) / 8, var(--unit));
+  }
+  .board :global(.pairing) { margin-block: clamp(0.45rem, var(--spare) / 2 - 2 * var(--padding), 2 * var(--unit)) }
+  .board :global(.line) { padding-block: calc(0.39em + var(--padding)) }
 }
 
 .now { display: grid; gap: 1rem; font-size: 1.2rem }

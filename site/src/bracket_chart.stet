@@ -4,10 +4,13 @@ import ../../src/chart { Chart, Line, Pairing }
 import ./parts { Touches }
 
 pub view BracketChart(chart: Chart) {
+  live rows = chart.pairings.count(it => not chart.pairings.any(feeder => feeder.number / 2 == it.number))
+
   <div class="frame">
     <div
       class="bracket"
       style.--rounds="{chart.round_names.size}"
+      style.--rows="{@rows}"
       role="group"
       aria-label="Bracket"
       tabindex="0"
