@@ -1,11 +1,13 @@
 // A supervisor puts a wrong result right. Each scene is Ann and Bo's semifinal.
+import calls { Seen }
 import test_tabs { becomes_true, css, wait }
 import server/scenarios
 import ./main { play }
 import ./yard { Yard, after_last_run, before_last_run, score, semi, shows, type_ruling }
 import ./finals
-import ../share/heat { Slot }
-import ./runs
+import ../share/heat { Outcome, Run, Side, Slot }
+import ./duels { Offer }
+import ./runs { Hearing, NewTarget, Turn }
 
 with scenarios, test_tabs
 
@@ -156,5 +158,165 @@ test "nothing that was meant for a run that's been set aside is taken for the fr
     mo.reload()
     mo.click("Correct")
     expect mo.value("Time") == "1:00.00"
+  })
+}
+
+// ## Against a model of the ticket
+// Every run is clean, so a score is just its seconds.
+
+table Pace | seconds: Int {
+  quick    | 55
+  par      | 60
+  level    | 61
+  slow     | 71
+}
+
+type Move =
+  | enter_last(Pace)
+  | accept_last
+  | confirm
+  | protest(Side, Slot)
+  | rule(Slot, Pace)
+  | rule_and_set_aside(Slot, Pace)
+  | begin_final
+
+type Moves = List<Move> where it.size <= 16
+
+// `told` is the time that the last driver was told to beat.
+data Model {
+  seconds: List<Int> = [60, 70, 71],
+  told: Int = 61,
+  is_settled: Bool = false,
+  is_confirmed: Bool = true,
+  is_official: Bool = false,
+  made: List<(Side, Slot)> = [],
+  open: List<Slot> = [],
+}
+
+fn Model.to_beat(self) -> Int { @seconds[0] + @seconds[2] - @seconds[1] }
+
+fn Model.outcome(self) -> Outcome {
+  if not @is_settled { return :open }
+  if @seconds[3] == @to_beat() { return :dead_heat }
+  :won(if @seconds[3] < @to_beat() { :lower } else { :upper })
+}
+
+// Returns none if the move is refused.
+fn after_move(take model: Model, move: Move) -> Model? {
+  if model.is_official { return none }
+  is_driven = model.seconds.size == 4
+  match move {
+    :enter_last(pace) => {
+      if is_driven or not model.is_confirmed or not model.open.is_empty() { return none }
+      model.seconds.push(pace.seconds)
+    }
+    :accept_last => {
+      if not is_driven or model.is_settled { return none }
+      model.is_settled = true
+    }
+    :confirm => {
+      if model.is_confirmed { return none }
+      model.is_confirmed = true
+    }
+    :protest(side, slot) => {
+      if model.made.has((side, slot)) or (slot is :last and not model.is_settled) { return none }
+      model.made.push((side, slot))
+      model.open.push(slot)
+    }
+    :rule(slot, pace) => return after_ruling(model, slot, pace, false)
+    :rule_and_set_aside(slot, pace) => return after_ruling(model, slot, pace, true)
+    :begin_final => {
+      if model.outcome() is not :won(_) or not model.open.is_empty() { return none }
+      model.is_official = true
+    }
+  }
+
+  model
+}
+
+fn after_ruling(take model: Model, slot: Slot, pace: Pace, asks_to_set_aside: Bool) -> Model? {
+  is_driven = model.seconds.size == 4
+  if if slot is :last { not is_driven } else { is_driven and not model.is_settled } { return none }
+  model.seconds[Int(slot)] = pace.seconds
+  model.open.retain(it => it != slot)
+  model.is_settled = is_driven
+  has_moved = model.to_beat() != model.told
+  fails_to_win = is_driven and model.seconds[3] >= model.to_beat()
+  if asks_to_set_aside and not (fails_to_win and has_moved) { return none }
+  if fails_to_win and (asks_to_set_aside or model.seconds[3] < model.told) {
+    (model.seconds, model.is_settled) = (model.seconds[..3], false)
+    model.made.retain(it => it.1 != :last)
+    model.open.retain(it => it != :last)
+  }
+
+  if model.seconds.size == 3 and has_moved {
+    (model.told, model.is_confirmed) = (model.to_beat(), false)
+  }
+
+  model
+}
+
+// Sends the move as an up-to-date screen would, whether or not that would offer it.
+fn send_move(yard: Yard, move: Move) {
+  match move {
+    :enter_last(pace) => {
+      unentered = Turn { ..yard.seen(:last, semi).value, run: none }
+      yard.marshal.send(Server.runs.enter(Seen.of(unentered), score(0, "{pace.seconds}")))
+    }
+    :accept_last => yard.accept(:last, semi)
+    :confirm => {
+      target = yard.sheet(semi).heat.target_before_last() else never
+      yard.marshal.send(Server.runs.confirm_target(Seen.of(NewTarget {
+        last: yard.seen(:last, semi).value,
+        target,
+      })))
+    }
+    :protest(side, slot) => yard.protest(if side is :upper { "ann" } else { "bo" }, slot, semi)
+    :rule(slot, pace) => yard.rule(slot, 0, "{pace.seconds}", semi)
+    :rule_and_set_aside(slot, pace) => {
+      (sheet, ruled) = (yard.sheet(semi), score(0, "{pace.seconds}"))
+      var heat = copy sheet.heat
+      heat.set_run(slot, Run { score: ruled, status: :reviewed })
+      Offer { turn, protests, .. } = sheet.offers[Int(slot)]
+      hearing = Hearing {
+        turn,
+        protests,
+        effect: :sets_aside(heat.target_before_last() else never),
+      }
+
+      yard.boss.send(Server.runs.review(Seen.of(hearing), ruled, "On the video."))
+    }
+    :begin_final => yard.marshal.send(
+      Server.runs.enter(Seen.of(Turn { ..yard.seen(:first).value, run: none }), score(0, "50"))
+    )
+  }
+}
+
+test "whatever the order of protests and rulings, a duel goes as the ticket says" (
+  last: Pace?,
+  moves: Moves,
+) {
+  set_time_limit(5m)
+  play(() => {
+    yard = before_last_run()
+    var model = Model {}
+    opening: List<Move> = if last is some(pace) { [:enter_last(pace), :accept_last] } else { [] }
+    for move in opening + moves {
+      expected = after_move(model, move)
+      var is_saved = true
+      send_move(yard, move) catch e {
+        expect e.kind is :invalid | :not_found
+        is_saved = false
+      }
+
+      expect is_saved == (expected is not none)
+      if expected is some(next) { model = next }
+      sheet = yard.sheet(semi)
+      expect Slot.all.filter_map(slot => sheet.heat.run(slot).map(run => run.score.time / 100))
+        == model.seconds
+      expect (sheet.heat.outcome(), sheet.is_official) == (model.outcome(), model.is_official)
+      expect sheet.offers.map(it => it.protests.size)
+        == Slot.all.map(slot => model.open.count(it => it == slot))
+    }
   })
 }
