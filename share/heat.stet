@@ -119,6 +119,11 @@ pub data Totals { upper: Total, lower: Total }
 
 // The result in figures, once the heat is over.
 pub fn Heat.totals(self) -> Totals? {
+  claim (result is none) == (@outcome() is :open)
+  claim if result is some(both) {
+    @total(:upper) == both.upper and @total(:lower) == both.lower
+  }
+
   if @outcome() is :open { return none }
   Totals { upper: try @total(:upper), lower: try @total(:lower) }
 }
@@ -166,6 +171,10 @@ pub fn Heat.target_before_last(self) -> Target? { Heat { ..self, last: none }.ta
 
 // What the last driver was told. An earlier release didn't keep that, but never moved it either.
 pub fn Heat.told_target(self) -> Target? {
+  // The rules and the code both call this, so only these claims would notice a mistake in it.
+  claim if @last is none { result == @target() }
+  claim (result is not none) == @is_ready_for_last()
+
   if @outcome() is not :open and @told is some(told) { told } else { @target_before_last() }
 }
 

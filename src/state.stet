@@ -118,6 +118,20 @@ pub fn State.protested_feeder(self, rodeo_id: Str, number: DuelNumber) -> Int? {
 
 pub fn State.has_runs(self, rodeo_id: Str) -> Bool { @duels.count_under(rodeo_id) > 0 }
 
+// Whether everyone who has a run is still entitled to their place in that duel. This says nothing
+// of protests or of what's official, so it would notice if those rules let a winner be unseated.
+spec fn State.has_rightful_drivers(self) -> Bool {
+  every id: Text {
+    every number: DuelNumber {
+      if @duels.row((id, number)) is some(duel) {
+        @occupant(id, 2 * number) == duel.upper and @occupant(id, 2 * number + 1) == duel.lower
+      }
+    }
+  }
+}
+
+pub proof fn new_state_has_rightful_drivers() { claim State {}.has_rightful_drivers() }
+
 pub const database = saved_state.Database<State>.new()
 
 // Users sign in with an email address that they've shown is theirs. Their session is in a cookie.
@@ -207,6 +221,9 @@ pub State is saved_state.Stored {
     kept_drivers =
       tx.keeps_rule("a duel's drivers were drawn there, or won their way", have_earned_it)
     proved require kept_drivers
+    if not tx.skips_proof {
+      proved require if before.has_rightful_drivers() { after.has_rightful_drivers() }
+    }
 
     results_stand =
       duels.all_changes(before.duels, ((id, number), _, _) => not before.is_official(id, number))

@@ -4,7 +4,8 @@ import ../../src/chart { Chart, Line, Pairing }
 import ./parts { Touches }
 
 pub view BracketChart(chart: Chart) {
-  live rows = chart.pairings.count(it => not chart.pairings.any(feeder => feeder.number / 2 == it.number))
+  live rows =
+    chart.pairings.count(it => not chart.pairings.any(feeder => feeder.number / 2 == it.number))
 
   <div class="frame">
     <div

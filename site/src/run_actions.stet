@@ -158,10 +158,13 @@ pub view ConfirmTargetButton(shown: NewTarget, driver: Str) {
 
   <div class="card stack">
     <p>"Has {driver} been told this target, and will they start afresh?"</p>
-    <button class="primary" on.click={
-      await Server.runs.confirm_target(@decision.seen)
-      Window.scroll_into_view("run-4")
-    }>
+    <button
+      class="primary"
+      on.click={
+        await Server.runs.confirm_target(@decision.seen)
+        Window.scroll_into_view("run-4")
+      }
+    >
       "Confirm the new target"
     </button>
   </div>
