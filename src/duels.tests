@@ -899,3 +899,15 @@ test "a marshal on a phone has the clock and the cone counter in view, for every
     expect has_controls_in_view(tab)
   })
 }
+
+test "a marshal on a phone is taken back to the clock when they start a run-off" {
+  set_time_limit(5m)
+  play(() => {
+    yard = drawn(["ann", "bo"])
+    yard.drive([(0, "50"), (0, "50"), (0, "50"), (0, "50")])
+    tab = yard.open_duel(yard.marshal)
+    tab.resize(360, 560)
+    tab.click("Start the run-off")
+    expect has_controls_in_view(tab)
+  })
+}

@@ -161,6 +161,27 @@ test "nothing that was meant for a run that's been set aside is taken for the fr
   })
 }
 
+test "what a marshal has timed for a finalist isn't kept for whoever takes their place" {
+  is_set_aside = each(true, false)
+  play(() => {
+    yard = after_last_run(0, "60.0")
+    mo = yard.open_duel(yard.marshal)
+    mo.type("Time", "50")
+    if is_set_aside {
+      yard.rule(:third, 0, "65.0", semi)
+      expect becomes_true(15s, () => mo.is_visible("That duel isn't in the bracket yet."))
+      yard.marshal.send(Server.runs.confirm_target(yard.seen_target(semi)))
+      yard.enter(:last, 0, "60.0", semi)
+      yard.accept(:last, semi)
+      mo.reload()
+    } else {
+      yard.rule(:last, 0, "71.0", semi)
+    }
+
+    expect shows(mo, "#run-1 h3", ["Run 1 ann"]) and mo.value("Time") == ""
+  })
+}
+
 // ## Against a model of the ticket
 // Every run is clean, so a score is just its seconds.
 

@@ -174,7 +174,13 @@ pub view ConfirmTargetButton(shown: NewTarget, driver: Str) {
 pub view RunOffButton(last: Turn) {
   live decision = calls.deciding_on(last)
 
-  <button class="primary" on.click={await Server.runs.start_run_off(@decision.seen)}>
+  <button
+    class="primary"
+    on.click={
+      await Server.runs.start_run_off(@decision.seen)
+      Window.scroll_into_view("run-1")
+    }
+  >
     "Start the run-off"
   </button>
 }
