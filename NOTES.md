@@ -84,6 +84,7 @@ Each says what the app does today.
 - A request for a review needs a reason. A ruling needs a note, which everyone can read.
 - A protest only holds up the entry of a run. One that's been entered can still be corrected, accepted or reviewed, and a new target can be confirmed. A protest of one of the first three runs can't be ruled on while the last is entered but unsettled.
 - The next duel waits for a protest in either of the two that lead to it, and its first run makes both official.
+- If a ruling leaves a duel undecided, the next duel's screen is gone until there's a winner again. What a marshal had timed there only comes back for the same driver.
 - A last run that's driven afresh is a new run, which each driver may protest once. So is each run of a run-off.
 - A ruling that would set the last run aside is also refused if the new target isn't the one that its form gave.
 - The log gives the old result and the new whenever a ruling changes a total, even if the winner is the same.

@@ -2,9 +2,9 @@
 
 A web app for a forklift skills knockout. Two drivers each make one run on each of two trucks. Fewer cones touched wins, and time only breaks a tie.
 
-- A **supervisor** sets up a rodeo, seeds the drivers, makes the draw and rules on reviews. Until the last run is entered, they can put right a slip in the first three.
+- A **supervisor** sets up a rodeo, seeds the drivers, makes the draw and rules on reviews and protests. They can put any run right until its result is official, and they declare the final's.
 - A **marshal** enters each run, with a stopwatch and a cone counter that suit a phone. If a ruling changes the target, they confirm that the driver has been told.
-- A **driver** signs up, accepts each entry or asks for a review, and is told before the last run exactly what they need to win.
+- A **driver** signs up, accepts each entry or asks for a review, and is told before the last run exactly what they need to win. They can protest any run in their duel until its result is official.
 - Everyone sees the bracket and the standings as they change, and there's a big screen for the crowd.
 
 [NOTES.md](NOTES.md) has the rules, and what was decided where [the brief](SPEC.md) is silent.
@@ -25,37 +25,43 @@ Proved, for any scores:
 - A duel is decided only after both drivers have an accepted or reviewed run on each truck.
 - Fewer touches always wins, and time only breaks a tie. Neither side of the draw has an advantage in the scoring, and no winner would have lost by touching fewer cones.
 - The words of the target allow just the last runs that would win, as the other three stand. What those words mean is set down at the end of share/wording.stet. That the screens show them, and to the right driver, is only tested.
+- A ruling on four settled runs sets the last aside just if it doesn't win, and either it meets the target that was told, or that target has moved and the supervisor so chooses.
 
-Proved of entering or correcting a run, accepting it, asking for a review, ruling, confirming a new target, and starting a run-off:
+Proved of entering or correcting a run, accepting it, asking for a review, protesting, ruling, confirming a new target, and starting a run-off:
 - Each is refused unless that run still has the driver, the truck's name, the score, the status and the revision that the person was shown, in the same heat. A confirmation and a run-off go by the last run. Anything done to that run is also refused if its target has changed since, even if it was changed back. That the page sends what it showed is only tested.
-- None is refused if it's up to date, and that person may do it at that point. A supervisor may rule on the first three runs until the last is entered, and not after. This doesn't rule out a panic or a failed disk.
+- None is refused if it's up to date, and that person may do it at that point. A supervisor may rule on any entered run until the result is official, but not on the first three while the last is unsettled. This doesn't rule out a panic or a failed disk.
 - Each saves the score, the reason or the note that was sent. Accepting leaves the score as it was. A confirmation is of the very target that was shown, and frees the last run.
-- A ruling that's sent as having had no warning never changes the target. That the form warns, and says so truly, is only tested.
+- A ruling that's sent as having had no warning never changes the target of a last run that's yet to be entered. That the form warns, and says so truly, is only tested.
+- A ruling does just what it was sent as doing: it leaves that winner, a dead heat or an open duel, or it sets the last run aside for that new target. It's refused unless it was sent with just the open protests that its run has, and it answers them all. That the form shows both is only tested.
 
-These claims are on today's six calls in src/runs.stet, so a new one needs its own.
+It's proved that a declaration goes through just if it's from a supervisor who isn't driving in the final, and that's decided, isn't yet official, has no open protest, and has the very runs that they saw.
+
+These claims are on today's calls in src/runs.stet and src/finals.stet, so a new one needs its own.
 
 Proved of every change to the saved data, and checked again at each one:
 - Only a marshal or a supervisor enters a run, only its driver accepts or disputes it, and only a supervisor reviews it. Nobody enters or reviews a run in their own duel.
 - Only a supervisor changes the score of a run that's been accepted or disputed, and every change to a run gives it a new revision.
-- Runs are entered in order, the last not until the first three are settled, and they're only cleared after a dead heat.
-- Once a target has changed, no last run is entered until a marshal or supervisor who isn't driving in the duel has confirmed that very target. Nothing else starts that wait.
-- Once the last run is entered, its target never moves. A run-off gets a new one.
-- A decided duel never changes, and a duel's log only grows.
-- Each change to a duel adds one event to its log, which says whose account made it, when, and what it did to which run. A ruling has a note, and if it changed the target, the old one and the new. A confirmation has its target. A request for a review has a reason, which is that driver's own and never changes. How the log is shown is only tested.
+- Runs are entered in order, the last not until the first three are settled, and they're only cleared after a dead heat. A last run is only set aside by a supervisor outside the duel, once all four are settled, and never if it wins or its target is the one that was told.
+- Once a target has changed before the last run, or that run is set aside, no last run is entered until a marshal or supervisor who isn't driving in the duel has confirmed that very target. Nothing else starts that wait.
+- The target that a last run was driven to stays on record for as long as that run counts, and nobody loses, or is left in a dead heat, with a last run that meets it. A run-off gets a new target.
+- Only a duel's drivers protest, each once for each accepted or reviewed run. A protest is open until a ruling on its run, or until that run is set aside. Meanwhile the last run isn't entered, no run-off starts, the next duel doesn't begin and the final isn't declared, so the result doesn't become official.
+- An official result never changes, and a final only becomes official by the declaration of a supervisor who isn't driving in it.
+- A duel's log only grows.
+- Each change to a duel adds one event to its log, which says whose account made it, when, and what it did to which run. A ruling has a note, and says if it set the last run aside. If it changed the target of a run that's still to be driven, or a finished heat's totals, it has the old and the new. A confirmation has its target. A request for a review or a protest has a reason, which is that driver's own and never changes. How the log is shown is only tested.
 - The two trucks aren't given the same name. Once a run has been entered, neither takes a name that the other has had since then, and each renaming is recorded for good. A name that's only nearly the other's isn't refused. Which names count as the same, that a spelling can be mended, and that the renaming shows in each duel's log, is only tested.
-- Nobody drives in a duel unless the draw put them there or they won the duel before it. It's also proved that a winner does get the next place. Where the draw puts each seed is only tested, though for every size from 2 to 128.
+- Nobody has a run in a duel unless the draw put them there, or they're still the winner of the duel before it. It's also proved that a winner does get the next place. Where the draw puts each seed is only tested, though for every size from 2 to 128.
 - The draw stands once a run has been entered. All that a driver or a marshal can do to a rodeo is join it as the last seed, or leave it, before the draw. That a supervisor has to undo the draw to change the lineup is only tested.
 - Nobody is given a name that another account has. Only a supervisor sets someone else's name, or changes that of someone in a drawn lineup or a duel's log. Which names count as the same, and finding who is in a draw or a log, are only tested.
 
-Those rules are about changes, so they say nothing of rows that an earlier release saved, such as trucks that were renamed before that was recorded, or accounts that already share a name.
+Those rules are about changes, so they say nothing of rows that an earlier release saved, such as trucks that were renamed before that was recorded, or accounts that already share a name. That a rodeo which an earlier release saw won is official is only tested.
 
-Only the query for a duel's screen can read why a driver asked for a review. It's proved that its reply or refusal doesn't depend on those words, for anyone but that driver and the supervisors who aren't driving in that duel, whether or not it's decided. That says nothing of timing, and everyone can see that a review was asked for. That no other route gives the words away, and that only supervisors can learn an email address, is tested by playing a scene twice with different secrets.
+Only the query for a duel's screen can read why a driver asked for a review, or protested. It's proved that its reply or refusal doesn't depend on those words, for anyone but that driver and the supervisors who aren't driving in that duel, whether or not it's decided. That says nothing of timing, and everyone can see that a review was asked for, or a run protested. That no other route gives the words away, and that only supervisors can learn an email address, is tested by playing a scene twice with different secrets.
 
 It's proved that the page doesn't read a score from a form whose clock is running. That the marshal is told why, and keeps the clock and the count, is only tested.
 
 That nobody is in a lineup twice, and that scores and names are within their limits, is checked at run time.
 
-The rest is only tested: that the other changes which are allowed do go through, that an old screen can't make or undo a draw or delete a rodeo, the screens, that a marshal's clock and count outlast a reload and are dropped when the target changes, the standings, reading a typed time, accounts, and what happens in a race, a crash or a lost connection. The proofs take Stet's own store and sign-in on trust.
+The rest is only tested: that the other changes which are allowed do go through, that an old screen can't make or undo a draw or delete a rodeo, the screens and how they fit a phone and the big screen, that a marshal's clock and count outlast a reload or a protest and are dropped when the target changes, the standings, reading a typed time, accounts, and what happens in a race, a crash or a lost connection. Protests and rulings are also tried in any order against a plain model, in src/rulings.tests. The proofs take Stet's own store and sign-in on trust.
 
 ## Page parts
 The page uses Stet's look, data_table, sortable, combobox, tabs, menus, dialog, toasts, drafts, avatar and icons. It leaves out two that might have fitted. A zoomable bracket would start too small to read on a phone, so it scrolls instead. The log shows clock times and not relative_time, since officials compare them with a video.
