@@ -31,7 +31,7 @@ Proved of entering or correcting a run, accepting it, asking for a review, prote
 - Each is refused unless that run still has the driver, the truck's name, the score, the status and the revision that the person was shown, in the same heat. A confirmation and a run-off go by the last run. Anything done to that run is also refused if its target has changed since, even if it was changed back. That the page sends what it showed is only tested.
 - None is refused if it's up to date, and that person may do it at that point. A supervisor may rule on any entered run until the result is official, but not on the first three while the last is unsettled. This doesn't rule out a panic or a failed disk.
 - Each saves the score, the reason or the note that was sent. Accepting leaves the score as it was. A confirmation is of the very target that was shown, and frees the last run.
-- A ruling that's sent as having had no warning never changes the target of a last run that's yet to be entered. That the form warns, and says so truly, is only tested.
+- A ruling that's sent as having had no warning never changes a target that's still waiting for its last run. That the form warns, and says so truly, is only tested.
 - A ruling does just what it was sent as doing: it leaves that winner, a dead heat or an open duel, or it sets the last run aside for that new target. It's refused unless it was sent with just the open protests that its run has, and it answers them all. That the form shows both is only tested.
 
 It's proved that a declaration goes through just if it's from a supervisor who isn't driving in the final, and that's decided, isn't yet official, has no open protest, and has the very runs that they saw.
