@@ -3,15 +3,16 @@
 ## Open questions
 Each says what the app does today.
 
-- **Should there be a least time in which to protest?** There's none. A result is official as soon as a marshal enters a run in the next duel, or a supervisor declares it, however soon that is.
-- **Can a protest be withdrawn?** No. Only a ruling on its run answers it, so a duel whose driver is the only supervisor waits until there's another.
+- **Should a withdrawn driver's run 1 make the two results before it official?** It doesn't, or the rival's last duel would be official the moment it was decided, and could never be protested or put right. The rival's first entry does.
+- **Should a withdrawn driver's last run skip the confirmation of a new target?** It doesn't, since the ticket leaves that rule standing. An official confirms the target, though there's nobody to tell.
+- **May a supervisor who is still driving withdraw someone they might meet later?** Yes, as they may rule on that driver's other duels. They can't withdraw their present rival, or themselves.
 
 ## Rules that always hold
 ### Who may see and do what
 - A **visitor** sees only the sign-in form. Anyone with an email address can join, as a driver.
 - A **driver** sees every rodeo, bracket and duel. They put their own name down for a rodeo, accept their own runs or ask for a review, and protest a run in their own duel.
 - A **marshal** also enters runs, corrects them, confirms a new target, and starts a run-off.
-- A **supervisor** also sets up rodeos, makes the draw, rules on runs and protests, declares the final official, invites people and gives out roles.
+- A **supervisor** also sets up rodeos, makes the draw, rules on runs and protests, withdraws drivers, declares the final official, invites people and gives out roles.
 - Marshals and supervisors may drive, but nobody enters or reviews a run in their own duel, or declares their own final.
 - Only its writer, and supervisors who aren't driving in that duel, can read the reason for a review or a protest, even once the duel is decided. Only supervisors see email addresses.
 
@@ -36,6 +37,7 @@ Each says what the app does today.
 
 ### Official results
 - The winner advances at once. The result becomes official when a run is entered in their next duel. The final's becomes official when a supervisor declares it, and until then the champion is provisional. A rodeo that was won before there were declarations is official.
+- There's no least time in which to protest, however soon the next run or the declaration comes.
 - No result becomes official while its duel has an open protest.
 - An official result never changes. Its duel takes no protest or ruling.
 - A declaration is refused if the final has changed since the supervisor saw it.
@@ -44,6 +46,15 @@ Each says what the app does today.
 - Either driver may protest any accepted or reviewed run in their duel, with a reason, and each may protest a run once. A run-off closes the earlier runs.
 - While a protest is open, that duel's last run, its run-off, the winner's next duel and the declaration all wait. A refused entry says why, and keeps its clock and count.
 - A ruling on the run answers its open protests, whether or not the score changes. It's refused if the run has a protest that the supervisor hasn't seen.
+- A protest can't be taken back.
+
+### Withdrawals
+- Only a supervisor withdraws a driver, and never themselves or their rival in an undecided duel, since nobody reviews a run in their own duel.
+- The driver has to be still in a drawn rodeo. A withdrawal has a note that everyone can read, is for that rodeo alone, and can't be undone.
+- A withdrawal never changes a run that was already entered, or makes a result official.
+- Each run that the driver has left is a *forfeit*. It's recorded as a reviewed "Did not finish" just when a marshal could otherwise have entered it, so it waits for a protest or a new target as any run does. A marshal's entry for it is refused.
+- The rival still drives both trucks.
+- The log of each of the driver's duels in that rodeo says who withdrew them, when and why.
 
 ### Rulings on a duel with four settled runs
 - Nobody loses with a last run that meets the target that they were told for it.
@@ -70,7 +81,11 @@ Each says what the app does today.
 - One supervisor may decide a duel alone, by entering its runs and reviewing them. The log shows it.
 - A supervisor who drives may still seed that rodeo, and rule on its other duels. Their own duel needs another supervisor, so if they're the only one, they have to make someone else one too.
 - Two drivers who are level on both touches and time have a dead heat, and nobody advances. A marshal starts a run-off, in which both drive both trucks again from nothing.
-- There are no walkovers. A run that isn't finished is entered as "Did not finish", which counts as 99 touches and 59:59.99. The other driver still drives both trucks, and could lose to it by touching 100 cones or more. If both have gone, a supervisor has to score one of them ahead for the bracket to go on.
+- There are no walkovers. A run that isn't finished is entered as "Did not finish", which counts as 99 touches and 59:59.99. The other driver still drives both trucks, and could lose to it by touching 100 cones or more. If both have gone, a supervisor has to score one of them ahead for the bracket to go on. Two drivers who have both been withdrawn get no run-off.
+- A duel that has only forfeits hasn't begun. It begins when a run is entered, or a supervisor rules on a forfeit, which counts as entering it. Until then the results before it aren't official, and its forfeits aren't in its log and can't be protested. They go back to waiting if one of those results is protested.
+- A driver is still in until they've lost a duel or the final is official. So a provisional champion can be withdrawn, and stays champion. A loser can be if a ruling brings them back.
+- A withdrawn driver can still accept an entry, ask for a review or protest, and a marshal can still correct their entry.
+- A withdrawal doesn't stop the draw from being undone, or the rodeo deleted. If the driver is drawn again, they're still withdrawn.
 - Supervisors are trusted with renaming people and giving roles. Neither is logged, every screen shows today's names, and a supervisor who is driving may make another account a supervisor.
 - A person may take a name that's only nearly another's, such as "Bo." or one in look-alike letters.
 - A truck may be given a name that's only nearly the other's, such as with a full stop added. It's logged like any other renaming.
@@ -78,7 +93,7 @@ Each says what the app does today.
 - A ruling's form gives the old target and the new, if the score that's typed would change it. If the form gave no such warning, and by the time it arrives the ruling would change the target, it's refused.
 - From a change until the last run is entered, the duel's screen, the big screen and that driver's home screen say that the target has changed, even once it's confirmed.
 - The bracket shows a duel that waits for an earlier one's protest as "On hold". The big screen names any duel under protest that it has no room to draw.
-- On a phone, the run that a marshal can enter comes first on the duel's screen, ahead of the score and the other runs.
+- On a phone, the run that a marshal can enter comes first on the duel's screen, ahead of the score and the other runs. If a protest holds it up, that's said boldly above the clock, and the buttons don't move.
 - A run can't be entered while its clock is running. The marshal is told why, and the clock and the count stay. Canceling the clock keeps the time that's in the field.
 - If an entry changes while someone has it open to correct or review, any part of the score that they haven't typed in follows it.
 - A request for a review needs a reason. A ruling needs a note, which everyone can read.
@@ -93,8 +108,9 @@ Each says what the app does today.
 - Names can be put down or taken off until the draw. A supervisor can undo the draw until the first run is entered.
 - A rodeo can't be set for a day that has passed everywhere in the world. Its day doesn't limit when runs are entered.
 - The standings go by the round that each driver has reached, and then by fewest touches. Those who are still in come first, and of them, any who haven't driven yet come last.
+- The standings leave out a forfeit whenever its score is "Did not finish", even if a ruling upheld that or put it back. A driver who loses with one is shown as "Withdrew", below the others who went out in that round. Until they lose, they're "Still in".
 - An invitation can't be withdrawn while that person is in a lineup. A disabled person can't be added to one.
 - A name that's taken is refused with a suggestion to add an initial. Someone who is joining hears of it once they've given their code, which still works. A disabled account keeps its name, and so does an invitation until it's withdrawn.
 - Accounts that shared a name before that was refused can keep it, exactly as it's spelled.
 - A supervisor who is added at startup is called "Supervisor", or if that's taken, "Supervisor 2" and so on.
-- Someone who can't change their name is told on their Account screen to ask a supervisor. Renaming a truck after the first run counts as being in a log. Undoing a draw frees its drivers' names.
+- Someone who can't change their name is told on their Account screen to ask a supervisor. Renaming a truck after the first run, or withdrawing a driver, counts as being in a log. Undoing a draw frees its drivers' names.
