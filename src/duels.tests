@@ -6,7 +6,7 @@ import ./lineup
 import ./main { play }
 import ./rodeos { rename_trucks }
 import ./runs
-import ./yard { Yard, drawn, score, shows, type_ruling }
+import ./yard { Yard, after_last_run, drawn, score, shows, type_ruling }
 import ./people
 
 with scenarios, test_tabs
@@ -909,5 +909,27 @@ test "a marshal on a phone is taken back to the clock when they start a run-off"
     tab.resize(360, 560)
     tab.click("Start the run-off")
     expect has_controls_in_view(tab)
+  })
+}
+
+test "a phone says above the clock that the final waits for a protest, and no button moves" {
+  set_time_limit(5m)
+  (width, height) = each((360, 560), (640, 360))
+  play(() => {
+    yard = after_last_run(0, "62.0")
+    tab = yard.open_duel(yard.marshal)
+    tab.resize(width, height)
+    clock = tab.bounding_box("Start the clock")
+    yard.protest("di", :first, number: 3)
+    expect shows(tab, ".hold-up > *", [
+      "This run has to wait",
+      "Semifinal 2 is under protest, so this duel waits for a supervisor's ruling.",
+    ])
+
+    (header, notice) = (tab.bounding_box(css(".shell > header")), tab.bounding_box(css(".hold-up")))
+    expect header.y + header.height <= notice.y and notice.y + notice.height <= clock.y
+    expect has_controls_in_view(tab) and tab.bounding_box("Start the clock") == clock
+    yard.rule(:first, 0, "50", number: 3)
+    expect shows(tab, ".entering .state", ["Up next"])
   })
 }

@@ -10,5 +10,16 @@
 .run q { overflow-wrap: anywhere; font-style: italic }
 .protest { display: grid; margin: 0; padding-inline-start: 0.6rem; border-inline-start: 3px solid var(--cone); overflow-wrap: anywhere }
 
-/* News of a protest mustn't move the buttons under a marshal's thumb. */
-.entering .state { order: 1 }
+.hold-up { flex: 1; align-self: stretch; display: grid; align-content: center; max-width: none; margin: 0; padding-inline: 0.5rem; border-radius: var(--radius); background: var(--cone); color: white; line-height: 1.1; text-align: center }
+.hold-up b { font: 700 1.4em / 1.1 var(--font-heading) }
+.hold-up span { font-size: 0.8rem }
+
+/* News of a protest mustn't move the buttons under a marshal's thumb, so its room is kept for it. */
+.entering { gap: 0.35rem 1rem }
+.entering > :global(*) { margin-block: 0 }
+.entering .state { min-height: 4.1rem }
+@media (height < 32rem) and (width >= 36rem) {
+  .entering { grid-template-columns: repeat(2, minmax(0, 1fr)) }
+  .entering > :global(form) { grid-column: 1 / -1 }
+  .entering .state { min-height: 3.6rem }
+}

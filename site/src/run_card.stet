@@ -28,6 +28,8 @@ pub view RunCard(sheet: Sheet, offer: Offer) {
       if offer.turn.run is some(run) {
         <RunScore score={run.score}/>
         <span class="badge end {tone(run.status)}">{status_label(run.status)}</span>
+      } else if offer.actions.has(:enter) and sheet.hold_up is some(why) {
+        <p class="hold-up" role="alert"><b>"This run has to wait "</b><span>{why}</span></p>
       } else {
         <p class="muted">
           if @is_next {
