@@ -23,7 +23,8 @@ claim every side: Side {
 pub type Status = entered | disputed | accepted | reviewed
 
 // `revision` goes up with each change, so an entry that was changed and changed back is different.
-pub data Run { score: Score, status: Status, revision: Int = 1 }
+// A forfeit was recorded for a withdrawn driver, and is still one if a ruling changes its score.
+pub data Run { score: Score, status: Status, revision: Int = 1, is_forfeit: Bool = false }
 
 pub fn Run.is_settled(self) -> Bool { @status is :accepted | :reviewed }
 

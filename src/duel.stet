@@ -1,6 +1,6 @@
 // A duel between two drivers: its runs, and the log of all that was done to them.
 import ../share/heat { Heat, Run, Side, Slot, Status, TargetChange, Totals }
-import ../share/scoring { Score, Target }
+import ../share/scoring { Score, Target, did_not_finish }
 
 // What can be done to a run, and the status that this leaves it in.
 pub table Action | status: Status {
@@ -32,7 +32,25 @@ pub data Step {
 // `side` is the driver who made it, and the run may be their own or their rival's.
 pub data Protest { slot: Slot, side: Side }
 
-pub type Happening = step(Step) | run_off | confirmed(Target) | declared | protest(Protest)
+pub data Withdrawal { at: Moment, by_id: Text, note: Note }
+
+// Those of a duel's two drivers.
+pub data Withdrawals { upper: Withdrawal? = none, lower: Withdrawal? = none }
+
+pub fn Withdrawals.get(self, side: Side) -> Withdrawal? {
+  if side is :upper { @upper } else { @lower }
+}
+
+pub fn Withdrawals.has(self, side: Side) -> Bool { @get(side) is not none }
+
+pub type Happening =
+  | step(Step)
+  | run_off
+  | confirmed(Target)
+  | declared
+  | protest(Protest)
+  | forfeit(Slot)
+
 pub data Event { at: Moment, by_id: Text, what: Happening }
 
 // `upper` and `lower` are the drivers' ids. A run-off empties the heat, so the scores of a dead
@@ -133,7 +151,14 @@ table refusal_once_entered(action: Action, status: Status) -> Str? {
 pub fn Duel.take_step(edit self, step: Step, by_id: Text, at: Moment) {
   (told, totals) = (@heat.told_target(), @heat.totals())
   revision = (@heat.run(step.slot)?.revision else 0) + 1
-  @heat.set_run(step.slot, Run { score: step.score, status: step.action.status, revision })
+  is_forfeit = @heat.run(step.slot)?.is_forfeit == true
+  @heat.set_run(step.slot, Run {
+    score: step.score,
+    status: step.action.status,
+    revision,
+    is_forfeit,
+  })
+
   if step.action is :review {
     @open_protests = @open_protests.filter(it => it.slot != step.slot)
   }
@@ -183,4 +208,24 @@ pub fn Duel.start_run_off(edit self, by_id: Text, at: Moment) {
 pub fn Duel.declare(edit self, by_id: Text, at: Moment) {
   @awaits_declaration = false
   @log.push(Event { at, by_id, what: :declared })
+}
+
+// ## Forfeits
+
+// The duel once each withdrawn driver's runs have been recorded, as far as their turns have come.
+pub fn Duel.with_forfeits(take self, withdrawals: Withdrawals) -> Duel {
+  for slot in Slot.all { @forfeit_if_due(slot, withdrawals) }
+  self
+}
+
+fn Duel.forfeit_if_due(edit self, slot: Slot, withdrawals: Withdrawals) {
+  withdrawal = withdrawals.get(slot.side) else return
+  if @heat.up_next() != slot or (slot is :last and @is_under_protest()) { return }
+  if slot is :last { @heat.told = @heat.target() }
+  @heat.set_run(slot, Run { score: did_not_finish, status: :reviewed, is_forfeit: true })
+  @awaits_declaration = true
+
+  // Either the withdrawal or the duel's latest event brought this about.
+  at = max(withdrawal.at, @log.last()?.at else withdrawal.at)
+  @log.push(Event { at, by_id: withdrawal.by_id, what: :forfeit(slot) })
 }

@@ -19,6 +19,7 @@ pub type Logged =
   | confirmed(Target)
   | declared
   | protest(Protest)
+  | forfeit(Slot)
   | renamed(truck: Truck, from: Text, to: Text)
 
 // `reason` is why the driver asked for a review or protested, if the user may read that.
@@ -97,6 +98,7 @@ fn log_lines(
         :confirmed(target) => :confirmed(target)
         :declared => :declared
         :protest(protest) => :protest(protest)
+        :forfeit(slot) => :forfeit(slot)
       },
       reason: if stored is some(objection) { access.reason(user, duel, objection) } else { none },
     }

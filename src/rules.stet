@@ -87,6 +87,7 @@ pub fn logs_truly(old_duel: Duel?, new_duel: Duel?, user_id: Str, at: Moment) ->
       and now.heat == Heat { ..was.heat, awaits_confirmation: false }
       and now.heat.target() == target
     :declared | :protest(_) => now.run_offs == was.run_offs and now.heat == was.heat
+    :forfeit(_) => false  // Nobody makes one, so it's never what a change did.
     :step(step) => now.run_offs == was.run_offs
       and not is_confirmation(was.heat, now.heat)
       and step.sets_last_aside == is_set_aside(was.heat, now.heat)
@@ -155,6 +156,7 @@ fn is_fair_change(was: Run?, new_run: Run?, is_driver: Bool, authority: Int) -> 
 
   // Without a new revision, a driver's screen couldn't be told from one that's out of date.
   if was is some(earlier) and now.revision <= earlier.revision { return false }
+  if now.is_forfeit != (was?.is_forfeit == true) { return false }
   match now.status {
     :entered => authority >= Role.marshal.rank() and (was is none or was?.status == :entered)
     :accepted | :disputed =>

@@ -280,6 +280,15 @@ test "a corrected entry has to get a new revision" {
   }) == unfair
 }
 
+test "nobody passes off a run as a forfeit" {
+  expect broken_by("su", :supervisor, after_runs(1), db => {
+    force(edit db, "su", :review, :first)
+    edit_final(edit db, duel => {
+      duel.heat.first = duel.heat.first.map(it => Run { ..it, is_forfeit: true })
+    })
+  }) == unfair
+}
+
 test "runs are entered in order" {
   expect after_step("mo", :marshal, after_runs(1, :enter), :enter, :second) is none
   expect after_step("mo", :marshal, sample(), :enter, :second) == "runs are entered in order"

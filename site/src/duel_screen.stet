@@ -99,6 +99,7 @@ fn describe(what: Logged) -> Text {
     :run_off => "started a run-off"
     :confirmed(target) => "confirmed that the last driver has been told “{wording.target(target)}”, and will start afresh"
     :protest(protest) => "protested run {protest.slot.number}"
+    :forfeit(slot) => "had run {slot.number} recorded by that withdrawal: did not finish"
     :declared => "declared the result official"
     :renamed(truck, from, to) => "renamed truck {truck.name.upper_ascii()} from “{from}” to “{to}”"
   }
