@@ -92,6 +92,11 @@ pub fn Duel.winner(self) -> Text? {
   if @heat.outcome() is :won(side) { @driver(side) } else { none }
 }
 
+pub fn Duel.loser(self) -> Text? {
+  :won(side) = @heat.outcome() else return none
+  if side is :upper { @lower } else { @upper }
+}
+
 pub fn Duel.is_under_protest(self) -> Bool {
   // The rules and the code both call this, so only this claim would notice a mistake in it.
   claim result == (@open_protests.size > 0)

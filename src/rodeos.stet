@@ -32,7 +32,10 @@ fn summary(db: State, id: Str, saved: Rodeo) -> Summary {
     stage: stage(db, id, saved),
     is_official: db.is_official(id, bracket.final),
     drivers: saved.lineup.size,
-    duels_decided: db.duels.all().under(id).values().count(duel => duel.winner() is not none),
+    duels_decided: db.duels.all()
+      .under(id)
+      .keys()
+      .count(((_, number)) => db.begun_duel(id, number)?.winner() is not none),
   }
 }
 
@@ -99,6 +102,7 @@ export mutation delete(_: Staff, edit db: State, seen: Seen<Summary>) {
   }
 
   db.rodeos.remove(id)
+  _ = db.withdrawals.remove_range(:under(id))
 }
 
 // The server doesn't know the warehouse's time zone, so it goes by the world's latest, UTC-12.

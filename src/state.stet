@@ -5,7 +5,7 @@ import server/private_rows { Private }
 import server/saved_state
 import server/store
 import ../share/bracket { DuelNumber, Place }
-import ./duel { Duel, Note }
+import ./duel { Duel, Note, Withdrawal, Withdrawals }
 import ./rodeo { Rodeo, as_read }
 import ./roles { Role }
 import ./rules
@@ -23,11 +23,15 @@ pub type State {
   pub names: store.Table<Text, UserName, store.InMemory, NameIndexes> = store.Table(),
   pub rodeos: store.Table<Text, Rodeo> = store.Table(),  // by id
 
-  // By the rodeo's id and the duel's number. A duel has no row until its first run is entered.
+  // By the rodeo's id and the duel's number. A duel has no row until it has begun. A row lacks any
+  // forfeits that have come due since it was saved, so read it with `duel` or `begun_duel`.
   pub duels: store.Table<(Text, Int), Duel> = store.Table(),
 
   // By the duel's key, and the position of the request or the protest in its log.
   pub objections: store.Table<(Text, Int, Int), Private<Objection>> = store.Table(),
+
+  // By the rodeo's id and the driver's.
+  pub withdrawals: store.Table<(Text, Text), Withdrawal> = store.Table(),
 }
 
 pub State is store.Tables
@@ -48,7 +52,31 @@ pub fn State.count_named(self, name: Str) -> Int {
 pub fn State.is_on_record(self, user_id: Str) -> Bool {
   @rodeos.all().values().any(saved => {
     (saved.is_drawn and saved.lineup.has(user_id)) or saved.renamings.any(it => it.by_id == user_id)
-  }) or @duels.all().values().any(duel => duel.log.any(event => event.by_id == user_id))
+  })
+    or @duels.all().values().any(duel => duel.log.any(event => event.by_id == user_id))
+    or @withdrawals.all().values().any(it => it.by_id == user_id)
+}
+
+pub fn State.is_withdrawn(self, rodeo_id: Str, driver_id: Str) -> Bool {
+  @withdrawals.has((rodeo_id, driver_id))
+}
+
+pub fn State.withdrawals_in(self, rodeo_id: Str, duel: Duel) -> Withdrawals {
+  Withdrawals {
+    upper: @withdrawals.get((rodeo_id, duel.upper)),
+    lower: @withdrawals.get((rodeo_id, duel.lower)),
+  }
+}
+
+// Forfeits alone don't begin a duel, so they never close the results before it to protests.
+pub fn State.has_begun(self, rodeo_id: Str, number: Int) -> Bool { @duels.has((rodeo_id, number)) }
+
+// Forfeits are added as a duel is read, and saved with its next change. So a withdrawal writes to
+// no duel, and no mutation can forget to record one.
+pub fn State.begun_duel(self, rodeo_id: Str, number: Int) -> Duel? {
+  saved = try @duels.get((rodeo_id, number))
+  withdrawals = @withdrawals_in(rodeo_id, saved)
+  saved.with_forfeits(withdrawals)
 }
 
 // The driver who has reached a place in the bracket, by the draw or by winning the duel for it.
@@ -56,7 +84,7 @@ pub fn State.is_on_record(self, user_id: Str) -> Bool {
 pub fn State.occupant(self, rodeo_id: Str, place: Place) -> Text? {
   // The rules and the code both call this and `duel`, so only their claims would notice a mistake.
   claim if @rodeos.row(rodeo_id) is some(row) and row.is_drawn {
-    result == (row.starter(place) else @duels.row((rodeo_id, place))?.winner())
+    result == (row.starter(place) else @begun_duel(rodeo_id, place)?.winner())
   } else {
     result is none
   }
@@ -64,25 +92,54 @@ pub fn State.occupant(self, rodeo_id: Str, place: Place) -> Text? {
   saved = try @rodeos.get(rodeo_id)
   if not saved.is_drawn { return none }
   if saved.starter(place) is some(driver_id) { return driver_id }
-  (try @duels.get((rodeo_id, place))).winner()
+  (try @begun_duel(rodeo_id, place)).winner()
 }
 
 // Returns none until both of its drivers are known.
 pub fn State.duel(self, rodeo_id: Str, number: DuelNumber) -> Duel? {
-  claim if @duels.row((rodeo_id, number)) is some(row) {
-    result == row
+  claim if @begun_duel(rodeo_id, number) is some(begun) {
+    result == begun
   } else if @occupant(rodeo_id, 2 * number) is some(upper)
       and @occupant(rodeo_id, 2 * number + 1) is some(lower) {
-    result == Duel { upper, lower }
+    fresh = Duel { upper, lower }
+    result
+      == if @protested_feeder(rodeo_id, number) is none {
+        fresh.with_forfeits(@withdrawals_in(rodeo_id, fresh))
+      } else {
+        fresh
+      }
   } else {
     result is none
   }
 
-  if @duels.get((rodeo_id, number)) is some(saved) { return saved }
-  Duel {
+  if @begun_duel(rodeo_id, number) is some(saved) { return saved }
+  due = Duel {
     upper: try @occupant(rodeo_id, 2 * number),
     lower: try @occupant(rodeo_id, 2 * number + 1),
   }
+
+  if @protested_feeder(rodeo_id, number) is not none { return due }
+  due.with_forfeits(@withdrawals_in(rodeo_id, due))
+}
+
+// The duels whose drivers are both known.
+fn State.duels_of(self, rodeo_id: Str) -> List<Duel> {
+  saved = @rodeos.get(rodeo_id) else return []
+  bracket.duels(saved.lineup.size).filter_map(number => @duel(rodeo_id, number))
+}
+
+// Those who haven't lost a duel, from the draw until the final is official.
+pub fn State.still_in(self, rodeo_id: Str) -> List<Text> {
+  saved = @rodeos.get(rodeo_id) else return []
+  if not saved.is_drawn or @is_official(rodeo_id, bracket.final) { return [] }
+  losers = @duels_of(rodeo_id).filter_map(duel => duel.loser())
+  saved.lineup.filter(id => not losers.has(id))
+}
+
+// The other driver in their undecided duel, if they have one.
+pub fn State.rival(self, rodeo_id: Str, driver_id: Str) -> Text? {
+  duel = try @duels_of(rodeo_id).first_where(it => it.has_driver(driver_id) and it.winner() is none)
+  if duel.upper == driver_id { duel.lower } else { duel.upper }
 }
 
 // A result is official once a run is entered in its winner's next duel, or if it's the final's,
@@ -90,17 +147,17 @@ pub fn State.duel(self, rodeo_id: Str, number: DuelNumber) -> Duel? {
 pub fn State.is_official(self, rodeo_id: Str, number: Int) -> Bool {
   // The rules and the code both call this, so only its claim would notice a mistake.
   claim result
-    == (@duels.row((rodeo_id, number)) is some(row)
+    == (@begun_duel(rodeo_id, number) is some(row)
       and row.winner() is not none
       and ((number == 1 and not row.awaits_declaration)
         or (number != 1 and @duels.row((rodeo_id, number / 2)) is not none)))
 
-  saved = @duels.get((rodeo_id, number)) else return false
+  saved = @begun_duel(rodeo_id, number) else return false
   if saved.winner() is none { return false }
   if number == bracket.final {
     not saved.awaits_declaration
   } else {
-    @duels.has((rodeo_id, number / 2))
+    @has_begun(rodeo_id, number / 2)
   }
 }
 
@@ -132,6 +189,14 @@ spec fn State.has_rightful_drivers(self) -> Bool {
 
 pub proof fn new_state_has_rightful_drivers() { claim State {}.has_rightful_drivers() }
 
+// Tests each duel that was saved against what people were shown before, which has the forfeits that
+// were due. So a change has to save just those, as well as its own event.
+fn all_duel_changes(before: State, after: State, passes: fn(Duel?, Duel?) -> Bool) -> Bool {
+  after.duels.all_changes(before.duels, ((id, number), _, now) => {
+    passes(before.duel(id, DuelNumber.of(number) else return false), now)
+  })
+}
+
 pub const database = saved_state.Database<State>.new()
 
 // Users sign in with an email address that they've shown is theirs. Their session is in a cookie.
@@ -153,7 +218,7 @@ pub State is saved_state.Stored {
   // nothing is saved. Each is tested in state.tests.
   fn rules(before: State, after: State, edit tx: saved_state.Tx) {
     // A new table won't compile until it's listed here. Give it a rule, or write `name: _`.
-    State { names, rodeos, duels, objections } = after
+    State { names, rodeos, duels, objections, withdrawals } = after
 
     only_own_name = names.all_changes(before.names, (member_id, _, _) => member_id == tx.user_id)
     kept_names = tx.keeps_rule(
@@ -239,7 +304,7 @@ pub State is saved_state.Stored {
       tx.keeps_rule("a final is only made official by a supervisor's declaration", is_declared)
     proved require kept_declared
 
-    are_fair = duels.all_changes(before.duels, (_, was, now) => {
+    are_fair = all_duel_changes(before, after, (was, now) => {
       rules.changes_runs_fairly(was, now, tx.user_id, tx.role)
     })
 
@@ -249,56 +314,55 @@ pub State is saved_state.Stored {
     )
     proved require kept_fair
 
-    are_in_order = duels.all_changes(before.duels, (_, was, now) => rules.enters_in_order(was, now))
+    are_in_order = all_duel_changes(before, after, (was, now) => rules.enters_in_order(was, now))
     kept_order = tx.keeps_rule("runs are entered in order", are_in_order)
     proved require kept_order
 
-    last_waits = duels.all_changes(before.duels, (_, was, now) => rules.last_run_waits(was, now))
+    last_waits = all_duel_changes(before, after, (was, now) => rules.last_run_waits(was, now))
     kept_last = tx.keeps_rule("the last run waits for the first three to be settled", last_waits)
     proved require kept_last
 
-    target_stands = duels.all_changes(before.duels, (_, was, now) => rules.keeps_target(was, now))
+    target_stands = all_duel_changes(before, after, (was, now) => rules.keeps_target(was, now))
     kept_target =
       tx.keeps_rule("the target that a last run was driven to never changes", target_stands)
     proved require kept_target
 
-    is_honored = duels.all_changes(before.duels, (_, was, now) => rules.honors_target(was, now))
+    is_honored = all_duel_changes(before, after, (was, now) => rules.honors_target(was, now))
     kept_honored = tx.keeps_rule("a last run that meets the target that was told wins", is_honored)
     proved require kept_honored
 
-    is_just = duels.all_changes(before.duels, (_, was, now) => rules.sets_aside_justly(was, now))
+    is_just = all_duel_changes(before, after, (was, now) => rules.sets_aside_justly(was, now))
     kept_just = tx.keeps_rule("a last run stands if it wins, or its target hasn't moved", is_just)
     proved require kept_just
 
     is_held_up =
-      duels.all_changes(before.duels, (_, was, now) => rules.waits_for_confirmation(was, now))
+      all_duel_changes(before, after, (was, now) => rules.waits_for_confirmation(was, now))
     kept_waiting =
       tx.keeps_rule("the last run waits for a changed target to be confirmed", is_held_up)
     proved require kept_waiting
 
-    is_logged = duels.all_changes(before.duels, (_, was, now) => rules.only_adds_to_log(was, now))
+    is_logged = all_duel_changes(before, after, (was, now) => rules.only_adds_to_log(was, now))
     kept_log = tx.keeps_rule("each change adds to the duel's log, and takes nothing out", is_logged)
     proved require kept_log
 
-    is_true = duels.all_changes(before.duels, (_, was, now) => {
+    is_true = all_duel_changes(before, after, (was, now) => {
       rules.logs_truly(was, now, tx.user_id, tx.now)
     })
 
     kept_truth = tx.keeps_rule("the log says who did what, and when", is_true)
     proved require kept_truth
 
-    are_heard = duels.all_changes(before.duels, (_, was, now) => rules.keeps_protests(was, now))
+    are_heard = all_duel_changes(before, after, (was, now) => rules.keeps_protests(was, now))
     kept_protests = tx.keeps_rule("a protest is logged, and is open until it's ruled on", are_heard)
     proved require kept_protests
 
     is_entitled =
-      duels.all_changes(before.duels, (_, was, now) => rules.protests_fairly(was, now, tx.user_id))
+      all_duel_changes(before, after, (was, now) => rules.protests_fairly(was, now, tx.user_id))
     kept_entitled =
       tx.keeps_rule("each of its duel's drivers may protest a settled run once", is_entitled)
     proved require kept_entitled
 
-    duel_waits =
-      duels.all_changes(before.duels, (_, was, now) => rules.waits_for_protests(was, now))
+    duel_waits = all_duel_changes(before, after, (was, now) => rules.waits_for_protests(was, now))
     kept_held = tx.keeps_rule("the last run and a run-off wait for a protest", duel_waits)
     proved require kept_held
 
@@ -325,12 +389,42 @@ pub State is saved_state.Stored {
     kept_words = tx.keeps_rule("a driver's reason is their own, and never changes", are_own_words)
     proved require kept_words
 
-    has_reason = duels.all_changes(before.duels, ((id, number), was, now) => {
-      position = was?.log.size else 0
+    has_reason = duels.all_changes(before.duels, ((id, number), _, now) => {
+      position = before.duel(id, DuelNumber.of(number) else return false)?.log.size else 0
       rules.objector(now, position) is none or objections.has((id, number, position))
     })
 
     kept_reason = tx.keeps_rule("a request for a review, or a protest, has a reason", has_reason)
     proved require kept_reason
+
+    is_begun_fairly = duels.all_changes(before.duels, (_, was, now) => {
+      was is not none or now?.log.last()?.what is some(:step(_))
+    })
+
+    kept_beginning = tx.keeps_rule("a duel only begins with an entry or a ruling", is_begun_fairly)
+    proved require kept_beginning
+
+    by_supervisor = withdrawals.all_changes(before.withdrawals, ((id, driver_id), _, now) => {
+      made = now else return true
+      tx.role >= Role.supervisor.rank()
+        and made.by_id == tx.user_id
+        and made.at == tx.now
+        and driver_id != tx.user_id
+        and before.rival(id, tx.user_id) != driver_id
+    })
+
+    kept_withdrawer = tx.keeps_rule(
+      "only a supervisor outside their duel withdraws a driver, and that's recorded",
+      by_supervisor,
+    )
+    proved require kept_withdrawer
+
+    are_final = withdrawals.all_changes(before.withdrawals, ((id, driver_id), was, _) => {
+      if was is none { before.still_in(id).has(driver_id) } else { not rodeos.has(id) }
+    })
+
+    kept_withdrawn =
+      tx.keeps_rule("a withdrawal is of a driver who is still in, and is never undone", are_final)
+    proved require kept_withdrawn
   }
 }

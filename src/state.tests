@@ -714,3 +714,65 @@ test "a reason belongs to its owner's request for a review, and each request has
     db.objections.remove(("drawn", 1, 1))
   }) == no_reason
 }
+
+// ## Withdrawals
+
+fn force_withdrawal(edit db: State, driver_id: Str, by_id: Str = "su", rodeo_id: Str = "drawn") {
+  db.withdrawals.put((rodeo_id, driver_id), Withdrawal { at: Moment.epoch(), by_id, note: "Gone." })
+}
+
+fn without(driver_id: Str, take db: State = sample()) -> State {
+  force_withdrawal(edit db, driver_id)
+  db
+}
+
+test "only a supervisor outside their duel withdraws a driver, and under their own name" {
+  unentitled = "only a supervisor outside their duel withdraws a driver, and that's recorded"
+  expect broken_by("su", :supervisor, db => force_withdrawal(edit db, "bo")) is none
+  (user_id, role) = each(("mo", Role.marshal), ("ann", Role.supervisor), ("bo", Role.supervisor))
+  expect broken_by(user_id, role, db => force_withdrawal(edit db, "bo", user_id)) == unentitled
+  expect broken_by("vi", :supervisor, db => force_withdrawal(edit db, "bo")) == unentitled
+}
+
+test "a withdrawal is of a driver who is still in, and only goes with its rodeo" {
+  rule = "a withdrawal is of a driver who is still in, and is never undone"
+  (driver_id, rodeo_id) = each(("cy", "drawn"), ("di", "drawn"), ("bo", "open"))
+  expect broken_by(
+    "su",
+    :supervisor,
+    after_semifinal(),
+    db => force_withdrawal(edit db, driver_id, "su", rodeo_id),
+  ) == rule
+  expect broken_by("vi", :supervisor, without("bo"), db => force_withdrawal(edit db, "bo", "vi"))
+    == rule
+  expect broken_by("su", :supervisor, without("bo"), db => db.withdrawals.remove(("drawn", "bo")))
+    == rule
+  expect broken_by("su", :supervisor, without("bo"), db => {
+    db.withdrawals.remove(("drawn", "bo"))
+    db.rodeos.remove("drawn")
+  }) is none
+}
+
+test "a change saves the forfeits that were due, and a marshal can't enter over one" {
+  expect after_step("mo", :marshal, without("ann"), :enter, :second) is none
+  expect after_step("mo", :marshal, without("ann"), :enter, :first) == unfair
+
+  var made_up = without("ann")
+  force(edit made_up, "su", :enter, :second)
+  expect broken_by(
+    "su",
+    :supervisor,
+    db => db.duels.put(final, made_up.duels.get(final) else never),
+  ) == unfair
+}
+
+test "a duel only begins with an entry or a ruling" {
+  expect after_step("su", :supervisor, without("ann"), :review, :first) is none
+  expect broken_by("mo", :marshal, without("bo", without("ann")), db => {
+    var duel = db.duel("drawn", 1) else never
+    duel.start_run_off("mo", Moment.epoch())
+    db.duels.put(final, duel)
+  }) == "a duel only begins with an entry or a ruling"
+}
+
+expect without("bo").is_on_record("su") and not sample().is_on_record("su")
