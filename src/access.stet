@@ -5,7 +5,7 @@ import server/backend { User }
 import server/private_rows { Private }
 import ../share/heat { Slot }
 import ../share/bracket { DuelNumber }
-import ./duel { Action, Duel, Protest }
+import ./duel { Action, Duel, Protest, Withdrawals }
 import ./rodeo { Rodeo }
 import ./roles { Role }
 import ./state { Objection, State }
@@ -98,9 +98,10 @@ pub fn may_confirm_target(user: User, saved: Duel) -> Bool {
 }
 
 // Whoever may enter a duel's runs may start its run-off.
-pub fn may_start_run_off(user: User, saved: Duel) -> Bool {
+pub fn may_start_run_off(user: User, saved: Duel, withdrawals: Withdrawals) -> Bool {
   refusal(:enter, standing(user, saved, :first)) is none
     and saved.heat.outcome() is :dead_heat
+    and not withdrawals.has_both()
     and not saved.is_under_protest()
 }
 
@@ -108,6 +109,10 @@ pub fn duel_to_run_off(db: State, user: User, rodeo_id: Str, number: DuelNumber)
   saved = duel_to_change(db, user, rodeo_id, number, :enter, :first)
   if saved.heat.outcome() is not :dead_heat {
     fail calls.invalid("This duel isn't a dead heat. Its run-off may have started already.")
+  }
+
+  if db.withdrawals_in(rodeo_id, saved).has_both() {
+    fail calls.invalid("Both drivers have been withdrawn, so a supervisor has to score one ahead.")
   }
 
   if saved.is_under_protest() {
@@ -135,6 +140,21 @@ pub fn may_protest(user: User, saved: Duel, slot: Slot, is_official: Bool) -> Bo
 
 pub fn hears_protests(user: User, saved: Duel) -> Bool {
   standing(user, saved, :first) is :supervisor
+}
+
+// ## Withdrawals
+
+// A withdrawal records reviewed runs, and nobody reviews a run in their own duel.
+pub fn rodeo_to_withdraw_from(db: State, user: User, rodeo_id: Str, driver_id: Str) -> Rodeo {
+  if not is_supervisor(user) {
+    fail calls.forbidden("Only a supervisor can withdraw a driver.")
+  }
+
+  if driver_id == user.id or db.rival(rodeo_id, user.id) == driver_id {
+    fail calls.forbidden("You can't withdraw yourself or your rival. Ask another supervisor.")
+  }
+
+  rodeo(db, rodeo_id)
 }
 
 // ## The final

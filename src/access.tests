@@ -167,6 +167,7 @@ const only_for_supervisors: List<Text> = [
   "/_calls/rodeos/update",
   "/_calls/rodeos/delete",
   "/_calls/runs/review",
+  "/_calls/withdrawals/*",
 ]
 
 const only_for_marshals: List<Text> = [

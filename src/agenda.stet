@@ -90,7 +90,10 @@ fn cue(db: State, user: User, rodeo_id: Str, number: DuelNumber, duel: Duel) -> 
   }
 
   if protest_to_hear(user, duel) is some(hearing) { return hearing }
-  if access.may_start_run_off(user, duel) { return :start_run_off }
+  if access.may_start_run_off(user, duel, db.withdrawals_in(rodeo_id, duel)) {
+    return :start_run_off
+  }
+
   if access.may_confirm_target(user, duel) { return :confirm_target }
   if duel.driver(Slot.last.side) == user.id and duel.heat.target() is some(target) {
     return :drive_last(target, duel.heat.target_changes > 0)

@@ -43,6 +43,8 @@ pub fn Withdrawals.get(self, side: Side) -> Withdrawal? {
 
 pub fn Withdrawals.has(self, side: Side) -> Bool { @get(side) is not none }
 
+pub fn Withdrawals.has_both(self) -> Bool { @has(:upper) and @has(:lower) }
+
 pub type Happening =
   | step(Step)
   | run_off

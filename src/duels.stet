@@ -49,6 +49,10 @@ export query get(user: User, db: State, rodeo_id: Text, number: DuelNumber) -> S
   saved = access.rodeo(db, rodeo_id)
   duel = access.duel(db, rodeo_id, number)
   is_official = db.is_official(rodeo_id, number)
+  withdrawals = db.withdrawals_in(rodeo_id, duel)
+
+  // If a protest holds up a forfeit of run 1, run 2 keeps its form, since it may be under way.
+  once_resumed = duel.with_forfeits(withdrawals)
   renamed = saved.renamings.map(it => renaming_lines(it, account.name_of(db, it.by_id)))
   Sheet {
     rodeo: saved.details,
@@ -69,11 +73,17 @@ export query get(user: User, db: State, rodeo_id: Text, number: DuelNumber) -> S
     offers: Slot.all.map(slot => Offer {
       turn: runs.turn(rodeo_id, saved.details, number, duel, slot),
       protests: duel.open_protests_of(slot),
-      may_protest: access.may_protest(user, duel, slot, is_official),
-      actions: Action.all.filter(action => access.may_now(user, duel, action, slot, is_official)),
+      may_protest: db.has_begun(rodeo_id, number)
+        and access.may_protest(user, duel, slot, is_official),
+      actions: Action.all.filter(action => if action is :enter {
+        not withdrawals.has(slot.side)
+          and access.may_now(user, once_resumed, action, slot, is_official)
+      } else {
+        access.may_now(user, duel, action, slot, is_official)
+      }),
     }),
     may_confirm_target: access.may_confirm_target(user, duel),
-    may_start_run_off: access.may_start_run_off(user, duel),
+    may_start_run_off: access.may_start_run_off(user, duel, withdrawals),
     may_declare: access.may_declare(user, number, duel),
     log: merged(log_lines(db, user, rodeo_id, number, duel), renamed.flat_map(lines => lines)),
   }

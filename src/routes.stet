@@ -14,6 +14,7 @@ import ./rodeos
 import ./runs
 import ./standings
 import ./state { database }
+import ./withdrawals
 
 // To keep one user from filling the server, add `calls_per_tenant` (`stet doc OVERLOAD`).
 pub fn config() -> http.Config {
@@ -35,6 +36,7 @@ pub fn add(edit router: backend.Router) {
   rodeos.add_routes(edit router)
   runs.add_routes(edit router)
   standings.add_routes(edit router)
+  withdrawals.add_routes(edit router)
   backend.add_sign_out(edit router, database)
   router.background(() => account_mail.send_codes(database))
   router.background(() => account_mail.send_links(database))

@@ -3,9 +3,10 @@
 import calls { Seen }
 import server/backend { Tx, User }
 import server/private_rows { Private }
-import ../share/heat { Effect, Heat, Run, Slot, Status }
+import ../share/heat { Effect, Heat, Run, Side, Slot, Status }
 import ../share/scoring { Score, Target }
 import ./access
+import ./account
 import ../share/bracket { DuelNumber }
 import ./duel { Action, Duel, Note, Protest, Step }
 import ./rodeo { Details }
@@ -60,17 +61,15 @@ export mutation enter(user: User, edit db: State, edit tx: Tx, seen: Seen<Turn>,
       and if was is some(entry) {
         entry.status is :entered
       } else {
-        is_up_next(old db, seen.value) and not waits_for_protest(old db, seen.value)
+        is_up_next(old db, seen.value)
+          and not waits_for_protest(old db, seen.value)
+          and not is_withdrawn(old db, seen.value, seen.value.slot.side)
       })
 
   claim if succeeds { now_has(db, seen.value, score, :entered) }
 
   action = if seen.value.run is none { Action.enter } else { Action.correct }
   duel = duel_as_seen(db, user, seen, action)
-  if action is :enter
-      and hold_up(db, seen.value.rodeo_id, seen.value.number, duel, seen.value.slot) is some(why) {
-    fail calls.invalid("Not entered. {why}")
-  }
 
   // Saving an entry as it was mustn't make its driver look at it again.
   if seen.value.run?.score == score { return }
@@ -113,11 +112,13 @@ export mutation ask_for_review(
 }
 
 export mutation protest(user: User, edit db: State, edit tx: Tx, seen: Seen<Turn>, reason: Note) {
-  // Either driver may protest each settled run once, until the result is official.
+  // Either driver may protest each settled run once, from when the duel begins until its result is
+  // official.
   spec shown = seen.value
   claim succeeds
     == (is_current(old db, shown)
       and shown.run?.status is some(:accepted | :reviewed)
+      and (old db).duels.row((shown.rodeo_id, shown.number)) is not none
       and not (old db).is_official(shown.rodeo_id, shown.number)
       and duel_of(old db, shown) is some(was)
       and (user.id == was.upper or user.id == was.lower)
@@ -136,6 +137,11 @@ export mutation protest(user: User, edit db: State, edit tx: Tx, seen: Seen<Turn
   check_as_seen(db, seen, duel)
   if duel.refusal_of_protest(made, db.is_official(rodeo_id, number)) is some(why) {
     fail calls.invalid(why)
+  }
+
+  // Saving it would begin the duel, and so let a driver make their own last result official.
+  if not db.has_begun(rodeo_id, number) {
+    fail calls.invalid("This duel hasn't begun. Protest once a run has been entered.")
   }
 
   db.objections.insert((rodeo_id, number, duel.log.size), Private(user.id, Objection { reason }))
@@ -265,6 +271,8 @@ export mutation start_run_off(user: User, edit db: State, edit tx: Tx, seen: See
       and officiates(old db, user, seen.value, :marshal)
       and seen.value.slot is :last
       and duel_of(old db, seen.value)?.heat.outcome() == :dead_heat
+      and not (is_withdrawn(old db, seen.value, :upper)
+        and is_withdrawn(old db, seen.value, :lower))
       and duel_of(old db, seen.value)?.open_protests.size == 0)
   claim if succeeds { duel_of(db, seen.value)?.heat == Heat {} }
 
@@ -278,7 +286,17 @@ export mutation start_run_off(user: User, edit db: State, edit tx: Tx, seen: See
 fn duel_as_seen(db: State, user: User, seen: Seen<Turn>, action: Action) -> Duel {
   Turn { rodeo_id, number, slot, .. } = seen.value
   duel = access.duel_to_change(db, user, rodeo_id, number, action, slot)
+  if action is :enter and db.is_withdrawn(rodeo_id, seen.value.driver_id) {
+    fail calls.invalid(
+      "Not entered. {account.name_of(db, seen.value.driver_id)} has been withdrawn."
+    )
+  }
+
   check_as_seen(db, seen, duel)
+  if action is :enter and hold_up(db, rodeo_id, number, duel, slot) is some(why) {
+    fail calls.invalid("Not entered. {why}")
+  }
+
   is_official = db.is_official(rodeo_id, number)
   if duel.refusal(action, slot, is_official) is some(reason) { fail calls.invalid(reason) }
   duel
@@ -367,6 +385,11 @@ spec fn is_up_next(db: State, seen: Turn) -> Bool {
 spec fn waits_for_protest(db: State, seen: Turn) -> Bool {
   (seen.slot is :last and duel_of(db, seen)?.open_protests.size != 0)
     or db.protested_feeder(seen.rodeo_id, seen.number) is not none
+}
+
+spec fn is_withdrawn(db: State, seen: Turn, side: Side) -> Bool {
+  duel_of(db, seen) is some(duel)
+    and db.withdrawals.row((seen.rodeo_id, duel.driver(side))) is not none
 }
 
 spec fn protest_of(duel: Duel, user: User, seen: Turn) -> Protest {

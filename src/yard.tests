@@ -9,8 +9,9 @@ import ./account { joined, signed_in }
 import ./duels { Offer, Sheet }
 import ./finals { Final }
 import ./lineup { draw, rodeo_of }
-import ./people { invited }
+import ./people { id_of, invited }
 import ./runs { Hearing, NewTarget, Turn }
+import ./withdrawals
 
 pub data Yard { id: Text, boss: TestClient, marshal: TestClient, drivers: Map<Text, TestClient> }
 
@@ -24,6 +25,13 @@ pub fn drawn(names: [Str]) -> Yard {
 
 // The number of Ann and Bo's semifinal.
 pub const semi = 2
+
+// Cy has beaten Di in the other semifinal, with two clean runs to her 3 touches.
+pub fn before_semifinal() -> Yard {
+  yard = drawn(["ann", "cy", "di", "bo"])
+  yard.drive([(0, "50"), (1, "50"), (0, "50"), (2, "50")], number: 3)
+  yard
+}
 
 // Cy has won the other semifinal, and Bo has been told "A clean run, in 1:00.99 or quicker".
 pub fn before_last_run() -> Yard {
@@ -99,12 +107,20 @@ pub fn Yard.protest(self, name: Str, slot: Slot, number: Int = 1) {
   @driver(name).send(Server.runs.protest(@seen(slot, number), "{name} saw it."))
 }
 
+pub fn Yard.withdrawal(self, name: Str) -> ExportCall<()> {
+  Server.withdrawals.withdraw(@id, id_of(@boss, name), "Called to the dock")
+}
+
+pub fn Yard.withdraw(self, name: Str) { @boss.send(@withdrawal(name)) }
+
+pub fn Yard.drive_one(self, slot: Slot, touches: Int, time: Str, number: Int = 1) {
+  @enter(slot, touches, time, number)
+  @accept(slot, number)
+}
+
 // Has each of these runs entered and accepted, from the duel's first on.
 pub fn Yard.drive(self, scores: [(Int, Str)], number: Int = 1) {
-  for i, (touches, time) in scores {
-    @enter(Slot.all[i], touches, time, number)
-    @accept(Slot.all[i], number)
-  }
+  for i, (touches, time) in scores { @drive_one(Slot.all[i], touches, time, number) }
 }
 
 pub fn Yard.open_duel(self, person: TestClient, number: Int = 1) -> BrowserTab {

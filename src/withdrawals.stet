@@ -1,0 +1,31 @@
+// Withdrawing a driver who has to leave. Their runs follow from that, as `State.duel` is read.
+import calls
+import server/backend { Tx, User }
+import ./access
+import ./account
+import ./duel { Note, Withdrawal }
+import ./state { State }
+
+export mutation withdraw(
+  user: User,
+  edit db: State,
+  edit tx: Tx,
+  rodeo_id: Text,
+  driver_id: Text,
+  note: Note,
+) {
+  saved = access.rodeo_to_withdraw_from(db, user, rodeo_id, driver_id)
+  if not saved.is_drawn {
+    fail calls.invalid("The draw hasn't been made, so take their name off the lineup instead.")
+  }
+
+  if db.is_withdrawn(rodeo_id, driver_id) {
+    fail calls.invalid("{account.name_of(db, driver_id)} has already been withdrawn.")
+  }
+
+  if not db.still_in(rodeo_id).has(driver_id) {
+    fail calls.invalid("Only a driver who is still in this rodeo can be withdrawn.")
+  }
+
+  db.withdrawals.insert((rodeo_id, driver_id), Withdrawal { at: tx.now, by_id: user.id, note })
+}

@@ -1,0 +1,200 @@
+// Withdrawing a driver. Most scenes start as Ann and Bo's semifinal is about to.
+import tasks
+import test_tabs { becomes_true, css }
+import server/scenarios { kill, start }
+import ../share/heat { Slot }
+import ../share/scoring { did_not_finish }
+import ./lineup { draw, rodeo_of }
+import ./main { play }
+import ./people
+import ./rodeos
+import ./runs
+import ./yard { Yard, after_last_run, before_last_run, before_semifinal, drawn, score, semi }
+import ./duels
+
+with scenarios, test_tabs
+
+// The runs that the marshal may enter.
+fn offered(yard: Yard, number: Int = 1) -> List<Int> {
+  offers = yard.marshal.send(Server.duels.get(yard.id, number)).offers
+  offers.filter(it => it.actions.has(:enter)).map(it => it.turn.slot.number)
+}
+
+fn forfeits(yard: Yard, number: Int = 1) -> List<Int> {
+  heat = yard.sheet(number).heat
+  Slot.all
+    .filter(
+      slot => heat.run(slot) is some(run)
+        and run.status is :reviewed
+        and run.score == did_not_finish
+    )
+    .map(slot => slot.number)
+}
+
+test "only a supervisor withdraws a driver, with a note, once, and from just the one rodeo" {
+  play(() => {
+    yard = before_semifinal()
+    for person in [copy yard.marshal, yard.driver("ann"), yard.driver("bo")] {
+      expect person.send(yard.withdrawal("bo")) fails e and e.kind is :forbidden
+    }
+
+    blank =
+      `{"rodeo_id":"` + yard.id + `","driver_id":"` + yard.sheet(semi).lower.id + `","note":" "}`
+    expect yard.boss.post("/_calls/withdrawals/withdraw", blank).contains("Say why")
+    expect yard.withdraw("di") fails e and e.message.contains("still in")
+    other = Yard { ..yard, id: rodeo_of([yard.driver("bo"), yard.driver("di")]) }
+    expect other.withdraw("bo") fails e and e.message.contains("The draw hasn't been made")
+
+    yard.withdraw("bo")
+    expect yard.withdraw("bo") fails e and e.message == "bo has already been withdrawn."
+    draw(other.id)
+    other.drive([(0, "50"), (1, "50"), (0, "50"), (0, "50")])
+    other.declare()
+    expect other.withdraw("bo") fails e and e.message.contains("still in")
+  })
+}
+
+test "a supervisor who is driving withdraws neither herself nor her rival" {
+  play(() => {
+    yard = before_semifinal()
+    yard.boss.send(Server.people.set_role(yard.sheet(semi).upper.id, :supervisor))
+    for name in ["ann", "bo"] {
+      expect yard.driver("ann").send(yard.withdrawal(name)) fails e and e.kind is :forbidden
+    }
+
+    yard.driver("ann").send(yard.withdrawal("cy"))
+  })
+}
+
+test "an entry that its driver left unanswered stays so, until it's reviewed" {
+  play(() => {
+    yard = before_semifinal()
+    yard.drive([(1, "60.0")], semi)
+    yard.enter(:second, 2, "70.0", semi)
+    before = yard.sheet(semi).heat
+    yard.withdraw("bo")
+    expect yard.sheet(semi).heat == before and before.second?.status == :entered
+    yard.rule(:second, 2, "70.0", semi)
+    yard.enter(:third, 0, "62.0", semi)
+    expect forfeits(yard, semi).is_empty()
+    yard.accept(:third, semi)
+    expect forfeits(yard, semi) == [4] and yard.sheet().upper.name == "ann"
+    expect yard.boss.send(Server.rodeos.overview(yard.id)).summary.duels_decided == 2
+  })
+}
+
+test "a marshal's entry for a withdrawn driver is refused and says why, even after a restart" {
+  play(() => {
+    yard = before_semifinal()
+    yard.drive([(1, "60.0")], semi)
+    entry = Server.runs.enter(yard.seen(:second, semi), score(2, "70.0"))
+    mo = yard.open_duel(yard.marshal, semi)
+    mo.type("Time", "70.0")
+    mo.set_network(:late_request(2s))
+    mo.click("Enter run")
+    yard.withdraw("bo")
+    why = "Not entered. bo has been withdrawn."
+    expect becomes_true(15s, () => mo.has_text(css("body"), why))
+
+    kill()
+    start([])
+    expect yard.marshal.send(entry) fails e and e.message == why
+    expect forfeits(yard, semi) == [2] and offered(yard, semi) == [3]
+  })
+}
+
+test "nobody can enter a withdrawn driver's last run while it waits" {
+  play(() => {
+    yard = before_last_run()
+    yard.protest("ann", :first, semi)
+    yard.withdraw("bo")
+    expect forfeits(yard, semi).is_empty() and offered(yard, semi).is_empty()
+    expect yard.enter(:last, 0, "50", semi) fails e and e.message.contains("withdrawn")
+    yard.rule(:first, 0, "60.0", semi)
+    expect forfeits(yard, semi) == [4]
+  })
+}
+
+test "a forfeit that opens the final leaves the semifinals open to protests, and waits for one" {
+  play(() => {
+    yard = after_last_run(0, "62.0")
+    yard.withdraw("ann")
+    expect forfeits(yard) == [1] and not yard.sheet(3).is_official
+    expect yard.protest("cy", :first) fails e and e.message.contains("hasn't begun")
+    expect not yard.open_duel(yard.driver("cy")).is_visible("Protest")
+
+    mo = yard.open_duel(yard.marshal)
+    mo.type("Time", "50")
+    yard.protest("di", :first, number: 3)
+    expect becomes_true(15s, () => mo.is_visible("This run has to wait"))
+      and forfeits(yard).is_empty()
+    mo.click("Enter run")
+    expect mo.has_text(css("#run-2 form"), "Not entered. Semifinal 2 is under protest")
+    yard.rule(:first, 0, "50", number: 3)
+    mo.click("Enter run")
+    expect forfeits(yard) == [1, 3] and yard.sheet().heat.second?.score == score(0, "50")
+    expect yard.sheet(3).is_official and yard.sheet(semi).is_official
+  })
+}
+
+test "whoever takes a withdrawn finalist's place on a ruling doesn't get her forfeit" {
+  play(() => {
+    yard = after_last_run(0, "62.0")
+    yard.withdraw("ann")
+    yard.rule(:last, 0, "52.0", semi)
+    expect yard.sheet().upper.name == "bo" and offered(yard) == [1] and yard.sheet().log.is_empty()
+  })
+}
+
+test "two withdrawn drivers get no run-off, and a supervisor scores one ahead" {
+  play(() => {
+    yard = before_semifinal()
+    for name in ["ann", "bo"] { yard.withdraw(name) }
+    expect forfeits(yard, semi) == [1, 2, 3, 4] and not yard.sheet(semi).may_start_run_off
+    expect yard.marshal.send(Server.runs.start_run_off(yard.seen(:last, semi))) fails e
+      and e.message.contains("Both drivers have been withdrawn")
+    yard.rule(:second, 0, "60", semi)
+    expect yard.sheet().upper.name == "bo" and offered(yard) == [2]
+  })
+}
+
+test "a driver who is withdrawn after a dead heat forfeits the run-off" {
+  play(() => {
+    yard = after_last_run(0, "61.0")
+    yard.withdraw("ann")
+    yard.marshal.send(Server.runs.start_run_off(yard.seen(:last, semi)))
+    expect forfeits(yard, semi) == [1] and offered(yard, semi) == [2]
+  })
+}
+
+test "undoing the draw doesn't undo a withdrawal, and the rodeo can still be deleted" {
+  play(() => {
+    yard = drawn(["ann", "bo"])
+    yard.withdraw("ann")
+    yard.boss.send(
+      Server.lineup.undo_draw(calls.Seen.of(yard.boss.send(Server.lineup.get(yard.id)).seeding))
+    )
+    draw(yard.id)
+    expect forfeits(yard) == [1]
+    yard.boss.send(
+      Server.rodeos.delete(calls.Seen.of(yard.boss.send(Server.rodeos.overview(yard.id)).summary))
+    )
+  })
+}
+
+test "an entry that races a withdrawal either stands as it was sent, or is refused" {
+  play(() => {
+    yard = drawn(["ann", "bo"])
+    racers = [
+      (copy yard.marshal, Server.runs.enter(yard.seen(:first), score(0, "50"))),
+      (copy yard.boss, yard.withdrawal("ann")),
+      (copy yard.boss, yard.withdrawal("ann")),
+    ]
+    simulate(only: [], () => {
+      saved = tasks.map_index(3, i => racers[i].0.post_call(racers[i].1).status() < 300)
+      expect saved[1] != saved[2]
+      expect yard.sheet().heat.first?.score
+        == if saved[0] { score(0, "50") } else { did_not_finish }
+    })
+  })
+}
