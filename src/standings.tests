@@ -2,7 +2,7 @@ import test_tabs { BrowserTab, css }
 import server/scenarios
 import ./main { play }
 import ./runs
-import ./yard { drawn, score }
+import ./yard { Yard, before_semifinal, drawn, score, semi }
 
 with scenarios, test_tabs
 
@@ -65,5 +65,75 @@ test "a run that's in review doesn't count until the supervisor has ruled" {
     yard.boss.send(yard.ruling(:first, score(2, "50")))
     top = yard.boss.send(Server.standings.get(yard.id))[0]
     expect (top.name, top.runs, top.touches) == ("ann", 1, 2)
+  })
+}
+
+// ## Withdrawals
+
+fn rows_of(yard: Yard) -> List<Text> {
+  rows(yard.marshal.open_tab("/rodeos/{yard.id}?tab=standings"))
+}
+
+test "a withdrawn driver isn't charged for his forfeits, and is last of those out in that round" {
+  play(() => {
+    yard = before_semifinal()
+    yard.withdraw("bo")
+    yard.drive_one(:first, 1, "60.0", semi)
+    yard.drive_one(:third, 0, "62.0", semi)
+    expect rows_of(yard)[2..]
+      == ["di | Out in the semifinals | 0 | 2 | 3 | 0 | –", "bo | Withdrew | 0 | 0 | 0 | 0 | –"]
+  })
+}
+
+test "a run that he drove counts, and so does a forfeit while a ruling gives it another score" {
+  play(() => {
+    yard = before_semifinal()
+    yard.drive([(1, "60.0"), (2, "70.0")], semi)
+    driven = yard.sheet(semi).heat.second
+    yard.withdraw("bo")
+    yard.drive_one(:third, 0, "62.0", semi)
+    withdrew = "bo | Withdrew | 0 | 1 | 2 | 0 | –"
+    expect rows_of(yard)[3] == withdrew and yard.sheet(semi).heat.second == driven
+
+    yard.rule(:last, 1, "80.0", semi)
+    expect rows_of(yard).has("bo | Out in the semifinals | 0 | 2 | 3 | 0 | –")
+    expect yard.sheet().upper.name == "ann"
+    yard.rule(:last, 99, "59:59.99", semi)
+    expect rows_of(yard)[3] == withdrew
+  })
+}
+
+test "a run that a marshal entered as not finished still counts once its driver is withdrawn" {
+  play(() => {
+    yard = drawn(["ann", "bo"])
+    yard.drive([(1, "60"), (99, "59:59.99"), (0, "60")])
+    yard.withdraw("bo")
+    expect rows_of(yard)[1] == "bo | Withdrew | 0 | 1 | 99 | 0 | –"
+  })
+}
+
+test "a finalist who is withdrawn before his rival is known keeps his win, and comes second" {
+  play(() => {
+    yard = before_semifinal()
+    yard.withdraw("cy")
+    yard.drive([(0, "60"), (1, "70"), (0, "60"), (0, "70")], semi)
+    expect yard.sheet(3).heat.outcome() == :won(:upper) and yard.sheet().lower.name == "cy"
+    for slot in [Slot.first, :third] { yard.drive_one(slot, 1, "60") }
+    expect rows_of(yard)[..2] == [
+      "ann | Provisional champion | 2 | 4 | 2 | 2 | 1:00.00",
+      "cy | Withdrew | 1 | 2 | 0 | 2 | 0:50.00",
+    ]
+    yard.declare()
+    expect rows_of(yard)[0].starts_with("ann | Champion")
+  })
+}
+
+test "a driver who had a bye and never drove is ranked by the round that she went out in" {
+  play(() => {
+    yard = drawn(["ann", "bo", "cy"])
+    yard.withdraw("ann")
+    yard.drive([(0, "60"), (1, "70"), (0, "60"), (0, "70")], number: 3)
+    for slot in [Slot.second, :last] { yard.drive_one(slot, 0, "60") }
+    expect yard.boss.send(Server.standings.get(yard.id)).map(row => row.name) == ["bo", "ann", "cy"]
   })
 }

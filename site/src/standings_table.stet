@@ -33,6 +33,7 @@ pub view StandingsTable(rodeo_id: Text) {
   </data_table.Table>
   if @table.page_count > 1 { <data_table.Footer table={@table}/> }
   <p class="muted">
-    "Only accepted and reviewed runs count. A run-off takes the place of its dead heat."
+    "Only accepted and reviewed runs count. A run-off takes the place of its dead heat. "
+    "A run that was recorded for a withdrawn driver is left out, unless a ruling gave it a score."
   </p>
 }
