@@ -22,6 +22,7 @@ pub type Cue =
   | open_to_protest
   | confirm_target
   | start_run_off
+  | break_tie
   | enter(Slot)
   | wait_for_driver(Slot)
   | wait_for_review(Slot)
@@ -29,6 +30,7 @@ pub type Cue =
   | wait_for_confirmation
   | wait_for_run(Slot)
   | wait_for_run_off
+  | wait_for_tie_break
 
 pub data Item {
   rodeo_id: Text,
@@ -40,6 +42,7 @@ pub data Item {
   is_mine: Bool,
   is_started: Bool,
   is_under_protest: Bool,
+  is_lower_withdrawn: Bool,
   cue: Cue,
 }
 
@@ -61,8 +64,9 @@ export query get(user: User, db: State) -> List<Item> {
         upper: account.name_of(db, duel.upper),
         lower: account.name_of(db, duel.lower),
         is_mine: duel.has_driver(user.id),
-        is_started: not duel.log.is_empty(),
+        is_started: db.has_begun(rodeo_id, number),
         is_under_protest: duel.is_under_protest(),
+        is_lower_withdrawn: db.is_withdrawn(rodeo_id, duel.lower),
         cue: next_step,
       })
     }
@@ -72,7 +76,7 @@ export query get(user: User, db: State) -> List<Item> {
     item => (
       not item.is_mine,
       item.cue is :open_to_protest,
-      item.cue is not :review(_) | :hear_protest(_, _) | :confirm_target | :declare,
+      item.cue is not :review(_) | :hear_protest(_, _) | :confirm_target | :break_tie | :declare,
       not item.is_started,
     )
   )
@@ -90,12 +94,16 @@ fn cue(db: State, user: User, rodeo_id: Str, number: DuelNumber, duel: Duel) -> 
   }
 
   if protest_to_hear(user, duel) is some(hearing) { return hearing }
-  if access.may_start_run_off(user, duel, db.withdrawals_in(rodeo_id, duel)) {
-    return :start_run_off
+  withdrawals = db.withdrawals_in(rodeo_id, duel)
+  if access.may_start_run_off(user, duel, withdrawals) { return :start_run_off }
+  if withdrawals.has_both() and duel.heat.outcome() is :dead_heat {
+    return if may(user, duel, :review, :last) { :break_tie } else { :wait_for_tie_break }
   }
 
   if access.may_confirm_target(user, duel) { return :confirm_target }
-  if duel.driver(Slot.last.side) == user.id and duel.heat.target() is some(target) {
+  if duel.driver(Slot.last.side) == user.id
+      and not withdrawals.has(Slot.last.side)
+      and duel.heat.target() is some(target) {
     return :drive_last(target, duel.heat.target_changes > 0)
   }
 

@@ -5,7 +5,7 @@ import ./account { joined }
 import ./lineup { rodeo_of }
 import ./main { play }
 import ./runs
-import ./yard { after_last_run, before_last_run, drawn, score, semi }
+import ./yard { after_last_run, before_last_run, before_semifinal, drawn, score, semi }
 import ./people
 
 with scenarios, test_tabs
@@ -181,5 +181,42 @@ test "the last driver is still told their target under protest, and is told to w
       == ["A clean run, in 1:00.99 or quicker", "Wait until a supervisor has ruled on the protest."]
     expect cues(yard.driver("ann")) == [waiting] and cues(yard.marshal) == [waiting]
     expect yard.marshal.open_tab("/").texts(css(".agenda .badge")) == ["Under protest"]
+  })
+}
+
+test "a withdrawn driver isn't asked to drive, and her rival still drives both trucks" {
+  play(() => {
+    yard = before_semifinal()
+    yard.withdraw("ann")
+    expect cues(yard.marshal) == ["Enter run 2, for bo."]
+    expect cues(yard.driver("ann")) == ["bo is up next, for run 2."]
+    yard.drive_one(:second, 0, "70.0", semi)
+    expect cues(yard.driver("bo")) == ["You have the last run. To win, you need:", "Any run at all"]
+    yard.drive_one(:last, 2, "75.0", semi)
+    expect yard.sheet().upper.name == "bo"
+  })
+}
+
+test "a withdrawn driver whose last run is held up isn't given a target, or to be told one" {
+  play(() => {
+    yard = before_last_run()
+    yard.protest("ann", :third, semi)
+    yard.withdraw("bo")
+    expect cues(yard.driver("bo")) == [waiting]
+    yard.rule(:third, 0, "65.0", semi)
+    expect cues(yard.driver("bo")) == ["Waiting for a marshal to confirm the new target."]
+    expect cues(yard.marshal)
+      == ["The target has changed. Confirm it, so that run 4 is recorded for bo."]
+  })
+}
+
+test "a supervisor is asked to decide between two withdrawn drivers" {
+  play(() => {
+    yard = drawn(["ann", "bo"])
+    for name in ["ann", "bo"] { yard.withdraw(name) }
+    expect cues(yard.boss)
+      == ["Both drivers have been withdrawn. Review a run to score one of them ahead."]
+    expect cues(yard.marshal)
+      == ["Both drivers have been withdrawn. A supervisor will score one ahead."]
   })
 }

@@ -33,6 +33,7 @@ view AgendaCard(item: Item) {
         | :drive_last(_, _)
         | :review(_)
         | :hear_protest(_, _)
+        | :break_tie
         | :declare
         | :confirm_target
     }
@@ -83,17 +84,23 @@ fn prompt(item: Item) -> Text {
     :hear_protest(protest, false) => "{protested(item, protest)}. Run 4 has to be settled first."
     :declare => "The final is decided. Declare the result official."
     :open_to_protest => "This result isn't official yet, so you can still protest it."
+    :confirm_target if item.is_lower_withdrawn =>
+      "The target has changed. Confirm it, so that run 4 is recorded for {item.lower}."
     :confirm_target =>
       "The target has changed. Tell {driver(item, :last)}, and confirm that you have."
     :start_run_off => "It's a dead heat. Start the run-off."
+    :break_tie => "Both drivers have been withdrawn. Review a run to score one of them ahead."
     :enter(slot) => "Enter run {slot.number}, for {driver(item, slot)}."
     :wait_for_driver(slot) => "Waiting for {driver(item, slot)} to accept run {slot.number}."
     :wait_for_review(slot) => "Waiting for a supervisor to review run {slot.number}."
     :wait_for_protest => "Waiting for a supervisor to rule on a protest."
+    :wait_for_confirmation if item.is_lower_withdrawn =>
+      "Waiting for a marshal to confirm the new target."
     :wait_for_confirmation =>
       "Waiting for a marshal to tell {driver(item, :last)} their new target."
     :wait_for_run(slot) => "{driver(item, slot)} is up next, for run {slot.number}."
     :wait_for_run_off => "It's a dead heat. A marshal will start the run-off."
+    :wait_for_tie_break => "Both drivers have been withdrawn. A supervisor will score one ahead."
   }
 }
 
