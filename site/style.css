@@ -54,6 +54,8 @@ h3 { font-size: 1.2rem }
 .touches svg { width: 0.95em; height: 0.95em; color: #ea580c }
 .touches.clean svg { color: light-dark(#15803d, #4ade80) }
 
+.badge.withdrawn { flex: none; padding: 0.1em 0.5em; background: #57534e; color: white; font: 600 max(0.7rem, 0.6em) / 1.3 var(--font-sans); vertical-align: middle }
+
 .champion { display: flex; max-width: none; align-items: center; gap: 1.25rem; padding: 1.1rem 1.5rem; border-radius: var(--radius); background: var(--yellow); color: var(--ink); font-weight: 600; letter-spacing: 0.08em; text-transform: uppercase }
 .champion svg { flex: none; width: 3rem; height: 3rem }
 .champion strong { display: block; font: 700 2.2rem / 1 var(--font-heading); letter-spacing: 0; overflow-wrap: anywhere; text-transform: none }

@@ -10,7 +10,14 @@ import ./rodeo { Rodeo }
 import ./state { State }
 
 // `total` is none until the heat is over, so the bracket never shows a score that's in doubt.
-pub data Entrant { driver: Driver, seed: Int, is_me: Bool, total: Total?, is_winner: Bool }
+pub data Entrant {
+  driver: Driver,
+  seed: Int,
+  is_me: Bool,
+  is_withdrawn: Bool,
+  total: Total?,
+  is_winner: Bool,
+}
 
 pub type Line = entrant(Entrant) | winner_of(Text)
 
@@ -65,7 +72,7 @@ fn pairing(db: State, user: User, rodeo_id: Str, saved: Rodeo, number: DuelNumbe
     place = Place(2 * number + Int(side))
     driver_id = saved.starter(place) else db.occupant(rodeo_id, place)
     if driver_id is some(id) {
-      Line.entrant(entrant(db, user, saved, id, heat, side))
+      Line.entrant(entrant(db, user, rodeo_id, saved, id, heat, side))
     } else {
       Line.winner_of(bracket.duel_name(saved.lineup.size, place))
     }
@@ -81,11 +88,20 @@ fn pairing(db: State, user: User, rodeo_id: Str, saved: Rodeo, number: DuelNumbe
   }
 }
 
-fn entrant(db: State, user: User, saved: Rodeo, id: Text, heat: Heat, side: Side) -> Entrant {
+fn entrant(
+  db: State,
+  user: User,
+  rodeo_id: Str,
+  saved: Rodeo,
+  id: Text,
+  heat: Heat,
+  side: Side,
+) -> Entrant {
   Entrant {
     driver: account.driver(db, id),
     seed: (saved.lineup.find(id) else panic("every driver is in the lineup")) + 1,
     is_me: id == user.id,
+    is_withdrawn: db.is_withdrawn(rodeo_id, id),
     total: if heat.outcome() is :open { none } else { heat.total(side) },
     is_winner: heat.outcome() == :won(side),
   }
@@ -99,6 +115,6 @@ fn stage(db: State, rodeo_id: Str, number: DuelNumber, duel: Duel) -> Stage {
     :won(_) => :decided
     :dead_heat => :dead_heat
     :open if Slot.all.any(slot => heat.run(slot)?.status == :disputed) => :in_review
-    :open => if heat.first is none { :ready } else { :under_way }
+    :open => if db.has_begun(rodeo_id, number) { :under_way } else { :ready }
   }
 }

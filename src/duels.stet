@@ -5,7 +5,7 @@ import ../share/scoring { Target }
 import ./access
 import ./account { Driver }
 import ../share/bracket { DuelNumber }
-import ./duel { Action, Duel, Protest, Step }
+import ./duel { Action, Duel, Protest, Step, Withdrawals }
 import ./rodeo { Details, Renaming }
 import ./runs { Turn }
 import ./state { State }
@@ -20,6 +20,7 @@ pub type Logged =
   | declared
   | protest(Protest)
   | forfeit(Slot)
+  | withdrew(side: Side, note: Text)
   | renamed(truck: Truck, from: Text, to: Text)
 
 // `reason` is why the driver asked for a review or protested, if the user may read that.
@@ -33,6 +34,7 @@ pub data Sheet {
   upper: Driver,
   lower: Driver,
   my_side: Side?,
+  withdrawn: List<Side>,
   heat: Heat,
   run_offs: Int,
   is_official: Bool,
@@ -61,6 +63,7 @@ export query get(user: User, db: State, rodeo_id: Text, number: DuelNumber) -> S
     upper: account.driver(db, duel.upper),
     lower: account.driver(db, duel.lower),
     my_side: duel.side_of(user.id),
+    withdrawn: Side.all.filter(side => withdrawals.has(side)),
     heat: duel.heat,
     run_offs: duel.run_offs,
     is_official,
@@ -85,7 +88,10 @@ export query get(user: User, db: State, rodeo_id: Text, number: DuelNumber) -> S
     may_confirm_target: access.may_confirm_target(user, duel),
     may_start_run_off: access.may_start_run_off(user, duel, withdrawals),
     may_declare: access.may_declare(user, number, duel),
-    log: merged(log_lines(db, user, rodeo_id, number, duel), renamed.flat_map(lines => lines)),
+    log: merged(
+      log_lines(db, user, rodeo_id, number, duel),
+      renamed.flat_map(lines => lines) + withdrawal_lines(db, withdrawals),
+    ),
   }
 }
 
@@ -96,6 +102,8 @@ fn log_lines(
   number: DuelNumber,
   duel: Duel,
 ) -> List<LogLine> {
+  // Until then a protest of an earlier duel can take a forfeit back, and nothing leaves a log.
+  if not db.has_begun(rodeo_id, number) { return [] }
   List.filled_by(duel.log.size, position => {
     event = duel.log[position]
     stored = db.objections.get((rodeo_id, number, position))
@@ -124,10 +132,27 @@ fn renaming_lines(renaming: Renaming, by: Str) -> List<LogLine> {
   })
 }
 
+fn withdrawal_lines(db: State, withdrawals: Withdrawals) -> List<LogLine> {
+  Side.all.filter_map(side => {
+    made = try withdrawals.get(side)
+    LogLine {
+      at: made.at,
+      by: account.name_of(db, made.by_id),
+      what: :withdrew(side, made.note),
+      reason: none,
+    }
+  })
+}
+
+// A forfeit may have the very time of the withdrawal that it follows from.
+fn comes_after(line: LogLine, other: LogLine) -> Bool {
+  line.at > other.at or (line.at == other.at and line.what is :forfeit(_))
+}
+
 // This doesn't sort them, since a duel's own lines keep their order even if the clock was set back.
 fn merged(take lines: List<LogLine>, others: [LogLine]) -> List<LogLine> {
   for other in others {
-    lines.insert(lines.find_where(line => line.at > other.at) else lines.size, other)
+    lines.insert(lines.find_where(line => comes_after(line, other)) else lines.size, other)
   }
 
   lines

@@ -1,6 +1,6 @@
 // Withdrawing a driver. Most scenes start as Ann and Bo's semifinal is about to.
 import tasks
-import test_tabs { becomes_true, css }
+import test_tabs { becomes_true, css, wait }
 import server/scenarios { kill, start }
 import ../share/heat { Slot }
 import ../share/scoring { did_not_finish }
@@ -9,7 +9,9 @@ import ./main { play }
 import ./people
 import ./rodeos
 import ./runs
-import ./yard { Yard, after_last_run, before_last_run, before_semifinal, drawn, score, semi }
+import ./yard {
+  Yard, after_last_run, before_last_run, before_semifinal, drawn, score, semi, shows, type_ruling,
+}
 import ./duels
 
 with scenarios, test_tabs
@@ -196,5 +198,90 @@ test "an entry that races a withdrawal either stands as it was sent, or is refus
       expect yard.sheet().heat.first?.score
         == if saved[0] { score(0, "50") } else { did_not_finish }
     })
+  })
+}
+
+// ## On the screens
+
+test "the duel, the bracket and the big screen say who is withdrawn, and the log says why" {
+  play(() => {
+    yard = before_semifinal()
+    bracket = yard.driver("di").open_tab("/rodeos/{yard.id}")
+    board = yard.marshal.open_tab("/rodeos/{yard.id}/board")
+    yard.withdraw("bo")
+    for tab in [copy bracket, copy board] {
+      expect shows(tab, "#duel-2 .line", ["1 ann", "4 bo Withdrawn"])
+    }
+
+    wait(5m)
+    yard.drive_one(:first, 1, "60.0", semi)
+    expect offered(yard, semi) == [3]
+    yard.drive_one(:third, 0, "62.0", semi)
+    di = yard.open_duel(yard.driver("di"), semi)
+    for tab in [copy di, copy board] {
+      expect shows(tab, ".tally h2", ["ann", "bo Withdrawn"])
+      expect shows(tab, ".verdict h2", ["ann goes through to the final"])
+    }
+
+    expect shows(board, "#duel-2 .line", ["1 ann won 1 touch 2:02.00", "4 bo Withdrawn"])
+    for run in [2, 4] {
+      expect di.has_text(css("#run-{run} .score"), "Did not finish")
+      expect di.texts(css("#run-{run} .badge")) == ["Withdrawn", "Reviewed"]
+    }
+
+    expect di.texts(css(".log p, .log q")) == [
+      "Supervisor had withdrawn bo, so run 4 was recorded: did not finish",
+      "ann accepted run 3",
+      "mo entered run 3: 0 touches in 1:02.00",
+      "ann accepted run 1",
+      "Supervisor had withdrawn bo, so run 2 was recorded: did not finish",
+      "mo entered run 1: 1 touch in 1:00.00",
+      "Supervisor withdrew bo",
+      "Called to the dock",
+    ]
+    log = yard.sheet(semi).log
+    expect 5m <= log[1].at - log[0].at < 6m
+  })
+}
+
+test "a withdrawal is in the log of a duel that its driver only reaches later, and in no other's" {
+  play(() => {
+    yard = before_last_run()
+    yard.withdraw("cy")
+    yard.drive_one(:last, 0, "62.0", semi)
+    expect [1, 2, 3].map(number => yard.open_duel(yard.driver("bo"), number).count(css(".log q")))
+      == [1, 0, 1]
+  })
+}
+
+test "a marshal's open form gives way to the rival's, which says why and starts empty" {
+  play(() => {
+    yard = before_semifinal()
+    yard.drive([(1, "60.0")], semi)
+    mo = yard.open_duel(yard.marshal, semi)
+    mo.type("Time", "70.0")
+    yard.withdraw("bo")
+    expect shows(mo, ".entering .state", ["bo has been withdrawn. This run is up next."])
+    expect mo.texts(css(".entering h3")) == ["Run 3 ann"] and mo.value("Time") == ""
+    expect mo.texts(css(".log p"))[1] == "Supervisor withdrew bo"
+  })
+}
+
+test "a ruling that moves a withdrawn driver's target says who would win, and what's left to do" {
+  play(() => {
+    yard = after_last_run(0, "60.0")
+    yard.withdraw("bo")
+    sue = yard.open_duel(yard.boss, semi)
+    type_ruling(sue, 3, "65.0")
+    expect sue.has_text(css("#run-3 .alert"), "is confirmed, bo would get a “Did not finish”.")
+    sue.click("Settle this run")
+    type_ruling(sue, 1, "59.0")
+    expect sue.is_visible("With this score: ann wins on touches, 0 to 99.")
+    expect sue.has_text(css("#run-1 .alert"), "confirmed before the last run is recorded.")
+    sue.click("Settle this run")
+    sue.click("Confirm the new target")
+    expect sue.texts(css(".verdict h2")) == ["ann goes through to the final"]
+    expect sue.texts(css(".log p"))[1]
+      == "Supervisor confirmed the target “A clean run, in 0:53.99 or quicker”"
   })
 }

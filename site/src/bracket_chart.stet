@@ -1,7 +1,7 @@
 // The bracket. Each duel is drawn with the two that lead to it, so a bye takes up no room.
 import ../../share/clock_text
 import ../../src/chart { Chart, Line, Pairing }
-import ./parts { Touches }
+import ./parts { Touches, WithdrawnTag }
 
 pub view BracketChart(chart: Chart) {
   live rows =
@@ -72,7 +72,10 @@ view DriverLine(line: Line) {
       <span class="seed">"{entrant.seed} "</span>
       <span class="name" title={entrant.driver.name}>{entrant.driver.name}</span>
       if entrant.is_winner { <span class="sr-only">" won"</span> }
-      if entrant.total is some(total) {
+      // Together, the tag and the total would leave no room for the name.
+      if entrant.is_withdrawn {
+        <WithdrawnTag/>
+      } else if entrant.total is some(total) {
         <Touches count={total.touches}/>
         <span class="time">" {clock_text.write(total.time)}"</span>
       }

@@ -5,13 +5,13 @@ import ../../share/bracket { DuelNumber }
 import ../../share/heat { Totals }
 import ../../share/wording
 import ../../src/duel { Step }
-import ../../src/duels { Logged, Sheet }
+import ../../src/duels { LogLine, Sheet }
 import ../../src/finals { Final }
 import ../../src/runs { NewTarget }
 import ./layout { Shell }
 import ./run_actions { ConfirmTargetButton, DeclareButton, RunOffButton }
 import ./run_card { RunCard }
-import ./scoreboard { Scoreboard, Verdict }
+import ./scoreboard { Scoreboard, Verdict, driver_name }
 
 view DuelScreen(id: Text, number: DuelNumber) at "/rodeos/{id}/duels/{number}" in Shell {
   live sheet = await Server.duels.get(id, number)
@@ -34,6 +34,7 @@ view DuelScreen(id: Text, number: DuelNumber) at "/rodeos/{id}/duels/{number}" i
       <ConfirmTargetButton
         shown={NewTarget { last: last.turn, target }}
         driver={@sheet.lower.name}
+        is_withdrawn={@sheet.withdrawn.has(:lower)}
       />
     }
     if @sheet.may_start_run_off and @sheet.offers.last() is some(last) {
@@ -67,8 +68,9 @@ view DuelLog(sheet: Sheet) {
         }
         <time>{locale.moment_time(line.at)}</time>
         <div>
-          <p><b>{line.by}</b>" {describe(line.what)}"</p>
+          <p><b>{line.by}</b>" {describe(sheet, line)}"</p>
           if line.reason is some(reason) { <q>{reason}</q> }
+          if line.what is :withdrew(_, note) { <q>{note}</q> }
           if line.what is :step(step) and step.action is :review {
             <Ruling sheet={sheet} step={step}/>
           }
@@ -93,16 +95,23 @@ view Ruling(sheet: Sheet, step: Step) {
   }
 }
 
-fn describe(what: Logged) -> Text {
-  match what {
+fn describe(sheet: Sheet, line: LogLine) -> Text {
+  match line.what {
     :step(step) => describe_step(step)
     :run_off => "started a run-off"
+    :confirmed(target) if had_nobody_to_tell(sheet, line.at) =>
+      "confirmed the target “{wording.target(target)}”"
     :confirmed(target) => "confirmed that the last driver has been told “{wording.target(target)}”, and will start afresh"
     :protest(protest) => "protested run {protest.slot.number}"
-    :forfeit(slot) => "had run {slot.number} recorded by that withdrawal: did not finish"
+    :withdrew(side, _) => "withdrew {driver_name(sheet, side)}"
+    :forfeit(slot) => "had withdrawn {driver_name(sheet, slot.side)}, so run {slot.number} was recorded: did not finish"
     :declared => "declared the result official"
     :renamed(truck, from, to) => "renamed truck {truck.name.upper_ascii()} from “{from}” to “{to}”"
   }
+}
+
+fn had_nobody_to_tell(sheet: Sheet, at: Moment) -> Bool {
+  sheet.log.any(line => line.what is :withdrew(:lower, _) and line.at <= at)
 }
 
 fn describe_step(step: Step) -> Text {

@@ -22,6 +22,8 @@ pub view Touches(count: Int) {
   </span>
 }
 
+pub view WithdrawnTag() { <span class="badge withdrawn">" Withdrawn"</span> }
+
 pub view Champion(name: Str, is_official: Bool) {
   <p class="champion">
     <Icon name={icons.trophy}/>

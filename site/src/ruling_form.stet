@@ -19,6 +19,7 @@ pub view RulingForm(sheet: Sheet, offer: Offer, on.close) {
     none
   }
 
+  live is_last_forfeit = sheet.withdrawn.has(:lower)
   live effect = effect_with(@prefers_fresh_run)
   live has_choice = effect_with(true) != effect_with(false)
   live decision =
@@ -50,16 +51,25 @@ pub view RulingForm(sheet: Sheet, offer: Offer, on.close) {
     }
     if @effect is :sets_aside(target) {
       <p class="alert warning">
-        "The last run would be set aside, and nobody would be through. {sheet.lower.name} would "
-        "drive it afresh, to the target “{wording.target(target)}”."
+        "The last run would be set aside, and nobody would be through. "
+        if @is_last_forfeit {
+          "Once the target “{wording.target(target)}” is confirmed, {sheet.lower.name} would get a “Did not finish”."
+        } else {
+          "{sheet.lower.name} would drive it afresh, to the target “{wording.target(target)}”."
+        }
       </p>
     } else {
       <Consequence sheet={sheet} slot={@slot} draft={@draft}/>
     }
     if @change is some(change) {
       <p class="alert warning">
-        "This would change the target {wording.target_change(change)}. The old one would be "
-        "withdrawn, and {sheet.lower.name} would have to be told, and start the last run afresh."
+        "This would change the target {wording.target_change(change)}. "
+        if @is_last_forfeit {
+          "That would have to be confirmed before the last run is recorded."
+        } else {
+          "The old one would be withdrawn, and {sheet.lower.name} would have to be told, and start "
+          "the last run afresh."
+        }
       </p>
     }
     <div class="row">

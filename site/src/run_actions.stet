@@ -153,11 +153,15 @@ view ReasonFields(question: Str, on.cancel) {
   </div>
 }
 
-pub view ConfirmTargetButton(shown: NewTarget, driver: Str) {
+pub view ConfirmTargetButton(shown: NewTarget, driver: Str, is_withdrawn: Bool) {
   live decision = calls.deciding_on(shown)
 
   <div class="card stack">
-    <p>"Has {driver} been told this target, and will they start afresh?"</p>
+    if is_withdrawn {
+      <p>"{driver} has been withdrawn. Confirm this target, so that their run can be recorded."</p>
+    } else {
+      <p>"Has {driver} been told this target, and will they start afresh?"</p>
+    }
     <button
       class="primary"
       on.click={

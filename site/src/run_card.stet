@@ -5,13 +5,14 @@ import ../../share/scoring { Score, did_not_finish }
 import ../../share/wording
 import ../../src/duel { Protest }
 import ../../src/duels { Offer, Sheet }
-import ./parts { Touches, TruckTag }
+import ./parts { Touches, TruckTag, WithdrawnTag }
 import ./run_actions { RunActions }
 import ./scoreboard { driver_name }
 
 pub view RunCard(sheet: Sheet, offer: Offer) {
   live slot = offer.turn.slot
-  live is_next = sheet.heat.up_next() == @slot
+  live is_withdrawn = sheet.withdrawn.has(@slot.side)
+  live is_next = offer.actions.has(:enter) or (sheet.heat.up_next() == @slot and not @is_withdrawn)
 
   <article
     class="card run"
@@ -22,6 +23,7 @@ pub view RunCard(sheet: Sheet, offer: Offer) {
   >
     <div class="row">
       <h3><small>"Run {@slot.number} "</small>{driver_name(sheet, @slot.side)}</h3>
+      if @is_withdrawn { <WithdrawnTag/> }
       <span class="end"><TruckTag truck={@slot.truck} details={sheet.rodeo}/></span>
     </div>
     <div class="row state">
@@ -30,9 +32,14 @@ pub view RunCard(sheet: Sheet, offer: Offer) {
         <span class="badge end {tone(run.status)}">{status_label(run.status)}</span>
       } else if offer.actions.has(:enter) and sheet.hold_up is some(why) {
         <p class="hold-up" role="alert"><b>"This run has to wait "</b><span>{why}</span></p>
+      } else if offer.actions.has(:enter) and sheet.withdrawn.first() is some(side) {
+        // On a phone, this form may have just taken the place of the withdrawn driver's.
+        <p><b>"{driver_name(sheet, side)} has been withdrawn. "</b>"This run is up next."</p>
       } else {
         <p class="muted">
-          if @is_next {
+          if @is_withdrawn {
+            "This will be recorded as “Did not finish” in its turn."
+          } else if @is_next {
             {sheet.hold_up else "Up next"}
           } else if sheet.heat.awaits_confirmation {
             "The target has changed, so this run waits until that's confirmed above."

@@ -90,6 +90,10 @@ fn result_with(sheet: Sheet, slot: Slot, typed: TypedScore) -> Text? {
   score = typed.read() catch _ { return none }
   var heat = copy sheet.heat
   heat.set_run(slot, Run { score, status: :entered })
+  if heat.last is none and sheet.withdrawn.has(:lower) {
+    heat.last = Run { score: did_not_finish, status: :reviewed }
+  }
+
   result_of(sheet, heat)
 }
 

@@ -5,7 +5,7 @@ import ../../share/heat { Heat, Side, Slot }
 import ../../share/scoring { Target }
 import ../../share/wording
 import ../../src/duels { Sheet }
-import ./parts { Touches }
+import ./parts { Touches, WithdrawnTag }
 
 pub fn driver_name(sheet: Sheet, side: Side) -> Text {
   if side is :upper { sheet.upper.name } else { sheet.lower.name }
@@ -37,9 +37,12 @@ view Tally(sheet: Sheet, side: Side) {
     <h2>
       if @is_winner { <Icon name={icons.trophy}/> }
       {driver_name(sheet, side)}
+      if sheet.withdrawn.has(side) { " " <WithdrawnTag/> }
     </h2>
     if @runs.is_empty() {
-      <p class="figures waiting">"Yet to drive"</p>
+      <p class="figures waiting">
+        if sheet.withdrawn.has(side) { "Won't drive" } else { "Yet to drive" }
+      </p>
     } else {
       <p class="figures">
         <Touches count={@runs.sum(run => run.score.touches)}/>
@@ -67,6 +70,9 @@ pub view Verdict(sheet: Sheet) {
       <div class="verdict" class.final={sheet.heat.outcome() is :won(_)}>
         match sheet.heat.outcome() {
           :open => <h2>"If the last entry stands"</h2>
+          :dead_heat if sheet.withdrawn.size == 2 => <h2>
+            "A supervisor has to score one driver ahead"
+          </h2>
           :dead_heat => <h2>"A run-off is needed"</h2>
           :won(side) => <h2>"{driver_name(sheet, side)} {destination(sheet)}"</h2>
         }
@@ -75,7 +81,10 @@ pub view Verdict(sheet: Sheet) {
     } else if sheet.heat.next_slot() == :last {
       <div class="verdict">
         <h2>"The last run is on hold"</h2>
-        <p>"Its target appears here once the first three runs are accepted or reviewed."</p>
+        <p>
+          if sheet.withdrawn.has(:lower) { "It's recorded" } else { "Its target appears here" }
+          " once the first three runs are accepted or reviewed."
+        </p>
       </div>
     }
   </div>
@@ -96,13 +105,15 @@ view NewTargetNotice(sheet: Sheet) {
     <h2>
       if sheet.my_side == :lower { "Your target has changed" } else { "The target has changed" }
     </h2>
-    <p>
-      "The last run starts afresh"
-      if sheet.heat.awaits_confirmation {
-        ", once a marshal confirms that its driver has been told"
-      }
-      "."
-    </p>
+    if not sheet.withdrawn.has(:lower) {
+      <p>
+        "The last run starts afresh"
+        if sheet.heat.awaits_confirmation {
+          ", once a marshal confirms that its driver has been told"
+        }
+        "."
+      </p>
+    }
   </div>
 }
 
