@@ -157,6 +157,12 @@ pub fn rodeo_to_withdraw_from(db: State, user: User, rodeo_id: Str, driver_id: S
   rodeo(db, rodeo_id)
 }
 
+pub fn withdrawable(db: State, supervisor_id: Str, rodeo_id: Str) -> List<Text> {
+  rival = db.rival(rodeo_id, supervisor_id)
+  db.still_in(rodeo_id)
+    .filter(id => id != supervisor_id and id != rival and not db.is_withdrawn(rodeo_id, id))
+}
+
 // ## The final
 
 // Whoever may rule on the final may declare its result.

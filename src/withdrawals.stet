@@ -1,10 +1,17 @@
 // Withdrawing a driver who has to leave. Their runs follow from that, as `State.duel` is read.
 import calls
-import server/backend { Tx, User }
+import server/backend { Staff, Tx, User }
 import ./access
-import ./account
+import ./account { Driver }
 import ./duel { Note, Withdrawal }
+import ./rodeo { as_read }
 import ./state { State }
+
+// Those whom this supervisor may withdraw, in order of name.
+export query candidates(staff: Staff, db: State, rodeo_id: Text) -> List<Driver> {
+  ids = access.withdrawable(db, staff.id, rodeo_id)
+  ids.map(id => account.driver(db, id)).sorted_by(driver => as_read(driver.name))
+}
 
 export mutation withdraw(
   user: User,

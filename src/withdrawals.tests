@@ -64,6 +64,8 @@ test "a supervisor who is driving withdraws neither herself nor her rival" {
       expect yard.driver("ann").send(yard.withdrawal(name)) fails e and e.kind is :forbidden
     }
 
+    expect yard.driver("ann").send(Server.withdrawals.candidates(yard.id)).map(it => it.name)
+      == ["cy"]
     yard.driver("ann").send(yard.withdrawal("cy"))
   })
 }
@@ -202,6 +204,35 @@ test "an entry that races a withdrawal either stands as it was sent, or is refus
 }
 
 // ## On the screens
+
+test "a supervisor picks a driver who is still in, says why, and is asked to confirm" {
+  play(() => {
+    yard = before_semifinal()
+    expect not yard.marshal.open_tab("/rodeos/{yard.id}").is_visible("Withdraw a driver")
+    sue = yard.boss.open_tab("/rodeos/{yard.id}")
+    sue.click("Withdraw a driver")
+    expect sue.texts(css("option")) == ["Choose…", "ann", "bo", "cy"]
+    sue.type("Who is leaving?", "bo")
+    sue.click("Withdraw")
+    expect sue.is_visible("Say why, in up to 500 characters.")
+
+    sue.type("Why?", "Called to the dock")
+    sue.click("Withdraw")
+    expect sue.is_visible("Withdraw bo?") and sue.is_visible("This can't be undone.")
+    sue.press("escape")
+    expect yard.sheet(semi).withdrawn.is_empty()
+    sue.click("Withdraw")
+    sue.click("Withdraw them")
+    expect sue.texts(css("#duel-2 .line")) == ["1 ann", "4 bo Withdrawn"]
+    expect yard.sheet(semi).log.map(line => line.what) == [:withdrew(:lower, "Called to the dock")]
+
+    sue.click("Withdraw a driver")
+    expect sue.texts(css("option")) == ["Choose…", "ann", "cy"] and sue.value("Why?") == ""
+    sue.type("Why?", "Gone home")
+    sue.click("Withdraw")
+    expect sue.is_visible("Choose a driver.")
+  })
+}
 
 test "the duel, the bracket and the big screen say who is withdrawn, and the log says why" {
   play(() => {

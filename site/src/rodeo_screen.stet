@@ -11,6 +11,7 @@ import ./layout { Shell }
 import ./lineup_panel { LineupPanel, UndoDrawButton }
 import ./parts { Champion, TruckTag }
 import ./standings_table { StandingsTable }
+import ./withdrawal_form { WithdrawButton }
 
 table Tab   | label: Str {
   bracket   | "Bracket"
@@ -33,6 +34,9 @@ view RodeoScreen(id: Text, edit tab: Tab = :bracket) at "/rodeos/{id}" in Shell 
     }
     if @overview.may_organize {
       if @summary.stage is :drawn { <UndoDrawButton seeding={@entries.seeding}/> }
+      if @summary.stage is not :signing_up and not @summary.is_official {
+        <WithdrawButton rodeo_id={id}/>
+      }
       <a class="button ghost" href="/rodeos/{id}/edit"><Icon name={icons.pencil}/>"Edit"</a>
     }
   </header>
