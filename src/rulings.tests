@@ -183,7 +183,7 @@ test "what a marshal has timed for a finalist isn't kept for whoever takes their
 }
 
 // ## Against a model of the ticket
-// Every run is clean, so a score is just its seconds.
+// Every run is clean, so a score is just its seconds. A forfeit loses by its seconds alone.
 
 table Pace | seconds: Int {
   quick    | 55
@@ -200,6 +200,7 @@ type Move =
   | rule(Slot, Pace)
   | rule_and_set_aside(Slot, Pace)
   | begin_final
+  | withdraw(Side)
 
 type Moves = List<Move> where it.size <= 16
 
@@ -212,6 +213,7 @@ data Model {
   is_official: Bool = false,
   made: List<(Side, Slot)> = [],
   open: List<Slot> = [],
+  withdrawn: List<Side> = [],
 }
 
 fn Model.to_beat(self) -> Int { @seconds[0] + @seconds[2] - @seconds[1] }
@@ -224,7 +226,7 @@ fn Model.outcome(self) -> Outcome {
 
 // Returns none if the move is refused.
 fn after_move(take model: Model, move: Move) -> Model? {
-  if model.is_official { return none }
+  if model.is_official and move is not :withdraw(_) { return none }
   is_driven = model.seconds.size == 4
   match move {
     :enter_last(pace) => {
@@ -244,12 +246,23 @@ fn after_move(take model: Model, move: Move) -> Model? {
       model.made.push((side, slot))
       model.open.push(slot)
     }
-    :rule(slot, pace) => return after_ruling(model, slot, pace, false)
-    :rule_and_set_aside(slot, pace) => return after_ruling(model, slot, pace, true)
+    :rule(slot, pace) => model = try after_ruling(model, slot, pace, false)
+    :rule_and_set_aside(slot, pace) => model = try after_ruling(model, slot, pace, true)
     :begin_final => {
       if model.outcome() is not :won(_) or not model.open.is_empty() { return none }
       model.is_official = true
     }
+    :withdraw(side) => {
+      is_out = model.outcome() is :won(winner) and winner != side
+      if is_out or model.withdrawn.has(side) { return none }
+      model.withdrawn.push(side)
+    }
+  }
+
+  is_last_due = model.seconds.size == 3 and model.is_confirmed and model.open.is_empty()
+  if is_last_due and model.withdrawn.has(:lower) {
+    model.seconds.push(59 * 60 + 59)
+    model.is_settled = true
   }
 
   model
@@ -307,9 +320,13 @@ fn send_move(yard: Yard, move: Move) {
 
       yard.boss.send(Server.runs.review(Seen.of(hearing), ruled, "On the video."))
     }
-    :begin_final => yard.marshal.send(
-      Server.runs.enter(Seen.of(Turn { ..yard.seen(:first).value, run: none }), score(0, "50"))
-    )
+    :begin_final => {
+      slot: Slot = if yard.sheet().heat.first?.is_forfeit == true { :second } else { :first }
+      yard.marshal.send(
+        Server.runs.enter(Seen.of(Turn { ..yard.seen(slot).value, run: none }), score(0, "50"))
+      )
+    }
+    :withdraw(side) => yard.withdraw(if side is :upper { "ann" } else { "bo" })
   }
 }
 
