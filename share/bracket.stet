@@ -10,6 +10,7 @@ pub type DuelNumber = Int where 1 <= it < max_drivers
 pub type Place = Int where 1 <= it < 2 * max_drivers
 
 pub const final: DuelNumber = 1
+pub const all_numbers: List<DuelNumber> = List.filled_by(max_drivers - 1, i => DuelNumber(i + 1))
 
 const widths = [1, 2, 4, 8, 16, 32, 64, max_drivers]
 

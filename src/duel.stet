@@ -220,19 +220,85 @@ pub fn Duel.declare(edit self, by_id: Text, at: Moment) {
 // ## Forfeits
 
 // The duel once each withdrawn driver's runs have been recorded, as far as their turns have come.
-pub fn Duel.with_forfeits(take self, withdrawals: Withdrawals) -> Duel {
-  for slot in Slot.all { @forfeit_if_due(slot, withdrawals) }
-  self
+pub fn Duel.with_forfeits(self, withdrawals: Withdrawals) -> Duel {
+  // A withdrawal never changes a run that was already entered.
+  claim every slot: Slot {
+    if @heat.run(slot) is some(run) { result.heat.run(slot) == run }
+  }
+
+  // Any other is recorded just if it's a withdrawn driver's, and its turn has come.
+  claim every slot: Slot {
+    if @heat.run(slot) is none {
+      is_withdrawn =
+        (if slot.side is :upper { withdrawals.upper } else { withdrawals.lower }) is not none
+      if is_withdrawn and result.has_reached(slot) {
+        result.heat.run(slot) == Run { score: did_not_finish, status: :reviewed, is_forfeit: true }
+      } else {
+        result.heat.run(slot) is none
+      }
+    }
+  }
+
+  // It closes no protest, confirms or moves no target, and declares no final.
+  claim result.open_protests == @open_protests
+  claim result.heat.awaits_confirmation == @heat.awaits_confirmation
+  claim if @heat.told_target() is some(told) { result.heat.told_target() == told }
+  claim result.awaits_declaration == (@awaits_declaration or result.heat != @heat)
+  claim result.winner() == @winner_with_forfeits(withdrawals)
+
+  now = @heat_with_forfeits(withdrawals)
+  Duel {
+    ..self,
+    heat: now,
+    log: @log_with_forfeits(now, withdrawals),
+    awaits_declaration: @awaits_declaration or now != @heat,
+  }
 }
 
-fn Duel.forfeit_if_due(edit self, slot: Slot, withdrawals: Withdrawals) {
-  withdrawal = withdrawals.get(slot.side) else return
-  if @heat.up_next() != slot or (slot is :last and @is_under_protest()) { return }
-  if slot is :last { @heat.told = @heat.target() }
-  @heat.set_run(slot, Run { score: did_not_finish, status: :reviewed, is_forfeit: true })
-  @awaits_declaration = true
+spec fn Duel.has_reached(self, slot: Slot) -> Bool {
+  if slot is :last {
+    @heat.is_ready_for_last() and not @heat.awaits_confirmation and @open_protests.size == 0
+  } else {
+    every earlier: Slot {
+      earlier.number >= slot.number or @heat.run(earlier) is not none
+    }
+  }
+}
 
-  // Either the withdrawal or the duel's latest event brought this about.
-  at = max(withdrawal.at, @log.last()?.at else withdrawal.at)
-  @log.push(Event { at, by_id: withdrawal.by_id, what: :forfeit(slot) })
+// This needs no log to be built.
+pub fn Duel.winner_with_forfeits(self, withdrawals: Withdrawals) -> Text? {
+  if @heat_with_forfeits(withdrawals).outcome() is :won(side) { @driver(side) } else { none }
+}
+
+fn Duel.heat_with_forfeits(self, withdrawals: Withdrawals) -> Heat {
+  forfeit = Run { score: did_not_finish, status: :reviewed, is_forfeit: true }
+  var now = copy @heat
+  if withdrawals.has(:upper) and now.up_next() == :first { now.first = forfeit }
+  if withdrawals.has(:lower) and now.up_next() == :second { now.second = forfeit }
+  if withdrawals.has(:upper) and now.up_next() == :third { now.third = forfeit }
+  if withdrawals.has(:lower) and now.up_next() == :last and not @is_under_protest() {
+    now.told = now.target()
+    now.last = forfeit
+  }
+
+  now
+}
+
+fn Duel.log_with_forfeits(self, now: Heat, withdrawals: Withdrawals) -> List<Event> {
+  var events = copy @log
+  for slot in Slot.all {
+    if now.run(slot) != @heat.run(slot) and withdrawals.get(slot.side) is some(withdrawal) {
+      // Either the withdrawal or the duel's latest event brought this about.
+      at = max(withdrawal.at, events.last()?.at else withdrawal.at)
+      events.push(Event { at, by_id: withdrawal.by_id, what: :forfeit(slot) })
+    }
+  }
+
+  events
+}
+
+// Withdrawing another driver, even the winner, doesn't change who has won.
+pub proof fn winner_is_kept(duel: Duel, fewer: Withdrawals, more: Withdrawals) {
+  require every side: Side { more.has(side) or not fewer.has(side) }
+  claim if duel.winner_with_forfeits(fewer) is some(id) { duel.winner_with_forfeits(more) == id }
 }

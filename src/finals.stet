@@ -15,7 +15,7 @@ export mutation declare(user: User, edit db: State, edit tx: Tx, seen: Seen<Fina
   // What's declared is the very result that the supervisor saw.
   spec id = seen.value.rodeo_id
   claim succeeds
-    == ((old db).duels.row((id, 1)) is some(was)
+    == ((old db).begun_duel(id, 1) is some(was)
       and was.run_offs == seen.value.run_offs
       and was.heat == seen.value.heat
       and was.winner() is not none

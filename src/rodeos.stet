@@ -35,7 +35,7 @@ fn summary(db: State, id: Str, saved: Rodeo) -> Summary {
     duels_decided: db.duels.all()
       .under(id)
       .keys()
-      .count(((_, number)) => db.begun_duel(id, number)?.winner() is not none),
+      .count(((_, number)) => db.winner(id, number) is not none),
   }
 }
 
@@ -103,6 +103,7 @@ export mutation delete(_: Staff, edit db: State, seen: Seen<Summary>) {
 
   db.rodeos.remove(id)
   _ = db.withdrawals.remove_range(:under(id))
+  proof state.withdrawals_unseat_nobody(old db, db)
 }
 
 // The server doesn't know the warehouse's time zone, so it goes by the world's latest, UTC-12.

@@ -182,18 +182,18 @@ export mutation review(
       and was.effect(shown.slot, score, foreseen is :sets_aside(_)) == foreseen
       and not (must_keep_target and was.target_change(shown.slot, score) is not none))
   claim if succeeds and must_keep_target and duel_of(old db, shown)?.heat.target() is some(told) {
-    duel_of(db, shown)?.heat.target() == told
+    as_saved(db, shown)?.heat.target() == told
   }
 
   claim if succeeds {
-    duel_of(db, shown)?.heat is some(now) and match foreseen {
+    as_saved(db, shown)?.heat is some(now) and match foreseen {
       :leaves(outcome) => now.outcome() == outcome
       :sets_aside(target) => now.last is none and now.target() == target and now.awaits_confirmation
     }
   }
 
   claim if succeeds {
-    duel_of(db, shown)?.open_protests.all(it => it.slot != shown.slot) == true
+    as_saved(db, shown)?.open_protests.all(it => it.slot != shown.slot) == true
   }
 
   claim if succeeds and not (shown.slot is :last and foreseen is :sets_aside(_)) {
@@ -201,7 +201,7 @@ export mutation review(
   }
 
   claim if succeeds {
-    duel_of(db, shown)?.log.last()?.what is some(:step(ruling))
+    as_saved(db, shown)?.log.last()?.what is some(:step(ruling))
       and ruling.note == note
       and ruling.score == score
   }
@@ -243,10 +243,11 @@ export mutation confirm_target(user: User, edit db: State, edit tx: Tx, seen: Se
       and duel_of(old db, last)?.heat.target() == seen.value.target
       and duel_of(old db, last)?.heat.awaits_confirmation == true)
   claim if succeeds {
-    is_current(db, last)
-      and is_up_next(db, last)
-      and duel_of(db, last)?.heat.target() == seen.value.target
-      and duel_of(db, last)?.log.last()?.what is some(:confirmed(logged))
+    duel_of(old db, last) is some(was)
+      and as_saved(db, last) is some(now)
+      and now == Duel { ..was, heat: Heat { ..was.heat, awaits_confirmation: false }, log: now.log }
+      and now.heat.target() == seen.value.target
+      and now.log.last()?.what is some(:confirmed(logged))
       and logged == seen.value.target
   }
 
@@ -274,7 +275,7 @@ export mutation start_run_off(user: User, edit db: State, edit tx: Tx, seen: See
       and not (is_withdrawn(old db, seen.value, :upper)
         and is_withdrawn(old db, seen.value, :lower))
       and duel_of(old db, seen.value)?.open_protests.size == 0)
-  claim if succeeds { duel_of(db, seen.value)?.heat == Heat {} }
+  claim if succeeds { as_saved(db, seen.value)?.heat == Heat {} }
 
   Turn { rodeo_id, number, .. } = seen.value
   var duel = access.duel_to_run_off(db, user, rodeo_id, number)
@@ -284,6 +285,10 @@ export mutation start_run_off(user: User, edit db: State, edit tx: Tx, seen: See
 }
 
 fn duel_as_seen(db: State, user: User, seen: Seen<Turn>, action: Action) -> Duel {
+  claim if succeeds {
+    duel_of(db, seen.value) is some(shown) and identical(shown, result)
+  }
+
   Turn { rodeo_id, number, slot, .. } = seen.value
   duel = access.duel_to_change(db, user, rodeo_id, number, action, slot)
   if action is :enter and db.is_withdrawn(rodeo_id, seen.value.driver_id) {
@@ -349,6 +354,9 @@ fn save(edit db: State, tx: Tx, seen: Turn, take duel: Duel, step: Step) {
 
 spec fn duel_of(db: State, seen: Turn) -> Duel? { db.duel(seen.rodeo_id, seen.number) }
 
+// The duel as a change leaves it. Any forfeits follow, as the claims of `with_forfeits` say.
+spec fn as_saved(db: State, seen: Turn) -> Duel? { db.duels.row((seen.rodeo_id, seen.number)) }
+
 // Whether it's still that driver's turn on that truck in that heat, its run has the same score,
 // status and revision, and if it's the last, its target hasn't changed even once.
 spec fn is_current(db: State, seen: Turn) -> Bool {
@@ -397,7 +405,7 @@ spec fn protest_of(duel: Duel, user: User, seen: Turn) -> Protest {
 }
 
 spec fn now_has(db: State, seen: Turn, score: Score?, status: Status) -> Bool {
-  duel_of(db, seen)?.heat.run(seen.slot) is some(run)
+  as_saved(db, seen)?.heat.run(seen.slot) is some(run)
     and run.score == score
     and run.status == status
 }

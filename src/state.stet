@@ -62,6 +62,9 @@ pub fn State.is_withdrawn(self, rodeo_id: Str, driver_id: Str) -> Bool {
 }
 
 pub fn State.withdrawals_in(self, rodeo_id: Str, duel: Duel) -> Withdrawals {
+  claim result.upper == @withdrawals.row((rodeo_id, duel.upper))
+  claim result.lower == @withdrawals.row((rodeo_id, duel.lower))
+
   Withdrawals {
     upper: @withdrawals.get((rodeo_id, duel.upper)),
     lower: @withdrawals.get((rodeo_id, duel.lower)),
@@ -74,9 +77,26 @@ pub fn State.has_begun(self, rodeo_id: Str, number: Int) -> Bool { @duels.has((r
 // Forfeits are added as a duel is read, and saved with its next change. So a withdrawal writes to
 // no duel, and no mutation can forget to record one.
 pub fn State.begun_duel(self, rodeo_id: Str, number: Int) -> Duel? {
+  // The rules and the code both call this, so only its claim would notice a mistake.
+  claim if @duels.row((rodeo_id, number)) is some(row) {
+    result == row.with_forfeits(@withdrawals_in(rodeo_id, row))
+  } else {
+    result is none
+  }
+
   saved = try @duels.get((rodeo_id, number))
-  withdrawals = @withdrawals_in(rodeo_id, saved)
-  saved.with_forfeits(withdrawals)
+  saved.with_forfeits(@withdrawals_in(rodeo_id, saved))
+}
+
+pub fn State.winner(self, rodeo_id: Str, number: Int) -> Text? {
+  claim if @duels.row((rodeo_id, number)) is some(row) {
+    result == row.winner_with_forfeits(@withdrawals_in(rodeo_id, row))
+  } else {
+    result is none
+  }
+
+  saved = try @duels.get((rodeo_id, number))
+  saved.winner_with_forfeits(@withdrawals_in(rodeo_id, saved))
 }
 
 // The driver who has reached a place in the bracket, by the draw or by winning the duel for it.
@@ -84,7 +104,7 @@ pub fn State.begun_duel(self, rodeo_id: Str, number: Int) -> Duel? {
 pub fn State.occupant(self, rodeo_id: Str, place: Place) -> Text? {
   // The rules and the code both call this and `duel`, so only their claims would notice a mistake.
   claim if @rodeos.row(rodeo_id) is some(row) and row.is_drawn {
-    result == (row.starter(place) else @begun_duel(rodeo_id, place)?.winner())
+    result == (row.starter(place) else @winner(rodeo_id, place))
   } else {
     result is none
   }
@@ -92,7 +112,7 @@ pub fn State.occupant(self, rodeo_id: Str, place: Place) -> Text? {
   saved = try @rodeos.get(rodeo_id)
   if not saved.is_drawn { return none }
   if saved.starter(place) is some(driver_id) { return driver_id }
-  (try @begun_duel(rodeo_id, place)).winner()
+  @winner(rodeo_id, place)
 }
 
 // Returns none until both of its drivers are known.
@@ -124,8 +144,7 @@ pub fn State.duel(self, rodeo_id: Str, number: DuelNumber) -> Duel? {
 
 // The duels whose drivers are both known.
 fn State.duels_of(self, rodeo_id: Str) -> List<Duel> {
-  saved = @rodeos.get(rodeo_id) else return []
-  bracket.duels(saved.lineup.size).filter_map(number => @duel(rodeo_id, number))
+  bracket.all_numbers.filter_map(number => @duel(rodeo_id, number))
 }
 
 // Those who haven't lost a duel, from the draw until the final is official.
@@ -177,7 +196,7 @@ pub fn State.has_runs(self, rodeo_id: Str) -> Bool { @duels.count_under(rodeo_id
 
 // Whether everyone who has a run is still entitled to their place in that duel. This says nothing
 // of protests or of what's official, so it would notice if those rules let a winner be unseated.
-spec fn State.has_rightful_drivers(self) -> Bool {
+pub spec fn State.has_rightful_drivers(self) -> Bool {
   every id: Text {
     every number: DuelNumber {
       if @duels.row((id, number)) is some(duel) {
@@ -188,6 +207,50 @@ spec fn State.has_rightful_drivers(self) -> Bool {
 }
 
 pub proof fn new_state_has_rightful_drivers() { claim State {}.has_rightful_drivers() }
+
+// Whether a rodeo is as it was, but for any more drivers who have been withdrawn.
+spec fn only_adds_withdrawals(before: State, after: State, id: Text) -> Bool {
+  identical(after.rodeos.row(id), before.rodeos.row(id)) and every driver_id: Text {
+    before.withdrawals.row((id, driver_id)) is none
+      or after.withdrawals.row((id, driver_id)) is not none
+  }
+}
+
+proof fn place_is_kept(before: State, after: State, id: Text, place: Place) {
+  require identical(after.duels, before.duels) and only_adds_withdrawals(before, after, id)
+  claim if before.occupant(id, place) is some(driver_id) { after.occupant(id, place) == driver_id }
+
+  if before.duels.row((id, place)) is some(row) {
+    duel.winner_is_kept(row, before.withdrawals_in(id, row), after.withdrawals_in(id, row))
+  }
+}
+
+pub proof fn withdrawals_unseat_nobody(before: State, after: State) {
+  require identical(after.duels, before.duels)
+  require every id: Text {
+    every number: DuelNumber {
+      before.duels.row((id, number)) is none or only_adds_withdrawals(before, after, id)
+    }
+  }
+
+  claim if before.has_rightful_drivers() { after.has_rightful_drivers() }
+
+  if before.has_rightful_drivers() {
+    prove every id: Text {
+      every number: DuelNumber {
+        if after.duels.row((id, number)) is some(row) {
+          after.occupant(id, 2 * number) == row.upper
+            and after.occupant(id, 2 * number + 1) == row.lower
+        }
+      }
+    } by {
+      if after.duels.row((id, number)) is not none {
+        place_is_kept(before, after, id, 2 * number)
+        place_is_kept(before, after, id, 2 * number + 1)
+      }
+    }
+  }
+}
 
 // Tests each duel that was saved against what people were shown before, which has the forfeits that
 // were due. So a change has to save just those, as well as its own event.

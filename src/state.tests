@@ -775,4 +775,10 @@ test "a duel only begins with an entry or a ruling" {
   }) == "a duel only begins with an entry or a ruling"
 }
 
+test "a forfeit doesn't make official a final that began before there were declarations" {
+  var db = without("bo", after_runs(3))
+  edit_final(edit db, duel => { duel.awaits_declaration = false })
+  expect db.occupant("drawn", 1) == "ann" and not db.is_official("drawn", 1)
+}
+
 expect without("bo").is_on_record("su") and not sample().is_on_record("su")

@@ -5,6 +5,7 @@ import ./access
 import ./account { Driver }
 import ./duel { Note, Withdrawal }
 import ./rodeo { as_read }
+import ./roles { Role }
 import ./state { State }
 
 // Those whom this supervisor may withdraw, in order of name.
@@ -21,6 +22,18 @@ export mutation withdraw(
   driver_id: Text,
   note: Note,
 ) {
+  claim succeeds
+    == (user.role >= Role.supervisor.rank()
+      and user.id != driver_id
+      and (old db).rival(rodeo_id, user.id) != driver_id
+      and (old db).still_in(rodeo_id).has(driver_id)
+      and (old db).withdrawals.row((rodeo_id, driver_id)) is none)
+  claim if succeeds { db.withdrawals.row((rodeo_id, driver_id))?.note == note }
+
+  // It touches no run, and no other driver or rodeo.
+  claim identical(db.duels, old db.duels)
+  claim db.withdrawals.differs_only_at(old db.withdrawals, (rodeo_id, driver_id))
+
   saved = access.rodeo_to_withdraw_from(db, user, rodeo_id, driver_id)
   if not saved.is_drawn {
     fail calls.invalid("The draw hasn't been made, so take their name off the lineup instead.")
@@ -34,5 +47,6 @@ export mutation withdraw(
     fail calls.invalid("Only a driver who is still in this rodeo can be withdrawn.")
   }
 
-  db.withdrawals.insert((rodeo_id, driver_id), Withdrawal { at: tx.now, by_id: user.id, note })
+  db.withdrawals.insert((rodeo_id, driver_id), Withdrawal { at: tx.now, by_id: tx.user_id, note })
+  proof state.withdrawals_unseat_nobody(old db, db)
 }
