@@ -2,7 +2,7 @@
 
 A web app for a forklift skills knockout. Two drivers each make one run on each of two trucks. Fewer cones touched wins, and time only breaks a tie.
 
-- A **supervisor** sets up a rodeo, seeds the drivers, makes the draw and rules on reviews and protests. They can put any run right until its result is official, and they declare the final's.
+- A **supervisor** sets up a rodeo, seeds the drivers, makes the draw and rules on reviews and protests. They can put any run right until its result is official, and they declare the final's. They can withdraw a driver who has to leave, whose remaining runs are then *forfeits*, recorded as "Did not finish".
 - A **marshal** enters each run, with a stopwatch and a cone counter that suit a phone. If a ruling changes the target, they confirm that the driver has been told.
 - A **driver** signs up, accepts each entry or asks for a review, and is told before the last run exactly what they need to win. They can protest any run in their duel until its result is official.
 - Everyone sees the bracket and the standings as they change, and there's a big screen for the crowd.
@@ -29,16 +29,27 @@ Proved, for any scores:
 
 Proved of entering or correcting a run, accepting it, asking for a review, protesting, ruling, confirming a new target, and starting a run-off:
 - Each is refused unless that run still has the driver, the truck's name, the score, the status and the revision that the person was shown, in the same heat. A confirmation and a run-off go by the last run. Anything done to that run is also refused if its target has changed since, even if it was changed back. That the page sends what it showed is only tested.
-- None is refused if it's up to date, and that person may do it at that point. A supervisor may rule on any entered run until the result is official, but not on the first three while the last is unsettled. This doesn't rule out a panic or a failed disk.
+- None is refused if it's up to date, and that person may do it at that point. A supervisor may rule on any entered run until the result is official, but not on the first three while the last is unsettled. A withdrawn driver's run can't be entered, two withdrawn drivers get no run-off, and a duel that has only forfeits takes no protest. This doesn't rule out a panic or a failed disk.
 - Each saves the score, the reason or the note that was sent. Accepting leaves the score as it was. A confirmation is of the very target that was shown, and frees the last run.
 - A ruling that's sent as having had no warning never changes a target that's still waiting for its last run. That the form warns, and says so truly, is only tested.
-- A ruling does just what it was sent as doing: it leaves that winner, a dead heat or an open duel, or it sets the last run aside for that new target. It's refused unless it was sent with just the open protests that its run has, and it answers them all. That the form shows both is only tested.
+- A ruling does just what it was sent as doing: it leaves that winner, a dead heat or an open duel, or it sets the last run aside for that new target. A forfeit whose turn has now come may then decide an open duel. It's refused unless it was sent with just the open protests that its run has, and it answers them all. That the form shows both is only tested.
 
 It's proved that a declaration goes through just if it's from a supervisor who isn't driving in the final, and that's decided, isn't yet official, has no open protest, and has the very runs that they saw.
 
-These claims are on today's calls in src/runs.stet and src/finals.stet, so a new one needs its own.
+A withdrawal is proved to go through just if it's from a supervisor who is neither that driver nor their rival, and the driver is still in and not yet withdrawn. It saves the note, and touches no saved run, and no other driver or rodeo. Working out who is still in, and who is whose rival, is only tested.
 
-Proved of every change to the saved data, and checked again at each one:
+These claims are on today's calls in src/runs.stet, src/finals.stet and src/withdrawals.stet, so a new one needs its own.
+
+Forfeits are added whenever a duel is read, and saved with its next change. Proved of adding them:
+- It never changes a run that was already entered.
+- A run is recorded, as a reviewed "Did not finish", just if it's a withdrawn driver's and its turn has come. The last waits for the other three to be settled, for any protest, and for a new target to be confirmed. None is recorded in a duel that's waiting for an earlier one's protest.
+- It closes no protest, confirms or moves no target, makes no final official, and unseats no winner.
+
+That a forfeit is logged is only tested.
+
+Proved of every change to the saved data, and checked again at each one. A change to a duel is measured from the duel as it was read, with its forfeits:
+- Only a supervisor withdraws a driver, and not themselves or their rival. The driver is still in, and the record of who did it, when and why stays for as long as the rodeo does. Nobody makes up a forfeit, or enters a run over one.
+- A duel only begins, which makes the results before it official, with an entry or a ruling.
 - Only a marshal or a supervisor enters a run, only its driver accepts or disputes it, and only a supervisor reviews it. Nobody enters or reviews a run in their own duel.
 - Only a supervisor changes the score of a run that's been accepted or disputed, and every change to a run gives it a new revision.
 - Runs are entered in order, the last not until the first three are settled, and they're only cleared after a dead heat. A last run is only set aside by a supervisor outside the duel, once all four are settled, and never if it wins or its target is the one that was told.
@@ -61,10 +72,10 @@ It's proved that the page doesn't read a score from a form whose clock is runnin
 
 That nobody is in a lineup twice, and that scores and names are within their limits, is checked at run time.
 
-The rest is only tested: that the other changes which are allowed do go through, that an old screen can't make or undo a draw or delete a rodeo, the screens and how they fit a phone and the big screen, that a marshal's clock and count outlast a reload or a protest and are dropped when the target changes, the standings, reading a typed time, accounts, and what happens in a race, a crash or a lost connection. Protests and rulings are also tried in any order against a plain model, in src/rulings.tests. The proofs take Stet's own store and sign-in on trust.
+The rest is only tested: that the other changes which are allowed do go through, that an old screen can't make or undo a draw or delete a rodeo, the screens and how they fit a phone and the big screen, that a marshal's clock and count outlast a reload or a protest and are dropped when the target changes, the standings, reading a typed time, accounts, and what happens in a race, a crash or a lost connection. Protests, rulings and withdrawals are also tried in any order against a plain model, in src/rulings.tests. The proofs take Stet's own store and sign-in on trust.
 
 ## Page parts
-The page uses Stet's look, data_table, sortable, combobox, tabs, menus, dialog, toasts, drafts, avatar and icons. It leaves out two that might have fitted. A zoomable bracket would start too small to read on a phone, so it scrolls instead. The log shows clock times and not relative_time, since officials compare them with a video.
+The page uses Stet's look, data_table, sortable, combobox, tabs, menus, dialog, toasts, drafts, avatar and icons. It leaves out two that might have fitted. A zoomable bracket would start too small to read on a phone, so it scrolls instead. The log shows clock times and not relative_time, since officials compare them with a video. The driver to withdraw is chosen in a plain select and not the combobox, so that a phone's keyboard doesn't cover the dialog.
 
 ## Putting it online
 Stet's pages are experimental, and `stet doc KNOWN.pages` lists their known bugs.
