@@ -184,6 +184,8 @@ fn set_up_users(name: Str) -> Customer {
   drivers = Map.of([Text(name), "rival-{name}"], it => (copy it, joined(it)))
   newcomer = joined("new-{name}")  // The drivers are in a draw, so they can't change their names.
   rename_self(newcomer, "Newcomer {name}")
+  admin.send(Server.people.invite("guest-{name}", "guest-{name}@example.com", :driver))
+  admin.send(Server.people.withdraw(id_of(admin, "guest-{name}")))
   set_up_rodeos(name, drivers, marshal, admin)
   Customer {
     people: drivers.values() + [newcomer],
