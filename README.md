@@ -24,41 +24,42 @@ Start reading at share/scoring.stet and share/heat.stet, which decide a duel. sr
 Proved, for any scores:
 - A duel is decided only after both drivers have an accepted or reviewed run on each truck.
 - Fewer touches always wins, and time only breaks a tie. Neither side of the draw has an advantage in the scoring, and no winner would have lost by touching fewer cones.
-- The words of the target allow just the last runs that would win, as the other three stand. What those words mean is set down at the end of share/wording.stet. That the screens show them, and to the right driver, is only tested.
-- A ruling on four settled runs sets the last aside just if it doesn't win, and either it meets the target that was told, or that target has moved and the supervisor so chooses.
+- The *target*, which tells the last driver what they need, is exact: a last run wins if it does what the words say, and not otherwise. What those words mean is set down at the end of share/wording.stet.
+- Once all four runs are *settled* (accepted or reviewed), a ruling never sets aside a last run that wins. One that doesn't win is set aside if it met the target that its driver was told. Otherwise it stands, unless that target has moved and the supervisor chooses a fresh run.
 
 Proved of entering or correcting a run, accepting it, asking for a review, protesting, ruling, confirming a new target, and starting a run-off:
-- Each is refused unless that run still has the driver, the truck's name, the score, the status and the revision that the person was shown, in the same heat. A confirmation and a run-off go by the last run. Anything done to that run is also refused if its target has changed since, even if it was changed back. That the page sends what it showed is only tested.
+- Each is refused if that run has changed since the person saw it, even if it was changed back. It's also refused if the run now has another driver, its truck has another name, or a run-off has started. The last run's target counts as part of that run. A confirmation and a run-off go by the last run.
 - None is refused if it's up to date, and that person may do it at that point. A supervisor may rule on any entered run until the result is official, but not on the first three while the last is unsettled. A withdrawn driver's run can't be entered, two withdrawn drivers get no run-off, and a duel that has only forfeits takes no protest. This doesn't rule out a panic or a failed disk.
 - Each saves the score, the reason or the note that was sent. Accepting leaves the score as it was. A confirmation is of the very target that was shown, and frees the last run.
-- A ruling that's sent as having had no warning never changes a target that's still waiting for its last run. That the form warns, and says so truly, is only tested.
-- A ruling does just what it was sent as doing: it leaves that winner, a dead heat or an open duel, or it sets the last run aside for that new target. A forfeit whose turn has now come may then decide an open duel. It's refused unless it was sent with just the open protests that its run has, and it answers them all. That the form shows both is only tested.
+- Before the last run is entered, a ruling never changes the target unless its form warned that it would.
+- A ruling does just what its form said: it leaves that winner, a dead heat or an undecided duel, or it sets the last run aside for that new target. A forfeit whose turn has now come may then decide the duel.
+- A ruling answers all of its run's open protests, and is refused unless the supervisor saw just those.
 
 It's proved that a declaration goes through just if it's from a supervisor who isn't driving in the final, and that's decided, isn't yet official, has no open protest, and has the very runs that they saw.
 
-A withdrawal is proved to go through just if it's from a supervisor who is neither that driver nor their rival, and the driver is still in and not yet withdrawn. It saves the note, and touches no saved run, and no other driver or rodeo. Working out who is still in, and who is whose rival, is only tested.
+It's proved that a withdrawal goes through just if the driver is still in and not yet withdrawn, and it's from a supervisor who is neither that driver nor their rival in an undecided duel. So a supervisor can withdraw someone who has just beaten them, even while that result is under protest. A withdrawal saves its note, and touches no saved run, and no other driver or rodeo.
 
-These claims are on today's calls in src/runs.stet, src/finals.stet and src/withdrawals.stet, so a new one needs its own.
+Those proofs go by what the page says that the person saw. That it shows the target to the right driver, warns of what a ruling would do, and sends just what it showed, is only tested. They're about today's calls in src/runs.stet, src/finals.stet and src/withdrawals.stet, so a new call needs its own.
 
 Forfeits are added whenever a duel is read, and saved with its next change. Proved of adding them:
 - It never changes a run that was already entered.
 - A run is recorded, as a reviewed "Did not finish", just if it's a withdrawn driver's and its turn has come. The last waits for the other three to be settled, for any protest, and for a new target to be confirmed. None is recorded in a duel that's waiting for an earlier one's protest.
 - It closes no protest, confirms or moves no target, makes no final official, and unseats no winner.
 
-That a forfeit is logged is only tested.
+It isn't proved that a forfeit is logged, or that adding one leaves the rest of the duel alone: its log, who has already protested, and its counts of run-offs and changed targets. Every duel is read this way, so the rules here about the log, protesting once and out-of-date screens take that on trust.
 
-Proved of every change to the saved data, and checked again at each one. A change to a duel is measured from the duel as it was read, with its forfeits:
-- Only a supervisor withdraws a driver, and not themselves or their rival. The driver is still in, and the record of who did it, when and why stays for as long as the rodeo does. Nobody makes up a forfeit, or enters a run over one.
-- A duel only begins, which makes the results before it official, with an entry or a ruling.
+Proved of every change that anyone saves, and checked again at each one:
+- Only a supervisor withdraws a driver, and not themselves or their rival in an undecided duel. The driver is still in, and the record of who did it, when and why stays for as long as the rodeo does. Working out who is still in, and who is whose rival, is only tested.
+- Nobody makes up a forfeit, or enters a run over one.
+- Forfeits alone never make the results before a duel official. That takes an entry, or a ruling on a forfeit.
 - Only a marshal or a supervisor enters a run, only its driver accepts or disputes it, and only a supervisor reviews it. Nobody enters or reviews a run in their own duel.
-- Only a supervisor changes the score of a run that's been accepted or disputed, and every change to a run gives it a new revision.
+- Only a supervisor changes the score of a run that's been accepted or disputed, and a run that's changed and changed back can be told from one that wasn't.
 - Runs are entered in order, the last not until the first three are settled, and they're only cleared after a dead heat. A last run is only set aside by a supervisor outside the duel, once all four are settled, and never if it wins or its target is the one that was told.
 - Once a target has changed before the last run, or that run is set aside, no last run is entered until a marshal or supervisor who isn't driving in the duel has confirmed that very target. Nothing else starts that wait.
 - The target that a last run was driven to stays on record for as long as that run counts, and nobody loses, or is left in a dead heat, with a last run that meets it. A run-off gets a new target.
 - Only a duel's drivers protest, each once for each accepted or reviewed run. A protest is open until a ruling on its run, or until that run is set aside. Meanwhile the last run isn't entered, no run-off starts, the next duel doesn't begin and the final isn't declared, so the result doesn't become official.
 - An official result never changes, and a final only becomes official by the declaration of a supervisor who isn't driving in it.
-- A duel's log only grows.
-- Each change to a duel adds one event to its log, which says whose account made it, when, and what it did to which run. A ruling has a note, and says if it set the last run aside. If it changed the target of a run that's still to be driven, or a finished heat's totals, it has the old and the new. A confirmation has its target. A request for a review or a protest has a reason, which is that driver's own and never changes. How the log is shown is only tested.
+- Each change to a duel takes nothing out of its log, and adds one event, which says whose account made it, when, and what it did to which run. A ruling has a note, and says if it set the last run aside. If it changed the target of a run that's still to be driven, or a finished heat's totals, it has the old and the new. A confirmation has its target. A request for a review or a protest has a reason, which is that driver's own and never changes. How the log is shown is only tested.
 - The two trucks aren't given the same name. Once a run has been entered, neither takes a name that the other has had since then, and each renaming is recorded for good. A name that's only nearly the other's isn't refused. Which names count as the same, that a spelling can be mended, and that the renaming shows in each duel's log, is only tested.
 - Nobody has a run in a duel unless the draw put them there, or they're still the winner of the duel before it. It's also proved that a winner does get the next place. Where the draw puts each seed is only tested, though for every size from 2 to 128.
 - The draw stands once a run has been entered. All that a driver or a marshal can do to a rodeo is join it as the last seed, or leave it, before the draw. That a supervisor has to undo the draw to change the lineup is only tested.
