@@ -70,6 +70,62 @@ test "a supervisor who is driving withdraws neither herself nor her rival" {
   })
 }
 
+const ask_another = "You can't withdraw anyone from this rodeo until you're officially out of it. Ask another supervisor."
+
+// Sue is the top seed, and a supervisor too.
+fn drawn_with_sue(others: [Str]) -> Yard {
+  yard = drawn(["sue"] + others)
+  yard.boss.send(Server.people.set_role(people.id_of(yard.boss, "sue"), :supervisor))
+  yard
+}
+
+fn is_offered_to_sue(yard: Yard) -> Bool {
+  yard.driver("sue").open_tab("/rodeos/{yard.id}").is_visible("Withdraw a driver")
+}
+
+test "a supervisor who has lost the final can't win it by withdrawing the winner" {
+  play(() => {
+    yard = drawn_with_sue(["bo"])
+    yard.drive([(0, "60.0"), (0, "60.0"), (1, "60.0"), (0, "65.0")])
+    yard.protest("sue", :third)
+    expect yard.driver("sue").send(yard.withdrawal("bo")) fails e and e.message == ask_another
+    expect not is_offered_to_sue(yard)
+
+    yard.rule(:third, 0, "60.0")
+    mo = yard.open_duel(yard.marshal)
+    expect mo.texts(css(".verdict li")) == ["A clean run, in 0:59.99 or quicker"]
+    mo.click("Confirm the new target")
+    yard.drive_one(:last, 0, "59.0")
+    expect shows(mo, ".verdict h2", ["bo is the provisional champion"])
+  })
+}
+
+test "a supervisor who is in the draw withdraws nobody from that rodeo until she's officially out" {
+  play(() => {
+    yard = drawn_with_sue(["cy", "di", "bo"])
+    sue = yard.driver("sue")
+    other = Yard { ..yard, id: rodeo_of(["cy", "di", "bo"].map(name => yard.driver(name))) }
+    draw(other.id)
+    yard.drive([(0, "50"), (1, "50"), (0, "50"), (2, "50")], number: 3)
+    for (has_lost, leaver) in [(false, "cy"), (true, "di")] {
+      if has_lost {
+        yard.drive([(1, "50"), (0, "50"), (0, "50"), (0, "50")], semi)
+      }
+
+      expect sue.send(yard.withdrawal("cy")) fails e and e.message == ask_another
+      expect not is_offered_to_sue(yard) and is_offered_to_sue(other)
+      expect sue.send(Server.withdrawals.candidates(yard.id)).is_empty()
+      sue.send(other.withdrawal(leaver))
+    }
+
+    yard.enter(:first, 0, "50")
+    expect is_offered_to_sue(yard)
+    expect sue.send(Server.withdrawals.candidates(yard.id)).map(it => it.name) == ["bo", "cy"]
+    sue.send(yard.withdrawal("cy"))
+    expect forfeits(yard) == [2]
+  })
+}
+
 test "an entry that its driver left unanswered stays so, until it's reviewed" {
   play(() => {
     yard = before_semifinal()
