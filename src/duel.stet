@@ -95,6 +95,10 @@ pub fn Duel.winner(self) -> Text? {
 }
 
 pub fn Duel.loser(self) -> Text? {
+  claim (result == @lower or @heat.outcome() != :won(:upper))
+    and (result == @upper or @heat.outcome() != :won(:lower))
+  claim (result is none) == (@heat.outcome() is :open | :dead_heat)
+
   :won(side) = @heat.outcome() else return none
   if side is :upper { @lower } else { @upper }
 }

@@ -180,6 +180,24 @@ pub fn State.is_official(self, rodeo_id: Str, number: Int) -> Bool {
   }
 }
 
+// Whether they're in the draw, and haven't lost a duel whose result is official. Until then a
+// ruling could bring them back, to meet anyone who is left.
+pub fn State.could_still_win(self, rodeo_id: Str, user_id: Str) -> Bool {
+  // The rules and the code both call this, so only its claim would notice a mistake.
+  claim result
+    == (@rodeos.row(rodeo_id) is some(row)
+      and row.is_drawn
+      and row.lineup.has(user_id)
+      and every number in bracket.all_numbers {
+        @begun_duel(rodeo_id, number)?.loser() != user_id or not @is_official(rodeo_id, number)
+      })
+
+  saved = @rodeos.get(rodeo_id) else return false
+  saved.is_drawn and saved.lineup.has(user_id) and not bracket.all_numbers.any(number => {
+    @begun_duel(rodeo_id, number)?.loser() == user_id and @is_official(rodeo_id, number)
+  })
+}
+
 // Of the two duels that lead to this one, the first that's under protest.
 pub fn State.protested_feeder(self, rodeo_id: Str, number: DuelNumber) -> Int? {
   // The rules and the code both call this, so only its claim would notice a mistake.
@@ -481,6 +499,16 @@ pub State is saved_state.Stored {
       by_supervisor,
     )
     proved require kept_withdrawer
+
+    has_no_stake = withdrawals.all_changes(before.withdrawals, ((id, _), _, now) => {
+      now is none or not before.could_still_win(id, tx.user_id)
+    })
+
+    kept_impartial = tx.keeps_rule(
+      "nobody withdraws a driver from a rodeo that they could still win",
+      has_no_stake,
+    )
+    proved require kept_impartial
 
     are_final = withdrawals.all_changes(before.withdrawals, ((id, driver_id), was, _) => {
       if was is none { before.still_in(id).has(driver_id) } else { not rodeos.has(id) }

@@ -734,6 +734,18 @@ test "only a supervisor outside their duel withdraws a driver, and under their o
   expect broken_by("vi", :supervisor, db => force_withdrawal(edit db, "bo")) == unentitled
 }
 
+const has_a_stake = "nobody withdraws a driver from a rodeo that they could still win"
+
+test "a supervisor who is in the draw withdraws nobody until their loss is official" {
+  var db = after_semifinal()
+  expect broken_by("cy", :supervisor, db, it => force_withdrawal(edit it, each("ann", "bo"), "cy"))
+    == has_a_stake
+  force(edit db, "mo", :enter, :first)
+  expect broken_by("cy", :supervisor, db, it => force_withdrawal(edit it, "bo", "cy")) is none
+  expect broken_by("ann", :supervisor, decided(), it => force_withdrawal(edit it, "bo", "ann"))
+    == has_a_stake
+}
+
 test "a withdrawal is of a driver who is still in, and only goes with its rodeo" {
   rule = "a withdrawal is of a driver who is still in, and is never undone"
   (driver_id, rodeo_id) = each(("cy", "drawn"), ("di", "drawn"), ("bo", "open"))
