@@ -3,9 +3,7 @@
 ## Open questions
 Each says what the app does today.
 
-- **Should a withdrawn driver's run 1 make the two results before it official?** It doesn't, or the rival's last duel would be official the moment it was decided, and could never be protested or put right. The rival's first entry does.
-- **Should a withdrawn driver's last run skip the confirmation of a new target?** It doesn't, since the ticket leaves that rule standing. An official confirms the target, though there's nobody to tell.
-- **May a supervisor who is still driving withdraw someone they might meet later?** Yes, as they may rule on that driver's other duels. They can't withdraw their present rival, or themselves.
+- **May a supervisor join a draw from which they've already withdrawn someone?** Yes. Until the first run they can undo the draw and add themselves, and the withdrawal stands, as every one does. They could as well have taken that driver off the lineup.
 
 ## Rules that always hold
 ### Who may see and do what
@@ -49,10 +47,10 @@ Each says what the app does today.
 - A protest can't be taken back.
 
 ### Withdrawals
-- Only a supervisor withdraws a driver, and never themselves or their rival in an undecided duel, since nobody reviews a run in their own duel.
+- Only a supervisor withdraws a driver. One who is in a rodeo's draw withdraws nobody from it until they're *officially out*: they've lost a duel, and that result is official. Until then they aren't offered it, and a refusal says to ask another supervisor.
 - The driver has to be still in a drawn rodeo. A withdrawal has a note that everyone can read, is for that rodeo alone, and can't be undone.
-- A withdrawal never changes a run that was already entered, or makes a result official.
-- Each run that the driver has left is a *forfeit*. It's recorded as a reviewed "Did not finish" just when a marshal could otherwise have entered it, so it waits for a protest or a new target as any run does. A marshal's entry for it is refused.
+- A withdrawal never changes a run that was already entered, or makes a result official. Nor does a withdrawn driver's run 1: the two results before it stay open until the rival's first entry, or a ruling on a forfeit.
+- Each run that the driver has left is a *forfeit*. It's recorded as a reviewed "Did not finish" just when a marshal could otherwise have entered it, so it waits for a protest or a new target as any run does. An official confirms that target, though there's nobody to tell. A marshal's entry for it is refused.
 - The rival still drives both trucks.
 - The log of each of the driver's duels in that rodeo says who withdrew them, when and why.
 
@@ -108,7 +106,7 @@ Each says what the app does today.
 - A rodeo takes from 2 to 128 drivers. The lineup's order is the seeding, and any byes go to the top seeds. Whoever signs up is seeded last.
 - Names can be put down or taken off until the draw. A supervisor can undo the draw until the first run is entered.
 - A rodeo can't be set for a day that has passed everywhere in the world. Its day doesn't limit when runs are entered.
-- The standings go by the round that each driver has reached, and then by fewest touches. Those who are still in come first, and of them, any who haven't driven yet come last.
+- The standings go by the round that each driver has reached, then by fewest touches, and then by the seeding. Those who are still in come first, and of them, any who haven't driven yet come last.
 - The standings leave out a forfeit whenever its score is "Did not finish", even if a ruling upheld that or put it back. A driver who loses with one is shown as "Withdrew", below the others who went out in that round. Until they lose, they're "Still in".
 - An invitation can't be withdrawn while that person is in a lineup. A disabled person can't be added to one.
 - A name that's taken is refused with a suggestion to add an initial. Someone who is joining hears of it once they've given their code, which still works. A disabled account keeps its name, and so does an invitation until it's withdrawn.

@@ -37,7 +37,7 @@ Proved of entering or correcting a run, accepting it, asking for a review, prote
 
 It's proved that a declaration goes through just if it's from a supervisor who isn't driving in the final, and that's decided, isn't yet official, has no open protest, and has the very runs that they saw.
 
-It's proved that a withdrawal goes through just if the driver is still in and not yet withdrawn, and it's from a supervisor who is neither that driver nor their rival in an undecided duel. So a supervisor can withdraw someone who has just beaten them, even while that result is under protest. A withdrawal saves its note, and touches no saved run, and no other driver or rodeo.
+It's proved that a withdrawal goes through just if the driver is still in and not yet withdrawn, and it's from a supervisor who either isn't in that rodeo's draw, or has lost a duel whose result is official. A withdrawal saves its note, and touches no saved run, and no other driver or rodeo.
 
 Those proofs go by what the page says that the person saw. That it shows the target to the right driver, warns of what a ruling would do, and sends just what it showed, is only tested. They're about today's calls in src/runs.stet, src/finals.stet and src/withdrawals.stet, so a new call needs its own.
 
@@ -49,7 +49,7 @@ Forfeits are added whenever a duel is read, and saved with its next change. Prov
 It isn't proved that a forfeit is logged, or that adding one leaves the rest of the duel alone: its log, who has already protested, and its counts of run-offs and changed targets. Every duel is read this way, so the rules here about the log, protesting once and out-of-date screens take that on trust.
 
 Proved of every change that anyone saves, and checked again at each one:
-- Only a supervisor withdraws a driver, and not themselves or their rival in an undecided duel. The driver is still in, and the record of who did it, when and why stays for as long as the rodeo does. Working out who is still in, and who is whose rival, is only tested.
+- Only a supervisor withdraws a driver, and one who is in that rodeo's draw withdraws nobody until they've lost a duel whose result is official. The driver is still in, and the record of who did it, when and why stays for as long as the rodeo does. Working out who is still in is only tested.
 - Nobody makes up a forfeit, or enters a run over one.
 - Forfeits alone never make the results before a duel official. That takes an entry, or a ruling on a forfeit.
 - Only a marshal or a supervisor enters a run, only its driver accepts or disputes it, and only a supervisor reviews it. Nobody enters or reviews a run in their own duel.

@@ -144,23 +144,28 @@ pub fn hears_protests(user: User, saved: Duel) -> Bool {
 
 // ## Withdrawals
 
-// A withdrawal records reviewed runs, and nobody reviews a run in their own duel.
-pub fn rodeo_to_withdraw_from(db: State, user: User, rodeo_id: Str, driver_id: Str) -> Rodeo {
+// A forfeit may hand a duel to anyone who is left, even one who has lost it, if a ruling follows.
+pub fn may_withdraw(db: State, user: User, rodeo_id: Str) -> Bool {
+  is_supervisor(user) and not db.could_still_win(rodeo_id, user.id)
+}
+
+pub fn rodeo_to_withdraw_from(db: State, user: User, rodeo_id: Str) -> Rodeo {
   if not is_supervisor(user) {
     fail calls.forbidden("Only a supervisor can withdraw a driver.")
   }
 
-  if driver_id == user.id or db.rival(rodeo_id, user.id) == driver_id {
-    fail calls.forbidden("You can't withdraw yourself or your rival. Ask another supervisor.")
+  if not may_withdraw(db, user, rodeo_id) {
+    fail calls.forbidden(
+      "You can't withdraw anyone from this rodeo until you're officially out of it. Ask another supervisor."
+    )
   }
 
   rodeo(db, rodeo_id)
 }
 
 pub fn withdrawable(db: State, supervisor_id: Str, rodeo_id: Str) -> List<Text> {
-  rival = db.rival(rodeo_id, supervisor_id)
-  db.still_in(rodeo_id)
-    .filter(id => id != supervisor_id and id != rival and not db.is_withdrawn(rodeo_id, id))
+  if db.could_still_win(rodeo_id, supervisor_id) { return [] }
+  db.still_in(rodeo_id).filter(id => not db.is_withdrawn(rodeo_id, id))
 }
 
 // ## The final

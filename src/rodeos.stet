@@ -23,7 +23,7 @@ pub data Summary {
 }
 
 pub data Listing { rodeos: List<Summary>, may_organize: Bool }
-pub data Overview { summary: Summary, may_organize: Bool }
+pub data Overview { summary: Summary, may_organize: Bool, may_withdraw: Bool }
 
 fn summary(db: State, id: Str, saved: Rodeo) -> Summary {
   Summary {
@@ -58,6 +58,7 @@ export query overview(user: User, db: State, id: Text) -> Overview {
   Overview {
     summary: summary(db, id, access.rodeo(db, id)),
     may_organize: access.is_supervisor(user),
+    may_withdraw: access.may_withdraw(db, user, id),
   }
 }
 

@@ -155,12 +155,6 @@ pub fn State.still_in(self, rodeo_id: Str) -> List<Text> {
   saved.lineup.filter(id => not losers.has(id))
 }
 
-// The other driver in their undecided duel, if they have one.
-pub fn State.rival(self, rodeo_id: Str, driver_id: Str) -> Text? {
-  duel = try @duels_of(rodeo_id).first_where(it => it.has_driver(driver_id) and it.winner() is none)
-  if duel.upper == driver_id { duel.lower } else { duel.upper }
-}
-
 // A result is official once a run is entered in its winner's next duel, or if it's the final's,
 // once it's declared.
 pub fn State.is_official(self, rodeo_id: Str, number: Int) -> Bool {
@@ -485,19 +479,13 @@ pub State is saved_state.Stored {
     kept_beginning = tx.keeps_rule("a duel only begins with an entry or a ruling", is_begun_fairly)
     proved require kept_beginning
 
-    by_supervisor = withdrawals.all_changes(before.withdrawals, ((id, driver_id), _, now) => {
+    by_supervisor = withdrawals.all_changes(before.withdrawals, (_, _, now) => {
       made = now else return true
-      tx.role >= Role.supervisor.rank()
-        and made.by_id == tx.user_id
-        and made.at == tx.now
-        and driver_id != tx.user_id
-        and before.rival(id, tx.user_id) != driver_id
+      tx.role >= Role.supervisor.rank() and made.by_id == tx.user_id and made.at == tx.now
     })
 
-    kept_withdrawer = tx.keeps_rule(
-      "only a supervisor outside their duel withdraws a driver, and that's recorded",
-      by_supervisor,
-    )
+    kept_withdrawer =
+      tx.keeps_rule("only a supervisor withdraws a driver, and that's recorded", by_supervisor)
     proved require kept_withdrawer
 
     has_no_stake = withdrawals.all_changes(before.withdrawals, ((id, _), _, now) => {

@@ -726,17 +726,20 @@ fn without(driver_id: Str, take db: State = sample()) -> State {
   db
 }
 
-test "only a supervisor outside their duel withdraws a driver, and under their own name" {
-  unentitled = "only a supervisor outside their duel withdraws a driver, and that's recorded"
+test "only a supervisor withdraws a driver, and under their own name" {
+  unentitled = "only a supervisor withdraws a driver, and that's recorded"
   expect broken_by("su", :supervisor, db => force_withdrawal(edit db, "bo")) is none
-  (user_id, role) = each(("mo", Role.marshal), ("ann", Role.supervisor), ("bo", Role.supervisor))
-  expect broken_by(user_id, role, db => force_withdrawal(edit db, "bo", user_id)) == unentitled
+  expect broken_by("mo", :marshal, db => force_withdrawal(edit db, "bo", "mo")) == unentitled
   expect broken_by("vi", :supervisor, db => force_withdrawal(edit db, "bo")) == unentitled
 }
 
 const has_a_stake = "nobody withdraws a driver from a rodeo that they could still win"
 
 test "a supervisor who is in the draw withdraws nobody until their loss is official" {
+  user_id = each("ann", "bo")
+  expect broken_by(user_id, :supervisor, db => force_withdrawal(edit db, "bo", user_id))
+    == has_a_stake
+
   var db = after_semifinal()
   expect broken_by("cy", :supervisor, db, it => force_withdrawal(edit it, each("ann", "bo"), "cy"))
     == has_a_stake

@@ -24,8 +24,7 @@ export mutation withdraw(
 ) {
   claim succeeds
     == (user.role >= Role.supervisor.rank()
-      and user.id != driver_id
-      and (old db).rival(rodeo_id, user.id) != driver_id
+      and not (old db).could_still_win(rodeo_id, user.id)
       and (old db).still_in(rodeo_id).has(driver_id)
       and (old db).withdrawals.row((rodeo_id, driver_id)) is none)
   claim if succeeds { db.withdrawals.row((rodeo_id, driver_id))?.note == note }
@@ -34,7 +33,7 @@ export mutation withdraw(
   claim identical(db.duels, old db.duels)
   claim db.withdrawals.differs_only_at(old db.withdrawals, (rodeo_id, driver_id))
 
-  saved = access.rodeo_to_withdraw_from(db, user, rodeo_id, driver_id)
+  saved = access.rodeo_to_withdraw_from(db, user, rodeo_id)
   if not saved.is_drawn {
     fail calls.invalid("The draw hasn't been made, so take their name off the lineup instead.")
   }

@@ -56,17 +56,13 @@ test "only a supervisor withdraws a driver, with a note, once, and from just the
   })
 }
 
-test "a supervisor who is driving withdraws neither herself nor her rival" {
+test "a supervisor who is driving withdraws neither herself, her rival nor one she may meet" {
   play(() => {
     yard = before_semifinal()
     yard.boss.send(Server.people.set_role(yard.sheet(semi).upper.id, :supervisor))
-    for name in ["ann", "bo"] {
+    for name in ["ann", "bo", "cy"] {
       expect yard.driver("ann").send(yard.withdrawal(name)) fails e and e.kind is :forbidden
     }
-
-    expect yard.driver("ann").send(Server.withdrawals.candidates(yard.id)).map(it => it.name)
-      == ["cy"]
-    yard.driver("ann").send(yard.withdrawal("cy"))
   })
 }
 
@@ -121,6 +117,7 @@ test "a supervisor who is in the draw withdraws nobody from that rodeo until she
     yard.enter(:first, 0, "50")
     expect is_offered_to_sue(yard)
     expect sue.send(Server.withdrawals.candidates(yard.id)).map(it => it.name) == ["bo", "cy"]
+    expect sue.send(yard.withdrawal("sue")) fails e and e.message.contains("still in")
     sue.send(yard.withdrawal("cy"))
     expect forfeits(yard) == [2]
   })

@@ -34,7 +34,7 @@ view RodeoScreen(id: Text, edit tab: Tab = :bracket) at "/rodeos/{id}" in Shell 
     }
     if @overview.may_organize {
       if @summary.stage is :drawn { <UndoDrawButton seeding={@entries.seeding}/> }
-      if @summary.stage is not :signing_up and not @summary.is_official {
+      if @overview.may_withdraw and @summary.stage is not :signing_up and not @summary.is_official {
         <WithdrawButton rodeo_id={id}/>
       }
       <a class="button ghost" href="/rodeos/{id}/edit"><Icon name={icons.pencil}/>"Edit"</a>
