@@ -410,6 +410,55 @@ test "however a marshal fills in a run, and however they leave, it's there when 
   })
 }
 
+const take_back = "Undo “Did not finish”"
+
+test "a stray tap on Did not finish is taken back, and the clock has run on meanwhile" {
+  is_reloaded = each(false, true)
+  play(() => {
+    yard = drawn(["ann", "bo"])
+    tab = yard.open_duel(yard.marshal)
+    for button in ["Start the clock", "One more touch", "One more touch"] { tab.click(button) }
+    wait(30s)
+    tab.click("Did not finish")
+    if is_reloaded { tab.reload() }
+    wait(5s)
+    tab.click(take_back)
+    expect entry_form(tab) == ("", "2", true) and tab.has_text(css(".stopwatch"), "Stop at 0:35.")
+    wait(25s)
+    tab.click("Stop the clock")
+    tab.click("Enter run")
+    expect yard.sheet().heat.first is some(run)
+      and run.score.touches == 2
+      and 6_000 <= run.score.time < 6_100
+  })
+}
+
+test "a clock that's started after its truck was renamed outlasts a reload, or a look at the bracket" {
+  is_reloaded = each(true, false)
+  play(() => {
+    yard = drawn(["ann", "bo"])
+    yard.drive([(0, "50"), (0, "50")])
+    tab = yard.open_duel(yard.marshal)
+    rename_trucks(yard, "Toyota", "Linde E20")
+    wait(5m)
+    for button in ["Start the clock", "One more touch", "One more touch"] { tab.click(button) }
+    wait(30s)
+    if is_reloaded {
+      tab.reload()
+    } else {
+      tab.click("Spring Rodeo")
+      tab.click(css(".pairing a"))
+    }
+
+    expect entry_form(tab) == ("", "2", true)
+    tab.click("Stop the clock")
+    tab.click("Enter run")
+    expect yard.sheet().heat.third is some(run)
+      and run.score.touches == 2
+      and 3_000 <= run.score.time < 3_100
+  })
+}
+
 const unsaved = "You typed this earlier, and it hasn't been saved."
 
 test "what a marshal left is only listed, once the run is entered or is on another truck" {
