@@ -459,6 +459,83 @@ test "a clock that's started after its truck was renamed outlasts a reload, or a
   })
 }
 
+type Mishap = stray_tap | renaming | reload | look_at_bracket
+type Happening = press_clock | count_a_touch | mishap(Mishap)
+type Happenings = List<Happening> where it.size <= 8
+
+fn suffer(yard: Yard, tab: BrowserTab, mishap: Mishap, new_name: Text) {
+  match mishap {
+    :stray_tap => tab.click("Did not finish")
+    :renaming => {
+      rename_trucks(yard, new_name, "Linde")
+      expect shows(tab, "#run-1 .truck", ["A {new_name}"])
+    }
+    :reload => tab.reload()
+    :look_at_bracket => {
+      tab.click("Spring Rodeo")
+      tab.click(css(".pairing a"))
+    }
+  }
+}
+
+// No mishap may make any difference. He takes a stray tap back before his next real one.
+test "whatever goes wrong while a run is timed, it's entered as the marshal timed and counted it" (
+  happenings: Happenings,
+) {
+  set_time_limit(5m)
+  play(() => {
+    yard = drawn(["ann", "bo"])
+    tab = yard.open_duel(yard.marshal)
+    var touches = 0, started: Moment? = none, taken: Duration? = none, is_given_up = false
+    for i, happening in happenings + [Happening.mishap(:reload)] {
+      if is_given_up and happening is not :mishap(_) {
+        tab.click(take_back)
+        is_given_up = false
+      }
+
+      match happening {
+        :press_clock => {
+          tab.click(css(".stopwatch"))
+          if started is some(start) { taken = Clock.now() - start }
+          started = if started is none { Clock.now() } else { none }
+        }
+        :count_a_touch => {
+          tab.click("One more touch")
+          touches += 1
+        }
+        :mishap(mishap) => {
+          suffer(yard, tab, mishap, "Toyota {i}")
+          if mishap is :stray_tap { is_given_up = true }
+        }
+      }
+
+      wait(10s)
+    }
+
+    if is_given_up { tab.click(take_back) }
+    expect not tab.is_visible(take_back)
+    expect tab.value("Cones touched") == "{touches}"
+    expect tab.is_visible("Stop the clock") == (started is not none)
+    if started is some(start) {
+      tab.click("Stop the clock")
+      taken = Clock.now() - start
+    }
+
+    time = taken else {
+      expect tab.value("Time") == ""
+      return
+    }
+
+    tab.click("Enter run")
+    if tab.has_text(css("#run-1"), "Check that it's the right one.") { tab.click("Enter run") }
+    expect yard.sheet().heat.first is some(run)
+      and run.score.touches == touches
+      and (run.score.time * 10 - time.ms()).abs() < 500
+    tab.reload()
+    expect not tab.is_visible(unsaved)
+  })
+}
+
 const unsaved = "You typed this earlier, and it hasn't been saved."
 
 test "what a marshal left is only listed, once the run is entered or is on another truck" {
