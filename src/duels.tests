@@ -6,7 +6,7 @@ import ./lineup
 import ./main { play }
 import ./rodeos { rename_trucks }
 import ./runs
-import ./yard { Yard, after_last_run, drawn, score, shows, type_ruling }
+import ./yard { Yard, after_last_run, before_last_run, drawn, score, semi, shows, type_ruling }
 import ./people
 
 with scenarios, test_tabs
@@ -430,6 +430,33 @@ test "a stray tap on Did not finish is taken back, and the clock has run on mean
     expect yard.sheet().heat.first is some(run)
       and run.score.touches == 2
       and 6_000 <= run.score.time < 6_100
+  })
+}
+
+test "a stray tap can be taken back whatever is pressed next, and that loses no clock or time" {
+  // What's pressed before the tap and after it, 10 seconds apart, and the time that's then entered.
+  cases: List<(List<Text>, List<Text>, Int)> = [
+    (["Start the clock"], ["Start the clock", "Stop the clock"], 40),
+    (["Start the clock", "Stop the clock"], ["One touch fewer"], 10),
+    ([], ["Start the clock", "One more touch"], 20),
+    ([], ["Start the clock", "Stop the clock"], 10),
+  ]
+
+  (before, after, seconds) = each(cases)
+  play(() => {
+    yard = drawn(["ann", "bo"])
+    tab = yard.open_duel(yard.marshal)
+    for button in before + ["Did not finish"] + after {
+      tab.click(button)
+      wait(10s)
+    }
+
+    tab.click(take_back)
+    if tab.is_visible("Stop the clock") { tab.click("Stop the clock") }
+    tab.click("Enter run")
+    expect yard.sheet().heat.first is some(run)
+      and run.score.touches == 0
+      and run.score.time / 100 == seconds
   })
 }
 
@@ -1023,6 +1050,29 @@ test "a marshal on a phone has the clock and the cone counter in view, for every
     tab.visit("/rodeos/{yard.id}")
     tab.click(css(".pairing a"))
     expect has_controls_in_view(tab)
+  })
+}
+
+test "a marshal on a phone has Undo in view, and tapping it twice doesn't stop the clock" {
+  set_time_limit(5m)
+  (width, height) = each((360, 560), (640, 360))
+  play(() => {
+    yard = before_last_run()
+    tab = yard.open_duel(yard.marshal, semi)
+    tab.resize(width, height)
+    tab.click("Start the clock")
+    tab.double_click("Did not finish")
+    yard.protest("ann", :first, semi)
+
+    // The test may have scrolled to find that button, so it comes back to the top.
+    tab.visit("/rodeos/{yard.id}")
+    tab.click(css("#duel-2 a"))
+    (header, undo) = (tab.bounding_box(css(".shell > header")), tab.bounding_box(take_back))
+    expect header.y + header.height <= undo.y and has_controls_in_view(tab)
+    expect undo.y + undo.height <= tab.bounding_box("Start the clock").y
+    expect not undo.overlaps(tab.bounding_box(css(".hold-up")))
+    tab.double_click(take_back)
+    expect entry_form(tab) == ("", "0", true)
   })
 }
 

@@ -7,7 +7,7 @@ import ../../src/duels { Offer, Sheet }
 import ../../src/finals { Final }
 import ../../src/runs { NewTarget, Turn }
 import ./ruling_form { RulingForm }
-import ./score_form { Consequence, DidNotFinishButton, ScoreFields, TypedScore }
+import ./score_form { Consequence, DidNotFinishButton, ScoreFields, TypedScore, UndoButton }
 import ./stopwatch { Stopwatch }
 
 type OpenForm = correction | objection | protest | ruling
@@ -83,6 +83,7 @@ view EntryForm(sheet: Sheet, seen: Seen<Turn>, on.close) {
     }
   >
     if @is_new {
+      <UndoButton draft={edit @draft}/>
       <Stopwatch draft={edit @draft}/>
     }
     <ScoreFields draft={edit @draft}/>

@@ -15,11 +15,18 @@
 .hold-up span { font-size: 0.8rem }
 
 /* News of a protest mustn't move the buttons under a marshal's thumb, so its room is kept for it. */
-.entering { gap: 0.35rem 1rem }
+.entering { position: relative; gap: 0.35rem 1rem }
 .entering > :global(*) { margin-block: 0 }
 .entering .state { min-height: 4.1rem }
+
+/* Undo shares that room. There it's in view, and a second tap can't stop the clock that it has brought back. */
+.entering :global(.undo) { position: absolute; grid-area: 2 / 1 / 3 / 2; inset: 0 0 0 auto; width: 7rem; height: 3.25rem; margin-block: auto; line-height: 1.15; white-space: normal }
+.entering:has(:global(.undo)) .state { padding-inline-end: 7.5rem }
+.entering:has(:global(.undo)) .hold-up span { display: none }
+
 @media (height < 32rem) and (width >= 36rem) {
   .entering { grid-template-columns: repeat(2, minmax(0, 1fr)) }
   .entering > :global(form) { grid-column: 1 / -1 }
   .entering .state { min-height: 3.6rem }
+  .entering :global(.undo) { grid-area: 1 / 2 / 2 / 3 }
 }

@@ -9,7 +9,15 @@ import ../../src/duels { Sheet }
 import ./scoreboard { result_of }
 
 // What has been typed so far. `started` is when the stopwatch was started, while that's running.
-pub data TypedScore { time: Text = "", touches: Text = "0", started: Moment? = none }
+// `wiped` is what each tap on "Did not finish" took the place of, with the latest last.
+pub data TypedScore {
+  time: Text = "",
+  touches: Text = "0",
+  started: Moment? = none,
+  wiped: List<Wiped> = [],
+}
+
+pub data Wiped { time: Text, touches: Text, started: Moment? }
 
 pub fn TypedScore.of(score: Score?) -> TypedScore {
   known = score else return TypedScore {}
@@ -17,6 +25,25 @@ pub fn TypedScore.of(score: Score?) -> TypedScore {
 }
 
 fn touch_count(typed: Str) -> scoring.Touches? { scoring.Touches.of(try typed.trim().to_int()) }
+
+// A second tap has nothing to wipe, so one undo takes back both.
+fn TypedScore.given_up(self) -> TypedScore {
+  given_up = TypedScore { ..TypedScore.of(did_not_finish), wiped: @wiped }
+  if self == given_up { return given_up }
+  TypedScore { ..given_up, wiped: @wiped + [Wiped { time: @time, touches: @touches, started: @started }] }
+}
+
+// If there was no time or no clock to bring back, one that has been taken since isn't lost.
+fn TypedScore.taken_back(self) -> TypedScore? {
+  was = try @wiped.last()
+  keeps_time = was.time.is_blank() and clock_text.read(@time) != did_not_finish.time
+  TypedScore {
+    time: if keeps_time { @time } else { was.time },
+    touches: was.touches,
+    started: was.started else @started,
+    wiped: @wiped[..@wiped.size - 1],
+  }
+}
 
 // Fails with a message that says what's wrong.
 pub fn TypedScore.read(self) -> Score {
@@ -74,9 +101,15 @@ pub view ScoreFields(edit draft: Draft<TypedScore>) {
 }
 
 pub view DidNotFinishButton(edit draft: Draft<TypedScore>) {
-  <button type="button" class="ghost end" on.click={@draft.set(TypedScore.of(did_not_finish))}>
+  <button type="button" class="ghost end" on.click={@draft.set((@draft.value() else never).given_up())}>
     "Did not finish"
   </button>
+}
+
+pub view UndoButton(edit draft: Draft<TypedScore>) {
+  if @draft.value()?.taken_back() is some(restored) {
+    <button type="button" class="undo" on.click={@draft.set(restored)}>"Undo “Did not finish”"</button>
+  }
 }
 
 // A slip is best caught before it's saved.
