@@ -87,7 +87,7 @@ Each says what the app does today.
 - Supervisors are trusted with renaming people and giving roles. Neither is logged, every screen shows today's names, and a supervisor who is driving may make another account a supervisor.
 - A person may take a name that's only nearly another's, such as "Bo." or one in look-alike letters.
 - A truck may be given a name that's only nearly the other's, such as with a full stop added. It's logged like any other renaming.
-- A run that a marshal has begun to time, count or type is kept on their device until it's entered, and its clock runs on through a reload. If someone else enters it first, its target changes, or its driver or truck changes while they're away, it's only listed under the duel, until they discard it.
+- A run that a marshal has begun to time, count or type is kept on their device until it's entered, and its clock runs on through a reload. If someone else enters it first, its target changes, or its driver or truck changes while they're away, it's only listed under the duel, until they discard it. If its truck is renamed while they have it open, it's kept, and if they had begun, their first press of "Enter run" is stopped so that they can check the truck.
 - Until a run is entered, one tap on Undo takes back "Did not finish", even after a reload. It restores the time, the count and a clock that has run on meanwhile. If there was no time or no clock to restore, one that's been taken since stays. A correction or a ruling has Cancel instead.
 - A ruling's form gives the old target and the new, if the score that's typed would change it. If the form gave no such warning, and by the time it arrives the ruling would change the target, it's refused.
 - From a change until the last run is entered, the duel's screen, the big screen and that driver's home screen say that the target has changed, even once it's confirmed.

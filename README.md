@@ -73,7 +73,7 @@ It's proved that the page doesn't read a score from a form whose clock is runnin
 
 That nobody is in a lineup twice, and that scores and names are within their limits, is checked at run time.
 
-The rest is only tested: that the other changes which are allowed do go through, that an old screen can't make or undo a draw or delete a rodeo, the screens and how they fit a phone and the big screen, that a marshal's clock and count outlast a reload, a protest or a stray "Did not finish" and are dropped when the target changes, the standings, reading a typed time, accounts, and what happens in a race, a crash or a lost connection. Protests, rulings and withdrawals are also tried in any order against a plain model, in src/rulings.tests. The proofs take Stet's own store and sign-in on trust.
+The rest is only tested: that the other changes which are allowed do go through, that an old screen can't make or undo a draw or delete a rodeo, the screens and how they fit a phone and the big screen, that a marshal's clock and count outlast a reload, a protest, a truck's new name or a stray "Did not finish" and are dropped when the target changes, the standings, reading a typed time, accounts, and what happens in a race, a crash or a lost connection. Protests, rulings and withdrawals are also tried in any order against a plain model, in src/rulings.tests. The proofs take Stet's own store and sign-in on trust.
 
 ## Page parts
 The page uses Stet's look, data_table, sortable, combobox, tabs, menus, dialog, toasts, drafts, avatar and icons. It leaves out two that might have fitted. A zoomable bracket would start too small to read on a phone, so it scrolls instead. The log shows clock times and not relative_time, since officials compare them with a video. The driver to withdraw is chosen in a plain select and not the combobox, so that a phone's keyboard doesn't cover the dialog.

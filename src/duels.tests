@@ -505,7 +505,8 @@ fn suffer(yard: Yard, tab: BrowserTab, mishap: Mishap, new_name: Text) {
   }
 }
 
-// No mishap may make any difference. He takes a stray tap back before his next real one.
+// He takes a stray tap back before his next real one. The only difference that a mishap may make is
+// that he's asked to check a truck that was renamed after he began.
 test "whatever goes wrong while a run is timed, it's entered as the marshal timed and counted it" (
   happenings: Happenings,
 ) {
@@ -514,6 +515,7 @@ test "whatever goes wrong while a run is timed, it's entered as the marshal time
     yard = drawn(["ann", "bo"])
     tab = yard.open_duel(yard.marshal)
     var touches = 0, started: Moment? = none, taken: Duration? = none, is_given_up = false
+    var is_renamed_since_begun = false
     for i, happening in happenings + [Happening.mishap(:reload)] {
       if is_given_up and happening is not :mishap(_) {
         tab.click(take_back)
@@ -533,6 +535,8 @@ test "whatever goes wrong while a run is timed, it's entered as the marshal time
         :mishap(mishap) => {
           suffer(yard, tab, mishap, "Toyota {i}")
           if mishap is :stray_tap { is_given_up = true }
+          is_begun = is_given_up or touches > 0 or started is not none or taken is not none
+          if mishap is :renaming and is_begun { is_renamed_since_begun = true }
         }
       }
 
@@ -554,7 +558,12 @@ test "whatever goes wrong while a run is timed, it's entered as the marshal time
     }
 
     tab.click("Enter run")
-    if tab.has_text(css("#run-1"), "Check that it's the right one.") { tab.click("Enter run") }
+    if is_renamed_since_begun {
+      expect yard.sheet().heat.first is none
+      expect tab.has_text(css("#run-1"), "Check that it's the right one.")
+      tab.click("Enter run")
+    }
+
     expect yard.sheet().heat.first is some(run)
       and run.score.touches == touches
       and (run.score.time * 10 - time.ms()).abs() < 500
@@ -754,15 +763,18 @@ test "what a marshal typed for one driver isn't kept for the next, after a new d
 }
 
 test "swapping the trucks during the first run stops its entry, so nobody drives one truck twice" {
+  is_reloaded = each(false, true)
   play(() => {
     yard = drawn(["ann", "bo"])
     tab = yard.open_duel(yard.marshal)
     tab.type("Time", "50")
     rename_trucks(yard, "Linde", "Toyota")
     expect shows(tab, "#run-1 .truck", ["A Linde"])
+    if is_reloaded { tab.reload() }
     tab.click("Enter run")
     expect yard.sheet().heat.first is none
-    expect tab.has_text(css("body"), "has changed since") and tab.value("Time") == "50"
+    why = if is_reloaded { "truck is now called Linde" } else { "has changed since" }
+    expect tab.has_text(css("body"), why) and tab.value("Time") == "50"
   })
 }
 

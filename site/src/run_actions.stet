@@ -69,9 +69,34 @@ view EntryForm(sheet: Sheet, seen: Seen<Turn>, on.close) {
   live is_new = seen.value.run is none
 
   // This isn't live, since a new name would empty the form, and stop a clock that's running.
-  var kept_as = draft_name(seen.value)
+  var kept_as = find_draft(seen.value)
+  var truck_name = copy seen.value.truck_name
 
-  fn enter(typed: TypedScore) { await Server.runs.enter(seen, typed.read()) }
+  // `seen` only knows of a renaming since this form appeared.
+  var was_renamed_earlier = find_draft(seen.value) != draft_name(seen.value)
+
+  // An empty form moves to the truck's new name, and any other leaves word of where it's kept.
+  task follow_truck {
+    restart on seen.value.truck_name
+
+    if seen.value.truck_name == @truck_name { return }
+    @truck_name = seen.value.truck_name
+    if @draft.value() == TypedScore.of(seen.value.run?.score) {
+      @kept_as = find_draft(seen.value)
+    } else {
+      _ = Storage.set(:unsent, forwarding_key(seen.value), @kept_as)
+    }
+  }
+
+  fn enter(typed: TypedScore) {
+    score = typed.read()
+    if @was_renamed_earlier {
+      @was_renamed_earlier = false
+      fail calls.invalid("This run's truck is now called {@truck_name}. Check that it's the right one.")
+    }
+
+    await Server.runs.enter(seen, score)
+  }
 
   <form
     edits={edit @draft}
@@ -117,6 +142,11 @@ fn draft_name(turn: Turn) -> Text {
   kind = if turn.run is none { attempt } else { "correction of {attempt}" }
   "{kind} {turn.run_offs} {turn.slot.name} {turn.driver_id} {turn.truck_name}"
 }
+
+// If the truck was renamed in front of someone who had begun, their draft still has its old name.
+fn find_draft(turn: Turn) -> Text { Storage.get(:unsent, forwarding_key(turn)) else draft_name(turn) }
+
+fn forwarding_key(turn: Turn) -> Text { "draft of {turn.rodeo_id} {turn.number} {draft_name(turn)}" }
 
 view ObjectionForm(seen: Seen<Turn>, on.close) {
   <form
