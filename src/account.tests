@@ -152,6 +152,58 @@ test "someone can respell their name, but can't take another's" with scenarios, 
   })
 }
 
+type Naming = joining | being_invited | renaming_self | being_renamed
+
+// Gives Cy this name.
+fn name_cy(how: Naming, name: Text) {
+  admin = signed_in("admin")
+  match how {
+    :joining => {
+      since = checkpoint()
+      anonymous().send(Server.account.join(name, "cy@example.com", "a-password", none))
+      code = mailed_code("cy", since)
+      anonymous().send(Server.account.join(name, "cy@example.com", "a-password", code))
+    }
+    :being_invited => admin.send(Server.people.invite(name, "cy@example.com", :driver))
+    :renaming_self => rename_self(joined("cy"), name)
+    :being_renamed => _ = admin.send(Server.people.rename(invited("cy").1, Edit.of("cy", name)))
+  }
+}
+
+const unseen = "Enter a name with something in it that shows."
+const has_control = "A name can't have a control character. Type it again, without pasting."
+const turns_text = "A name can't have a character that changes the direction of text. Type it again, without pasting."
+
+test "nobody takes a name by way of a character that doesn't show, however they're named"
+    with scenarios {
+  how = each(Naming.all)
+  (name, why) = each(
+    ("bo\u{2800}", taken),
+    ("bo\u{1}", has_control),
+    ("bo\u{7F}", has_control),
+    ("bo\u{FFF9}", taken),
+    ("bo\u{1D159}", taken),
+    ("\u{2800}", unseen),
+    ("\u{202E}nna", turns_text),
+    ("\u{202E}Ed", turns_text),
+  )
+
+  play(() => {
+    _ = (joined("ann"), joined("bo"))
+    expect name_cy(how, name) fails e and e.message == why
+    expect signed_in("admin").send(Server.people.list()).all(it => it.name != name)
+  })
+}
+
+test "a name in any script is taken as it's spelled" with scenarios {
+  how = each(Naming.all)
+  name = each("José", "李明", "محمد", "O’Neil-Ng", "علی\u{200C}رضا")
+  play(() => {
+    name_cy(how, name)
+    expect signed_in("admin").send(Server.people.list()).any(it => it.name == name)
+  })
+}
+
 // That character is the one that grows the most when names are compared.
 test "the longest name can be taken once" with scenarios {
   play(() => {

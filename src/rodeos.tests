@@ -138,5 +138,22 @@ test "the trucks can't be swapped by adding a character that nobody can see" wit
     expect rename_trucks(yard, "Lin\u{200B}de", "Toyota\u{AD}") fails e and e.field == "truck_a"
     expect rename_trucks(yard, "Truck 1", "Truck  1") fails e
       and e.message.contains("different names")
+    expect rename_trucks(yard, "Linde\u{2800}", "Toyota\u{2800}") fails e and e.field == "truck_a"
+    rename_trucks(yard, "Toyota 8FG", "Linde")
+  })
+}
+
+test "a truck's name has to show, with no control character, and none that turns the text"
+    with scenarios {
+  (name, why) =
+    each(("\u{2800}", "shows"), ("Hy\u{1}ster", "control"), ("\u{202E}edniL", "direction"))
+  play(() => {
+    yard = drawn(["ann", "bo"])
+    expect yard.boss.send(Server.rodeos.create(Details { ..details(), truck_a: name })) fails e
+      and e.field == "truck_a"
+      and e.message.contains(why)
+    expect rename_trucks(yard, "Toyota", name) fails e
+      and e.field == "truck_b"
+      and e.message.contains(why)
   })
 }
