@@ -22,6 +22,28 @@ pub fn as_read(name: Str) -> Text {
   unicode.name_key(shown)
 }
 
+// Says why no person or truck may be given this name, or returns none if they may. It isn't part of
+// a name's type, since those that an earlier release saved stay as they are.
+pub fn flaw_in(name: Str) -> Str? {
+  for char in name.chars {
+    if unicode.category(char) is :control {
+      return "A name can't have a control character. Type it again, without pasting."
+    }
+
+    if turns_text(char) {
+      return "A name can't have a character that changes the direction of text. Type it again, without pasting."
+    }
+  }
+
+  if as_read(name).is_empty() { "Enter a name with something in it that shows." } else { none }
+}
+
+// Unicode's Bidi_Control. Even the three marks can make the words or digits after them change
+// places.
+fn turns_text(char: Char) -> Bool {
+  char is '\u{61C}' | '\u{200E}' | '\u{200F}' | '\u{202A}'..='\u{202E}' | '\u{2066}'..='\u{2069}'
+}
+
 pub data Details { name: RodeoName, day: time.Date, truck_a: TruckName, truck_b: TruckName }
 
 pub fn Details.truck_name(self, truck: Truck) -> TruckName {

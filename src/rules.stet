@@ -2,7 +2,7 @@
 // whichever mutation saves it, so they don't use access.stet or the mutations' own checks.
 import ../share/heat { Heat, Run, Slot, TargetChange }
 import ./duel { Action, Duel, ResultChange, Step }
-import ./rodeo { Details, Renaming, Rodeo, as_read }
+import ./rodeo { Details, Renaming, Rodeo, as_read, flaw_in }
 import ./roles { Role }
 
 // ## Rodeos
@@ -47,6 +47,13 @@ pub fn tells_trucks_apart(old_rodeo: Rodeo?, new_rodeo: Rodeo?, has_runs: Bool) 
 
 fn crosses(earlier: Details, now: Details) -> Bool {
   is_same_name(earlier.truck_b, now.truck_a) or is_same_name(earlier.truck_a, now.truck_b)
+}
+
+// Whether each truck has the name that it had, or one that's fit to be given.
+pub fn names_trucks_plainly(old_rodeo: Rodeo?, new_rodeo: Rodeo?) -> Bool {
+  now = new_rodeo?.details else return true
+  (old_rodeo?.details.truck_a == now.truck_a or flaw_in(now.truck_a) is none)
+    and (old_rodeo?.details.truck_b == now.truck_b or flaw_in(now.truck_b) is none)
 }
 
 // Whether the record of renamings gained just this one, if it's due, and lost nothing.

@@ -6,7 +6,7 @@ import server/saved_state
 import server/store
 import ../share/bracket { DuelNumber, Place }
 import ./duel { Duel, Note, Withdrawal, Withdrawals }
-import ./rodeo { Rodeo, as_read }
+import ./rodeo { Rodeo, as_read, flaw_in }
 import ./roles { Role }
 import ./rules
 
@@ -340,6 +340,15 @@ pub State is saved_state.Stored {
 
     kept_apart = tx.keeps_rule("a truck never takes the other's name", are_apart)
     proved require kept_apart
+
+    are_plain = names.all_changes(
+      before.names,
+      (_, was, now) => now == was or flaw_in(now else return true) is none,
+    ) and rodeos.all_changes(before.rodeos, (_, was, now) => rules.names_trucks_plainly(was, now))
+
+    kept_plain =
+      tx.keeps_rule("a new name shows, and has no control or change of direction", are_plain)
+    proved require kept_plain
 
     is_on_record = rodeos.all_changes(before.rodeos, (id, was, now) => {
       rules.records_renaming(was, now, duels.count_under(id) > 0, tx.user_id, tx.now)

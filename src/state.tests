@@ -172,6 +172,16 @@ test "a name is still the other truck's, with a space or anything unseen put any
   expect after_naming(after_runs(1), disguised, "Hyster") == same_name
 }
 
+test "no person or truck is given a name that doesn't show, or that controls the text" {
+  (flawed, name) = (
+    "a new name shows, and has no control or change of direction",
+    each("\u{34F}", "E\nd", "\u{202E}Ed"),
+  )
+  expect broken_by("su", :supervisor, db => db.names.put("ed", name)) == flawed
+  expect after_naming(sample(), name, "Linde", recorded_as: none) == flawed
+  expect after_naming(after_runs(1), "Toyota", name) == flawed
+}
+
 test "names that a driver can tell apart are allowed" {
   (one, other) = each(("1.5 t", "15 t"), ("Truck 1", "Truck 2"), ("🔴", "🔵"), ("赤", "青"))
   expect after_naming(after_runs(1), one, other) is none
