@@ -92,7 +92,9 @@ view EntryForm(sheet: Sheet, seen: Seen<Turn>, on.close) {
     score = typed.read()
     if @was_renamed_earlier {
       @was_renamed_earlier = false
-      fail calls.invalid("This run's truck is now called {@truck_name}. Check that it's the right one.")
+      fail calls.invalid(
+        "This run's truck is now called {@truck_name}. Check that it's the right one."
+      )
     }
 
     await Server.runs.enter(seen, score)
@@ -144,9 +146,13 @@ fn draft_name(turn: Turn) -> Text {
 }
 
 // If the truck was renamed in front of someone who had begun, their draft still has its old name.
-fn find_draft(turn: Turn) -> Text { Storage.get(:unsent, forwarding_key(turn)) else draft_name(turn) }
+fn find_draft(turn: Turn) -> Text {
+  Storage.get(:unsent, forwarding_key(turn)) else draft_name(turn)
+}
 
-fn forwarding_key(turn: Turn) -> Text { "draft of {turn.rodeo_id} {turn.number} {draft_name(turn)}" }
+fn forwarding_key(turn: Turn) -> Text {
+  "draft of {turn.rodeo_id} {turn.number} {draft_name(turn)}"
+}
 
 view ObjectionForm(seen: Seen<Turn>, on.close) {
   <form

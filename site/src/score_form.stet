@@ -30,7 +30,10 @@ fn touch_count(typed: Str) -> scoring.Touches? { scoring.Touches.of(try typed.tr
 fn TypedScore.given_up(self) -> TypedScore {
   given_up = TypedScore { ..TypedScore.of(did_not_finish), wiped: @wiped }
   if self == given_up { return given_up }
-  TypedScore { ..given_up, wiped: @wiped + [Wiped { time: @time, touches: @touches, started: @started }] }
+  TypedScore {
+    ..given_up,
+    wiped: @wiped + [Wiped { time: @time, touches: @touches, started: @started }],
+  }
 }
 
 // If there was no time or no clock to bring back, one that has been taken since isn't lost.
@@ -101,14 +104,20 @@ pub view ScoreFields(edit draft: Draft<TypedScore>) {
 }
 
 pub view DidNotFinishButton(edit draft: Draft<TypedScore>) {
-  <button type="button" class="ghost end" on.click={@draft.set((@draft.value() else never).given_up())}>
+  <button
+    type="button"
+    class="ghost end"
+    on.click={@draft.set((@draft.value() else never).given_up())}
+  >
     "Did not finish"
   </button>
 }
 
 pub view UndoButton(edit draft: Draft<TypedScore>) {
   if @draft.value()?.taken_back() is some(restored) {
-    <button type="button" class="undo" on.click={@draft.set(restored)}>"Undo “Did not finish”"</button>
+    <button type="button" class="undo" on.click={@draft.set(restored)}>
+      "Undo “Did not finish”"
+    </button>
   }
 }
 
