@@ -16,6 +16,7 @@ Each says what the app does today.
 
 ### Names
 - Nobody is given a name that another account has, leaving aside case, spacing and characters that don't show.
+- A new name for a person or a truck has to have something in it that shows. It's refused, saying why, if it has a control character or one that changes the direction of the text after it. Names that are already saved stay.
 - Someone who is in a drawn lineup or a duel's log can't change their own name, unless they're a supervisor. A supervisor can rename anyone.
 
 ### Duels
@@ -110,7 +111,8 @@ Each says what the app does today.
 - The standings go by the round that each driver has reached, then by fewest touches, and then by the seeding. Those who are still in come first, and of them, any who haven't driven yet come last.
 - The standings leave out a forfeit whenever its score is "Did not finish", even if a ruling upheld that or put it back. A driver who loses with one is shown as "Withdrew", below the others who went out in that round. Until they lose, they're "Still in".
 - An invitation can't be withdrawn while that person is in a lineup. A disabled person can't be added to one.
-- A name that's taken is refused with a suggestion to add an initial. Someone who is joining hears of it once they've given their code, which still works. A disabled account keeps its name, and so does an invitation until it's withdrawn.
-- Accounts that shared a name before that was refused can keep it, exactly as it's spelled.
+- A name that's taken is refused with a suggestion to add an initial. Someone who is joining hears of that, or of a character that isn't allowed, once they've given their code, which still works. A disabled account keeps its name, and so does an invitation until it's withdrawn.
+- An account or a truck can keep a name that would now be refused, exactly as it's spelled. That doesn't stop the rest of its rodeo from being edited.
+- The left-to-right, right-to-left and Arabic letter marks count as changing the direction of text, since they can make the words or digits after them change places.
 - A supervisor who is added at startup is called "Supervisor", or if that's taken, "Supervisor 2" and so on.
 - Someone who can't change their name is told on their Account screen to ask a supervisor. Renaming a truck after the first run, or withdrawing a driver, counts as being in a log. Undoing a draw frees its drivers' names.

@@ -5,6 +5,7 @@ import server/backend { Password, Session, User }
 import ../share/joining { anyone_may_join }
 import ./access
 import ./account_mail
+import ./rodeo { flaw_in }
 import ./roles { Role }
 import ./state { database, State }
 
@@ -12,15 +13,16 @@ pub type UserName = state.UserName
 
 pub fn name_of(db: State, user_id: Str) -> Text { db.names.get(user_id) else "" }
 
-// Someone who already shares their name can keep it.
+// Someone can keep the name that they have, even if it would be refused now.
 pub fn set_name(edit db: State, user_id: Text, name: UserName) {
   if db.names.get(user_id) == name { return }
   db.names.put(user_id, name)
-  check_not_shared(db, name)
+  check_new_name(db, name)
 }
 
 // Call this once the name has been given. The failure undoes that.
-fn check_not_shared(db: State, name: Str) {
+pub fn check_new_name(db: State, name: Str) {
+  if flaw_in(name) is some(why) { fail error.bad_request("{why}") }
   if db.count_named(name) > 1 {
     fail error.conflict("Someone else has that name. Try adding an initial.")
   }
@@ -70,7 +72,7 @@ export mutation join(
   account_mail.check_can_send()
   backend.sign_up_with_code(edit session, email, password, code, database, (draft, user) => {
     draft.state.names.insert(user.id, name)
-    check_not_shared(draft.state, name)
+    check_new_name(draft.state, name)
   })
 }
 

@@ -22,7 +22,11 @@ pub fn add_first_supervisor() {
     "ADMIN_PASSWORD",
     database,
     Role.supervisor.rank(),
-    (draft, admin) => { draft.state.names.insert(admin.id, free_name(draft.state)) },
+    (draft, admin) => {
+      name = free_name(draft.state)
+      draft.state.names.insert(admin.id, name)
+      account.check_new_name(draft.state, name)
+    },
   )
 }
 

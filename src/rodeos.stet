@@ -6,7 +6,7 @@ import ../share/bracket
 import ../share/heat { Truck }
 import ./access
 import ./account
-import ./rodeo { Details, Renaming, Rodeo, as_read }
+import ./rodeo { Details, Renaming, Rodeo, as_read, flaw_in }
 import ./state { State }
 
 // A rodeo is `drawn` until its first run is entered. `won` has the champion's name, and they're
@@ -64,7 +64,7 @@ export query overview(user: User, db: State, id: Text) -> Overview {
 
 export mutation create(_: Staff, edit db: State, edit tx: Tx, details: Details) -> Text {
   check_not_past(details.day, tx.now)
-  check_trucks(details)
+  check_trucks(none, details)
   id = tx.new_id()
   db.rodeos.insert(id, Rodeo { details })
   id
@@ -80,7 +80,7 @@ export mutation update(
   saved = access.rodeo(db, id)
   details = change.over(saved.details)
   if details.day != saved.details.day { check_not_past(details.day, tx.now) }
-  check_trucks(details)
+  check_trucks(saved.details, details)
 
   // A run only says which truck it was on by its letter, so a new name changes what every run
   // shows.
@@ -112,8 +112,18 @@ fn check_not_past(day: time.Date, now: Moment) {
   if day < time.date(now - 12h) { fail calls.invalid("That day has passed.", field: "day") }
 }
 
-fn check_trucks(details: Details) {
-  if as_read(details.truck_a) == as_read(details.truck_b) {
+// A truck can keep the name that it has, even if that would be refused now.
+fn check_trucks(was: Details?, details: Details) {
+  (is_a_new, is_b_new) = (was?.truck_a != details.truck_a, was?.truck_b != details.truck_b)
+  if is_a_new and flaw_in(details.truck_a) is some(why) {
+    fail calls.invalid(why, field: "truck_a")
+  }
+
+  if is_b_new and flaw_in(details.truck_b) is some(why) {
+    fail calls.invalid(why, field: "truck_b")
+  }
+
+  if (is_a_new or is_b_new) and as_read(details.truck_a) == as_read(details.truck_b) {
     fail calls.invalid(
       "Give the trucks different names, so that drivers can tell them apart.",
       field: "truck_b",
@@ -124,8 +134,13 @@ fn check_trucks(details: Details) {
 // Earlier names count too, or the two could be swapped by way of a third.
 fn check_not_swapped(saved: Rodeo, details: Details) {
   why = "The other truck has gone by that name, and runs have been entered, so they can't swap."
-  if has_gone_by(saved, :b, details.truck_a) { fail calls.invalid(why, field: "truck_a") }
-  if has_gone_by(saved, :a, details.truck_b) { fail calls.invalid(why, field: "truck_b") }
+  if details.truck_a != saved.details.truck_a and has_gone_by(saved, :b, details.truck_a) {
+    fail calls.invalid(why, field: "truck_a")
+  }
+
+  if details.truck_b != saved.details.truck_b and has_gone_by(saved, :a, details.truck_b) {
+    fail calls.invalid(why, field: "truck_b")
+  }
 }
 
 fn has_gone_by(saved: Rodeo, truck: Truck, name: Str) -> Bool {

@@ -157,3 +157,14 @@ test "a truck's name has to show, with no control character, and none that turns
       and e.message.contains(why)
   })
 }
+
+test "trucks keep the names that an earlier release saved, until each is given a new one" {
+  was = Details { ..details(), truck_a: "Linde\u{1}", truck_b: "Linde\u{2800}" }
+  now = each(
+    Details { ..was, name: "Dock Day" },
+    Details { ..was, truck_a: "Red" },
+    Details { ..was, truck_b: "Blue" },
+  )
+  expect check_trucks(was, now) succeeds
+  expect check_not_swapped(Rodeo { details: was }, now) succeeds
+}

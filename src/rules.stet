@@ -37,7 +37,9 @@ pub fn tells_trucks_apart(old_rodeo: Rodeo?, new_rodeo: Rodeo?, has_runs: Bool) 
   now = new_rodeo?.details else return true
   if old_rodeo is some(was) {
     if keeps_names(was.details, now) { return true }
-    if has_runs and (crosses(was.details, now) or was.renamings.any(it => crosses(it.from, now))) {
+    if has_runs
+        and (crosses(was.details, was.details, now)
+          or was.renamings.any(it => crosses(it.from, was.details, now))) {
       return false
     }
   }
@@ -45,8 +47,10 @@ pub fn tells_trucks_apart(old_rodeo: Rodeo?, new_rodeo: Rodeo?, has_runs: Bool) 
   not is_same_name(now.truck_a, now.truck_b)
 }
 
-fn crosses(earlier: Details, now: Details) -> Bool {
-  is_same_name(earlier.truck_b, now.truck_a) or is_same_name(earlier.truck_a, now.truck_b)
+// A truck that keeps its name takes none, whatever an earlier release let it be called.
+fn crosses(earlier: Details, was: Details, now: Details) -> Bool {
+  (now.truck_a != was.truck_a and is_same_name(earlier.truck_b, now.truck_a))
+    or (now.truck_b != was.truck_b and is_same_name(earlier.truck_a, now.truck_b))
 }
 
 // Whether each truck has the name that it had, or one that's fit to be given.

@@ -182,6 +182,17 @@ test "no person or truck is given a name that doesn't show, or that controls the
   expect after_naming(after_runs(1), "Toyota", name) == flawed
 }
 
+test "a name that an earlier release saved can stay while another is changed" {
+  var db = named(after_runs(1))
+  db.names.put("ed", "\u{202E}nna")
+  force_names(edit db, "Linde\u{2800}", "Toyota\u{1}")
+  expect broken_by("su", :supervisor, db, it => it.names.put("ed", each("\u{202E}nna", "Ed")))
+    is none
+  expect after_naming(db, "Red", "Toyota\u{1}") is none
+  expect after_naming(db, "Linde\u{2800}", "Blue") is none
+  expect after_naming(db, "Linde", "Toyota\u{1}") == same_name
+}
+
 test "names that a driver can tell apart are allowed" {
   (one, other) = each(("1.5 t", "15 t"), ("Truck 1", "Truck 2"), ("🔴", "🔵"), ("赤", "青"))
   expect after_naming(after_runs(1), one, other) is none
