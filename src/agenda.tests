@@ -210,6 +210,39 @@ test "a withdrawn driver whose last run is held up isn't given a target, or to b
   })
 }
 
+test "a supervisor is asked to review the entry that a withdrawn driver left unanswered" {
+  does_bo_accept = each(false, true)
+  play(() => {
+    yard = before_semifinal()
+    yard.drive([(1, "60.0")], semi)
+    yard.enter(:second, 2, "70.0", semi)
+    entered = yard.sheet(semi).heat
+    yard.withdraw("bo")
+    expect cues(yard.boss) == ["bo has been withdrawn without answering run 2. Review it."]
+    sheet = yard.sheet(semi)
+    expect sheet.heat == entered and sheet.heat.second?.status == :entered
+    expect sheet.log.all(line => line.by != "bo")
+
+    yard.drive_one(:third, 0, "62.0", semi)
+    for person in [yard.driver("ann"), copy yard.marshal] {
+      expect cues(person) == ["Waiting for a supervisor to review run 2."]
+    }
+
+    if does_bo_accept {
+      bo = yard.open_duel(yard.driver("bo"), semi)
+      bo.click("Accept")
+    } else {
+      pat = yard.boss.open_tab("/")
+      pat.click("ann v bo")
+      pat.click(css("#run-2 .primary", text: "Review"))
+      pat.type("Your ruling", "It stands.")
+      pat.click("Settle this run")
+    }
+
+    expect yard.sheet().upper.name == "ann" and cues(yard.boss) == ["Enter run 1, for ann."]
+  })
+}
+
 test "a supervisor is asked to decide between two withdrawn drivers" {
   play(() => {
     yard = drawn(["ann", "bo"])
