@@ -1,11 +1,11 @@
 import test_tabs { css }
 import server/scenarios { TestClient }
-import ../share/heat { Slot }
+import ../share/heat { Side, Slot }
 import ./account { joined }
 import ./lineup { rodeo_of }
 import ./main { play }
 import ./runs
-import ./yard { after_last_run, before_last_run, before_semifinal, drawn, score, semi }
+import ./yard { Yard, after_last_run, before_last_run, before_semifinal, drawn, score, semi }
 import ./people
 
 with scenarios, test_tabs
@@ -241,6 +241,69 @@ test "a supervisor is asked to review the entry that a withdrawn driver left una
 
     expect yard.sheet().upper.name == "ann" and cues(yard.boss) == ["Enter run 1, for ann."]
   })
+}
+
+// Those who are left do only what their home screens ask, and the driver who has gone does nothing.
+test "whenever a driver leaves, no screen waits for them, and the others are led to a result" {
+  set_time_limit(5m)
+  (leaver, runs_entered) = (each(Side.all), each(1..=4))
+  fewest = if runs_entered == 4 { 3 } else { 0 }  // The last run waits for the other three.
+  runs_accepted = each(fewest..runs_entered)
+  play(() => {
+    yard = drawn(["ann", "bo"])
+    for slot in Slot.all[..runs_entered] {
+      yard.enter(slot, slot.number, "50")
+      if slot.number <= runs_accepted { yard.accept(slot) }
+    }
+
+    (gone, rival) = if leaver is :upper { ("ann", "bo") } else { ("bo", "ann") }
+    yard.withdraw(gone)
+    people = [yard.driver(rival), copy yard.marshal, copy yard.boss]
+    while yard.sheet().heat.outcome() is :open {
+      expect_no_wait_for(yard, people, leaver, gone)
+      is_anyone_asked = people.any(person => does_as_asked(yard, person))
+      expect is_anyone_asked
+    }
+  })
+}
+
+fn expect_no_wait_for(yard: Yard, people: [TestClient], leaver: Side, gone: Str) {
+  for person in people {
+    expect cues(person).all(it => not it.contains("Waiting for {gone}"))
+  }
+
+  tab = yard.open_duel(yard.marshal)
+  unanswered = slots_with_entries(yard).filter(slot => slot.side == leaver)
+  for slot in unanswered {
+    expect tab.texts(css("#run-{slot.number} .state .badge")) == ["Waiting for a supervisor"]
+  }
+
+  tab.visit("/rodeos/{yard.id}/board")
+  expect tab.texts(css(".stage")) == [if unanswered.is_empty() { "Under way" } else { "In review" }]
+  expect not tab.has_text(css(".now"), "Up next: {gone}")
+  tab.close()
+}
+
+fn slots_with_entries(yard: Yard) -> List<Slot> {
+  heat = yard.sheet().heat
+  Slot.all.filter(slot => heat.run(slot)?.status == :entered)
+}
+
+// Returns false if they're asked to do nothing.
+fn does_as_asked(yard: Yard, person: TestClient) -> Bool {
+  prompt = cues(person).first() else return false
+  slot = Slot.all.first_where(it => prompt.contains("run {it.number}")) else return false
+  if prompt.starts_with("Enter") {
+    person.send(Server.runs.enter(yard.seen(slot), score(slot.number, "50")))
+  } else if prompt.starts_with("Check your entry") {
+    person.send(Server.runs.accept(yard.seen(slot)))
+  } else if prompt.ends_with("Review it.") {
+    person.send(yard.ruling(slot, score(slot.number, "50")))
+  } else {
+    return false
+  }
+
+  true
 }
 
 test "a supervisor is asked to decide between two withdrawn drivers" {
