@@ -52,6 +52,7 @@ Each says what the app does today.
 - The driver has to be still in a drawn rodeo. A withdrawal has a note that everyone can read, is for that rodeo alone, and can't be undone.
 - A withdrawal never changes a run that was already entered, or makes a result official. Nor does a withdrawn driver's run 1: the two results before it stay open until the rival's first entry, or a ruling on a forfeit.
 - Each run that the driver has left is a *forfeit*. It's recorded as a reviewed "Did not finish" just when a marshal could otherwise have entered it, so it waits for a protest or a new target as any run does. An official confirms that target, though there's nobody to tell. A marshal's entry for it is refused.
+- From a driver's withdrawal on, supervisors outside the duel are asked to review any entry that the driver has left unanswered. Every screen says that it waits for a supervisor, and the bracket says "In review". The entry itself doesn't change, and the driver can still accept it.
 - The rival still drives both trucks.
 - The log of each of the driver's duels in that rodeo says who withdrew them, when and why.
 

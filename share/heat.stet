@@ -28,6 +28,11 @@ pub data Run { score: Score, status: Status, revision: Int = 1, is_forfeit: Bool
 
 pub fn Run.is_settled(self) -> Bool { @status is :accepted | :reviewed }
 
+// Nobody waits for a withdrawn driver to answer an entry, though they still may.
+pub fn Run.awaits_review(self, is_driver_withdrawn: Bool) -> Bool {
+  @status is :disputed or (@status is :entered and is_driver_withdrawn)
+}
+
 pub data Heat {
   first: Run? = none,
   second: Run? = none,

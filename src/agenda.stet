@@ -6,7 +6,7 @@ import ../share/heat { Slot, Status }
 import ../share/scoring { Score, Target }
 import ./access
 import ./account
-import ./duel { Action, Duel, Protest }
+import ./duel { Action, Duel, Protest, Withdrawals }
 import ./rodeo { Details }
 import ./runs
 import ./state { State }
@@ -16,7 +16,7 @@ pub type Cue =
   | check_entry(Slot, Score)
   | drive_last(target: Target, has_changed: Bool)
   | drive(Slot)
-  | review(Slot)
+  | review(slot: Slot, is_requested: Bool)
   | hear_protest(protest: Protest, may_rule: Bool)
   | declare
   | open_to_protest
@@ -76,7 +76,7 @@ export query get(user: User, db: State) -> List<Item> {
     item => (
       not item.is_mine,
       item.cue is :open_to_protest,
-      item.cue is not :review(_) | :hear_protest(_, _) | :confirm_target | :break_tie | :declare,
+      item.cue is not :review(_, _) | :hear_protest(_, _) | :confirm_target | :break_tie | :declare,
       not item.is_started,
     )
   )
@@ -89,12 +89,14 @@ fn cue(db: State, user: User, rodeo_id: Str, number: DuelNumber, duel: Duel) -> 
     if may(user, duel, :accept, slot) { return :check_entry(slot, run.score) }
   }
 
-  for slot in slots_with(duel, :disputed) {
-    if may(user, duel, :review, slot) { return :review(slot) }
+  withdrawals = db.withdrawals_in(rodeo_id, duel)
+  for slot in duel.awaiting_review(withdrawals) {
+    if may(user, duel, :review, slot) {
+      return :review(slot, duel.heat.run(slot)?.status == :disputed)
+    }
   }
 
   if protest_to_hear(user, duel) is some(hearing) { return hearing }
-  withdrawals = db.withdrawals_in(rodeo_id, duel)
   if access.may_start_run_off(user, duel, withdrawals) { return :start_run_off }
   if withdrawals.has_both() and duel.heat.outcome() is :dead_heat {
     return if may(user, duel, :review, :last) { :break_tie } else { :wait_for_tie_break }
@@ -107,7 +109,7 @@ fn cue(db: State, user: User, rodeo_id: Str, number: DuelNumber, duel: Duel) -> 
     return :drive_last(target, duel.heat.target_changes > 0)
   }
 
-  slot = duel.heat.up_next() else return hold_up(duel)
+  slot = duel.heat.up_next() else return hold_up(duel, withdrawals)
   if runs.hold_up(db, rodeo_id, number, duel, slot) is not none { return :wait_for_protest }
   if duel.driver(slot.side) == user.id { return :drive(slot) }
   if may(user, duel, :enter, slot) { :enter(slot) } else { :wait_for_run(slot) }
@@ -135,9 +137,12 @@ fn may(user: User, duel: Duel, action: Action, slot: Slot) -> Bool {
 }
 
 // Why nobody can drive.
-fn hold_up(duel: Duel) -> Cue {
-  if slots_with(duel, :entered).first() is some(slot) { return :wait_for_driver(slot) }
-  if slots_with(duel, :disputed).first() is some(slot) { return :wait_for_review(slot) }
+fn hold_up(duel: Duel, withdrawals: Withdrawals) -> Cue {
+  if slots_with(duel, :entered).first_where(it => not withdrawals.has(it.side)) is some(slot) {
+    return :wait_for_driver(slot)
+  }
+
+  if duel.awaiting_review(withdrawals).first() is some(slot) { return :wait_for_review(slot) }
   if duel.is_under_protest() { return :wait_for_protest }
   if duel.heat.awaits_confirmation { :wait_for_confirmation } else { :wait_for_run_off }
 }

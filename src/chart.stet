@@ -110,11 +110,10 @@ fn entrant(
 fn stage(db: State, rodeo_id: Str, number: DuelNumber, duel: Duel) -> Stage {
   if duel.is_under_protest() { return :under_protest }
   if db.protested_feeder(rodeo_id, number) is not none { return :on_hold }
-  heat = duel.heat
-  match heat.outcome() {
+  match duel.heat.outcome() {
     :won(_) => :decided
     :dead_heat => :dead_heat
-    :open if Slot.all.any(slot => heat.run(slot)?.status == :disputed) => :in_review
+    :open if not duel.awaiting_review(db.withdrawals_in(rodeo_id, duel)).is_empty() => :in_review
     :open => if db.has_begun(rodeo_id, number) { :under_way } else { :ready }
   }
 }

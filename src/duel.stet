@@ -114,6 +114,12 @@ pub fn Duel.open_protests_of(self, slot: Slot) -> List<Protest> {
   @open_protests.filter(it => it.slot == slot)
 }
 
+pub fn Duel.awaiting_review(self, withdrawals: Withdrawals) -> List<Slot> {
+  Slot.all.filter(
+    slot => @heat.run(slot) is some(run) and run.awaits_review(withdrawals.has(slot.side))
+  )
+}
+
 // Returns why this can't be done to a run as things stand, or none if it can. Who may do it is for
 // access.stet to say.
 pub fn Duel.refusal(self, action: Action, slot: Slot, is_official: Bool) -> Str? {

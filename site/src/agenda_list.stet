@@ -31,7 +31,7 @@ view AgendaCard(item: Item) {
       item.cue is :check_entry(_, _)
         | :drive(_)
         | :drive_last(_, _)
-        | :review(_)
+        | :review(_, _)
         | :hear_protest(_, _)
         | :break_tie
         | :declare
@@ -66,7 +66,7 @@ view AgendaCard(item: Item) {
 // On a phone, the run that needs attention may be a long way down its screen.
 fn address(item: Item) -> Href {
   match item.cue {
-    :check_entry(slot, _) | :review(slot) | :enter(slot) =>
+    :check_entry(slot, _) | :review(slot, _) | :enter(slot) =>
       "/rodeos/{item.rodeo_id}/duels/{item.number}#run-{slot.number}"
     :hear_protest(protest, may_rule) => "/rodeos/{item.rodeo_id}/duels/{item.number}#run-{if may_rule { protest.slot.number } else { Slot.last.number }}"
     else => "/rodeos/{item.rodeo_id}/duels/{item.number}"
@@ -79,7 +79,9 @@ fn prompt(item: Item) -> Text {
     :drive_last(:out_of_reach, _) => "You have the last run, though it can't win you the duel."
     :drive_last(_, _) => "You have the last run. To win, you need:"
     :drive(slot) => "You're up next, for run {slot.number}."
-    :review(slot) => "{driver(item, slot)} has asked for a review of run {slot.number}."
+    :review(slot, true) => "{driver(item, slot)} has asked for a review of run {slot.number}."
+    :review(slot, false) =>
+      "{driver(item, slot)} has been withdrawn without answering run {slot.number}. Review it."
     :hear_protest(protest, true) => "{protested(item, protest)}."
     :hear_protest(protest, false) => "{protested(item, protest)}. Run 4 has to be settled first."
     :declare => "The final is decided. Declare the result official."

@@ -18,6 +18,8 @@ pub view RunActions(sheet: Sheet, offer: Offer) {
   live decision = calls.deciding_on(offer.turn)
   live actions = offer.actions
   live status = offer.turn.run?.status
+  live is_withdrawn = sheet.withdrawn.has(offer.turn.slot.side)
+  live awaits_review = offer.turn.run is some(run) and run.awaits_review(@is_withdrawn)
   var open: OpenForm? = none
 
   if @actions.has(:enter) {
@@ -51,9 +53,7 @@ pub view RunActions(sheet: Sheet, offer: Offer) {
       }
       if @actions.has(:review) {
         <button
-          class={
-            if @status == :disputed or not offer.protests.is_empty() { "primary" } else { "small" }
-          }
+          class={if @awaits_review or not offer.protests.is_empty() { "primary" } else { "small" }}
           on.click={@open = :ruling}
         >
           "Review"

@@ -29,7 +29,8 @@ pub view RunCard(sheet: Sheet, offer: Offer) {
     <div class="row state">
       if offer.turn.run is some(run) {
         <RunScore score={run.score}/>
-        <span class="badge end {tone(run.status)}">{status_label(run.status)}</span>
+        shown = if run.awaits_review(@is_withdrawn) { Status.disputed } else { run.status }
+        <span class="badge end {tone(shown)}">{status_label(shown)}</span>
       } else if offer.actions.has(:enter) and sheet.hold_up is some(why) {
         <p class="hold-up" role="alert"><b>"This run has to wait "</b><span>{why}</span></p>
       } else if offer.actions.has(:enter) and sheet.withdrawn.first() is some(side) {
