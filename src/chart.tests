@@ -4,7 +4,7 @@ import ./account { joined }
 import ./lineup { rodeo_of }
 import ./main { play }
 import ./runs
-import ./yard { drawn }
+import ./yard { Yard, drawn, shows }
 
 with scenarios, test_tabs
 
@@ -161,5 +161,46 @@ test "a bracket fills the big screen without running off it, however small it is
     expect boxes.any(box => box.x + box.width >= 1850.0)
       and not tab.overflows_horizontally(css(".bracket"))
     expect boxes.sum(box => box.width * box.height) >= 0.2 * frame.width * 1080.0
+  })
+}
+
+fn numbered_drivers(count: Int) -> Yard {
+  drawn(List.filled_by(count, i => "driver{i + 1}").map(name => name[..]))
+}
+
+fn duel_numbers(yard: Yard) -> List<Int> {
+  yard.boss.send(Server.chart.get(yard.id)).pairings.map(it => Int(it.number))
+}
+
+// Nothing may be off the screen, or cut off by the bracket's own edge.
+fn expect_in_view(tab: BrowserTab, selector: Str, screens: [(Int, Int)]) {
+  for (width, height) in screens {
+    tab.resize(width, height)
+    expect not tab.overflows_horizontally(css(".bracket"))
+    for box in tab.bounding_boxes(css(selector)) {
+      expect box.x >= 0.0 and box.x + box.width <= F64(width)
+      expect box.y >= 0.0 and box.y + box.height <= F64(height)
+    }
+  }
+}
+
+test "a projector shows all of 16 drivers' duels, and the latest one's score and target" {
+  set_time_limit(5m)
+  (screens, parts) = ([(1280, 720), (1024, 768), (1920, 1080)], ".pairing, .now > *")
+  play(() => {
+    yard = numbered_drivers(16)
+    numbers = duel_numbers(yard)
+    yard.drive([(2, "60"), (1, "70"), (1, "71")], numbers[0])
+    tab = yard.marshal.open_tab("/rodeos/{yard.id}/board")
+    expect tab.count(css(".pairing")) == 15 and tab.count(css(".scoreboard, .target li")) == 3
+    expect_in_view(tab, parts, screens)
+
+    yard.drive_one(:last, 3, "62", numbers[0])
+    for number in numbers[1..] {
+      yard.drive([(0, "60"), (0, "70"), (0, "71"), (0, "62")], number)
+    }
+
+    expect shows(tab, ".verdict h2", ["driver1 is the provisional champion"])
+    expect_in_view(tab, parts, screens)
   })
 }
