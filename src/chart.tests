@@ -1,3 +1,4 @@
+import calls
 import test_tabs { BrowserTab, becomes_true, css, wait }
 import server/scenarios
 import ./account { joined }
@@ -5,6 +6,7 @@ import ./lineup { rodeo_of }
 import ./main { play }
 import ./runs
 import ./yard { Yard, drawn, shows }
+import ./people
 
 with scenarios, test_tabs
 
@@ -202,5 +204,46 @@ test "a projector shows all of 16 drivers' duels, and the latest one's score and
 
     expect shows(tab, ".verdict h2", ["driver1 is the provisional champion"])
     expect_in_view(tab, parts, screens)
+  })
+}
+
+const televisions = [
+  (1024, 768), (1280, 720), (1280, 1024), (1366, 768), (1920, 1080), (2560, 1080), (3840, 2160),
+]
+
+// These are the ends of each depth of bracket. The longest names make the score beside it tallest.
+test "every duel that the big screen draws is wholly in view, whatever the rodeo and the screen" {
+  set_time_limit(5m)
+  size = each(2, 3, 4, 5, 8, 9, 16, 17, 128)
+  play(() => {
+    yard = numbered_drivers(size)
+    number = duel_numbers(yard)[0]
+    tab = yard.marshal.open_tab("/rodeos/{yard.id}/board")
+    expect_in_view(tab, ".pairing", televisions)
+
+    yard.drive([(2, "60"), (1, "70"), (1, "71")], number)
+    sheet = yard.sheet(number)
+    yard.protest(sheet.upper.name, :first, number)
+    yard.withdraw(sheet.lower.name)
+    for driver in [sheet.upper, sheet.lower] {
+      longest = driver.name.pad_end(100, fill: 'W')
+      _ = yard.boss.send(Server.people.rename(driver.id, calls.Edit.of(driver.name, longest)))
+    }
+
+    tab.reload()
+    expect_in_view(tab, ".pairing", televisions)
+  })
+}
+
+// Each box is one line of type.
+test "at 1920x1080 the type is large enough for the crowd" {
+  set_time_limit(5m)
+  play(() => {
+    yard = numbered_drivers(16)
+    yard.drive([(0, "60")], number: 8)
+    tab = yard.marshal.open_tab("/rodeos/{yard.id}/board")
+    tab.resize(1920, 1080)
+    expect tab.bounding_boxes(css(".name")).all(box => box.height >= 23.4)
+    expect tab.bounding_boxes(css(".tally h2")).all(box => box.height >= 48.0)
   })
 }
