@@ -94,6 +94,7 @@ Each says what the app does today.
 - A ruling's form gives the old target and the new, if the score that's typed would change it. If the form gave no such warning, and by the time it arrives the ruling would change the target, it's refused.
 - From a change until the last run is entered, the duel's screen, the big screen and that driver's home screen say that the target has changed, even once it's confirmed.
 - The bracket shows a duel that waits for an earlier one's protest as "On hold". The big screen names any duel under protest that it has no room to draw.
+- The big screen draws up to four rounds, around the latest duel. In a window that's at least 1024 pixels wide, every duel that it draws is wholly in view, and the type shrinks with the window to allow that. Very long names can still push the latest duel's score and target off the bottom.
 - The bracket says "Withdrawn" in place of a withdrawn driver's totals, which are still on each duel's screen.
 - On a phone, the run that a marshal can enter comes first on the duel's screen, ahead of the score and the other runs. If a protest holds it up, that's said boldly above the clock, and the buttons don't move.
 - A run can't be entered while its clock is running. The marshal is told why, and the clock and the count stay. Canceling the clock keeps the time that's in the field.

@@ -232,6 +232,8 @@ test "every duel that the big screen draws is wholly in view, whatever the rodeo
 
     tab.reload()
     expect_in_view(tab, ".pairing", televisions)
+    frame = tab.bounding_box(css(".bracket"))
+    expect tab.bounding_boxes(css(".now > *")).all(box => not box.overlaps(frame))
   })
 }
 
