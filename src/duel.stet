@@ -256,6 +256,11 @@ pub fn Duel.with_forfeits(self, withdrawals: Withdrawals) -> Duel {
   claim result.awaits_declaration == (@awaits_declaration or result.heat != @heat)
   claim result.winner() == @winner_with_forfeits(withdrawals)
 
+  // Nor does it forget who has protested, a run-off, a change of target or anything in the log.
+  claim result.protests == @protests and result.run_offs == @run_offs
+  claim result.heat.target_changes == @heat.target_changes
+  claim result.log.size >= @log.size and result.log[..@log.size] == @log
+
   now = @heat_with_forfeits(withdrawals)
   Duel {
     ..self,

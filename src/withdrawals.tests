@@ -215,12 +215,41 @@ test "two withdrawn drivers get no run-off, and a supervisor scores one ahead" {
   })
 }
 
-test "a driver who is withdrawn after a dead heat forfeits the run-off" {
+test "a forfeit doesn't let a driver protest a run twice" {
   play(() => {
-    yard = after_last_run(0, "61.0")
+    yard = before_last_run()
+    yard.protest("ann", :first, semi)
+    yard.rule(:first, 0, "60.0", semi)
+    yard.withdraw("bo")
+    expect forfeits(yard, semi) == [4] and yard.sheet().upper.name == "ann"
+
+    ann = yard.open_duel(yard.driver("ann"), semi)
+    expect [1, 2, 3, 4].map(run => ann.count(css("#run-{run} button", text: "Protest")))
+      == [0, 1, 1, 1]
+    expect yard.protest("ann", :first, semi) fails e
+      and e.message == "You've already protested that run."
+    yard.protest("ann", :third, semi)
+    expect yard.sheet(semi).offers.map(offer => offer.protests.size) == [0, 0, 1, 0]
+  })
+}
+
+test "a driver who is withdrawn after a dead heat forfeits the run-off, which is still a run-off" {
+  play(() => {
+    yard = before_semifinal()
+    yard.drive_one(:first, 0, "60.0", semi)
+    stale = Server.runs.enter(yard.seen(:second, semi), score(0, "70.0"))
+    for (slot, time) in [(Slot.second, "70.0"), (Slot.third, "71.0"), (Slot.last, "61.0")] {
+      yard.drive_one(slot, 0, time, semi)
+    }
+
     yard.withdraw("ann")
-    yard.marshal.send(Server.runs.start_run_off(yard.seen(:last, semi)))
+    mo = yard.open_duel(yard.marshal, semi)
+    mo.click("Start the run-off")
+    expect mo.texts(css("h1")) == ["Semifinal 1, run-off"]
+    expect mo.has_text(css("#run-1 .score"), "Did not finish")
     expect forfeits(yard, semi) == [1] and offered(yard, semi) == [2]
+    expect yard.marshal.send(stale) fails e
+      and e.message == "A run-off has started since you saw this run."
   })
 }
 
