@@ -67,6 +67,21 @@ test "a supervisor's list has reviews first, and drops a duel once it's decided"
   })
 }
 
+test "a marshal's list has a new target first and marked as urgent, and then duels that have begun" {
+  play(() => {
+    yard = drawn(["ann", "bo", "cy", "di", "ed", "flo", "gus", "hal"])
+    yard.drive([(0, "50")], number: 5)
+    yard.drive([(0, "60"), (0, "70"), (0, "71")], number: 6)
+    yard.rule(:third, 0, "72", number: 6)
+    yard.drive([(0, "50"), (0, "50"), (0, "50"), (0, "50")], number: 7)
+
+    tab = yard.marshal.open_tab("/")
+    expect tab.texts(css(".agenda small"))
+      == [3, 2, 4, 1].map(place => "Spring Rodeo · Quarterfinal {place}")
+    expect tab.texts(css(".urgent small")) == ["Spring Rodeo · Quarterfinal 3"]
+  })
+}
+
 test "a rodeo that's over, or isn't drawn yet, doesn't hide the duels of a later one" {
   play(() => {
     yard = drawn(["ann", "bo"])

@@ -460,6 +460,22 @@ test "a stray tap can be taken back whatever is pressed next, and that loses no 
   })
 }
 
+test "in a correction, Did not finish has no Undo, and Cancel takes it back" {
+  play(() => {
+    yard = drawn(["ann", "bo"])
+    yard.enter(:first, 1, "60.0")
+    (entered, tab) = (yard.sheet(), yard.open_duel(yard.marshal))
+    tab.click("Correct")
+    tab.click(css("#run-1 button", text: "Did not finish"))
+    expect tab.value(css("#run-1 [name=time]")) == "59:59.99" and not tab.is_visible(take_back)
+    tab.click("Cancel")
+    expect yard.sheet() == entered
+    tab.click("Correct")
+    expect tab.value(css("#run-1 [name=time]")) == "1:00.00"
+    expect tab.value(css("#run-1 input[name=touches]")) == "1"
+  })
+}
+
 test "a clock that's started after its truck was renamed outlasts a reload, or a look at the bracket" {
   is_reloaded = each(true, false)
   play(() => {

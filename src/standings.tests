@@ -10,6 +10,10 @@ fn rows(tab: BrowserTab) -> List<Text> {
   tab.texts(css("tbody td")).chunks(7).map(cells => cells.join(" | "))
 }
 
+fn rows_of(yard: Yard) -> List<Text> {
+  rows(yard.marshal.open_tab("/rodeos/{yard.id}?tab=standings"))
+}
+
 test "the standings add up each driver's settled runs, and rank them by how far they got" {
   play(() => {
     yard = drawn(["ann", "bo", "cy", "di"])
@@ -32,6 +36,20 @@ test "the standings add up each driver's settled runs, and rank them by how far 
     tab.reload()
     expect rows(tab)[..2]
       == ["bo | Champion | 2 | 4 | 1 | 3 | 0:10.00", "di | Runner-up | 1 | 4 | 2 | 3 | 0:59.50"]
+  })
+}
+
+test "the higher seed comes first if the touches are level, though the other was quicker" {
+  play(() => {
+    yard = drawn(["ann", "cy", "di", "bo"])
+    yard.drive([(0, "50.0"), (1, "90.0"), (0, "50.0"), (2, "90.0")], number: 3)
+    yard.drive([(0, "50.0"), (1, "40.0"), (0, "50.0"), (2, "40.0")], semi)
+    expect rows_of(yard) == [
+      "ann | Still in | 1 | 2 | 0 | 2 | 0:50.00",
+      "cy | Still in | 1 | 2 | 0 | 2 | 0:50.00",
+      "di | Out in the semifinals | 0 | 2 | 3 | 0 | –",
+      "bo | Out in the semifinals | 0 | 2 | 3 | 0 | –",
+    ]
   })
 }
 
@@ -69,10 +87,6 @@ test "a run that's in review doesn't count until the supervisor has ruled" {
 }
 
 // ## Withdrawals
-
-fn rows_of(yard: Yard) -> List<Text> {
-  rows(yard.marshal.open_tab("/rodeos/{yard.id}?tab=standings"))
-}
 
 test "a withdrawn driver isn't charged for his forfeits, and is last of those out in that round" {
   play(() => {

@@ -4,7 +4,7 @@ import test_tabs { becomes_true, css, wait }
 import server/scenarios { kill, start }
 import ../share/heat { Slot }
 import ../share/scoring { did_not_finish }
-import ./lineup { draw, rodeo_of }
+import ./lineup { draw, rodeo_of, seen_seeding }
 import ./main { play }
 import ./people
 import ./rodeos
@@ -194,6 +194,34 @@ test "a forfeit that opens the final leaves the semifinals open to protests, and
   })
 }
 
+test "a ruling on a forfeit begins the final, and so makes both semifinals official" {
+  play(() => {
+    yard = after_last_run(0, "62.0")
+    yard.withdraw("ann")
+    expect forfeits(yard) == [1] and [semi, 3].all(number => not yard.sheet(number).is_official)
+    yard.boss.send(yard.ruling(:first, did_not_finish))
+    expect [semi, 3].all(number => yard.sheet(number).is_official)
+    expect yard.protest("di", :first, number: 3) fails e
+      and e.message == "This result is official, so it can't be protested."
+  })
+}
+
+test "a withdrawn driver goes through if his rival touches more cones, and the form warns of it" {
+  play(() => {
+    yard = before_semifinal()
+    yard.drive([(99, "59:59.99"), (0, "60.0")], semi)
+    yard.withdraw("bo")
+    mo = yard.open_duel(yard.marshal, semi)
+    mo.type("Time", "60.0")
+    mo.click("One more touch")
+    expect mo.texts(css(".consequence")) == ["With this score: bo wins on touches, 99 to 100."]
+    mo.click("Enter run")
+    yard.accept(:third, semi)
+    expect shows(mo, ".verdict h2", ["bo goes through to the final"])
+    expect yard.sheet().upper.name == "bo"
+  })
+}
+
 test "whoever takes a withdrawn finalist's place on a ruling doesn't get her forfeit" {
   play(() => {
     yard = after_last_run(0, "62.0")
@@ -257,14 +285,26 @@ test "undoing the draw doesn't undo a withdrawal, and the rodeo can still be del
   play(() => {
     yard = drawn(["ann", "bo"])
     yard.withdraw("ann")
-    yard.boss.send(
-      Server.lineup.undo_draw(calls.Seen.of(yard.boss.send(Server.lineup.get(yard.id)).seeding))
-    )
+    yard.boss.send(Server.lineup.undo_draw(seen_seeding(yard.id)))
     draw(yard.id)
     expect forfeits(yard) == [1]
     yard.boss.send(
       Server.rodeos.delete(calls.Seen.of(yard.boss.send(Server.rodeos.overview(yard.id)).summary))
     )
+  })
+}
+
+test "a withdrawal stands if its supervisor joins a new draw, though she can then make no more" {
+  play(() => {
+    yard = drawn(["ann", "bo"])
+    yard.withdraw("bo")
+    yard.boss.send(Server.lineup.undo_draw(seen_seeding(yard.id)))
+    yard.boss.send(Server.lineup.sign_up(yard.id))
+    draw(yard.id)
+    sheet = yard.sheet(3)
+    expect (sheet.name, sheet.upper.name, sheet.lower.name) == ("Semifinal 1", "bo", "Supervisor")
+    expect sheet.withdrawn == [:upper] and forfeits(yard, 3) == [1]
+    expect yard.withdraw("ann") fails e and e.message == ask_another
   })
 }
 
