@@ -4,8 +4,9 @@ import ../share/heat { Heat, Run, Slot, TargetChange }
 import ./duel { Action, Duel, ResultChange, Step }
 import ./rodeo { Details, Renaming, Rodeo, as_read, flaw_in }
 import ./roles { Role }
+import ./state { UserName }
 
-// ## Rodeos
+// ## Lineups
 
 // All that someone who isn't a supervisor can do to a rodeo is join or leave it, before the draw.
 // They join as the last seed.
@@ -24,7 +25,19 @@ pub fn keeps_draw(old_rodeo: Rodeo?, new_rodeo: Rodeo?) -> Bool {
   new_rodeo is some(now) and now.lineup == was.lineup and now.is_drawn == was.is_drawn
 }
 
-// ## Trucks
+// ## Names
+
+// Whether someone has the name that they had, or one that's fit to be given.
+pub fn names_person_plainly(was: UserName?, now: UserName?) -> Bool {
+  now == was or flaw_in(now else return true) is none
+}
+
+// Whether each truck has the name that it had, or one that's fit to be given.
+pub fn names_trucks_plainly(old_rodeo: Rodeo?, new_rodeo: Rodeo?) -> Bool {
+  now = new_rodeo?.details else return true
+  (old_rodeo?.details.truck_a == now.truck_a or flaw_in(now.truck_a) is none)
+    and (old_rodeo?.details.truck_b == now.truck_b or flaw_in(now.truck_b) is none)
+}
 
 fn keeps_names(was: Details, now: Details) -> Bool {
   now.truck_a == was.truck_a and now.truck_b == was.truck_b
@@ -37,27 +50,18 @@ pub fn tells_trucks_apart(old_rodeo: Rodeo?, new_rodeo: Rodeo?, has_runs: Bool) 
   now = new_rodeo?.details else return true
   if old_rodeo is some(was) {
     if keeps_names(was.details, now) { return true }
-    if has_runs
-        and (crosses(was.details, was.details, now)
-          or was.renamings.any(it => crosses(it.from, was.details, now))) {
-      return false
-    }
+    if has_runs and takes_others_name(was, now) { return false }
   }
 
   not is_same_name(now.truck_a, now.truck_b)
 }
 
 // A truck that keeps its name takes none, whatever an earlier release let it be called.
-fn crosses(earlier: Details, was: Details, now: Details) -> Bool {
-  (now.truck_a != was.truck_a and is_same_name(earlier.truck_b, now.truck_a))
-    or (now.truck_b != was.truck_b and is_same_name(earlier.truck_a, now.truck_b))
-}
-
-// Whether each truck has the name that it had, or one that's fit to be given.
-pub fn names_trucks_plainly(old_rodeo: Rodeo?, new_rodeo: Rodeo?) -> Bool {
-  now = new_rodeo?.details else return true
-  (old_rodeo?.details.truck_a == now.truck_a or flaw_in(now.truck_a) is none)
-    and (old_rodeo?.details.truck_b == now.truck_b or flaw_in(now.truck_b) is none)
+fn takes_others_name(was: Rodeo, now: Details) -> Bool {
+  used = [copy was.details] + was.renamings.map(it => it.from)
+  (now.truck_a != was.details.truck_a and used.any(it => is_same_name(it.truck_b, now.truck_a)))
+    or (now.truck_b != was.details.truck_b
+      and used.any(it => is_same_name(it.truck_a, now.truck_b)))
 }
 
 // Whether the record of renamings gained just this one, if it's due, and lost nothing.
