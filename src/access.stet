@@ -1,11 +1,15 @@
 // Who may see and do what. Queries and mutations get their rows from these functions, and don't
 // test the user themselves. An export that only supervisors may call takes `Staff`.
+//
+// Screens ask the `may_` functions what to offer. Those about a duel also go by refusals.stet, as
+// the calls do.
 import calls
 import server/backend { User }
 import server/private_rows { Private }
 import ../share/heat { Slot }
 import ../share/bracket { DuelNumber }
 import ./duel { Action, Duel, Protest, Withdrawals }
+import ./refusals { Setting }
 import ./rodeo { Rodeo }
 import ./roles { Role }
 import ./state { Objection, State }
@@ -72,10 +76,18 @@ pub fn has_part_in(user: User, saved: Duel) -> Bool {
   standing(user, saved, :first) is not :onlooker
 }
 
-// The screens ask this, so they offer only what the server would allow.
-pub fn may_now(user: User, saved: Duel, action: Action, slot: Slot, is_official: Bool) -> Bool {
-  refusal(action, standing(user, saved, slot)) is none
-    and saved.refusal(action, slot, is_official) is none
+pub fn may_now(user: User, saved: Duel, setting: Setting, action: Action, slot: Slot) -> Bool {
+  if refusal(action, standing(user, saved, slot)) is not none { return false }
+  if action is :enter { return has_entry_form(saved, setting, slot) }
+  refusals.of_action(saved.heat, action, slot, setting.is_official) is none
+}
+
+// A run keeps its form while a protest holds it up, since it may be under way. So if that holds up
+// a forfeit of run 1, the form is run 2's.
+fn has_entry_form(saved: Duel, setting: Setting, slot: Slot) -> Bool {
+  once_resumed = saved.heat_with_forfeits(setting.withdrawals)
+  not setting.withdrawals.has(slot.side)
+    and refusals.of_action(once_resumed, :enter, slot, setting.is_official) is none
 }
 
 // Returns the duel if it's for this user to do `action` to that run.
@@ -100,28 +112,7 @@ pub fn may_confirm_target(user: User, saved: Duel) -> Bool {
 // Whoever may enter a duel's runs may start its run-off.
 pub fn may_start_run_off(user: User, saved: Duel, withdrawals: Withdrawals) -> Bool {
   refusal(:enter, standing(user, saved, :first)) is none
-    and saved.heat.outcome() is :dead_heat
-    and not withdrawals.has_both()
-    and not saved.is_under_protest()
-}
-
-pub fn duel_to_run_off(db: State, user: User, rodeo_id: Str, number: DuelNumber) -> Duel {
-  saved = duel_to_change(db, user, rodeo_id, number, :enter, :first)
-  if saved.heat.outcome() is not :dead_heat {
-    fail calls.invalid("This duel isn't a dead heat. Its run-off may have started already.")
-  }
-
-  if db.withdrawals_in(rodeo_id, saved).has_both() {
-    fail calls.invalid("Both drivers have been withdrawn, so a supervisor has to score one ahead.")
-  }
-
-  if saved.is_under_protest() {
-    fail calls.invalid(
-      "This duel is under protest, so its run-off waits for a supervisor's ruling."
-    )
-  }
-
-  saved
+    and refusals.of_run_off(saved, withdrawals) is none
 }
 
 // ## Protests
@@ -133,9 +124,9 @@ pub fn protest_by(user: User, saved: Duel, slot: Slot) -> Protest {
   Protest { slot, side }
 }
 
-pub fn may_protest(user: User, saved: Duel, slot: Slot, is_official: Bool) -> Bool {
+pub fn may_protest(user: User, saved: Duel, setting: Setting, slot: Slot) -> Bool {
   saved.side_of(user.id) is some(side)
-    and saved.refusal_of_protest(Protest { slot, side }, is_official) is none
+    and refusals.of_protest(saved, Protest { slot, side }, setting) is none
 }
 
 pub fn hears_protests(user: User, saved: Duel) -> Bool {
@@ -144,28 +135,24 @@ pub fn hears_protests(user: User, saved: Duel) -> Bool {
 
 // ## Withdrawals
 
-// A forfeit may hand a duel to anyone who is left, even one who has lost it, if a ruling follows.
+fn refusal_to_withdraw(db: State, user: User, rodeo_id: Str) -> Str? {
+  if not is_supervisor(user) { return "Only a supervisor can withdraw a driver." }
+
+  // A forfeit may hand a duel to anyone who is left, even one who has lost it, if a ruling follows.
+  if db.could_still_win(rodeo_id, user.id) {
+    return "You can't withdraw anyone from this rodeo until you're officially out of it. Ask another supervisor."
+  }
+
+  none
+}
+
 pub fn may_withdraw(db: State, user: User, rodeo_id: Str) -> Bool {
-  is_supervisor(user) and not db.could_still_win(rodeo_id, user.id)
+  refusal_to_withdraw(db, user, rodeo_id) is none
 }
 
 pub fn rodeo_to_withdraw_from(db: State, user: User, rodeo_id: Str) -> Rodeo {
-  if not is_supervisor(user) {
-    fail calls.forbidden("Only a supervisor can withdraw a driver.")
-  }
-
-  if not may_withdraw(db, user, rodeo_id) {
-    fail calls.forbidden(
-      "You can't withdraw anyone from this rodeo until you're officially out of it. Ask another supervisor."
-    )
-  }
-
+  if refusal_to_withdraw(db, user, rodeo_id) is some(why) { fail calls.forbidden(why) }
   rodeo(db, rodeo_id)
-}
-
-pub fn withdrawable(db: State, supervisor_id: Str, rodeo_id: Str) -> List<Text> {
-  if db.could_still_win(rodeo_id, supervisor_id) { return [] }
-  db.still_in(rodeo_id).filter(id => not db.is_withdrawn(rodeo_id, id))
 }
 
 // ## The final
@@ -174,9 +161,7 @@ pub fn withdrawable(db: State, supervisor_id: Str, rodeo_id: Str) -> List<Text> 
 pub fn may_declare(user: User, number: DuelNumber, saved: Duel) -> Bool {
   number == bracket.final
     and standing(user, saved, :first) is :supervisor
-    and saved.winner() is not none
-    and saved.awaits_declaration
-    and not saved.is_under_protest()
+    and refusals.of_declaration(saved) is none
 }
 
 pub fn final_to_declare(db: State, user: User, rodeo_id: Str) -> Duel {

@@ -7,8 +7,8 @@ import ../share/scoring { Score, Target }
 import ./access
 import ./account
 import ./duel { Action, Duel, Protest, Withdrawals }
+import ./refusals { Setting }
 import ./rodeo { Details }
-import ./runs
 import ./state { State }
 
 // The most pressing thing about a duel, for one person.
@@ -54,8 +54,10 @@ export query get(user: User, db: State) -> List<Item> {
     if not saved.is_drawn or db.is_official(rodeo_id, bracket.final) { continue }
     for number in bracket.duels(saved.lineup.size) {
       duel = db.duel(rodeo_id, number) else continue
-      if not access.has_part_in(user, duel) or db.is_official(rodeo_id, number) { continue }
-      next_step = cue(db, user, rodeo_id, number, duel) else continue
+      if not access.has_part_in(user, duel) { continue }
+      setting = refusals.setting_of(db, rodeo_id, number, duel)
+      if setting.is_official { continue }
+      next_step = cue(db, user, rodeo_id, number, duel, setting) else continue
       items.push(Item {
         rodeo_id,
         rodeo: saved.details,
@@ -64,9 +66,9 @@ export query get(user: User, db: State) -> List<Item> {
         upper: account.name_of(db, duel.upper),
         lower: account.name_of(db, duel.lower),
         is_mine: duel.has_driver(user.id),
-        is_started: db.has_begun(rodeo_id, number),
+        is_started: setting.has_begun,
         is_under_protest: duel.is_under_protest(),
-        is_lower_withdrawn: db.is_withdrawn(rodeo_id, duel.lower),
+        is_lower_withdrawn: setting.withdrawals.has(:lower),
         cue: next_step,
       })
     }
@@ -82,24 +84,35 @@ export query get(user: User, db: State) -> List<Item> {
   )
 }
 
-fn cue(db: State, user: User, rodeo_id: Str, number: DuelNumber, duel: Duel) -> Cue? {
-  if duel.winner() is not none { return cue_once_decided(user, number, duel) }
+fn cue(
+  db: State,
+  user: User,
+  rodeo_id: Str,
+  number: DuelNumber,
+  duel: Duel,
+  setting: Setting,
+) -> Cue? {
+  if duel.winner() is not none { return cue_once_decided(user, number, duel, setting) }
   for slot in slots_with(duel, :entered) {
     run = duel.heat.run(slot) else continue
-    if may(user, duel, :accept, slot) { return :check_entry(slot, run.score) }
+    if access.may_now(user, duel, setting, :accept, slot) { return :check_entry(slot, run.score) }
   }
 
-  withdrawals = db.withdrawals_in(rodeo_id, duel)
+  withdrawals = setting.withdrawals
   for slot in duel.awaiting_review(withdrawals) {
-    if may(user, duel, :review, slot) {
+    if access.may_now(user, duel, setting, :review, slot) {
       return :review(slot, duel.heat.run(slot)?.status == :disputed)
     }
   }
 
-  if protest_to_hear(user, duel) is some(hearing) { return hearing }
+  if protest_to_hear(user, duel, setting) is some(hearing) { return hearing }
   if access.may_start_run_off(user, duel, withdrawals) { return :start_run_off }
   if withdrawals.has_both() and duel.heat.outcome() is :dead_heat {
-    return if may(user, duel, :review, :last) { :break_tie } else { :wait_for_tie_break }
+    return if access.may_now(user, duel, setting, :review, :last) {
+      :break_tie
+    } else {
+      :wait_for_tie_break
+    }
   }
 
   if access.may_confirm_target(user, duel) { return :confirm_target }
@@ -110,30 +123,23 @@ fn cue(db: State, user: User, rodeo_id: Str, number: DuelNumber, duel: Duel) -> 
   }
 
   slot = duel.heat.up_next() else return hold_up(duel, withdrawals)
-  if runs.hold_up(db, rodeo_id, number, duel, slot) is not none { return :wait_for_protest }
+  if refusals.hold_up(db, rodeo_id, number, duel, slot) is not none { return :wait_for_protest }
   if duel.driver(slot.side) == user.id { return :drive(slot) }
-  if may(user, duel, :enter, slot) { :enter(slot) } else { :wait_for_run(slot) }
+  if access.may_now(user, duel, setting, :enter, slot) { :enter(slot) } else { :wait_for_run(slot) }
 }
 
-fn cue_once_decided(user: User, number: DuelNumber, duel: Duel) -> Cue? {
-  if protest_to_hear(user, duel) is some(hearing) { return hearing }
+fn cue_once_decided(user: User, number: DuelNumber, duel: Duel, setting: Setting) -> Cue? {
+  if protest_to_hear(user, duel, setting) is some(hearing) { return hearing }
   if access.may_declare(user, number, duel) { return :declare }
-  if Slot.all.any(slot => access.may_protest(user, duel, slot, is_official: false)) {
-    return :open_to_protest
-  }
+  if Slot.all.any(slot => access.may_protest(user, duel, setting, slot)) { return :open_to_protest }
 
   if duel.is_under_protest() and duel.has_driver(user.id) { :wait_for_protest } else { none }
 }
 
-fn protest_to_hear(user: User, duel: Duel) -> Cue? {
+fn protest_to_hear(user: User, duel: Duel, setting: Setting) -> Cue? {
   if not access.hears_protests(user, duel) { return none }
   oldest = try duel.open_protests.first()
-  :hear_protest(oldest, may(user, duel, :review, oldest.slot))
-}
-
-// A duel whose result is official is never on the list.
-fn may(user: User, duel: Duel, action: Action, slot: Slot) -> Bool {
-  access.may_now(user, duel, action, slot, is_official: false)
+  :hear_protest(oldest, access.may_now(user, duel, setting, :review, oldest.slot))
 }
 
 // Why nobody can drive.

@@ -120,51 +120,6 @@ pub fn Duel.awaiting_review(self, withdrawals: Withdrawals) -> List<Slot> {
   )
 }
 
-// Returns why this can't be done to a run as things stand, or none if it can. Who may do it is for
-// access.stet to say.
-pub fn Duel.refusal(self, action: Action, slot: Slot, is_official: Bool) -> Str? {
-  if is_official { return "This result is official, so its runs can't change." }
-  if action is :review
-      and slot is not :last
-      and @heat.last is some(last)
-      and not last.is_settled() {
-    return "The last run has been entered, so the first three can't change until it's settled."
-  }
-
-  if @heat.run(slot) is some(run) { return refusal_once_entered(action, run.status) }
-  if action is not :enter { return "That run hasn't been entered yet." }
-  if @heat.next_slot() != slot { return "An earlier run has to be entered first." }
-  if slot is :last and not @heat.is_ready_for_last() {
-    return "The last run waits until the first three are accepted or reviewed."
-  }
-
-  if slot is :last and @heat.awaits_confirmation {
-    return "The target has changed. First confirm that its driver has been told the new one."
-  }
-
-  none
-}
-
-pub fn Duel.refusal_of_protest(self, protest: Protest, is_official: Bool) -> Str? {
-  if is_official { return "This result is official, so it can't be protested." }
-  if not @heat.is_settled(protest.slot) {
-    return "Only an accepted or reviewed run can be protested."
-  }
-
-  if @protests.has(protest) { "You've already protested that run." } else { none }
-}
-
-// The first row that matches wins.
-table refusal_once_entered(action: Action, status: Status) -> Str? {
-  :enter  | _         => "That run has already been entered."
-  :review | _         => none
-  _       | :entered  => none
-  :accept | :disputed => none
-  _       | :disputed => "That run is waiting for a supervisor's review."
-  _       | :accepted => "That run has been accepted, so only a supervisor can change it."
-  _       | :reviewed => "That run has been reviewed, so only a supervisor can change it."
-}
-
 pub fn Duel.take_step(edit self, step: Step, by_id: Text, at: Moment) {
   (told, totals) = (@heat.told_target(), @heat.totals())
   revision = (@heat.run(step.slot)?.revision else 0) + 1
@@ -285,7 +240,7 @@ pub fn Duel.winner_with_forfeits(self, withdrawals: Withdrawals) -> Text? {
   if @heat_with_forfeits(withdrawals).outcome() is :won(side) { @driver(side) } else { none }
 }
 
-fn Duel.heat_with_forfeits(self, withdrawals: Withdrawals) -> Heat {
+pub fn Duel.heat_with_forfeits(self, withdrawals: Withdrawals) -> Heat {
   forfeit = Run { score: did_not_finish, status: :reviewed, is_forfeit: true }
   var now = copy @heat
   if withdrawals.has(:upper) and now.up_next() == :first { now.first = forfeit }

@@ -6,6 +6,7 @@ import ./access
 import ./account { Driver }
 import ../share/bracket { DuelNumber }
 import ./duel { Action, Duel, Protest, Step, Withdrawals }
+import ./refusals
 import ./rodeo { Details, Renaming }
 import ./runs { Turn }
 import ./state { State }
@@ -50,11 +51,7 @@ pub data Sheet {
 export query get(user: User, db: State, rodeo_id: Text, number: DuelNumber) -> Sheet {
   saved = access.rodeo(db, rodeo_id)
   duel = access.duel(db, rodeo_id, number)
-  is_official = db.is_official(rodeo_id, number)
-  withdrawals = db.withdrawals_in(rodeo_id, duel)
-
-  // If a protest holds up a forfeit of run 1, run 2 keeps its form, since it may be under way.
-  once_resumed = duel.with_forfeits(withdrawals)
+  setting = refusals.setting_of(db, rodeo_id, number, duel)
   renamed = saved.renamings.map(it => renaming_lines(it, account.name_of(db, it.by_id)))
   Sheet {
     rodeo: saved.details,
@@ -63,34 +60,28 @@ export query get(user: User, db: State, rodeo_id: Text, number: DuelNumber) -> S
     upper: account.driver(db, duel.upper),
     lower: account.driver(db, duel.lower),
     my_side: duel.side_of(user.id),
-    withdrawn: Side.all.filter(side => withdrawals.has(side)),
+    withdrawn: Side.all.filter(side => setting.withdrawals.has(side)),
     heat: duel.heat,
     run_offs: duel.run_offs,
-    is_official,
+    is_official: setting.is_official,
     is_under_protest: duel.is_under_protest(),
     hold_up: if duel.heat.up_next() is some(slot) {
-      runs.hold_up(db, rodeo_id, number, duel, slot)
+      refusals.hold_up(db, rodeo_id, number, duel, slot)
     } else {
       none
     },
     offers: Slot.all.map(slot => Offer {
       turn: runs.turn(rodeo_id, saved.details, number, duel, slot),
       protests: duel.open_protests_of(slot),
-      may_protest: db.has_begun(rodeo_id, number)
-        and access.may_protest(user, duel, slot, is_official),
-      actions: Action.all.filter(action => if action is :enter {
-        not withdrawals.has(slot.side)
-          and access.may_now(user, once_resumed, action, slot, is_official)
-      } else {
-        access.may_now(user, duel, action, slot, is_official)
-      }),
+      may_protest: access.may_protest(user, duel, setting, slot),
+      actions: Action.all.filter(action => access.may_now(user, duel, setting, action, slot)),
     }),
     may_confirm_target: access.may_confirm_target(user, duel),
-    may_start_run_off: access.may_start_run_off(user, duel, withdrawals),
+    may_start_run_off: access.may_start_run_off(user, duel, setting.withdrawals),
     may_declare: access.may_declare(user, number, duel),
     log: merged(
       log_lines(db, user, rodeo_id, number, duel),
-      renamed.flat_map(lines => lines) + withdrawal_lines(db, withdrawals),
+      renamed.flat_map(lines => lines) + withdrawal_lines(db, setting.withdrawals),
     ),
   }
 }

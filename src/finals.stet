@@ -4,6 +4,7 @@ import server/backend { Tx, User }
 import ../share/bracket
 import ../share/heat { Heat }
 import ./access
+import ./refusals
 import ./roles { Role }
 import ./state { State }
 
@@ -34,12 +35,7 @@ export mutation declare(user: User, edit db: State, edit tx: Tx, seen: Seen<Fina
     Final { rodeo_id, run_offs: duel.run_offs, heat: duel.heat },
     message: "The final has changed since you saw it. Check it again.",
   )
-  if duel.winner() is none { fail calls.invalid("The final hasn't been decided.") }
-  if not duel.awaits_declaration { fail calls.invalid("This result is already official.") }
-  if duel.is_under_protest() {
-    fail calls.invalid("The final is under protest, so it can't be declared until that's ruled on.")
-  }
-
+  refusals.check(refusals.of_declaration(duel))
   duel.declare(user.id, tx.now)
   db.duels.put((rodeo_id, bracket.final), duel)
 }

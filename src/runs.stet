@@ -9,6 +9,7 @@ import ./access
 import ./account
 import ../share/bracket { DuelNumber }
 import ./duel { Action, Duel, Note, Protest, Step }
+import ./refusals
 import ./rodeo { Details }
 import ./roles { Role }
 import ./state { Objection, State }
@@ -40,18 +41,6 @@ pub fn turn(rodeo_id: Str, rodeo: Details, number: DuelNumber, duel: Duel, slot:
   }
 }
 
-// Says which protest stops this run from being entered, if any does. Its form is still offered,
-// since the run may be under way.
-pub fn hold_up(db: State, rodeo_id: Str, number: DuelNumber, duel: Duel, slot: Slot) -> Text? {
-  if slot is :last and duel.is_under_protest() {
-    return "This duel is under protest, so its last run waits for a supervisor's ruling."
-  }
-
-  feeder = try db.protested_feeder(rodeo_id, number)
-  name = bracket.duel_name(access.rodeo(db, rodeo_id).lineup.size, feeder)
-  "{name} is under protest, so this duel waits for a supervisor's ruling."
-}
-
 // Enters a run, or corrects an entry that its driver hasn't answered.
 export mutation enter(user: User, edit db: State, edit tx: Tx, seen: Seen<Turn>, score: Score) {
   spec was = seen.value.run
@@ -69,7 +58,11 @@ export mutation enter(user: User, edit db: State, edit tx: Tx, seen: Seen<Turn>,
   claim if succeeds { now_has(db, seen.value, score, :entered) }
 
   action = if seen.value.run is none { Action.enter } else { Action.correct }
-  duel = duel_as_seen(db, user, seen, action)
+  duel = if action is :enter {
+    duel_to_enter(db, user, seen)
+  } else {
+    duel_as_seen(db, user, seen, action)
+  }
 
   // Saving an entry as it was mustn't make its driver look at it again.
   if seen.value.run?.score == score { return }
@@ -135,15 +128,7 @@ export mutation protest(user: User, edit db: State, edit tx: Tx, seen: Seen<Turn
   var duel = access.duel(db, rodeo_id, number)
   made = access.protest_by(user, duel, slot)
   check_as_seen(db, seen, duel)
-  if duel.refusal_of_protest(made, db.is_official(rodeo_id, number)) is some(why) {
-    fail calls.invalid(why)
-  }
-
-  // Saving it would begin the duel, and so let a driver make their own last result official.
-  if not db.has_begun(rodeo_id, number) {
-    fail calls.invalid("This duel hasn't begun. Protest once a run has been entered.")
-  }
-
+  refusals.check(refusals.of_protest(duel, made, refusals.setting_of(db, rodeo_id, number, duel)))
   db.objections.insert((rodeo_id, number, duel.log.size), Private(user.id, Objection { reason }))
   duel.add_protest(made, user.id, tx.now)
   db.duels.put((rodeo_id, number), duel)
@@ -278,7 +263,8 @@ export mutation start_run_off(user: User, edit db: State, edit tx: Tx, seen: See
   claim if succeeds { as_saved(db, seen.value)?.heat == Heat {} }
 
   Turn { rodeo_id, number, .. } = seen.value
-  var duel = access.duel_to_run_off(db, user, rodeo_id, number)
+  var duel = access.duel_to_change(db, user, rodeo_id, number, :enter, :first)
+  refusals.check(refusals.of_run_off(duel, db.withdrawals_in(rodeo_id, duel)))
   seen.check_unchanged(turn(rodeo_id, access.rodeo(db, rodeo_id).details, number, duel, :last))
   duel.start_run_off(user.id, tx.now)
   db.duels.put((rodeo_id, number), duel)
@@ -291,19 +277,30 @@ fn duel_as_seen(db: State, user: User, seen: Seen<Turn>, action: Action) -> Duel
 
   Turn { rodeo_id, number, slot, .. } = seen.value
   duel = access.duel_to_change(db, user, rodeo_id, number, action, slot)
-  if action is :enter and db.is_withdrawn(rodeo_id, seen.value.driver_id) {
-    fail calls.invalid(
-      "Not entered. {account.name_of(db, seen.value.driver_id)} has been withdrawn."
-    )
+  check_as_seen(db, seen, duel)
+  refusals.check(refusals.of_action(duel.heat, action, slot, db.is_official(rodeo_id, number)))
+  duel
+}
+
+// A run's first entry can also be stopped by a withdrawal or a protest. A withdrawal is told first,
+// since its forfeit would otherwise be reported as a supervisor's review.
+fn duel_to_enter(db: State, user: User, seen: Seen<Turn>) -> Duel {
+  claim if succeeds {
+    duel_of(db, seen.value) is some(shown) and identical(shown, result)
+  }
+
+  Turn { rodeo_id, number, slot, driver_id, .. } = seen.value
+  duel = access.duel_to_change(db, user, rodeo_id, number, :enter, slot)
+  if db.is_withdrawn(rodeo_id, driver_id) {
+    fail calls.invalid("Not entered. {account.name_of(db, driver_id)} has been withdrawn.")
   }
 
   check_as_seen(db, seen, duel)
-  if action is :enter and hold_up(db, rodeo_id, number, duel, slot) is some(why) {
+  if refusals.hold_up(db, rodeo_id, number, duel, slot) is some(why) {
     fail calls.invalid("Not entered. {why}")
   }
 
-  is_official = db.is_official(rodeo_id, number)
-  if duel.refusal(action, slot, is_official) is some(reason) { fail calls.invalid(reason) }
+  refusals.check(refusals.of_action(duel.heat, :enter, slot, db.is_official(rodeo_id, number)))
   duel
 }
 
@@ -350,7 +347,8 @@ fn save(edit db: State, tx: Tx, seen: Turn, take duel: Duel, step: Step) {
 }
 
 // ## What the claims are written in
-// These use neither `turn` nor access.stet, so a mistake in those can't change the claims too.
+// These use neither `turn`, access.stet nor refusals.stet, so a mistake in those can't change the
+// claims too.
 
 spec fn duel_of(db: State, seen: Turn) -> Duel? { db.duel(seen.rodeo_id, seen.number) }
 

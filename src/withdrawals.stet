@@ -10,7 +10,8 @@ import ./state { State }
 
 // Those whom this supervisor may withdraw, in order of name.
 export query candidates(staff: Staff, db: State, rodeo_id: Text) -> List<Driver> {
-  ids = access.withdrawable(db, staff.id, rodeo_id)
+  if not access.may_withdraw(db, User.of_staff(staff), rodeo_id) { return [] }
+  ids = db.still_in(rodeo_id).filter(id => not db.is_withdrawn(rodeo_id, id))
   ids.map(id => account.driver(db, id)).sorted_by(driver => as_read(driver.name))
 }
 
