@@ -29,8 +29,8 @@ pub view RunCard(sheet: Sheet, offer: Offer) {
     <div class="row state">
       if offer.turn.run is some(run) {
         <RunScore score={run.score}/>
-        shown = if run.awaits_review(@is_withdrawn) { Status.disputed } else { run.status }
-        <span class="badge end {tone(shown)}">{status_label(shown)}</span>
+        badge = badge_for(run.status, run.awaits_review(@is_withdrawn))
+        <span class="badge end {badge.tone}">{badge.label}</span>
       } else if offer.actions.has(:enter) and sheet.hold_up is some(why) {
         <p class="hold-up" role="alert"><b>"This run has to wait "</b><span>{why}</span></p>
       } else if offer.actions.has(:enter) and sheet.withdrawn.first() is some(side) {
@@ -89,15 +89,16 @@ view RunScore(score: Score) {
   }
 }
 
-table status_label(status: Status) -> Str {
-  :entered  => "Waiting for the driver"
-  :disputed => "Waiting for a supervisor"
-  :accepted => "Accepted"
-  :reviewed => "Reviewed"
+table Badge      | label: Str                 | tone: Literal {
+  for_driver     | "Waiting for the driver"   | "warning"
+  for_supervisor | "Waiting for a supervisor" | "danger"
+  accepted       | "Accepted"                 | "success"
+  reviewed       | "Reviewed"                 | "success"
 }
 
-table tone(status: Status) -> Literal {
-  :entered               => "warning"
-  :disputed              => "danger"
-  :accepted or :reviewed => "success"
+table badge_for(status: Status, awaits_review: Bool) -> Badge {
+  :accepted | _     => :accepted
+  :reviewed | _     => :reviewed
+  _         | true  => :for_supervisor
+  _         | false => :for_driver
 }
