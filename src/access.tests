@@ -49,7 +49,7 @@ test "only the driver and supervisors outside the duel can tell why a review was
   rivals_role = each(Role.driver, Role.supervisor)
   two_worlds.run(play, worlds => {
     yard = drawn(["ann", "bo"])
-    yard.boss.send(Server.people.set_role(yard.sheet().lower.id, rivals_role))
+    yard.give_role("bo", rivals_role)
     yard.boss.send(Server.people.invite("cy", "cy@example.com", :driver))
     _ = yard.driver("bo").post_call(Server.people.withdraw(id_of(yard.boss, "cy")))
     yard.enter(:first, 1, "50")
@@ -71,7 +71,7 @@ test "only the driver and supervisors outside the duel can tell why a run was pr
   set_time_limit(5m)
   two_worlds.run(play, worlds => {
     yard = drawn(["ann", "bo"])
-    yard.boss.send(Server.people.set_role(yard.sheet().lower.id, :supervisor))
+    yard.give_role("bo", :supervisor)
     yard.boss.send(Server.people.invite("cy", "cy@example.com", :driver))
     _ = yard.driver("bo").post_call(Server.people.withdraw(id_of(yard.boss, "cy")))
     yard.drive([(0, "50")])
@@ -93,7 +93,7 @@ test "the server refuses whatever the duel's screen doesn't offer" with scenario
   set_time_limit(5m)
   play(() => {
     yard = drawn(["ann", "bo"])
-    yard.boss.send(Server.people.set_role(yard.sheet().upper.id, :supervisor))
+    yard.give_role("ann", :supervisor)
     yard.drive([(0, "50")])
     yard.enter(:second, 1, "50")
     yard.driver("bo").send(Server.runs.ask_for_review(yard.seen(:second), "No cone moved."))

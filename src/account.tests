@@ -244,7 +244,7 @@ test "a name is fixed by the draw or by a log, and its owner is told whom to ask
     yard.enter(:first, 0, "50")
     expect rename_self(yard.marshal, "Maurice") fails e and e.message == ask_a_supervisor
 
-    yard.boss.send(Server.people.set_role(id_of(yard.boss, "mo"), :supervisor))
+    yard.give_role("mo", :supervisor)
     rename_self(yard.marshal, "Maurice")
   })
 }

@@ -5,8 +5,9 @@ import ./account { joined }
 import ./lineup { rodeo_of }
 import ./main { play }
 import ./runs
-import ./yard { Yard, after_last_run, before_last_run, before_semifinal, drawn, score, semi }
-import ./people
+import ./yard {
+  Yard, after_last_run, before_last_run, before_semifinal, drawn, numbered_drivers, score, semi,
+}
 
 with scenarios, test_tabs
 
@@ -111,7 +112,7 @@ test "a card names the truck to drive" {
 
 test "a marshal's long list starts with six duels, and opens to show the rest" {
   play(() => {
-    tab = drawn(List.filled_by(16, i => "d{i}").map(name => name[..])).marshal.open_tab("/")
+    tab = numbered_drivers(16).marshal.open_tab("/")
     expect tab.count(css(".cue")) == 6
     tab.click("Show all 8")
     expect tab.count(css(".cue")) == 8
@@ -190,7 +191,7 @@ test "a supervisor finds each open protest at the top of their home screen, and 
 test "the last driver is still told their target under protest, and is told to wait" {
   play(() => {
     yard = before_last_run()
-    yard.boss.send(Server.people.set_role(yard.sheet(semi).upper.id, :supervisor))
+    yard.give_role("ann", :supervisor)
     yard.protest("bo", :first, semi)
     expect cues(yard.driver("bo"))[1..]
       == ["A clean run, in 1:00.99 or quicker", "Wait until a supervisor has ruled on the protest."]

@@ -5,7 +5,7 @@ import ./account { joined }
 import ./lineup { rodeo_of }
 import ./main { play }
 import ./runs
-import ./yard { Yard, drawn, shows }
+import ./yard { Yard, drawn, numbered_drivers, shows }
 import ./people
 
 with scenarios, test_tabs
@@ -98,20 +98,20 @@ test "the big screen follows the duel that was touched last" {
 
 test "the big screen cuts a large bracket down to the part that's being driven" {
   play(() => {
-    yard = drawn(List.filled_by(19, i => "d{i + 1}").map(name => name[..]))
+    yard = numbered_drivers(19)
     yard.drive([(0, "50")], number: 25)
     tab = yard.marshal.open_tab("/rodeos/{yard.id}/board")
     expect tab.texts(css(".rounds h3"))
       == ["Round of 32", "Round of 16", "Quarterfinals", "Semifinals"]
-    expect lines(tab, 25) == ["15 d15", "18 d18"] and tab.count(css(".pairing")) == 9
+    expect lines(tab, 25) == ["15 driver15", "18 driver18"] and tab.count(css(".pairing")) == 9
   })
 }
 
 test "the big screen names a duel that's under protest, even if it's been cut off" {
   play(() => {
-    yard = drawn(List.filled_by(19, i => "d{i + 1}").map(name => name[..]))
+    yard = numbered_drivers(19)
     yard.drive([(0, "50")], number: 17)
-    yard.protest("d16", :first, number: 17)
+    yard.protest("driver16", :first, number: 17)
     tab = yard.marshal.open_tab("/rodeos/{yard.id}/board")
     expect stage_of(tab, 17) == ["Under protest"] and tab.count(css(".elsewhere")) == 0
     wait(1m)
@@ -152,7 +152,7 @@ test "a bracket fills the big screen without running off it, however small it is
   set_time_limit(5m)
   size = each(2, 3, 4, 8, 16)
   play(() => {
-    yard = drawn(List.filled_by(size, i => "driver{i + 1}").map(name => name[..]))
+    yard = numbered_drivers(size)
     number = yard.boss.send(Server.chart.get(yard.id)).pairings[0].number
     yard.drive([(0, "60"), (0, "70"), (0, "71"), (0, "62")], number)
     yard.protest(yard.sheet(number).lower.name, :last, number)
@@ -164,10 +164,6 @@ test "a bracket fills the big screen without running off it, however small it is
       and not tab.overflows_horizontally(css(".bracket"))
     expect boxes.sum(box => box.width * box.height) >= 0.2 * frame.width * 1080.0
   })
-}
-
-fn numbered_drivers(count: Int) -> Yard {
-  drawn(List.filled_by(count, i => "driver{i + 1}").map(name => name[..]))
 }
 
 fn duel_numbers(yard: Yard) -> List<Int> {

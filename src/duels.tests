@@ -7,7 +7,6 @@ import ./main { play }
 import ./rodeos { rename_trucks }
 import ./runs
 import ./yard { Yard, after_last_run, before_last_run, drawn, score, semi, shows, type_ruling }
-import ./people
 
 with scenarios, test_tabs
 
@@ -815,7 +814,7 @@ test "a supervisor reads every reason but her own rival's, even once their duel 
   play(() => {
     yard = drawn(["sue", "bo", "cy", "ann"])
     sue = yard.driver("sue")
-    yard.boss.send(Server.people.set_role(yard.sheet(2).upper.id, :supervisor))
+    yard.give_role("sue", :supervisor)
     for (number, slot, name, reason) in [
       (2, Slot.first, "sue", "It was the wind."),
       (2, Slot.second, "ann", "Sue moved the cone."),
@@ -848,7 +847,7 @@ test "a marshal starts a dead heat's run-off" {
     yard = drawn(["ann", "bo"])
     yard.drive([(1, "50"), (1, "50"), (0, "50"), (0, "50")])
     expect not yard.open_duel(yard.driver("bo")).is_visible("Start the run-off")
-    yard.boss.send(Server.people.set_role(yard.sheet().upper.id, :supervisor))
+    yard.give_role("ann", :supervisor)
     expect not yard.open_duel(yard.driver("ann")).is_visible("Start the run-off")
     tab = yard.open_duel(yard.marshal)
     tab.click("Start the run-off")

@@ -3,7 +3,6 @@ import test_tabs { css }
 import server/scenarios { kill, start }
 import ./main { play }
 import ./yard { Yard, drawn }
-import ./people
 import ./duels
 import ./runs
 
@@ -55,7 +54,7 @@ test "only a supervisor who isn't driving in the final declares it" {
   play(() => {
     yard = drawn(["ann", "bo"])
     yard.drive([(0, "60"), (0, "70"), (0, "71"), (0, "62")])
-    yard.boss.send(Server.people.set_role(yard.sheet().upper.id, :supervisor))
+    yard.give_role("ann", :supervisor)
     for person in [yard.driver("ann"), yard.driver("bo"), copy yard.marshal] {
       expect not person.send(Server.duels.get(yard.id, 1)).may_declare
       expect person.send(Server.finals.declare(yard.seen_final())) fails e and e.kind is :forbidden

@@ -6,7 +6,9 @@ import ../share/heat { Slot }
 import ./finals
 import ./main { play }
 import ./runs
-import ./yard { Yard, after_last_run, before_last_run, drawn, score, semi, shows, type_ruling }
+import ./yard {
+  Yard, after_last_run, before_last_run, drawn, race, score, semi, shows, type_ruling,
+}
 import ./standings
 
 with scenarios, test_tabs
@@ -285,16 +287,13 @@ test "a ruling is stopped until its supervisor has been shown a new protest" {
 test "of a protest and the next duel's first run, just one is saved" {
   play(() => {
     yard = after_last_run(0, "60.0")
-    racers = [
+    saved = race([
       (yard.driver("ann"), Server.runs.protest(yard.seen(:last, semi), "Too quick.")),
       (copy yard.marshal, Server.runs.enter(yard.seen(:first), score(0, "50"))),
-    ]
-    simulate(only: [], () => {
-      saved = tasks.map_index(2, i => racers[i].0.post_call(racers[i].1).status() < 300)
-      sheet = yard.sheet(semi)
-      expect saved[0] != saved[1]
-        and (sheet.is_under_protest, sheet.is_official) == (saved[0], saved[1])
-    })
+    ])
+    sheet = yard.sheet(semi)
+    expect saved[0] != saved[1]
+      and (sheet.is_under_protest, sheet.is_official) == (saved[0], saved[1])
   })
 }
 
@@ -302,29 +301,23 @@ test "of a protest and a declaration, just one is saved" {
   play(() => {
     yard = drawn(["ann", "bo"])
     yard.drive([(0, "60"), (0, "70"), (0, "71"), (0, "62")])
-    racers = [
+    saved = race([
       (yard.driver("bo"), Server.runs.protest(yard.seen(:last), "Too slow.")),
       (copy yard.boss, Server.finals.declare(yard.seen_final())),
-    ]
-    simulate(only: [], () => {
-      saved = tasks.map_index(2, i => racers[i].0.post_call(racers[i].1).status() < 300)
-      sheet = yard.sheet()
-      expect saved[0] != saved[1]
-        and (sheet.is_under_protest, sheet.is_official) == (saved[0], saved[1])
-    })
+    ])
+    sheet = yard.sheet()
+    expect saved[0] != saved[1]
+      and (sheet.is_under_protest, sheet.is_official) == (saved[0], saved[1])
   })
 }
 
 test "of a ruling that puts a driver out and his run in the next duel, just one is saved" {
   play(() => {
     yard = after_last_run(0, "7.10")
-    racers = [
+    saved = race([
       (copy yard.boss, yard.ruling(:last, score(0, "71.0"), number: semi)),
       (copy yard.marshal, Server.runs.enter(yard.seen(:first), score(0, "50"))),
-    ]
-    simulate(only: [], () => {
-      saved = tasks.map_index(2, i => racers[i].0.post_call(racers[i].1).status() < 300)
-      expect saved[0] != saved[1] and yard.sheet().upper.name == if saved[0] { "ann" } else { "bo" }
-    })
+    ])
+    expect saved[0] != saved[1] and yard.sheet().upper.name == if saved[0] { "ann" } else { "bo" }
   })
 }

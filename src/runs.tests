@@ -7,7 +7,7 @@ import ../share/heat { Heat, Status }
 import ./lineup { seen_seeding }
 import ./main { play }
 import ./people { invited }
-import ./yard { Yard, drawn, score }
+import ./yard { Yard, drawn, numbered_drivers, race, score }
 import ./rodeos { RodeoStage, rename_trucks }
 import ./standings
 
@@ -129,10 +129,7 @@ test "only an official outside the duel confirms a target, and only the one that
       and e.message.contains("The target has changed since you saw it")
 
     confirming = Server.runs.confirm_target(yard.seen_target())
-    for driver in [yard.sheet().upper, yard.sheet().lower] {
-      yard.boss.send(Server.people.set_role(driver.id, :marshal))
-    }
-
+    for name in ["ann", "bo"] { yard.give_role(name, :marshal) }
     for person in [yard.driver("ann"), yard.driver("bo"), invited("cy").0] {
       expect person.send(confirming) fails e and e.kind is :forbidden
     }
@@ -322,7 +319,7 @@ test "once a run is entered, the draw stands and the rodeo stays" {
 test "the most careful of a full field wins, and one more driver is turned away" {
   set_time_limit(5m)
   play(() => {
-    yard = drawn(List.filled_by(max_drivers, i => "{i + 1}").map(name => name[..]))
+    yard = numbered_drivers(max_drivers)
     yard.boss.send(Server.lineup.undo_draw(seen_seeding(yard.id)))
     expect yard.marshal.send(Server.lineup.sign_up(yard.id)) fails e
       and e.message == "This rodeo is full, with 128 drivers."
@@ -346,11 +343,14 @@ test "the most careful of a full field wins, and one more driver is turned away"
     yard.declare()
     top = yard.boss.send(Server.standings.get(yard.id))[..2]
       .map(row => (row.name, row.result, row.wins))
-    expect top == [("77", "Champion", 7), ("78", "Runner-up", 6)]
+    expect top == [("driver77", "Champion", 7), ("driver78", "Runner-up", 6)]
   })
 }
 
-fn carelessness(name: Str) -> Int { ((name.to_int() else never) - 77).floor_mod(max_drivers) }
+fn carelessness(name: Str) -> Int {
+  seed = name.strip_prefix("driver")?.to_int() else never
+  (seed - 77).floor_mod(max_drivers)
+}
 
 // ## At the same time, and when things break
 
@@ -359,17 +359,14 @@ test "of an acceptance and a correction that race, just one is saved" {
     yard = drawn(["ann", "bo"])
     yard.enter(:first, 0, "50")
     seen = yard.seen(:first)
-    simulate(only: [], () => {
-      racers = [
-        (yard.driver("ann"), Server.runs.accept(seen)),
-        (copy yard.marshal, Server.runs.enter(seen, score(4, "50"))),
-      ]
-      saved = tasks.map_index(2, i => racers[i].0.post_call(racers[i].1).status() < 300)
-      run = yard.sheet().heat.first else never
-      expect saved[0] != saved[1]
-      expect (run.status, run.score.touches)
-        == if saved[0] { (Status.accepted, 0) } else { (Status.entered, 4) }
-    })
+    saved = race([
+      (yard.driver("ann"), Server.runs.accept(seen)),
+      (copy yard.marshal, Server.runs.enter(seen, score(4, "50"))),
+    ])
+    run = yard.sheet().heat.first else never
+    expect saved[0] != saved[1]
+    expect (run.status, run.score.touches)
+      == if saved[0] { (Status.accepted, 0) } else { (Status.entered, 4) }
   })
 }
 
@@ -389,13 +386,12 @@ test "of two supervisors who rule on a run at once, the second doesn't overwrite
   play(() => {
     yard = drawn(["ann", "bo"])
     yard.enter(:first, 5, "50")
-    supervisors = [copy yard.boss, invited("su", :supervisor).0]
-    rulings = List.filled_by(2, i => yard.ruling(:first, score(i, "50")))
-    simulate(only: [], () => {
-      saved = tasks.map_index(2, i => supervisors[i].post_call(rulings[i]).status() < 300)
-      expect saved[0] != saved[1] and yard.sheet().log.size == 2
-      expect yard.sheet().heat.first?.score.touches == if saved[0] { 0 } else { 1 }
-    })
+    saved = race([
+      (copy yard.boss, yard.ruling(:first, score(0, "50"))),
+      (invited("su", :supervisor).0, yard.ruling(:first, score(1, "50"))),
+    ])
+    expect saved[0] != saved[1] and yard.sheet().log.size == 2
+    expect yard.sheet().heat.first?.score.touches == if saved[0] { 0 } else { 1 }
   })
 }
 
@@ -403,16 +399,13 @@ test "of a ruling that changes the target and the last run's entry, just one is 
   play(() => {
     yard = drawn(["ann", "bo"])
     yard.drive([(0, "60"), (0, "70"), (0, "71")])
-    racers = [
+    saved = race([
       (copy yard.boss, yard.ruling(:third, score(0, "72"))),
       (copy yard.marshal, Server.runs.enter(yard.seen(:last), score(0, "50"))),
-    ]
-    simulate(only: [], () => {
-      saved = tasks.map_index(2, i => racers[i].0.post_call(racers[i].1).status() < 300)
-      heat = yard.sheet().heat
-      expect saved[0] != saved[1]
-      expect heat.awaits_confirmation == saved[0] and (heat.last is not none) == saved[1]
-    })
+    ])
+    heat = yard.sheet().heat
+    expect saved[0] != saved[1]
+    expect heat.awaits_confirmation == saved[0] and (heat.last is not none) == saved[1]
   })
 }
 
@@ -421,30 +414,24 @@ test "a confirmation that races another change of target never covers that one" 
     yard = drawn(["ann", "bo"])
     yard.drive([(0, "60"), (0, "70"), (0, "7.10")])
     yard.rule(:third, 0, "71")
-    racers = [
+    saved = race([
       (copy yard.boss, yard.ruling(:third, score(0, "72"))),
       (copy yard.marshal, Server.runs.confirm_target(yard.seen_target())),
-    ]
-    simulate(only: [], () => {
-      saved = tasks.map_index(2, i => racers[i].0.post_call(racers[i].1).status() < 300)
-      expect saved[0] and yard.sheet().heat.awaits_confirmation
-    })
+    ])
+    expect saved[0] and yard.sheet().heat.awaits_confirmation
   })
 }
 
 test "of undoing the draw and entering its first run at once, just one is saved" {
   play(() => {
     yard = drawn(["ann", "bo"])
-    racers = [
+    saved = race([
       (copy yard.boss, Server.lineup.undo_draw(seen_seeding(yard.id))),
       (copy yard.marshal, Server.runs.enter(yard.seen(:first), score(0, "50"))),
-    ]
-    simulate(only: [], () => {
-      saved = tasks.map_index(2, i => racers[i].0.post_call(racers[i].1).status() < 300)
-      expect saved[0] != saved[1]
-      expect yard.boss.send(Server.rodeos.overview(yard.id)).summary.stage
-        == if saved[0] { RodeoStage.signing_up } else { RodeoStage.under_way }
-    })
+    ])
+    expect saved[0] != saved[1]
+    expect yard.boss.send(Server.rodeos.overview(yard.id)).summary.stage
+      == if saved[0] { RodeoStage.signing_up } else { RodeoStage.under_way }
   })
 }
 

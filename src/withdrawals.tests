@@ -6,11 +6,11 @@ import ../share/heat { Slot }
 import ../share/scoring { did_not_finish }
 import ./lineup { draw, rodeo_of, seen_seeding }
 import ./main { play }
-import ./people
 import ./rodeos
 import ./runs
 import ./yard {
-  Yard, after_last_run, before_last_run, before_semifinal, drawn, score, semi, shows, type_ruling,
+  Yard, after_last_run, before_last_run, before_semifinal, drawn, race, score, semi, shows,
+  type_ruling,
 }
 import ./duels
 
@@ -59,7 +59,7 @@ test "only a supervisor withdraws a driver, with a note, once, and from just the
 test "a supervisor who is driving withdraws neither herself, her rival nor one she may meet" {
   play(() => {
     yard = before_semifinal()
-    yard.boss.send(Server.people.set_role(yard.sheet(semi).upper.id, :supervisor))
+    yard.give_role("ann", :supervisor)
     for name in ["ann", "bo", "cy"] {
       expect yard.driver("ann").send(yard.withdrawal(name)) fails e and e.kind is :forbidden
     }
@@ -71,7 +71,7 @@ const ask_another = "You can't withdraw anyone from this rodeo until you're offi
 // Sue is the top seed, and a supervisor too.
 fn drawn_with_sue(others: [Str]) -> Yard {
   yard = drawn(["sue"] + others)
-  yard.boss.send(Server.people.set_role(people.id_of(yard.boss, "sue"), :supervisor))
+  yard.give_role("sue", :supervisor)
   yard
 }
 
@@ -311,17 +311,13 @@ test "a withdrawal stands if its supervisor joins a new draw, though she can the
 test "an entry that races a withdrawal either stands as it was sent, or is refused" {
   play(() => {
     yard = drawn(["ann", "bo"])
-    racers = [
+    saved = race([
       (copy yard.marshal, Server.runs.enter(yard.seen(:first), score(0, "50"))),
       (copy yard.boss, yard.withdrawal("ann")),
       (copy yard.boss, yard.withdrawal("ann")),
-    ]
-    simulate(only: [], () => {
-      saved = tasks.map_index(3, i => racers[i].0.post_call(racers[i].1).status() < 300)
-      expect saved[1] != saved[2]
-      expect yard.sheet().heat.first?.score
-        == if saved[0] { score(0, "50") } else { did_not_finish }
-    })
+    ])
+    expect saved[1] != saved[2]
+    expect yard.sheet().heat.first?.score == if saved[0] { score(0, "50") } else { did_not_finish }
   })
 }
 

@@ -1,5 +1,6 @@
 // What the scenes about duels share: a rodeo that's been drawn, and short ways to drive it.
 import calls { ExportCall, Seen }
+import tasks
 import test_tabs { BrowserTab, becomes_true, css }
 import server/scenarios { TestClient }
 import ../share/clock_text
@@ -10,9 +11,13 @@ import ./duels { Offer, Sheet }
 import ./finals { Final }
 import ./lineup { draw, rodeo_of }
 import ./people { id_of, invited }
+import ./roles { Role }
 import ./runs { Hearing, NewTarget, Turn }
 import ./withdrawals
 
+// ## Setting up
+
+// `boss` is the first supervisor.
 pub data Yard { id: Text, boss: TestClient, marshal: TestClient, drivers: Map<Text, TestClient> }
 
 // The drivers are seeded in this order. The marshal is called mo.
@@ -21,6 +26,11 @@ pub fn drawn(names: [Str]) -> Yard {
   id = rodeo_of(drivers.values())
   draw(id)
   Yard { id, boss: signed_in("admin"), marshal: invited("mo", :marshal).0, drivers }
+}
+
+// They're called driver1, driver2 and so on, by their seeds.
+pub fn numbered_drivers(count: Int) -> Yard {
+  drawn(List.filled_by(count, i => "driver{i + 1}").map(name => name[..]))
 }
 
 // The number of Ann and Bo's semifinal.
@@ -33,18 +43,16 @@ pub fn before_semifinal() -> Yard {
   yard
 }
 
-// Cy has won the other semifinal, and Bo has been told "A clean run, in 1:00.99 or quicker".
+// Since then, three runs have left Bo needing "A clean run, in 1:00.99 or quicker".
 pub fn before_last_run() -> Yard {
-  yard = drawn(["ann", "cy", "di", "bo"])
-  yard.drive([(0, "50"), (1, "50"), (0, "50"), (0, "50")], number: 3)
+  yard = before_semifinal()
   yard.drive([(0, "60.0"), (0, "70.0"), (0, "71.0")], number: semi)
   yard
 }
 
 pub fn after_last_run(touches: Int, time: Str) -> Yard {
   yard = before_last_run()
-  yard.enter(:last, touches, time, number: semi)
-  yard.accept(:last, number: semi)
+  yard.drive_one(:last, touches, time, number: semi)
   yard
 }
 
@@ -55,6 +63,13 @@ pub fn score(touches: Int, time: Str) -> Score {
 pub fn Yard.driver(self, name: Str) -> TestClient {
   @drivers.get(name) else panic("no such driver")
 }
+
+pub fn Yard.give_role(self, name: Str, role: Role) {
+  @boss.send(Server.people.set_role(id_of(@boss, name), role))
+}
+
+// ## Calls
+// Each is about the final, unless it's given another duel's number.
 
 pub fn Yard.sheet(self, number: Int = 1) -> Sheet { @boss.send(Server.duels.get(@id, number)) }
 
@@ -122,6 +137,15 @@ pub fn Yard.drive_one(self, slot: Slot, touches: Int, time: Str, number: Int = 1
 pub fn Yard.drive(self, scores: [(Int, Str)], number: Int = 1) {
   for i, (touches, time) in scores { @drive_one(Slot.all[i], touches, time, number) }
 }
+
+// Sends the calls at once, in each order that the simulation tries, and says which were saved.
+pub fn race(racers: [(TestClient, ExportCall<()>)]) -> List<Bool> {
+  simulate(only: [], () => {
+    tasks.map_index(racers.size, i => racers[i].0.post_call(racers[i].1).status() < 300)
+  })
+}
+
+// ## Screens
 
 pub fn Yard.open_duel(self, person: TestClient, number: Int = 1) -> BrowserTab {
   person.open_tab("/rodeos/{@id}/duels/{number}")
