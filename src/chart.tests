@@ -1,5 +1,5 @@
 import calls
-import test_tabs { BrowserTab, becomes_true, css, wait }
+import test_tabs { BrowserTab, css, wait }
 import server/scenarios
 import ./account { joined }
 import ./lineup { rodeo_of }
@@ -36,13 +36,13 @@ test "an open bracket follows a duel, and advances its winner" {
 
     yard.drive([(2, "41.5"), (0, "1:10.25"), (1, "43.75")], number: 3)
     yard.enter(:last, 1, "1:05", number: 3)
-    expect becomes_true(15s, () => stage_of(tab, 3) == ["Under way"])
+    expect shows(tab, "#duel-3 .stage", ["Under way"])
     yard.driver("cy").send(Server.runs.ask_for_review(yard.seen(:last, 3), "Not me."))
-    expect becomes_true(15s, () => stage_of(tab, 3) == ["In review"])
+    expect shows(tab, "#duel-3 .stage", ["In review"])
     expect lines(tab, 3) == ["2 bo", "3 cy"] and tab.count(css("#duel-3 .pip-accepted")) == 3
 
     yard.accept(:last, number: 3)
-    expect becomes_true(15s, () => lines(tab, 1) == ["1 ann", "3 cy"])
+    expect shows(tab, "#duel-1 .line", ["1 ann", "3 cy"])
     expect lines(tab, 3) == ["2 bo 3 touches 1:25.25", "3 cy won 1 touch 2:15.25"]
   })
 }
@@ -86,12 +86,12 @@ test "the big screen follows the duel that was touched last" {
     expect tab.is_visible("The score appears here with the first run.")
 
     yard.drive([(1, "50")], number: 3)
-    expect becomes_true(15s, () => tab.texts(css(".tally h2")) == ["bo", "cy"])
+    expect shows(tab, ".tally h2", ["bo", "cy"])
     expect tab.texts(css(".up-next")) == ["Up next: cy, on B Linde"]
 
     wait(1m)
     yard.drive([(0, "50"), (0, "45"), (0, "50")], number: 2)
-    expect becomes_true(15s, () => tab.texts(css(".verdict h2")) == ["To win, di needs"])
+    expect shows(tab, ".verdict h2", ["To win, di needs"])
     expect tab.texts(css(".verdict li")) == ["A clean run, in 0:54.99 or quicker"]
   })
 }
@@ -116,7 +116,7 @@ test "the big screen names a duel that's under protest, even if it's been cut of
     expect stage_of(tab, 17) == ["Under protest"] and tab.count(css(".elsewhere")) == 0
     wait(1m)
     yard.drive([(0, "50")], number: 25)
-    expect becomes_true(15s, () => tab.texts(css(".elsewhere")) == ["Under protest: Duel 1"])
+    expect shows(tab, ".elsewhere", ["Under protest: Duel 1"])
   })
 }
 

@@ -1,12 +1,14 @@
 // What a duel's screen shows, and what people do on it.
-import test_tabs { BrowserTab, becomes_true, css, wait }
+import test_tabs { BrowserTab, css, wait }
 import server/scenarios { TestClient }
 import ./account { joined, signed_in }
 import ./lineup
 import ./main { play }
 import ./rodeos { rename_trucks }
 import ./runs
-import ./yard { Yard, after_last_run, before_last_run, drawn, score, semi, shows, type_ruling }
+import ./yard {
+  Yard, after_last_run, before_last_run, drawn, says, score, semi, shows, type_ruling,
+}
 
 with scenarios, test_tabs
 
@@ -34,20 +36,17 @@ test "the last driver is told what they need, once the other three runs are sett
     expect tab.texts(css("#run-4 p")) == ["Still to come"]
 
     yard.accept(:third)
-    expect becomes_true(15s, () => tab.texts(css(".verdict h2")) == ["To win, you need"])
+    expect shows(tab, ".verdict h2", ["To win, you need"])
     expect tab.texts(css("#run-4 p")) == ["Up next"]
     expect tab.texts(css(".verdict li"))
       == ["1 touch or fewer, in any time", "2 touches, in 1:05.59 or quicker"]
     expect yard.open_duel(yard.driver("ann")).texts(css(".verdict h2")) == ["To win, bo needs"]
 
     yard.enter(:last, 2, "1:05.59")
-    expect becomes_true(15s, () => tab.texts(css(".verdict h2")) == ["If the last entry stands"])
+    expect shows(tab, ".verdict h2", ["If the last entry stands"])
     expect tab.count(css(".tally.winner")) == 0
     yard.accept(:last)
-    expect becomes_true(
-      15s,
-      () => tab.texts(css(".verdict h2")) == ["bo is the provisional champion"],
-    )
+    expect shows(tab, ".verdict h2", ["bo is the provisional champion"])
     expect tab.texts(css(".verdict p")) == ["bo wins on time, by 0:00.01, with the touches level."]
     expect tab.texts(css(".tally.winner h2")) == ["bo"]
   })
@@ -648,7 +647,7 @@ test "an Accept that's overtaken by a correction is refused, and the driver sees
     ann.set_network(:late_request(2s))
     ann.click("Accept")
     marshal.click("Save correction")
-    expect becomes_true(15s, () => ann.has_text(css("body"), "The marshal has changed this entry"))
+    expect says(ann, "The marshal has changed this entry")
     ann.set_network(:ok)
     expect shows(ann, ".score", ["1 touch 0:50.00"])
       and shows(ann, ".run .badge", ["Waiting for the driver"])
@@ -772,7 +771,7 @@ test "what a marshal typed for one driver isn't kept for the next, after a new d
     yard.boss.send(Server.lineup.move(yard.id, ann, none))
     lineup.draw(yard.id)
     tab.set_network(:ok)
-    expect becomes_true(1m, () => tab.texts(css("#run-1 h3")) == ["Run 1 bo"])
+    expect shows(tab, "#run-1 h3", ["Run 1 bo"], within: 1m)
     expect tab.value("Time") == ""
   })
 }
@@ -942,7 +941,7 @@ test "a run that was begun before the target changed is dropped, even if it's ch
     expect yard.marshal.send(entering) fails e and e.message.contains("has to start afresh")
     mo.set_network(:ok)
     if is_reloaded { mo.reload() }
-    expect becomes_true(1m, () => mo.is_visible("The last run starts afresh."))
+    expect shows(mo, ".changed p", ["The last run starts afresh."], within: 1m)
     expect entry_form(mo) == ("", "0", false)
     mo.type("Time", "55")
     mo.click("Enter run")
@@ -960,7 +959,7 @@ test "an entry that's overtaken by a new target and its confirmation is refused,
     mo.click("Enter run")
     yard.rule(:third, 0, "72.0")
     yard.boss.send(Server.runs.confirm_target(yard.seen_target()))
-    expect becomes_true(15s, () => mo.has_text(css("body"), "has to start afresh"))
+    expect says(mo, "has to start afresh")
     mo.set_network(:ok)
     wait(1m)
     expect entry_form(mo) == ("", "0", false) and yard.sheet().heat.last is none
@@ -1028,7 +1027,7 @@ test "a ruling that's overtaken by the target doesn't withdraw it until its form
     boss.set_network(:late_request(2s))
     boss.click("Settle this run")
     yard.accept(:third)
-    expect becomes_true(15s, () => boss.has_text(css("#run-1"), "would now change the last run's"))
+    expect says(boss, "would now change the last run's", "#run-1")
     boss.set_network(:ok)
     wait(1m)
     expect boss.has_text(css("#run-1"), "The old one would be withdrawn")
@@ -1065,7 +1064,7 @@ test "a marshal on a phone has the clock and the cone counter in view, for every
     expect shows(tab, ".entering h3", ["Run 4 bo"])
     expect has_controls_in_view(tab)
     yard.rule(:first, 1, "50")
-    expect becomes_true(15s, () => tab.is_visible(confirm))
+    expect shows(tab, ".duel > .card button", [confirm])
     tab.click(confirm)
     expect has_controls_in_view(tab)
     counter = tab.bounding_box("One more touch")

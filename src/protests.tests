@@ -1,13 +1,13 @@
 // Protests, and what waits for them. Most scenes are Ann and Bo's semifinal.
 import tasks
-import test_tabs { BrowserTab, becomes_true, css, wait }
+import test_tabs { BrowserTab, css, wait }
 import server/scenarios { kill, start }
 import ../share/heat { Slot }
 import ./finals
 import ./main { play }
 import ./runs
 import ./yard {
-  Yard, after_last_run, before_last_run, drawn, race, score, semi, shows, type_ruling,
+  Yard, after_last_run, before_last_run, drawn, race, says, score, semi, shows, type_ruling,
 }
 import ./standings
 
@@ -211,7 +211,7 @@ test "a marshal keeps his time and count while a protest is heard, and his entry
     yard.rule(:second, 0, "70.0", semi)
     expect yard.protest("ann", :second, semi) fails e
       and e.message == "You've already protested that run."
-    expect becomes_true(15s, () => mo.is_visible("Up next"))
+    expect shows(mo, ".entering .state", ["Up next"])
     mo.click("Enter run")
     expect yard.sheet().heat.first?.score == score(1, time)
     expect yard.protest("ann", :last, semi) fails e
@@ -273,7 +273,7 @@ test "a ruling is stopped until its supervisor has been shown a new protest" {
     }
 
     why = if has_heard { "has changed since" } else { "This run has just been protested." }
-    expect becomes_true(15s, () => sue.has_text(css("body"), why))
+    expect says(sue, why)
     sue.set_network(:ok)
     wait(1m)
     expect yard.sheet(semi).is_under_protest and sue.texts(css("#run-4 q")) == ["ann saw it."]

@@ -1,9 +1,9 @@
 // A supervisor puts a wrong result right. Each scene is Ann and Bo's semifinal.
 import calls { Seen }
-import test_tabs { becomes_true, css, wait }
+import test_tabs { css, wait }
 import server/scenarios
 import ./main { play }
-import ./yard { Yard, after_last_run, before_last_run, score, semi, shows, type_ruling }
+import ./yard { Yard, after_last_run, before_last_run, says, score, semi, shows, type_ruling }
 import ./finals
 import ../share/heat { Outcome, Run, Side, Slot }
 import ./duels { Offer }
@@ -77,7 +77,7 @@ test "a ruling that would now do something else is stopped, whether or not its p
     }
 
     why = if has_heard { "has changed since" } else { "would now do something else" }
-    expect becomes_true(15s, () => sue.has_text(css("body"), why))
+    expect says(sue, why)
     sue.set_network(:ok)
     wait(1m)
     expect yard.sheet(semi).heat.last?.score == score(0, "50.0")
@@ -169,7 +169,7 @@ test "what a marshal has timed for a finalist isn't kept for whoever takes their
     mo.type("Time", "50")
     if is_set_aside {
       yard.rule(:third, 0, "65.0", semi)
-      expect becomes_true(15s, () => mo.is_visible("That duel isn't in the bracket yet."))
+      expect shows(mo, "h1", ["That duel isn't in the bracket yet."])
       yard.marshal.send(Server.runs.confirm_target(yard.seen_target(semi)))
       yard.enter(:last, 0, "60.0", semi)
       yard.accept(:last, semi)
@@ -182,7 +182,8 @@ test "what a marshal has timed for a finalist isn't kept for whoever takes their
   })
 }
 
-// ## Against a model of the ticket
+// ## Against a model of the rules in NOTES.md
+// It shares nothing with the code, on purpose.
 // Every run is clean, so a score is just its seconds. A forfeit loses by its seconds alone.
 
 table Pace | seconds: Int {
@@ -330,7 +331,7 @@ fn send_move(yard: Yard, move: Move) {
   }
 }
 
-test "whatever the order of protests and rulings, a duel goes as the ticket says" (
+test "whatever the order of protests, rulings and withdrawals, a duel goes as the model does" (
   last: Pace?,
   moves: Moves,
 ) {

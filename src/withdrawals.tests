@@ -1,6 +1,6 @@
 // Withdrawing a driver. Most scenes start as Ann and Bo's semifinal is about to.
 import tasks
-import test_tabs { becomes_true, css, wait }
+import test_tabs { css, wait }
 import server/scenarios { kill, start }
 import ../share/heat { Slot }
 import ../share/scoring { did_not_finish }
@@ -9,7 +9,7 @@ import ./main { play }
 import ./rodeos
 import ./runs
 import ./yard {
-  Yard, after_last_run, before_last_run, before_semifinal, drawn, race, score, semi, shows,
+  Yard, after_last_run, before_last_run, before_semifinal, drawn, race, says, score, semi, shows,
   type_ruling,
 }
 import ./duels
@@ -56,16 +56,6 @@ test "only a supervisor withdraws a driver, with a note, once, and from just the
   })
 }
 
-test "a supervisor who is driving withdraws neither herself, her rival nor one she may meet" {
-  play(() => {
-    yard = before_semifinal()
-    yard.give_role("ann", :supervisor)
-    for name in ["ann", "bo", "cy"] {
-      expect yard.driver("ann").send(yard.withdrawal(name)) fails e and e.kind is :forbidden
-    }
-  })
-}
-
 const ask_another = "You can't withdraw anyone from this rodeo until you're officially out of it. Ask another supervisor."
 
 // Sue is the top seed, and a supervisor too.
@@ -108,7 +98,13 @@ test "a supervisor who is in the draw withdraws nobody from that rodeo until she
         yard.drive([(1, "50"), (0, "50"), (0, "50"), (0, "50")], semi)
       }
 
-      expect sue.send(yard.withdrawal("cy")) fails e and e.message == ask_another
+      // These are herself, her rival, and one whom she may meet.
+      for name in ["sue", "bo", "cy"] {
+        expect sue.send(yard.withdrawal(name)) fails e
+          and e.kind is :forbidden
+          and e.message == ask_another
+      }
+
       expect not is_offered_to_sue(yard) and is_offered_to_sue(other)
       expect sue.send(Server.withdrawals.candidates(yard.id)).is_empty()
       sue.send(other.withdrawal(leaver))
@@ -151,7 +147,7 @@ test "a marshal's entry for a withdrawn driver is refused and says why, even aft
     mo.click("Enter run")
     yard.withdraw("bo")
     why = "Not entered. bo has been withdrawn."
-    expect becomes_true(15s, () => mo.has_text(css("body"), why))
+    expect says(mo, why)
 
     kill()
     start([])
@@ -183,8 +179,7 @@ test "a forfeit that opens the final leaves the semifinals open to protests, and
     mo = yard.open_duel(yard.marshal)
     mo.type("Time", "50")
     yard.protest("di", :first, number: 3)
-    expect becomes_true(15s, () => mo.is_visible("This run has to wait"))
-      and forfeits(yard).is_empty()
+    expect shows(mo, ".hold-up b", ["This run has to wait"]) and forfeits(yard).is_empty()
     mo.click("Enter run")
     expect mo.has_text(css("#run-2 form"), "Not entered. Semifinal 2 is under protest")
     yard.rule(:first, 0, "50", number: 3)

@@ -151,8 +151,14 @@ pub fn Yard.open_duel(self, person: TestClient, number: Int = 1) -> BrowserTab {
   person.open_tab("/rodeos/{@id}/duels/{number}")
 }
 
-pub fn shows(tab: BrowserTab, selector: Str, expected: List<Text>) -> Bool {
-  becomes_true(15s, () => tab.texts(css(selector)) == expected)
+// Waits for a screen to catch up, until these are just the texts that the selector finds.
+pub fn shows(tab: BrowserTab, selector: Str, expected: List<Text>, within: Duration = 15s) -> Bool {
+  becomes_true(within, () => tab.texts(css(selector)) == expected)
+}
+
+// Waits in the same way, for words that are only a part of what's there.
+pub fn says(tab: BrowserTab, words: Str, selector: Str = "body") -> Bool {
+  becomes_true(15s, () => tab.has_text(css(selector), words))
 }
 
 pub fn type_ruling(tab: BrowserTab, run: Int, time: Str) {
