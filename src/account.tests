@@ -6,7 +6,7 @@ import server/scenarios {
 }
 import ./lineup
 import ./main { play }
-import ./people { id_of, invited }
+import ./people { invited }
 import ./rodeos
 import ./yard { drawn }
 
