@@ -299,6 +299,39 @@ test "a clock that's started after its truck was renamed outlasts a reload, or a
   })
 }
 
+// The release of 2027-01-09 stored this on a device, with RODEO and DRIVER in place of the ids. Mo
+// had started the clock and counted 2 touches, and then tapped "Did not finish".
+const kept_run: Str = embed "samples/kept_run.json"
+
+test "a run that an earlier release kept on the device still opens, even if its truck was renamed" {
+  is_renamed = each(false, true)
+  play(() => {
+    yard = drawn(["ann", "bo"])
+    (tab, ann) = (yard.marshal.open_tab("/"), yard.sheet().upper.id)
+    draft = kept_run.replace("RODEO", yard.id).replace("DRIVER", ann)
+    tab.store(:unsent, "stet-draft/3c85128d-222c-49aa-9132-b09dc7ed099f", draft)
+    if is_renamed {
+      rename_trucks(yard, "Toyota 8", "Linde")
+      old_name = "entry 0 first {ann} Toyota"
+      tab.store(:unsent, "draft of {yard.id} 1 {old_name} 8", old_name)
+    }
+
+    wait(1m)
+    tab.visit("/rodeos/{yard.id}/duels/1")
+    tab.reload()
+    expect entry_form(tab) == ("59:59.99", "99", false)
+    tab.click(take_back)
+    expect entry_form(tab) == ("", "2", true)
+    tab.click("Stop the clock")
+    tab.click("Enter run")
+    expect tab.has_text(css("#run-1"), "This run's truck is now called Toyota 8.") == is_renamed
+    if is_renamed { tab.click("Enter run") }
+    expect yard.sheet().heat.first is some(run)
+      and run.score.touches == 2
+      and 6_000 <= run.score.time < 6_100
+  })
+}
+
 const unsaved = "You typed this earlier, and it hasn't been saved."
 
 type Mishap = stray_tap | renaming | reload | look_at_bracket
