@@ -72,6 +72,11 @@ pub fn result_of(totals: Totals, upper: Str, lower: Str) -> Text {
 
 fn total(both: Total) -> Text { "{touches(both.touches)} in {clock_text.write(both.time)}" }
 
+// Why a press was stopped. The server says this, and so does a form that outlasted the renaming.
+pub fn truck_renamed(new_name: Str) -> Text {
+  "This run's truck is now called {new_name}. Check that it's the right one."
+}
+
 // ## What a target's words mean
 // The claims read the words back, as a driver would, and share nothing with the code that writes
 // them.

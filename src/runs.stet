@@ -5,6 +5,7 @@ import server/backend { Tx, User }
 import server/private_rows { Private }
 import ../share/heat { Effect, Heat, Run, Side, Slot, Status }
 import ../share/scoring { Score, Target }
+import ../share/wording
 import ./access
 import ./account
 import ../share/bracket { DuelNumber }
@@ -317,9 +318,7 @@ fn what_changed(db: State, seen: Turn, current: Turn) -> Text {
   }
 
   if seen.run_offs != current.run_offs { return "A run-off has started since you saw this run." }
-  if seen.truck_name != current.truck_name {
-    return "This run's truck is now called {current.truck_name}. Check that it's the right one."
-  }
+  if seen.truck_name != current.truck_name { return wording.truck_renamed(current.truck_name) }
 
   if seen.restarts != current.restarts {
     return "The target has changed since you saw it, so the last run has to start afresh."

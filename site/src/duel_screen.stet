@@ -8,8 +8,8 @@ import ../../src/duel { Step }
 import ../../src/duels { LogLine, Sheet }
 import ../../src/finals { Final }
 import ../../src/runs { NewTarget }
+import ./duel_actions { ConfirmTargetButton, DeclareButton, RunOffButton }
 import ./layout { Shell }
-import ./run_actions { ConfirmTargetButton, DeclareButton, RunOffButton }
 import ./run_card { RunCard }
 import ./scoreboard { Scoreboard, Verdict, driver_name }
 

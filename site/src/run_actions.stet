@@ -1,14 +1,9 @@
 // What someone can do to a run. The server says which of these to offer.
 import calls { Seen }
-import drafts
-import editing { Draft }
-import widgets/dialog
 import ../../src/duels { Offer, Sheet }
-import ../../src/finals { Final }
-import ../../src/runs { NewTarget, Turn }
+import ../../src/runs { Turn }
+import ./entry_form { EntryForm }
 import ./ruling_form { RulingForm }
-import ./score_form { Consequence, DidNotFinishButton, ScoreFields, TypedScore, UndoButton }
-import ./stopwatch { Stopwatch }
 
 type OpenForm = correction | objection | protest | ruling
 
@@ -63,97 +58,6 @@ pub view RunActions(sheet: Sheet, offer: Offer) {
   }
 }
 
-view EntryForm(sheet: Sheet, seen: Seen<Turn>, on.close) {
-  // allow(unchecked-edit): `seen` stops a save over a change that the person hasn't been shown.
-  var draft = Draft.of(TypedScore.of(seen.value.run?.score))
-  live is_new = seen.value.run is none
-
-  // This isn't live, since a new name would empty the form, and stop a clock that's running.
-  var kept_as = find_draft(seen.value)
-  var truck_name = copy seen.value.truck_name
-
-  // `seen` only knows of a renaming since this form appeared.
-  var was_renamed_earlier = find_draft(seen.value) != draft_name(seen.value)
-
-  // An empty form moves to the truck's new name, and any other leaves word of where it's kept.
-  task follow_truck {
-    restart on seen.value.truck_name
-
-    if seen.value.truck_name == @truck_name { return }
-    @truck_name = seen.value.truck_name
-    if @draft.value() == TypedScore.of(seen.value.run?.score) {
-      @kept_as = find_draft(seen.value)
-    } else {
-      _ = Storage.set(:unsent, forwarding_key(seen.value), @kept_as)
-    }
-  }
-
-  fn enter(typed: TypedScore) {
-    score = typed.read()
-    if @was_renamed_earlier {
-      @was_renamed_earlier = false
-      fail calls.invalid(
-        "This run's truck is now called {@truck_name}. Check that it's the right one."
-      )
-    }
-
-    await Server.runs.enter(seen, score)
-  }
-
-  <form
-    edits={edit @draft}
-    key={seen.value.slot}
-    on.submit={
-      await enter(form)
-      form.reset()
-      on.close()
-    }
-  >
-    if @is_new {
-      <UndoButton draft={edit @draft}/>
-      <Stopwatch draft={edit @draft}/>
-    }
-    <ScoreFields draft={edit @draft}/>
-    <Consequence sheet={sheet} slot={seen.value.slot} draft={@draft}/>
-    // A run can't be timed twice, so what's been made of it is kept on the device until it's saved.
-    <drafts.Autosave name={@kept_as}/>
-    <div class="row">
-      <button class="primary">
-        if @is_new { "Enter run" } else { "Save correction" }
-      </button>
-      if not @is_new {
-        <button
-          type="button"
-          on.click={
-            form.reset()
-            on.close()
-          }
-        >
-          "Cancel"
-        </button>
-      }
-      <DidNotFinishButton draft={edit @draft}/>
-    </div>
-  </form>
-}
-
-// A draft mustn't come back for another driver or truck, in a run-off, after the target has
-// changed, or over someone's entry.
-fn draft_name(turn: Turn) -> Text {
-  attempt = if turn.restarts == 0 { "entry" } else { "restart {turn.restarts}" }
-  kind = if turn.run is none { attempt } else { "correction of {attempt}" }
-  "{kind} {turn.run_offs} {turn.slot.name} {turn.driver_id} {turn.truck_name}"
-}
-
-// If the truck was renamed in front of someone who had begun, their draft still has its old name.
-fn find_draft(turn: Turn) -> Text {
-  Storage.get(:unsent, forwarding_key(turn)) else draft_name(turn)
-}
-
-fn forwarding_key(turn: Turn) -> Text {
-  "draft of {turn.rodeo_id} {turn.number} {draft_name(turn)}"
-}
-
 view ObjectionForm(seen: Seen<Turn>, on.close) {
   <form
     on.submit={
@@ -188,59 +92,4 @@ view ReasonFields(question: Str, on.cancel) {
     <button class="primary">"Send to a supervisor"</button>
     <button type="button" on.click={on.cancel()}>"Cancel"</button>
   </div>
-}
-
-pub view ConfirmTargetButton(shown: NewTarget, driver: Str, is_withdrawn: Bool) {
-  live decision = calls.deciding_on(shown)
-
-  <div class="card stack">
-    if is_withdrawn {
-      <p>"{driver} has been withdrawn. Confirm this target, so that their run can be recorded."</p>
-    } else {
-      <p>"Has {driver} been told this target, and will they start afresh?"</p>
-    }
-    <button
-      class="primary"
-      on.click={
-        await Server.runs.confirm_target(@decision.seen)
-        Window.scroll_into_view("run-4")
-      }
-    >
-      "Confirm the new target"
-    </button>
-  </div>
-}
-
-// `last` is the dead heat's last turn.
-pub view RunOffButton(last: Turn) {
-  live decision = calls.deciding_on(last)
-
-  <button
-    class="primary"
-    on.click={
-      await Server.runs.start_run_off(@decision.seen)
-      Window.scroll_into_view("run-1")
-    }
-  >
-    "Start the run-off"
-  </button>
-}
-
-pub view DeclareButton(shown: Final) {
-  live decision = calls.deciding_on(shown)
-
-  <button
-    class="primary"
-    on.click={
-      if await dialog.confirm(
-        "Declare this result official?",
-        detail: "After that it can't be protested or ruled on.",
-        accept: "Declare it",
-      ) {
-        await Server.finals.declare(@decision.seen)
-      }
-    }
-  >
-    "Declare the result official"
-  </button>
 }

@@ -17,6 +17,8 @@ pub data TypedScore {
   wiped: List<Wiped> = [],
 }
 
+// A device keeps a run by the shape of TypedScore, so these fields can't be shared with it. A list
+// of TypedScore, or a record inside it, would lose the runs that are kept now (src/timing.tests).
 pub data Wiped { time: Text, touches: Text, started: Moment? }
 
 pub fn TypedScore.of(score: Score?) -> TypedScore {
