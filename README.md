@@ -77,7 +77,7 @@ That nobody is in a lineup twice, and that scores and names are within their lim
 The rest is only tested: that the other changes which are allowed do go through, that nobody is told to wait for a withdrawn driver, that an old screen can't make or undo a draw or delete a rodeo, the screens and how they fit a phone and the big screen, that a marshal's clock and count outlast a reload, a protest, a truck's new name or a stray "Did not finish" and are dropped when the target changes, the standings, reading a typed time, accounts, and what happens in a race, a crash or a lost connection. Protests, rulings and withdrawals are also tried in any order against a plain model, in src/rulings.tests. The proofs take Stet's own store and sign-in on trust.
 
 ## Names that look alike
-Two names are the same if they differ only in case, spacing and characters that draw nothing. No list of those is complete, since it depends on the font. This app's is Unicode 17's spaces, control and format characters and default ignorable code points, and also U+2800, U+2D7F, U+303F, U+FFFC, U+1107F, U+13441, U+13442, U+16FE4, U+1BC9D and U+1D159. Any other character tells two names apart, even if some device draws it as a blank, as it may a private-use or unassigned one. So do look-alike letters. A supervisor can rename whoever uses one, and `other_blanks` in src/rodeo.stet can take more.
+Two names are the same if they differ only in case, spacing and characters that draw nothing. No list of those is complete, since it depends on the font. This app's is Unicode 17's spaces, control and format characters and default ignorable code points, and also U+2800, U+2D7F, U+303F, U+FFFC, U+1107F, U+13441, U+13442, U+16FE4, U+1BC9D and U+1D159. Any other character tells two names apart, even if some device draws it as a blank, as it may a private-use or unassigned one. So do look-alike letters. A supervisor can rename whoever uses one, and `other_blanks` in src/names.stet can take more.
 
 ## Page parts
 The page uses Stet's look, data_table, sortable, combobox, tabs, menus, dialog, toasts, drafts, avatar and icons. It leaves out two that might have fitted. A zoomable bracket would start too small to read on a phone, so it scrolls instead. The log shows clock times and not relative_time, since officials compare them with a video. The driver to withdraw is chosen in a plain select and not the combobox, so that a phone's keyboard doesn't cover the dialog.

@@ -5,7 +5,7 @@ import server/backend { Password, Session, User }
 import ../share/joining { anyone_may_join }
 import ./access
 import ./account_mail
-import ./rodeo { flaw_in }
+import ./names
 import ./roles { Role }
 import ./state { database, State }
 
@@ -22,7 +22,7 @@ pub fn set_name(edit db: State, user_id: Text, name: UserName) {
 
 // Call this once the name has been given. The failure undoes that.
 pub fn check_new_name(db: State, name: Str) {
-  if flaw_in(name) is some(why) { fail error.bad_request("{why}") }
+  if names.flaw_in(name) is some(why) { fail error.bad_request("{why}") }
   if db.count_named(name) > 1 {
     fail error.conflict("Someone else has that name. Try adding an initial.")
   }

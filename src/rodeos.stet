@@ -6,7 +6,8 @@ import ../share/bracket
 import ../share/heat { Truck }
 import ./access
 import ./account
-import ./rodeo { Details, Renaming, Rodeo, as_read, flaw_in }
+import ./names
+import ./rodeo { Details, Renaming, Rodeo }
 import ./state { State }
 
 // A rodeo is `drawn` until its first run is entered. `won` has the champion's name, and they're
@@ -64,7 +65,7 @@ export query overview(user: User, db: State, id: Text) -> Overview {
 
 export mutation create(_: Staff, edit db: State, edit tx: Tx, details: Details) -> Text {
   check_not_past(details.day, tx.now)
-  check_trucks(none, details)
+  check_trucks(details, Truck.all)
   id = tx.new_id()
   db.rodeos.insert(id, Rodeo { details })
   id
@@ -80,14 +81,14 @@ export mutation update(
   saved = access.rodeo(db, id)
   details = change.over(saved.details)
   if details.day != saved.details.day { check_not_past(details.day, tx.now) }
-  check_trucks(saved.details, details)
+  renamed = renamed_trucks(saved.details, details)
+  check_trucks(details, renamed)
 
   // A run only says which truck it was on by its letter, so a new name changes what every run
   // shows.
   var renamings = copy saved.renamings
-  is_renamed = details.truck_a != saved.details.truck_a or details.truck_b != saved.details.truck_b
-  if is_renamed and db.has_runs(id) {
-    check_not_swapped(saved, details)
+  if not renamed.is_empty() and db.has_runs(id) {
+    check_not_swapped(saved, details, renamed)
     renamings.push(Renaming { at: tx.now, by_id: tx.user_id, from: saved.details, to: details })
   }
 
@@ -112,18 +113,27 @@ fn check_not_past(day: time.Date, now: Moment) {
   if day < time.date(now - 12h) { fail calls.invalid("That day has passed.", field: "day") }
 }
 
-// A truck can keep the name that it has, even if that would be refused now.
-fn check_trucks(was: Details?, details: Details) {
-  (is_a_new, is_b_new) = (was?.truck_a != details.truck_a, was?.truck_b != details.truck_b)
-  if is_a_new and flaw_in(details.truck_a) is some(why) {
-    fail calls.invalid(why, field: "truck_a")
+// ## The trucks' names
+// Only a new name is checked, so a truck can keep one that would be refused now.
+
+fn renamed_trucks(was: Details, now: Details) -> List<Truck> {
+  Truck.all.filter(truck => now.truck_name(truck) != was.truck_name(truck))
+}
+
+// Its field in the form.
+table field_of(truck: Truck) -> Literal {
+  :a => "truck_a"
+  :b => "truck_b"
+}
+
+fn check_trucks(details: Details, renamed: [Truck]) {
+  for truck in renamed {
+    if names.flaw_in(details.truck_name(truck)) is some(why) {
+      fail calls.invalid(why, field: field_of(truck))
+    }
   }
 
-  if is_b_new and flaw_in(details.truck_b) is some(why) {
-    fail calls.invalid(why, field: "truck_b")
-  }
-
-  if (is_a_new or is_b_new) and as_read(details.truck_a) == as_read(details.truck_b) {
+  if not renamed.is_empty() and names.as_read(details.truck_a) == names.as_read(details.truck_b) {
     fail calls.invalid(
       "Give the trucks different names, so that drivers can tell them apart.",
       field: "truck_b",
@@ -132,19 +142,20 @@ fn check_trucks(was: Details?, details: Details) {
 }
 
 // Earlier names count too, or the two could be swapped by way of a third.
-fn check_not_swapped(saved: Rodeo, details: Details) {
-  why = "The other truck has gone by that name, and runs have been entered, so they can't swap."
-  if details.truck_a != saved.details.truck_a and has_gone_by(saved, :b, details.truck_a) {
-    fail calls.invalid(why, field: "truck_a")
-  }
-
-  if details.truck_b != saved.details.truck_b and has_gone_by(saved, :a, details.truck_b) {
-    fail calls.invalid(why, field: "truck_b")
+fn check_not_swapped(saved: Rodeo, details: Details, renamed: [Truck]) {
+  for truck in renamed {
+    other: Truck = if truck is :a { :b } else { :a }
+    if has_gone_by(saved, other, details.truck_name(truck)) {
+      fail calls.invalid(
+        "The other truck has gone by that name, and runs have been entered, so they can't swap.",
+        field: field_of(truck),
+      )
+    }
   }
 }
 
 fn has_gone_by(saved: Rodeo, truck: Truck, name: Str) -> Bool {
-  key = as_read(name)
-  as_read(saved.details.truck_name(truck)) == key
-    or saved.renamings.any(it => as_read(it.from.truck_name(truck)) == key)
+  key = names.as_read(name)
+  names.as_read(saved.details.truck_name(truck)) == key
+    or saved.renamings.any(it => names.as_read(it.from.truck_name(truck)) == key)
 }

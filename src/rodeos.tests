@@ -165,6 +165,7 @@ test "trucks keep the names that an earlier release saved, until each is given a
     Details { ..was, truck_a: "Red" },
     Details { ..was, truck_b: "Blue" },
   )
-  expect check_trucks(was, now) succeeds
-  expect check_not_swapped(Rodeo { details: was }, now) succeeds
+  renamed = renamed_trucks(was, now)
+  expect check_trucks(now, renamed) succeeds
+  expect check_not_swapped(Rodeo { details: was }, now, renamed) succeeds
 }

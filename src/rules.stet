@@ -2,7 +2,8 @@
 // whichever mutation saves it, so they don't use access.stet or the mutations' own checks.
 import ../share/heat { Heat, Run, Slot, TargetChange }
 import ./duel { Action, Duel, ResultChange, Step }
-import ./rodeo { Details, Renaming, Rodeo, as_read, flaw_in }
+import ./names
+import ./rodeo { Details, Renaming, Rodeo }
 import ./roles { Role }
 import ./state { UserName }
 
@@ -29,21 +30,21 @@ pub fn keeps_draw(old_rodeo: Rodeo?, new_rodeo: Rodeo?) -> Bool {
 
 // Whether someone has the name that they had, or one that's fit to be given.
 pub fn names_person_plainly(was: UserName?, now: UserName?) -> Bool {
-  now == was or flaw_in(now else return true) is none
+  now == was or names.flaw_in(now else return true) is none
 }
 
 // Whether each truck has the name that it had, or one that's fit to be given.
 pub fn names_trucks_plainly(old_rodeo: Rodeo?, new_rodeo: Rodeo?) -> Bool {
   now = new_rodeo?.details else return true
-  (old_rodeo?.details.truck_a == now.truck_a or flaw_in(now.truck_a) is none)
-    and (old_rodeo?.details.truck_b == now.truck_b or flaw_in(now.truck_b) is none)
+  (old_rodeo?.details.truck_a == now.truck_a or names.flaw_in(now.truck_a) is none)
+    and (old_rodeo?.details.truck_b == now.truck_b or names.flaw_in(now.truck_b) is none)
 }
 
 fn keeps_names(was: Details, now: Details) -> Bool {
   now.truck_a == was.truck_a and now.truck_b == was.truck_b
 }
 
-fn is_same_name(one: Str, other: Str) -> Bool { as_read(one) == as_read(other) }
+fn is_same_name(one: Str, other: Str) -> Bool { names.as_read(one) == names.as_read(other) }
 
 // Whether neither truck is given the other's name, or one that it has had since the first run.
 pub fn tells_trucks_apart(old_rodeo: Rodeo?, new_rodeo: Rodeo?, has_runs: Bool) -> Bool {

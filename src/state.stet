@@ -8,7 +8,8 @@ import server/saved_state
 import server/store
 import ../share/bracket { DuelNumber, Place }
 import ./duel { Duel, Note, Withdrawal, Withdrawals }
-import ./rodeo { Rodeo, as_read }
+import ./names
+import ./rodeo { Rodeo }
 import ./roles { Role }
 import ./rules
 
@@ -42,12 +43,12 @@ pub State is store.Tables
 pub data NameIndexes { as_read: store.Index<Text> }
 
 pub NameIndexes is store.Indexes<Text, UserName> {
-  fn add_keys(edit self, _id: Text, name: UserName) { @as_read.add(as_read(name)) }
+  fn add_keys(edit self, _id: Text, name: UserName) { @as_read.add(names.as_read(name)) }
 }
 
 // How many accounts have a name that reads like this one.
 pub fn State.count_named(self, name: Str) -> Int {
-  @names.count_by(it => it.as_read, as_read(name))
+  @names.count_by(it => it.as_read, names.as_read(name))
 }
 
 // Whether they're in a drawn lineup or a duel's log. A truck's new name is in its duels' logs.

@@ -4,7 +4,7 @@ import server/backend { Staff, Tx, User }
 import ./access
 import ./account { Driver }
 import ./duel { Note, Withdrawal }
-import ./rodeo { as_read }
+import ./names
 import ./roles { Role }
 import ./state { State }
 
@@ -12,7 +12,7 @@ import ./state { State }
 export query candidates(staff: Staff, db: State, rodeo_id: Text) -> List<Driver> {
   if not access.may_withdraw(db, User.of_staff(staff), rodeo_id) { return [] }
   ids = db.still_in(rodeo_id).filter(id => not db.is_withdrawn(rodeo_id, id))
-  ids.map(id => account.driver(db, id)).sorted_by(driver => as_read(driver.name))
+  ids.map(id => account.driver(db, id)).sorted_by(driver => names.as_read(driver.name))
 }
 
 export mutation withdraw(
