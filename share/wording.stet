@@ -63,7 +63,7 @@ pub fn margin(winner: Total, loser: Total) -> Text {
 }
 
 // A result as the log gives it. `upper` and `lower` are the drivers' names.
-pub fn result_of(totals: Totals, upper: Str, lower: Str) -> Text {
+pub fn logged_result(totals: Totals, upper: Str, lower: Str) -> Text {
   (of_upper, of_lower) = (total(totals.upper), total(totals.lower))
   if totals.upper.beats(totals.lower) { return "{upper} wins, by {of_upper} to {of_lower}" }
   if totals.lower.beats(totals.upper) { return "{lower} wins, by {of_lower} to {of_upper}" }

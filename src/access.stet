@@ -41,16 +41,16 @@ pub fn reason(user: User, saved: Duel, stored: Private<Objection>) -> Text? {
         and user.id != saved.upper
         and user.id != saved.lower))
 
-  if stored.owner != user.id and standing(user, saved, :first) is not :supervisor { return none }
+  if stored.owner != user.id and relation(user, saved, :first) is not :supervisor { return none }
   stored.read(private_rows.read_as(stored.owner))?.reason
 }
 
 // ## Runs
 
 // How someone stands to a run. In their own duel, a marshal or a supervisor is just a driver.
-type Standing = its_driver | rival | onlooker | marshal | supervisor
+type Relation = its_driver | rival | onlooker | marshal | supervisor
 
-fn standing(user: User, saved: Duel, slot: Slot) -> Standing {
+fn relation(user: User, saved: Duel, slot: Slot) -> Relation {
   if saved.driver(slot.side) == user.id { return :its_driver }
   if saved.has_driver(user.id) { return :rival }
   match roles.with_rank(user.role) {
@@ -61,7 +61,7 @@ fn standing(user: User, saved: Duel, slot: Slot) -> Standing {
 }
 
 // Returns why they may not, or none if they may. The first row that matches wins.
-table refusal(action: Action, who: Standing) -> Str? {
+table refusal(action: Action, who: Relation) -> Str? {
   :accept or :dispute | :its_driver           => none
   :accept or :dispute | _                     => "Only its driver can accept a run, or ask for a review."
   _                   | :its_driver or :rival => "You can't marshal or review your own duel."
@@ -73,11 +73,11 @@ table refusal(action: Action, who: Standing) -> Str? {
 
 // Whether the user drives in this duel, or can officiate at it.
 pub fn has_part_in(user: User, saved: Duel) -> Bool {
-  standing(user, saved, :first) is not :onlooker
+  relation(user, saved, :first) is not :onlooker
 }
 
 pub fn may_now(user: User, saved: Duel, setting: Setting, action: Action, slot: Slot) -> Bool {
-  if refusal(action, standing(user, saved, slot)) is not none { return false }
+  if refusal(action, relation(user, saved, slot)) is not none { return false }
   if action is :enter { return has_entry_form(saved, setting, slot) }
   refusals.of_action(saved.heat, action, slot, setting.is_official) is none
 }
@@ -100,18 +100,18 @@ pub fn duel_to_change(
   slot: Slot,
 ) -> Duel {
   saved = duel(db, rodeo_id, number)
-  if refusal(action, standing(user, saved, slot)) is some(why) { fail calls.forbidden(why) }
+  if refusal(action, relation(user, saved, slot)) is some(why) { fail calls.forbidden(why) }
   saved
 }
 
 // Whoever may enter a duel's last run may confirm its new target.
 pub fn may_confirm_target(user: User, saved: Duel) -> Bool {
-  refusal(:enter, standing(user, saved, :last)) is none and saved.heat.awaits_confirmation
+  refusal(:enter, relation(user, saved, :last)) is none and saved.heat.awaits_confirmation
 }
 
 // Whoever may enter a duel's runs may start its run-off.
 pub fn may_start_run_off(user: User, saved: Duel, withdrawals: Withdrawals) -> Bool {
-  refusal(:enter, standing(user, saved, :first)) is none
+  refusal(:enter, relation(user, saved, :first)) is none
     and refusals.of_run_off(saved, withdrawals) is none
 }
 
@@ -130,7 +130,7 @@ pub fn may_protest(user: User, saved: Duel, setting: Setting, slot: Slot) -> Boo
 }
 
 pub fn hears_protests(user: User, saved: Duel) -> Bool {
-  standing(user, saved, :first) is :supervisor
+  relation(user, saved, :first) is :supervisor
 }
 
 // ## Withdrawals
@@ -160,13 +160,13 @@ pub fn rodeo_to_withdraw_from(db: State, user: User, rodeo_id: Str) -> Rodeo {
 // Whoever may rule on the final may declare its result.
 pub fn may_declare(user: User, number: DuelNumber, saved: Duel) -> Bool {
   number == bracket.final
-    and standing(user, saved, :first) is :supervisor
+    and relation(user, saved, :first) is :supervisor
     and refusals.of_declaration(saved) is none
 }
 
 pub fn final_to_declare(db: State, user: User, rodeo_id: Str) -> Duel {
   saved = duel(db, rodeo_id, bracket.final)
-  if standing(user, saved, :first) is not :supervisor {
+  if relation(user, saved, :first) is not :supervisor {
     fail calls.forbidden("Only a supervisor who isn't driving in the final can declare it.")
   }
 

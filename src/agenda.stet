@@ -122,7 +122,7 @@ fn cue(
     return :drive_last(target, duel.heat.target_changes > 0)
   }
 
-  slot = duel.heat.up_next() else return hold_up(duel, withdrawals)
+  slot = duel.heat.up_next() else return cue_while_nobody_drives(duel, withdrawals)
   if refusals.hold_up(db, rodeo_id, number, duel, slot) is not none { return :wait_for_protest }
   if duel.driver(slot.side) == user.id { return :drive(slot) }
   if access.may_now(user, duel, setting, :enter, slot) { :enter(slot) } else { :wait_for_run(slot) }
@@ -142,8 +142,8 @@ fn protest_to_hear(user: User, duel: Duel, setting: Setting) -> Cue? {
   :hear_protest(oldest, access.may_now(user, duel, setting, :review, oldest.slot))
 }
 
-// Why nobody can drive.
-fn hold_up(duel: Duel, withdrawals: Withdrawals) -> Cue {
+// What the duel is waiting for.
+fn cue_while_nobody_drives(duel: Duel, withdrawals: Withdrawals) -> Cue {
   if slots_with(duel, :entered).first_where(it => not withdrawals.has(it.side)) is some(slot) {
     return :wait_for_driver(slot)
   }

@@ -11,16 +11,16 @@ import ./state { State }
 // What a supervisor decides on when they make the draw, or undo it. The top seed is first.
 pub data Seeding { rodeo_id: Text, drivers: List<Driver>, is_drawn: Bool }
 
-pub data Lineup { seeding: Seeding, has_me: Bool }
+pub data SignUps { seeding: Seeding, has_me: Bool }
 
 fn seeding(db: State, rodeo_id: Str, saved: Rodeo) -> Seeding {
   drivers = saved.lineup.map(id => account.driver(db, id))
   Seeding { rodeo_id, drivers, is_drawn: saved.is_drawn }
 }
 
-export query get(user: User, db: State, rodeo_id: Text) -> Lineup {
+export query get(user: User, db: State, rodeo_id: Text) -> SignUps {
   saved = access.rodeo(db, rodeo_id)
-  Lineup { seeding: seeding(db, rodeo_id, saved), has_me: saved.lineup.has(user.id) }
+  SignUps { seeding: seeding(db, rodeo_id, saved), has_me: saved.lineup.has(user.id) }
 }
 
 export mutation sign_up(user: User, edit db: State, rodeo_id: Text) {

@@ -82,7 +82,7 @@ view DuelLog(sheet: Sheet) {
 
 view Ruling(sheet: Sheet, step: Step) {
   fn quoted(totals: Totals?) -> Text {
-    "“{wording.result_of(totals else return "undecided", sheet.upper.name, sheet.lower.name)}”"
+    "“{wording.logged_result(totals else return "undecided", sheet.upper.name, sheet.lower.name)}”"
   }
 
   <q>{step.note}</q>

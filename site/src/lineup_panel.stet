@@ -6,17 +6,17 @@ import text_search
 import extra/sortable { Sortable }
 import widgets/combobox
 import ../../src/account { Driver }
-import ../../src/lineup { Lineup, Seeding }
+import ../../src/lineup { Seeding, SignUps }
 import ../../src/people { Person }
 
-pub view LineupPanel(lineup: Lineup, may_organize: Bool) {
-  live seeding = lineup.seeding
+pub view LineupPanel(sign_ups: SignUps, may_organize: Bool) {
+  live seeding = sign_ups.seeding
 
   <section class="card stack" aria-label="Lineup">
     <div class="row">
       <h2>"Lineup"</h2>
       <span class="muted count">{@seeding.drivers.size.with_noun("driver", "drivers")}</span>
-      if lineup.has_me {
+      if sign_ups.has_me {
         <button class="ghost end" on.click={await Server.lineup.pull_out(@seeding.rodeo_id)}>
           "Take my name off"
         </button>

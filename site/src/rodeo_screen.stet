@@ -20,7 +20,7 @@ table Tab   | label: Str {
 
 view RodeoScreen(id: Text, edit tab: Tab = :bracket) at "/rodeos/{id}" in Shell {
   live overview = await Server.rodeos.overview(id)
-  live entries = await Server.lineup.get(id)
+  live sign_ups = await Server.lineup.get(id)
   live bracket = await Server.chart.get(id)
   live summary = @overview.summary
 
@@ -33,7 +33,7 @@ view RodeoScreen(id: Text, edit tab: Tab = :bracket) at "/rodeos/{id}" in Shell 
       </a>
     }
     if @overview.may_organize {
-      if @summary.stage is :drawn { <UndoDrawButton seeding={@entries.seeding}/> }
+      if @summary.stage is :drawn { <UndoDrawButton seeding={@sign_ups.seeding}/> }
       if @overview.may_withdraw and @summary.stage is not :signing_up and not @summary.is_official {
         <WithdrawButton rodeo_id={id}/>
       }
@@ -45,7 +45,7 @@ view RodeoScreen(id: Text, edit tab: Tab = :bracket) at "/rodeos/{id}" in Shell 
   }
   if @summary.stage is :signing_up {
     <div class="with-aside aside-first">
-      <LineupPanel lineup={@entries} may_organize={@overview.may_organize}/>
+      <LineupPanel sign_ups={@sign_ups} may_organize={@overview.may_organize}/>
       <div class="stack">
         <h2>"If the draw were made now"</h2>
         if @bracket.pairings.is_empty() {

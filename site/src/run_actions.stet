@@ -5,7 +5,7 @@ import ../../src/runs { Turn }
 import ./entry_form { EntryForm }
 import ./ruling_form { RulingForm }
 
-type OpenForm = correction | objection | protest | ruling
+type OpenForm = correction | review_request | protest | ruling
 
 // Every button here passes the turn as it was shown. If someone else has changed it since, the
 // press is stopped and the person is told.
@@ -21,8 +21,8 @@ pub view RunActions(sheet: Sheet, offer: Offer) {
     <EntryForm sheet={sheet} seen={@decision.seen} on.close={}/>
   } else if @open == :correction and @actions.has(:correct) {
     <EntryForm sheet={sheet} seen={@decision.seen} on.close={@open = none}/>
-  } else if @open == :objection and @actions.has(:dispute) {
-    <ObjectionForm seen={@decision.seen} on.close={@open = none}/>
+  } else if @open == :review_request and @actions.has(:dispute) {
+    <ReviewRequestForm seen={@decision.seen} on.close={@open = none}/>
   } else if @open == :protest and offer.may_protest {
     <ProtestForm turn={offer.turn} on.close={@open = none}/>
   } else if @open == :ruling and @actions.has(:review) {
@@ -38,7 +38,7 @@ pub view RunActions(sheet: Sheet, offer: Offer) {
         </button>
       }
       if @actions.has(:dispute) {
-        <button on.click={@open = :objection}>"Ask for a review"</button>
+        <button on.click={@open = :review_request}>"Ask for a review"</button>
       }
       if offer.may_protest {
         <button class="small" on.click={@open = :protest}>"Protest"</button>
@@ -58,7 +58,7 @@ pub view RunActions(sheet: Sheet, offer: Offer) {
   }
 }
 
-view ObjectionForm(seen: Seen<Turn>, on.close) {
+view ReviewRequestForm(seen: Seen<Turn>, on.close) {
   <form
     on.submit={
       await Server.runs.ask_for_review(seen, form)

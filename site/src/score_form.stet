@@ -6,7 +6,7 @@ import ../../share/clock_text
 import ../../share/heat { Run, Slot }
 import ../../share/scoring { Score, did_not_finish, max_touches }
 import ../../src/duels { Sheet }
-import ./scoreboard { result_of }
+import ./scoreboard { who_wins }
 
 // What has been typed so far. `started` is when the stopwatch was started, while that's running.
 // `wiped` is what each tap on "Did not finish" took the place of, with the latest last.
@@ -138,7 +138,7 @@ fn result_with(sheet: Sheet, slot: Slot, typed: TypedScore) -> Text? {
     heat.last = Run { score: did_not_finish, status: :reviewed }
   }
 
-  result_of(sheet, heat)
+  who_wins(sheet, heat)
 }
 
 // Returns none until what's typed is a score.

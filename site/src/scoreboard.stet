@@ -12,7 +12,7 @@ pub fn driver_name(sheet: Sheet, side: Side) -> Text {
 }
 
 // Says who wins if these four entries stand, as in "Ann wins on touches, 1 to 3."
-pub fn result_of(sheet: Sheet, heat: Heat) -> Text? {
+pub fn who_wins(sheet: Sheet, heat: Heat) -> Text? {
   (upper, lower) = (try heat.total(:upper), try heat.total(:lower))
   match heat.outcome_as_entered() {
     :won(:upper) => "{sheet.upper.name} wins {wording.margin(upper, lower)}."
@@ -66,7 +66,7 @@ pub view Verdict(sheet: Sheet) {
         target={target}
         who={if sheet.my_side == :lower { none } else { sheet.lower.name }}
       />
-    } else if result_of(sheet, sheet.heat) is some(result) {
+    } else if who_wins(sheet, sheet.heat) is some(result) {
       <div class="verdict" class.final={sheet.heat.outcome() is :won(_)}>
         match sheet.heat.outcome() {
           :open => <h2>"If the last entry stands"</h2>
