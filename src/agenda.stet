@@ -3,12 +3,12 @@
 import server/backend { User }
 import ../share/bracket { DuelNumber }
 import ../share/heat { Slot, Status }
+import ../share/rodeo_details { Details }
 import ../share/scoring { Score, Target }
 import ./access
 import ./account
 import ./duel { Action, Duel, Protest, Withdrawals }
 import ./refusals { Setting }
-import ./rodeo { Details }
 import ./state { State }
 
 // The most pressing thing about a duel, for one person.

@@ -1,13 +1,14 @@
 // One duel, as its screen shows it.
 import server/backend { User }
 import ../share/heat { Heat, Side, Slot, Truck }
+import ../share/rodeo_details { Details }
 import ../share/scoring { Target }
 import ./access
 import ./account { Driver }
 import ../share/bracket { DuelNumber }
 import ./duel { Action, Duel, Protest, Step, Withdrawals }
 import ./refusals
-import ./rodeo { Details, Renaming }
+import ./rodeo { Renaming }
 import ./runs { Turn }
 import ./state { State }
 

@@ -4,10 +4,11 @@ import time
 import server/backend { Staff, Tx, User }
 import ../share/bracket
 import ../share/heat { Truck }
+import ../share/rodeo_details { Details }
 import ./access
 import ./account
 import ./names
-import ./rodeo { Details, Renaming, Rodeo }
+import ./rodeo { Renaming, Rodeo }
 import ./state { State }
 
 // A rodeo is `drawn` until its first run is entered. `won` has the champion's name, and they're

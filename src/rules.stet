@@ -1,9 +1,10 @@
 // The tests that `State.rules` makes of each row that changes. They say what may be saved,
 // whichever mutation saves it, so they don't use access.stet or the mutations' own checks.
 import ../share/heat { Heat, Run, Slot, TargetChange }
+import ../share/rodeo_details { Details }
 import ./duel { Action, Duel, ResultChange, Step }
 import ./names
-import ./rodeo { Details, Renaming, Rodeo }
+import ./rodeo { Renaming, Rodeo }
 import ./roles { Role }
 import ./state { UserName }
 

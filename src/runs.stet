@@ -4,6 +4,7 @@ import calls { Seen }
 import server/backend { Tx, User }
 import server/private_rows { Private }
 import ../share/heat { Effect, Heat, Run, Side, Slot, Status }
+import ../share/rodeo_details { Details }
 import ../share/scoring { Score, Target }
 import ../share/wording
 import ./access
@@ -11,7 +12,6 @@ import ./account
 import ../share/bracket { DuelNumber }
 import ./duel { Action, Duel, Note, Protest, Step }
 import ./refusals
-import ./rodeo { Details }
 import ./roles { Role }
 import ./state { Objection, State }
 

@@ -1,9 +1,10 @@
 // These tests break each rule in `State.rules` on purpose. The mutations never do, so nothing else
 // would notice if a rule were weakened or removed.
 import ../share/heat { Run, Side, Slot }
+import ../share/rodeo_details { Details }
 import ../share/scoring { Score }
 import ./duel { Action, Event, Happening, Protest, Step }
-import ./rodeo { Details, Renaming }
+import ./rodeo { Renaming }
 import ./rodeos { details }
 
 // Ann and Bo have signed up for the rodeo "open", and have been drawn in "drawn".

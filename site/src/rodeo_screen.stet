@@ -2,9 +2,9 @@
 import icons { Icon }
 import locale
 import widgets/tabs
+import ../../share/rodeo_details { Details }
 import ../../src/chart
 import ../../src/lineup
-import ../../src/rodeo { Details }
 import ../../src/rodeos
 import ./bracket_chart { BracketChart }
 import ./layout { Shell }

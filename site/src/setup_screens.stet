@@ -3,7 +3,7 @@ import calls
 import editing { Draft }
 import router
 import widgets/dialog
-import ../../src/rodeo { Details }
+import ../../share/rodeo_details { Details }
 import ../../src/rodeos { Summary }
 import ./layout { Field, Shell }
 
