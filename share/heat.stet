@@ -33,6 +33,9 @@ pub fn Run.awaits_review(self, is_driver_withdrawn: Bool) -> Bool {
   @status is :disputed or (@status is :entered and is_driver_withdrawn)
 }
 
+// `side` is the driver who made it, and the run may be their own or their rival's.
+pub data Protest { slot: Slot, side: Side }
+
 pub data Heat {
   first: Run? = none,
   second: Run? = none,

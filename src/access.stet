@@ -6,9 +6,9 @@
 import calls
 import server/backend { User }
 import server/private_rows { Private }
-import ../share/heat { Slot }
+import ../share/heat { Protest, Slot }
 import ../share/bracket { DuelNumber }
-import ./duel { Action, Duel, Protest, Withdrawals }
+import ./duel { Action, Duel, Withdrawals }
 import ./refusals { Setting }
 import ./rodeo { Rodeo }
 import ./roles { Role }

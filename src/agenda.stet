@@ -2,35 +2,14 @@
 // decided duel is listed for whoever has more to do with it, until it's official.
 import server/backend { User }
 import ../share/bracket { DuelNumber }
+import ../share/cue { Cue }
 import ../share/heat { Slot, Status }
 import ../share/rodeo_details { Details }
-import ../share/scoring { Score, Target }
 import ./access
 import ./account
-import ./duel { Action, Duel, Protest, Withdrawals }
+import ./duel { Duel, Withdrawals }
 import ./refusals { Setting }
 import ./state { State }
-
-// The most pressing thing about a duel, for one person.
-pub type Cue =
-  | check_entry(Slot, Score)
-  | drive_last(target: Target, has_changed: Bool)
-  | drive(Slot)
-  | review(slot: Slot, is_requested: Bool)
-  | hear_protest(protest: Protest, may_rule: Bool)
-  | declare
-  | open_to_protest
-  | confirm_target
-  | start_run_off
-  | break_tie
-  | enter(Slot)
-  | wait_for_driver(Slot)
-  | wait_for_review(Slot)
-  | wait_for_protest
-  | wait_for_confirmation
-  | wait_for_run(Slot)
-  | wait_for_run_off
-  | wait_for_tie_break
 
 pub data Item {
   rodeo_id: Text,
@@ -78,7 +57,7 @@ export query get(user: User, db: State) -> List<Item> {
     item => (
       not item.is_mine,
       item.cue is :open_to_protest,
-      item.cue is not :review(_, _) | :hear_protest(_, _) | :confirm_target | :break_tie | :declare,
+      not item.cue.holds_up_rodeo(),
       not item.is_started,
     )
   )

@@ -32,6 +32,7 @@ test "each person is told their next step, from the first run to the last" {
     yard.drive([(1, "50"), (0, "45")])
     yard.enter(:third, 2, "50")
     expect cues(ann) == ["Check your entry for run 3: 2 touches in 0:50.00."]
+    expect [copy ann, copy bo].map(it => it.open_tab("/").count(css(".urgent"))) == [1, 0]
     expect cues(yard.marshal) == ["Waiting for ann to accept run 3."]
 
     ann.send(Server.runs.ask_for_review(yard.seen(:third), "It was clean."))

@@ -1,5 +1,5 @@
 // A duel between two drivers: its runs, and the log of all that was done to them.
-import ../share/heat { Heat, Run, Side, Slot, Status, TargetChange, Totals }
+import ../share/heat { Heat, Protest, Run, Side, Slot, Status, TargetChange, Totals }
 import ../share/scoring { Score, Target, did_not_finish }
 
 // What can be done to a run, and the status that this leaves it in.
@@ -28,9 +28,6 @@ pub data Step {
   sets_last_aside: Bool = false,
   result_change: ResultChange? = none,
 }
-
-// `side` is the driver who made it, and the run may be their own or their rival's.
-pub data Protest { slot: Slot, side: Side }
 
 pub data Withdrawal { at: Moment, by_id: Text, note: Note }
 

@@ -1,12 +1,12 @@
 // One duel, as its screen shows it.
 import server/backend { User }
-import ../share/heat { Heat, Side, Slot, Truck }
+import ../share/heat { Heat, Protest, Side, Slot, Truck }
 import ../share/rodeo_details { Details }
 import ../share/scoring { Target }
 import ./access
 import ./account { Driver }
 import ../share/bracket { DuelNumber }
-import ./duel { Action, Duel, Protest, Step, Withdrawals }
+import ./duel { Action, Duel, Step, Withdrawals }
 import ./refusals
 import ./rodeo { Renaming }
 import ./runs { Turn }

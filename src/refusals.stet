@@ -2,9 +2,9 @@
 // A call fails with that, and a screen offers what has none. Who may do it is for access.stet.
 import calls
 import ../share/bracket { DuelNumber }
-import ../share/heat { Heat, Slot, Status }
+import ../share/heat { Heat, Protest, Slot, Status }
 import ./access
-import ./duel { Action, Duel, Protest, Withdrawals }
+import ./duel { Action, Duel, Withdrawals }
 import ./state { State }
 
 // What the rest of its rodeo means for a duel.

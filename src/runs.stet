@@ -3,14 +3,14 @@
 import calls { Seen }
 import server/backend { Tx, User }
 import server/private_rows { Private }
-import ../share/heat { Effect, Heat, Run, Side, Slot, Status }
+import ../share/heat { Effect, Heat, Protest, Run, Side, Slot, Status }
 import ../share/rodeo_details { Details }
 import ../share/scoring { Score, Target }
 import ../share/wording
 import ./access
 import ./account
 import ../share/bracket { DuelNumber }
-import ./duel { Action, Duel, Note, Protest, Step }
+import ./duel { Action, Duel, Note, Step }
 import ./refusals
 import ./roles { Role }
 import ./state { Objection, State }

@@ -1,9 +1,9 @@
 // These tests break each rule in `State.rules` on purpose. The mutations never do, so nothing else
 // would notice if a rule were weakened or removed.
-import ../share/heat { Run, Side, Slot }
+import ../share/heat { Protest, Run, Side, Slot }
 import ../share/rodeo_details { Details }
 import ../share/scoring { Score }
-import ./duel { Action, Event, Happening, Protest, Step }
+import ./duel { Action, Event, Happening, Step }
 import ./rodeo { Renaming }
 import ./rodeos { details }
 

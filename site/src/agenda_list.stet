@@ -1,8 +1,7 @@
 // The duels that need the user, each with the next thing to do.
-import ../../share/heat { Slot }
+import ../../share/heat { Protest, Slot }
 import ../../share/wording
-import ../../src/agenda { Cue, Item }
-import ../../src/duel { Protest }
+import ../../src/agenda { Item }
 import ./parts { TruckTag }
 
 const shown_at_first = 6
@@ -25,19 +24,7 @@ pub view AgendaList(title: Str, items: List<Item>) {
 }
 
 view AgendaCard(item: Item) {
-  <li
-    class="card"
-    class.urgent={
-      item.cue is :check_entry(_, _)
-        | :drive(_)
-        | :drive_last(_, _)
-        | :review(_, _)
-        | :hear_protest(_, _)
-        | :break_tie
-        | :declare
-        | :confirm_target
-    }
-  >
+  <li class="card" class.urgent={item.cue.is_urgent()}>
     <small class="muted">"{item.rodeo.name} · {item.name}"</small>
     <h3><a href={address(item)}>"{item.upper} v {item.lower}"</a></h3>
     if item.is_under_protest { <span class="badge danger">"Under protest"</span> }

@@ -1,9 +1,8 @@
 // One of a duel's four runs.
 import ../../share/clock_text
-import ../../share/heat { Slot, Status }
+import ../../share/heat { Protest, Slot, Status }
 import ../../share/scoring { Score, did_not_finish }
 import ../../share/wording
-import ../../src/duel { Protest }
 import ../../src/duels { Offer, Sheet }
 import ./parts { Touches, TruckTag, WithdrawnTag }
 import ./run_actions { RunActions }
