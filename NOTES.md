@@ -17,7 +17,7 @@ These are the rules that [the brief](SPEC.md) and [README.md](README.md) leave o
 
 ### Names
 - No two accounts, and no rodeo's two trucks, are given the same name, leaving aside case, spacing and characters that don't show.
-- A new name for a person or a truck has something in it that shows, and no control character or character that changes the direction of text. A name that's already saved can be kept, exactly as it's spelled.
+- A new name for a person or a truck has something in it that shows, and no control character or character that changes the direction of text, even a left-to-right, right-to-left or Arabic letter mark. A name that's already saved can be kept, exactly as it's spelled.
 - Someone who is in a drawn lineup or a duel's log can't change their own name, unless they're a supervisor. A supervisor can rename anyone.
 - Once a run has been entered, neither truck can take a name that the other has had since then, and each new name shows in the log of each of the rodeo's duels.
 
